@@ -17,7 +17,7 @@ pub data Reading {
   zeroed_at: Moment,  // The boot, or a later clearing of the counters if the export tells of one.
   link: Link,
   counters: Counters,
-}
+} where booted_at <= zeroed_at <= at
 
 // What happened on a port between two readings.
 pub type Verdict =

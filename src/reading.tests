@@ -2,6 +2,10 @@ import ./samples { day, seen }
 
 fn verdict(before: Reading, after: Reading) -> Verdict { judge(before, after, 24h * 35) }
 
+fn booted(at: Moment, booted_at: Moment) -> Reading {
+  Reading { ..seen(0), at, booted_at, zeroed_at: booted_at }
+}
+
 test "unchanged counters on a switch that kept running are quiet" {
   expect verdict(seen(0, 5, 9), seen(7, 5, 9)) == :quiet
   expect verdict(seen(0), seen(35)) == :quiet
@@ -34,12 +38,12 @@ test "readings that are too far apart prove nothing" {
 
 test "an uptime may drift a little, but not jump" {
   sign = each(-1, 1)
-  expect verdict(seen(0), Reading { ..seen(7), booted_at: day(-100) + 15m * sign }) == :quiet
-  expect verdict(seen(0), Reading { ..seen(7), booted_at: day(-100) + 16m * sign }) == :odd_uptime
+  expect verdict(seen(0), booted(day(7), day(-100) + 15m * sign)) == :quiet
+  expect verdict(seen(0), booted(day(7), day(-100) + 16m * sign)) == :odd_uptime
 }
 
 test "an answer that a poller repeats proves nothing" {
   expect verdict(seen(0, booted: -1), seen(7, booted: 6)) == :odd_uptime
-  repeated = Reading { ..seen(0), at: day(0) + 5m, booted_at: day(-100) + 5m }
+  repeated = booted(day(0) + 5m, day(-100) + 5m)
   expect verdict(seen(0), repeated) == :odd_uptime
 }

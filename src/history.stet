@@ -1,0 +1,141 @@
+// A port's count: the periods in which it's known to have been quiet since it was last used.
+import ./reading { Counters, Reading, Verdict }
+
+// The counters stood still from one moment to the other. A reading that proves no quiet gets a
+// period of no length, so that every reading's counters are on record.
+pub data Period { from: Moment, to: Moment, counters: Counters }
+
+// Why a count began.
+pub type Origin = first_seen | traffic | contradiction | canceled | recabled
+
+pub type History {
+  pub readonly origin: Origin,
+  pub readonly first: Reading,
+  pub readonly latest: Reading,
+  pub readonly periods: List<Period>,
+  // The first of the unbroken run of readings, up to the latest, that show the port shut down.
+  pub readonly disabled_since: Moment?,
+}
+  claim @first.at <= @latest.at
+
+  // Nothing counts from before the count began, or from after the latest reading.
+  claim every period in @periods { @first.at <= period.from <= period.to <= @latest.at }
+
+  // No time counts twice.
+  claim every i in 1..@periods.size { @periods[i - 1].to <= @periods[i].from }
+
+pub fn History.new(first: Reading, origin: Origin) -> History {
+  claim result.is_empty() and result.latest == first
+
+  History {
+    origin,
+    first,
+    latest: first,
+    periods: [Period { from: first.at, to: first.at, counters: first.counters }],
+    disabled_since: if first.link is :disabled { first.at } else { none },
+  }
+}
+
+pub spec fn History.is_empty(self) -> Bool { @first.at == @latest.at }
+
+pub spec fn History.counts(self, moment: Moment) -> Bool {
+  any period in @periods { period.from <= moment < period.to }
+}
+
+// Whether two readings vouch for a moment: the counters were running by then, and stood still.
+spec fn vouch_for(before: Reading, after: Reading, max_gap: Duration, moment: Moment) -> Bool {
+  stood_still = if after.zeroed_at > before.at {
+    after.counters.received == 0 and after.counters.sent == 0
+  } else {
+    after.counters == before.counters and -15m <= after.booted_at - before.booted_at <= 15m
+  }
+
+  stood_still
+    and before.at <= moment < after.at
+    and after.zeroed_at <= moment
+    and after.at - before.at <= max_gap
+    and after.at - after.booted_at != before.at - before.booted_at
+}
+
+// The proven quiet time that falls after `start`.
+pub fn History.quiet_after(self, start: Moment) -> Duration {
+  claim result.micros() == @periods.sum(
+    period => max(0, period.to.micros() - max(period.from.micros(), start.micros()))
+  )
+
+  // It's never more than the time that has been observed since then.
+  claim result <= max(@latest.at - start, 0s)
+
+  var total = 0s
+  for i, period in @periods {
+    invariant total.micros() == @periods[..i].sum(
+      done => max(0, done.to.micros() - max(done.from.micros(), start.micros()))
+    )
+    invariant 0s <= total <= if i == 0 { 0s } else { max(@periods[i - 1].to - start, 0s) }
+
+    if period.to > start { total += period.to - max(period.from, start) }
+  }
+
+  total
+}
+
+pub fn History.quiet(self) -> Duration {
+  claim if @is_empty() { result == 0s }
+
+  @quiet_after(@first.at)
+}
+
+// Adds a reading that's newer than all the others.
+pub fn History.record(edit self, next: Reading, max_gap: Duration) -> Verdict {
+  require next.at > @latest.at
+  claim @latest == next and result == reading.judge(old @latest, next, max_gap)
+  claim if result is :traffic { @is_empty() }
+
+  // Otherwise the count gains just what the counters vouch for, and loses nothing.
+  claim if result is not :traffic {
+    every moment: Moment {
+      @counts(moment)
+        == ((old self).counts(moment) or vouch_for(old @latest, next, max_gap, moment))
+    }
+  }
+
+  verdict = reading.judge(@latest, next, max_gap)
+  from = match verdict {
+    :traffic => {
+      self = History(next, :traffic)
+      return verdict
+    }
+    :quiet => @latest.at
+    :quiet_since_reset => next.zeroed_at
+    :cleared | :gap | :odd_uptime => next.at
+  }
+
+  add_period(edit @periods, Period { from, to: next.at, counters: next.counters })
+  @latest = next
+  @disabled_since = if next.link is :disabled { @disabled_since else next.at } else { none }
+  verdict
+}
+
+// Joins periods that touch, so that months of unbroken quiet take up one entry.
+fn add_period(edit periods: List<Period>, period: Period) {
+  last = periods.size - 1
+  if last >= 0 and periods[last].to == period.from and periods[last].counters == period.counters {
+    periods[last].to = period.to
+  } else {
+    periods.push(period)
+  }
+}
+
+// Whether a reading that arrives late shows counters that this count can't explain. It may fall
+// just before a restart, and be the only witness to traffic that the restart wiped out.
+pub fn History.is_contradicted_by(self, late: Reading) -> Bool {
+  if late.at < @first.at { return false }
+  around = @periods.filter(period => period.from <= late.at <= period.to)
+  if not around.is_empty() {
+    return around.all(period => period.counters != late.counters)
+  }
+
+  // Between periods the counters may have been zeroed.
+  previous = @periods.last_where(period => period.to < late.at)
+  not late.counters.are_zero() and previous?.counters != late.counters
+}

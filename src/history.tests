@@ -1,0 +1,64 @@
+import ./samples { day, seen }
+
+fn history_of(readings: [Reading]) -> History {
+  var history = History(readings[0], :first_seen)
+  for next in readings[1..] { _ = history.record(next, 24h * 35) }
+  history
+}
+
+test "the count begins at the first reading, however long the switch has been up" {
+  expect history_of([seen(0)]).quiet() == 0s
+  history = history_of([seen(0), seen(7), seen(14)])
+  expect history.quiet() == 24h * 14 and history.periods.size == 1
+  expect history.quiet_after(day(10)) == 24h * 4
+  expect history.quiet_after(day(20)) == 0s
+}
+
+test "a restart, a clearing and a gap each pause the count" {
+  expect history_of([seen(0, 5), seen(7, 5), seen(14, booted: 12)]).quiet() == 24h * 9
+  expect history_of([seen(0, 5), seen(7, 5), seen(14), seen(15)]).quiet() == 24h * 8
+  expect history_of([seen(0), seen(7), seen(50), seen(53)]).quiet() == 24h * 10
+}
+
+test "traffic restarts the count from the reading that shows it" {
+  history = history_of([seen(0), seen(30), seen(37, 1), seen(40, 1)])
+  expect history.quiet() == 24h * 3 and history.origin == :traffic
+}
+
+test "a late reading can reveal traffic that a restart or a clearing hid" {
+  history = history_of([seen(0, 5), seen(7, 5), seen(14, booted: 12)])
+  expect history.is_contradicted_by(seen(each(0, 3, 7, 10, 13, 14), 6))
+  expect history.is_contradicted_by(seen(3))
+  expect not history.is_contradicted_by(seen(10, each(0, 5)))
+  expect not history.is_contradicted_by(seen(-1, 4))
+}
+
+// What happens to a real port in one day. Only an export is seen by the program.
+type Event = idle | frame | restart | clear | export
+
+test "no day on which a simulated port was used is ever counted" (events: List<Event>) {
+  var real = seen(0), exported: List<Reading> = [real], used = List<Moment>()
+  var history = History(real, :first_seen)
+  for number, event in events {
+    now = day(number + 1)
+    real.at = now
+    match event {
+      :idle => {}
+      :frame => {
+        real.counters.received += 64
+        used.push(now)
+      }
+      :restart => real = seen(number + 1, booted: number + 1)
+      :clear => real = Reading { ..real, zeroed_at: now, counters: seen(0).counters }
+      :export => {
+        _ = history.record(real, 24h * 5)
+        exported.push(real)
+      }
+    }
+
+    for period in history.periods { expect not used.any(at => period.from <= at <= period.to) }
+  }
+
+  // Feeding in the same exports again is harmless.
+  expect not exported.any(again => history.is_contradicted_by(again))
+}
