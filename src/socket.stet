@@ -1,0 +1,154 @@
+// One switch port, and its way through notice, trial shutdown and release.
+import ./history { History, Origin }
+import ./policy { Policy, days }
+import ./reading { Reading, Verdict, clock_tolerance }
+
+pub type Mark = emergency | uplink
+
+pub type Stage = watching | noticed(Moment) | on_trial(Moment) | released(Moment)
+
+pub type Step = notice | trial | release
+
+pub type Socket {
+  pub readonly name: Text,
+  pub readonly history: History,
+  pub readonly stage: Stage = :watching,
+}
+
+pub fn Socket.new(name: Str, first: Reading) -> Socket {
+  claim result.is_starting_over()
+
+  Socket { name, history: History(first, :first_seen) }
+}
+
+pub spec fn Socket.is_starting_over(self) -> Bool { @stage is :watching and @history.is_empty() }
+
+// What became of a reading. A `late` one is no newer than the latest, and changes nothing.
+pub type Outcome = judged(Verdict) | late | contradiction
+
+pub fn Socket.observe(edit self, next: Reading, max_gap: Duration) -> Outcome {
+  // Any traffic cancels a pending release and restarts the count.
+  claim if next.at > old @history.latest.at {
+    if reading.judge(old @history.latest, next, max_gap) is :traffic {
+      @is_starting_over()
+    } else {
+      @stage == old @stage
+    }
+  }
+
+  // A reading never moves a port toward release.
+  claim @stage == old @stage or @is_starting_over()
+
+  if next.at <= @history.latest.at {
+    if not @history.is_contradicted_by(next) { return :late }
+    @start_over(:contradiction)
+    return :contradiction
+  }
+
+  verdict = @history.record(next, max_gap)
+  if verdict is :traffic { @stage = :watching }
+  :judged(verdict)
+}
+
+pub fn Socket.start_over(edit self, origin: Origin) {
+  claim @is_starting_over()
+
+  @history = History(@history.latest, origin)
+  @stage = :watching
+}
+
+// Everything outside a port that bears on its next step.
+pub data Circumstances { policy: Policy, now: Moment, mark: Mark?, is_closet_held: Bool }
+
+pub type Status =
+  | marked(Mark)
+  | released
+  | unobserved
+  | link_up
+  | not_shut_down
+  | waiting(step: Step, left: Duration)
+  | held
+  | ready(Step)
+
+pub fn Socket.is_observed(self, policy: Policy, now: Moment) -> Bool {
+  -clock_tolerance <= now - @history.latest.at <= days(policy.fresh_days)
+}
+
+pub fn Socket.status(self, given: Circumstances) -> Status {
+  claim every step: Step { (result == :ready(step)) == @may_take(step, given) }
+
+  // Nothing is released unless exports that are a whole trial apart both show it shut down.
+  claim if result == :ready(:release) {
+    @history.disabled_since is some(since)
+      and @history.latest.at - since >= 24h * given.policy.trial_days
+  }
+
+  if given.mark is some(mark) { return :marked(mark) }
+  policy = given.policy
+  (step, stage_left) = match @stage {
+    :watching => (Step.notice, 0s)
+    :noticed(since) => (Step.trial, days(policy.notice_days) - @history.quiet_after(since))
+    :on_trial(since) => (Step.release, days(policy.trial_days) - @time_shut_down(since))
+    :released(_) => return :released
+  }
+
+  if not @is_observed(policy, given.now) { return :unobserved }
+  quiet_left = days(policy.quiet_days) - @history.quiet()
+  if quiet_left > 0s { return :waiting(step, max(quiet_left, stage_left)) }
+  if @history.latest.link is :up { return :link_up }
+  if given.is_closet_held { return :held }
+  if step is :release and @history.latest.link is not :disabled { return :not_shut_down }
+  if stage_left > 0s { :waiting(step, stage_left) } else { :ready(step) }
+}
+
+// A trial runs only while the exports show the port shut down, and begins again if it's enabled.
+fn Socket.time_shut_down(self, trial_start: Moment) -> Duration {
+  since = @history.disabled_since else return 0s
+  @history.quiet_after(max(trial_start, since))
+}
+
+pub spec fn Socket.may_take(self, step: Step, given: Circumstances) -> Bool {
+  has_served_stage = match step {
+    :notice => @stage is :watching
+    :trial =>
+      @stage is :noticed(since) and @history.quiet_after(since) >= 24h * given.policy.notice_days
+    :release => @stage is :on_trial(since)
+      and @history.latest.link is :disabled
+      and @history.disabled_since is some(shut)
+      and @history.quiet_after(max(since, shut)) >= 24h * given.policy.trial_days
+  }
+
+  has_served_stage
+    and @history.quiet_after(@history.first.at) >= 24h * given.policy.quiet_days
+    and -15m <= given.now - @history.latest.at <= 24h * given.policy.fresh_days
+    and @history.latest.link is not :up
+    and given.mark is none
+    and not given.is_closet_held
+}
+
+// Returns false, and changes nothing, if the port isn't ready for this step.
+pub fn Socket.advance(edit self, step: Step, given: Circumstances) -> Bool {
+  claim result == (old self).may_take(step, given)
+  claim @history == old @history
+  claim if result {
+    match step {
+      :notice => @stage is :noticed(at) and at >= given.now
+      :trial => @stage is :on_trial(at) and at >= given.now
+      :release => @stage is :released(_)
+    }
+  } else {
+    @stage == old @stage
+  }
+
+  if @status(given) != :ready(step) { return false }
+
+  // The exporter's clock may be a little ahead of ours.
+  start = max(given.now, @history.latest.at)
+  @stage = match step {
+    :notice => :noticed(start)
+    :trial => :on_trial(start)
+    :release => :released(start)
+  }
+
+  true
+}
