@@ -1,0 +1,54 @@
+import ./exports { Unit }
+import ./reading { Reading }
+import ./samples { seen }
+
+const unit_a = Unit { closet: "3W", name: "sw1", serial: "A" }
+const unit_b = Unit { closet: "3W", name: "sw1", serial: "B" }
+
+// Both of the switch's ports, p1 and p2, get the same reading.
+fn snapshot_of(unit: Unit, reading: Reading) -> Snapshot {
+  Snapshot { unit, at: reading.at, readings: [("p1", reading), ("p2", reading)] }
+}
+
+fn Ledger.see(edit self, unit: Unit, readings: [Reading]) {
+  _ = @add_snapshots(readings.map(reading => snapshot_of(unit, reading)))
+}
+
+fn Ledger.quiet_days(self, switch_name: Str, port_name: Str) -> Int {
+  @socket_named(switch_name, port_name).history.quiet() / 24h
+}
+
+fn quiet_for_90_days() -> Ledger {
+  var ledger = Ledger()
+  ledger.see(unit_a, [seen(60), seen(0), seen(90), seen(30)])
+  ledger
+}
+
+test "snapshots are put in order, and repeating one changes nothing" {
+  var ledger = quiet_for_90_days()
+  expect ledger.quiet_days("SW1", "P1") == 90
+  ledger.see(unit_a, [seen(30), seen(90)])
+  expect ledger == quiet_for_90_days()
+}
+
+test "other hardware, or another closet, doesn't inherit evidence by having the same name" {
+  var ledger = quiet_for_90_days()
+  ledger.see(each(unit_b, Unit { ..unit_a, closet: "4E" }), [seen(95), seen(97)])
+  expect ledger.quiet_days("sw1", "p1") == 2
+  expect ledger.outgoing == [quiet_for_90_days().switch_named("sw1")]
+}
+
+test "the old switch's last export may arrive after the new one's first" {
+  var ledger = quiet_for_90_days()
+  ledger.see(unit_b, [seen(95)])
+  ledger.see(unit_a, [seen(92, 1)])
+  expect ledger.switch_named("sw1").unit == unit_b
+  expect ledger.outgoing[0].sockets.all((_, socket) => socket.history.quiet() == 0s)
+}
+
+test "two switches can't have one name at once" {
+  var ledger = quiet_for_90_days()
+  expect ledger.see(unit_b, [seen(90)]) fails Refusal {
+    message: "two switches are named sw1 at once: A in 3W, and B in 3W",
+  }
+}

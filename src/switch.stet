@@ -1,0 +1,44 @@
+// One switch and its ports.
+import ./exports { Snapshot, Unit }
+import ./names { NameKey, key }
+import ./socket { Outcome, Socket, Stage }
+
+pub data Switch { unit: Unit, last_seen: Moment, sockets: Map<NameKey, Socket> = Map() }
+
+pub fn Switch.new(first: Snapshot) -> Switch { Switch { unit: first.unit, last_seen: first.at } }
+
+pub fn Switch.is_unit(self, unit: Unit) -> Bool {
+  key(@unit.name) == key(unit.name)
+    and key(@unit.serial) == key(unit.serial)
+    and key(@unit.closet) == key(unit.closet)
+}
+
+// Something in an import that an administrator has to act on.
+pub type Alert =
+  | canceled(unit: Unit, port_name: Text, was: Stage)
+  | changed_unit(was: Unit, now: Unit)
+
+// What an import did.
+pub data Receipt {
+  new_ports: Int = 0,
+  outcomes: Map<Outcome, Int> = Map(),
+  from_former_switches: Int = 0,
+  alerts: List<Alert> = [],
+}
+
+pub fn Switch.observe(edit self, snapshot: Snapshot, max_gap: Duration, edit receipt: Receipt) {
+  @last_seen = max(@last_seen, snapshot.at)
+  for (name, reading) in snapshot.readings {
+    port_key = key(name)
+    if edit @sockets.get(port_key) is some(socket) {
+      was = socket.stage
+      receipt.outcomes.increment(socket.observe(reading, max_gap))
+      if socket.stage != was {
+        receipt.alerts.push(:canceled(snapshot.unit, socket.name, was))
+      }
+    } else {
+      @sockets[port_key] = Socket(name, reading)
+      receipt.new_ports += 1
+    }
+  }
+}
