@@ -1,4 +1,5 @@
 // A port's count: the periods in which it's known to have been quiet since it was last used.
+import bytes { Bytes }
 import ./reading { Counters, Reading, Verdict }
 
 // The counters stood still from one moment to the other. A reading that proves no quiet gets a
@@ -23,6 +24,8 @@ pub type History {
 
   // No time counts twice.
   claim every i in 1..@periods.size { @periods[i - 1].to <= @periods[i].from }
+
+pub History is Bytes
 
 pub fn History.new(first: Reading, origin: Origin) -> History {
   claim result.is_empty() and result.latest == first

@@ -1,5 +1,6 @@
 // Everything that's remembered between runs, and the changes that can be made to it. A change that
 // fails may be half made, so its ledger is dropped and not saved.
+import bytes { Bytes }
 import ./exports { Snapshot }
 import ./names { NameKey, key }
 import ./policy { Policy, days }
@@ -12,6 +13,8 @@ pub type Ledger {
   // Switches whose names have been taken by other units, oldest first.
   pub readonly outgoing: List<Switch> = [],
 }
+
+pub Ledger is Bytes { is_saved = true }
 
 pub data Refusal { message: Text }
 

@@ -1,4 +1,5 @@
 // One switch port, and its way through notice, trial shutdown and release.
+import bytes { Bytes }
 import ./history { History, Origin }
 import ./policy { Policy, days }
 import ./reading { Reading, Verdict, clock_tolerance }
@@ -14,6 +15,8 @@ pub type Socket {
   pub readonly history: History,
   pub readonly stage: Stage = :watching,
 }
+
+pub Socket is Bytes
 
 pub fn Socket.new(name: Str, first: Reading) -> Socket {
   claim result.is_starting_over()

@@ -1,0 +1,80 @@
+// What the commands print.
+import unicode
+import ./history { Origin }
+import ./ledger { Ledger }
+import ./socket { Outcome }
+import ./switch { Alert, Receipt }
+import ./wording
+
+pub fn receipt(done: Receipt) -> Text {
+  var counts: List<(Int, Str)> = [(done.new_ports, "first seen")]
+  for outcome, count in done.outcomes { counts.push((count, describe_outcome(outcome))) }
+  counts.push((done.from_former_switches, "skipped: from a switch that's gone"))
+  counts.retain(((count, _)) => count > 0)
+  counts.sort_by(((count, label)) => (-count, label))
+
+  var text = "Imported {counts.sum(((count, _)) => count).with_noun("reading", "readings")}.\n"
+  text += unicode.format_table(counts.map(((count, label)) => ["  {count}", label]), [:right])
+  for alert in done.alerts { text += "{describe_alert(alert)}\n" }
+  text
+}
+
+table describe_outcome(outcome: Outcome) -> Str {
+  :judged(:traffic)           => "traffic"
+  :judged(:quiet)             => "quiet"
+  :judged(:quiet_since_reset) => "quiet since a restart or clearing"
+  :judged(:cleared)           => "not counted: counters cleared at an unknown time"
+  :judged(:gap)               => "not counted: too long since the last reading"
+  :judged(:odd_uptime)        => "not counted: uptime doesn't fit the clock"
+  :late                       => "skipped: no newer than the port's latest"
+  :contradiction              => "late, and showing traffic: count restarted"
+}
+
+fn describe_alert(alert: Alert) -> Text {
+  match alert {
+    :canceled(unit, port_name, was) => {
+      advice = if was is :noticed(_) {
+        "Withdraw the notice."
+      } else {
+        "Make sure that it's enabled."
+      }
+
+      "CANCELED by traffic: {unit.name} {port_name} in {unit.closet}, {wording.stage(was)}. {advice}"
+    }
+    :changed_unit(was, now) => "CHANGED: {wording.unit(was)} is now {wording.unit(now)}."
+  }
+}
+
+// All the evidence about one port.
+pub fn evidence(ledger: Ledger, switch_name: Str, port_name: Str) -> Text {
+  switch = ledger.switch_named(switch_name)
+  socket = ledger.socket_named(switch_name, port_name)
+  history = socket.history
+  latest = history.latest
+  var rows: List<List<Text>> = [
+    ["Port", "{socket.name} of {wording.unit(switch.unit)}"],
+    ["Stage", wording.stage(socket.stage)],
+    [
+      "Latest reading",
+      "{wording.moment(latest.at)}: link {latest.link.name}, in {latest.counters.received}, out {latest.counters.sent}",
+    ],
+    ["Count began", "{wording.moment(history.first.at)}: {describe_origin(history.origin)}"],
+    ["Not vouched for", wording.whole_days(latest.at - history.first.at - history.quiet())],
+    ["Proven quiet", wording.whole_days(history.quiet())],
+  ]
+  for period in history.periods {
+    if period.from < period.to {
+      rows.push(["", "{wording.moment(period.from)} to {wording.moment(period.to)}"])
+    }
+  }
+
+  unicode.format_table(rows, [])
+}
+
+table describe_origin(origin: Origin) -> Str {
+  :first_seen    => "first seen"
+  :traffic       => "traffic"
+  :contradiction => "a late export showed traffic"
+  :canceled      => "canceled by hand"
+  :recabled      => "the cable came from another switch"
+}
