@@ -4,7 +4,7 @@ import bytes { Bytes }
 import ./exports { Snapshot }
 import ./names { NameKey, key }
 import ./policy { Policy, days }
-import ./socket { Socket }
+import ./socket { Mark, Socket, Stage }
 import ./switch { Receipt, Switch }
 
 pub type Ledger {
@@ -12,7 +12,13 @@ pub type Ledger {
   pub readonly switches: Map<NameKey, Switch> = Map(),
   // Switches whose names have been taken by other units, oldest first.
   pub readonly outgoing: List<Switch> = [],
+  // By switch and port. They're kept apart from the switches, so that they outlast the hardware.
+  pub readonly marks: Map<(NameKey, NameKey), Mark> = Map(),
 }
+  // Only `unmark` takes a mark away.
+  claim every method except [unmark] {
+    every place, _ in old @marks { @marks.has(place) }
+  }
 
 pub Ledger is Bytes { is_saved = true }
 
@@ -21,13 +27,21 @@ pub data Refusal { message: Text }
 pub fn Ledger.new() -> Ledger { Ledger {} }
 
 pub fn Ledger.switch_named(self, name: Str) -> read Switch {
-  @switches.get(key(name)) else fail Refusal { message: "there's no switch named {name}" }
+  @switches.get(key(name)) else fail no_such_switch(name)
 }
 
 pub fn Ledger.socket_named(self, switch_name: Str, port_name: Str) -> read Socket {
-  @switch_named(switch_name).sockets.get(key(port_name))
+  find_socket(@switches, switch_name, port_name)
+}
+
+fn find_socket(switches: Map<NameKey, Switch>, switch_name: Str, port_name: Str) -> edit Socket
+    fails Refusal {
+  edit switch = switches.get(key(switch_name)) else fail no_such_switch(switch_name)
+  switch.sockets.get(key(port_name))
     else fail Refusal { message: "{switch_name} has no port named {port_name}" }
 }
+
+fn no_such_switch(name: Str) -> Refusal { Refusal { message: "there's no switch named {name}" } }
 
 // The snapshots may be in any order.
 pub fn Ledger.add_snapshots(edit self, take snapshots: List<Snapshot>) -> Receipt {
@@ -57,4 +71,32 @@ fn Ledger.add_snapshot(edit self, snapshot: Snapshot, edit receipt: Receipt) {
   } else {
     receipt.from_former_switches += snapshot.readings.size
   }
+}
+
+pub fn Ledger.mark_of(self, switch_name: Str, port_name: Str) -> Mark? {
+  @marks.get((key(switch_name), key(port_name)))
+}
+
+// Also calls off any release, and returns the stage that it had reached.
+pub fn Ledger.mark(edit self, switch_name: Str, port_name: Str, mark: Mark) -> Stage {
+  claim if succeeds { @mark_of(switch_name, port_name) == mark }
+
+  was = @socket_named(switch_name, port_name).stage
+  if was is not :watching { _ = @cancel(switch_name, port_name) }
+  @marks[(key(switch_name), key(port_name))] = mark
+  was
+}
+
+pub fn Ledger.unmark(edit self, switch_name: Str, port_name: Str) {
+  if @marks.swap_remove((key(switch_name), key(port_name))) is none {
+    fail Refusal { message: "{switch_name} {port_name} isn't marked" }
+  }
+}
+
+// Starts a port over, and returns the stage that it had reached.
+pub fn Ledger.cancel(edit self, switch_name: Str, port_name: Str) -> Stage {
+  edit socket = find_socket(edit @switches, switch_name, port_name)
+  was = socket.stage
+  socket.start_over(:canceled)
+  was
 }

@@ -3,9 +3,11 @@ import cli
 import io
 import system
 import ./exports { BadExport, Snapshot }
-import ./ledger { Refusal }
+import ./ledger { Ledger, Refusal }
 import ./reports
+import ./socket { Mark }
 import ./storage { Unreadable }
+import ./wording
 
 // Finds switch ports that are really unused, from months of exported counters.
 data Options {
@@ -15,10 +17,14 @@ data Options {
 }
 
 type Command =
-  | add(files: Files)               // add the readings in CSV exports
-  | show(switch: Text, port: Text)  // print the evidence about a port
+  | add(files: Files)                             // add the readings in CSV exports
+  | show(switch: Text, port: Text)                // print the evidence about a port
+  | mark(kind: Mark, switch: Text, ports: Ports)  // never propose these ports
+  | unmark(switch: Text, ports: Ports)            // take marks away
+  | cancel(switch: Text, ports: Ports)            // call off a release, and restart the count
 
 type Files = List<cli.File> where it.size > 0
+type Ports = List<Text> where it.size > 0
 
 Options is cli.Cli {
   ledger as "--ledger FILE", now as "--now TIME", command as "COMMAND"
@@ -40,7 +46,32 @@ fn run(options: Options) -> Text {
       )
     }
     :show(switch, port) => reports.evidence(storage.load(path), switch, port)
+    :mark(kind, switch, ports) => change_each(path, ports, (edit ledger, port) => {
+      was = ledger.mark(switch, port, kind)
+      "{switch} {port} is marked {kind.name}.{wording.undoing(was)}"
+    })
+    :unmark(switch, ports) => change_each(path, ports, (edit ledger, port) => {
+      ledger.unmark(switch, port)
+      "{switch} {port} is no longer marked."
+    })
+    :cancel(switch, ports) => change_each(path, ports, (edit ledger, port) => {
+      was = ledger.cancel(switch, port)
+      "{switch} {port} starts its count again.{wording.undoing(was)}"
+    })
   }
+}
+
+// Changes all of the ports or none of them, and returns a line about each.
+fn change_each(
+  path: Path,
+  ports: [Text],
+  change: pure fn(edit Ledger, Str) -> Text fails Refusal,
+) -> Text {
+  storage.change(path, may_create: false, (edit ledger) => {
+    var lines = ""
+    for port in ports { lines += "{change(edit ledger, port)}\n" }
+    lines
+  })
 }
 
 fn read_exports(files: [cli.File], now: Moment) -> List<Snapshot> {

@@ -55,6 +55,7 @@ test "evidence builds up from run to run" with scenarios {
       """
     expect output(100, "show sw1 p1") == """
       Port             p1 of sw1 (serial A, closet 3W)
+      Mark             none
       Stage            watching
       Latest reading   2026-04-11 00:00 UTC: link down, in 0, out 0
       Count began      2026-01-01 00:00 UTC: first seen
@@ -66,6 +67,27 @@ test "evidence builds up from run to run" with scenarios {
       """
     expect refusal(100, "show sw2 p1") == "there's no switch named sw2"
     expect refusal(100, "show sw1 p9") == "sw1 has no port named p9"
+  })
+}
+
+test "marks are set and removed, for all the ports named or for none" with scenarios {
+  with_tool(() => {
+    _ = feed(0, ["p1,down,5", "p2,down,5"])
+    expect refusal(0, "mark emergency sw1 p1 p9") == "sw1 has no port named p9"
+    expect output(0, "mark uplink SW1 P1 p2")
+      == "SW1 P1 is marked uplink.\nSW1 p2 is marked uplink.\n"
+    _ = feed(1, ["p1,down,0"], unit: "3W,sw1,B")
+    expect output(1, "show sw1 p1").contains("Mark             uplink")
+    expect output(1, "unmark sw1 p1") == "sw1 p1 is no longer marked.\n"
+    expect refusal(1, "unmark sw1 p1") == "sw1 p1 isn't marked"
+  })
+}
+
+test "an objection restarts the count" with scenarios {
+  with_tool(() => {
+    feed_90_days(["p1,down,5"])
+    expect output(90, "cancel sw1 p1") == "sw1 p1 starts its count again.\n"
+    expect output(90, "show sw1 p1").contains("Proven quiet     0 days")
   })
 }
 
@@ -103,6 +125,7 @@ test "whatever fails, an import is saved whole or not at all" with scenarios {
 table Concurrent | arguments: Str {
   import_traffic | "import traffic.csv"
   import_quiet   | "import quiet.csv"
+  mark           | "mark emergency sw1 p1"
   show           | "show sw1 p1"
 }
 

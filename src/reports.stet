@@ -32,15 +32,8 @@ table describe_outcome(outcome: Outcome) -> Str {
 
 fn describe_alert(alert: Alert) -> Text {
   match alert {
-    :canceled(unit, port_name, was) => {
-      advice = if was is :noticed(_) {
-        "Withdraw the notice."
-      } else {
-        "Make sure that it's enabled."
-      }
-
-      "CANCELED by traffic: {unit.name} {port_name} in {unit.closet}, {wording.stage(was)}. {advice}"
-    }
+    :canceled(unit, port_name, was) =>
+      "CANCELED: {unit.name} {port_name} in {unit.closet} had traffic.{wording.undoing(was)}"
     :changed_unit(was, now) => "CHANGED: {wording.unit(was)} is now {wording.unit(now)}."
   }
 }
@@ -53,6 +46,7 @@ pub fn evidence(ledger: Ledger, switch_name: Str, port_name: Str) -> Text {
   latest = history.latest
   var rows: List<List<Text>> = [
     ["Port", "{socket.name} of {wording.unit(switch.unit)}"],
+    ["Mark", ledger.mark_of(switch_name, port_name)?.name else "none"],
     ["Stage", wording.stage(socket.stage)],
     [
       "Latest reading",

@@ -23,3 +23,12 @@ pub fn stage(reached: Stage) -> Text {
     :released(at) => "released on {time.date(at)}"
   }
 }
+
+// What's left to undo when a release is called off, to follow another sentence.
+pub fn undoing(was: Stage) -> Text {
+  match was {
+    :watching => ""
+    :noticed(_) => " It was {stage(was)}: withdraw the notice."
+    :on_trial(_) | :released(_) => " It was {stage(was)}: make sure that it's enabled and patched."
+  }
+}
