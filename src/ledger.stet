@@ -1,11 +1,12 @@
 // Everything that's remembered between runs, and the changes that can be made to it. A change that
 // fails may be half made, so its ledger is dropped and not saved.
 import bytes { Bytes }
-import ./exports { Snapshot }
+import ./exports { Snapshot, Unit }
 import ./names { NameKey, key }
 import ./policy { Policy, days }
-import ./socket { Mark, Socket, Stage }
+import ./socket { Circumstances, Mark, Socket, Stage, Status, Step }
 import ./switch { Receipt, Switch }
+import ./wording
 
 pub type Ledger {
   pub policy: Policy = Policy {},
@@ -99,4 +100,64 @@ pub fn Ledger.cancel(edit self, switch_name: Str, port_name: Str) -> Stage {
   was = socket.stage
   socket.start_over(:canceled)
   was
+}
+
+pub data MarkedPort { unit: Unit, name: Text, mark: Mark }
+
+// The marked ports that have dropped out of the exports.
+pub fn Ledger.missing_marked_ports(self, now: Moment) -> List<MarkedPort> {
+  var missing = List<MarkedPort>()
+  for switch in @outgoing { missing += @marked_ports(switch, _ => true) }
+  for _, switch in @switches {
+    missing += @marked_ports(switch, socket => not socket.is_observed(@policy, now))
+  }
+
+  missing
+}
+
+fn Ledger.marked_ports(
+  self,
+  switch: Switch,
+  is_wanted: pure fn(Socket) -> Bool,
+) -> List<MarkedPort> {
+  switch.sockets.filter_map((_, socket) => {
+    if not is_wanted(socket) { return none }
+    MarkedPort {
+      unit: switch.unit,
+      name: socket.name,
+      mark: try @mark_of(switch.unit.name, socket.name),
+    }
+  })
+}
+
+// A missing port's cable may now be in any port nearby, so none of those can be proposed.
+fn is_held(unit: Unit, missing: [MarkedPort]) -> Bool {
+  missing.any(
+    lost => key(lost.unit.closet) == key(unit.closet) or key(lost.unit.name) == key(unit.name)
+  )
+}
+
+fn Ledger.circumstances(self, switch_name: Str, port_name: Str, now: Moment) -> Circumstances {
+  Circumstances {
+    policy: @policy,
+    now,
+    mark: @mark_of(switch_name, port_name),
+    is_closet_held: is_held(@switch_named(switch_name).unit, @missing_marked_ports(now)),
+  }
+}
+
+pub fn Ledger.status(self, switch_name: Str, port_name: Str, now: Moment) -> Status {
+  @socket_named(switch_name, port_name).status(@circumstances(switch_name, port_name, now))
+}
+
+pub fn Ledger.advance(edit self, switch_name: Str, port_name: Str, step: Step, now: Moment) {
+  // A marked port can't be put on notice, shut down or released.
+  claim if (old self).mark_of(switch_name, port_name) is not none { fails }
+
+  given = @circumstances(switch_name, port_name, now)
+  edit socket = find_socket(edit @switches, switch_name, port_name)
+  if not socket.advance(step, given) {
+    reason = wording.status(socket.status(given))
+    fail Refusal { message: "no {step.name} for {switch_name} {port_name}: {reason}" }
+  }
 }

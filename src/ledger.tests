@@ -1,6 +1,5 @@
-import ./exports { Unit }
 import ./reading { Reading }
-import ./samples { seen }
+import ./samples { day, seen }
 
 const unit_a = Unit { closet: "3W", name: "sw1", serial: "A" }
 const unit_b = Unit { closet: "3W", name: "sw1", serial: "B" }
@@ -51,4 +50,19 @@ test "two switches can't have one name at once" {
   expect ledger.see(unit_b, [seen(90)]) fails Refusal {
     message: "two switches are named sw1 at once: A in 3W, and B in 3W",
   }
+}
+
+test "a marked port that goes missing holds its own closet, and no other" {
+  var ledger = Ledger()
+  ledger.see(unit_a, [seen(0)])
+  _ = ledger.mark("sw1", "p1", :emergency)
+  successor = each(unit_b, Unit { ..unit_b, name: "sw2" }, Unit { ..unit_b, closet: "3 West" })
+  for unit in [successor, Unit { closet: "4E", name: "far", serial: "C" }] {
+    ledger.see(unit, [seen(10), seen(40), seen(70), seen(100)])
+  }
+
+  expect ledger.status(successor.name, "p2", day(100)) == :held
+  expect ledger.status("far", "p2", day(100)) == :ready(:notice)
+  ledger.unmark("sw1", "p1")
+  expect ledger.status(successor.name, "p2", day(100)) == :ready(:notice)
 }

@@ -5,7 +5,7 @@ import system
 import ./exports { BadExport, Snapshot }
 import ./ledger { Ledger, Refusal }
 import ./reports
-import ./socket { Mark }
+import ./socket { Mark, Step }
 import ./storage { Unreadable }
 import ./wording
 
@@ -21,6 +21,9 @@ type Command =
   | show(switch: Text, port: Text)                // print the evidence about a port
   | mark(kind: Mark, switch: Text, ports: Ports)  // never propose these ports
   | unmark(switch: Text, ports: Ports)            // take marks away
+  | notice(switch: Text, ports: Ports)            // record that notice is being given
+  | trial(switch: Text, ports: Ports)             // record that a trial shutdown is beginning
+  | release(switch: Text, ports: Ports)           // record that ports are being freed
   | cancel(switch: Text, ports: Ports)            // call off a release, and restart the count
 
 type Files = List<cli.File> where it.size > 0
@@ -45,7 +48,7 @@ fn run(options: Options) -> Text {
         (edit ledger) => reports.receipt(ledger.add_snapshots(snapshots)),
       )
     }
-    :show(switch, port) => reports.evidence(storage.load(path), switch, port)
+    :show(switch, port) => reports.evidence(storage.load(path), switch, port, now)
     :mark(kind, switch, ports) => change_each(path, ports, (edit ledger, port) => {
       was = ledger.mark(switch, port, kind)
       "{switch} {port} is marked {kind.name}.{wording.undoing(was)}"
@@ -54,11 +57,21 @@ fn run(options: Options) -> Text {
       ledger.unmark(switch, port)
       "{switch} {port} is no longer marked."
     })
+    :notice(switch, ports) => advance(path, switch, ports, :notice, now)
+    :trial(switch, ports) => advance(path, switch, ports, :trial, now)
+    :release(switch, ports) => advance(path, switch, ports, :release, now)
     :cancel(switch, ports) => change_each(path, ports, (edit ledger, port) => {
       was = ledger.cancel(switch, port)
       "{switch} {port} starts its count again.{wording.undoing(was)}"
     })
   }
+}
+
+fn advance(path: Path, switch: Str, ports: [Text], step: Step, now: Moment) -> Text {
+  change_each(path, ports, (edit ledger, port) => {
+    ledger.advance(switch, port, step, now)
+    "{switch} {port} {wording.step_taken(step)}"
+  })
 }
 
 // Changes all of the ports or none of them, and returns a line about each.

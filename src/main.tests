@@ -57,6 +57,7 @@ test "evidence builds up from run to run" with scenarios {
       Port             p1 of sw1 (serial A, closet 3W)
       Mark             none
       Stage            watching
+      Status           ready for notice
       Latest reading   2026-04-11 00:00 UTC: link down, in 0, out 0
       Count began      2026-01-01 00:00 UTC: first seen
       Not vouched for  7 days
@@ -88,6 +89,41 @@ test "an objection restarts the count" with scenarios {
     feed_90_days(["p1,down,5"])
     expect output(90, "cancel sw1 p1") == "sw1 p1 starts its count again.\n"
     expect output(90, "show sw1 p1").contains("Proven quiet     0 days")
+  })
+}
+
+test "a port is released only after each wait" with scenarios {
+  with_tool(() => {
+    for on in [1, 30, 60, 90] { _ = feed(on, ["p1,down,5"]) }
+    expect refusal(91, "notice sw1 p1")
+      == "no notice for sw1 p1: needs 1 more quiet day before notice"
+    _ = feed(91, ["p1,down,5"])
+    expect refusal(91, "release sw1 p1") == "no release for sw1 p1: ready for notice"
+    expect refusal(102, "notice sw1 p1") == "no notice for sw1 p1: no current export"
+    expect output(92, "notice sw1 p1").starts_with("sw1 p1 is on notice.")
+    _ = feed(105, ["p1,down,5"])
+    expect refusal(106, "trial sw1 p1")
+      == "no trial for sw1 p1: needs 1 more quiet day before trial"
+    _ = feed(106, ["p1,down,5"])
+    expect output(106, "trial sw1 p1").starts_with("sw1 p1 is on trial.")
+    _ = feed(140, ["p1,down,5"])
+    expect refusal(140, "release sw1 p1").ends_with("doesn't show it shut down")
+    for on in [141, 170] { _ = feed(on, ["p1,disabled,5"]) }
+    expect refusal(171, "release sw1 p1").ends_with("needs 1 more quiet day before release")
+    _ = feed(171, ["p1,disabled,5"])
+    expect output(171, "release sw1 p1") == "sw1 p1 is released. Its cable can be removed.\n"
+  })
+}
+
+test "traffic or a mark calls off a release, and says what to undo" with scenarios {
+  with_tool(() => {
+    feed_90_days(["p1,down,5", "p2,down,5"])
+    _ = output(90, "notice sw1 p1 p2")
+    undo = "It was on notice since 2026-04-01: withdraw the notice.\n"
+    expect feed(91, ["p1,down,6"]).ends_with("CANCELED: sw1 p1 in 3W had traffic. {undo}")
+    expect refusal(91, "trial sw1 p1").ends_with("needs 90 more quiet days before notice")
+    expect output(91, "mark emergency sw1 p2") == "sw1 p2 is marked emergency. {undo}"
+    expect refusal(91, "notice sw1 p2") == "no notice for sw1 p2: marked emergency"
   })
 }
 
@@ -126,6 +162,7 @@ table Concurrent | arguments: Str {
   import_traffic | "import traffic.csv"
   import_quiet   | "import quiet.csv"
   mark           | "mark emergency sw1 p1"
+  notice         | "notice sw1 p1"
   show           | "show sw1 p1"
 }
 

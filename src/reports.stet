@@ -39,7 +39,7 @@ fn describe_alert(alert: Alert) -> Text {
 }
 
 // All the evidence about one port.
-pub fn evidence(ledger: Ledger, switch_name: Str, port_name: Str) -> Text {
+pub fn evidence(ledger: Ledger, switch_name: Str, port_name: Str, now: Moment) -> Text {
   switch = ledger.switch_named(switch_name)
   socket = ledger.socket_named(switch_name, port_name)
   history = socket.history
@@ -48,6 +48,7 @@ pub fn evidence(ledger: Ledger, switch_name: Str, port_name: Str) -> Text {
     ["Port", "{socket.name} of {wording.unit(switch.unit)}"],
     ["Mark", ledger.mark_of(switch_name, port_name)?.name else "none"],
     ["Stage", wording.stage(socket.stage)],
+    ["Status", wording.status(ledger.status(switch_name, port_name, now))],
     [
       "Latest reading",
       "{wording.moment(latest.at)}: link {latest.link.name}, in {latest.counters.received}, out {latest.counters.sent}",

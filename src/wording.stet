@@ -1,7 +1,7 @@
 // How times, switches and stages are put into words.
 import time
 import ./exports { Unit }
-import ./socket { Stage }
+import ./socket { Stage, Status, Step }
 
 pub fn moment(at: Moment) -> Text {
   clock = time.time_of_day(at)
@@ -31,4 +31,26 @@ pub fn undoing(was: Stage) -> Text {
     :noticed(_) => " It was {stage(was)}: withdraw the notice."
     :on_trial(_) | :released(_) => " It was {stage(was)}: make sure that it's enabled and patched."
   }
+}
+
+pub fn status(current: Status) -> Text {
+  match current {
+    :marked(mark) => "marked {mark.name}"
+    :released => "released"
+    :unobserved => "no current export"
+    :link_up => "quiet, but its link is up"
+    :not_shut_down => "the latest export doesn't show it shut down"
+    :waiting(step, left) => {
+      days_left = left.micros().ceil_div(24h.micros())
+      "needs {days_left.with_noun("more quiet day", "more quiet days")} before {step.name}"
+    }
+    :held => "held until the closet's marked ports are accounted for"
+    :ready(step) => "ready for {step.name}"
+  }
+}
+
+pub table step_taken(step: Step) -> Str {
+  :notice  => "is on notice. Tag its socket and tell the department."
+  :trial   => "is on trial. Shut it down: the trial counts from the first export that shows that."
+  :release => "is released. Its cable can be removed."
 }
