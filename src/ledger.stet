@@ -131,7 +131,7 @@ fn Ledger.marked_ports(
 }
 
 // A missing port's cable may now be in any port nearby, so none of those can be proposed.
-fn is_held(unit: Unit, missing: [MarkedPort]) -> Bool {
+pub fn is_held(unit: Unit, missing: [MarkedPort]) -> Bool {
   missing.any(
     lost => key(lost.unit.closet) == key(unit.closet) or key(lost.unit.name) == key(unit.name)
   )

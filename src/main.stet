@@ -7,6 +7,7 @@ import ./ledger { Ledger, Refusal }
 import ./reports
 import ./socket { Mark, Step }
 import ./storage { Unreadable }
+import ./survey
 import ./wording
 
 // Finds switch ports that are really unused, from months of exported counters.
@@ -18,6 +19,7 @@ data Options {
 
 type Command =
   | add(files: Files)                             // add the readings in CSV exports
+  | summary                                       // count the recoverable ports in each closet
   | show(switch: Text, port: Text)                // print the evidence about a port
   | mark(kind: Mark, switch: Text, ports: Ports)  // never propose these ports
   | unmark(switch: Text, ports: Ports)            // take marks away
@@ -48,6 +50,7 @@ fn run(options: Options) -> Text {
         (edit ledger) => reports.receipt(ledger.add_snapshots(snapshots)),
       )
     }
+    :summary => survey.summary(storage.load(path), now)
     :show(switch, port) => reports.evidence(storage.load(path), switch, port, now)
     :mark(kind, switch, ports) => change_each(path, ports, (edit ledger, port) => {
       was = ledger.mark(switch, port, kind)

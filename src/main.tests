@@ -127,6 +127,36 @@ test "traffic or a mark calls off a release, and says what to undo" with scenari
   })
 }
 
+// Leaves a port in each situation on day 140.
+fn set_up_hospital() {
+  for on in [0, 30, 60, 90, 104, 105, 135, 140] {
+    shut = if on > 104 { "disabled" } else { "down" }
+    _ = feed(on, ["p10,down,0", "p2,down,0", "p3,up,{on}", "p4,up,9", "p5,down,0"])
+    _ = feed(on, ["p1,down,0", "p2,down,0", "p3,{shut},0", "p4,{shut},0"], unit: "10E,sw2,B")
+    if on == 0 {
+      _ = feed(on, ["p1,down,0"], unit: "10E,sw3,C")
+      _ = output(on, "mark emergency sw1 p5")
+    }
+
+    if on == 90 { _ = output(on, "notice sw2 p1 p2 p3 p4") }
+    if on == 104 { _ = output(on, "trial sw2 p2 p3 p4") }
+    if on == 135 { _ = output(on, "release sw2 p4") }
+  }
+}
+
+test "the summary counts each port once" with scenarios {
+  with_tool(() => {
+    set_up_hospital()
+    expect output(140, "summary") == """
+      closet  ports  marked  counting  unobserved  blocked  candidate  notice  trial  released  recoverable
+      3W          5       1         1           0        1          2       0      0         0            2
+      10E         5       0         0           1        0          0       1      2         1            3
+      total      10       1         1           1        1          2       1      2         1            5
+
+      """
+  })
+}
+
 test "one bad export stops the whole import" with scenarios {
   with_tool(() => {
     _ = feed(0, ["p1,down,5"])
