@@ -9,6 +9,7 @@ import ./socket { Mark, Step }
 import ./storage { Unreadable }
 import ./survey
 import ./wording
+import ./worklist
 
 // Finds switch ports that are really unused, from months of exported counters.
 data Options {
@@ -19,6 +20,7 @@ data Options {
 
 type Command =
   | add(files: Files)                             // add the readings in CSV exports
+  | worklist(WorklistOptions)                     // print what to do in each closet
   | summary                                       // count the recoverable ports in each closet
   | show(switch: Text, port: Text)                // print the evidence about a port
   | mark(kind: Mark, switch: Text, ports: Ports)  // never propose these ports
@@ -27,6 +29,11 @@ type Command =
   | trial(switch: Text, ports: Ports)             // record that a trial shutdown is beginning
   | release(switch: Text, ports: Ports)           // record that ports are being freed
   | cancel(switch: Text, ports: Ports)            // call off a release, and restart the count
+
+data WorklistOptions {
+  closet: Text?,  // only this closet
+  csv: Bool,      // write CSV, for a spreadsheet
+}
 
 type Files = List<cli.File> where it.size > 0
 type Ports = List<Text> where it.size > 0
@@ -50,6 +57,7 @@ fn run(options: Options) -> Text {
         (edit ledger) => reports.receipt(ledger.add_snapshots(snapshots)),
       )
     }
+    :worklist(wanted) => worklist.report(storage.load(path), now, wanted.closet, wanted.csv)
     :summary => survey.summary(storage.load(path), now)
     :show(switch, port) => reports.evidence(storage.load(path), switch, port, now)
     :mark(kind, switch, ports) => change_each(path, ports, (edit ledger, port) => {

@@ -157,6 +157,31 @@ test "the summary counts each port once" with scenarios {
   })
 }
 
+test "the work list has each closet's tasks, in order" with scenarios {
+  with_tool(() => {
+    set_up_hospital()
+    expect output(140, "worklist") == """
+      Closet 3W
+        inspect  sw1  p4   quiet for 140 days, but its link is up: see what's plugged in
+        notice   sw1  p2   quiet for 140 days
+        notice   sw1  p10  quiet for 140 days
+
+      Closet 10E
+        check      sw3      last seen 2026-01-01 00:00 UTC: export, replace or retire it
+        trial      sw2  p1  quiet for 140 days, on notice since 2026-04-01
+        shut down  sw2  p2  on trial shutdown since 2026-04-15, but enabled in the latest export
+        release    sw2  p3  quiet for 140 days, on trial shutdown since 2026-04-15
+
+      """
+    expect output(151, "worklist --closet 3w --csv").lines() == [
+      "closet,action,switch,port,reason",
+      "3W,trace,sw1,p5,emergency port in no current export: this holds the closet's proposals",
+      `3W,check,sw1,,"last seen 2026-05-21 00:00 UTC: export, replace or retire it"`,
+    ]
+    expect refusal(140, "worklist --closet 9Z") == "there's no closet named 9Z"
+  })
+}
+
 test "one bad export stops the whole import" with scenarios {
   with_tool(() => {
     _ = feed(0, ["p1,down,5"])

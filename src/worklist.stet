@@ -1,0 +1,119 @@
+// What to do in each closet.
+import csv
+import unicode
+import ./exports { Unit }
+import ./ledger { Ledger, Refusal }
+import ./names { key, sort_key }
+import ./survey { Finding }
+import ./wording
+
+// In the order that they're listed in.
+table Action | text: Str   | is_proposal: Bool {
+  trace      | "trace"     | false
+  check      | "check"     | false
+  inspect    | "inspect"   | false
+  notice     | "notice"    | true
+  trial      | "trial"     | true
+  shut_down  | "shut down" | true
+  release    | "release"   | true
+}
+
+// A task for a whole switch has no port.
+data Task { action: Action, unit: Unit, port_name: Text, reason: Text }
+
+fn tasks(ledger: Ledger, now: Moment) -> List<Task> {
+  // A marked port is never proposed.
+  claim every task in result {
+    if task.action.is_proposal { ledger.mark_of(task.unit.name, task.port_name) is none }
+  }
+
+  var list = missing_equipment(ledger, now)
+  for finding in survey.findings(ledger, now) {
+    if task_for(finding) is some(task) { list.push(task) }
+  }
+
+  list
+}
+
+fn task_for(finding: Finding) -> Task? {
+  socket = finding.socket
+  quiet = "quiet for {wording.whole_days(socket.history.quiet())}"
+  stage = wording.stage(socket.stage)
+  (action, reason) = match finding.status {
+    :ready(:notice) => (Action.notice, quiet)
+    :ready(:trial) => (Action.trial, "{quiet}, {stage}")
+    :ready(:release) => (Action.release, "{quiet}, {stage}")
+    :not_shut_down => (Action.shut_down, "{stage}, but enabled in the latest export")
+    :link_up => (Action.inspect, "{quiet}, but its link is up: see what's plugged in")
+    :unobserved if socket.stage is not :watching =>
+      (Action.check, "{stage}, but in no current export")
+    :unobserved | :marked(_) | :released | :waiting(_, _) | :held => return none
+  }
+
+  Task { action, unit: finding.unit, port_name: socket.name, reason }
+}
+
+fn missing_equipment(ledger: Ledger, now: Moment) -> List<Task> {
+  claim every task in result { not task.action.is_proposal }
+
+  var list = List<Task>()
+  for lost in ledger.missing_marked_ports(now) {
+    reason = "{lost.mark.name} port in no current export: this holds the closet's proposals"
+    list.push(Task { action: :trace, unit: lost.unit, port_name: lost.name, reason })
+  }
+
+  for switch in ledger.outgoing {
+    reason = "was serial {switch.unit.serial} in this closet: replace or retire it"
+    list.push(Task { action: :check, unit: switch.unit, port_name: "", reason })
+  }
+
+  for _, switch in ledger.switches {
+    if switch.sockets.any((_, socket) => socket.is_observed(ledger.policy, now)) { continue }
+    reason = "last seen {wording.moment(switch.last_seen)}: export, replace or retire it"
+    list.push(Task { action: :check, unit: switch.unit, port_name: "", reason })
+  }
+
+  list
+}
+
+pub fn report(ledger: Ledger, now: Moment, closet: Text?, as_csv: Bool) -> Text {
+  var list = tasks(ledger, now)
+  if closet is some(name) {
+    list.retain(task => key(task.unit.closet) == key(name))
+    if list.is_empty()
+        and not ledger.switches.any((_, switch) => key(switch.unit.closet) == key(name)) {
+      fail Refusal { message: "there's no closet named {name}" }
+    }
+  }
+
+  list.sort_by(
+    task => (
+      sort_key(task.unit.closet),
+      key(task.unit.closet),
+      Int(task.action),
+      sort_key(task.unit.name),
+      sort_key(task.port_name),
+    )
+  )
+  if as_csv { spreadsheet(list) } else { by_closet(list) }
+}
+
+fn Task.cells(self) -> List<Text> { [@action.text, @unit.name, @port_name, @reason] }
+
+fn by_closet(sorted: [Task]) -> Text {
+  if sorted.is_empty() { return "There's nothing to do.\n" }
+  var sections = List<Text>()
+  for group in sorted.chunks_by(task => key(task.unit.closet)) {
+    rows = group.map(task => [""] + task.cells())
+    sections.push("Closet {group[0].unit.closet}\n{unicode.format_table(rows, [])}")
+  }
+
+  sections.join("\n")
+}
+
+fn spreadsheet(list: [Task]) -> Text {
+  var sheet = csv.Writer.for_people(',', [:words, :general, :words, :words])
+  sheet.write_row(["closet", "action", "switch", "port", "reason"])
+  for task in list { sheet.write_row([task.unit.closet] + task.cells()) }
+  sheet.take_text()
+}
