@@ -182,6 +182,23 @@ test "the work list has each closet's tasks, in order" with scenarios {
   })
 }
 
+test "a port whose trial is called off stays on the list until it's enabled" with scenarios {
+  with_tool(() => {
+    set_up_hospital()
+    _ = output(140, "mark emergency sw2 p3")
+
+    // p2 was used just before it was shut down.
+    for on in [141, 142] {
+      _ = feed(on, ["p2,disabled,64", "p3,disabled,0"], unit: "10E,sw2,B")
+    }
+
+    list = output(142, "worklist --csv")
+    expect list.contains("10E,enable,sw2,p2,") and list.contains("10E,enable,sw2,p3,")
+    _ = feed(143, ["p2,down,64", "p3,up,64"], unit: "10E,sw2,B")
+    expect not output(143, "worklist").contains("enable")
+  })
+}
+
 test "one bad export stops the whole import" with scenarios {
   with_tool(() => {
     _ = feed(0, ["p1,down,5"])

@@ -14,6 +14,8 @@ pub type Socket {
   pub readonly name: Text,
   pub readonly history: History,
   pub readonly stage: Stage = :watching,
+  // Its shutdown was called off, and no export has shown it enabled since.
+  pub readonly needs_enabling: Bool = false,
 }
 
 pub Socket is Bytes
@@ -49,7 +51,8 @@ pub fn Socket.observe(edit self, next: Reading, max_gap: Duration) -> Outcome {
   }
 
   verdict = @history.record(next, max_gap)
-  if verdict is :traffic { @stage = :watching }
+  if next.link is not :disabled { @needs_enabling = false }
+  if verdict is :traffic { @call_off() }
   :judged(verdict)
 }
 
@@ -57,6 +60,11 @@ pub fn Socket.start_over(edit self, origin: Origin) {
   claim @is_starting_over()
 
   @history = History(@history.latest, origin)
+  @call_off()
+}
+
+fn Socket.call_off(edit self) {
+  if @stage is :on_trial(_) | :released(_) { @needs_enabling = true }
   @stage = :watching
 }
 
@@ -144,6 +152,8 @@ pub fn Socket.advance(edit self, step: Step, given: Circumstances) -> Bool {
   }
 
   if @status(given) != :ready(step) { return false }
+
+  if step is :trial { @needs_enabling = false }
 
   // The exporter's clock may be a little ahead of ours.
   start = max(given.now, @history.latest.at)

@@ -9,6 +9,7 @@ import ./wording
 
 // In the order that they're listed in.
 table Action | text: Str   | is_proposal: Bool {
+  enable     | "enable"    | false
   trace      | "trace"     | false
   check      | "check"     | false
   inspect    | "inspect"   | false
@@ -30,6 +31,15 @@ fn tasks(ledger: Ledger, now: Moment) -> List<Task> {
   var list = missing_equipment(ledger, now)
   for finding in survey.findings(ledger, now) {
     if task_for(finding) is some(task) { list.push(task) }
+    if finding.socket.needs_enabling {
+      reason = "its release was called off: make sure that it's enabled and patched"
+      list.push(Task {
+        action: :enable,
+        unit: finding.unit,
+        port_name: finding.socket.name,
+        reason,
+      })
+    }
   }
 
   list
@@ -112,7 +122,7 @@ fn by_closet(sorted: [Task]) -> Text {
 }
 
 fn spreadsheet(list: [Task]) -> Text {
-  var sheet = csv.Writer.for_people(',', [:words, :general, :words, :words])
+  var sheet = csv.Writer.for_people(',')
   sheet.write_row(["closet", "action", "switch", "port", "reason"])
   for task in list { sheet.write_row([task.unit.closet] + task.cells()) }
   sheet.take_text()
