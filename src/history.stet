@@ -142,3 +142,36 @@ pub fn History.is_contradicted_by(self, late: Reading) -> Bool {
   previous = @periods.last_where(period => period.to < late.at)
   not late.counters.are_zero() and previous?.counters != late.counters
 }
+
+// Continues the count that this port's cable had on an earlier switch. Returns false if this port
+// has had a reason of its own to restart, which makes the earlier count void.
+pub fn History.follow(edit self, earlier: History) -> Bool {
+  require earlier.latest.at <= @latest.at
+
+  // The changeover adds no quiet time, and nor does the new port's wait for its cable.
+  claim every moment: Moment {
+    if @counts(moment) {
+      (result and earlier.counts(moment))
+        or ((old self).counts(moment) and moment > earlier.latest.at)
+    }
+  }
+
+  claim every moment: Moment {
+    if result and earlier.counts(moment) { @counts(moment) }
+  }
+
+  is_unbroken = @origin is :first_seen and not reading.shows_traffic(earlier.latest, @first)
+
+  // If the two switches ran side by side, nothing says when the cable moved.
+  if @first.at <= earlier.latest.at { self = History(@latest, :recabled) }
+  if is_unbroken {
+    self = History {
+      ..self,
+      origin: earlier.origin,
+      first: earlier.first,
+      periods: earlier.periods + @periods,
+    }
+  }
+
+  is_unbroken
+}

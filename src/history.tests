@@ -62,3 +62,27 @@ test "no day on which a simulated port was used is ever counted" (events: List<E
   // Feeding in the same exports again is harmless.
   expect not exported.any(again => history.is_contradicted_by(again))
 }
+
+test "a count follows its cable, without the time of the changeover" {
+  var history = history_of([seen(40, booted: 35), seen(45, booted: 35)])
+  expect history.follow(history_of([seen(0, 5), seen(30, 5)]))
+  expect history.quiet() == 24h * 35
+}
+
+test "a count follows a switch that was only renamed" {
+  var history = history_of([seen(40, 5)])
+  expect history.follow(history_of([seen(0, 5), seen(30, 5)]))
+  expect history.quiet() == 24h * 30
+}
+
+test "traffic on the new switch voids the old count, even before its first export" {
+  var history = history_of([seen(40, each(0, 5), booted: 35), seen(45, 5, booted: 35)])
+  expect not history.follow(history_of([seen(0, 5), seen(30, 5)]))
+  expect history.first.at >= day(40)
+}
+
+test "a new switch that stood idle lends no quiet time to a busy cable" {
+  var history = history_of([seen(0), seen(30), seen(60)])
+  _ = history.follow(history_of([seen(0, 5), seen(30, 900)]))
+  expect history.quiet() == 0s
+}

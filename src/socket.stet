@@ -68,6 +68,17 @@ fn Socket.call_off(edit self) {
   @stage = :watching
 }
 
+// Takes over from the port that this one's cable came from.
+pub fn Socket.follow(edit self, earlier: Socket) {
+  require earlier.history.latest.at <= @history.latest.at
+
+  // Any release of this port was about another cable.
+  @call_off()
+  @stage = earlier.stage
+  @needs_enabling = @needs_enabling or earlier.needs_enabling
+  if not @history.follow(earlier.history) { @call_off() }
+}
+
 // Everything outside a port that bears on its next step.
 pub data Circumstances { policy: Policy, now: Moment, mark: Mark?, is_closet_held: Bool }
 

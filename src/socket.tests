@@ -62,3 +62,17 @@ test "a mark, a held closet, old evidence and a live link each stop a proposal" 
   socket.see(seen(91, link: :up))
   expect socket.status(on(91)) == :link_up
 }
+
+test "a trial follows its cable, and has to be served on the new switch" {
+  var earlier = after_steps(2)
+  for number in [105, 135] { earlier.see(seen(number, link: :disabled)) }
+  var socket = Socket("Gi1", seen(140, booted: 138, link: :disabled))
+  socket.follow(earlier)
+  expect socket.status(on(140)) == :waiting(:release, days(30))
+}
+
+test "traffic on the new switch cancels the old one's pending release" {
+  var socket = Socket("Gi1", seen(140, 1, booted: 138))
+  socket.follow(after_steps(each(1..4)))
+  expect socket.stage == :watching and socket.history.quiet() == 0s
+}
