@@ -1,3 +1,4 @@
+import ./rows { BadLine }
 import ./samples { day, seen }
 
 const header = "time,closet,switch,serial,port,link,uptime,in,out,cleared\n"
@@ -38,19 +39,19 @@ test "a bad cell is refused with its line" {
     ("Gi1", " ", `"port" is blank`),
     ("3W", "3\u{1b}W", `"closet" has a control character`),
   )
-  expect parse(header + good_row + good_row.replace(good, bad), day(10)) fails BadExport {
+  expect parse(header + good_row + good_row.replace(good, bad), day(10)) fails BadLine {
     line: 3,
     problem,
   }
 }
 
 test "a missing column is refused" {
-  expect parse(header.replace("serial", "x"), day(0)) fails BadExport {
+  expect parse(header.replace("serial", "x"), day(0)) fails BadLine {
     line: 1,
     problem: `there's no column "serial"`,
   }
 
-  expect parse("", day(0)) fails BadExport { line: 1, .. }
+  expect parse("", day(0)) fails BadLine { line: 1, .. }
 }
 
 test "a damaged export is read or refused, without a crash" (position: u16, byte: u8?) {

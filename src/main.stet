@@ -2,9 +2,10 @@
 import cli
 import io
 import system
-import ./exports { BadExport, Snapshot }
+import ./exports { Snapshot }
 import ./ledger { Ledger, Refusal }
 import ./reports
+import ./rows { BadLine }
 import ./socket { Mark, Step }
 import ./storage { Unreadable }
 import ./survey
@@ -101,7 +102,7 @@ fn change_each(
 fn read_exports(files: [cli.File], now: Moment) -> List<Snapshot> {
   var snapshots = List<Snapshot>()
   for file in files {
-    snapshots += exports.parse(io.read_text(file.path()), now) catch BadExport(bad) {
+    snapshots += exports.parse(io.read_text(file.path()), now) catch BadLine(bad) {
       fail Refusal { message: "{file.text()}: line {bad.line}: {bad.problem}" }
     }
   }
