@@ -1,10 +1,17 @@
 // Reads the CSV files that administrators export, which have a row for each reading of a port.
 import time
+import ./names { key }
 import ./reading { Counters, Link, Reading, clock_tolerance }
 import ./rows { Row }
 
 // One piece of hardware, under one name, in one closet.
 pub data Unit { closet: Text, name: Text, serial: Text }
+
+pub fn Unit.is_same(self, other: Unit) -> Bool {
+  key(@name) == key(other.name)
+    and key(@serial) == key(other.serial)
+    and key(@closet) == key(other.closet)
+}
 
 // Readings that were taken from one switch at one time.
 pub data Snapshot { unit: Unit, at: Moment, readings: List<(Text, Reading)> }

@@ -1,6 +1,9 @@
 // Everything that's remembered between runs, and the changes that can be made to it. A change that
 // fails may be half made, so its ledger is dropped and not saved.
+part replacement
+
 import bytes { Bytes }
+import ./cabling { Cabling }
 import ./exports { Snapshot, Unit }
 import ./names { NameKey, key }
 import ./policy { Policy, days }
@@ -13,6 +16,7 @@ pub type Ledger {
   pub readonly switches: Map<NameKey, Switch> = Map(),
   // Switches whose names have been taken by other units, oldest first.
   pub readonly outgoing: List<Switch> = [],
+  retired: List<Retired> = [],
   // By switch and port. They're kept apart from the switches, so that they outlast the hardware.
   pub readonly marks: Map<(NameKey, NameKey), Mark> = Map(),
 }
@@ -55,8 +59,13 @@ pub fn Ledger.add_snapshots(edit self, take snapshots: List<Snapshot>) -> Receip
 fn Ledger.add_snapshot(edit self, snapshot: Snapshot, edit receipt: Receipt) {
   unit = snapshot.unit
   max_gap = days(@policy.max_gap_days)
+  if @is_retired(unit, snapshot.at) {
+    receipt.from_former_switches += snapshot.readings.size
+    return
+  }
+
   edit current = @switches.get_or_insert_by(key(unit.name), () => Switch(snapshot))
-  if current.is_unit(unit) {
+  if current.unit.is_same(unit) {
     current.observe(snapshot, max_gap, edit receipt)
   } else if snapshot.at > current.last_seen {
     receipt.alerts.push(:changed_unit(current.unit, unit))
@@ -67,7 +76,7 @@ fn Ledger.add_snapshot(edit self, snapshot: Snapshot, edit receipt: Receipt) {
       message: "two switches are named {unit.name} at once: {current.unit.serial} in "
         + "{current.unit.closet}, and {unit.serial} in {unit.closet}",
     }
-  } else if edit @outgoing.last_where(former => former.is_unit(unit)) is some(former) {
+  } else if edit @outgoing.last_where(former => former.unit.is_same(unit)) is some(former) {
     former.observe(snapshot, max_gap, edit receipt)
   } else {
     receipt.from_former_switches += snapshot.readings.size

@@ -66,3 +66,22 @@ test "a marked port that goes missing holds its own closet, and no other" {
   ledger.unmark("sw1", "p1")
   expect ledger.status(successor.name, "p2", day(100)) == :ready(:notice)
 }
+
+test "when two cables trade places, both ports end up marked" {
+  var ledger = quiet_for_90_days()
+  _ = ledger.mark("sw1", "p1", :emergency)
+  ledger.see(unit_b, [seen(95)])
+  _ = ledger.replace_switch("sw1", "sw1", cabling.parse("old,new\np1,p2\np2,p1"), false, day(95))
+  expect ledger.status("sw1", each("p1", "p2"), day(95)) == :marked(:emergency)
+}
+
+test "a count can't skip the traffic on a switch in between" {
+  var ledger = quiet_for_90_days()
+  ledger.see(unit_b, [seen(91), seen(92, 64)])
+  ledger.see(Unit { ..unit_a, serial: "C" }, [seen(95)])
+  for _ in 0..2 {
+    _ = ledger.replace_switch("sw1", "sw1", Cabling {}, false, day(95))
+  }
+
+  expect ledger.quiet_days("sw1", "p1") == 0 and ledger.outgoing.is_empty()
+}

@@ -2,7 +2,8 @@
 import cli
 import io
 import system
-import ./exports { Snapshot }
+import ./cabling { Cabling }
+import ./exports
 import ./ledger { Ledger, Refusal }
 import ./reports
 import ./rows { BadLine }
@@ -20,16 +21,23 @@ data Options {
 }
 
 type Command =
-  | add(files: Files)                             // add the readings in CSV exports
-  | worklist(WorklistOptions)                     // print what to do in each closet
-  | summary                                       // count the recoverable ports in each closet
-  | show(switch: Text, port: Text)                // print the evidence about a port
+  | add(files: Files)  // add the readings in CSV exports
+  | worklist(WorklistOptions)  // print what to do in each closet
+  | summary  // count the recoverable ports in each closet
+  | show(switch: Text, port: Text)  // print the evidence about a port
   | mark(kind: Mark, switch: Text, ports: Ports)  // never propose these ports
-  | unmark(switch: Text, ports: Ports)            // take marks away
-  | notice(switch: Text, ports: Ports)            // record that notice is being given
-  | trial(switch: Text, ports: Ports)             // record that a trial shutdown is beginning
-  | release(switch: Text, ports: Ports)           // record that ports are being freed
-  | cancel(switch: Text, ports: Ports)            // call off a release, and restart the count
+  | unmark(switch: Text, ports: Ports)  // take marks away
+  | notice(switch: Text, ports: Ports)  // record that notice is being given
+  | trial(switch: Text, ports: Ports)  // record that a trial shutdown is beginning
+  | release(switch: Text, ports: Ports)  // record that ports are being freed
+  | cancel(switch: Text, ports: Ports)  // call off a release, and restart the count
+  | replace(old_switch: Text, new_switch: Text?, ReplaceOptions)  // follow cables to a new switch
+  | retire(switch: Text)  // forget a switch that's gone
+
+data ReplaceOptions {
+  map: cli.File?,   // CSV with the columns old and new, for ports whose names differ
+  drop_rest: Bool,  // forget unmarked ports that have no place on the new switch
+}
 
 data WorklistOptions {
   closet: Text?,  // only this closet
@@ -51,7 +59,7 @@ fn run(options: Options) -> Text {
   now = options.now else Clock.now()
   match options.command {
     :add(files) => {
-      snapshots = read_exports(files, now)
+      snapshots = files.flat_map(file => read_csv(file, text => exports.parse(text, now)))
       storage.change(
         path,
         may_create: true,
@@ -76,6 +84,17 @@ fn run(options: Options) -> Text {
       was = ledger.cancel(switch, port)
       "{switch} {port} starts its count again.{wording.undoing(was)}"
     })
+    :replace(old_name, new_name, how) => {
+      cables = if how.map is some(file) { read_csv(file, cabling.parse) } else { Cabling {} }
+      storage.change(path, may_create: false, (edit ledger) => {
+        reports.handover(
+          ledger.replace_switch(old_name, new_name else old_name, cables, how.drop_rest, now)
+        )
+      })
+    }
+    :retire(switch) => storage.change(path, may_create: false, (edit ledger) => {
+      "{wording.unit(ledger.retire(switch, now))} is retired.\n"
+    })
   }
 }
 
@@ -99,15 +118,10 @@ fn change_each(
   })
 }
 
-fn read_exports(files: [cli.File], now: Moment) -> List<Snapshot> {
-  var snapshots = List<Snapshot>()
-  for file in files {
-    snapshots += exports.parse(io.read_text(file.path()), now) catch BadLine(bad) {
-      fail Refusal { message: "{file.text()}: line {bad.line}: {bad.problem}" }
-    }
+fn read_csv<T: Owned>(file: cli.File, parse: fn(Str) -> T fails BadLine) -> T {
+  parse(io.read_text(file.path())) catch BadLine(bad) {
+    fail Refusal { message: "{file.text()}: line {bad.line}: {bad.problem}" }
   }
-
-  snapshots
 }
 
 fn main() -> u8 {

@@ -199,6 +199,55 @@ test "a port whose trial is called off stays on the list until it's enabled" wit
   })
 }
 
+test "evidence follows new hardware under the same name, once it's confirmed" with scenarios {
+  with_tool(() => {
+    feed_90_days(["p1,down,5", "p2,down,5", "p3,down,5"])
+    _ = output(90, "mark emergency sw1 p1")
+    expect refusal(90, "replace sw1") == "no export has shown a new switch named sw1"
+    expect feed(95, ["p1,down,0", "p2,down,0", "p3,down,7"], "3W,sw1,B", booted: 93)
+      .contains("CHANGED")
+    expect not output(95, "worklist").contains("notice")
+    expect output(95, "replace sw1") == """
+      sw1 (serial A, closet 3W) is replaced by sw1 (serial B, closet 3W).
+      Ports followed: 3. Ports dropped: 0.
+      sw1 p1 is marked emergency.
+
+      """
+    expect output(95, "worklist") == "Closet 3W\n  notice  sw1  p2  quiet for 90 days\n"
+  })
+}
+
+test "a mark follows its cable to a renumbered port, and can't be dropped" with scenarios {
+  with_tool(() => {
+    feed_90_days(["p1,down,5", "p2,down,5", "p3,down,5"])
+    _ = output(90, "mark emergency sw1 p1")
+    _ = feed(95, ["p2,down,0", "p3,down,0"], "3W,sw2,B", booted: 93)
+    expect refusal(95, "replace sw1 sw2 --drop-rest")
+      == "sw1 p1 is marked emergency: give its new port with --map"
+    write_file("map.csv", "old,new\np1,p9\n")
+    expect refusal(95, "replace sw1 sw2 --map map.csv") == "the new switch has no port named p9"
+    write_file("map.csv", "old,new\np1,p2\n")
+    expect refusal(95, "replace sw1 sw2 --map map.csv").starts_with("sw1 p2 has no place")
+    expect output(95, "replace sw1 sw2 --map map.csv --drop-rest")
+      .ends_with("Ports dropped: 1.\nsw2 p2 is marked emergency.\n")
+
+    // The old exports don't bring the old switch back.
+    feed_90_days(["p1,down,5", "p2,down,5", "p3,down,5"])
+    expect output(95, "worklist") == "Closet 3W\n  notice  sw2  p3  quiet for 90 days\n"
+  })
+}
+
+test "a switch can't be retired while it has a marked port" with scenarios {
+  with_tool(() => {
+    feed_90_days(["p1,down,5"])
+    _ = output(90, "mark uplink sw1 p1")
+    expect refusal(120, "retire sw1").starts_with("sw1 p1 is marked uplink")
+    _ = output(120, "unmark sw1 p1")
+    expect output(120, "retire sw1") == "sw1 (serial A, closet 3W) is retired.\n"
+    expect output(120, "worklist") == "There's nothing to do.\n"
+  })
+}
+
 test "one bad export stops the whole import" with scenarios {
   with_tool(() => {
     _ = feed(0, ["p1,down,5"])

@@ -1,7 +1,7 @@
 // What the commands print.
 import unicode
 import ./history { Origin }
-import ./ledger { Ledger }
+import ./ledger { Handover, Ledger }
 import ./socket { Outcome }
 import ./switch { Alert, Receipt }
 import ./wording
@@ -34,8 +34,19 @@ fn describe_alert(alert: Alert) -> Text {
   match alert {
     :canceled(unit, port_name, was) =>
       "CANCELED: {unit.name} {port_name} in {unit.closet} had traffic.{wording.undoing(was)}"
-    :changed_unit(was, now) => "CHANGED: {wording.unit(was)} is now {wording.unit(now)}."
+    :changed_unit(was, now) => "CHANGED: {wording.unit(was)} is now {wording.unit(now)}. "
+      + "If it has the same cables, `replace` carries the evidence over."
   }
+}
+
+pub fn handover(done: Handover) -> Text {
+  var text = "{wording.unit(done.from)} is replaced by {wording.unit(done.to)}.\n"
+  text += "Ports followed: {done.moved}. Ports dropped: {done.dropped}.\n"
+  for marked in done.marked {
+    text += "{marked.unit.name} {marked.name} is marked {marked.mark.name}.\n"
+  }
+
+  text
 }
 
 // All the evidence about one port.

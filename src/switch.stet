@@ -7,12 +7,6 @@ pub data Switch { unit: Unit, last_seen: Moment, sockets: Map<NameKey, Socket> =
 
 pub fn Switch.new(first: Snapshot) -> Switch { Switch { unit: first.unit, last_seen: first.at } }
 
-pub fn Switch.is_unit(self, unit: Unit) -> Bool {
-  key(@unit.name) == key(unit.name)
-    and key(@unit.serial) == key(unit.serial)
-    and key(@unit.closet) == key(unit.closet)
-}
-
 // Something in an import that an administrator has to act on.
 pub type Alert =
   | canceled(unit: Unit, port_name: Text, was: Stage)

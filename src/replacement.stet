@@ -1,0 +1,131 @@
+// Switches that are replaced or removed.
+part of ledger
+
+// A switch that's gone. Its exports up to this time don't bring it back.
+pub data Retired { unit: Unit, at: Moment }
+
+pub data Handover { from: Unit, to: Unit, moved: Int, dropped: Int, marked: List<MarkedPort> }
+
+// Moves each port's mark, count and stage to where its cable went. The two names are the same if
+// the new switch took the old one's. With `may_drop`, an unmarked port needn't have a new place.
+pub fn Ledger.replace_switch(
+  edit self,
+  old_name: Str,
+  new_name: Str,
+  cabling: Cabling,
+  may_drop: Bool,
+  now: Moment,
+) -> Handover {
+  earlier = @take_replaced(old_name, new_name)
+  routes = plan_routes(earlier, @switch_named(new_name), cabling)
+  @carry_marks(earlier, new_name, routes)
+  edit successor = @switches.get(key(new_name)) else panic("its routes have just been planned")
+  for old_port, socket in earlier.sockets {
+    if routes.get(old_port) is some(new_port) {
+      edit target = successor.sockets.get(new_port) else panic("a route ends at a known port")
+      if target.history.latest.at < socket.history.latest.at {
+        fail Refusal { message: "import a newer reading of {new_name} {target.name} first" }
+      }
+
+      target.follow(socket)
+    } else if not may_drop {
+      fail Refusal {
+        message: "{old_name} {socket.name} has no place on the new switch: use --map or --drop-rest",
+      }
+    }
+  }
+
+  @remember_retired(earlier, now)
+  current = @switch_named(new_name)
+  Handover {
+    from: earlier.unit,
+    to: current.unit,
+    moved: routes.size,
+    dropped: earlier.sockets.size - routes.size,
+    marked: @marked_ports(current, _ => true),
+  }
+}
+
+// Switches that shared a name are taken newest first, so that no count skips over one's traffic.
+fn Ledger.take_replaced(edit self, old_name: Str, new_name: Str) -> Switch {
+  position = @outgoing.find_last_where(switch => key(switch.unit.name) == key(old_name))
+  if key(old_name) == key(new_name) {
+    return @outgoing.remove(position
+      else fail Refusal { message: "no export has shown a new switch named {new_name}" })
+  }
+
+  if position is not none {
+    fail Refusal { message: "replace or retire the earlier switch named {old_name} first" }
+  }
+
+  @switches.swap_remove(key(old_name)) else fail no_such_switch(old_name)
+}
+
+// The new port for each old one that has a place.
+fn plan_routes(earlier: Switch, successor: Switch, cabling: Cabling) -> Map<NameKey, NameKey> {
+  for from, to in cabling.moves {
+    if not earlier.sockets.has(from) {
+      fail Refusal { message: "the old switch has no port named {Text(from)}" }
+    }
+
+    if not successor.sockets.has(to) {
+      fail Refusal { message: "the new switch has no port named {Text(to)}" }
+    }
+  }
+
+  var routes = Map<NameKey, NameKey>()
+  for from, _ in earlier.sockets {
+    if cabling.destination(from) is some(to) and successor.sockets.has(to) { routes[from] = to }
+  }
+
+  routes
+}
+
+fn Ledger.carry_marks(edit self, earlier: Switch, new_name: Str, routes: Map<NameKey, NameKey>) {
+  // Every marked port has a place on the new switch, and that place is marked.
+  claim if succeeds {
+    every from, _ in earlier.sockets {
+      if (old @marks).has((key(earlier.unit.name), from)) {
+        routes.get(from) is some(to) and @marks.has((key(new_name), to))
+      }
+    }
+  }
+
+  before = copy @marks
+  (old_key, new_key) = (key(earlier.unit.name), key(new_name))
+  for from, socket in earlier.sockets {
+    mark = before.get((old_key, from)) else continue
+    to = routes.get(from) else fail Refusal {
+      message: "{earlier.unit.name} {socket.name} is marked {mark.name}: give its new port with --map",
+    }
+
+    @marks[(new_key, to)] = mark
+  }
+}
+
+// Forgets a switch that has no successor. Of several that shared a name, it's the oldest.
+pub fn Ledger.retire(edit self, name: Str, now: Moment) -> Unit {
+  switch = if @outgoing.find_where(former => key(former.unit.name) == key(name)) is some(position) {
+    @outgoing.remove(position)
+  } else {
+    @switches.swap_remove(key(name)) else fail no_such_switch(name)
+  }
+
+  if @marked_ports(switch, _ => true).first() is some(marked) {
+    fail Refusal {
+      message: "{name} {marked.name} is marked {marked.mark.name}: trace its cable, and unmark it first",
+    }
+  }
+
+  @remember_retired(switch, now)
+  switch.unit
+}
+
+fn Ledger.remember_retired(edit self, switch: Switch, now: Moment) {
+  @retired.push(Retired { unit: switch.unit, at: max(now, switch.last_seen) })
+}
+
+fn Ledger.is_retired(self, unit: Unit, at: Moment) -> Bool {
+  is_back = @switches.get(key(unit.name)) is some(current) and current.unit.is_same(unit)
+  not is_back and @retired.any(gone => at <= gone.at and gone.unit.is_same(unit))
+}
