@@ -59,9 +59,8 @@ pub fn Ledger.add_snapshots(edit self, take snapshots: List<Snapshot>) -> Receip
 fn Ledger.add_snapshot(edit self, snapshot: Snapshot, edit receipt: Receipt) {
   unit = snapshot.unit
   max_gap = days(@policy.max_gap_days)
-  if @is_retired(unit, snapshot.at) {
-    receipt.from_former_switches += snapshot.readings.size
-    return
+  if @retired_source(snapshot) is some(gone) {
+    return @review_retired(gone, snapshot, edit receipt)
   }
 
   edit current = @switches.get_or_insert_by(key(unit.name), () => Switch(snapshot))

@@ -85,3 +85,18 @@ test "a count can't skip the traffic on a switch in between" {
 
   expect ledger.quiet_days("sw1", "p1") == 0 and ledger.outgoing.is_empty()
 }
+
+test "a replaced switch's late export still cancels the release of its cable" {
+  var ledger = quiet_for_90_days()
+  for name in ["p1", "p2"] { ledger.advance("sw1", name, :notice, day(90)) }
+  ledger.see(unit_b, [seen(95)])
+  _ = ledger.replace_switch("sw1", "sw1", Cabling {}, false, day(95))
+  ledger.see(Unit { closet: "3W", name: "sw2", serial: "C" }, [seen(97)])
+  _ = ledger.replace_switch("sw1", "sw2", cabling.parse("old,new\np1,p2\np2,p1"), false, day(97))
+
+  ledger.see(unit_a, [seen(90)])
+  late = Snapshot { unit: unit_a, at: day(92), readings: [("p1", seen(92, 64)), ("p2", seen(92))] }
+  expect ledger.add_snapshots([late]).alerts.size == 1
+  expect ledger.status("sw2", "p2", day(97)) == :waiting(:notice, days(90))
+  expect ledger.status("sw2", "p1", day(97)) == :waiting(:trial, days(14))
+}

@@ -2,7 +2,16 @@
 part of ledger
 
 // A switch that's gone. Its exports up to this time don't bring it back.
-pub data Retired { unit: Unit, at: Moment }
+pub data Retired {
+  unit: Unit,
+  at: Moment,
+  successor: Unit? = none,                // The switch that has its cables now.
+  routes: Map<NameKey, NameKey> = Map(),  // The port there for each of its own.
+}
+
+fn Retired.new(switch: Switch, now: Moment) -> Retired {
+  Retired { unit: switch.unit, at: max(now, switch.last_seen) }
+}
 
 pub data Handover { from: Unit, to: Unit, moved: Int, dropped: Int, marked: List<MarkedPort> }
 
@@ -35,7 +44,13 @@ pub fn Ledger.replace_switch(
     }
   }
 
-  @remember_retired(earlier, now)
+  for edit gone in @retired {
+    if not (gone.successor is some(unit) and unit.is_same(earlier.unit)) { continue }
+    gone.successor = successor.unit
+    gone.routes = Map.of_pairs(gone.routes.filter_map((from, via) => (from, try routes.get(via))))
+  }
+
+  @retired.push(Retired { ..Retired(earlier, now), successor: successor.unit, routes })
   current = @switch_named(new_name)
   Handover {
     from: earlier.unit,
@@ -117,15 +132,28 @@ pub fn Ledger.retire(edit self, name: Str, now: Moment) -> Unit {
     }
   }
 
-  @remember_retired(switch, now)
+  @retired.push(Retired(switch, now))
   switch.unit
 }
 
-fn Ledger.remember_retired(edit self, switch: Switch, now: Moment) {
-  @retired.push(Retired { unit: switch.unit, at: max(now, switch.last_seen) })
+fn Ledger.retired_source(self, snapshot: Snapshot) -> Retired? {
+  unit = snapshot.unit
+  if @switches.get(key(unit.name)) is some(current) and current.unit.is_same(unit) { return none }
+  @retired.first_where(gone => snapshot.at <= gone.at and gone.unit.is_same(unit))
 }
 
-fn Ledger.is_retired(self, unit: Unit, at: Moment) -> Bool {
-  is_back = @switches.get(key(unit.name)) is some(current) and current.unit.is_same(unit)
-  not is_back and @retired.any(gone => at <= gone.at and gone.unit.is_same(unit))
+// A switch's last export may turn up after it was replaced, and its traffic still counts.
+fn Ledger.review_retired(edit self, gone: Retired, snapshot: Snapshot, edit receipt: Receipt) {
+  for (name, reading) in snapshot.readings {
+    if gone.successor is some(unit)
+        and gone.routes.get(key(name)) is some(new_port)
+        and edit @switches.get(key(unit.name)) is some(switch)
+        and edit switch.sockets.get(new_port) is some(socket) {
+      was = socket.stage
+      outcome = socket.review(reading)
+      receipt.record(outcome, switch.unit, socket, was)
+    } else {
+      receipt.from_former_switches += 1
+    }
+  }
 }

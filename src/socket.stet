@@ -44,16 +44,20 @@ pub fn Socket.observe(edit self, next: Reading, max_gap: Duration) -> Outcome {
   // A reading never moves a port toward release.
   claim @stage == old @stage or @is_starting_over()
 
-  if next.at <= @history.latest.at {
-    if not @history.is_contradicted_by(next) { return :late }
-    @start_over(:contradiction)
-    return :contradiction
-  }
-
+  if next.at <= @history.latest.at { return @review(next) }
   verdict = @history.record(next, max_gap)
   if next.link is not :disabled { @needs_enabling = false }
   if verdict is :traffic { @call_off() }
   :judged(verdict)
+}
+
+// Checks the count against a reading that's too late to add to it.
+pub fn Socket.review(edit self, late: Reading) -> Outcome {
+  claim self == old self or @is_starting_over()
+
+  if not @history.is_contradicted_by(late) { return :late }
+  @start_over(:contradiction)
+  :contradiction
 }
 
 pub fn Socket.start_over(edit self, origin: Origin) {

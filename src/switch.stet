@@ -20,16 +20,19 @@ pub data Receipt {
   alerts: List<Alert> = [],
 }
 
+pub fn Receipt.record(edit self, outcome: Outcome, unit: Unit, socket: Socket, was: Stage) {
+  @outcomes.increment(outcome)
+  if socket.stage != was { @alerts.push(:canceled(unit, socket.name, was)) }
+}
+
 pub fn Switch.observe(edit self, snapshot: Snapshot, max_gap: Duration, edit receipt: Receipt) {
   @last_seen = max(@last_seen, snapshot.at)
   for (name, reading) in snapshot.readings {
     port_key = key(name)
     if edit @sockets.get(port_key) is some(socket) {
       was = socket.stage
-      receipt.outcomes.increment(socket.observe(reading, max_gap))
-      if socket.stage != was {
-        receipt.alerts.push(:canceled(snapshot.unit, socket.name, was))
-      }
+      outcome = socket.observe(reading, max_gap)
+      receipt.record(outcome, snapshot.unit, socket, was)
     } else {
       @sockets[port_key] = Socket(name, reading)
       receipt.new_ports += 1
