@@ -5,6 +5,7 @@ import system
 import ./cabling { Cabling }
 import ./exports
 import ./ledger { Ledger, Refusal }
+import ./policy { Days, Policy }
 import ./reports
 import ./rows { BadLine }
 import ./socket { Mark, Step }
@@ -33,6 +34,25 @@ type Command =
   | cancel(switch: Text, ports: Ports)  // call off a release, and restart the count
   | replace(old_switch: Text, new_switch: Text?, ReplaceOptions)  // follow cables to a new switch
   | retire(switch: Text)  // forget a switch that's gone
+  | policy(PolicyOptions)  // print or change the waiting times
+
+data PolicyOptions {
+  quiet_days: Days?,    // quiet time before a notice
+  notice_days: Days?,   // quiet time between a notice and a trial
+  trial_days: Days?,    // quiet time while shut down, before a release
+  max_gap_days: Days?,  // the longest time between two readings that can count
+  fresh_days: Days?,    // how long a reading can be acted on
+}
+
+fn PolicyOptions.applied_to(self, current: Policy) -> Policy {
+  Policy {
+    quiet_days: @quiet_days else current.quiet_days,
+    notice_days: @notice_days else current.notice_days,
+    trial_days: @trial_days else current.trial_days,
+    max_gap_days: @max_gap_days else current.max_gap_days,
+    fresh_days: @fresh_days else current.fresh_days,
+  }
+}
 
 data ReplaceOptions {
   map: cli.File?,   // CSV with the columns old and new, for ports whose names differ
@@ -94,6 +114,10 @@ fn run(options: Options) -> Text {
     }
     :retire(switch) => storage.change(path, may_create: false, (edit ledger) => {
       "{wording.unit(ledger.retire(switch, now))} is retired.\n"
+    })
+    :policy(changes) => storage.change(path, may_create: true, (edit ledger) => {
+      ledger.policy = changes.applied_to(ledger.policy)
+      reports.waiting_times(ledger.policy)
     })
   }
 }

@@ -248,6 +248,20 @@ test "a switch can't be retired while it has a marked port" with scenarios {
   })
 }
 
+test "the policy is remembered, and a stricter one applies to pending releases" with scenarios {
+  with_tool(() => {
+    _ = output(0, "policy --quiet-days 50 --notice-days 2 --trial-days 3 --max-gap-days 60")
+    expect output(0, "policy --fresh-days 5").words().list().join(" ")
+      == "quiet-days 50 notice-days 2 trial-days 3 max-gap-days 60 fresh-days 5"
+    for on in [0, 50] { _ = feed(on, ["p1,down,5"]) }
+    _ = output(50, "notice sw1 p1")
+    _ = feed(52, ["p1,down,5"])
+    _ = output(52, "policy --quiet-days 400")
+    expect refusal(52, "trial sw1 p1").ends_with("needs 348 more quiet days before trial")
+    expect refusal(52, "policy --trial-days 0", 2).contains("--trial-days")
+  })
+}
+
 test "one bad export stops the whole import" with scenarios {
   with_tool(() => {
     _ = feed(0, ["p1,down,5"])

@@ -2,6 +2,7 @@
 import unicode
 import ./history { Origin }
 import ./ledger { Handover, Ledger }
+import ./policy { Policy }
 import ./socket { Outcome }
 import ./switch { Alert, Receipt }
 import ./wording
@@ -83,4 +84,15 @@ table describe_origin(origin: Origin) -> Str {
   :contradiction => "a late export showed traffic"
   :canceled      => "canceled by hand"
   :recabled      => "the cable came from another switch"
+}
+
+pub fn waiting_times(policy: Policy) -> Text {
+  """
+    quiet-days    {policy.quiet_days}
+    notice-days   {policy.notice_days}
+    trial-days    {policy.trial_days}
+    max-gap-days  {policy.max_gap_days}
+    fresh-days    {policy.fresh_days}
+
+    """
 }
