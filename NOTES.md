@@ -15,3 +15,20 @@
 5. Nothing is proposed on the strength of old exports.
 6. A command that fails or is interrupted leaves the evidence whole: all of its change is saved, or none.
 7. No equipment is ever changed.
+
+## Other rules
+- A port's count begins at its first reading, however long its switch has been up.
+- After a restart or a reported clearing, counters at zero vouch for the time since then, and any other value is traffic. Counters that fall to zero at an unknown time vouch for nothing.
+- Nothing is vouched for if the uptime is the same in two readings, or is more than 15 minutes out of step with their times.
+- Time in which a port is shut down counts as quiet.
+- One bad row refuses the whole import. So does a time more than 15 minutes ahead, or two switches with one name at the same time.
+- A reading that's no newer than the port's latest adds no quiet time, and its link is ignored. If its counters don't fit the count, the port starts over from its latest reading. That holds for a replaced switch's late export too.
+- A trial begins again if an export shows the port enabled, or its switch is replaced.
+- Traffic also takes back a release that's complete. Marking a port calls off its release, as `cancel` does.
+- A port whose trial or release was called off is on the work list until a later export shows it enabled.
+- While a marked port is in no current export, nothing in its closet is proposed, since its cable may have moved. An export, `replace` or `unmark` ends that.
+- A switch with a new serial, name or closet starts with no evidence until `replace` is run. If old and new were exported side by side, the new one's quiet time up to then is dropped.
+- A mark stays on its switch's and port's names whatever the hardware. So if `replace` moves a marked cable to another port under the same switch name, both ports are marked.
+- A switch with a marked port can't be retired. If several had one name, `replace` takes the newest of the former ones, and `retire` the oldest.
+- A command that names several ports changes all of them or none. Names are matched in any case.
+- A new policy applies to pending releases too, but a new longest gap applies only to later imports.

@@ -26,7 +26,7 @@ type Command =
   | worklist(WorklistOptions)  // print what to do in each closet
   | summary  // count the recoverable ports in each closet
   | show(switch: Text, port: Text)  // print the evidence about a port
-  | mark(kind: Mark, switch: Text, ports: Ports)  // never propose these ports
+  | mark(kind: Mark, switch: Text, ports: Ports)  // protect emergency or uplink ports
   | unmark(switch: Text, ports: Ports)  // take marks away
   | notice(switch: Text, ports: Ports)  // record that notice is being given
   | trial(switch: Text, ports: Ports)  // record that a trial shutdown is beginning
