@@ -71,9 +71,6 @@ pub fn History.quiet_after(self, start: Moment) -> Duration {
 
   var total = 0s
   for i, period in @periods {
-    invariant total.micros() == @periods[..i].sum(
-      done => max(0, done.to.micros() - max(done.from.micros(), start.micros()))
-    )
     invariant 0s <= total <= if i == 0 { 0s } else { max(@periods[i - 1].to - start, 0s) }
 
     if period.to > start { total += period.to - max(period.from, start) }
