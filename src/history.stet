@@ -99,6 +99,11 @@ pub fn History.record(edit self, next: Reading, max_gap: Duration) -> Verdict {
     }
   }
 
+  // A shutdown dates from before this reading only if it's unbroken.
+  claim if @disabled_since is some(since) {
+    next.link is :disabled and (since == next.at or old @disabled_since == since)
+  }
+
   verdict = reading.judge(@latest, next, max_gap)
   from = match verdict {
     :traffic => {

@@ -25,6 +25,9 @@ pub fn Ledger.replace_switch(
   may_drop: Bool,
   now: Moment,
 ) -> Handover {
+  // No replacement goes through without its marks.
+  claim if succeeds { Ledger.carry_marks(new_name: new_name) returned _ }
+
   earlier = @take_replaced(old_name, new_name)
   routes = plan_routes(earlier, @switch_named(new_name), cabling)
   @carry_marks(earlier, new_name, routes)
