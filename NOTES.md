@@ -1,12 +1,5 @@
 # Notes
 
-## Open questions
-- **Does time that nobody can vouch for pause the count, or restart it?** It pauses it. The spec gives only traffic as a reason to restart, so the quiet periods on both sides of a restart or a gap add up.
-- **How long is long enough?** The spec gives no figures. The defaults are 90 quiet days before a notice, 14 of notice and 30 of trial shutdown. Equipment that's used once a year needs a longer policy, or a mark.
-- **Is a silent port with its link up unused?** Something is plugged in and powered, so it's listed for inspection and isn't proposed.
-- **Is what the switch sends to a port traffic?** Yes, even if it's only broadcasts.
-- **Did a new switch get the same cables in the same ports?** An export can't say, so the evidence follows only once an administrator confirms where the cables went.
-
 ## Rules that must always hold
 1. Time that the counters can't vouch for never counts as quiet, and no time counts twice.
 2. Any traffic cancels a pending release and restarts the count.
@@ -17,6 +10,11 @@
 7. No equipment is ever changed.
 
 ## Other rules
+- Time that can't be vouched for pauses the count, so the quiet periods on both sides of it add up.
+- The default waits are 90 quiet days before a notice, 14 of notice and 30 of trial shutdown.
+- A silent port with its link up is listed for inspection, and isn't proposed.
+- What the switch sends to a port is traffic, even if it's only broadcasts.
+- Evidence follows a new switch only once an administrator confirms where the cables went.
 - A port's count begins at its first reading, however long its switch has been up.
 - After a restart or a reported clearing, counters at zero vouch for the time since then, and any other value is traffic. Counters that fall to zero at an unknown time vouch for nothing.
 - Nothing is vouched for if the uptime is the same in two readings, or is more than 15 minutes out of step with their times.
