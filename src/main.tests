@@ -237,6 +237,42 @@ test "a mark follows its cable to a renumbered port, and can't be dropped" with 
   })
 }
 
+test "an emergency port isn't proposed after its switch and closet are renamed" with scenarios {
+  with_tool(() => {
+    ports = ["p1,down,5", "p2,down,5"]
+    expect feed(0, ports) == "Imported 2 readings.\n  2  first seen\n"
+    expect output(0, "mark emergency sw1 p1") == "sw1 p1 is marked emergency.\n"
+    for on in [10, 40, 70, 100] {
+      write_file("{on}.csv", export(on, ports, "3-West,sw-3west,A"))
+    }
+
+    expect output(100, "import 10.csv 40.csv 70.csv 100.csv")
+      == "Imported 8 readings.\n  6  quiet\n  2  first seen\n"
+    expect output(100, "worklist") == """
+      Closet 3W
+        trace  sw1  p1  emergency port in no current export: this holds the closet's proposals
+        check  sw1      last seen 2026-01-01 00:00 UTC: export, replace or retire it
+
+      """
+    expect refusal(100, "notice sw-3west p1")
+      == "no notice for sw-3west p1: held until the closet's marked ports are accounted for"
+    expect output(100, "summary") == """
+      closet  ports  marked  counting  unobserved  blocked  candidate  notice  trial  released  recoverable
+      3-West      2       0         0           0        2          0       0      0         0            0
+      3W          2       1         0           1        0          0       0      0         0            0
+      total       4       1         0           1        2          0       0      0         0            0
+
+      """
+    expect output(100, "replace sw1 sw-3west") == """
+      sw1 (serial A, closet 3W) is replaced by sw-3west (serial A, closet 3-West).
+      Ports followed: 2. Ports dropped: 0.
+      sw-3west p1 is marked emergency.
+
+      """
+    expect output(100, "worklist") == "Closet 3-West\n  notice  sw-3west  p2  quiet for 90 days\n"
+  })
+}
+
 test "a switch can't be retired while it has a marked port" with scenarios {
   with_tool(() => {
     feed_90_days(["p1,down,5"])
