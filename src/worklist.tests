@@ -1,0 +1,88 @@
+// The harm that a work list must never do, tried on generated histories.
+import ./cabling { Cabling }
+import ./exports { Snapshot }
+import ./policy { Policy }
+import ./reading { Reading }
+import ./samples { day, seen }
+
+fn Ledger.feed(edit self, unit: Unit, reading: Reading) {
+  readings: List<(Text, Reading)> = [("p1", reading), ("p2", reading)]
+  _ = @add_snapshots([Snapshot { unit, at: reading.at, readings }])
+}
+
+fn proposals(ledger: Ledger, today: Int) -> List<Task> {
+  tasks(ledger, day(today)).filter(task => task.action.is_proposal)
+}
+
+type Closet = east | west | north
+
+type Change =
+  | nothing
+  | rename(Closet)
+  | rename_closet(Closet)
+  | reuse_old_name  // Other hardware takes it.
+  | confirm         // The administrator runs `replace` for the oldest renaming.
+
+type Changes = List<Change> where it.size <= 12
+
+// Switch A has the emergency socket in p1, whatever it's called.
+type Site {
+  ledger: Ledger = Ledger(),
+  today: Int = 0,
+  unit: Unit = Unit { closet: "east", name: "sw0", serial: "A" },
+  old_names: List<Text> = [],
+}
+
+fn Site.apply(edit self, change: Change) {
+  match change {
+    :nothing => {}
+    :rename(closet) => {
+      @old_names.push(@unit.name)
+      @unit = Unit { ..@unit, closet: closet.name, name: "sw{@today + 1}" }
+    }
+    :rename_closet(closet) => @unit.closet = closet.name
+    :reuse_old_name => if @old_names.last() is some(name) {
+      @ledger.feed(Unit { closet: "store", name, serial: "B{@today}" }, seen(@today))
+    }
+    :confirm => if @old_names.first() is some(name) {
+      var changed = copy @ledger
+      next_name = @old_names.get(1) else @unit.name
+      _ = changed.replace_switch(name, next_name, Cabling {}, false, day(@today)) catch _ { return }
+      @ledger = changed
+      _ = @old_names.remove(0)
+    }
+  }
+}
+
+// Exports switch A, and one in a closet where A has never been.
+fn Site.next_day(edit self) -> List<Task> {
+  @today += 1
+  @ledger.feed(@unit, seen(@today))
+  @ledger.feed(Unit { closet: "far", name: "far", serial: "F" }, seen(@today))
+  proposals(@ledger, @today)
+}
+
+test "a marked socket is never proposed, however its switch is renamed" (
+  changes: Changes,
+  is_lenient: Bool,
+) {
+  var site = Site {}
+  site.ledger.policy = Policy { quiet_days: 1, fresh_days: if is_lenient { 1000 } else { 1 } }
+  _ = site.next_day()
+  _ = site.ledger.mark(site.unit.name, "p1", :emergency)
+  for change in changes {
+    site.apply(change)
+    for _ in 0..3 {
+      proposed = site.next_day()
+      expect not proposed.any(task => task.unit.serial == "A" and task.port_name == "p1")
+      expect proposed.any(task => task.unit.name == "far")
+      expect site.ledger.advance(site.unit.name, "p1", :notice, day(site.today)) fails Refusal {
+        ..,
+      }
+    }
+  }
+
+  // Nothing but the mark kept it off the list.
+  for (name, _) in site.ledger.marks.keys() { site.ledger.unmark(Text(name), "p1") }
+  expect site.next_day().any(task => task.unit == site.unit and task.port_name == "p1")
+}
