@@ -3,7 +3,7 @@
 ## Rules that must always hold
 1. Time that the counters can't vouch for never counts as quiet, and no time counts twice.
 2. Any traffic cancels a pending release and restarts the count.
-3. A port marked for emergency equipment or as a link between switches is never proposed, even after its switch is replaced.
+3. A port marked for emergency equipment or as a link between switches is never proposed, even after its switch is replaced, and whatever its switch and its closet have been renamed to.
 4. No port is released without its full quiet time, then a full notice, and then a full trial shutdown.
 5. Nothing is proposed on the strength of old exports.
 6. A command that fails or is interrupted leaves the evidence whole: all of its change is saved, or none.
@@ -25,6 +25,10 @@
 - Traffic also takes back a release that's complete. Marking a port calls off its release, as `cancel` does.
 - A port whose trial or release was called off is on the work list until a later export shows it enabled.
 - While a marked port is in no current export, nothing in its closet is proposed, since its cable may have moved. An export, `replace` or `unmark` ends that.
+- A switch has been renamed when its serial first appears under another name after its own last export. Names that are exported side by side with one serial aren't a renaming.
+- A renamed switch's marked ports are missing at once, whatever the policy, and are traced under the old names. They hold the old closet, the closet where the serial is now, and the switch under each name in between. `replace` or `unmark` of the old name ends that, and so does an export of that serial under the old name, unless it's from before the renaming.
+- If the new name is retired or replaced first, the closet where the serial was last seen stays held, and so is its successor's.
+- In a ledger from before renamings were tracked, a switch is taken to have first appeared when its oldest count began.
 - A switch with a new serial, name or closet starts with no evidence until `replace` is run. If old and new were exported side by side, the new one's quiet time up to then is dropped.
 - A mark stays on its switch's and port's names whatever the hardware. So if `replace` moves a marked cable to another port under the same switch name, both ports are marked.
 - A switch with a marked port can't be retired. If several had one name, `replace` takes the newest of the former ones, and `retire` the oldest.

@@ -1,12 +1,13 @@
 // Everything that's remembered between runs, and the changes that can be made to it. A change that
 // fails may be half made, so its ledger is dropped and not saved.
-part replacement
+part holds, replacement
 
 import bytes { Bytes }
 import ./cabling { Cabling }
 import ./exports { Snapshot, Unit }
 import ./names { NameKey, key }
 import ./policy { Policy, days }
+import ./renaming { Stay, Trail }
 import ./socket { Circumstances, Mark, Socket, Stage, Status, Step }
 import ./switch { Receipt, Switch }
 import ./wording
@@ -110,47 +111,12 @@ pub fn Ledger.cancel(edit self, switch_name: Str, port_name: Str) -> Stage {
   was
 }
 
-pub data MarkedPort { unit: Unit, name: Text, mark: Mark }
-
-// The marked ports that have dropped out of the exports.
-pub fn Ledger.missing_marked_ports(self, now: Moment) -> List<MarkedPort> {
-  var missing = List<MarkedPort>()
-  for switch in @outgoing { missing += @marked_ports(switch, _ => true) }
-  for _, switch in @switches {
-    missing += @marked_ports(switch, socket => not socket.is_observed(@policy, now))
-  }
-
-  missing
-}
-
-fn Ledger.marked_ports(
-  self,
-  switch: Switch,
-  is_wanted: pure fn(Socket) -> Bool,
-) -> List<MarkedPort> {
-  switch.sockets.filter_map((_, socket) => {
-    if not is_wanted(socket) { return none }
-    MarkedPort {
-      unit: switch.unit,
-      name: socket.name,
-      mark: try @mark_of(switch.unit.name, socket.name),
-    }
-  })
-}
-
-// A missing port's cable may now be in any port nearby, so none of those can be proposed.
-pub fn is_held(unit: Unit, missing: [MarkedPort]) -> Bool {
-  missing.any(
-    lost => key(lost.unit.closet) == key(unit.closet) or key(lost.unit.name) == key(unit.name)
-  )
-}
-
 fn Ledger.circumstances(self, switch_name: Str, port_name: Str, now: Moment) -> Circumstances {
   Circumstances {
     policy: @policy,
     now,
     mark: @mark_of(switch_name, port_name),
-    is_closet_held: is_held(@switch_named(switch_name).unit, @missing_marked_ports(now)),
+    is_closet_held: @holds(now).covers(@switch_named(switch_name).unit),
   }
 }
 

@@ -67,6 +67,81 @@ test "a marked port that goes missing holds its own closet, and no other" {
   expect ledger.status(successor.name, "p2", day(100)) == :ready(:notice)
 }
 
+const renamed = Unit { closet: "3-West", name: "sw-3west", serial: "a" }
+
+// sw1 has a marked port, and is renamed on day 91. Each closet has a neighbor that's named after
+// it.
+fn just_renamed() -> Ledger {
+  var ledger = quiet_for_90_days()
+  _ = ledger.mark("sw1", "p1", :emergency)
+  for closet in ["3W", "3-West", "4E"] {
+    ledger.see(Unit { closet, name: closet, serial: closet }, [
+      seen(0),
+      seen(30),
+      seen(60),
+      seen(90),
+    ])
+  }
+
+  ledger.see(renamed, [seen(91)])
+  ledger
+}
+
+fn Ledger.held_closets(self) -> Text {
+  ["3W", "3-West", "4E"].filter(neighbor => @status(neighbor, "p1", day(95)) == :held).join(" ")
+}
+
+test "a renaming holds the old closet and the serial's present one at once" {
+  var ledger = just_renamed()
+  expect ledger.holds(day(91)).missing
+    == [MarkedPort { unit: unit_a, name: "p1", mark: :emergency }]
+  expect ledger.held_closets() == "3W 3-West"
+  ledger.see(Unit { closet: "4E", name: each("sw-3west", "sw-4e"), serial: "A" }, [seen(92)])
+  expect ledger.held_closets() == "3W 4E"
+}
+
+test "replace, unmark and a newer export under the old name each end a renaming's hold" {
+  var replaced = just_renamed(), unmarked = just_renamed(), exported = just_renamed()
+  _ = replaced.replace_switch("sw1", "sw-3west", Cabling {}, false, day(91))
+  unmarked.unmark("sw1", "p1")
+  exported.see(unit_a, [seen(each(91, 92))])
+  for ledger in [replaced, unmarked, exported] {
+    expect ledger.held_closets() == "" and ledger.holds(day(95)).missing.is_empty()
+  }
+}
+
+test "an export from before the renaming, or of other hardware, doesn't end its hold" {
+  var ledger = just_renamed()
+  ledger.see(unit_a, [Reading { ..seen(90), at: day(90) + 1h }])
+  expect ledger.held_closets() == "3W 3-West"
+  ledger.see(unit_b, [seen(92)])
+  expect ledger.held_closets() == "3W 3-West"
+}
+
+test "retiring or replacing the new name doesn't account for the old one's marks" {
+  var retired = just_renamed(), replaced = just_renamed()
+  _ = retired.retire("sw-3west", day(92))
+  expect retired.held_closets() == "3W 3-West"
+  replaced.see(Unit { closet: "4E", name: "sw-4e", serial: "B" }, [seen(92)])
+  _ = replaced.replace_switch("sw-3west", "sw-4e", Cabling {}, false, day(92))
+  expect replaced.held_closets() == "3W 3-West 4E"
+}
+
+test "names that are exported side by side with one serial aren't a renaming" {
+  var ledger = Ledger()
+  lag = each(-1h, 0s, 1m)
+  for on in [0, 30, 60, 90] {
+    ledger.see(unit_a, [seen(on)])
+    ledger.see(renamed, [Reading { ..seen(on), at: day(on) + lag }])
+  }
+
+  _ = ledger.mark("sw1", "p1", :emergency)
+  ledger.see(renamed, [seen(94)])
+  expect ledger.status("sw-3west", "p1", day(94)) == :ready(:notice)
+  ledger.see(Unit { ..renamed, closet: "4E" }, [seen(95)])
+  expect ledger.holds(day(95)).missing.is_empty()
+}
+
 test "when two cables trade places, both ports end up marked" {
   var ledger = quiet_for_90_days()
   _ = ledger.mark("sw1", "p1", :emergency)

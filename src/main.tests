@@ -321,6 +321,30 @@ test "a missing or damaged ledger isn't taken for an empty one" with scenarios {
   })
 }
 
+// sw1 has p1 marked, and was renamed on day 10. sw2 has p1 on notice, and its answer of day 90 was
+// repeated on day 100.
+const first_layout: [u8] = embed "golden/first_layout.bin"
+
+test "a ledger in the first layout opens with its evidence, marks and stages" with scenarios {
+  with_tool(() => {
+    write_file("quietports.ledger", first_layout)
+    for _ in 0..2 {
+      expect output(105, "worklist") == """
+        Closet 3W
+          trace  sw1  p1  emergency port in no current export: this holds the closet's proposals
+          check  sw1      last seen 2026-01-01 00:00 UTC: export, replace or retire it
+
+        Closet 10E
+          notice  sw2  p2  quiet for 90 days
+
+        """
+      expect output(105, "show sw2 p1").contains("on notice since 2026-04-01")
+      expect output(105, "show sw-3west p1").contains("Proven quiet     90 days")
+      _ = output(105, "policy")  // This saves it in today's layout.
+    }
+  })
+}
+
 test "whatever fails, an import is saved whole or not at all" with scenarios {
   with_tool(() => {
     _ = feed(0, ["p1,down,5"])

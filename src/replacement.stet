@@ -7,10 +7,11 @@ pub data Retired {
   at: Moment,
   successor: Unit? = none,                // The switch that has its cables now.
   routes: Map<NameKey, NameKey> = Map(),  // The port there for each of its own.
+  stay: Stay? = none,                     // Older ledgers didn't keep this.
 }
 
 fn Retired.new(switch: Switch, now: Moment) -> Retired {
-  Retired { unit: switch.unit, at: max(now, switch.last_seen) }
+  Retired { unit: switch.unit, at: max(now, switch.last_seen), stay: switch.stay() }
 }
 
 pub data Handover { from: Unit, to: Unit, moved: Int, dropped: Int, marked: List<MarkedPort> }

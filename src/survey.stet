@@ -1,7 +1,7 @@
 // Where every port stands, and the count of recoverable ports in each closet.
 import unicode
 import ./exports { Unit }
-import ./ledger { Ledger, is_held }
+import ./ledger { Ledger }
 import ./names { key, sort_key }
 import ./socket { Circumstances, Mark, Socket, Stage, Status }
 
@@ -10,10 +10,10 @@ pub data Finding { unit: Unit, socket: Socket, status: Status }
 pub fn findings(ledger: Ledger, now: Moment) -> List<Finding> {
   claim every finding in result { is_sound(ledger, finding, now) }
 
-  missing = ledger.missing_marked_ports(now)
+  holds = ledger.holds(now)
   var found = List<Finding>()
   for _, switch in ledger.switches {
-    is_closet_held = is_held(switch.unit, missing)
+    is_closet_held = holds.covers(switch.unit)
     for _, socket in switch.sockets {
       mark = ledger.mark_of(switch.unit.name, socket.name)
       status = socket.status(Circumstances { policy: ledger.policy, now, mark, is_closet_held })

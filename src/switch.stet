@@ -1,11 +1,37 @@
 // One switch and its ports.
+import bytes { Bytes }
 import ./exports { Snapshot, Unit }
 import ./names { NameKey, key }
+import ./renaming { Stay }
 import ./socket { Outcome, Socket, Stage }
 
-pub data Switch { unit: Unit, last_seen: Moment, sockets: Map<NameKey, Socket> = Map() }
+pub data Switch {
+  unit: Unit,
+  first_seen: Moment,
+  last_seen: Moment,
+  sockets: Map<NameKey, Socket> = Map(),
+}
 
-pub fn Switch.new(first: Snapshot) -> Switch { Switch { unit: first.unit, last_seen: first.at } }
+pub Switch is Bytes {
+  version = 2
+
+  // Its oldest count is the earliest sign of it that's left.
+  fn upgrade(take old: SwitchV1) -> Switch {
+    var first_seen = old.last_seen
+    for _, socket in old.sockets { first_seen = min(first_seen, socket.history.first.at) }
+    Switch { unit: old.unit, first_seen, last_seen: old.last_seen, sockets: old.sockets }
+  }
+}
+
+data SwitchV1 { unit: Unit, last_seen: Moment, sockets: Map<NameKey, Socket> = Map() }
+
+pub SwitchV1 is Bytes
+
+pub fn Switch.new(first: Snapshot) -> Switch {
+  Switch { unit: first.unit, first_seen: first.at, last_seen: first.at }
+}
+
+pub fn Switch.stay(self) -> Stay { Stay { unit: @unit, from: @first_seen, to: @last_seen } }
 
 // Something in an import that an administrator has to act on.
 pub type Alert =
@@ -26,6 +52,7 @@ pub fn Receipt.record(edit self, outcome: Outcome, unit: Unit, socket: Socket, w
 }
 
 pub fn Switch.observe(edit self, snapshot: Snapshot, max_gap: Duration, edit receipt: Receipt) {
+  @first_seen = min(@first_seen, snapshot.at)
   @last_seen = max(@last_seen, snapshot.at)
   for (name, reading) in snapshot.readings {
     port_key = key(name)

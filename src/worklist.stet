@@ -67,7 +67,7 @@ fn missing_equipment(ledger: Ledger, now: Moment) -> List<Task> {
   claim every task in result { not task.action.is_proposal }
 
   var list = List<Task>()
-  for lost in ledger.missing_marked_ports(now) {
+  for lost in ledger.holds(now).missing {
     reason = "{lost.mark.name} port in no current export: this holds the closet's proposals"
     list.push(Task { action: :trace, unit: lost.unit, port_name: lost.name, reason })
   }
