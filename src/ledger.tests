@@ -127,6 +127,29 @@ test "retiring or replacing the new name doesn't account for the old one's marks
   expect replaced.held_closets() == "3W 3-West 4E"
 }
 
+test "a port that's marked under a new name isn't proposed under the old one" {
+  var ledger = just_renamed()
+  ledger.unmark("sw1", "p1")
+  expect ledger.status("sw1", "p1", day(91)) == :ready(:notice)
+  _ = ledger.mark("sw-3west", "p1", :emergency)
+  expect ledger.status("sw1", "p1", day(91)) == :held
+  expect ledger.held_closets() == ""
+}
+
+test "going back to an earlier name is a renaming too" {
+  var ledger = just_renamed()
+  ledger.unmark("sw1", "p1")
+  if each(false, true) {
+    _ = ledger.replace_switch("sw1", "sw-3west", Cabling {}, false, day(91))
+  }
+
+  _ = ledger.mark("sw-3west", "p1", :emergency)
+  ledger.see(unit_a, [seen(92)])
+  expect ledger.held_closets() == "3W 3-West"
+  ledger.see(unit_a, [seen(122), seen(152), seen(182)])
+  expect ledger.status("sw1", "p1", day(182)) == :held
+}
+
 test "names that are exported side by side with one serial aren't a renaming" {
   var ledger = Ledger()
   lag = each(-1h, 0s, 1m)

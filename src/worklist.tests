@@ -20,17 +20,21 @@ type Change =
   | nothing
   | rename(Closet)
   | rename_closet(Closet)
+  | rename_back     // To its first name, once it has been marked under another.
   | reuse_old_name  // Other hardware takes it.
   | confirm         // The administrator runs `replace` for the oldest renaming.
 
 type Changes = List<Change> where it.size <= 12
 
+const first_unit = Unit { closet: "east", name: "sw0", serial: "A" }
+
 // Switch A has the emergency socket in p1, whatever it's called.
 type Site {
   ledger: Ledger = Ledger(),
   today: Int = 0,
-  unit: Unit = Unit { closet: "east", name: "sw0", serial: "A" },
+  unit: Unit = first_unit,
   old_names: List<Text> = [],
+  can_rename_back: Bool = false,
 }
 
 fn Site.apply(edit self, change: Change) {
@@ -41,6 +45,11 @@ fn Site.apply(edit self, change: Change) {
       @unit = Unit { ..@unit, closet: closet.name, name: "sw{@today + 1}" }
     }
     :rename_closet(closet) => @unit.closet = closet.name
+    :rename_back => if replace(edit @can_rename_back, false) {
+      @old_names.retain(name => name != first_unit.name)
+      @old_names.push(@unit.name)
+      @unit = first_unit
+    }
     :reuse_old_name => if @old_names.last() is some(name) {
       @ledger.feed(Unit { closet: "store", name, serial: "B{@today}" }, seen(@today))
     }
@@ -63,13 +72,20 @@ fn Site.next_day(edit self) -> List<Task> {
 }
 
 test "a marked socket is never proposed, however its switch is renamed" (
+  before_marking: Changes,
   changes: Changes,
   is_lenient: Bool,
 ) {
   var site = Site {}
   site.ledger.policy = Policy { quiet_days: 1, fresh_days: if is_lenient { 1000 } else { 1 } }
   _ = site.next_day()
+  for change in before_marking {
+    site.apply(change)
+    for _ in 0..2 { _ = site.next_day() }
+  }
+
   _ = site.ledger.mark(site.unit.name, "p1", :emergency)
+  site.can_rename_back = site.unit.name != first_unit.name
   for change in changes {
     site.apply(change)
     for _ in 0..3 {
