@@ -24,13 +24,21 @@ pub fn Ledger.holds(self, now: Moment) -> Holds {
   trails = @trails()
   var holds = Holds {}
   for switch in @outgoing { @hold_for(switch, _ => true, trails, edit holds) }
-  for _, switch in @switches {
+  for name, switch in @switches {
     @hold_for(switch, socket => not socket.is_observed(@policy, now), trails, edit holds)
+    if @is_marked_under_new_name(switch, trails) { holds.switch_names.add(name) }
   }
 
   holds
 }
 
+fn Ledger.is_marked_under_new_name(self, switch: Switch, trails: Map<NameKey, Trail>) -> Bool {
+  trails[key(switch.unit.serial)].later_names(switch.stay()).any(later => {
+    later.is_new and switch.sockets.any((port_key, _) => @marks.has((later.name, port_key)))
+  })
+}
+
+// Adds one switch's missing marked ports, and what they hold.
 fn Ledger.hold_for(
   self,
   switch: Switch,
@@ -48,7 +56,7 @@ fn Ledger.hold_for(
   if not is_renamed { return }
 
   // Under each later name the marked sockets themselves have no mark.
-  holds.switch_names.extend(later_names)
+  holds.switch_names.extend(later_names.map(later => later.name))
   for unit in trail.latest_units() {
     holds.cover(unit)
     for gone in @retired {

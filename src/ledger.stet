@@ -54,6 +54,9 @@ pub fn Ledger.add_snapshots(edit self, take snapshots: List<Snapshot>) -> Receip
   snapshots.sort_by_int(snapshot => snapshot.at.micros())
   var receipt = Receipt {}
   for snapshot in snapshots { @add_snapshot(snapshot, edit receipt) }
+  trails = @trails()
+  for _, edit switch in @switches { switch.prune_absences(trails) }
+  for edit switch in @outgoing { switch.prune_absences(trails) }
   receipt
 }
 

@@ -2,7 +2,7 @@
 import bytes { Bytes }
 import ./exports { Snapshot, Unit }
 import ./names { NameKey, key }
-import ./renaming { Stay }
+import ./renaming { Span, Stay, Trail }
 import ./socket { Outcome, Socket, Stage }
 
 pub data Switch {
@@ -10,6 +10,8 @@ pub data Switch {
   first_seen: Moment,
   last_seen: Moment,
   sockets: Map<NameKey, Socket> = Map(),
+  // Times between two of its exports. Only those that it spent under another name are saved.
+  absences: List<Span> = [],
 }
 
 pub Switch is Bytes {
@@ -31,7 +33,14 @@ pub fn Switch.new(first: Snapshot) -> Switch {
   Switch { unit: first.unit, first_seen: first.at, last_seen: first.at }
 }
 
-pub fn Switch.stay(self) -> Stay { Stay { unit: @unit, from: @first_seen, to: @last_seen } }
+pub fn Switch.stay(self) -> Stay {
+  Stay { unit: @unit, span: Span { from: @first_seen, to: @last_seen }, absences: @absences }
+}
+
+pub fn Switch.prune_absences(edit self, trails: Map<NameKey, Trail>) {
+  trail = trails[key(@unit.serial)]
+  @absences.retain(absence => trail.has_stay_within(absence))
+}
 
 // Something in an import that an administrator has to act on.
 pub type Alert =
@@ -52,6 +61,7 @@ pub fn Receipt.record(edit self, outcome: Outcome, unit: Unit, socket: Socket, w
 }
 
 pub fn Switch.observe(edit self, snapshot: Snapshot, max_gap: Duration, edit receipt: Receipt) {
+  if snapshot.at > @last_seen { @absences.push(Span { from: @last_seen, to: snapshot.at }) }
   @first_seen = min(@first_seen, snapshot.at)
   @last_seen = max(@last_seen, snapshot.at)
   for (name, reading) in snapshot.readings {
