@@ -273,6 +273,29 @@ test "an emergency port isn't proposed after its switch and closet are renamed" 
   })
 }
 
+test "a switch whose poller repeats an old answer is listed to be checked" with scenarios {
+  with_tool(() => {
+    var command = "import"
+    for on in 0..=270 by 30 {
+      write_file("{on}.csv", export(on, ["p1,down,5"], booted: max(on - 190, -100)))
+      command += " {on}.csv"
+    }
+
+    expect output(270, command) == """
+      Imported 10 readings.
+        6  not counted: uptime doesn't fit the clock
+        3  quiet
+        1  first seen
+
+      """
+    expect output(270, "worklist")
+      == "Closet 3W\n  check  sw1    last seen 2026-04-01 00:00 UTC: export, replace or retire it\n"
+    expect refusal(270, "notice sw1 p1") == "no notice for sw1 p1: no current export"
+    _ = feed(271, ["p1,down,5"])
+    expect output(271, "worklist") == "Closet 3W\n  notice  sw1  p1  quiet for 90 days\n"
+  })
+}
+
 test "a switch can't be retired while it has a marked port" with scenarios {
   with_tool(() => {
     feed_90_days(["p1,down,5"])
