@@ -217,6 +217,7 @@ type Event =
 type Model {
   today: Int = 0,
   exported_on: Int = 0,
+  answered_on: Int = 0,  // The latest export that wasn't a repeat.
   quiet_days: List<Int> = [],
   steps_taken_on: List<Int> = [],
   shut_since: Int? = none,
@@ -237,7 +238,7 @@ fn Model.start_over(edit self) {
 }
 
 fn Model.next_step(self, exported_link: Link) -> Step? {
-  if @is_marked or exported_link is :up or @today > @exported_on + 1 or @quiet_days.size < 4 {
+  if @is_marked or exported_link is :up or @today > @answered_on + 1 or @quiet_days.size < 4 {
     return none
   }
 
@@ -290,6 +291,7 @@ fn World.export(edit self, is_new_switch: Bool = false) {
   if is_new_switch or @link is not :disabled { model.shut_since = none }
   if @link is :disabled { model.shut_since = model.shut_since else model.today }
   model.exported_on = model.today
+  if not looks_repeated { model.answered_on = model.today }
   @exported_link = @link
   @exported_uptime = model.today - @booted
   @counted_a_frame = false

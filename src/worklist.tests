@@ -20,9 +20,10 @@ type Change =
   | nothing
   | rename(Closet)
   | rename_closet(Closet)
-  | rename_back     // To its first name, once it has been marked under another.
-  | reuse_old_name  // Other hardware takes it.
-  | confirm         // The administrator runs `replace` for the oldest renaming.
+  | rename_back      // To its first name, once it has been marked under another.
+  | repeat_old_name  // The poller writes its last answer under the name before this one.
+  | reuse_old_name   // Other hardware takes it.
+  | confirm          // The administrator runs `replace` for the oldest renaming.
 
 type Changes = List<Change> where it.size <= 12
 
@@ -49,6 +50,10 @@ fn Site.apply(edit self, change: Change) {
       @old_names.retain(name => name != first_unit.name)
       @old_names.push(@unit.name)
       @unit = first_unit
+    }
+    :repeat_old_name => if @old_names.last() is some(name) {
+      stuck = copy @ledger.switch_named(name)
+      @ledger.feed(stuck.unit, repeated(stuck.sockets[key("p1")].history.latest, @today))
     }
     :reuse_old_name => if @old_names.last() is some(name) {
       @ledger.feed(Unit { closet: "store", name, serial: "B{@today}" }, seen(@today))
@@ -101,4 +106,62 @@ test "a marked socket is never proposed, however its switch is renamed" (
   // Nothing but the mark kept it off the list.
   for (name, _) in site.ledger.marks.keys() { site.ledger.unmark(Text(name), "p1") }
   expect site.next_day().any(task => task.unit == site.unit and task.port_name == "p1")
+}
+
+// What a poller writes when it can't reach the switch: an old answer, under a new time.
+fn repeated(answer: Reading, on: Int) -> Reading {
+  delay = day(on) - answer.at
+  Reading {
+    ..answer,
+    at: day(on),
+    booted_at: answer.booted_at + delay,
+    zeroed_at: answer.zeroed_at + delay,
+  }
+}
+
+// Each takes a day, and ends with an export of the poller's latest answer.
+type Poll =
+  | answer
+  | busy_answer
+  | late_answer  // It's imported only after the next day's repeat of it.
+  | repeat
+  | repeat_and_cancel
+  | repeat_and_replace
+
+test "only a true answer makes a port current" (polls: List<Poll>) {
+  var ledger = Ledger(), unit = first_unit, today = 1, answer = seen(1)
+  ledger.policy = Policy { quiet_days: 1, fresh_days: 2 }
+  neighbor = Unit { ..unit, name: "neighbor", serial: "N" }
+  for polled in [unit, neighbor] {
+    for on in [0, 1] { ledger.feed(polled, seen(on)) }
+  }
+
+  _ = ledger.mark(unit.name, "p2", :uplink)
+  for poll in polls {
+    today += 1
+    old_name = unit.name
+    match poll {
+      :answer | :late_answer => answer = seen(today, answer.counters.received)
+      :busy_answer => answer = seen(today, answer.counters.received + 64)
+      :repeat_and_replace => unit.name = "sw{today}"
+      :repeat | :repeat_and_cancel => {}
+    }
+
+    if poll is :late_answer { today += 1 }
+    ledger.feed(unit, repeated(answer, today))
+    ledger.feed(neighbor, seen(today))
+    match poll {
+      :late_answer => ledger.feed(unit, answer)
+      :repeat_and_cancel => _ = ledger.cancel(unit.name, "p1")
+      :repeat_and_replace =>
+        _ = ledger.replace_switch(old_name, unit.name, Cabling {}, false, day(today))
+      :answer | :busy_answer | :repeat => {}
+    }
+
+    is_old = day(today) - answer.at > 48h
+    expect (ledger.status(unit.name, "p1", day(today)) == :unobserved) == is_old
+    expect proposals(ledger, today).is_empty() == is_old
+    last_seen = "last seen {wording.moment(answer.at)}"
+    expect tasks(ledger, day(today)).any(task => task.reason.starts_with(last_seen)) == is_old
+  }
 }
