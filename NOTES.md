@@ -5,7 +5,7 @@
 2. Any traffic cancels a pending release and restarts the count.
 3. A port marked for emergency equipment or as a link between switches is never proposed, even after its switch is replaced, and whatever its switch and its closet have been renamed to.
 4. No port is released without its full quiet time, then a full notice, and then a full trial shutdown.
-5. Nothing is proposed on the strength of old exports.
+5. Nothing is proposed on the strength of an old answer, however often it's repeated.
 6. A command that fails or is interrupted leaves the evidence whole: all of its change is saved, or none.
 7. No equipment is ever changed.
 
@@ -18,6 +18,8 @@
 - A port's count begins at its first reading, however long its switch has been up.
 - After a restart or a reported clearing, counters at zero vouch for the time since then, and any other value is traffic. Counters that fall to zero at an unknown time vouch for nothing.
 - Nothing is vouched for if the uptime is the same in two readings, or is more than 15 minutes out of step with their times.
+- A reading with the same uptime as the port's reading before it is a repeat, even if that one is imported later or comes by `replace`. A port's age, and a switch's "last seen", go by the latest reading that isn't a repeat. A port that's older than the policy allows is in no current export.
+- In a ledger from before repeats were tracked, the latest readings are taken as true answers.
 - Time in which a port is shut down counts as quiet.
 - One bad row refuses the whole import. So does a time more than 15 minutes ahead, or two switches with one name at the same time.
 - A reading that's no newer than the port's latest adds no quiet time, and its link is ignored. If its counters don't fit the count, the port starts over from its latest reading. That holds for a replaced switch's late export too.
@@ -25,7 +27,7 @@
 - Traffic also takes back a release that's complete. Marking a port calls off its release, as `cancel` does.
 - A port whose trial or release was called off is on the work list until a later export shows it enabled.
 - While a marked port is in no current export, nothing in its closet is proposed, since its cable may have moved. An export, `replace` or `unmark` ends that.
-- A switch has been renamed when its serial first appears under another name after its own last export. Names that are exported side by side with one serial aren't a renaming.
+- A switch has been renamed when its serial first appears under another name after its own last export. Names that are exported side by side with one serial aren't a renaming. A repeat under the old name doesn't count as its export.
 - A renamed switch's marked ports are missing at once, whatever the policy, and are traced under the old names. They hold the old closet, the closet where the serial is now, and the switch under each name in between. `replace` or `unmark` of the old name ends that, and so does an export of that serial under the old name, unless it's from before the renaming.
 - Going back to an earlier name is a renaming too, if that name wasn't exported at all while the switch had the other.
 - If a port is marked under a switch's new name, nothing is proposed under the old name.

@@ -19,6 +19,8 @@ pub data Reading {
   counters: Counters,
 } where booted_at <= zeroed_at <= at
 
+pub fn Reading.uptime(self) -> Duration { @at - @booted_at }
+
 // What happened on a port between two readings.
 pub type Verdict =
   | traffic
@@ -48,7 +50,7 @@ pub fn judge(before: Reading, after: Reading, max_gap: Duration) -> Verdict {
   if after.at - before.at > max_gap { return :gap }
 
   // A poller that can't reach a switch may repeat its last answer under a new time.
-  if after.at - after.booted_at == before.at - before.booted_at { return :odd_uptime }
+  if after.uptime() == before.uptime() { return :odd_uptime }
   if after.zeroed_at > before.at { return :quiet_since_reset }
   if after.counters != before.counters { return :cleared }
   if (after.booted_at - before.booted_at).abs() > clock_tolerance { return :odd_uptime }

@@ -16,7 +16,15 @@ pub type Socket {
   pub readonly stage: Stage = :watching,
   // Its shutdown was called off, and no export has shown it enabled since.
   pub readonly needs_enabling: Bool = false,
+  // If the latest reading is a repeat, when its answer was first given.
+  repeats_from: Moment? = none,
+  // The time of the last reading whose uptime isn't the latest one's.
+  differed_at: Moment? = none,
 }
+  claim if @repeats_from is some(first) { first <= @history.latest.at }
+
+  // Only a reading can make a port more current.
+  claim every method except [observe] { @answered_at() <= (old self).answered_at() }
 
 pub Socket is Bytes
 
@@ -28,7 +36,10 @@ pub fn Socket.new(name: Str, first: Reading) -> Socket {
 
 pub spec fn Socket.is_starting_over(self) -> Bool { @stage is :watching and @history.is_empty() }
 
-// What became of a reading. A `late` one is no newer than the latest, and changes nothing.
+// The time of the latest reading that isn't a repeat.
+pub fn Socket.answered_at(self) -> Moment { @repeats_from else @history.latest.at }
+
+// What became of a reading. A `late` one is no newer than the latest, and leaves the count alone.
 pub type Outcome = judged(Verdict) | late | contradiction
 
 pub fn Socket.observe(edit self, next: Reading, max_gap: Duration) -> Outcome {
@@ -44,11 +55,37 @@ pub fn Socket.observe(edit self, next: Reading, max_gap: Duration) -> Outcome {
   // A reading never moves a port toward release.
   claim @stage == old @stage or @is_starting_over()
 
-  if next.at <= @history.latest.at { return @review(next) }
+  // A newer reading with a different uptime makes the port current, and no other does.
+  claim if next.at <= old @history.latest.at {
+    @answered_at() <= (old self).answered_at()
+  } else if next.at - next.booted_at == old @history.latest.at - old @history.latest.booted_at {
+    @answered_at() == (old self).answered_at()
+  } else {
+    @answered_at() == next.at
+  }
+
+  if next.at <= @history.latest.at {
+    @backdate_answer(next.uptime(), next.at)
+    return @review(next)
+  }
+
+  if next.uptime() == @history.latest.uptime() {
+    @repeats_from = @answered_at()
+  } else {
+    @repeats_from = none
+    @differed_at = @history.latest.at
+  }
+
   verdict = @history.record(next, max_gap)
   if next.link is not :disabled { @needs_enabling = false }
   if verdict is :traffic { @call_off() }
   :judged(verdict)
+}
+
+// An earlier reading with the same uptime shows that the latest one is only a repeat.
+fn Socket.backdate_answer(edit self, uptime: Duration, at: Moment) {
+  if @differed_at is some(between) and at <= between { return }
+  if uptime == @history.latest.uptime() and at < @answered_at() { @repeats_from = at }
 }
 
 // Checks the count against a reading that's too late to add to it.
@@ -80,6 +117,7 @@ pub fn Socket.follow(edit self, earlier: Socket) {
   @call_off()
   @stage = earlier.stage
   @needs_enabling = @needs_enabling or earlier.needs_enabling
+  @backdate_answer(earlier.history.latest.uptime(), earlier.answered_at())
   if not @history.follow(earlier.history) { @call_off() }
 }
 
@@ -97,7 +135,7 @@ pub type Status =
   | ready(Step)
 
 pub fn Socket.is_observed(self, policy: Policy, now: Moment) -> Bool {
-  -clock_tolerance <= now - @history.latest.at <= days(policy.fresh_days)
+  -clock_tolerance <= now - @answered_at() <= days(policy.fresh_days)
 }
 
 pub fn Socket.status(self, given: Circumstances) -> Status {
@@ -146,7 +184,7 @@ pub spec fn Socket.may_take(self, step: Step, given: Circumstances) -> Bool {
 
   has_served_stage
     and @history.quiet_after(@history.first.at) >= 24h * given.policy.quiet_days
-    and -15m <= given.now - @history.latest.at <= 24h * given.policy.fresh_days
+    and -15m <= given.now - @answered_at() <= 24h * given.policy.fresh_days
     and @history.latest.link is not :up
     and given.mark is none
     and not given.is_closet_held

@@ -63,6 +63,20 @@ test "a mark, a held closet, old evidence and a live link each stop a proposal" 
   expect socket.status(on(91)) == :link_up
 }
 
+test "a repeat doesn't make a port current, though its traffic counts" {
+  var socket = after_steps(1)
+  socket.see(seen(100, each(0, 1), booted: -90))
+  expect socket.status(on(100)) is :waiting(_, _)
+  expect socket.status(on(101)) == :unobserved
+  expect (socket.stage == :watching) == (socket.history.latest.counters.received == 1)
+}
+
+test "an uptime that comes round again after a restart isn't a repeat" {
+  var socket = Socket("Gi1", seen(0, booted: -1))
+  for next in [seen(20, booted: -1), seen(40, booted: 39), seen(0, booted: -1)] { socket.see(next) }
+  expect socket.answered_at() == day(40)
+}
+
 test "a trial follows its cable, and has to be served on the new switch" {
   var earlier = after_steps(2)
   for number in [105, 135] { earlier.see(seen(number, link: :disabled)) }

@@ -31,7 +31,7 @@ pub spec fn is_sound(ledger: Ledger, finding: Finding, now: Moment) -> Bool {
     finding.status is :marked(_)
   } else if finding.status is :ready(_) {
     history.quiet() >= 24h * ledger.policy.quiet_days
-      and now - history.latest.at <= 24h * ledger.policy.fresh_days
+      and now - finding.socket.answered_at() <= 24h * ledger.policy.fresh_days
   } else {
     true
   }

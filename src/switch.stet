@@ -10,7 +10,7 @@ pub data Switch {
   first_seen: Moment,
   last_seen: Moment,
   sockets: Map<NameKey, Socket> = Map(),
-  // Times between two of its exports. Only those that it spent under another name are saved.
+  // Times between two of its answers. Only those that it spent under another name are saved.
   absences: List<Span> = [],
 }
 
@@ -33,9 +33,17 @@ pub fn Switch.new(first: Snapshot) -> Switch {
   Switch { unit: first.unit, first_seen: first.at, last_seen: first.at }
 }
 
-pub fn Switch.stay(self) -> Stay {
-  Stay { unit: @unit, span: Span { from: @first_seen, to: @last_seen }, absences: @absences }
+// The time of its latest reading that isn't a repeat.
+pub fn Switch.answered_at(self) -> Moment {
+  @sockets.map((_, socket) => socket.answered_at()).max() else @last_seen
 }
+
+// A poller may go on repeating a switch's last answer under a name that it no longer has.
+fn Switch.span(self) -> Span {
+  Span { from: @first_seen, to: max(@first_seen, @answered_at()) }
+}
+
+pub fn Switch.stay(self) -> Stay { Stay { unit: @unit, span: @span(), absences: @absences } }
 
 pub fn Switch.prune_absences(edit self, trails: Map<NameKey, Trail>) {
   trail = trails[key(@unit.serial)]
@@ -61,7 +69,7 @@ pub fn Receipt.record(edit self, outcome: Outcome, unit: Unit, socket: Socket, w
 }
 
 pub fn Switch.observe(edit self, snapshot: Snapshot, max_gap: Duration, edit receipt: Receipt) {
-  if snapshot.at > @last_seen { @absences.push(Span { from: @last_seen, to: snapshot.at }) }
+  from = @span().to
   @first_seen = min(@first_seen, snapshot.at)
   @last_seen = max(@last_seen, snapshot.at)
   for (name, reading) in snapshot.readings {
@@ -75,4 +83,7 @@ pub fn Switch.observe(edit self, snapshot: Snapshot, max_gap: Duration, edit rec
       receipt.new_ports += 1
     }
   }
+
+  to = @span().to
+  if to > from { @absences.push(Span { from, to }) }
 }

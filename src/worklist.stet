@@ -79,7 +79,7 @@ fn missing_equipment(ledger: Ledger, now: Moment) -> List<Task> {
 
   for _, switch in ledger.switches {
     if switch.sockets.any((_, socket) => socket.is_observed(ledger.policy, now)) { continue }
-    reason = "last seen {wording.moment(switch.last_seen)}: export, replace or retire it"
+    reason = "last seen {wording.moment(switch.answered_at())}: export, replace or retire it"
     list.push(Task { action: :check, unit: switch.unit, port_name: "", reason })
   }
 
