@@ -25,7 +25,7 @@
 - A reading that's no newer than the port's latest adds no quiet time, and its link is ignored. If its counters don't fit the count, the port starts over from its latest reading. That holds for a replaced switch's late export too.
 - A trial begins again if an export shows the port enabled, or its switch is replaced.
 - Traffic also takes back a release that's complete. Marking a port calls off its release, as `cancel` does.
-- A port whose trial or release was called off is on the work list until a later export shows it enabled.
+- A port whose trial or release was called off is on the work list until a later reading that isn't a repeat shows it enabled.
 - While a marked port is in no current export, nothing in its closet is proposed, since its cable may have moved. An export, `replace` or `unmark` ends that.
 - A switch has been renamed when its serial first appears under another name after its own last export. Names that are exported side by side with one serial aren't a renaming. A repeat under the old name doesn't count as its export.
 - A renamed switch's marked ports are missing at once, whatever the policy, and are traced under the old names. They hold the old closet, the closet where the serial is now, and the switch under each name in between. `replace` or `unmark` of the old name ends that, and so does an export of that serial under the old name, unless it's from before the renaming.

@@ -74,10 +74,10 @@ pub fn Socket.observe(edit self, next: Reading, max_gap: Duration) -> Outcome {
   } else {
     @repeats_from = none
     @differed_at = @history.latest.at
+    if next.link is not :disabled { @needs_enabling = false }
   }
 
   verdict = @history.record(next, max_gap)
-  if next.link is not :disabled { @needs_enabling = false }
   if verdict is :traffic { @call_off() }
   :judged(verdict)
 }

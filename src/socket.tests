@@ -71,6 +71,15 @@ test "a repeat doesn't make a port current, though its traffic counts" {
   expect (socket.stage == :watching) == (socket.history.latest.counters.received == 1)
 }
 
+test "a repeat from before a shutdown doesn't show the port enabled again" {
+  var socket = after_steps(2)
+  socket.start_over(:canceled)
+  socket.see(seen(110, booted: -94))
+  expect socket.needs_enabling
+  socket.see(seen(111))
+  expect not socket.needs_enabling
+}
+
 test "an uptime that comes round again after a restart isn't a repeat" {
   var socket = Socket("Gi1", seen(0, booted: -1))
   for next in [seen(20, booted: -1), seen(40, booted: 39), seen(0, booted: -1)] { socket.see(next) }
