@@ -35,7 +35,13 @@ pub fn Switch.new(first: Snapshot) -> Switch {
 
 // The time of its latest reading that isn't a repeat.
 pub fn Switch.answered_at(self) -> Moment {
-  @sockets.map((_, socket) => socket.answered_at()).max() else @last_seen
+  var latest: Moment? = none
+  for _, socket in @sockets {
+    at = socket.answered_at()
+    latest = max(latest else at, at)
+  }
+
+  latest else @last_seen
 }
 
 // A poller may go on repeating a switch's last answer under a name that it no longer has.
@@ -70,6 +76,7 @@ pub fn Receipt.record(edit self, outcome: Outcome, unit: Unit, socket: Socket, w
 
 pub fn Switch.observe(edit self, snapshot: Snapshot, max_gap: Duration, edit receipt: Receipt) {
   from = @span().to
+  var to = from
   @first_seen = min(@first_seen, snapshot.at)
   @last_seen = max(@last_seen, snapshot.at)
   for (name, reading) in snapshot.readings {
@@ -77,13 +84,14 @@ pub fn Switch.observe(edit self, snapshot: Snapshot, max_gap: Duration, edit rec
     if edit @sockets.get(port_key) is some(socket) {
       was = socket.stage
       outcome = socket.observe(reading, max_gap)
+      to = max(to, socket.answered_at())
       receipt.record(outcome, snapshot.unit, socket, was)
     } else {
       @sockets[port_key] = Socket(name, reading)
+      to = max(to, reading.at)
       receipt.new_ports += 1
     }
   }
 
-  to = @span().to
   if to > from { @absences.push(Span { from, to }) }
 }
