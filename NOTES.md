@@ -1,5 +1,8 @@
 # Notes
 
+## Open questions
+- **If two names of one serial were exported side by side, and then the marked one stops, was that a renaming?** It's taken not to be, since a stack that loses a member looks the same. Its marked ports go missing as their readings age, and hold only their own closet. So if a switch and its closet are renamed while the poller gets true answers under both names, the marked socket can be proposed under the new names until `replace` is run. Letting every missing marked port hold all of its serial's closets would close that gap.
+
 ## Rules that must always hold
 1. Time that the counters can't vouch for never counts as quiet, and no time counts twice.
 2. Any traffic cancels a pending release and restarts the count.
