@@ -25,7 +25,7 @@
 - In a ledger from before repeats were tracked, the latest readings are taken as true answers.
 - Time in which a port is shut down counts as quiet.
 - One bad row refuses the whole import. So does a time more than 15 minutes ahead, or two switches with one name at the same time.
-- A reading that's no newer than the port's latest adds no quiet time, and its link is ignored. If its counters don't fit the count, the port starts over from its latest reading. That holds for a replaced switch's late export too.
+- A reading that's no newer than the port's latest adds no quiet time, and its link is ignored. If its counters don't fit the count, or have climbed back to the same values after a reset, the port starts over from its latest reading. That holds for a replaced switch's late export too.
 - A trial begins again if an export shows the port enabled, or its switch is replaced.
 - Traffic also takes back a release that's complete. Marking a port calls off its release, as `cancel` does.
 - A port whose trial or release was called off is on the work list until a later reading that isn't a repeat shows it enabled.

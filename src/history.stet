@@ -1,6 +1,6 @@
 // A port's count: the periods in which it's known to have been quiet since it was last used.
 import bytes { Bytes }
-import ./reading { Counters, Reading, Verdict }
+import ./reading { Counters, Reading, Verdict, clock_tolerance }
 
 // The counters stood still from one moment to the other. A reading that proves no quiet gets a
 // period of no length, so that every reading's counters are on record.
@@ -137,12 +137,18 @@ pub fn History.is_contradicted_by(self, late: Reading) -> Bool {
   if late.at < @first.at { return false }
   around = @periods.filter(period => period.from <= late.at <= period.to)
   if not around.is_empty() {
-    return around.all(period => period.counters != late.counters)
+    return not around.any(period => period.is_kept_by(late, period.from + clock_tolerance))
   }
 
   // Between periods the counters may have been zeroed.
-  previous = @periods.last_where(period => period.to < late.at)
-  not late.counters.are_zero() and previous?.counters != late.counters
+  if late.counters.are_zero() { return false }
+  previous = @periods.last_where(period => period.to < late.at) else return true
+  not previous.is_kept_by(late, previous.to)
+}
+
+// Whether a reading has this period's counters, without having climbed back to them after `since`.
+fn Period.is_kept_by(self, late: Reading, since: Moment) -> Bool {
+  late.counters == @counters and (late.counters.are_zero() or late.zeroed_at <= since)
 }
 
 // Continues the count that this port's cable had on an earlier switch. Returns false if this port

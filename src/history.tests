@@ -33,6 +33,22 @@ test "a late reading can reveal traffic that a restart or a clearing hid" {
   expect not history.is_contradicted_by(seen(-1, 4))
 }
 
+test "a late reading whose counters have climbed back after a reset shows traffic" {
+  restarted_twice = history_of([seen(0, 5), seen(7, 5), seen(14, booted: 12)])
+  expect restarted_twice.is_contradicted_by(seen(10, 5, booted: 9))
+
+  // Only the late export has the column `cleared`.
+  unbroken = history_of([seen(0, 5), seen(7, 5)])
+  expect unbroken.is_contradicted_by(Reading { ..seen(4, 5), zeroed_at: day(2) })
+}
+
+test "a reading can be imported again, though its clock puts the boot just inside the count" {
+  boot = day(0) + 10m
+  again = Reading { ..seen(14, 5), booted_at: boot, zeroed_at: boot }
+  history = history_of([seen(0, 5, booted: 0), seen(7, 5, booted: 0), again])
+  expect history.quiet() == 24h * 14 and not history.is_contradicted_by(again)
+}
+
 // What happens to a real port in one day. Only an export is seen by the program.
 type Event = idle | frame | restart | clear | export
 
