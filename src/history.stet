@@ -25,6 +25,12 @@ pub type History {
   // No time counts twice.
   claim every i in 1..@periods.size { @periods[i - 1].to <= @periods[i].from }
 
+  // No count spans a change in the counters, other than their being zeroed.
+  claim @latest.counters.are_zero() or @latest.counters == @first.counters
+  claim every period in @periods {
+    period.counters.are_zero() or period.counters == @first.counters
+  }
+
 pub History is Bytes
 
 pub fn History.new(first: Reading, origin: Origin) -> History {
@@ -131,9 +137,37 @@ fn add_period(edit periods: List<Period>, period: Period) {
   }
 }
 
+// Whether a late reading proves that the port was used during this count.
+pub spec fn History.is_broken_by(self, late: Reading) -> Bool {
+  has_counted = late.counters.received > 0 or late.counters.sent > 0
+
+  // Inside a period, its own readings may disagree a little about the time of the last reset.
+  was_reset_since_last_seen = every period in @periods {
+    if period.from <= late.at {
+      late.zeroed_at > if late.at <= period.to { period.from + 15m } else { period.to }
+    }
+  }
+
+  late.at >= @first.at
+    and has_counted
+    and (late.counters != @first.counters or was_reset_since_last_seen)
+}
+
+// Whether a late reading is from before this count, or only confirms one of its periods.
+pub spec fn History.explains(self, late: Reading) -> Bool {
+  late.at < @first.at or any period in @periods {
+    period.from <= late.at <= period.to
+      and late.counters == period.counters
+      and late.zeroed_at <= period.from
+  }
+}
+
 // Whether a reading that arrives late shows counters that this count can't explain. It may fall
 // just before a restart, and be the only witness to traffic that the restart wiped out.
 pub fn History.is_contradicted_by(self, late: Reading) -> Bool {
+  claim if @is_broken_by(late) { result }
+  claim if @explains(late) { not result }
+
   if late.at < @first.at { return false }
   around = @periods.filter(period => period.from <= late.at <= period.to)
   if not around.is_empty() {

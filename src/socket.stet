@@ -50,7 +50,12 @@ pub fn Socket.observe(edit self, next: Reading, max_gap: Duration) -> Outcome {
     } else {
       @stage == old @stage
     }
+  } else if (old @history).is_broken_by(next) {
+    @is_starting_over()
   }
+
+  // A late reading adds no quiet time.
+  claim if next.at <= old @history.latest.at { @history == old @history or @is_starting_over() }
 
   // A reading never moves a port toward release.
   claim @stage == old @stage or @is_starting_over()
@@ -90,6 +95,9 @@ fn Socket.backdate_answer(edit self, uptime: Duration, at: Moment) {
 
 // Checks the count against a reading that's too late to add to it.
 pub fn Socket.review(edit self, late: Reading) -> Outcome {
+  // Traffic cancels a pending release and restarts the count, however late it's reported.
+  claim if (old @history).is_broken_by(late) { @is_starting_over() }
+  claim if (old @history).explains(late) { self == old self }
   claim self == old self or @is_starting_over()
 
   if not @history.is_contradicted_by(late) { return :late }
