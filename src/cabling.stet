@@ -7,6 +7,14 @@ pub data Cabling { moves: Map<NameKey, NameKey> = Map() }
 
 // A cable keeps its port's name, unless it was moved or another cable took its place.
 pub fn Cabling.destination(self, old_port: NameKey) -> NameKey? {
+  claim if @moves.has(old_port) {
+    result == @moves.get(old_port)
+  } else if any _, taken in @moves { taken == old_port } {
+    result is none
+  } else {
+    result == old_port
+  }
+
   if @moves.get(old_port) is some(new_port) { return new_port }
   if @moves.any((_, taken) => taken == old_port) { none } else { old_port }
 }

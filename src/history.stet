@@ -185,10 +185,29 @@ fn Period.is_kept_by(self, late: Reading, since: Moment) -> Bool {
   late.counters == @counters and (late.counters.are_zero() or late.zeroed_at <= since)
 }
 
+// Whether this port's count has never restarted, and it has counted nothing of its own. A renamed
+// switch's counters carry on from where they were.
+pub spec fn History.is_silent_since(self, last: Reading) -> Bool {
+  @origin is :first_seen
+    and ((@first.counters.received == 0 and @first.counters.sent == 0)
+      or (@first.counters == last.counters and @first.zeroed_at <= last.at))
+}
+
 // Continues the count that this port's cable had on an earlier switch. Returns false if this port
 // has had a reason of its own to restart, which makes the earlier count void.
 pub fn History.follow(edit self, earlier: History) -> Bool {
   require earlier.latest.at <= @latest.at
+
+  claim result == (old self).is_silent_since(earlier.latest)
+  claim @latest == old @latest
+  claim if result {
+    @first == earlier.first and @origin == earlier.origin
+  } else {
+    @first.at >= earlier.latest.at
+  }
+
+  // A shutdown on the old switch doesn't count toward a trial on this one.
+  claim if @disabled_since is some(since) { since == @latest.at or old @disabled_since == since }
 
   // The changeover adds no quiet time, and nor does the new port's wait for its cable.
   claim every moment: Moment {

@@ -26,28 +26,22 @@ pub fn Ledger.replace_switch(
   may_drop: Bool,
   now: Moment,
 ) -> Handover {
-  // No replacement goes through without its marks.
+  // No replacement goes through without its marks and its counts, which take the planned routes.
   claim if succeeds { Ledger.carry_marks(new_name: new_name) returned _ }
+  claim if succeeds { carry_counts returned _ }
+  claim before Ledger.carry_marks(_, _, _, routes) {
+    last plan_routes returned planned and identical(routes, planned)
+  }
+
+  claim before carry_counts(_, _, _, _, routes, _) {
+    last plan_routes returned planned and identical(routes, planned)
+  }
 
   earlier = @take_replaced(old_name, new_name)
   routes = plan_routes(earlier, @switch_named(new_name), cabling)
   @carry_marks(earlier, new_name, routes)
   edit successor = @switches.get(key(new_name)) else panic("its routes have just been planned")
-  for old_port, socket in earlier.sockets {
-    if routes.get(old_port) is some(new_port) {
-      edit target = successor.sockets.get(new_port) else panic("a route ends at a known port")
-      if target.history.latest.at < socket.history.latest.at {
-        fail Refusal { message: "import a newer reading of {new_name} {target.name} first" }
-      }
-
-      target.follow(socket)
-    } else if not may_drop {
-      fail Refusal {
-        message: "{old_name} {socket.name} has no place on the new switch: use --map or --drop-rest",
-      }
-    }
-  }
-
+  carry_counts(earlier, old_name, edit successor, new_name, routes, may_drop)
   for edit gone in @retired {
     if not (gone.successor is some(unit) and unit.is_same(earlier.unit)) { continue }
     gone.successor = successor.unit
@@ -62,6 +56,49 @@ pub fn Ledger.replace_switch(
     moved: routes.size,
     dropped: earlier.sockets.size - routes.size,
     marked: @marked_ports(current, _ => true),
+  }
+}
+
+fn carry_counts(
+  earlier: Switch,
+  old_name: Str,
+  edit successor: Switch,
+  new_name: Str,
+  routes: Map<NameKey, NameKey>,
+  may_drop: Bool,
+) {
+  // Each port that gets a cable takes over from the one that had it, and the rest are left alone.
+  claim if succeeds {
+    every to, target in successor.sockets {
+      if any from, _ in earlier.sockets { routes.get(from) == to } {
+        any from, socket in earlier.sockets { routes.get(from) == to and target.is_heir_of(socket) }
+      } else {
+        (old successor).sockets.get(to) == target
+      }
+    }
+  }
+
+  for old_port, socket in earlier.sockets {
+    invariant every to, target in successor.sockets {
+      if any from, _ in earlier.sockets { not _rest.has(from) and routes.get(from) == to } {
+        any from, done in earlier.sockets { routes.get(from) == to and target.is_heir_of(done) }
+      } else {
+        (old successor).sockets.get(to) == target
+      }
+    }
+
+    if routes.get(old_port) is some(new_port) {
+      edit target = successor.sockets.get(new_port) else panic("a route ends at a known port")
+      if target.history.latest.at < socket.history.latest.at {
+        fail Refusal { message: "import a newer reading of {new_name} {target.name} first" }
+      }
+
+      target.follow(socket)
+    } else if not may_drop {
+      fail Refusal {
+        message: "{old_name} {socket.name} has no place on the new switch: use --map or --drop-rest",
+      }
+    }
   }
 }
 
@@ -82,6 +119,16 @@ fn Ledger.take_replaced(edit self, old_name: Str, new_name: Str) -> Switch {
 
 // The new port for each old one that has a place.
 fn plan_routes(earlier: Switch, successor: Switch, cabling: Cabling) -> Map<NameKey, NameKey> {
+  claim if succeeds {
+    every from, _ in earlier.sockets {
+      if cabling.destination(from) is some(to) and successor.sockets.has(to) {
+        result.get(from) == to
+      } else {
+        not result.has(from)
+      }
+    }
+  }
+
   for from, to in cabling.moves {
     if not earlier.sockets.has(from) {
       fail Refusal { message: "the old switch has no port named {Text(from)}" }
@@ -94,6 +141,18 @@ fn plan_routes(earlier: Switch, successor: Switch, cabling: Cabling) -> Map<Name
 
   var routes = Map<NameKey, NameKey>()
   for from, _ in earlier.sockets {
+    invariant every done: NameKey {
+      routes.get(done)
+        == if earlier.sockets.has(done)
+            and not _rest.has(done)
+            and cabling.destination(done) is some(to)
+            and successor.sockets.has(to) {
+              to
+            } else {
+              none
+            }
+    }
+
     if cabling.destination(from) is some(to) and successor.sockets.has(to) { routes[from] = to }
   }
 

@@ -26,6 +26,11 @@ pub type Socket {
   // Only a reading can make a port more current.
   claim every method except [observe] { @answered_at() <= (old self).answered_at() }
 
+  // A port whose shutdown is called off is flagged to be enabled, until a reading clears that.
+  claim every method except [observe] {
+    if (old self).may_be_shut_down() { @may_be_shut_down() }
+  }
+
 pub Socket is Bytes
 
 pub fn Socket.new(name: Str, first: Reading) -> Socket {
@@ -117,9 +122,36 @@ fn Socket.call_off(edit self) {
   @stage = :watching
 }
 
+// Whether this port has started over since the earlier one's last reading, or else has that port's
+// count and stage, with nothing counted since.
+pub spec fn Socket.is_heir_of(self, earlier: Socket) -> Bool {
+  (last, counters) = (earlier.history.latest, @history.latest.counters)
+  (@stage is :watching and @history.first.at >= last.at)
+    or (@stage == earlier.stage
+      and @history.first == earlier.history.first
+      and (counters.are_zero() or counters == last.counters))
+}
+
+spec fn Socket.may_be_shut_down(self) -> Bool {
+  @needs_enabling or @stage is :on_trial(_) | :released(_)
+}
+
 // Takes over from the port that this one's cable came from.
 pub fn Socket.follow(edit self, earlier: Socket) {
   require earlier.history.latest.at <= @history.latest.at
+
+  // Traffic across a replacement cancels the pending release, and none of the old count is kept.
+  claim if (old @history).is_silent_since(earlier.history.latest) {
+    @stage == earlier.stage and @history.first == earlier.history.first
+  } else {
+    @stage is :watching and @history.first.at >= earlier.history.latest.at
+  }
+
+  claim @history.latest == old @history.latest and @name == old @name
+  claim @is_heir_of(earlier)
+
+  // A port that may have been left shut down isn't forgotten.
+  claim if earlier.may_be_shut_down() { @may_be_shut_down() }
 
   // Any release of this port was about another cable.
   @call_off()
