@@ -27,7 +27,7 @@
 - One bad row refuses the whole import. So does a time more than 15 minutes ahead, or two switches with one name at the same time.
 - A reading that's no newer than the port's latest adds no quiet time, and its link is ignored. If its counters don't fit the count, or have climbed back to the same values after a reset, the port starts over from its latest reading. That holds for a replaced switch's late export too.
 - A trial begins again if an export shows the port enabled, or its switch is replaced.
-- Traffic also takes back a release that's complete. Marking a port calls off its release, as `cancel` does.
+- Traffic also takes back a release that's complete. Marking a port calls off its release, as `cancel` does. So does a `replace` that would carry a release onto a marked port.
 - A port whose trial or release was called off is on the work list until a later reading that isn't a repeat shows it enabled.
 - While a marked port is in no current export, nothing in its closet is proposed, since its cable may have moved. An export, `replace` or `unmark` ends that.
 - A switch has been renamed when its serial first appears under another name after its own last export. Names that are exported side by side with one serial aren't a renaming. A repeat under the old name doesn't count as its export.

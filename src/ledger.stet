@@ -93,6 +93,7 @@ pub fn Ledger.mark_of(self, switch_name: Str, port_name: Str) -> Mark? {
 // Also calls off any release, and returns the stage that it had reached.
 pub fn Ledger.mark(edit self, switch_name: Str, port_name: Str, mark: Mark) -> Stage {
   claim if succeeds { @mark_of(switch_name, port_name) == mark }
+  claim if succeeds { @socket_named(switch_name, port_name).stage is :watching }
 
   was = @socket_named(switch_name, port_name).stage
   if was is not :watching { _ = @cancel(switch_name, port_name) }

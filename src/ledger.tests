@@ -173,6 +173,27 @@ test "when two cables trade places, both ports end up marked" {
   expect ledger.status("sw1", each("p1", "p2"), day(95)) == :marked(:emergency)
 }
 
+// Both ports are on trial, and shut down.
+fn on_trial() -> Ledger {
+  var ledger = quiet_for_90_days()
+  for name in ["p1", "p2"] { ledger.advance("sw1", name, :notice, day(90)) }
+  ledger.see(unit_a, [seen(104)])
+  for name in ["p1", "p2"] { ledger.advance("sw1", name, :trial, day(104)) }
+  ledger.see(unit_a, [seen(105, link: :disabled)])
+  ledger
+}
+
+test "a port that's marked before its replacement is confirmed doesn't inherit a trial" {
+  var ledger = on_trial()
+  successor = each(unit_b, Unit { ..unit_b, name: "sw2" }, renamed)
+  ledger.see(successor, [seen(106, link: :disabled)])
+  _ = ledger.mark(successor.name, "p1", :emergency)
+  _ = ledger.replace_switch("sw1", successor.name, Cabling {}, false, day(106))
+  marked = ledger.socket_named(successor.name, "p1")
+  expect marked.stage == :watching and marked.needs_enabling
+  expect ledger.socket_named(successor.name, "p2").stage == :on_trial(day(104))
+}
+
 test "a count can't skip the traffic on a switch in between" {
   var ledger = quiet_for_90_days()
   ledger.see(unit_b, [seen(91), seen(92, 64)])

@@ -37,11 +37,19 @@ pub fn Ledger.replace_switch(
     last plan_routes returned planned and identical(routes, planned)
   }
 
+  // No release is carried onto a marked port.
+  claim if succeeds {
+    @switches.get(key(new_name)) is some(switch) and every port_key, socket in switch.sockets {
+      if @marks.has((key(new_name), port_key)) { socket.stage is :watching }
+    }
+  }
+
   earlier = @take_replaced(old_name, new_name)
   routes = plan_routes(earlier, @switch_named(new_name), cabling)
   @carry_marks(earlier, new_name, routes)
   edit successor = @switches.get(key(new_name)) else panic("its routes have just been planned")
   carry_counts(earlier, old_name, edit successor, new_name, routes, may_drop)
+  call_off_marked(edit successor, key(new_name), @marks)
   for edit gone in @retired {
     if not (gone.successor is some(unit) and unit.is_same(earlier.unit)) { continue }
     gone.successor = successor.unit
@@ -98,6 +106,22 @@ fn carry_counts(
       fail Refusal {
         message: "{old_name} {socket.name} has no place on the new switch: use --map or --drop-rest",
       }
+    }
+  }
+}
+
+fn call_off_marked(edit switch: Switch, name: NameKey, marks: Map<(NameKey, NameKey), Mark>) {
+  claim every port_key, socket in switch.sockets {
+    if marks.has((name, port_key)) {
+      socket.stage is :watching
+    } else {
+      (old switch).sockets.get(port_key) == socket
+    }
+  }
+
+  for port_key, edit socket in switch.sockets {
+    if socket.stage is not :watching and marks.has((name, port_key)) {
+      socket.start_over(:canceled)
     }
   }
 }
