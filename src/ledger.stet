@@ -1,6 +1,6 @@
 // Everything that's remembered between runs, and the changes that can be made to it. A change that
 // fails may be half made, so its ledger is dropped and not saved.
-part holds, replacement
+part holds, imports, replacement
 
 import bytes { Bytes }
 import ./cabling { Cabling }
@@ -48,43 +48,6 @@ fn find_socket(switches: Map<NameKey, Switch>, switch_name: Str, port_name: Str)
 }
 
 fn no_such_switch(name: Str) -> Refusal { Refusal { message: "there's no switch named {name}" } }
-
-// The snapshots may be in any order.
-pub fn Ledger.add_snapshots(edit self, take snapshots: List<Snapshot>) -> Receipt {
-  snapshots.sort_by_int(snapshot => snapshot.at.micros())
-  var receipt = Receipt {}
-  for snapshot in snapshots { @add_snapshot(snapshot, edit receipt) }
-  trails = @trails()
-  for _, edit switch in @switches { switch.prune_absences(trails) }
-  for edit switch in @outgoing { switch.prune_absences(trails) }
-  receipt
-}
-
-fn Ledger.add_snapshot(edit self, snapshot: Snapshot, edit receipt: Receipt) {
-  unit = snapshot.unit
-  max_gap = days(@policy.max_gap_days)
-  if @retired_source(snapshot) is some(gone) {
-    return @review_retired(gone, snapshot, edit receipt)
-  }
-
-  edit current = @switches.get_or_insert_by(key(unit.name), () => Switch(snapshot))
-  if current.unit.is_same(unit) {
-    current.observe(snapshot, max_gap, edit receipt)
-  } else if snapshot.at > current.last_seen {
-    receipt.alerts.push(:changed_unit(current.unit, unit))
-    @outgoing.push(replace(edit current, Switch(snapshot)))
-    current.observe(snapshot, max_gap, edit receipt)
-  } else if snapshot.at == current.last_seen {
-    fail Refusal {
-      message: "two switches are named {unit.name} at once: {current.unit.serial} in "
-        + "{current.unit.closet}, and {unit.serial} in {unit.closet}",
-    }
-  } else if edit @outgoing.last_where(former => former.unit.is_same(unit)) is some(former) {
-    former.observe(snapshot, max_gap, edit receipt)
-  } else {
-    receipt.from_former_switches += snapshot.readings.size
-  }
-}
 
 pub fn Ledger.mark_of(self, switch_name: Str, port_name: Str) -> Mark? {
   @marks.get((key(switch_name), key(port_name)))

@@ -150,6 +150,16 @@ test "going back to an earlier name is a renaming too" {
   expect ledger.status("sw1", "p1", day(182)) == :held
 }
 
+test "importing the first name's old exports again doesn't hide that a switch went back to it" {
+  var ledger = just_renamed()
+  ledger.unmark("sw1", "p1")
+  _ = ledger.replace_switch("sw1", "sw-3west", Cabling {}, false, day(91))
+  _ = ledger.mark("sw-3west", "p1", :emergency)
+  ledger.see(unit_a, [seen(92), seen(122), seen(152), seen(182)])
+  ledger.see(unit_a, [seen(each(0, 90))])
+  expect ledger.status("sw1", "p1", day(182)) == :held
+}
+
 test "names that are exported side by side with one serial aren't a renaming" {
   var ledger = Ledger()
   lag = each(-1h, 0s, 1m)
@@ -218,6 +228,40 @@ test "a replaced switch's late export still cancels the release of its cable" {
   expect ledger.add_snapshots([late]).alerts.size == 1
   expect ledger.status("sw2", "p2", day(97)) == :waiting(:notice, days(90))
   expect ledger.status("sw2", "p1", day(97)) == :waiting(:trial, days(14))
+}
+
+test "a late export reaches a successor that has since lost its own name" {
+  var ledger = quiet_for_90_days()
+  ledger.advance("sw1", "p1", :notice, day(90))
+  ledger.see(unit_b, [seen(95)])
+  _ = ledger.replace_switch("sw1", "sw1", Cabling {}, false, day(95))
+  ledger.see(Unit { ..unit_a, serial: "C" }, [seen(97)])
+  ledger.see(unit_a, [seen(92, 64)])
+  _ = ledger.replace_switch("sw1", "sw1", Cabling {}, false, day(97))
+  expect ledger.status("sw1", "p1", day(97)) == :waiting(:notice, days(90))
+}
+
+test "a late export reaches its cable after its switch has left and come back" {
+  var ledger = quiet_for_90_days()
+  for name in ["p1", "p2"] { ledger.advance("sw1", name, :notice, day(90)) }
+  ledger.see(unit_b, [seen(95)])
+  ledger.see(unit_a, [seen(97)])
+
+  // The cables trade places when they go back to the first switch.
+  traded = cabling.parse("old,new\np1,p2\np2,p1")
+  (unit, on) = each((unit_a, 80), (unit_b, 96))
+  late = Snapshot { unit, at: day(on), readings: [("p1", seen(on, 64)), ("p2", seen(on))] }
+  arrives_after = each(0..=2)
+  for replacements in 0..=2 {
+    if replacements > 0 {
+      _ = ledger.replace_switch("sw1", "sw1", traded, false, day(97))
+    }
+
+    if replacements == arrives_after { _ = ledger.add_snapshots([late]) }
+  }
+
+  expect ledger.status("sw1", "p2", day(97)) == :waiting(:notice, days(90))
+  expect ledger.status("sw1", "p1", day(97)) is :waiting(:trial, _)
 }
 
 // What can happen to one cable. An export comes a day after whatever preceded it.

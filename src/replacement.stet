@@ -7,7 +7,23 @@ pub data Retired {
   at: Moment,
   successor: Unit? = none,                // The switch that has its cables now.
   routes: Map<NameKey, NameKey> = Map(),  // The port there for each of its own.
-  stay: Stay? = none,                     // Older ledgers didn't keep this.
+  // Older ledgers didn't keep these two.
+  stay: Stay? = none,
+  successor_seen: Moment? = none,  // A time within the successor's stay, as it may have several.
+}
+
+fn Retired.went_to(self, switch: Switch) -> Bool {
+  if @successor_seen is some(seen) and not (switch.first_seen <= seen <= switch.last_seen) {
+    return false
+  }
+
+  @successor is some(unit) and unit.is_same(switch.unit)
+}
+
+fn Retired.hand_to(edit self, successor: Switch, take routes: Map<NameKey, NameKey>) {
+  @successor = successor.unit
+  @successor_seen = successor.last_seen
+  @routes = routes
 }
 
 fn Retired.new(switch: Switch, now: Moment) -> Retired {
@@ -51,12 +67,14 @@ pub fn Ledger.replace_switch(
   carry_counts(earlier, old_name, edit successor, new_name, routes, may_drop)
   call_off_marked(edit successor, key(new_name), @marks)
   for edit gone in @retired {
-    if not (gone.successor is some(unit) and unit.is_same(earlier.unit)) { continue }
-    gone.successor = successor.unit
-    gone.routes = Map.of_pairs(gone.routes.filter_map((from, via) => (from, try routes.get(via))))
+    if not gone.went_to(earlier) { continue }
+    onward = gone.routes.filter_map((from, via) => (from, try routes.get(via)))
+    gone.hand_to(successor, Map.of_pairs(onward))
   }
 
-  @retired.push(Retired { ..Retired(earlier, now), successor: successor.unit, routes })
+  var replaced = Retired(earlier, now)
+  replaced.hand_to(successor, routes)
+  @retired.push(replaced)
   current = @switch_named(new_name)
   Handover {
     from: earlier.unit,
@@ -221,26 +239,4 @@ pub fn Ledger.retire(edit self, name: Str, now: Moment) -> Unit {
 
   @retired.push(Retired(switch, now))
   switch.unit
-}
-
-fn Ledger.retired_source(self, snapshot: Snapshot) -> Retired? {
-  unit = snapshot.unit
-  if @switches.get(key(unit.name)) is some(current) and current.unit.is_same(unit) { return none }
-  @retired.first_where(gone => snapshot.at <= gone.at and gone.unit.is_same(unit))
-}
-
-// A switch's last export may turn up after it was replaced, and its traffic still counts.
-fn Ledger.review_retired(edit self, gone: Retired, snapshot: Snapshot, edit receipt: Receipt) {
-  for (name, reading) in snapshot.readings {
-    if gone.successor is some(unit)
-        and gone.routes.get(key(name)) is some(new_port)
-        and edit @switches.get(key(unit.name)) is some(switch)
-        and edit switch.sockets.get(new_port) is some(socket) {
-      was = socket.stage
-      outcome = socket.review(reading)
-      receipt.record(outcome, switch.unit, socket, was)
-    } else {
-      receipt.from_former_switches += 1
-    }
-  }
 }

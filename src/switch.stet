@@ -95,3 +95,21 @@ pub fn Switch.observe(edit self, snapshot: Snapshot, max_gap: Duration, edit rec
 
   if to > from { @absences.push(Span { from, to }) }
 }
+
+// Checks the counts against a late snapshot of the switch whose cables this one has now.
+pub fn Switch.review(
+  edit self,
+  late: Snapshot,
+  routes: Map<NameKey, NameKey>,
+  edit receipt: Receipt,
+) {
+  for (name, reading) in late.readings {
+    if routes.get(key(name)) is some(port_key) and edit @sockets.get(port_key) is some(socket) {
+      was = socket.stage
+      outcome = socket.review(reading)
+      receipt.record(outcome, @unit, socket, was)
+    } else {
+      receipt.from_former_switches += 1
+    }
+  }
+}
