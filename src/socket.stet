@@ -41,6 +41,10 @@ pub fn Socket.new(name: Str, first: Reading) -> Socket {
 
 pub spec fn Socket.is_starting_over(self) -> Bool { @stage is :watching and @history.is_empty() }
 
+spec fn Socket.is_unmoved_from(self, before: Socket) -> Bool {
+  @history == before.history and @stage == before.stage
+}
+
 // The time of the latest reading that isn't a repeat.
 pub fn Socket.answered_at(self) -> Moment { @repeats_from else @history.latest.at }
 
@@ -74,10 +78,7 @@ pub fn Socket.observe(edit self, next: Reading, max_gap: Duration) -> Outcome {
     @answered_at() == next.at
   }
 
-  if next.at <= @history.latest.at {
-    @backdate_answer(next.uptime(), next.at)
-    return @review(next)
-  }
+  if next.at <= @history.latest.at { return @review(next) }
 
   if next.uptime() == @history.latest.uptime() {
     @repeats_from = @answered_at()
@@ -102,9 +103,16 @@ fn Socket.backdate_answer(edit self, uptime: Duration, at: Moment) {
 pub fn Socket.review(edit self, late: Reading) -> Outcome {
   // Traffic cancels a pending release and restarts the count, however late it's reported.
   claim if (old @history).is_broken_by(late) { @is_starting_over() }
-  claim if (old @history).explains(late) { self == old self }
-  claim self == old self or @is_starting_over()
+  claim if (old @history).explains(late) { @is_unmoved_from(old self) }
+  claim @is_unmoved_from(old self) or @is_starting_over()
 
+  // It may also be the answer that the latest reading only repeats.
+  claim if late.uptime() == @history.latest.uptime()
+      and (old @differed_at is none or old @differed_at is some(between) and between < late.at) {
+    @answered_at() <= late.at
+  }
+
+  @backdate_answer(late.uptime(), late.at)
   if not @history.is_contradicted_by(late) { return :late }
   @start_over(:contradiction)
   :contradiction
@@ -150,6 +158,12 @@ pub fn Socket.follow(edit self, earlier: Socket) {
   claim @history.latest == old @history.latest and @name == old @name
   claim @is_heir_of(earlier)
 
+  // An answer that's only repeated under a new name is no newer for it.
+  claim if old @differed_at is none
+      and @history.latest.uptime() == earlier.history.latest.uptime() {
+    @answered_at() <= earlier.answered_at()
+  }
+
   // A port that may have been left shut down isn't forgotten.
   claim if earlier.may_be_shut_down() { @may_be_shut_down() }
 
@@ -157,8 +171,20 @@ pub fn Socket.follow(edit self, earlier: Socket) {
   @call_off()
   @stage = earlier.stage
   @needs_enabling = @needs_enabling or earlier.needs_enabling
-  @backdate_answer(earlier.history.latest.uptime(), earlier.answered_at())
+  @follow_answer(earlier)
   if not @history.follow(earlier.history) { @call_off() }
+}
+
+// If this port has given only one answer, the reading before it was the earlier port's.
+fn Socket.follow_answer(edit self, earlier: Socket) {
+  last = earlier.history.latest
+  @backdate_answer(last.uptime(), earlier.answered_at())
+  if @differed_at is not none { return }
+  if last.uptime() == @history.latest.uptime() {
+    @differed_at = earlier.differed_at
+  } else if last.at < @answered_at() {
+    @differed_at = last.at
+  }
 }
 
 // Everything outside a port that bears on its next step.

@@ -86,6 +86,13 @@ test "an uptime that comes round again after a restart isn't a repeat" {
   expect socket.answered_at() == day(40)
 }
 
+test "nor is one that comes round again on a new switch" {
+  var socket = Socket("Gi1", seen(40, booted: 39))
+  socket.follow(Socket("Gi1", seen(20, booted: -1)))
+  _ = socket.review(seen(0, booted: -1))
+  expect socket.answered_at() == day(40)
+}
+
 test "a trial follows its cable, and has to be served on the new switch" {
   var earlier = after_steps(2)
   for number in [105, 135] { earlier.see(seen(number, link: :disabled)) }

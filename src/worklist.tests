@@ -127,6 +127,7 @@ type Poll =
   | repeat
   | repeat_and_cancel
   | repeat_and_replace
+  | late_answer_and_replace  // The old name's answer is imported only after the `replace`.
 
 test "only a true answer makes a port current" (polls: List<Poll>) {
   var ledger = Ledger(), unit = first_unit, today = 1, answer = seen(1)
@@ -139,22 +140,28 @@ test "only a true answer makes a port current" (polls: List<Poll>) {
   _ = ledger.mark(unit.name, "p2", :uplink)
   for poll in polls {
     today += 1
-    old_name = unit.name
+    old_unit = copy unit
     match poll {
       :answer | :late_answer => answer = seen(today, answer.counters.received)
       :busy_answer => answer = seen(today, answer.counters.received + 64)
       :repeat_and_replace => unit.name = "sw{today}"
+      :late_answer_and_replace => {
+        answer = seen(today, answer.counters.received)
+        unit.name = "sw{today}"
+      }
       :repeat | :repeat_and_cancel => {}
     }
 
-    if poll is :late_answer { today += 1 }
+    if poll is :late_answer | :late_answer_and_replace { today += 1 }
     ledger.feed(unit, repeated(answer, today))
     ledger.feed(neighbor, seen(today))
     match poll {
       :late_answer => ledger.feed(unit, answer)
       :repeat_and_cancel => _ = ledger.cancel(unit.name, "p1")
-      :repeat_and_replace =>
-        _ = ledger.replace_switch(old_name, unit.name, Cabling {}, false, day(today))
+      :repeat_and_replace | :late_answer_and_replace => {
+        _ = ledger.replace_switch(old_unit.name, unit.name, Cabling {}, false, day(today))
+        if poll is :late_answer_and_replace { ledger.feed(old_unit, answer) }
+      }
       :answer | :busy_answer | :repeat => {}
     }
 
