@@ -45,6 +45,21 @@ spec fn Socket.is_unmoved_from(self, before: Socket) -> Bool {
   @history == before.history and @stage == before.stage
 }
 
+// Whether this port still has the count and the stage that it had, or else has started over since.
+pub spec fn Socket.descends_from(self, before: Socket) -> Bool {
+  @name == before.name
+    and @history.latest.at >= before.history.latest.at
+    and ((@history.first == before.history.first and @stage == before.stage)
+      or (@stage is :watching and @history.first.at >= before.history.latest.at))
+}
+
+// Whether this port is up to date with a reading, and has no count that runs past its traffic.
+pub spec fn Socket.has_taken(self, row: Reading) -> Bool {
+  first = @history.first
+  row.at <= @history.latest.at
+    and (row.at <= first.at or row.counters.are_zero() or row.counters == first.counters)
+}
+
 // The time of the latest reading that isn't a repeat.
 pub fn Socket.answered_at(self) -> Moment { @repeats_from else @history.latest.at }
 
@@ -62,6 +77,8 @@ pub fn Socket.observe(edit self, next: Reading, max_gap: Duration) -> Outcome {
   } else if (old @history).is_broken_by(next) {
     @is_starting_over()
   }
+
+  claim @has_taken(next) and @descends_from(old self)
 
   // A late reading adds no quiet time.
   claim if next.at <= old @history.latest.at { @history == old @history or @is_starting_over() }
@@ -105,6 +122,7 @@ pub fn Socket.review(edit self, late: Reading) -> Outcome {
   claim if (old @history).is_broken_by(late) { @is_starting_over() }
   claim if (old @history).explains(late) { @is_unmoved_from(old self) }
   claim @is_unmoved_from(old self) or @is_starting_over()
+  claim @descends_from(old self)
 
   // It may also be the answer that the latest reading only repeats.
   claim if late.uptime() == @history.latest.uptime()

@@ -74,12 +74,43 @@ pub fn Receipt.record(edit self, outcome: Outcome, unit: Unit, socket: Socket, w
   if socket.stage != was { @alerts.push(:canceled(unit, socket.name, was)) }
 }
 
+pub spec fn Switch.descends_from(self, before: Switch) -> Bool {
+  @unit == before.unit and every port_key, was in before.sockets {
+    @sockets.get(port_key) is some(socket) and socket.descends_from(was)
+  }
+}
+
+pub spec fn Switch.has_taken(self, snapshot: Snapshot) -> Bool {
+  every row in snapshot.readings {
+    @sockets.get(key(row.0)) is some(socket) and socket.has_taken(row.1)
+  }
+}
+
 pub fn Switch.observe(edit self, snapshot: Snapshot, max_gap: Duration, edit receipt: Receipt) {
+  claim @has_taken(snapshot) and @descends_from(old self)
+  claim @last_seen == max(old @last_seen, snapshot.at)
+
+  // No port gets another's row.
+  claim every port_key: NameKey {
+    @sockets.get(port_key) == (old @sockets).get(port_key)
+      or any row in snapshot.readings { key(row.0) == port_key }
+  }
+
   from = @span().to
   var to = from
   @first_seen = min(@first_seen, snapshot.at)
   @last_seen = max(@last_seen, snapshot.at)
-  for (name, reading) in snapshot.readings {
+  for position, (name, reading) in snapshot.readings {
+    invariant @descends_from(old self)
+    invariant every row in snapshot.readings[..position] {
+      @sockets.get(key(row.0)) is some(socket) and socket.has_taken(row.1)
+    }
+
+    invariant every other: NameKey {
+      @sockets.get(other) == (old @sockets).get(other)
+        or any row in snapshot.readings { key(row.0) == other }
+    }
+
     port_key = key(name)
     if edit @sockets.get(port_key) is some(socket) {
       was = socket.stage
@@ -103,7 +134,32 @@ pub fn Switch.review(
   routes: Map<NameKey, NameKey>,
   edit receipt: Receipt,
 ) {
-  for (name, reading) in late.readings {
+  claim @descends_from(old self) and @last_seen == old @last_seen
+
+  // Traffic on the old port starts its cable's present port over.
+  claim every row in late.readings {
+    if routes.get(key(row.0)) is some(to)
+        and (old @sockets).get(to) is some(was)
+        and was.history.is_broken_by(row.1) {
+      @sockets.get(to) is some(socket) and socket.is_starting_over()
+    }
+  }
+
+  for position, (name, reading) in late.readings {
+    invariant @descends_from(old self)
+    invariant every to, was in old @sockets {
+      @sockets.get(to) is some(socket)
+        and (socket.history == was.history or socket.is_starting_over())
+    }
+
+    invariant every row in late.readings[..position] {
+      if routes.get(key(row.0)) is some(to)
+          and (old @sockets).get(to) is some(was)
+          and was.history.is_broken_by(row.1) {
+        @sockets.get(to) is some(socket) and socket.is_starting_over()
+      }
+    }
+
     if routes.get(key(name)) is some(port_key) and edit @sockets.get(port_key) is some(socket) {
       was = socket.stage
       outcome = socket.review(reading)
