@@ -1,18 +1,133 @@
 // Takes each snapshot to the switch that keeps the evidence about its cables.
 part of ledger
 
+// Whether every row of a snapshot has reached its port, on a switch that's the one it came from.
+spec fn Ledger.has_taken(self, snapshot: Snapshot) -> Bool {
+  opaque
+  unit = snapshot.unit
+  (@switches.get(key(unit.name)) is some(current)
+      and current.unit.is_same(unit)
+      and current.has_taken(snapshot))
+    or any former in @outgoing { former.unit.is_same(unit) and former.has_taken(snapshot) }
+}
+
+// Whether every switch is still there, and each of its ports has its count or has started over.
+spec fn Ledger.descends_from(self, before: Ledger) -> Bool {
+  opaque
+  keeps_current = every name, was in before.switches {
+    (@switches.get(name) is some(current) and current.descends_from(was))
+      or any former in @outgoing { former.descends_from(was) }
+  }
+
+  keeps_current
+    and @outgoing.size >= before.outgoing.size
+    and every position, was in before.outgoing { @outgoing[position].descends_from(was) }
+}
+
+// Whether a snapshot is of a switch that was retired or replaced later, or of an unknown one whose
+// name was exported later by another.
+spec fn Ledger.has_outlived(self, snapshot: Snapshot) -> Bool {
+  opaque
+  unit = snapshot.unit
+  is_unknown = @switches.get(key(unit.name)) is some(current)
+    and snapshot.at < current.last_seen
+    and not current.unit.is_same(unit)
+    and every former in @outgoing { not former.unit.is_same(unit) }
+  is_unknown or any gone in @retired { snapshot.at <= gone.at and gone.unit.is_same(unit) }
+}
+
 // The snapshots may be in any order.
 pub fn Ledger.add_snapshots(edit self, take snapshots: List<Snapshot>) -> Receipt {
+  claim if succeeds {
+    every snapshot in old snapshots { @has_taken(snapshot) or (old self).has_outlived(snapshot) }
+  }
+
+  claim if succeeds { @descends_from(old self) }
+
   snapshots.sort_by_int(snapshot => snapshot.at.micros())
-  var receipt = Receipt {}
-  for snapshot in snapshots { @add_snapshot(snapshot, edit receipt) }
-  trails = @trails()
-  for _, edit switch in @switches { switch.prune_absences(trails) }
-  for edit switch in @outgoing { switch.prune_absences(trails) }
+  receipt = @add_in_order(snapshots)
+  spec added = self
+  @prune_absences()
+  proof descent_is_transitive(old self, added, self)
+  prove every snapshot in snapshots {
+    if added.has_taken(snapshot) { @has_taken(snapshot) }
+  } by {
+    taken_stays_taken(added, self, snapshot)
+  }
+
   receipt
 }
 
+fn Ledger.add_in_order(edit self, snapshots: [Snapshot]) -> Receipt {
+  proved require every i in 1..snapshots.size { snapshots[i - 1].at <= snapshots[i].at }
+  claim if succeeds {
+    every snapshot in snapshots { @has_taken(snapshot) or (old self).has_outlived(snapshot) }
+  }
+
+  claim if succeeds { @descends_from(old self) }
+
+  var receipt = Receipt {}
+  for position, snapshot in snapshots {
+    invariant @descends_from(old self) and identical(@retired, old @retired)
+    invariant every done in snapshots[..position] {
+      @has_taken(done) or (old self).has_outlived(done)
+    }
+
+    // Whichever switch has been exported after this snapshot was so before the import.
+    invariant every name, current in @switches {
+      (position > 0 and current.last_seen <= snapshots[position - 1].at)
+        or ((old @switches).get(name) is some(was)
+          and was.unit == current.unit
+          and was.last_seen == current.last_seen)
+    }
+
+    spec before = self
+    @add_snapshot(snapshot, edit receipt)
+    proof descent_is_transitive(old self, before, self)
+    prove if before.has_outlived(snapshot) { (old self).has_outlived(snapshot) }
+    prove every done in snapshots[..position] {
+      if before.has_taken(done) { @has_taken(done) }
+    } by {
+      taken_stays_taken(before, self, done)
+    }
+  }
+
+  receipt
+}
+
+fn Ledger.prune_absences(edit self) {
+  claim @descends_from(old self)
+
+  trails = @trails()
+  for _, edit switch in @switches { switch.prune_absences(trails) }
+  for edit switch in @outgoing { switch.prune_absences(trails) }
+}
+
+proof fn descent_is_transitive(first: Ledger, second: Ledger, third: Ledger) {
+  require second.descends_from(first), third.descends_from(second)
+  claim third.descends_from(first)
+}
+
+proof fn taken_stays_taken(before: Ledger, after: Ledger, snapshot: Snapshot) {
+  require before.has_taken(snapshot), after.descends_from(before)
+  claim after.has_taken(snapshot)
+}
+
 fn Ledger.add_snapshot(edit self, snapshot: Snapshot, edit receipt: Receipt) {
+  claim if succeeds { @has_taken(snapshot) or (old self).has_outlived(snapshot) }
+  claim if succeeds {
+    @descends_from(old self) and identical(@retired, old @retired)
+  }
+
+  claim if succeeds {
+    every name, current in @switches {
+      current.last_seen == snapshot.at
+        or ((old @switches).get(name) is some(was)
+          and was.unit == current.unit
+          and was.last_seen == current.last_seen)
+    }
+  }
+
   max_gap = days(@policy.max_gap_days)
   match @home_of(snapshot) {
     some(:current) => @switches[key(snapshot.unit.name)].observe(snapshot, max_gap, edit receipt)
@@ -25,9 +140,24 @@ fn Ledger.add_snapshot(edit self, snapshot: Snapshot, edit receipt: Receipt) {
 // Where a switch's stay under one name is on record.
 type Home = current | outgoing(Size) | retired(Size)
 
+spec fn Ledger.is_home(self, home: Home, snapshot: Snapshot) -> Bool {
+  unit = snapshot.unit
+  match home {
+    :current => @switches.get(key(unit.name)) is some(current) and current.unit.is_same(unit)
+    :outgoing(position) => @outgoing.get(position) is some(former) and former.unit.is_same(unit)
+    :retired(position) =>
+      @retired.get(position) is some(gone) and gone.unit.is_same(unit) and snapshot.at <= gone.at
+  }
+}
+
 // A switch may have left its name and come back. A snapshot belongs to the latest of its stays that
 // had begun by then, or else to the first.
 fn Ledger.home_of(self, snapshot: Snapshot) -> Home? {
+  claim if result is some(home) { @is_home(home, snapshot) }
+  claim if result is none and @switches.get(key(snapshot.unit.name)) is some(current) {
+    snapshot.at >= current.last_seen or @has_outlived(snapshot)
+  }
+
   (unit, at) = (snapshot.unit, snapshot.at)
   var stays = List<(Moment, Home)>()
   if @switches.get(key(unit.name)) is some(current) {
@@ -37,13 +167,35 @@ fn Ledger.home_of(self, snapshot: Snapshot) -> Home? {
     }
 
     for position, former in @outgoing {
+      invariant every stay in stays { @is_home(stay.1, snapshot) }
+      invariant if stays.is_empty() {
+        not current.unit.is_same(unit)
+          and (at >= current.last_seen
+            or every other in @outgoing[..position] { not other.unit.is_same(unit) })
+      }
+
       if at < current.last_seen and former.unit.is_same(unit) {
         stays.push((former.first_seen, :outgoing(position)))
       }
     }
   }
 
+  spec live_stays = stays.size
+  prove if live_stays == 0
+      and @switches.get(key(unit.name)) is some(current)
+      and at < current.last_seen {
+    every former in @outgoing { not former.unit.is_same(unit) }
+  }
+
+  prove if live_stays == 0
+      and @switches.get(key(unit.name)) is some(current)
+      and at < current.last_seen {
+    @has_outlived(snapshot)
+  }
+
   for position, gone in @retired {
+    invariant stays.size >= live_stays and every stay in stays { @is_home(stay.1, snapshot) }
+
     if at <= gone.at and gone.unit.is_same(unit) {
       stays.push((gone.stay?.span.from else Moment.epoch(), :retired(position)))
     }
@@ -54,6 +206,13 @@ fn Ledger.home_of(self, snapshot: Snapshot) -> Home? {
 
 // A switch that isn't on record takes its name, unless another has been exported under it since.
 fn Ledger.add_switch(edit self, snapshot: Snapshot, max_gap: Duration, edit receipt: Receipt) {
+  claim if succeeds {
+    @has_taken(snapshot)
+      or ((old @switches).get(key(snapshot.unit.name)) is some(was) and snapshot.at < was.last_seen)
+  }
+
+  claim if succeeds { @descends_from(old self) }
+
   unit = snapshot.unit
   if edit @switches.get(key(unit.name)) is some(current) {
     if snapshot.at < current.last_seen {
