@@ -18,9 +18,77 @@ fn Stay.follows(self, earlier: Span) -> Bool {
 // All of one serial's stays, by switch name.
 pub type Trail { stays: Map<NameKey, List<Stay>> }
 
+spec fn Stay.is_of(self, serial: NameKey, name: NameKey) -> Bool {
+  key(@unit.serial) == serial and key(@unit.name) == name
+}
+
+spec fn Trail.has(self, stay: Stay) -> Bool {
+  @stays.get(key(stay.unit.name)) is some(named) and named.has(stay)
+}
+
+spec fn Trail.is_from(self, all: [Stay], serial: NameKey) -> Bool {
+  every name, named in @stays {
+    every stay in named { all.has(stay) and stay.is_of(serial, name) }
+  }
+}
+
+// Whether this trail has just the stays that have this serial.
+pub spec fn Trail.gathers(self, all: [Stay], serial: NameKey) -> Bool {
+  @is_from(all, serial) and every stay in all {
+    if key(stay.unit.serial) == serial { @has(stay) }
+  }
+}
+
+pub spec fn are_trails_of(trails: Map<NameKey, Trail>, all: [Stay]) -> Bool {
+  (every stay in all { trails.has(key(stay.unit.serial)) })
+    and every serial, trail in trails { trail.gathers(all, serial) }
+}
+
+// Whether `later` was exported after all of the stays under `left`'s name, and not during `left`.
+spec fn comes_after(all: [Stay], left: Stay, later: Stay) -> Bool {
+  (serial, name) = (key(left.unit.serial), key(left.unit.name))
+  (every own in all {
+    if own.is_of(serial, name) { own.span.to < later.span.from }
+  })
+    or any absence in later.absences {
+      absence.from < left.span.from and every own in all {
+        if own.is_of(serial, name) { own.span.to < absence.to }
+      }
+    }
+}
+
+// Whether a stay's serial has since been exported under this name, and never side by side with it.
+pub spec fn was_renamed(all: [Stay], left: Stay, name: NameKey) -> Bool {
+  serial = key(left.unit.serial)
+  (any later in all { later.is_of(serial, name) and comes_after(all, left, later) })
+    and every other in all {
+      if other.is_of(serial, name) {
+        other.span.to < left.span.from or comes_after(all, left, other)
+      }
+    }
+}
+
+// Whether none of a stay's serial's others began, or came back, after it.
+pub spec fn is_last(all: [Stay], stay: Stay) -> Bool {
+  every other in all {
+    if key(other.unit.serial) == key(stay.unit.serial) {
+      other.span.from <= stay.span.to and every absence in other.absences {
+        absence.from >= stay.span.from or absence.to <= stay.span.to
+      }
+    }
+  }
+}
+
 pub fn trails_by_serial(stays: [Stay]) -> Map<NameKey, Trail> {
+  claim are_trails_of(result, stays)
+
   var trails = Map<NameKey, Trail>()
-  for stay in stays {
+  for position, stay in stays {
+    invariant every serial, trail in trails { trail.is_from(stays, serial) }
+    invariant every done in stays[..position] {
+      trails.get(key(done.unit.serial)) is some(trail) and trail.has(done)
+    }
+
     edit trail = trails.get_or_insert(key(stay.unit.serial), Trail { stays: Map() })
     trail.stays.get_or_insert(key(stay.unit.name), []).push(stay)
   }
@@ -33,21 +101,107 @@ pub data LaterName { name: NameKey, is_new: Bool }
 
 // The names that a switch has been renamed to since this stay.
 pub fn Trail.later_names(self, stay: Stay) -> List<LaterName> {
+  claim every all: List<Stay>, name: NameKey {
+    if all.has(stay) and @gathers(all, key(stay.unit.serial)) and was_renamed(all, stay, name) {
+      any later in result { later.name == name }
+    }
+  }
+
   // An export under its name is its own, whatever the closet.
   var own = stay.span
-  for other in @stays[key(stay.unit.name)] { own.to = max(own.to, other.span.to) }
-  @stays.filter_map((name, others) => {
-    before = others.count(other => other.span.to < own.from)
-    after = others.count(other => other.follows(own))
-    if after == 0 or before + after < others.size { return none }
-    LaterName { name, is_new: before == 0 }
-  })
+  for other in @stays[key(stay.unit.name)] {
+    invariant own.from == stay.span.from
+    invariant own.to == stay.span.to
+      or any seen in @stays[key(stay.unit.name)] { seen.span.to == own.to }
+
+    own.to = max(own.to, other.span.to)
+  }
+
+  names = @stays.filter_map((name, others) => later_name(name, others, own))
+  prove every name, others in @stays {
+    if all_avoid(others, own) {
+      any later in names { later.name == name }
+    }
+  }
+
+  prove every all: List<Stay>, name: NameKey {
+    if all.has(stay) and @gathers(all, key(stay.unit.serial)) and was_renamed(all, stay, name) {
+      @stays.get(name) is some(others) and all_avoid(others, own)
+    }
+  } by {
+    renamed_stays_avoid(all, self, stay, name, own)
+  }
+
+  names
+}
+
+// Whether some of these stays came after a span, and the rest before it.
+spec fn all_avoid(stays: [Stay], own: Span) -> Bool {
+  (any stay in stays { stay.follows(own) })
+    and every stay in stays { stay.span.to < own.from or stay.follows(own) }
+}
+
+proof fn renamed_stays_avoid(all: [Stay], trail: Trail, left: Stay, name: NameKey, own: Span) {
+  require trail.gathers(all, key(left.unit.serial)), was_renamed(all, left, name)
+  require own.from == left.span.from
+  require any last in all {
+    last.is_of(key(left.unit.serial), key(left.unit.name)) and last.span.to == own.to
+  }
+
+  claim trail.stays.get(name) is some(others) and all_avoid(others, own)
+
+  prove every later in all {
+    if comes_after(all, left, later) { later.follows(own) }
+  }
+}
+
+fn later_name(name: NameKey, stays: [Stay], own: Span) -> LaterName? {
+  claim (result is not none) == all_avoid(stays, own)
+  claim if result is some(later) { later.name == name }
+
+  is_before = stays.any(stay => stay.span.to < own.from)
+  is_after = stays.any(stay => stay.follows(own))
+  if not is_after or not stays.all(stay => stay.span.to < own.from or stay.follows(own)) {
+    return none
+  }
+
+  LaterName { name, is_new: not is_before }
 }
 
 // Where the serial is now, or was last seen.
 pub fn Trail.latest_units(self) -> List<Unit> {
+  claim every all: List<Stay>, stay: Stay {
+    if all.has(stay) and @gathers(all, key(stay.unit.serial)) and is_last(all, stay) {
+      result.has(stay.unit)
+    }
+  }
+
   stays = @stays.values().flat_map(named => named)
-  stays.filter(stay => not stays.any(other => other.follows(stay.span))).map(stay => stay.unit)
+  prove every _, named in @stays {
+    every stay in named { stays.has(stay) }
+  }
+
+  prove every stay in stays {
+    any _, named in @stays { named.has(stay) }
+  }
+
+  latest = stays.filter(stay => not stays.any(other => other.follows(stay.span)))
+  units = latest.map(stay => stay.unit)
+  prove every all: List<Stay>, stay: Stay {
+    if all.has(stay) and @gathers(all, key(stay.unit.serial)) and is_last(all, stay) {
+      units.has(stay.unit)
+    }
+  } by {
+    prove stays.has(stay)
+    prove every other in stays {
+      all.has(other) and key(other.unit.serial) == key(stay.unit.serial)
+    }
+
+    prove every other in stays { not other.follows(stay.span) }
+    prove latest.has(stay)
+  }
+
+  units
 }
 
 pub fn Trail.has_stay_within(self, span: Span) -> Bool {

@@ -35,6 +35,9 @@ pub fn Switch.new(first: Snapshot) -> Switch {
 
 // The time of its latest reading that isn't a repeat.
 pub fn Switch.answered_at(self) -> Moment {
+  claim every _, socket in @sockets { socket.answered_at() <= result }
+  claim @sockets.is_empty() or any _, socket in @sockets { socket.answered_at() == result }
+
   var latest: Moment? = none
   for _, socket in @sockets {
     at = socket.answered_at()
@@ -49,7 +52,12 @@ fn Switch.span(self) -> Span {
   Span { from: @first_seen, to: max(@first_seen, @answered_at()) }
 }
 
-pub fn Switch.stay(self) -> Stay { Stay { unit: @unit, span: @span(), absences: @absences } }
+pub fn Switch.stay(self) -> Stay {
+  claim result.unit == @unit and result.absences == @absences
+  claim result.span.from == @first_seen and result.span.to == max(@first_seen, @answered_at())
+
+  Stay { unit: @unit, span: @span(), absences: @absences }
+}
 
 pub fn Switch.prune_absences(edit self, trails: Map<NameKey, Trail>) {
   trail = trails[key(@unit.serial)]
