@@ -16,17 +16,90 @@ pub fn Holds.covers(self, unit: Unit) -> Bool {
 
 // A missing port's cable may now be in any port nearby, so none of those can be proposed.
 fn Holds.cover(edit self, unit: Unit) {
+  claim @includes(old self) and @surrounds(unit)
+
   @closets.add(key(unit.closet))
   @switch_names.add(key(unit.name))
 }
 
+spec fn is_near(unit: Unit, other: Unit) -> Bool {
+  key(unit.closet) == key(other.closet) or key(unit.name) == key(other.name)
+}
+
+spec fn Ledger.is_marked(self, switch: Switch, socket: Socket) -> Bool {
+  @marks.has((key(switch.unit.name), key(socket.name)))
+}
+
+spec fn Ledger.has_marked_port(self, switch: Switch) -> Bool {
+  any _, socket in switch.sockets { @is_marked(switch, socket) }
+}
+
+spec fn is_renamed_at_all(stays: [Stay], left: Stay) -> Bool {
+  any later in stays { renaming.was_renamed(stays, left, key(later.unit.name)) }
+}
+
+// Whether a switch has been renamed, and its sockets may now be on this unit or in its closet.
+spec fn Ledger.has_moved_near(self, stays: [Stay], left: Stay, unit: Unit) -> Bool {
+  opaque
+  is_near_last = any last in stays {
+    key(last.unit.serial) == key(left.unit.serial)
+      and renaming.is_last(stays, last)
+      and is_near(last.unit, unit)
+  }
+
+  is_renamed_at_all(stays, left)
+    and (is_near(left.unit, unit)
+      or is_near_last
+      or renaming.was_renamed(stays, left, key(unit.name)))
+}
+
+// Whether a marked cable that's in no current export could be in one of this unit's ports.
+pub spec fn Ledger.may_hide_marked_cable(self, unit: Unit, now: Moment) -> Bool {
+  opaque
+  (any _, switch in @switches { @has_stale_mark(switch, now) and is_near(switch.unit, unit) })
+    or (any switch in @outgoing { @has_marked_port(switch) and is_near(switch.unit, unit) })
+    or (any _, switch in @switches {
+      @has_marked_port(switch) and @has_moved_near(@stays(), switch.stay(), unit)
+    })
+    or (any switch in @outgoing {
+      @has_marked_port(switch) and @has_moved_near(@stays(), switch.stay(), unit)
+    })
+}
+
+spec fn Ledger.has_stale_mark(self, switch: Switch, now: Moment) -> Bool {
+  any _, socket in switch.sockets {
+    @is_marked(switch, socket) and now - socket.answered_at() > 24h * @policy.fresh_days
+  }
+}
+
 pub fn Ledger.holds(self, now: Moment) -> Holds {
-  trails = @trails()
+  claim every unit: Unit {
+    if @may_hide_marked_cable(unit, now) { result.covers(unit) }
+  } by {
+    guards_are_enough(self, result, unit, now)
+  }
+
+  trails = renaming.trails_by_serial(@stays())
   var holds = Holds {}
-  for switch in @outgoing { @hold_for(switch, _ => true, trails, edit holds) }
+  for position, switch in @outgoing {
+    invariant every done in @outgoing[..position] {
+      holds.guards(self, done, @has_marked_port(done))
+    }
+
+    @hold_for(switch, _ => true, trails, edit holds)
+  }
+
   for name, switch in @switches {
+    invariant every done in @outgoing { holds.guards(self, done, @has_marked_port(done)) }
+    invariant every done_name, done in @switches {
+      _rest.has(done_name) or holds.guards(self, done, @has_stale_mark(done, now))
+    }
+
     @hold_for(switch, socket => not socket.is_observed(@policy, now), trails, edit holds)
+    prove holds.guards(self, switch, @has_stale_mark(switch, now))
+    spec before = holds
     if @is_marked_under_new_name(switch, trails) { holds.switch_names.add(name) }
+    prove holds.includes(before)
   }
 
   holds
@@ -46,31 +119,71 @@ fn Ledger.hold_for(
   trails: Map<NameKey, Trail>,
   edit holds: Holds,
 ) {
+  proved require renaming.are_trails_of(trails, @stays()) and @stays().has(switch.stay())
+  claim holds.includes(old holds)
+  claim holds.guards(
+    self,
+    switch,
+    switch.sockets.any((_, socket) => @is_marked(switch, socket) and is_missing(socket)),
+  )
+
   trail = trails[key(switch.unit.serial)]
   later_names = trail.later_names(switch.stay())
   is_renamed = not later_names.is_empty()
+  prove trail.gathers(@stays(), key(switch.stay().unit.serial))
+  prove if is_renamed_at_all(@stays(), switch.stay()) { is_renamed }
   missing = @marked_ports(switch, socket => is_renamed or is_missing(socket))
+  prove every _, socket in switch.sockets {
+    if @is_marked(switch, socket) and (is_renamed or is_missing(socket)) { not missing.is_empty() }
+  }
+
   if missing.is_empty() { return }
   holds.missing += missing
   holds.cover(switch.unit)
+  prove holds.includes(old holds) and holds.surrounds(switch.unit)
   if not is_renamed { return }
+  latest = trail.latest_units()
+  prove trail.gathers(@stays(), key(switch.unit.serial))
+  prove renaming.has_last_units(latest, @stays(), key(switch.unit.serial))
+  @hold_later_places(later_names, latest, edit holds)
+  prove holds.follows(@stays(), switch.stay())
+}
+
+fn Ledger.hold_later_places(self, names: [LaterName], latest: [Unit], edit holds: Holds) {
+  claim holds.includes(old holds)
+  claim every later in names { holds.switch_names.has(later.name) }
+  claim every unit in latest { holds.surrounds(unit) }
 
   // Under each later name the marked sockets themselves have no mark.
-  holds.switch_names.extend(later_names.map(later => later.name))
-  for unit in trail.latest_units() {
+  holds.switch_names.extend(names.map(later => later.name))
+  spec named = holds
+  for position, unit in latest {
+    invariant holds.includes(named)
+    invariant every done in latest[..position] { holds.surrounds(done) }
+
     holds.cover(unit)
+    spec covered = holds
     for gone in @retired {
+      invariant holds.includes(covered)
+
       if gone.unit == unit and gone.successor is some(successor) { holds.cover(successor) }
     }
   }
 }
 
-fn Ledger.trails(self) -> Map<NameKey, Trail> {
-  renaming.trails_by_serial(
-    @switches.map((_, switch) => switch.stay())
-      + @outgoing.map(switch => switch.stay())
-      + @retired.filter_map(gone => gone.stay)
-  )
+fn Ledger.stays(self) -> List<Stay> {
+  claim every _, switch in @switches { result.has(switch.stay()) }
+  claim every switch in @outgoing { result.has(switch.stay()) }
+  claim every gone in @retired {
+    if gone.stay is some(stay) { result.has(stay) }
+  }
+
+  claim result.size
+    == @switches.size + @outgoing.size + @retired.count(gone => gone.stay is not none)
+
+  @switches.map((_, switch) => switch.stay())
+    + @outgoing.map(switch => switch.stay())
+    + @retired.filter_map(gone => gone.stay)
 }
 
 fn Ledger.marked_ports(
@@ -78,6 +191,12 @@ fn Ledger.marked_ports(
   switch: Switch,
   is_wanted: pure fn(Socket) -> Bool,
 ) -> List<MarkedPort> {
+  claim every _, socket in switch.sockets {
+    if @is_marked(switch, socket) and is_wanted(socket) {
+      any port in result { port.unit == switch.unit and port.name == socket.name }
+    }
+  }
+
   switch.sockets.filter_map((_, socket) => {
     if not is_wanted(socket) { return none }
     MarkedPort {

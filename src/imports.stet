@@ -98,19 +98,9 @@ fn Ledger.add_in_order(edit self, snapshots: [Snapshot]) -> Receipt {
 fn Ledger.prune_absences(edit self) {
   claim @descends_from(old self)
 
-  trails = @trails()
+  trails = renaming.trails_by_serial(@stays())
   for _, edit switch in @switches { switch.prune_absences(trails) }
   for edit switch in @outgoing { switch.prune_absences(trails) }
-}
-
-proof fn descent_is_transitive(first: Ledger, second: Ledger, third: Ledger) {
-  require second.descends_from(first), third.descends_from(second)
-  claim third.descends_from(first)
-}
-
-proof fn taken_stays_taken(before: Ledger, after: Ledger, snapshot: Snapshot) {
-  require before.has_taken(snapshot), after.descends_from(before)
-  claim after.has_taken(snapshot)
 }
 
 fn Ledger.add_snapshot(edit self, snapshot: Snapshot, edit receipt: Receipt) {

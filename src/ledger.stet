@@ -1,13 +1,13 @@
 // Everything that's remembered between runs, and the changes that can be made to it. A change that
 // fails may be half made, so its ledger is dropped and not saved.
-part holds, imports, replacement
+part holds, imports, replacement, proofs/holds, proofs/imports
 
 import bytes { Bytes }
 import ./cabling { Cabling }
 import ./exports { Snapshot, Unit }
 import ./names { NameKey, key }
 import ./policy { Policy, days }
-import ./renaming { Stay, Trail }
+import ./renaming { LaterName, Stay, Trail }
 import ./socket { Circumstances, Mark, Socket, Stage, Status, Step }
 import ./switch { Receipt, Switch }
 import ./wording
@@ -78,6 +78,21 @@ pub fn Ledger.cancel(edit self, switch_name: Str, port_name: Str) -> Stage {
   was
 }
 
+pub spec fn Ledger.given(
+  self,
+  unit: Unit,
+  switch_name: Str,
+  port_name: Str,
+  now: Moment,
+) -> Circumstances {
+  Circumstances {
+    policy: @policy,
+    now,
+    mark: @marks.get((key(switch_name), key(port_name))),
+    is_closet_held: @holds(now).covers(unit),
+  }
+}
+
 fn Ledger.circumstances(self, switch_name: Str, port_name: Str, now: Moment) -> Circumstances {
   Circumstances {
     policy: @policy,
@@ -94,6 +109,18 @@ pub fn Ledger.status(self, switch_name: Str, port_name: Str, now: Moment) -> Sta
 pub fn Ledger.advance(edit self, switch_name: Str, port_name: Str, step: Step, now: Moment) {
   // A marked port can't be put on notice, shut down or released.
   claim if (old self).mark_of(switch_name, port_name) is not none { fails }
+
+  // Nor can one that may have a marked port's cable.
+  claim if (old @switches).get(key(switch_name)) is some(switch)
+      and (old self).may_hide_marked_cable(switch.unit, now) {
+    fails
+  }
+
+  // The step is taken exactly when the port may take it, under the ledger's own policy.
+  claim succeeds
+    == ((old @switches).get(key(switch_name)) is some(switch)
+      and switch.sockets.get(key(port_name)) is some(socket)
+      and socket.may_take(step, (old self).given(switch.unit, switch_name, port_name, now)))
 
   given = @circumstances(switch_name, port_name, now)
   edit socket = find_socket(edit @switches, switch_name, port_name)

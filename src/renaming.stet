@@ -34,6 +34,7 @@ spec fn Trail.is_from(self, all: [Stay], serial: NameKey) -> Bool {
 
 // Whether this trail has just the stays that have this serial.
 pub spec fn Trail.gathers(self, all: [Stay], serial: NameKey) -> Bool {
+  opaque
   @is_from(all, serial) and every stay in all {
     if key(stay.unit.serial) == serial { @has(stay) }
   }
@@ -59,6 +60,7 @@ spec fn comes_after(all: [Stay], left: Stay, later: Stay) -> Bool {
 
 // Whether a stay's serial has since been exported under this name, and never side by side with it.
 pub spec fn was_renamed(all: [Stay], left: Stay, name: NameKey) -> Bool {
+  opaque
   serial = key(left.unit.serial)
   (any later in all { later.is_of(serial, name) and comes_after(all, left, later) })
     and every other in all {
@@ -70,12 +72,20 @@ pub spec fn was_renamed(all: [Stay], left: Stay, name: NameKey) -> Bool {
 
 // Whether none of a stay's serial's others began, or came back, after it.
 pub spec fn is_last(all: [Stay], stay: Stay) -> Bool {
+  opaque
   every other in all {
     if key(other.unit.serial) == key(stay.unit.serial) {
       other.span.from <= stay.span.to and every absence in other.absences {
         absence.from >= stay.span.from or absence.to <= stay.span.to
       }
     }
+  }
+}
+
+pub spec fn has_last_units(units: [Unit], all: [Stay], serial: NameKey) -> Bool {
+  opaque
+  every stay in all {
+    if key(stay.unit.serial) == serial and is_last(all, stay) { units.has(stay.unit) }
   }
 }
 
@@ -129,6 +139,10 @@ pub fn Trail.later_names(self, stay: Stay) -> List<LaterName> {
       @stays.get(name) is some(others) and all_avoid(others, own)
     }
   } by {
+    prove any last in all {
+      last.is_of(key(stay.unit.serial), key(stay.unit.name)) and last.span.to == own.to
+    }
+
     renamed_stays_avoid(all, self, stay, name, own)
   }
 
@@ -170,13 +184,13 @@ fn later_name(name: NameKey, stays: [Stay], own: Span) -> LaterName? {
 
 // Where the serial is now, or was last seen.
 pub fn Trail.latest_units(self) -> List<Unit> {
-  claim every all: List<Stay>, stay: Stay {
-    if all.has(stay) and @gathers(all, key(stay.unit.serial)) and is_last(all, stay) {
-      result.has(stay.unit)
-    }
+  claim every all: List<Stay>, serial: NameKey {
+    if @gathers(all, serial) { has_last_units(result, all, serial) }
   }
 
   stays = @stays.values().flat_map(named => named)
+  latest = stays.filter(stay => not stays.any(other => other.follows(stay.span)))
+  units = latest.map(stay => stay.unit)
   prove every _, named in @stays {
     every stay in named { stays.has(stay) }
   }
@@ -185,20 +199,17 @@ pub fn Trail.latest_units(self) -> List<Unit> {
     any _, named in @stays { named.has(stay) }
   }
 
-  latest = stays.filter(stay => not stays.any(other => other.follows(stay.span)))
-  units = latest.map(stay => stay.unit)
-  prove every all: List<Stay>, stay: Stay {
-    if all.has(stay) and @gathers(all, key(stay.unit.serial)) and is_last(all, stay) {
-      units.has(stay.unit)
-    }
+  prove every all: List<Stay>, serial: NameKey {
+    if @gathers(all, serial) { has_last_units(units, all, serial) }
   } by {
-    prove stays.has(stay)
-    prove every other in stays {
-      all.has(other) and key(other.unit.serial) == key(stay.unit.serial)
+    prove every other in stays { all.has(other) and key(other.unit.serial) == serial }
+    prove every stay in all {
+      if key(stay.unit.serial) == serial and is_last(all, stay) { units.has(stay.unit) }
+    } by {
+      prove stays.has(stay)
+      prove every other in stays { not other.follows(stay.span) }
+      prove latest.has(stay)
     }
-
-    prove every other in stays { not other.follows(stay.span) }
-    prove latest.has(stay)
   }
 
   units
