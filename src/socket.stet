@@ -231,6 +231,10 @@ pub fn Socket.status(self, given: Circumstances) -> Status {
       and @history.latest.at - since >= 24h * given.policy.trial_days
   }
 
+  // A shutdown is asked for again only on the evidence that a trial needs, and a mark always shows.
+  claim if result is :not_shut_down { @stage is :on_trial(_) and @is_eligible(given) }
+  claim (result is :marked(_)) == (given.mark is not none)
+
   if given.mark is some(mark) { return :marked(mark) }
   policy = given.policy
   (step, stage_left) = match @stage {
@@ -266,8 +270,12 @@ pub spec fn Socket.may_take(self, step: Step, given: Circumstances) -> Bool {
       and @history.quiet_after(max(since, shut)) >= 24h * given.policy.trial_days
   }
 
-  has_served_stage
-    and @history.quiet_after(@history.first.at) >= 24h * given.policy.quiet_days
+  has_served_stage and @is_eligible(given)
+}
+
+// What every proposal needs, whatever the stage.
+pub spec fn Socket.is_eligible(self, given: Circumstances) -> Bool {
+  @history.quiet_after(@history.first.at) >= 24h * given.policy.quiet_days
     and -15m <= given.now - @answered_at() <= 24h * given.policy.fresh_days
     and @history.latest.link is not :up
     and given.mark is none

@@ -4,6 +4,7 @@ import unicode
 import ./exports { Unit }
 import ./ledger { Ledger, Refusal }
 import ./names { key, sort_key }
+import ./socket { Step }
 import ./survey { Finding }
 import ./wording
 
@@ -28,8 +29,29 @@ fn tasks(ledger: Ledger, now: Moment) -> List<Task> {
     if task.action.is_proposal { ledger.mark_of(task.unit.name, task.port_name) is none }
   }
 
+  // Nor is one that may have a marked port's cable.
+  claim every task in result {
+    if task.action.is_proposal { not ledger.may_hide_marked_cable(task.unit, now) }
+  }
+
+  // A step is listed exactly when it may be taken, and no port that has to be enabled is left out.
+  claim every finding in survey.findings(ledger, now) {
+    lists_work_on(result, ledger, finding, now)
+  }
+
+  claim every task in result {
+    if step_of(task.action) is some(step) {
+      any finding in survey.findings(ledger, now) {
+        task.is_about(finding) and is_due(ledger, finding, step, now)
+      }
+    }
+  }
+
   var list = missing_equipment(ledger, now)
-  for finding in survey.findings(ledger, now) {
+  found = survey.findings(ledger, now)
+  for position, finding in found {
+    invariant every done in found[..position] { lists_work_on(list, ledger, done, now) }
+
     if task_for(finding) is some(task) { list.push(task) }
     if finding.socket.needs_enabling {
       reason = "its release was called off: make sure that it's enabled and patched"
@@ -45,7 +67,47 @@ fn tasks(ledger: Ledger, now: Moment) -> List<Task> {
   list
 }
 
+spec fn step_of(action: Action) -> Step? {
+  match action {
+    :notice => Step.notice
+    :trial => Step.trial
+    :release => Step.release
+    :enable | :trace | :check | :inspect | :shut_down => none
+  }
+}
+
+spec fn Task.is_about(self, finding: Finding) -> Bool {
+  @unit == finding.unit and @port_name == finding.socket.name
+}
+
+spec fn is_due(ledger: Ledger, finding: Finding, step: Step, now: Moment) -> Bool {
+  finding.socket.may_take(
+    step,
+    ledger.given(finding.unit, finding.unit.name, finding.socket.name, now),
+  )
+}
+
+spec fn lists_work_on(list: [Task], ledger: Ledger, finding: Finding, now: Moment) -> Bool {
+  (if finding.socket.needs_enabling {
+    any task in list { task.is_about(finding) and task.action is :enable }
+  })
+    and every step: Step {
+      if is_due(ledger, finding, step, now) {
+        any task in list { task.is_about(finding) and step_of(task.action) == step }
+      }
+    }
+}
+
 fn task_for(finding: Finding) -> Task? {
+  claim if result is some(task) {
+    task.is_about(finding)
+      and task.action.is_proposal == (finding.status is :ready(_) | :not_shut_down)
+  }
+
+  claim every step: Step {
+    (finding.status == :ready(step)) == (result is some(task) and step_of(task.action) == step)
+  }
+
   socket = finding.socket
   quiet = "quiet for {wording.whole_days(socket.history.quiet())}"
   stage = wording.stage(socket.stage)
