@@ -102,27 +102,95 @@ table column(status: Status, stage: Stage) -> Column {
 // A marked port is never counted as recoverable.
 claim every mark: Mark, stage: Stage { not column(:marked(mark), stage).is_recoverable }
 
+// Nor is one that's held, in no current export or plugged in.
+claim every status: Status, stage: Stage {
+  if status is :held | :unobserved | :link_up { not column(status, stage).is_recoverable }
+}
+
+// A port is a candidate only if it's ready for a step.
+claim every status: Status, stage: Stage {
+  if column(status, stage) is :candidate { status is :ready(_) and stage is :watching }
+}
+
+// A port's closet, and the column that it's counted in.
+data Entry { closet: Text, column: Column }
+
+// One row of the summary, which has a count for each column.
+data Tally { label: Text, ports: Int, counts: List<Int>, recoverable: Int }
+
+// Whether a row counts just these ports, each of them once.
+spec fn Tally.is_of(self, entries: [Entry]) -> Bool {
+  @ports == entries.size
+    and @counts.size == Column.all.size
+    and @counts.sum() == @ports
+    and (every heading: Column {
+      @counts[Int(heading)] == entries.count(entry => entry.column == heading)
+    })
+    and @recoverable
+      == @counts[Int(Column.candidate)] + @counts[Int(Column.notice)] + @counts[Int(Column.trial)]
+}
+
+fn Tally.new(label: Str, entries: [Entry]) -> Tally {
+  claim result.label == label and result.is_of(entries)
+
+  var tally = Tally {
+    label,
+    ports: entries.size,
+    counts: List.filled(Column.all.size, 0),
+    recoverable: 0,
+  }
+
+  for position, entry in entries {
+    invariant tally.label == label and tally.ports == entries.size
+    invariant tally.counts.size == Column.all.size and tally.counts.sum() == position
+    invariant every heading: Column {
+      tally.counts[Int(heading)] == entries[..position].count(done => done.column == heading)
+    }
+
+    invariant tally.recoverable
+      == tally.counts[Int(Column.candidate)]
+        + tally.counts[Int(Column.notice)]
+        + tally.counts[Int(Column.trial)]
+
+    tally.counts[Int(entry.column)] += 1
+    if entry.column.is_recoverable { tally.recoverable += 1 }
+  }
+
+  tally
+}
+
+fn Tally.cells(self) -> List<Text> {
+  [@label, "{@ports}"] + @counts.map(count => "{count}") + ["{@recoverable}"]
+}
+
+fn tally_closets(entries: [Entry]) -> List<Tally> {
+  claim every tally in result {
+    tally.is_of(entries.filter(entry => key(entry.closet) == key(tally.label)))
+  }
+
+  claim every entry in entries {
+    any tally in result { key(tally.label) == key(entry.closet) }
+  }
+
+  entries.group_by(entry => key(entry.closet)).map((_, group) => Tally(group[0].closet, group))
+}
+
 pub fn summary(ledger: Ledger, now: Moment) -> Text {
-  ports = findings(ledger, now)
-    .map(finding => (finding.unit.closet, column(finding.status, finding.socket.stage)))
-  var rows = ports
-    .group_by(((closet, _)) => key(closet))
-    .map((_, group) => count_row(group[0].0, group.map(entry => entry.1)))
-  rows.sort_by(row => sort_key(row[0]))
+  entries = findings(ledger, now).map(finding => Entry {
+    closet: finding.unit.closet,
+    column: column(finding.status, finding.socket.stage),
+  })
+
+  var tallies = tally_closets(entries)
+  tallies.sort_by(tally => sort_key(tally.label))
+  tallies.push(Tally("total", entries))
+  var rows = tallies.map(tally => tally.cells())
   rows.insert(
     0,
     ["closet", "ports"] + Column.all.map(heading => "{heading.name}") + ["recoverable"],
   )
-  rows.push(count_row("total", ports.map(entry => entry.1)))
   unicode.format_table(
     rows,
     [unicode.Align.left] + List.filled(Column.all.size + 2, unicode.Align.right),
   )
-}
-
-fn count_row(label: Str, ports: [Column]) -> List<Text> {
-  var row: List<Text> = [label, "{ports.size}"]
-  for heading in Column.all { row.push("{ports.count(counted => counted == heading)}") }
-  row.push("{ports.count(counted => counted.is_recoverable)}")
-  row
 }
