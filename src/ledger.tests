@@ -1,4 +1,4 @@
-import ./reading { Link, Reading }
+import ./reading { Reading }
 import ./samples { day, seen }
 
 const unit_a = Unit { closet: "3W", name: "sw1", serial: "A" }
@@ -263,163 +263,3 @@ test "a late export reaches its cable after its switch has left and come back" {
   expect ledger.status("sw1", "p2", day(97)) == :waiting(:notice, days(90))
   expect ledger.status("sw1", "p1", day(97)) is :waiting(:trial, _)
 }
-
-// What can happen to one cable. An export comes a day after whatever preceded it.
-type Event =
-  | export
-  | steady_week
-  | missed_day
-  | frame
-  | restart
-  | clear
-  | swap
-  | link(Link)
-  | mark
-  | unmark
-  | objection
-
-// The rules in the spec's words, for one cable, a day at a time. Day n ends with export n.
-type Model {
-  today: Int = 0,
-  exported_on: Int = 0,
-  answered_on: Int = 0,  // The latest export that wasn't a repeat.
-  quiet_days: List<Int> = [],
-  steps_taken_on: List<Int> = [],
-  shut_since: Int? = none,
-  is_marked: Bool = false,
-}
-
-const short_policy = Policy {
-  quiet_days: 4,
-  notice_days: 2,
-  trial_days: 3,
-  max_gap_days: 2,
-  fresh_days: 1,
-}
-
-fn Model.start_over(edit self) {
-  @quiet_days.clear()
-  @steps_taken_on.clear()
-}
-
-fn Model.next_step(self, exported_link: Link) -> Step? {
-  if @is_marked or exported_link is :up or @today > @answered_on + 1 or @quiet_days.size < 4 {
-    return none
-  }
-
-  match @steps_taken_on {
-    [] => :notice
-    [noticed] if @quiet_days.count(quiet => quiet > noticed) >= 2 => :trial
-    [_, tried]
-      if @shut_since is some(shut)
-        and @quiet_days.count(quiet => quiet > tried and quiet > shut) >= 3 => :release
-    else => none
-  }
-}
-
-// A real port, which feeds the ledger its counters and tells the model what truly happened.
-type World {
-  ledger: Ledger,
-  model: Model = Model {},
-  unit: Unit = unit_a,
-  link: Link = :down,
-  exported_link: Link = :down,
-  exported_uptime: Int = 100,
-  received: u64 = 0,
-  booted: Int = -100,
-  counted_a_frame: Bool = false,  // Since the last export, and not wiped out since.
-  zeroed: Int = -100,
-}
-
-fn World.zero_counters(edit self) {
-  @model.today += 1
-  @received = 0
-  @counted_a_frame = false
-  @zeroed = @model.today
-}
-
-fn World.export(edit self, is_new_switch: Bool = false) {
-  edit model = @model
-  model.today += 1
-  taken = Reading {
-    ..seen(model.today, @received, booted: @booted, link: @link),
-    zeroed_at: day(@zeroed),
-  }
-
-  looks_repeated = model.today - @booted == @exported_uptime
-  if @counted_a_frame {
-    model.start_over()
-  } else if model.today - model.exported_on <= 2 and not is_new_switch and not looks_repeated {
-    for quiet in max(model.exported_on, @zeroed) + 1..=model.today { model.quiet_days.push(quiet) }
-  }
-
-  if is_new_switch or @link is not :disabled { model.shut_since = none }
-  if @link is :disabled { model.shut_since = model.shut_since else model.today }
-  model.exported_on = model.today
-  if not looks_repeated { model.answered_on = model.today }
-  @exported_link = @link
-  @exported_uptime = model.today - @booted
-  @counted_a_frame = false
-  @ledger.see(@unit, [taken])
-}
-
-fn World.apply(edit self, event: Event) {
-  match event {
-    :export => @export()
-    :steady_week => for _ in 0..7 { @apply(:export) }
-    :missed_day => @model.today += 1
-    :frame => {
-      @received += 64
-      @counted_a_frame = true
-    }
-    :clear => @zero_counters()
-    :restart => {
-      @zero_counters()
-      @booted = @model.today
-    }
-    :swap => {
-      @apply(:restart)
-      @unit.serial += "x"
-      @export(is_new_switch: true)
-      _ = @ledger.replace_switch("sw1", "sw1", Cabling {}, false, day(@model.today))
-    }
-    :link(link) => @link = link
-    :mark => {
-      _ = @ledger.mark("sw1", "p1", :emergency)
-      @model.is_marked = true
-      if not @model.steps_taken_on.is_empty() { @model.start_over() }
-    }
-    :unmark => if replace(edit @model.is_marked, false) { @ledger.unmark("sw1", "p1") }
-    :objection => {
-      _ = @ledger.cancel("sw1", "p1")
-      @model.start_over()
-    }
-  }
-
-  @try_every_step()
-}
-
-// An eager administrator, who is stopped only by the program.
-fn World.try_every_step(edit self) {
-  expect @ledger.quiet_days("sw1", "p1") == @model.quiet_days.size
-  for step in Step.all {
-    if @model.next_step(@exported_link) == step {
-      @ledger.advance("sw1", "p1", step, day(@model.today))
-      @model.steps_taken_on.push(@model.today)
-      if step is :trial { @link = :disabled }
-    } else {
-      expect @ledger.advance("sw1", "p1", step, day(@model.today)) fails Refusal { .. }
-    }
-  }
-}
-
-fn play(events: [Event]) -> World {
-  var world = World { ledger: Ledger { policy: short_policy } }
-  world.ledger.see(unit_a, [seen(0)])
-  for event in events { world.apply(event) }
-  world
-}
-
-test "the ledger agrees with a day-by-day model" (events: List<Event>) { _ = play(events) }
-
-expect play([:steady_week, :swap, :steady_week]).model.steps_taken_on == [4, 6, 12]

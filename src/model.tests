@@ -1,0 +1,150 @@
+// The rules in the spec's words, for the cables of one switch, a day at a time. The model is told
+// what truly happened to each cable, and never sees a counter. Day n ends with export n.
+import ./reading { Link }
+import ./socket { Step }
+
+pub const quiet_days = 4
+pub const notice_days = 2
+pub const trial_days = 3
+pub const max_gap_days = 2
+pub const fresh_days = 1
+
+// What an export had to tell about one cable. A frame that a reset wiped out isn't in it.
+pub data Sighting { link: Link = :down, last_frame_on: Int? = none }
+
+pub data Export { on: Int, booted_on: Int, zeroed_on: Int, cables: List<Sighting> }
+
+pub data Count {
+  port: Text,
+  began_on: Int = 0,
+  quiet: List<Int> = [],
+  steps_taken_on: List<Int> = [],
+  link: Link = :down,
+  shut_since: Int? = none,
+  needs_enabling: Bool = false,
+}
+
+pub data Model {
+  counts: List<Count>,
+  marked_ports: Set<Text> = Set(),
+  exported_on: Int = 0,
+  uptime: Int = 100,
+  answered_on: Int = 0,   // The latest export that wasn't a repeat.
+  differed_on: Int = -1,  // The export before that one.
+}
+
+pub fn Model.start_over(edit self, cable: Size) {
+  edit count = @counts[cable]
+  if count.steps_taken_on.size >= 2 { count.needs_enabling = true }
+  count.began_on = @exported_on
+  count.quiet.clear()
+  count.steps_taken_on.clear()
+}
+
+// Traffic restarts a count whether its export comes on time, late or for a second time.
+pub fn Model.add(edit self, export: Export, is_new_switch: Bool = false) {
+  if export.on > @exported_on {
+    @add_newest(export, is_new_switch)
+  } else if export.on - export.booted_on == @uptime and export.on > @differed_on {
+    @answered_on = min(@answered_on, export.on)
+  }
+
+  for cable, sighting in export.cables {
+    if sighting.last_frame_on is some(on) and on >= @counts[cable].began_on { @start_over(cable) }
+  }
+}
+
+fn Model.add_newest(edit self, export: Export, is_new_switch: Bool) {
+  uptime = export.on - export.booted_on
+  is_repeat = uptime == @uptime
+  follows_on = not is_repeat and not is_new_switch
+  for cable, sighting in export.cables {
+    edit count = @counts[cable]
+    if follows_on and export.on - @exported_on <= max_gap_days {
+      for on in max(@exported_on, export.zeroed_on) + 1..=export.on { count.quiet.push(on) }
+    }
+
+    count.link = sighting.link
+    if is_new_switch or count.link is not :disabled { count.shut_since = none }
+    if count.link is :disabled { count.shut_since = count.shut_since else export.on }
+    if follows_on and count.link is not :disabled { count.needs_enabling = false }
+  }
+
+  if not is_repeat {
+    @differed_on = @exported_on
+    @answered_on = export.on
+  }
+
+  @exported_on = export.on
+  @uptime = uptime
+}
+
+pub fn Model.is_marked(self, cable: Size) -> Bool { @marked_ports.has(@counts[cable].port) }
+
+pub fn Model.call_off_marked(edit self) {
+  for cable in 0..@counts.size {
+    if @is_marked(cable) and not @counts[cable].steps_taken_on.is_empty() { @start_over(cable) }
+  }
+}
+
+// A mark follows its cable, and also stays on its port while the switch keeps its name.
+pub fn Model.move_cables(edit self, ports: [Text], keeps_name: Bool) {
+  marked = copy @marked_ports
+  if not keeps_name { @marked_ports.clear() }
+  for cable, port in ports {
+    if marked.has(@counts[cable].port) { @marked_ports.add(port) }
+    @counts[cable].port = port
+  }
+}
+
+fn Model.is_current(self, today: Int) -> Bool { today <= @answered_on + fresh_days }
+
+pub fn Model.next_step(self, cable: Size, today: Int) -> Step? {
+  count = @counts[cable]
+  if @is_marked(cable) or count.link is :up { return none }
+  if not @is_current(today) or count.quiet.size < quiet_days { return none }
+  match count.steps_taken_on {
+    [] => :notice
+    [noticed] if count.quiet.count(on => on > noticed) >= notice_days => :trial
+    [_, tried]
+      if count.shut_since is some(shut)
+        and count.quiet.count(on => on > tried and on > shut) >= trial_days => :release
+    else => none
+  }
+}
+
+pub fn Model.take_step(edit self, cable: Size, today: Int) {
+  edit count = @counts[cable]
+  count.steps_taken_on.push(today)
+  if count.steps_taken_on.size == 2 { count.needs_enabling = false }
+}
+
+// Each task's action and port, in alphabetical order.
+pub fn Model.tasks(self, today: Int) -> List<(Text, Text)> {
+  var tasks = List<(Text, Text)>()
+  if not @is_current(today) { tasks.push(("check", "")) }
+  for cable, count in @counts {
+    if count.needs_enabling { tasks.push(("enable", count.port)) }
+    if @action(cable, today) is some(action) { tasks.push((action, count.port)) }
+  }
+
+  tasks.sorted()
+}
+
+fn Model.action(self, cable: Size, today: Int) -> Text? {
+  count = @counts[cable]
+  steps = count.steps_taken_on.size
+  if @next_step(cable, today) is some(step) { return "{step.name}" }
+  if @is_marked(cable) {
+    return if @is_current(today) { none } else { "trace" }
+  }
+
+  if steps == 3 { return none }
+  if not @is_current(today) {
+    return if steps > 0 { "check" } else { none }
+  }
+
+  if count.quiet.size < quiet_days { return none }
+  if count.link is :up { return "inspect" }
+  if steps == 2 and count.link is :down { "shut down" } else { none }
+}
