@@ -35,8 +35,9 @@
 - A switch has been renamed when its serial first appears under another name after its own last export. Names that are exported side by side with one serial aren't a renaming. A repeat under the old name doesn't count as its export.
 - A renamed switch's marked ports are missing at once, whatever the policy, and are traced under the old names. They hold the old closet, the closet where the serial is now, and the switch under each name in between. `replace` or `unmark` of the old name ends that, and so does an export of that serial under the old name, unless it's from before the renaming.
 - Going back to an earlier name is a renaming too, if that name wasn't exported at all while the switch had the other.
-- If a port is marked under a switch's new name, nothing is proposed under the old name.
+- If a port is marked under a switch's new name, nothing is proposed under the old name, even if the new one is a name that it has gone back to.
 - If the new name is retired or replaced first, the closet where the serial was last seen stays held, and so is its successor's.
+- If other hardware takes one of a renamed switch's later names, and is then renamed itself, the hold follows that renaming too.
 - In a ledger from before renamings were tracked, a switch is taken to have first appeared when its oldest count began.
 - A switch with a new serial, name or closet starts with no evidence until `replace` is run. If old and new were exported side by side, the new one's quiet time up to then is dropped.
 - A mark stays on its switch's and port's names whatever the hardware. So if `replace` moves a marked cable to another port under the same switch name, both ports are marked.

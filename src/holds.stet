@@ -107,7 +107,7 @@ pub fn Ledger.holds(self, now: Moment) -> Holds {
 
 fn Ledger.is_marked_under_new_name(self, switch: Switch, trails: Map<NameKey, Trail>) -> Bool {
   trails[key(switch.unit.serial)].later_names(switch.stay()).any(later => {
-    later.is_new and switch.sockets.any((port_key, _) => @marks.has((later.name, port_key)))
+    switch.sockets.any((port_key, _) => @marks.has((later, port_key)))
   })
 }
 
@@ -145,17 +145,23 @@ fn Ledger.hold_for(
   latest = trail.latest_units()
   prove trail.gathers(@stays(), key(switch.unit.serial))
   prove renaming.has_last_units(latest, @stays(), key(switch.unit.serial))
-  @hold_later_places(later_names, latest, edit holds)
+  var traced = Holds {}
+  @hold_later_places(later_names, latest, edit traced)
+  prove traced.follows(@stays(), switch.stay())
+  @hold_onward(switch.stay(), trails, edit traced)
+  holds.closets.add_all(traced.closets)
+  holds.switch_names.add_all(traced.switch_names)
+  prove holds.includes(traced)
   prove holds.follows(@stays(), switch.stay())
 }
 
-fn Ledger.hold_later_places(self, names: [LaterName], latest: [Unit], edit holds: Holds) {
+fn Ledger.hold_later_places(self, names: [NameKey], latest: [Unit], edit holds: Holds) {
   claim holds.includes(old holds)
-  claim every later in names { holds.switch_names.has(later.name) }
+  claim every name in names { holds.switch_names.has(name) }
   claim every unit in latest { holds.surrounds(unit) }
 
   // Under each later name the marked sockets themselves have no mark.
-  holds.switch_names.extend(names.map(later => later.name))
+  holds.switch_names.extend(names)
   spec named = holds
   for position, unit in latest {
     invariant holds.includes(named)
@@ -169,6 +175,34 @@ fn Ledger.hold_later_places(self, names: [LaterName], latest: [Unit], edit holds
       if gone.unit == unit and gone.successor is some(successor) { holds.cover(successor) }
     }
   }
+}
+
+// Other hardware may have taken over a traced name with its cables, and been renamed in its turn.
+fn Ledger.hold_onward(self, left: Stay, trails: Map<NameKey, Trail>, edit traced: Holds) {
+  claim traced.includes(old traced)
+
+  var done = Set<NameKey>()
+  while traced.switch_names.difference(done).keys().first() is some(name) {
+    invariant traced.includes(old traced)
+
+    done.add(name)
+    for heir in @stays_under(name) {
+      invariant traced.includes(old traced)
+
+      if key(heir.unit.serial) == key(left.unit.serial) or not heir.follows(left.span) { continue }
+      trail = trails[key(heir.unit.serial)]
+      onward = trail.later_names(heir)
+      if not onward.is_empty() {
+        @hold_later_places(onward, trail.latest_units(), edit traced)
+      }
+    }
+  }
+}
+
+fn Ledger.stays_under(self, name: NameKey) -> List<Stay> {
+  var stays = @outgoing.filter(former => key(former.unit.name) == name).map(former => former.stay())
+  if @switches.get(name) is some(current) { stays.push(current.stay()) }
+  stays
 }
 
 fn Ledger.stays(self) -> List<Stay> {

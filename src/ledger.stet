@@ -7,7 +7,7 @@ import ./cabling { Cabling }
 import ./exports { Snapshot, Unit }
 import ./names { NameKey, key }
 import ./policy { Policy, days }
-import ./renaming { LaterName, Stay, Trail }
+import ./renaming { Stay, Trail }
 import ./socket { Circumstances, Mark, Socket, Stage, Status, Step }
 import ./switch { Receipt, Switch }
 import ./wording

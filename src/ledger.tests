@@ -127,6 +127,26 @@ test "retiring or replacing the new name doesn't account for the old one's marks
   expect replaced.held_closets() == "3W 3-West 4E"
 }
 
+test "a renaming's hold goes on to hardware that took the new name, if that's renamed too" {
+  var ledger = just_renamed()
+  ledger.see(Unit { ..renamed, serial: "B" }, [seen(92)])
+  if each(false, true) {
+    _ = ledger.replace_switch("sw-3west", "sw-3west", Cabling {}, false, day(92))
+  }
+
+  expect ledger.held_closets() == "3W 3-West"
+  ledger.see(Unit { closet: "4E", name: "sw-4e", serial: "B" }, [seen(93)])
+  expect ledger.held_closets() == "3W 3-West 4E"
+}
+
+test "but not to hardware that had left the new name before" {
+  var ledger = just_renamed()
+  ledger.see(Unit { closet: "4E", name: "spare", serial: "B" }, [seen(80)])
+  ledger.see(Unit { closet: "4E", name: "sw-4e", serial: "B" }, [seen(85)])
+  ledger.see(Unit { ..renamed, name: "spare" }, [seen(92)])
+  expect ledger.held_closets() == "3W 3-West"
+}
+
 test "a port that's marked under a new name isn't proposed under the old one" {
   var ledger = just_renamed()
   ledger.unmark("sw1", "p1")

@@ -11,7 +11,7 @@ fn Span.surrounds(self, inner: Span) -> Bool { @from < inner.from and inner.to <
 pub data Stay { unit: Unit, span: Span, absences: List<Span> }
 
 // Whether it was exported after this time, and never during it.
-fn Stay.follows(self, earlier: Span) -> Bool {
+pub fn Stay.follows(self, earlier: Span) -> Bool {
   @span.from > earlier.to or @absences.any(absence => absence.surrounds(earlier))
 }
 
@@ -106,14 +106,11 @@ pub fn trails_by_serial(stays: [Stay]) -> Map<NameKey, Trail> {
   trails
 }
 
-// A name that isn't new is one that the switch has gone back to.
-pub data LaterName { name: NameKey, is_new: Bool }
-
 // The names that a switch has been renamed to since this stay.
-pub fn Trail.later_names(self, stay: Stay) -> List<LaterName> {
+pub fn Trail.later_names(self, stay: Stay) -> List<NameKey> {
   claim every all: List<Stay>, name: NameKey {
     if all.has(stay) and @gathers(all, key(stay.unit.serial)) and was_renamed(all, stay, name) {
-      any later in result { later.name == name }
+      result.has(name)
     }
   }
 
@@ -127,59 +124,44 @@ pub fn Trail.later_names(self, stay: Stay) -> List<LaterName> {
     own.to = max(own.to, other.span.to)
   }
 
-  names = @stays.filter_map((name, others) => later_name(name, others, own))
+  names = @stays.filter_map((name, others) => if are_later(others, own) { name } else { none })
   prove every name, others in @stays {
-    if all_avoid(others, own) {
-      any later in names { later.name == name }
-    }
+    if are_later(others, own) { names.has(name) }
   }
 
   prove every all: List<Stay>, name: NameKey {
     if all.has(stay) and @gathers(all, key(stay.unit.serial)) and was_renamed(all, stay, name) {
-      @stays.get(name) is some(others) and all_avoid(others, own)
+      @stays.get(name) is some(others) and are_later(others, own)
     }
   } by {
     prove any last in all {
       last.is_of(key(stay.unit.serial), key(stay.unit.name)) and last.span.to == own.to
     }
 
-    renamed_stays_avoid(all, self, stay, name, own)
+    renamed_stays_are_later(all, self, stay, name, own)
   }
 
   names
 }
 
 // Whether some of these stays came after a span, and the rest before it.
-spec fn all_avoid(stays: [Stay], own: Span) -> Bool {
-  (any stay in stays { stay.follows(own) })
-    and every stay in stays { stay.span.to < own.from or stay.follows(own) }
+fn are_later(stays: [Stay], own: Span) -> Bool {
+  stays.any(stay => stay.follows(own))
+    and stays.all(stay => stay.span.to < own.from or stay.follows(own))
 }
 
-proof fn renamed_stays_avoid(all: [Stay], trail: Trail, left: Stay, name: NameKey, own: Span) {
+proof fn renamed_stays_are_later(all: [Stay], trail: Trail, left: Stay, name: NameKey, own: Span) {
   require trail.gathers(all, key(left.unit.serial)), was_renamed(all, left, name)
   require own.from == left.span.from
   require any last in all {
     last.is_of(key(left.unit.serial), key(left.unit.name)) and last.span.to == own.to
   }
 
-  claim trail.stays.get(name) is some(others) and all_avoid(others, own)
+  claim trail.stays.get(name) is some(others) and are_later(others, own)
 
   prove every later in all {
     if comes_after(all, left, later) { later.follows(own) }
   }
-}
-
-fn later_name(name: NameKey, stays: [Stay], own: Span) -> LaterName? {
-  claim (result is not none) == all_avoid(stays, own)
-  claim if result is some(later) { later.name == name }
-
-  is_before = stays.any(stay => stay.span.to < own.from)
-  is_after = stays.any(stay => stay.follows(own))
-  if not is_after or not stays.all(stay => stay.span.to < own.from or stay.follows(own)) {
-    return none
-  }
-
-  LaterName { name, is_new: not is_before }
 }
 
 // Where the serial is now, or was last seen.

@@ -18,69 +18,150 @@ type Closet = east | west | north
 
 type Change =
   | nothing
-  | rename(Closet)
-  | rename_closet(Closet)
-  | rename_back      // To its first name, once it has been marked under another.
+  | rename(Closet, moves_cable: Bool)
+  | rename_closet(Closet, moves_cable: Bool)
+  | rename_back  // To its first name, once it has been marked under another.
+  | new_hardware(moves_cable: Bool)  // It takes the switch's name and cables.
   | repeat_old_name  // The poller writes its last answer under the name before this one.
-  | reuse_old_name   // Other hardware takes it.
-  | confirm          // The administrator runs `replace` for the oldest renaming.
+  | reuse_old_name  // Other hardware takes it, without the cables.
+  | confirm  // The administrator accounts for the oldest name.
 
 type Changes = List<Change> where it.size <= 12
 
 const first_unit = Unit { closet: "east", name: "sw0", serial: "A" }
 
-// Switch A has the emergency socket in p1, whatever it's called.
+// A unit that has been exported under a name, and the emergency socket's port there, if it had it.
+data Holder { unit: Unit, port: Text? }
+
+// The emergency socket's cable is in `port` of `unit`.
 type Site {
   ledger: Ledger = Ledger(),
   today: Int = 0,
   unit: Unit = first_unit,
+  port: Text = "p1",
   old_names: List<Text> = [],
+  holders: Map<Text, List<Holder>> = Map(),  // Those that aren't accounted for, oldest first.
+  is_marked: Bool = false,
   can_rename_back: Bool = false,
+}
+
+fn Site.export(edit self, holder: Holder) {
+  @ledger.feed(holder.unit, seen(@today))
+  edit holders = @holders.get_or_insert(holder.unit.name, [])
+  if holders.last()?.unit == holder.unit { _ = holders.pop() }
+  holders.push(holder)
+}
+
+fn Site.move_to(edit self, unit: Unit, moves_cable: Bool) {
+  // No export could show that a cable has moved on a switch that's otherwise as it was.
+  if moves_cable and unit != @unit {
+    @port = if @port == "p1" { "p2" } else { "p1" }
+  }
+
+  if unit.name != @unit.name {
+    @old_names.retain(name => name != unit.name)
+    @old_names.push(@unit.name)
+  }
+
+  @unit = unit
 }
 
 fn Site.apply(edit self, change: Change) {
   match change {
     :nothing => {}
-    :rename(closet) => {
-      @old_names.push(@unit.name)
-      @unit = Unit { ..@unit, closet: closet.name, name: "sw{@today + 1}" }
-    }
-    :rename_closet(closet) => @unit.closet = closet.name
+    :rename(closet, moves_cable) =>
+      @move_to(Unit { ..@unit, closet: closet.name, name: "sw{@today + 1}" }, moves_cable)
+    :rename_closet(closet, moves_cable) =>
+      @move_to(Unit { ..@unit, closet: closet.name }, moves_cable)
     :rename_back => if replace(edit @can_rename_back, false) {
-      @old_names.retain(name => name != first_unit.name)
-      @old_names.push(@unit.name)
-      @unit = first_unit
+      @move_to(Unit { ..first_unit, serial: @unit.serial }, moves_cable: false)
     }
+    :new_hardware(moves_cable) => @move_to(Unit { ..@unit, serial: "A{@today}" }, moves_cable)
     :repeat_old_name => if @old_names.last() is some(name) {
       stuck = copy @ledger.switch_named(name)
       @ledger.feed(stuck.unit, repeated(stuck.sockets[key("p1")].history.latest, @today))
     }
     :reuse_old_name => if @old_names.last() is some(name) {
-      @ledger.feed(Unit { closet: "store", name, serial: "B{@today}" }, seen(@today))
+      @export(Holder { unit: Unit { closet: "store", name, serial: "B{@today}" }, port: none })
     }
-    :confirm => if @old_names.first() is some(name) {
-      var changed = copy @ledger
-      next_name = @old_names.get(1) else @unit.name
-      _ = changed.replace_switch(name, next_name, Cabling {}, false, day(@today)) catch _ { return }
-      @ledger = changed
-      _ = @old_names.remove(0)
-    }
+    :confirm => @confirm()
   }
 }
 
-// Exports switch A, and one in a closet where A has never been.
+// Runs `replace` for the oldest renaming. That's refused just when several units have had the old
+// name, and the administrator then does as the refusal says.
+fn Site.confirm(edit self) {
+  if @old_names.is_empty() {
+    if @has_only_had_cable(@unit.name) { @replace_within(copy @unit.name) }
+    return
+  }
+
+  name = @old_names.remove(0)
+  next_name = copy @old_names.first() else @unit.name
+  if @holders[name].size > 1 {
+    var refused = copy @ledger
+    expect refused.replace_switch(name, next_name, Cabling {}, false, day(@today)) fails Refusal {
+      message: "replace or retire the earlier switch named {name} first",
+    }
+  }
+
+  if @has_only_had_cable(name) {
+    @replace_within(name)
+    @replace(@holders[name][0], next_name)
+  } else {
+    @give_up(name)
+  }
+
+  _ = @holders.swap_remove(name)
+}
+
+fn Site.has_only_had_cable(self, name: Str) -> Bool {
+  @holders[name].all(holder => holder.port is not none)
+}
+
+fn Site.replace_within(edit self, name: Str) {
+  while @holders[name].size > 1 {
+    former = @holders[name].remove(@holders[name].size - 2)
+    @replace(former, name)
+  }
+}
+
+fn Site.replace(edit self, former: Holder, new_name: Str) {
+  has_moved = former.port != @holders[new_name].last_where(holder => holder.port is not none)?.port
+  cables = if has_moved { cabling.parse("old,new\np1,p2\np2,p1") } else { Cabling {} }
+  _ = @ledger.replace_switch(former.unit.name, new_name, cables, false, day(@today))
+}
+
+// `replace` can't reach past other hardware, so the socket is marked where it is now.
+fn Site.give_up(edit self, name: Str) {
+  if @is_marked { @mark() }
+  for port in ["p1", "p2"] {
+    if @ledger.mark_of(name, port) is not none { @ledger.unmark(name, port) }
+  }
+
+  for holder in @holders[name] { expect @ledger.retire(name, day(@today)) == holder.unit }
+}
+
+fn Site.mark(edit self) {
+  _ = @ledger.mark(@unit.name, @port, :emergency)
+  @is_marked = true
+}
+
+// Exports the emergency socket's switch, and one in a closet where it has never been.
 fn Site.next_day(edit self) -> List<Task> {
   @today += 1
-  @ledger.feed(@unit, seen(@today))
+  @export(Holder { unit: @unit, port: @port })
   @ledger.feed(Unit { closet: "far", name: "far", serial: "F" }, seen(@today))
   proposals(@ledger, @today)
 }
 
-test "a marked socket is never proposed, however its switch is renamed" (
-  before_marking: Changes,
-  changes: Changes,
-  is_lenient: Bool,
-) {
+// Whether a task is for the emergency socket, by any name that its switch has had.
+fn Site.is_for_socket(self, task: Task) -> Bool {
+  task.unit.serial == @unit.serial
+    and @holders[task.unit.name].has(Holder { unit: task.unit, port: task.port_name })
+}
+
+fn check_renamings(before_marking: [Change], changes: [Change], is_lenient: Bool) {
   var site = Site {}
   site.ledger.policy = Policy { quiet_days: 1, fresh_days: if is_lenient { 1000 } else { 1 } }
   _ = site.next_day()
@@ -89,23 +170,50 @@ test "a marked socket is never proposed, however its switch is renamed" (
     for _ in 0..2 { _ = site.next_day() }
   }
 
-  _ = site.ledger.mark(site.unit.name, "p1", :emergency)
+  site.mark()
   site.can_rename_back = site.unit.name != first_unit.name
   for change in changes {
     site.apply(change)
     for _ in 0..3 {
       proposed = site.next_day()
-      expect not proposed.any(task => task.unit.serial == "A" and task.port_name == "p1")
+      expect not proposed.any(task => site.is_for_socket(task))
       expect proposed.any(task => task.unit.name == "far")
-      expect site.ledger.advance(site.unit.name, "p1", :notice, day(site.today)) fails Refusal {
-        ..,
-      }
+      expect site.ledger.advance(
+        site.unit.name,
+        site.port,
+        :notice,
+        day(site.today),
+      ) fails Refusal { .. }
     }
   }
 
+  // Once every name is accounted for, the mark is where the cable is.
+  var settled = copy site
+  for _ in 0..=site.old_names.size { settled.confirm() }
+  if settled.holders[site.unit.name].size == 1 {
+    expect settled.ledger.status(site.unit.name, site.port, day(site.today)) == :marked(:emergency)
+    expect settled.ledger.holds(day(site.today)).missing.is_empty()
+  }
+
   // Nothing but the mark kept it off the list.
-  for (name, _) in site.ledger.marks.keys() { site.ledger.unmark(Text(name), "p1") }
-  expect site.next_day().any(task => task.unit == site.unit and task.port_name == "p1")
+  for (name, port) in site.ledger.marks.keys() { site.ledger.unmark(Text(name), Text(port)) }
+  expect site.next_day().any(task => task.unit == site.unit and task.port_name == site.port)
+}
+
+test "a marked socket is never proposed, however its switch is renamed or its cable is moved" (
+  before_marking: Changes,
+  changes: Changes,
+  is_lenient: Bool,
+) {
+  check_renamings(before_marking, changes, is_lenient)
+}
+
+test "nor under a name that it has left for an earlier one" {
+  check_renamings(
+    [:rename(:east, false)],
+    [:confirm, :rename(:east, false), :reuse_old_name, :rename_back, :confirm],
+    is_lenient: true,
+  )
 }
 
 // What a poller writes when it can't reach the switch: an old answer, under a new time.
