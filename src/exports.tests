@@ -15,6 +15,35 @@ test "rows are grouped by switch and time" {
   }
 }
 
+// With so few values, neighboring rows often differ in just one cell.
+data Line {
+  closet: Bool,
+  switch: Bool,
+  serial: Bool,
+  port: Bool,
+  is_later: Bool,
+  link: Link,
+  counters: Counters,
+}
+
+test "every row is read, under its own switch and time" (lines: List<Line>) {
+  var text: Text = header, written = List<(Unit, Moment, Text, Reading)>()
+  for line in lines {
+    unit = Unit { closet: "c-{line.closet}", name: "sw-{line.switch}", serial: "s-{line.serial}" }
+    on = if line.is_later { 2 } else { 1 }
+    Counters { received, sent } = line.counters
+    text += "{day(on)},{unit.closet},{unit.name},{unit.serial},p-{line.port},{line.link.name},"
+    text += "{on * 86_400},{received},{sent},\n"
+    written.push(
+      (unit, day(on), "p-{line.port}", seen(on, received, sent, booted: 0, link: line.link))
+    )
+  }
+
+  rows_read = parse(text, day(2))
+    .flat_map(snapshot => snapshot.readings.map(row => (snapshot.unit, snapshot.at, row.0, row.1)))
+  expect rows_read == written
+}
+
 test "a spreadsheet's way of writing is accepted" {
   text = "\u{feff}Port;Note;Time;Closet;Switch;Serial;Link;Uptime;In; Out\r\n"
     + "Gi1;x;2026-01-11T01:00:00+01:00;3W; sw1 ;A;DOWN;864000;55;77\r\n"

@@ -237,6 +237,41 @@ test "a mark follows its cable to a renumbered port, and can't be dropped" with 
   })
 }
 
+test "a replacement that doesn't fit the exports is refused" with scenarios {
+  with_tool(() => {
+    _ = feed(0, ["p1,down,0"], "3W,sw2,B")
+    _ = feed(1, ["p1,down,5"])
+    expect refusal(1, "replace sw9 sw2") == "there's no switch named sw9"
+    expect refusal(1, "replace sw1 sw9") == "there's no switch named sw9"
+    expect refusal(1, "replace sw1 sw2") == "import a newer reading of sw2 p1 first"
+    write_file("map.csv", "old,new\np9,p1\n")
+    expect refusal(1, "replace sw1 sw2 --map map.csv") == "the old switch has no port named p9"
+  })
+}
+
+test "a late export's traffic cancels a release, whatever the order of the files" with scenarios {
+  with_tool(() => {
+    feed_90_days(["p1,down,5", "p2,down,5"])
+    _ = output(90, "notice sw1 p1 p2")
+    _ = feed(100, ["p1,down,0", "p2,down,0"], booted: 97)
+    write_file("late.csv", export(95, ["p1,down,6", "p2,down,5"]))
+    write_file("next.csv", export(101, ["p1,down,0", "p2,down,0"], booted: 97))
+    write_file("unknown.csv", export(96, ["p1,down,0"], "3W,sw1,Z"))
+    files = each("late.csv next.csv unknown.csv", "unknown.csv next.csv late.csv")
+    expect output(101, "import {files}") == """
+      Imported 5 readings.
+        2  quiet
+        1  late, and showing traffic: count restarted
+        1  skipped: from a switch that's gone
+        1  skipped: no newer than the port's latest
+      CANCELED: sw1 p1 in 3W had traffic. It was on notice since 2026-04-01: withdraw the notice.
+
+      """
+    expect output(101, "show sw1 p1").contains("2026-04-11 00:00 UTC: a late export showed traffic")
+    expect output(101, "show sw1 p2").contains("on notice since 2026-04-01")
+  })
+}
+
 test "an emergency port isn't proposed after its switch and closet are renamed" with scenarios {
   with_tool(() => {
     ports = ["p1,down,5", "p2,down,5"]
@@ -373,6 +408,21 @@ test "whatever fails, an import is saved whole or not at all" with scenarios {
     _ = feed(0, ["p1,down,5"])
     write_file("next.csv", export(7, ["p1,down,5"]))
     check_all_or_nothing(dated(7, "import next.csv"))
+  })
+}
+
+test "so is every other change" with scenarios {
+  with_tool(() => {
+    feed_90_days(["p1,down,5", "p2,down,5"])
+    _ = feed(90, ["p1,down,0", "p2,down,0"], "3W,sw2,B")
+    command = each(
+      "mark uplink sw1 p1 p2",
+      "notice sw1 p1 p2",
+      "replace sw1 sw2",
+      "retire sw1",
+      "policy --quiet-days 5",
+    )
+    check_all_or_nothing(dated(90, command))
   })
 }
 
