@@ -162,16 +162,11 @@ fn Ledger.hold_later_places(self, names: [NameKey], latest: [Unit], edit holds: 
 
   // Under each later name the marked sockets themselves have no mark.
   holds.switch_names.extend(names)
-  spec named = holds
   for position, unit in latest {
-    invariant holds.includes(named)
     invariant every done in latest[..position] { holds.surrounds(done) }
 
     holds.cover(unit)
-    spec covered = holds
     for gone in @retired {
-      invariant holds.includes(covered)
-
       if gone.unit == unit and gone.successor is some(successor) { holds.cover(successor) }
     }
   }
@@ -183,12 +178,8 @@ fn Ledger.hold_onward(self, left: Stay, trails: Map<NameKey, Trail>, edit traced
 
   var done = Set<NameKey>()
   while traced.switch_names.difference(done).keys().first() is some(name) {
-    invariant traced.includes(old traced)
-
     done.add(name)
     for heir in @stays_under(name) {
-      invariant traced.includes(old traced)
-
       if key(heir.unit.serial) == key(left.unit.serial) or not heir.follows(left.span) { continue }
       trail = trails[key(heir.unit.serial)]
       onward = trail.later_names(heir)

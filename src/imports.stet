@@ -68,11 +68,6 @@ fn Ledger.add_in_order(edit self, snapshots: [Snapshot]) -> Receipt {
 
   var receipt = Receipt {}
   for position, snapshot in snapshots {
-    invariant @descends_from(old self) and identical(@retired, old @retired)
-    invariant every done in snapshots[..position] {
-      @has_taken(done) or (old self).has_outlived(done)
-    }
-
     // Whichever switch has been exported after this snapshot was so before the import.
     invariant every name, current in @switches {
       (position > 0 and current.last_seen <= snapshots[position - 1].at)

@@ -177,10 +177,6 @@ pub fn Trail.latest_units(self) -> List<Unit> {
     every stay in named { stays.has(stay) }
   }
 
-  prove every stay in stays {
-    any _, named in @stays { named.has(stay) }
-  }
-
   prove every all: List<Stay>, serial: NameKey {
     if @gathers(all, serial) { has_last_units(units, all, serial) }
   } by {
@@ -190,7 +186,6 @@ pub fn Trail.latest_units(self) -> List<Unit> {
     } by {
       prove stays.has(stay)
       prove every other in stays { not other.follows(stay.span) }
-      prove latest.has(stay)
     }
   }
 

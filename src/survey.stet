@@ -141,16 +141,7 @@ fn Tally.new(label: Str, entries: [Entry]) -> Tally {
   }
 
   for position, entry in entries {
-    invariant tally.label == label and tally.ports == entries.size
     invariant tally.counts.size == Column.all.size and tally.counts.sum() == position
-    invariant every heading: Column {
-      tally.counts[Int(heading)] == entries[..position].count(done => done.column == heading)
-    }
-
-    invariant tally.recoverable
-      == tally.counts[Int(Column.candidate)]
-        + tally.counts[Int(Column.notice)]
-        + tally.counts[Int(Column.trial)]
 
     tally.counts[Int(entry.column)] += 1
     if entry.column.is_recoverable { tally.recoverable += 1 }

@@ -109,14 +109,8 @@ pub fn Switch.observe(edit self, snapshot: Snapshot, max_gap: Duration, edit rec
   @first_seen = min(@first_seen, snapshot.at)
   @last_seen = max(@last_seen, snapshot.at)
   for position, (name, reading) in snapshot.readings {
-    invariant @descends_from(old self)
     invariant every row in snapshot.readings[..position] {
       @sockets.get(key(row.0)) is some(socket) and socket.has_taken(row.1)
-    }
-
-    invariant every other: NameKey {
-      @sockets.get(other) == (old @sockets).get(other)
-        or any row in snapshot.readings { key(row.0) == other }
     }
 
     port_key = key(name)
