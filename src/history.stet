@@ -52,7 +52,7 @@ pub spec fn History.counts(self, moment: Moment) -> Bool {
 }
 
 // Whether two readings vouch for a moment: the counters were running by then, and stood still.
-spec fn vouch_for(before: Reading, after: Reading, max_gap: Duration, moment: Moment) -> Bool {
+pub spec fn vouch_for(before: Reading, after: Reading, max_gap: Duration, moment: Moment) -> Bool {
   stood_still = if after.zeroed_at > before.at {
     after.counters.received == 0 and after.counters.sent == 0
   } else {
@@ -87,6 +87,7 @@ pub fn History.quiet_after(self, start: Moment) -> Duration {
 
 pub fn History.quiet(self) -> Duration {
   claim if @is_empty() { result == 0s }
+  claim result.micros() == @periods.sum(period => period.to.micros() - period.from.micros())
 
   @quiet_after(@first.at)
 }

@@ -113,6 +113,8 @@ fn Ledger.add_snapshot(edit self, snapshot: Snapshot, edit receipt: Receipt) {
     }
   }
 
+  claim before Socket.observe(_, _, gap) { gap == 24h * old @policy.max_gap_days }
+
   max_gap = days(@policy.max_gap_days)
   match @home_of(snapshot) {
     some(:current) => @switches[key(snapshot.unit.name)].observe(snapshot, max_gap, edit receipt)

@@ -26,7 +26,7 @@ pub type Socket {
   // Only a reading can make a port more current.
   claim every method except [observe] { @answered_at() <= (old self).answered_at() }
 
-  // A port whose shutdown is called off is flagged to be enabled, until a reading clears that.
+  // A port whose shutdown is called off is flagged to be enabled. Only a reading clears that.
   claim every method except [observe] {
     if (old self).may_be_shut_down() { @may_be_shut_down() }
   }
@@ -79,6 +79,22 @@ pub fn Socket.observe(edit self, next: Reading, max_gap: Duration) -> Outcome {
   }
 
   claim @has_taken(next) and @descends_from(old self)
+
+  // A port whose shutdown it calls off is flagged to be enabled.
+  claim if old @stage is :on_trial(_) | :released(_) { @may_be_shut_down() }
+
+  // A newer reading without traffic adds just what the counters vouch for.
+  claim if result is :judged(verdict) and verdict is not :traffic {
+    every moment: Moment {
+      @history.counts(moment)
+        == ((old @history).counts(moment)
+          or history.vouch_for(old @history.latest, next, max_gap, moment))
+    }
+  }
+
+  claim if next.at > old @history.latest.at {
+    result == :judged(reading.judge(old @history.latest, next, max_gap))
+  }
 
   // A late reading adds no quiet time.
   claim if next.at <= old @history.latest.at { @history == old @history or @is_starting_over() }

@@ -127,6 +127,15 @@ fn task_for(finding: Finding) -> Task? {
 
 fn missing_equipment(ledger: Ledger, now: Moment) -> List<Task> {
   claim every task in result { not task.action.is_proposal }
+  claim every lost in ledger.holds(now).missing {
+    any task in result {
+      task.action is :trace and task.unit == lost.unit and task.port_name == lost.name
+    }
+  }
+
+  claim every switch in ledger.outgoing {
+    any task in result { task.action is :check and task.unit == switch.unit }
+  }
 
   var list = List<Task>()
   for lost in ledger.holds(now).missing {
