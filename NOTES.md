@@ -2,6 +2,7 @@
 
 ## Open questions
 - **If two names of one serial were exported side by side, and then the marked one stops, was that a renaming?** It's taken not to be, since a stack that loses a member looks the same. Its marked ports go missing as their readings age, and hold only their own closet. So if a switch and its closet are renamed while the poller gets true answers under both names, the marked socket can be proposed under the new names until `replace` is run. Letting every missing marked port hold all of its serial's closets would close that gap.
+- **Should a new switch be held if a marked port nearby has just stopped being exported?** It isn't. If the new switch has both a new name and a new serial, the marked port holds its own closet only once its reading is older than `fresh-days`. So until `replace` is run, the marked socket can be proposed if the new switch is listed in another closet, or if it has enough quiet time before then, as when `quiet-days` is under `fresh-days` or it stood idle beside the old one. Holding a closet as soon as a marked port misses an export would close the second gap.
 
 ## Rules that must always hold
 1. Time that the counters can't vouch for never counts as quiet, and no time counts twice.
