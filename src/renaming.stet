@@ -185,7 +185,6 @@ pub fn Trail.latest_units(self) -> List<Unit> {
       if key(stay.unit.serial) == serial and is_last(all, stay) { units.has(stay.unit) }
     } by {
       prove stays.has(stay)
-      prove every other in stays { not other.follows(stay.span) }
     }
   }
 

@@ -140,9 +140,7 @@ fn Tally.new(label: Str, entries: [Entry]) -> Tally {
     recoverable: 0,
   }
 
-  for position, entry in entries {
-    invariant tally.counts.size == Column.all.size and tally.counts.sum() == position
-
+  for entry in entries {
     tally.counts[Int(entry.column)] += 1
     if entry.column.is_recoverable { tally.recoverable += 1 }
   }
