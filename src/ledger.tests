@@ -283,3 +283,19 @@ test "a late export reaches its cable after its switch has left and come back" {
   expect ledger.status("sw1", "p2", day(97)) == :waiting(:notice, days(90))
   expect ledger.status("sw1", "p1", day(97)) is :waiting(:trial, _)
 }
+
+// Both ports have served their trial by day 135.
+fn due_for_release() -> Ledger {
+  var ledger = on_trial()
+  ledger.see(unit_a, [seen(135, link: :disabled)])
+  ledger
+}
+
+test "a port that's in use under its switch's new name isn't released under the old one" {
+  var ledger = due_for_release()
+  in_use = each(seen(136, 64), seen(136, link: :up))
+  readings: List<(Text, Reading)> = [("p1", in_use), ("p2", seen(136, link: :disabled))]
+  _ = ledger.add_snapshots([Snapshot { unit: renamed, at: day(136), readings }])
+  expect ledger.advance("sw1", "p1", :release, day(136)) fails Refusal { .. }
+  ledger.advance("sw1", "p2", :release, day(136))
+}
