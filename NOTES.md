@@ -37,6 +37,7 @@
 - A renamed switch's marked ports are missing at once, whatever the policy, and are traced under the old names. They hold the old closet, the closet where the serial is now, and the switch under each name in between. `replace` or `unmark` of the old name ends that, and so does an export of that serial under the old name, unless it's from before the renaming.
 - Going back to an earlier name is a renaming too, if that name wasn't exported at all while the switch had the other.
 - If a port is marked under a switch's new name, nothing is proposed under the old name, even if the new one is a name that it has gone back to.
+- Until a renaming is confirmed, a port isn't proposed under one name if it has had traffic or been canceled under the other during its count, or its link is up there now. Its count is kept until `replace`, since a stack's new member looks the same until the next export. Retiring the other name forgets what it showed.
 - If the new name is retired or replaced first, the closet where the serial was last seen stays held, and so is its successor's.
 - If other hardware takes one of a renamed switch's later names, and is then renamed itself, the hold follows that renaming too.
 - In a ledger from before renamings were tracked, a switch is taken to have first appeared when its oldest count began.

@@ -181,6 +181,13 @@ pub fn History.is_contradicted_by(self, late: Reading) -> Bool {
   not previous.is_kept_by(late, previous.to)
 }
 
+// Whether another record of the same cable has restarted, or counted traffic, during this count.
+pub fn History.is_outdated_by(self, other: History) -> Bool {
+  if other.first.at <= @first.at { return false }
+  other.origin is not :first_seen
+    or (not other.first.counters.are_zero() and @is_contradicted_by(other.first))
+}
+
 // Whether a reading has this period's counters, without having climbed back to them after `since`.
 fn Period.is_kept_by(self, late: Reading, since: Moment) -> Bool {
   late.counters == @counters and (late.counters.are_zero() or late.zeroed_at <= since)

@@ -1,6 +1,6 @@
 // Everything that's remembered between runs, and the changes that can be made to it. A change that
 // fails may be half made, so its ledger is dropped and not saved.
-part holds, imports, replacement, proofs/holds, proofs/imports
+part aliases, holds, imports, replacement, proofs/holds, proofs/imports
 
 import bytes { Bytes }
 import ./cabling { Cabling }
@@ -90,15 +90,18 @@ pub spec fn Ledger.given(
     now,
     mark: @marks.get((key(switch_name), key(port_name))),
     is_closet_held: @holds(now).covers(unit),
+    is_used_elsewhere: @ports_used_elsewhere().has((unit, key(port_name))),
   }
 }
 
 fn Ledger.circumstances(self, switch_name: Str, port_name: Str, now: Moment) -> Circumstances {
+  unit = @switch_named(switch_name).unit
   Circumstances {
     policy: @policy,
     now,
     mark: @mark_of(switch_name, port_name),
-    is_closet_held: @holds(now).covers(@switch_named(switch_name).unit),
+    is_closet_held: @holds(now).covers(unit),
+    is_used_elsewhere: @ports_used_elsewhere().has((unit, key(port_name))),
   }
 }
 

@@ -299,3 +299,12 @@ test "a port that's in use under its switch's new name isn't released under the 
   expect ledger.advance("sw1", "p1", :release, day(136)) fails Refusal { .. }
   ledger.advance("sw1", "p2", :release, day(136))
 }
+
+test "a busy port on a stack's new member costs the other members no evidence" {
+  var ledger = quiet_for_90_days()
+  ledger.see(renamed, [seen(91, 64)])
+  expect ledger.status("sw1", "p1", day(91)) == :used_elsewhere
+  ledger.see(unit_a, [seen(92)])
+  ledger.see(renamed, [seen(92, 128)])
+  expect ledger.status("sw1", "p1", day(92)) == :ready(:notice)
+}

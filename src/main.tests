@@ -308,6 +308,21 @@ test "an emergency port isn't proposed after its switch and closet are renamed" 
   })
 }
 
+test "a pending release is listed to be checked if its port is used under a new name"
+    with scenarios {
+  with_tool(() => {
+    feed_90_days(["p1,down,5", "p2,down,5"])
+    _ = output(90, "notice sw1 p1")
+    _ = feed(91, ["p1,down,6", "p2,down,6"], "3W,sw2,A")
+    expect output(91, "worklist") == """
+      Closet 3W
+        check  sw1  p1  on notice since 2026-04-01, but used under its switch's other name: run `replace`
+
+      """
+    expect output(91, "summary").words().list().join(" ").ends_with("total 4 0 2 0 2 0 0 0 0 0")
+  })
+}
+
 test "a switch whose poller repeats an old answer is listed to be checked" with scenarios {
   with_tool(() => {
     var command = "import"

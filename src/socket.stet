@@ -221,8 +221,20 @@ fn Socket.follow_answer(edit self, earlier: Socket) {
   }
 }
 
+// Whether this port's record under another switch name shows traffic, or a link that's now up.
+pub fn Socket.is_in_use_as(self, twin: Socket) -> Bool {
+  @history.is_outdated_by(twin.history)
+    or (twin.history.latest.link is :up and twin.answered_at() > @answered_at())
+}
+
 // Everything outside a port that bears on its next step.
-pub data Circumstances { policy: Policy, now: Moment, mark: Mark?, is_closet_held: Bool }
+pub data Circumstances {
+  policy: Policy,
+  now: Moment,
+  mark: Mark?,
+  is_closet_held: Bool,
+  is_used_elsewhere: Bool,
+}
 
 pub type Status =
   | marked(Mark)
@@ -232,6 +244,7 @@ pub type Status =
   | not_shut_down
   | waiting(step: Step, left: Duration)
   | held
+  | used_elsewhere
   | ready(Step)
 
 pub fn Socket.is_observed(self, policy: Policy, now: Moment) -> Bool {
@@ -265,6 +278,7 @@ pub fn Socket.status(self, given: Circumstances) -> Status {
   if quiet_left > 0s { return :waiting(step, max(quiet_left, stage_left)) }
   if @history.latest.link is :up { return :link_up }
   if given.is_closet_held { return :held }
+  if given.is_used_elsewhere { return :used_elsewhere }
   if step is :release and @history.latest.link is not :disabled { return :not_shut_down }
   if stage_left > 0s { :waiting(step, stage_left) } else { :ready(step) }
 }
@@ -296,6 +310,7 @@ pub spec fn Socket.is_eligible(self, given: Circumstances) -> Bool {
     and @history.latest.link is not :up
     and given.mark is none
     and not given.is_closet_held
+    and not given.is_used_elsewhere
 }
 
 // Returns false, and changes nothing, if the port isn't ready for this step.

@@ -1,7 +1,13 @@
 import ./samples { day, seen }
 
 fn on(number: Int) -> Circumstances {
-  Circumstances { policy: Policy {}, now: day(number), mark: none, is_closet_held: false }
+  Circumstances {
+    policy: Policy {},
+    now: day(number),
+    mark: none,
+    is_closet_held: false,
+    is_used_elsewhere: false,
+  }
 }
 
 fn Socket.see(edit self, next: Reading) { _ = @observe(next, days(35)) }

@@ -2,7 +2,7 @@
 import unicode
 import ./exports { Unit }
 import ./ledger { Ledger }
-import ./names { key, sort_key }
+import ./names { NameKey, key, sort_key }
 import ./socket { Circumstances, Mark, Socket, Stage, Status }
 import ./switch { Switch }
 
@@ -21,6 +21,7 @@ pub fn findings(ledger: Ledger, now: Moment) -> List<Finding> {
   }
 
   holds = ledger.holds(now)
+  used_elsewhere = ledger.ports_used_elsewhere()
   var found = List<Finding>()
   for _, switch in ledger.switches {
     invariant every done_name, done in ledger.switches {
@@ -33,24 +34,51 @@ pub fn findings(ledger: Ledger, now: Moment) -> List<Finding> {
       )
     }
 
-    found.append(findings_on(ledger, switch, holds.covers(switch.unit), now))
+    added = findings_on(ledger, switch, holds.covers(switch.unit), used_elsewhere, now)
+    prove every finding in added {
+      finding.status == finding.socket.status(
+        ledger.given(finding.unit, finding.unit.name, finding.socket.name, now)
+      )
+    }
+
+    found.append(added)
   }
 
   found
 }
 
-fn findings_on(ledger: Ledger, switch: Switch, is_closet_held: Bool, now: Moment) -> List<Finding> {
+fn findings_on(
+  ledger: Ledger,
+  switch: Switch,
+  is_closet_held: Bool,
+  used_elsewhere: Set<(Unit, NameKey)>,
+  now: Moment,
+) -> List<Finding> {
   claim result.size == switch.sockets.size and has_ports_of(result, switch)
   claim every finding in result {
     mark = ledger.mark_of(switch.unit.name, finding.socket.name)
+    is_used_elsewhere = used_elsewhere.has((switch.unit, key(finding.socket.name)))
     finding.unit == switch.unit
-      and finding.status
-        == finding.socket.status(Circumstances { policy: ledger.policy, now, mark, is_closet_held })
+      and finding.status == finding.socket.status(Circumstances {
+        policy: ledger.policy,
+        now,
+        mark,
+        is_closet_held,
+        is_used_elsewhere,
+      })
   }
 
   switch.sockets.map((_, socket) => {
     mark = ledger.mark_of(switch.unit.name, socket.name)
-    status = socket.status(Circumstances { policy: ledger.policy, now, mark, is_closet_held })
+    is_used_elsewhere = used_elsewhere.has((switch.unit, key(socket.name)))
+    status = socket.status(Circumstances {
+      policy: ledger.policy,
+      now,
+      mark,
+      is_closet_held,
+      is_used_elsewhere,
+    })
+
     Finding { unit: switch.unit, socket, status }
   })
 }
@@ -92,6 +120,7 @@ table column(status: Status, stage: Stage) -> Column {
   :marked(_)        | _            => :marked
   :unobserved       | _            => :unobserved
   :link_up or :held | _            => :blocked
+  :used_elsewhere   | _            => :blocked
   _                 | :released(_) => :released
   _                 | :on_trial(_) => :trial
   _                 | :noticed(_)  => :notice
@@ -102,9 +131,11 @@ table column(status: Status, stage: Stage) -> Column {
 // A marked port is never counted as recoverable.
 claim every mark: Mark, stage: Stage { not column(:marked(mark), stage).is_recoverable }
 
-// Nor is one that's held, in no current export or plugged in.
+// Nor is one that's held, in no current export, plugged in or used under another name.
 claim every status: Status, stage: Stage {
-  if status is :held | :unobserved | :link_up { not column(status, stage).is_recoverable }
+  if status is :held | :unobserved | :link_up | :used_elsewhere {
+    not column(status, stage).is_recoverable
+  }
 }
 
 // A port is a candidate only if it's ready for a step.

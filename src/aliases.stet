@@ -1,0 +1,46 @@
+// Until a renaming is confirmed, a switch's ports are on record under each of its names.
+part of ledger
+
+// A switch's record, and another of the same hardware from before or after a renaming.
+data Alias { own: read Switch, other: read Switch }
+
+fn Ledger.records(self) -> List<read Switch> {
+  var records = List<read Switch>()
+  for switch in @outgoing { records.push(switch) }
+  for _, switch in @switches { records.push(switch) }
+  records
+}
+
+fn Ledger.aliases(self) -> List<Alias> {
+  records = @records()
+  stays = records.map(switch => switch.stay())
+  var by_serial = Map<NameKey, List<Size>>(), aliases = List<Alias>()
+  for position, stay in stays {
+    by_serial.get_or_insert(key(stay.unit.serial), []).push(position)
+  }
+
+  for own, stay in stays {
+    for other in by_serial[key(stay.unit.serial)] {
+      if stay.follows(stays[other].span) or stays[other].follows(stay.span) {
+        aliases.push(Alias { own: records[own], other: records[other] })
+      }
+    }
+  }
+
+  aliases
+}
+
+// The ports that have been in use under another name during their counts. Those counts are left
+// alone, since a stack's new member looks like a renaming until it's all exported again.
+pub fn Ledger.ports_used_elsewhere(self) -> Set<(Unit, NameKey)> {
+  var ports = Set<(Unit, NameKey)>()
+  for Alias { own, other } in @aliases() {
+    for port_key, socket in own.sockets {
+      if other.sockets.get(port_key) is some(twin) and socket.is_in_use_as(twin) {
+        ports.add((own.unit, port_key))
+      }
+    }
+  }
+
+  ports
+}
