@@ -308,3 +308,39 @@ test "a busy port on a stack's new member costs the other members no evidence" {
   ledger.see(renamed, [seen(92, 128)])
   expect ledger.status("sw1", "p1", day(92)) == :ready(:notice)
 }
+
+// p1 is on notice from day 90.
+fn on_notice() -> Ledger {
+  var ledger = Ledger()
+  ledger.see(unit_a, [0, 30, 60, 90].map(on => seen(on, 5)))
+  ledger.advance("sw1", "p1", :notice, day(90))
+  ledger
+}
+
+fn Ledger.confirm(edit self, old_name: Str, new_name: Str) {
+  _ = @replace_switch(old_name, new_name, Cabling {}, false, day(97))
+}
+
+test "a new switch's late export counts, even if it's imported before replace" {
+  var ledger = on_notice()
+  ledger.see(unit_b, [seen(97, booted: 96)])
+  ledger.see(unit_b, [seen(95, 64, booted: 92)])
+  ledger.confirm("sw1", "sw1")
+  expect ledger.status("sw1", "p1", day(97)) == :waiting(:notice, days(90))
+}
+
+test "traffic on a loaned switch counts when the first one comes back with its counters" {
+  var ledger = on_notice()
+  ledger.see(unit_b, [seen(95, 64, booted: 92)])
+  ledger.see(unit_a, [seen(97, 5)])
+  for _ in 0..2 { ledger.confirm("sw1", "sw1") }
+  expect ledger.status("sw1", "p1", day(97)) == :waiting(:notice, days(90))
+}
+
+test "replace can't skip the traffic on a switch that had the new name first" {
+  var ledger = on_notice()
+  ledger.see(Unit { ..unit_b, name: "sw2" }, [seen(95, 64, booted: 92)])
+  ledger.see(Unit { ..unit_b, name: "sw2", serial: "C" }, [seen(97, booted: 96)])
+  ledger.confirm("sw1", "sw2")
+  expect ledger.status("sw2", "p1", day(97)) == :waiting(:notice, days(90))
+}
