@@ -1,5 +1,6 @@
 // No release may outlast traffic that has been imported, whatever name it was exported under.
 // The cable in p1 is sometimes used, and the one in p2 never is.
+import ./cabling { Cabling }
 import ./exports { Snapshot, Unit }
 import ./ledger { Ledger, Refusal }
 import ./policy { Policy }
@@ -89,5 +90,105 @@ test "no trial is offered after traffic, while renamings are unconfirmed" (
     site.add(site.next_export(restarts, has_frame))
     expect site.offers_trial("sw", "p1") == (has_first_record and not site.was_used)
     expect site.offers_trial("sw", "p2") == has_first_record
+  }
+}
+
+// The first switch may be set aside, still running, and get its cables back.
+type Move = nothing | rename | rename_closet | new_hardware | first_hardware
+
+// An export is imported at once, or after this many runs of `replace`.
+type Arrival = on_time | after(Runs)
+type Runs = Int where 0 <= it <= 2
+
+// A move, and the two exports that follow it. The second is imported on time.
+data Leg { first: Day<Move>, arrival: Arrival, restarts: Bool }
+
+type Legs = List<Leg> where it.size <= 8
+
+// A site whose moves are confirmed only once they're all over.
+type Journey {
+  site: Site = Site(),
+  set_aside: (Moment, [u64; 2])? = none,  // The first switch's boot and counters.
+  unconfirmed: List<Text> = [],           // The name of each switch that the cables have left.
+  delayed: List<(Runs, Snapshot)> = [],
+  traffic_seen_at: Moment? = none,  // The earliest imported export that shows any.
+}
+
+fn Journey.move(edit self, move: Move) {
+  edit site = @site
+  was = copy site.unit
+  match move {
+    :nothing => {}
+    :rename => site.unit.name = "sw{site.today}"
+    :rename_closet => site.unit.closet = "c{site.today}"
+    :new_hardware => {
+      @set_aside = @set_aside else (site.booted_at, site.received)
+      site.unit.serial = "S{site.today}"
+      site.received = [0, 0]
+    }
+    :first_hardware => if @set_aside.take() is some((booted_at, received)) {
+      site.unit.serial = first_unit.serial
+      site.booted_at = booted_at
+      site.received = received
+    }
+  }
+
+  if site.unit != was { @unconfirmed.push(was.name) }
+}
+
+fn Journey.add(edit self, export: Snapshot) {
+  @site.add(export)
+  if export.readings[0].1.counters.received >= 64 {
+    @traffic_seen_at = min(@traffic_seen_at else export.at, export.at)
+  }
+}
+
+fn Journey.travel(edit self, leg: Leg) {
+  @move(leg.first.change)
+  export = @site.next_export(leg.first.restarts, leg.first.has_frame)
+  if leg.arrival is :after(runs) { @delayed.push((runs, export)) } else { @add(export) }
+  @add(@site.next_export(leg.restarts, has_frame: false))
+}
+
+// Confirms one move away from a name: to the next switch of that name, or else to the last switch.
+fn Journey.confirm(edit self, position: Size) {
+  name = @unconfirmed.remove(position)
+  to = if @unconfirmed.has(name) { copy name } else { copy @site.unit.name }
+  _ = @site.ledger.replace_switch(name, to, Cabling {}, false, day(@site.today))
+  if to == @site.unit.name { @expect_traffic_heeded() }
+}
+
+fn Journey.expect_traffic_heeded(self) {
+  seen_at = @traffic_seen_at else return
+  socket = @site.ledger.socket_named(@site.unit.name, "p1")
+  expect socket.stage == :watching
+  expect socket.history.quiet() == socket.history.quiet_after(seen_at)
+}
+
+test "no release outlasts traffic, in whatever order exports arrive and moves are confirmed" (
+  legs: Legs,
+  is_oldest_first: Bool,
+) {
+  var journey = Journey {}
+  for leg in legs { journey.travel(leg) }
+  name = copy journey.site.unit.name
+  for runs in 0..=max(2, journey.unconfirmed.size) {
+    if runs > 0 and not journey.unconfirmed.is_empty() {
+      journey.confirm(if is_oldest_first { 0 } else { journey.unconfirmed.size - 1 })
+    }
+
+    for (due, export) in copy journey.delayed {
+      if due == runs { journey.add(export) }
+    }
+
+    // A late export waits with its switch, until that one's move is confirmed.
+    if journey.unconfirmed.is_empty() { journey.expect_traffic_heeded() }
+  }
+
+  // Without traffic the release goes on, if each move is confirmed in its turn. A switch that comes
+  // back with its old counters can't be told from one that has just counted them.
+  if not is_oldest_first and not legs.any(leg => leg.first.change is :first_hardware) {
+    expect journey.site.offers_trial(name, "p1") == not journey.site.was_used
+    expect journey.site.offers_trial(name, "p2")
   }
 }
