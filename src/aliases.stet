@@ -44,3 +44,16 @@ pub fn Ledger.ports_used_elsewhere(self) -> Set<(Unit, NameKey)> {
 
   ports
 }
+
+// The switches that may have had the cables between two stays. Each is tied to one of those by its
+// name or its serial, or else to another that is.
+fn Ledger.records_between(self, earlier: Stay, later: Stay) -> List<Switch> {
+  var rest = @records(), tied = List<Switch>(), units: List<Unit> = [earlier.unit, later.unit]
+  rest.retain(switch => switch.stay().ends_between(earlier, later))
+  while rest.find_where(switch => units.any(unit => unit.is_tied_to(switch.unit))) is some(at) {
+    units.push(rest[at].unit)
+    tied.push(rest.swap_remove(at))
+  }
+
+  tied
+}

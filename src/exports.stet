@@ -13,6 +13,10 @@ pub fn Unit.is_same(self, other: Unit) -> Bool {
     and key(@closet) == key(other.closet)
 }
 
+pub fn Unit.is_tied_to(self, other: Unit) -> Bool {
+  key(@name) == key(other.name) or key(@serial) == key(other.serial)
+}
+
 // Readings that were taken from one switch at one time.
 pub data Snapshot { unit: Unit, at: Moment, readings: List<(Text, Reading)> }
 

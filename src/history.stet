@@ -214,6 +214,11 @@ pub fn History.follow(edit self, earlier: History) -> Bool {
     @first.at >= earlier.latest.at
   }
 
+  // A restart of either count also voids any count from before them both.
+  claim if old @origin is not :first_seen or earlier.origin is not :first_seen {
+    @origin is not :first_seen
+  }
+
   // A shutdown on the old switch doesn't count toward a trial on this one.
   claim if @disabled_since is some(since) { since == @latest.at or old @disabled_since == since }
 
@@ -240,6 +245,8 @@ pub fn History.follow(edit self, earlier: History) -> Bool {
       first: earlier.first,
       periods: earlier.periods + @periods,
     }
+  } else if @origin is :first_seen and earlier.origin is not :first_seen {
+    @origin = :traffic
   }
 
   is_unbroken

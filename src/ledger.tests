@@ -344,3 +344,14 @@ test "replace can't skip the traffic on a switch that had the new name first" {
   ledger.confirm("sw1", "sw2")
   expect ledger.status("sw2", "p1", day(97)) == :waiting(:notice, days(90))
 }
+
+test "a stack's busy member isn't taken for a switch in between when they're all renamed" {
+  var ledger = on_notice()
+  lag = each(-1m, 1m)
+  ledger.see(Unit { ..unit_a, name: "member" }, [Reading { ..seen(90, 64), at: day(90) + lag }])
+  ledger.see(Unit { ..renamed, name: "member2" }, [Reading { ..seen(97, 99), at: day(97) + lag }])
+  ledger.see(renamed, [seen(97, 5)])
+  ledger.confirm("sw1", renamed.name)
+  ledger.confirm("member", "member2")
+  expect ledger.socket_named(renamed.name, "p1").stage == :noticed(day(90))
+}

@@ -1,6 +1,7 @@
 // Tells a switch that was renamed from names that share a serial, as a stack's members may.
 import ./exports { Unit }
 import ./names { NameKey, key }
+import ./reading { clock_tolerance }
 
 // The time from one export to another.
 pub data Span { from: Moment, to: Moment }
@@ -13,6 +14,14 @@ pub data Stay { unit: Unit, span: Span, absences: List<Span> }
 // Whether it was exported after this time, and never during it.
 pub fn Stay.follows(self, earlier: Span) -> Bool {
   @span.from > earlier.to or @absences.any(absence => absence.surrounds(earlier))
+}
+
+// Whether its last export came after one stay, or in a break in it, and before another. The order
+// within one polling run doesn't count.
+pub fn Stay.ends_between(self, earlier: Stay, later: Stay) -> Bool {
+  run = Span { from: @span.to - clock_tolerance, to: @span.to + clock_tolerance }
+  later.follows(run)
+    and (earlier.span.to < run.from or earlier.absences.any(absence => absence.surrounds(run)))
 }
 
 // All of one serial's stays, by switch name.

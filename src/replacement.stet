@@ -62,9 +62,11 @@ pub fn Ledger.replace_switch(
 
   earlier = @take_replaced(old_name, new_name)
   routes = plan_routes(earlier, @switch_named(new_name), cabling)
+  skipped = @records_between(earlier.stay(), @switch_named(new_name).stay())
   @carry_marks(earlier, new_name, routes)
   edit successor = @switches.get(key(new_name)) else panic("its routes have just been planned")
   carry_counts(earlier, old_name, edit successor, new_name, routes, may_drop)
+  for between in skipped { successor.heed(between, routes) }
   call_off_marked(edit successor, key(new_name), @marks)
   for edit gone in @retired {
     if not gone.went_to(earlier) { continue }

@@ -2,7 +2,7 @@
 import bytes { Bytes }
 import ./history { History, Origin }
 import ./policy { Policy, days }
-import ./reading { Reading, Verdict, clock_tolerance }
+import ./reading { Counters, Reading, Verdict, clock_tolerance }
 
 pub type Mark = emergency | uplink
 
@@ -20,6 +20,9 @@ pub type Socket {
   repeats_from: Moment? = none,
   // The time of the last reading whose uptime isn't the latest one's.
   differed_at: Moment? = none,
+  // The last reading of each value that the counters had before the port was first seen. They may
+  // show traffic in a count that it takes over.
+  early_readings: Map<Counters, Reading> = Map(),
 }
   claim if @repeats_from is some(first) { first <= @history.latest.at }
 
@@ -147,9 +150,16 @@ pub fn Socket.review(edit self, late: Reading) -> Outcome {
   }
 
   @backdate_answer(late.uptime(), late.at)
+  if late.at < @history.first.at { @keep_early(late) }
   if not @history.is_contradicted_by(late) { return :late }
   @start_over(:contradiction)
   :contradiction
+}
+
+fn Socket.keep_early(edit self, early: Reading) {
+  if @history.origin is not :first_seen or early.counters.are_zero() { return }
+  edit kept = @early_readings.get_or_insert(early.counters, early)
+  if early.at > kept.at { kept = early }
 }
 
 pub fn Socket.start_over(edit self, origin: Origin) {
@@ -183,10 +193,13 @@ pub fn Socket.follow(edit self, earlier: Socket) {
   require earlier.history.latest.at <= @history.latest.at
 
   // Traffic across a replacement cancels the pending release, and none of the old count is kept.
-  claim if (old @history).is_silent_since(earlier.history.latest) {
-    @stage == earlier.stage and @history.first == earlier.history.first
-  } else {
+  claim if not (old @history).is_silent_since(earlier.history.latest)
+      or any _, early in old @early_readings { earlier.history.is_broken_by(early) } {
     @stage is :watching and @history.first.at >= earlier.history.latest.at
+  } else if every _, early in old @early_readings {
+    not earlier.history.is_contradicted_by(early)
+  } {
+    @stage == earlier.stage and @history.first == earlier.history.first
   }
 
   claim @history.latest == old @history.latest and @name == old @name
@@ -206,7 +219,26 @@ pub fn Socket.follow(edit self, earlier: Socket) {
   @stage = earlier.stage
   @needs_enabling = @needs_enabling or earlier.needs_enabling
   @follow_answer(earlier)
-  if not @history.follow(earlier.history) { @call_off() }
+  if not @history.follow(earlier.history) {
+    @call_off()
+  } else if earlier.is_contradicted_early(self) {
+    @start_over(:contradiction)
+  }
+
+  // A switch that had the cable before the earlier one may be confirmed next.
+  for _, early in earlier.early_readings { @keep_early(early) }
+  if earlier.history.first.at < @history.first.at { @keep_early(earlier.history.first) }
+}
+
+// Whether another record of this port's cable has an early reading that shows traffic in this
+// count.
+fn Socket.is_contradicted_early(self, other: Socket) -> Bool {
+  other.early_readings.any((_, early) => @history.is_contradicted_by(early))
+}
+
+// Whether another record of this port's cable shows that it was used during this count.
+pub fn Socket.is_outdated_by(self, other: Socket) -> Bool {
+  @history.is_outdated_by(other.history) or @is_contradicted_early(other)
 }
 
 // If this port has given only one answer, the reading before it was the earlier port's.
@@ -223,8 +255,7 @@ fn Socket.follow_answer(edit self, earlier: Socket) {
 
 // Whether this port's record under another switch name shows traffic, or a link that's now up.
 pub fn Socket.is_in_use_as(self, twin: Socket) -> Bool {
-  @history.is_outdated_by(twin.history)
-    or (twin.history.latest.link is :up and twin.answered_at() > @answered_at())
+  @is_outdated_by(twin) or (twin.history.latest.link is :up and twin.answered_at() > @answered_at())
 }
 
 // Everything outside a port that bears on its next step.

@@ -171,3 +171,15 @@ pub fn Switch.review(
     }
   }
 }
+
+// Starts over each port whose cable was used on its way here, in its old place or its new one.
+pub fn Switch.heed(edit self, skipped: Switch, routes: Map<NameKey, NameKey>) {
+  for from, to in routes {
+    edit socket = @sockets.get(to) else panic("a route ends at a known port")
+    for port_key in [from, to] {
+      if skipped.sockets.get(port_key) is some(twin) and socket.is_outdated_by(twin) {
+        socket.start_over(:traffic)
+      }
+    }
+  }
+}
