@@ -355,3 +355,26 @@ test "a stack's busy member isn't taken for a switch in between when they're all
   ledger.confirm("member", "member2")
   expect ledger.socket_named(renamed.name, "p1").stage == :noticed(day(90))
 }
+
+test "a late export's traffic counts, even if its serial or closet isn't on record" {
+  var ledger = on_notice()
+  ledger.see(unit_a, [seen(97, booted: 96)])
+  ledger.see(each(unit_b, Unit { ..unit_a, closet: "3 West" }), [seen(95, 64)])
+  expect ledger.status("sw1", "p1", day(97)) == :waiting(:notice, days(90))
+}
+
+test "a late export from the start of a switch's second stay doesn't go to its first" {
+  var ledger = on_notice()
+  ledger.see(unit_b, [seen(92, booted: 91)])
+  ledger.see(unit_a, [seen(97, booted: 95)])
+
+  // The cable from p1 is in p2 once the first switch is back.
+  _ = ledger.add_snapshots([
+    Snapshot { unit: unit_a, at: day(94), readings: [("p2", seen(94, 64, booted: 93))] },
+  ])
+  for _ in 0..2 {
+    _ = ledger.replace_switch("sw1", "sw1", cabling.parse("old,new\np1,p2\np2,p1"), false, day(97))
+  }
+
+  expect ledger.status("sw1", "p2", day(97)) == :waiting(:notice, days(90))
+}
