@@ -110,6 +110,7 @@ type Journey {
   site: Site = Site(),
   set_aside: (Moment, [u64; 2])? = none,  // The first switch's boot and counters.
   unconfirmed: List<Text> = [],           // The name of each switch that the cables have left.
+  has_returned: Bool = false,
   delayed: List<(Runs, Snapshot)> = [],
   traffic_seen_at: Moment? = none,  // The earliest imported export that shows any.
 }
@@ -130,6 +131,7 @@ fn Journey.move(edit self, move: Move) {
       site.unit.serial = first_unit.serial
       site.booted_at = booted_at
       site.received = received
+      @has_returned = true
     }
   }
 
@@ -165,30 +167,58 @@ fn Journey.expect_traffic_heeded(self) {
   expect socket.history.quiet() == socket.history.quiet_after(seen_at)
 }
 
+// Confirms every move, and imports the late exports.
+fn Journey.finish(edit self, is_oldest_first: Bool) {
+  name = copy @site.unit.name
+  for runs in 0..=max(2, @unconfirmed.size) {
+    if runs > 0 and not @unconfirmed.is_empty() {
+      @confirm(if is_oldest_first { 0 } else { @unconfirmed.size - 1 })
+    }
+
+    for (due, export) in copy @delayed {
+      if due == runs { @add(export) }
+    }
+
+    // A late export waits with its switch, until that one's move is confirmed.
+    if @unconfirmed.is_empty() { @expect_traffic_heeded() }
+  }
+
+  // Without traffic the release goes on, if each move is confirmed in its turn. A switch that comes
+  // back with its old counters can't be told from one that has just counted them.
+  if not is_oldest_first and not @has_returned {
+    expect @site.offers_trial(name, "p1") == not @site.was_used
+    expect @site.offers_trial(name, "p2")
+  }
+}
+
 test "no release outlasts traffic, in whatever order exports arrive and moves are confirmed" (
   legs: Legs,
   is_oldest_first: Bool,
 ) {
   var journey = Journey {}
   for leg in legs { journey.travel(leg) }
-  name = copy journey.site.unit.name
-  for runs in 0..=max(2, journey.unconfirmed.size) {
-    if runs > 0 and not journey.unconfirmed.is_empty() {
-      journey.confirm(if is_oldest_first { 0 } else { journey.unconfirmed.size - 1 })
-    }
+  journey.finish(is_oldest_first)
+}
 
-    for (due, export) in copy journey.delayed {
-      if due == runs { journey.add(export) }
-    }
+// For a day the cables are on a loaned switch, or theirs is listed in the wrong closet.
+data Detour { is_loan: Bool, has_frame: Bool, arrives_after: Runs }
 
-    // A late export waits with its switch, until that one's move is confirmed.
-    if journey.unconfirmed.is_empty() { journey.expect_traffic_heeded() }
+type Detours = List<(Detour?, Leg)> where it.size <= 8
+
+fn Journey.take_detour(edit self, detour: Detour) {
+  var export = @site.next_export(restarts: detour.is_loan, detour.has_frame)
+  if detour.is_loan { export.unit.serial = "loan" } else { export.unit.closet = "wrong" }
+  @delayed.push((detour.arrives_after, export))
+}
+
+test "nor traffic on a switch that's known only from a late export" (stops: Detours) {
+  var journey = Journey {}
+  for (detour, leg) in stops {
+    // Only the switch's name ties a detour to it, so it keeps that.
+    if leg.first.change is :rename { continue }
+    if detour is some(taken) { journey.take_detour(taken) }
+    journey.travel(leg)
   }
 
-  // Without traffic the release goes on, if each move is confirmed in its turn. A switch that comes
-  // back with its old counters can't be told from one that has just counted them.
-  if not is_oldest_first and not legs.any(leg => leg.first.change is :first_hardware) {
-    expect journey.site.offers_trial(name, "p1") == not journey.site.was_used
-    expect journey.site.offers_trial(name, "p2")
-  }
+  journey.finish(is_oldest_first: false)
 }
