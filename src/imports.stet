@@ -203,7 +203,7 @@ fn Ledger.add_switch(edit self, snapshot: Snapshot, max_gap: Duration, edit rece
   unit = snapshot.unit
   if edit @switches.get(key(unit.name)) is some(current) {
     if snapshot.at < current.last_seen {
-      receipt.from_former_switches += snapshot.readings.size
+      current.review(snapshot, busy_namesakes(snapshot), edit receipt)
       return
     }
 
@@ -220,6 +220,13 @@ fn Ledger.add_switch(edit self, snapshot: Snapshot, max_gap: Duration, edit rece
 
   edit added = @switches.get_or_insert_by(key(unit.name), () => Switch(snapshot))
   added.observe(snapshot, max_gap, edit receipt)
+}
+
+// A switch that had another's name for a while may have had its cables too, in the same ports. Its
+// counters say nothing about them if they're zero.
+fn busy_namesakes(snapshot: Snapshot) -> Map<NameKey, NameKey> {
+  busy = snapshot.readings.filter(((_, reading)) => not reading.counters.are_zero())
+  Map.of(busy, ((name, _)) => (key(name), key(name)))
 }
 
 // A switch's last export may turn up after it was replaced, and its traffic still counts.
