@@ -72,10 +72,9 @@ fn Site.offers_trial(self, name: Str, port: Str) -> Bool {
 }
 
 type Renaming = nothing | switch | closet | back_to_first
+type Renamings = List<Day<Renaming>> where it.size <= 20
 
-test "no trial is offered after traffic, while renamings are unconfirmed" (
-  days: List<Day<Renaming>>,
-) {
+test "no trial is offered after traffic, while renamings are unconfirmed" (days: Renamings) {
   var site = Site(), has_first_record = true
   for Day { change, restarts, has_frame } in days {
     match change {
