@@ -53,6 +53,17 @@ test "a trial begins again if the port is enabled" {
   expect socket.status(on(140)) == :waiting(:release, days(15))
 }
 
+test "so it does if the export that shows that comes late" {
+  var socket = after_steps(2)
+  for number in [105, 135] { socket.see(seen(number, link: :disabled)) }
+  socket.see(seen(120, link: each(:up, :down)))
+  expect socket.status(on(135)) == :waiting(:release, days(30))
+
+  // Importing it again doesn't put the release off any further.
+  for next in [seen(165, link: :disabled), seen(120)] { socket.see(next) }
+  expect socket.status(on(165)) == :ready(:release)
+}
+
 test "traffic at any stage starts everything over, even if it's reported late" {
   var socket = after_steps(each(0..4))
   socket.see(seen(each(45, 136), sent: 1))
