@@ -41,7 +41,8 @@ pub fn Model.start_over(edit self, cable: Size) {
   count.steps_taken_on.clear()
 }
 
-// Traffic restarts a count whether its export comes on time, late or for a second time.
+// Traffic restarts a count, and an enabled port its shutdown, whether the export comes on time, late
+// or for a second time.
 pub fn Model.add(edit self, export: Export, is_new_switch: Bool = false) {
   if export.on > @exported_on {
     @add_newest(export, is_new_switch)
@@ -51,6 +52,10 @@ pub fn Model.add(edit self, export: Export, is_new_switch: Bool = false) {
 
   for cable, sighting in export.cables {
     if sighting.last_frame_on is some(on) and on >= @counts[cable].began_on { @start_over(cable) }
+    edit count = @counts[cable]
+    if sighting.link is not :disabled and count.shut_since is some(shut) and shut <= export.on {
+      count.shut_since = @exported_on
+    }
   }
 }
 

@@ -143,6 +143,11 @@ pub fn Socket.review(edit self, late: Reading) -> Outcome {
   claim @is_unmoved_from(old self) or @is_starting_over()
   claim @descends_from(old self)
 
+  // No shutdown runs back past a reading that shows the port enabled.
+  claim if late.link is not :disabled and @history.disabled_since is some(since) {
+    since >= min(late.at, @history.latest.at)
+  }
+
   // It may also be the answer that the latest reading only repeats.
   claim if late.uptime() == @history.latest.uptime()
       and (old @differed_at is none or old @differed_at is some(between) and between < late.at) {
