@@ -26,10 +26,10 @@
 - In a ledger from before repeats were tracked, the latest readings are taken as true answers.
 - Time in which a port is shut down counts as quiet.
 - One bad row refuses the whole import. So does a time more than 15 minutes ahead, or two switches with one name at the same time.
-- A reading that's no newer than the port's latest adds no quiet time, and its link is ignored. If its counters don't fit the count, or have climbed back to the same values after a reset, the port starts over from its latest reading. That holds for a replaced switch's late export too.
+- A reading that's no newer than the port's latest adds no quiet time. If its counters don't fit the count, or have climbed back to the same values after a reset, the port starts over from its latest reading. That holds for a replaced switch's late export too.
 - If a switch has left its name and come back, a late export belongs to the latest of its stays that had begun by then, or else to the first.
 - A late export whose serial or closet isn't on record adds no switch, if another has been exported under its name since. Its traffic counts against that one's ports of the same names.
-- A trial begins again if an export shows the port enabled, or its switch is replaced.
+- A trial begins again if an export shows the port enabled, or its switch is replaced. If that export is late, the trial begins again from the latest reading.
 - Traffic also takes back a release that's complete. Marking a port calls off its release, as `cancel` does. So does a `replace` that would carry a release onto a marked port.
 - A port whose trial or release was called off is on the work list until a later reading that isn't a repeat shows it enabled.
 - While a marked port is in no current export, nothing in its closet is proposed, since its cable may have moved. An export, `replace` or `unmark` ends that.

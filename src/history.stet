@@ -138,6 +138,21 @@ fn add_period(edit periods: List<Period>, period: Period) {
   }
 }
 
+// A late reading that shows the port enabled breaks its shutdown. The readings in between aren't
+// kept, so that begins again from the latest.
+pub fn History.review_link(edit self, late: Reading) {
+  if late.link is not :disabled and @disabled_since is some(since) and since <= late.at {
+    @disabled_since = @latest.at
+  }
+}
+
+pub spec fn History.has_count_of(self, other: History) -> Bool {
+  @origin == other.origin
+    and @first == other.first
+    and @latest == other.latest
+    and @periods == other.periods
+}
+
 // Whether a late reading proves that the port was used during this count.
 pub spec fn History.is_broken_by(self, late: Reading) -> Bool {
   has_counted = late.counters.received > 0 or late.counters.sent > 0

@@ -41,8 +41,8 @@ pub fn Model.start_over(edit self, cable: Size) {
   count.steps_taken_on.clear()
 }
 
-// Traffic restarts a count, and an enabled port its shutdown, whether the export comes on time, late
-// or for a second time.
+// Traffic restarts a count, and an enabled port its shutdown, whether the export comes on time,
+// late or for a second time.
 pub fn Model.add(edit self, export: Export, is_new_switch: Bool = false) {
   if export.on > @exported_on {
     @add_newest(export, is_new_switch)

@@ -45,7 +45,7 @@ pub fn Socket.new(name: Str, first: Reading) -> Socket {
 pub spec fn Socket.is_starting_over(self) -> Bool { @stage is :watching and @history.is_empty() }
 
 spec fn Socket.is_unmoved_from(self, before: Socket) -> Bool {
-  @history == before.history and @stage == before.stage
+  @history.has_count_of(before.history) and @stage == before.stage
 }
 
 // Whether this port still has the count and the stage that it had, or else has started over since.
@@ -100,7 +100,9 @@ pub fn Socket.observe(edit self, next: Reading, max_gap: Duration) -> Outcome {
   }
 
   // A late reading adds no quiet time.
-  claim if next.at <= old @history.latest.at { @history == old @history or @is_starting_over() }
+  claim if next.at <= old @history.latest.at {
+    @history.has_count_of(old @history) or @is_starting_over()
+  }
 
   // A reading never moves a port toward release.
   claim @stage == old @stage or @is_starting_over()
@@ -148,6 +150,10 @@ pub fn Socket.review(edit self, late: Reading) -> Outcome {
     since >= min(late.at, @history.latest.at)
   }
 
+  claim @history.disabled_since == old @history.disabled_since
+    or @is_starting_over()
+    or (late.link is not :disabled and @history.disabled_since == @history.latest.at)
+
   // It may also be the answer that the latest reading only repeats.
   claim if late.uptime() == @history.latest.uptime()
       and (old @differed_at is none or old @differed_at is some(between) and between < late.at) {
@@ -155,6 +161,7 @@ pub fn Socket.review(edit self, late: Reading) -> Outcome {
   }
 
   @backdate_answer(late.uptime(), late.at)
+  @history.review_link(late)
   if late.at < @history.first.at { @keep_early(late) }
   if not @history.is_contradicted_by(late) { return :late }
   @start_over(:contradiction)

@@ -151,7 +151,7 @@ pub fn Switch.review(
     invariant @descends_from(old self)
     invariant every to, was in old @sockets {
       @sockets.get(to) is some(socket)
-        and (socket.history == was.history or socket.is_starting_over())
+        and (socket.history.has_count_of(was.history) or socket.is_starting_over())
     }
 
     invariant every row in late.readings[..position] {
