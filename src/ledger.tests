@@ -195,6 +195,16 @@ test "names that are exported side by side with one serial aren't a renaming" {
   expect ledger.holds(day(95)).missing.is_empty()
 }
 
+test "but once the marked name stops, its socket isn't proposed under the other" {
+  var ledger = Ledger()
+  ledger.see(unit_a, [seen(-7), seen(0)])
+  _ = ledger.mark("sw1", "p1", :emergency)
+  ledger.see(renamed, [seen(0), seen(30), seen(60), seen(90)])
+  expect ledger.status("sw-3west", "p1", day(90)) == :held
+  ledger.see(unit_a, [seen(90)])
+  expect ledger.status("sw-3west", "p2", day(90)) == :ready(:notice)
+}
+
 test "when two cables trade places, both ports end up marked" {
   var ledger = quiet_for_90_days()
   _ = ledger.mark("sw1", "p1", :emergency)
