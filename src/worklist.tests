@@ -20,6 +20,7 @@ type Change =
   | nothing
   | rename(Closet, moves_cable: Bool)
   | rename_closet(Closet, moves_cable: Bool)
+  | rename_with_overlap(Closet)  // Once it's marked. Both names are in one export.
   | rename_back  // To its first name, once it has been marked under another.
   | new_hardware(moves_cable: Bool)  // It takes the switch's name and cables.
   | repeat_old_name  // The poller writes its last answer under the name before this one.
@@ -73,6 +74,15 @@ fn Site.apply(edit self, change: Change) {
       @move_to(Unit { ..@unit, closet: closet.name, name: "sw{@today + 1}" }, moves_cable)
     :rename_closet(closet, moves_cable) =>
       @move_to(Unit { ..@unit, closet: closet.name }, moves_cable)
+    :rename_with_overlap(closet) => if @is_marked {
+      @today += 1
+      @export(Holder { unit: @unit, port: @port })
+      @apply(:rename(closet, moves_cable: false))
+      @export(Holder { unit: @unit, port: @port })
+
+      // Until the old name's answer is too old, the two can't be told from a stack's members.
+      @today += @ledger.policy.fresh_days
+    }
     :rename_back => if replace(edit @can_rename_back, false) {
       @move_to(Unit { ..first_unit, serial: @unit.serial }, moves_cable: false)
     }
