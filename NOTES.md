@@ -1,7 +1,7 @@
 # Notes
 
 ## Open questions
-- **If two names of one serial were exported side by side, and then the marked one stops, was that a renaming?** It's taken not to be, since a stack that loses a member looks the same. Its marked ports go missing as their readings age, and hold only their own closet. So if a switch and its closet are renamed while the poller gets true answers under both names, the marked socket can be proposed under the new names until `replace` is run. Letting every missing marked port hold all of its serial's closets would close that gap.
+- **May two names that are exported side by side with one serial be the same switch?** They're taken for a stack's members. So a socket that's marked under one name can be proposed under the other, until the marked name's answer is older than `fresh-days`, and traffic under one doesn't stop a release under the other. After that the marked name holds the other's closet, even if a stack has only lost a member. Treating ports with the same serial and the same name as one socket would close the gap, but not suit stacks whose members number their ports alike.
 - **Should a new switch be held if a marked port nearby has just stopped being exported?** It isn't. If the new switch has both a new name and a new serial, the marked port holds its own closet only once its reading is older than `fresh-days`. So until `replace` is run, the marked socket can be proposed if the new switch is listed in another closet, or if it has enough quiet time before then, as when `quiet-days` is under `fresh-days` or it stood idle beside the old one. Holding a closet as soon as a marked port misses an export would close the second gap.
 
 ## Rules that must always hold
@@ -35,6 +35,7 @@
 - While a marked port is in no current export, nothing in its closet is proposed, since its cable may have moved. An export, `replace` or `unmark` ends that.
 - A switch has been renamed when its serial first appears under another name after its own last export. Names that are exported side by side with one serial aren't a renaming. A repeat under the old name doesn't count as its export.
 - A renamed switch's marked ports are missing at once, whatever the policy, and are traced under the old names. They hold the old closet, the closet where the serial is now, and the switch under each name in between. `replace` or `unmark` of the old name ends that, and so does an export of that serial under the old name, unless it's from before the renaming.
+- If a whole switch with a marked port is missing, it also holds each name that its serial has been exported under since, and the closets where that serial is now, even if the names overlapped.
 - Going back to an earlier name is a renaming too, if that name wasn't exported at all while the switch had the other.
 - If a port is marked under a switch's new name, nothing is proposed under the old name, even if the new one is a name that it has gone back to.
 - Until a renaming is confirmed, a port isn't proposed under one name if it has had traffic or been canceled under the other during its count, or its link is up there now. Its count is kept until `replace`, since a stack's new member looks the same until the next export. Retiring the other name forgets what it showed.

@@ -141,11 +141,15 @@ fn Ledger.hold_for(
   holds.missing += missing
   holds.cover(switch.unit)
   prove holds.includes(old holds) and holds.surrounds(switch.unit)
-  if not is_renamed { return }
+
+  // Once the whole switch is missing, a name that was exported beside it may have been its next.
+  has_stopped = switch.sockets.all((_, socket) => is_missing(socket))
+  outlasting = trail.names_outlasting(switch.stay())
+  if not is_renamed and (not has_stopped or outlasting.is_empty()) { return }
   latest = trail.latest_units()
   prove trail.gathers(@stays(), key(switch.unit.serial))
   prove renaming.has_last_units(latest, @stays(), key(switch.unit.serial))
-  var traced = Holds {}
+  var traced = Holds { switch_names: Set.of(outlasting) }
   @hold_later_places(later_names, latest, edit traced)
   prove traced.follows(@stays(), switch.stay())
   @hold_onward(switch.stay(), trails, edit traced)
@@ -182,7 +186,7 @@ fn Ledger.hold_onward(self, left: Stay, trails: Map<NameKey, Trail>, edit traced
     for heir in @stays_under(name) {
       if key(heir.unit.serial) == key(left.unit.serial) or not heir.follows(left.span) { continue }
       trail = trails[key(heir.unit.serial)]
-      onward = trail.later_names(heir)
+      onward = trail.later_names(heir) + trail.names_outlasting(heir)
       if not onward.is_empty() {
         @hold_later_places(onward, trail.latest_units(), edit traced)
       }

@@ -205,6 +205,15 @@ test "but once the marked name stops, its socket isn't proposed under the other"
   expect ledger.status("sw-3west", "p2", day(90)) == :ready(:notice)
 }
 
+test "a marked port that drops out of a stack's exports holds only its own member's closet" {
+  var ledger = quiet_for_90_days()
+  _ = ledger.mark("sw1", "p1", :emergency)
+  ledger.see(renamed, [seen(0), seen(30), seen(60), seen(90), seen(111)])
+  _ = ledger.add_snapshots([Snapshot { unit: unit_a, at: day(110), readings: [("p2", seen(110))] }])
+  expect ledger.status("sw1", "p2", day(111)) == :held
+  expect ledger.status("sw-3west", "p1", day(111)) == :ready(:notice)
+}
+
 test "when two cables trade places, both ports end up marked" {
   var ledger = quiet_for_90_days()
   _ = ledger.mark("sw1", "p1", :emergency)

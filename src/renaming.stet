@@ -173,6 +173,14 @@ proof fn renamed_stays_are_later(all: [Stay], trail: Trail, left: Stay, name: Na
   }
 }
 
+// The other names that its serial has been exported under since a stay ended, even if they overlap.
+pub fn Trail.names_outlasting(self, stay: Stay) -> List<NameKey> {
+  @stays.filter_map((name, others) => {
+    outlasts = name != key(stay.unit.name) and others.any(other => other.span.to > stay.span.to)
+    if outlasts { name } else { none }
+  })
+}
+
 // Where the serial is now, or was last seen.
 pub fn Trail.latest_units(self) -> List<Unit> {
   claim every all: List<Stay>, serial: NameKey {

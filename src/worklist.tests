@@ -173,7 +173,12 @@ fn Site.is_for_socket(self, task: Task) -> Bool {
 
 fn check_renamings(before_marking: [Change], changes: [Change], is_lenient: Bool) {
   var site = Site {}
-  site.ledger.policy = Policy { quiet_days: 1, fresh_days: if is_lenient { 1000 } else { 1 } }
+  site.ledger.policy = Policy {
+    quiet_days: 1,
+    max_gap_days: 2000,
+    fresh_days: if is_lenient { 1000 } else { 1 },
+  }
+
   _ = site.next_day()
   for change in before_marking {
     site.apply(change)
