@@ -397,3 +397,12 @@ test "a late export from the start of a switch's second stay doesn't go to its f
 
   expect ledger.status("sw1", "p2", day(97)) == :waiting(:notice, days(90))
 }
+
+test "a renaming can be confirmed after other hardware has taken the old name" {
+  var ledger = just_renamed()
+  ledger.see(unit_b, [seen(92)])
+  ledger.confirm("sw1", "sw-3west")
+  expect ledger.status("sw-3west", "p1", day(97)) == :marked(:emergency)
+  expect ledger.status("sw-3west", "p2", day(97)) == :ready(:notice)
+  expect ledger.switch_named("sw1").unit == unit_b and ledger.held_closets() == ""
+}
