@@ -406,3 +406,32 @@ test "a renaming can be confirmed after other hardware has taken the old name" {
   expect ledger.status("sw-3west", "p2", day(97)) == :ready(:notice)
   expect ledger.switch_named("sw1").unit == unit_b and ledger.held_closets() == ""
 }
+
+type Slot = Int where 0 <= it <= 4
+
+test "however switches trade names, replace gives each its own marks and counts" (
+  trades: List<(Slot, Slot)>,
+) {
+  var ledger = Ledger(), slots = [0, 1, 2, 3, 4]
+  for (one, other) in trades { slots.swap(one, other) }
+  for number in 0..3 {
+    unit = Unit { closet: "3W", name: "sw{number}", serial: "S{number}" }
+    ledger.see(unit, [seen(80 - number), seen(90)])
+  }
+
+  _ = ledger.mark("sw0", "p1", :emergency)
+  for number in 0..3 {
+    ledger.see(Unit { closet: "3W", name: "sw{slots[number]}", serial: "S{number}" }, [seen(97)])
+  }
+
+  for number in 0..3 {
+    if slots[number] != number { ledger.confirm("sw{number}", "sw{slots[number]}") }
+  }
+
+  expect ledger.mark_of("sw{slots[0]}", "p1") == :emergency
+  expect ledger.switches.size == 3 and ledger.outgoing.is_empty()
+  for number in 0..3 {
+    last_week = if slots[number] == number { 7 } else { 0 }
+    expect ledger.quiet_days("sw{slots[number]}", "p2") == 10 + number + last_week
+  }
+}
