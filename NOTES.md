@@ -45,6 +45,6 @@
 - A switch with a new serial, name or closet starts with no evidence until `replace` is run. If old and new were exported side by side, the new one's quiet time up to then is dropped.
 - `replace` also restarts a port that was used on a switch in between: one whose last export falls between the old and the new, and that's tied to them by names or serials. A late export of that switch restarts the port when that switch is replaced too.
 - A mark stays on its switch's and port's names whatever the hardware. So if `replace` moves a marked cable to another port under the same switch name, both ports are marked.
-- A switch with a marked port can't be retired. If several had one name, `replace` takes the newest of the former ones, and `retire` the oldest.
+- A switch with a marked port can't be retired. If several had one name, `replace` takes the newest of the former ones, and `retire` the oldest. With a new name, `replace` takes the newest former one with that name's serial, and is refused if none has it or the present one does.
 - A command that names several ports changes all of them or none. Names are matched in any case.
 - A new policy applies to pending releases too, but a new longest gap applies only to later imports.

@@ -154,11 +154,20 @@ fn Ledger.take_replaced(edit self, old_name: Str, new_name: Str) -> Switch {
       else fail Refusal { message: "no export has shown a new switch named {new_name}" })
   }
 
-  if position is not none {
-    fail Refusal { message: "replace or retire the earlier switch named {old_name} first" }
+  if position is none {
+    return @switches.swap_remove(key(old_name)) else fail no_such_switch(old_name)
   }
 
-  @switches.swap_remove(key(old_name)) else fail no_such_switch(old_name)
+  // If other hardware has taken a renamed switch's old name, the serial says which one is meant.
+  serial = key(@switch_named(new_name).unit.serial)
+  if key(@switch_named(old_name).unit.serial) != serial
+      and @outgoing.find_last_where(
+        former => key(former.unit.name) == key(old_name) and key(former.unit.serial) == serial
+      ) is some(renamed) {
+    return @outgoing.remove(renamed)
+  }
+
+  fail Refusal { message: "replace or retire the earlier switch named {old_name} first" }
 }
 
 // The new port for each old one that has a place.

@@ -99,7 +99,7 @@ fn Site.apply(edit self, change: Change) {
 }
 
 // Runs `replace` for the oldest renaming. That's refused just when several units have had the old
-// name, and the administrator then does as the refusal says.
+// name, unless the serial picks out a former one. The administrator then takes them one by one.
 fn Site.confirm(edit self) {
   if @old_names.is_empty() {
     if @has_only_had_cable(@unit.name) { @replace_within(copy @unit.name) }
@@ -108,10 +108,18 @@ fn Site.confirm(edit self) {
 
   name = @old_names.remove(0)
   next_name = copy @old_names.first() else @unit.name
-  if @holders[name].size > 1 {
-    var refused = copy @ledger
-    expect refused.replace_switch(name, next_name, Cabling {}, false, day(@today)) fails Refusal {
-      message: "replace or retire the earlier switch named {name} first",
+  holders = @holders[name]
+  if holders.size > 1 {
+    var tried = copy @ledger
+    serial = @ledger.switch_named(next_name).unit.serial
+    if holders.find_last_where(holder => holder.unit.serial == serial) is some(at)
+        and at < holders.size - 1 {
+      expect tried.replace_switch(name, next_name, Cabling {}, false, day(@today)).from
+        == holders[at].unit
+    } else {
+      expect tried.replace_switch(name, next_name, Cabling {}, false, day(@today)) fails Refusal {
+        message: "replace or retire the earlier switch named {name} first",
+      }
     }
   }
 
