@@ -199,6 +199,22 @@ test "a port whose trial is called off stays on the list until it's enabled" wit
   })
 }
 
+test "so does one that's marked just before or after a renaming" with scenarios {
+  with_tool(() => {
+    set_up_hospital()
+    (closet, name) = each(("10-East", "sw2"), ("10E", "sw9"))
+    is_marked_first = each(true, false)
+    undo = "make sure that it's enabled"
+    if is_marked_first { expect output(140, "mark emergency sw2 p3").contains(undo) }
+    _ = feed(141, ["p3,disabled,0"], unit: "{closet},{name},B")
+    if not is_marked_first {
+      expect output(141, "mark emergency {name} p3").contains(undo)
+    }
+
+    expect output(141, "worklist --csv").contains("10E,enable,sw2,p3,")
+  })
+}
+
 test "evidence follows new hardware under the same name, once it's confirmed" with scenarios {
   with_tool(() => {
     feed_90_days(["p1,down,5", "p2,down,5", "p3,down,5"])
