@@ -4,7 +4,7 @@ import ./cabling { Cabling }
 import ./exports { Snapshot, Unit }
 import ./ledger { Ledger, Refusal }
 import ./policy { Policy }
-import ./reading { Reading }
+import ./reading { Link, Reading }
 import ./samples { day, seen }
 import ./worklist
 
@@ -19,6 +19,7 @@ type Site {
   unit: Unit = first_unit,
   booted_at: Moment = day(-100),
   received: [u64; 2] = [5, 5],
+  link: Link = :down,
   was_used: Bool = false,
 }
 
@@ -49,7 +50,12 @@ fn Site.next_export(edit self, restarts: Bool, has_frame: Bool) -> Snapshot {
 
   var readings = List<(Text, Reading)>()
   for index, count in @received {
-    reading = Reading { ..seen(@today, count), booted_at: @booted_at, zeroed_at: @booted_at }
+    reading = Reading {
+      ..seen(@today, count, link: @link),
+      booted_at: @booted_at,
+      zeroed_at: @booted_at,
+    }
+
     readings.push(("p{index + 1}", reading))
   }
 
@@ -74,21 +80,51 @@ fn Site.offers_trial(self, name: Str, port: Str) -> Bool {
 type Renaming = nothing | switch | closet | back_to_first
 type Renamings = List<Day<Renaming>> where it.size <= 20
 
+fn Site.rename(edit self, change: Renaming) {
+  match change {
+    :nothing => {}
+    :switch => @unit.name = "sw{@today}"
+    :closet => @unit.closet = "c{@today}"
+    :back_to_first => @unit = first_unit
+  }
+}
+
 test "no trial is offered after traffic, while renamings are unconfirmed" (days: Renamings) {
   var site = Site(), has_first_record = true
   for Day { change, restarts, has_frame } in days {
-    match change {
-      :nothing => {}
-      :switch => site.unit.name = "sw{site.today}"
-      :closet => site.unit.closet = "c{site.today}"
-      :back_to_first => site.unit = first_unit
-    }
+    site.rename(change)
 
     // A switch that's listed in another closet starts with no evidence.
     if site.unit.name == "sw" and site.unit != first_unit { has_first_record = false }
     site.add(site.next_export(restarts, has_frame))
     expect site.offers_trial("sw", "p1") == (has_first_record and not site.was_used)
     expect site.offers_trial("sw", "p2") == has_first_record
+  }
+}
+
+test "a trial that's called off under any name is listed to be undone" (
+  before: Renamings,
+  after: Renamings,
+  is_marked: Bool,
+) {
+  var site = Site()
+  site.ledger.advance("sw", "p2", :trial, day(site.today))
+  site.link = :disabled
+  for number, Day { change, restarts, has_frame } in before + after {
+    if number == before.size {
+      was = if is_marked {
+        site.ledger.mark(site.unit.name, "p2", :emergency)
+      } else {
+        site.ledger.cancel(site.unit.name, "p2")
+      }
+
+      expect was is :on_trial(_)
+    }
+
+    site.rename(change)
+    site.add(site.next_export(restarts, has_frame))
+    sheet = worklist.report(site.ledger, day(site.today), none, as_csv: true)
+    expect sheet.contains("3W,enable,sw,p2,") == (number >= before.size)
   }
 }
 

@@ -6,6 +6,7 @@ import ./ledger { Ledger, Refusal }
 import ./names { key, sort_key }
 import ./socket { Step }
 import ./survey { Finding }
+import ./switch { Switch }
 import ./wording
 
 // In the order that they're listed in.
@@ -39,6 +40,7 @@ fn tasks(ledger: Ledger, now: Moment) -> List<Task> {
     lists_work_on(result, ledger, finding, now)
   }
 
+  claim every switch in ledger.outgoing { lists_enabling(result, switch) }
   claim every task in result {
     if step_of(task.action) is some(step) {
       any finding in survey.findings(ledger, now) {
@@ -96,6 +98,16 @@ spec fn lists_work_on(list: [Task], ledger: Ledger, finding: Finding, now: Momen
         any task in list { task.is_about(finding) and step_of(task.action) == step }
       }
     }
+}
+
+spec fn lists_enabling(list: [Task], switch: Switch) -> Bool {
+  every _, socket in switch.sockets {
+    if socket.needs_enabling {
+      any task in list {
+        task.action is :enable and task.unit == switch.unit and task.port_name == socket.name
+      }
+    }
+  }
 }
 
 fn task_for(finding: Finding) -> Task? {
