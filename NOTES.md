@@ -31,6 +31,7 @@
 - A late export whose serial or closet isn't on record adds no switch, if another has been exported under its name since. Its traffic counts against that one's ports of the same names.
 - A trial begins again if an export shows the port enabled, or its switch is replaced. If that export is late, the trial begins again from the latest reading.
 - Traffic also takes back a release that's complete. Marking a port calls off its release, as `cancel` does. So does a `replace` that would carry a release onto a marked port.
+- `mark` and `cancel` also call off the release of a port of the same name on a former switch of that name, and under the switch's other names. It's listed to be enabled under the names that it had there.
 - A port whose trial or release was called off is on the work list until a later reading that isn't a repeat shows it enabled.
 - While a marked port is in no current export, nothing in its closet is proposed, since its cable may have moved. An export, `replace` or `unmark` ends that.
 - A switch has been renamed when its serial first appears under another name after its own last export. Names that are exported side by side with one serial aren't a renaming. A repeat under the old name doesn't count as its export.

@@ -21,7 +21,7 @@ fn Ledger.aliases(self) -> List<Alias> {
 
   for own, stay in stays {
     for other in by_serial[key(stay.unit.serial)] {
-      if stay.follows(stays[other].span) or stays[other].follows(stay.span) {
+      if stay.is_alias_of(stays[other]) {
         aliases.push(Alias { own: records[own], other: records[other] })
       }
     }
@@ -43,6 +43,27 @@ pub fn Ledger.ports_used_elsewhere(self) -> Set<(Unit, NameKey)> {
   }
 
   ports
+}
+
+// Calls off a port's release under its switch's other names, and on the former switches of this
+// name. Returns a stage that it had reached there.
+fn Ledger.cancel_elsewhere(edit self, switch_name: Str, port_name: Str) -> Stage {
+  (stay, port_key) = (@switch_named(switch_name).stay(), key(port_name))
+  var was = Stage.watching
+  for edit former in @outgoing {
+    if key(former.unit.name) != key(switch_name) and not former.stay().is_alias_of(stay) {
+      continue
+    }
+
+    if edit former.sockets.get(port_key) is some(socket) { was = socket.cancel_release() else was }
+  }
+
+  for _, edit other in @switches {
+    if not other.stay().is_alias_of(stay) { continue }
+    if edit other.sockets.get(port_key) is some(socket) { was = socket.cancel_release() else was }
+  }
+
+  was
 }
 
 // The switches that may have had the cables between two stays. Each is tied to one of those by its

@@ -58,8 +58,9 @@ pub fn Ledger.mark(edit self, switch_name: Str, port_name: Str, mark: Mark) -> S
   claim if succeeds { @mark_of(switch_name, port_name) == mark }
   claim if succeeds { @socket_named(switch_name, port_name).stage is :watching }
 
-  was = @socket_named(switch_name, port_name).stage
-  if was is not :watching { _ = @cancel(switch_name, port_name) }
+  elsewhere = @cancel_elsewhere(switch_name, port_name)
+  edit socket = find_socket(edit @switches, switch_name, port_name)
+  was = socket.cancel_release() else elsewhere
   @marks[(key(switch_name), key(port_name))] = mark
   was
 }
@@ -72,8 +73,9 @@ pub fn Ledger.unmark(edit self, switch_name: Str, port_name: Str) {
 
 // Starts a port over, and returns the stage that it had reached.
 pub fn Ledger.cancel(edit self, switch_name: Str, port_name: Str) -> Stage {
+  elsewhere = @cancel_elsewhere(switch_name, port_name)
   edit socket = find_socket(edit @switches, switch_name, port_name)
-  was = socket.stage
+  was = if socket.stage is :watching { elsewhere } else { socket.stage }
   socket.start_over(:canceled)
   was
 }

@@ -181,6 +181,14 @@ pub fn Socket.start_over(edit self, origin: Origin) {
   @call_off()
 }
 
+// If the port has a release pending or done, starts it over and returns the stage that it was at.
+pub fn Socket.cancel_release(edit self) -> Stage? {
+  was = @stage
+  if was is :watching { return none }
+  @start_over(:canceled)
+  was
+}
+
 fn Socket.call_off(edit self) {
   if @stage is :on_trial(_) | :released(_) { @needs_enabling = true }
   @stage = :watching

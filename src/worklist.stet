@@ -49,24 +49,30 @@ fn tasks(ledger: Ledger, now: Moment) -> List<Task> {
     }
   }
 
-  var list = missing_equipment(ledger, now)
+  var list = missing_equipment(ledger, now) + enabling_on(ledger.outgoing)
   found = survey.findings(ledger, now)
   for position, finding in found {
     invariant every done in found[..position] { lists_work_on(list, ledger, done, now) }
 
     if task_for(finding) is some(task) { list.push(task) }
-    if finding.socket.needs_enabling {
-      reason = "its release was called off: make sure that it's enabled and patched"
-      list.push(Task {
-        action: :enable,
-        unit: finding.unit,
-        port_name: finding.socket.name,
-        reason,
-      })
-    }
+    if finding.socket.needs_enabling { list.push(enabling(finding.unit, finding.socket.name)) }
   }
 
   list
+}
+
+fn enabling(unit: Unit, port_name: Str) -> Task {
+  reason = "its release was called off: make sure that it's enabled and patched"
+  Task { action: :enable, unit, port_name, reason }
+}
+
+fn enabling_on(switches: [Switch]) -> List<Task> {
+  claim every task in result { task.action is :enable }
+  claim every switch in switches { lists_enabling(result, switch) }
+
+  switches.flat_map(switch => switch.sockets.filter_map((_, socket) => {
+    if socket.needs_enabling { enabling(switch.unit, socket.name) } else { none }
+  }))
 }
 
 spec fn step_of(action: Action) -> Step? {
