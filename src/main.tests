@@ -215,6 +215,23 @@ test "so does one that's marked just before or after a renaming" with scenarios 
   })
 }
 
+test "an export from before the shutdown doesn't take it off that list" with scenarios {
+  with_tool(() => {
+    feed_90_days(["p1,down,5"])
+    _ = output(90, "notice sw1 p1")
+    _ = feed(104, ["p1,down,5"])
+    _ = output(each(104, 107), "trial sw1 p1")
+
+    // The port came into use, and was shut down on day 107, before the week's exports were
+    // imported.
+    write_file("105.csv", export(105, ["p1,up,64"]))
+    write_file("106.csv", export(106, ["p1,up,128"]))
+    write_file("108.csv", export(108, ["p1,disabled,192"]))
+    _ = output(108, "import 105.csv 106.csv 108.csv")
+    expect output(108, "worklist --csv").contains("3W,enable,sw1,p1,")
+  })
+}
+
 test "evidence follows new hardware under the same name, once it's confirmed" with scenarios {
   with_tool(() => {
     feed_90_days(["p1,down,5", "p2,down,5", "p3,down,5"])
