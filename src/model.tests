@@ -21,7 +21,7 @@ pub data Count {
   steps_taken_on: List<Int> = [],
   link: Link = :down,
   shut_since: Int? = none,
-  needs_enabling: Bool = false,
+  called_off_on: Int? = none,  // While it has to be enabled.
 }
 
 pub data Model {
@@ -33,9 +33,9 @@ pub data Model {
   differed_on: Int = -1,  // The export before that one.
 }
 
-pub fn Model.start_over(edit self, cable: Size) {
+pub fn Model.start_over(edit self, cable: Size, today: Int) {
   edit count = @counts[cable]
-  if count.steps_taken_on.size >= 2 { count.needs_enabling = true }
+  if count.steps_taken_on.size >= 2 { count.called_off_on = today }
   count.began_on = @exported_on
   count.quiet.clear()
   count.steps_taken_on.clear()
@@ -43,7 +43,7 @@ pub fn Model.start_over(edit self, cable: Size) {
 
 // Traffic restarts a count, and an enabled port its shutdown, whether the export comes on time,
 // late or for a second time.
-pub fn Model.add(edit self, export: Export, is_new_switch: Bool = false) {
+pub fn Model.add(edit self, export: Export, today: Int, is_new_switch: Bool = false) {
   if export.on > @exported_on {
     @add_newest(export, is_new_switch)
   } else if export.on - export.booted_on == @uptime and export.on > @differed_on {
@@ -51,7 +51,7 @@ pub fn Model.add(edit self, export: Export, is_new_switch: Bool = false) {
   }
 
   for cable, sighting in export.cables {
-    if sighting.last_frame_on is some(on) and on >= @counts[cable].began_on { @start_over(cable) }
+    if sighting.last_frame_on is some(on) and on >= @counts[cable].began_on { @start_over(cable, today) }
     edit count = @counts[cable]
     if sighting.link is not :disabled and count.shut_since is some(shut) and shut <= export.on {
       count.shut_since = @exported_on
@@ -72,7 +72,10 @@ fn Model.add_newest(edit self, export: Export, is_new_switch: Bool) {
     count.link = sighting.link
     if is_new_switch or count.link is not :disabled { count.shut_since = none }
     if count.link is :disabled { count.shut_since = count.shut_since else export.on }
-    if follows_on and count.link is not :disabled { count.needs_enabling = false }
+
+    // Staff may shut a port down at any time until they're told not to.
+    is_news = count.called_off_on is some(told) and export.on > told
+    if is_news and follows_on and count.link is not :disabled { count.called_off_on = none }
   }
 
   if not is_repeat {
@@ -86,9 +89,9 @@ fn Model.add_newest(edit self, export: Export, is_new_switch: Bool) {
 
 pub fn Model.is_marked(self, cable: Size) -> Bool { @marked_ports.has(@counts[cable].port) }
 
-pub fn Model.call_off_marked(edit self) {
+pub fn Model.call_off_marked(edit self, today: Int) {
   for cable in 0..@counts.size {
-    if @is_marked(cable) and not @counts[cable].steps_taken_on.is_empty() { @start_over(cable) }
+    if @is_marked(cable) and not @counts[cable].steps_taken_on.is_empty() { @start_over(cable, today) }
   }
 }
 
@@ -121,7 +124,7 @@ pub fn Model.next_step(self, cable: Size, today: Int) -> Step? {
 pub fn Model.take_step(edit self, cable: Size, today: Int) {
   edit count = @counts[cable]
   count.steps_taken_on.push(today)
-  if count.steps_taken_on.size == 2 { count.needs_enabling = false }
+  if count.steps_taken_on.size == 2 { count.called_off_on = none }
 }
 
 // Each task's action and port, in alphabetical order.
@@ -129,7 +132,7 @@ pub fn Model.tasks(self, today: Int) -> List<(Text, Text)> {
   var tasks = List<(Text, Text)>()
   if not @is_current(today) { tasks.push(("check", "")) }
   for cable, count in @counts {
-    if count.needs_enabling { tasks.push(("enable", count.port)) }
+    if count.called_off_on is not none { tasks.push(("enable", count.port)) }
     if @action(cable, today) is some(action) { tasks.push((action, count.port)) }
   }
 

@@ -83,7 +83,7 @@ fn World.look(self) -> Taken {
 
 fn World.add(edit self, taken: Taken) {
   _ = @ledger.add_snapshots([taken.snapshot])
-  @model.add(taken.truth)
+  @model.add(taken.truth, @today)
   @imported.push(taken)
 }
 
@@ -114,14 +114,14 @@ fn World.apply(edit self, event: Event) {
     :mark(cable) => {
       _ = @ledger.mark(@unit.name, @ports[cable], :emergency)
       @model.marked_ports.add(@ports[cable])
-      @model.call_off_marked()
+      @model.call_off_marked(@today)
     }
     :unmark(cable) => if @model.marked_ports.swap_remove(@ports[cable]) {
       @ledger.unmark(@unit.name, @ports[cable])
     }
     :objection(cable) => {
       _ = @ledger.cancel(@unit.name, @ports[cable])
-      @model.start_over(cable)
+      @model.start_over(cable, @today)
     }
     :hidden_frame(cable) => for part in [Event.frame(cable), :delayed_export, :restart, :export] {
       @apply(part)
@@ -181,10 +181,10 @@ fn World.swap(edit self, successor: Successor, meanwhile: Meanwhile) {
   }
 
   _ = @ledger.replace_switch(old_name, @unit.name, cabling, false, day(@today))
-  @model.add(first.truth, is_new_switch: true)
+  @model.add(first.truth, @today, is_new_switch: true)
   @model.move_cables(@ports, keeps_name)
   if meanwhile is :mark(cable) { @model.marked_ports.add(@ports[cable]) }
-  @model.call_off_marked()
+  @model.call_off_marked(@today)
 }
 
 fn World.compare(self) {
