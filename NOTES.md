@@ -32,7 +32,7 @@
 - A trial begins again if an export shows the port enabled, or its switch is replaced. If that export is late, the trial begins again from the latest reading.
 - Traffic also takes back a release that's complete. Marking a port calls off its release, as `cancel` does. So does a `replace` that would carry a release onto a marked port.
 - `mark` and `cancel` also call off the release of a port of the same name on a former switch of that name, and under the switch's other names. It's listed to be enabled under the names that it had there.
-- A port whose trial or release was called off is on the work list until a later reading that isn't a repeat shows it enabled.
+- A port whose trial or release was called off is on the work list until a reading that isn't a repeat shows it enabled. That has to be taken after the command that called it off was run.
 - While a marked port is in no current export, nothing in its closet is proposed, since its cable may have moved. An export, `replace` or `unmark` ends that.
 - A switch has been renamed when its serial first appears under another name after its own last export. Names that are exported side by side with one serial aren't a renaming. A repeat under the old name doesn't count as its export.
 - A renamed switch's marked ports are missing at once, whatever the policy, and are traced under the old names. They hold the old closet, the closet where the serial is now, and the switch under each name in between. `replace` or `unmark` of the old name ends that, and so does an export of that serial under the old name, unless it's from before the renaming.

@@ -47,7 +47,7 @@ pub fn Ledger.ports_used_elsewhere(self) -> Set<(Unit, NameKey)> {
 
 // Calls off a port's release under its switch's other names, and on the former switches of this
 // name. Returns a stage that it had reached there.
-fn Ledger.cancel_elsewhere(edit self, switch_name: Str, port_name: Str) -> Stage {
+fn Ledger.cancel_elsewhere(edit self, switch_name: Str, port_name: Str, now: Moment) -> Stage {
   (stay, port_key) = (@switch_named(switch_name).stay(), key(port_name))
   var was = Stage.watching
   for edit former in @outgoing {
@@ -55,12 +55,16 @@ fn Ledger.cancel_elsewhere(edit self, switch_name: Str, port_name: Str) -> Stage
       continue
     }
 
-    if edit former.sockets.get(port_key) is some(socket) { was = socket.cancel_release() else was }
+    if edit former.sockets.get(port_key) is some(socket) {
+      was = socket.cancel_release(now) else was
+    }
   }
 
   for _, edit other in @switches {
     if not other.stay().is_alias_of(stay) { continue }
-    if edit other.sockets.get(port_key) is some(socket) { was = socket.cancel_release() else was }
+    if edit other.sockets.get(port_key) is some(socket) {
+      was = socket.cancel_release(now) else was
+    }
   }
 
   was

@@ -56,10 +56,10 @@ fn ledger_of(ports: [Port]) -> Ledger {
       snapshots.push(Snapshot { unit, at: day(on), readings: [("p{number}", reading)] })
     }
 
-    _ = ledger.add_snapshots(snapshots)
+    _ = ledger.add_snapshots(snapshots, day(on))
     for number, Port { place, story } in ports {
       if on == 0 and story is :marked | :lost_marked {
-        _ = ledger.mark(place.name, "p{number}", :emergency)
+        _ = ledger.mark(place.name, "p{number}", :emergency, day(on))
       }
 
       if story.steps_on.find(on) is some(step) {

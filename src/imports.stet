@@ -37,7 +37,7 @@ spec fn Ledger.has_outlived(self, snapshot: Snapshot) -> Bool {
 }
 
 // The snapshots may be in any order.
-pub fn Ledger.add_snapshots(edit self, take snapshots: List<Snapshot>) -> Receipt {
+pub fn Ledger.add_snapshots(edit self, take snapshots: List<Snapshot>, now: Moment) -> Receipt {
   claim if succeeds {
     every snapshot in old snapshots { @has_taken(snapshot) or (old self).has_outlived(snapshot) }
   }
@@ -45,7 +45,7 @@ pub fn Ledger.add_snapshots(edit self, take snapshots: List<Snapshot>) -> Receip
   claim if succeeds { @descends_from(old self) }
 
   snapshots.sort_by_int(snapshot => snapshot.at.micros())
-  receipt = @add_in_order(snapshots)
+  receipt = @add_in_order(snapshots, now)
   spec added = self
   @prune_absences()
   proof descent_is_transitive(old self, added, self)
@@ -58,7 +58,7 @@ pub fn Ledger.add_snapshots(edit self, take snapshots: List<Snapshot>) -> Receip
   receipt
 }
 
-fn Ledger.add_in_order(edit self, snapshots: [Snapshot]) -> Receipt {
+fn Ledger.add_in_order(edit self, snapshots: [Snapshot], now: Moment) -> Receipt {
   proved require every i in 1..snapshots.size { snapshots[i - 1].at <= snapshots[i].at }
   claim if succeeds {
     every snapshot in snapshots { @has_taken(snapshot) or (old self).has_outlived(snapshot) }
@@ -77,7 +77,7 @@ fn Ledger.add_in_order(edit self, snapshots: [Snapshot]) -> Receipt {
     }
 
     spec before = self
-    @add_snapshot(snapshot, edit receipt)
+    @add_snapshot(snapshot, now, edit receipt)
     proof descent_is_transitive(old self, before, self)
     prove if before.has_outlived(snapshot) { (old self).has_outlived(snapshot) }
     prove every done in snapshots[..position] {
@@ -98,7 +98,7 @@ fn Ledger.prune_absences(edit self) {
   for edit switch in @outgoing { switch.prune_absences(trails) }
 }
 
-fn Ledger.add_snapshot(edit self, snapshot: Snapshot, edit receipt: Receipt) {
+fn Ledger.add_snapshot(edit self, snapshot: Snapshot, now: Moment, edit receipt: Receipt) {
   claim if succeeds { @has_taken(snapshot) or (old self).has_outlived(snapshot) }
   claim if succeeds {
     @descends_from(old self) and identical(@retired, old @retired)
@@ -113,14 +113,15 @@ fn Ledger.add_snapshot(edit self, snapshot: Snapshot, edit receipt: Receipt) {
     }
   }
 
-  claim before Socket.observe(_, _, gap) { gap == 24h * old @policy.max_gap_days }
+  claim before Socket.observe(_, _, gap, _) { gap == 24h * old @policy.max_gap_days }
 
   max_gap = days(@policy.max_gap_days)
   match @home_of(snapshot) {
-    some(:current) => @switches[key(snapshot.unit.name)].observe(snapshot, max_gap, edit receipt)
-    some(:outgoing(position)) => @outgoing[position].observe(snapshot, max_gap, edit receipt)
-    some(:retired(position)) => @review_retired(@retired[position], snapshot, edit receipt)
-    none => @add_switch(snapshot, max_gap, edit receipt)
+    some(:current) =>
+      @switches[key(snapshot.unit.name)].observe(snapshot, max_gap, now, edit receipt)
+    some(:outgoing(position)) => @outgoing[position].observe(snapshot, max_gap, now, edit receipt)
+    some(:retired(position)) => @review_retired(@retired[position], snapshot, now, edit receipt)
+    none => @add_switch(snapshot, max_gap, now, edit receipt)
   }
 }
 
@@ -192,7 +193,13 @@ fn Ledger.home_of(self, snapshot: Snapshot) -> Home? {
 }
 
 // A switch that isn't on record takes its name, unless another has been exported under it since.
-fn Ledger.add_switch(edit self, snapshot: Snapshot, max_gap: Duration, edit receipt: Receipt) {
+fn Ledger.add_switch(
+  edit self,
+  snapshot: Snapshot,
+  max_gap: Duration,
+  now: Moment,
+  edit receipt: Receipt,
+) {
   claim if succeeds {
     @has_taken(snapshot)
       or ((old @switches).get(key(snapshot.unit.name)) is some(was) and snapshot.at < was.last_seen)
@@ -203,7 +210,7 @@ fn Ledger.add_switch(edit self, snapshot: Snapshot, max_gap: Duration, edit rece
   unit = snapshot.unit
   if edit @switches.get(key(unit.name)) is some(current) {
     if snapshot.at < current.last_seen {
-      current.review(snapshot, busy_namesakes(snapshot), edit receipt)
+      current.review(snapshot, busy_namesakes(snapshot), now, edit receipt)
       return
     }
 
@@ -219,7 +226,7 @@ fn Ledger.add_switch(edit self, snapshot: Snapshot, max_gap: Duration, edit rece
   }
 
   edit added = @switches.get_or_insert_by(key(unit.name), () => Switch(snapshot))
-  added.observe(snapshot, max_gap, edit receipt)
+  added.observe(snapshot, max_gap, now, edit receipt)
 }
 
 // A switch that had another's name for a while may have had its cables too, in the same ports. Its
@@ -230,13 +237,19 @@ fn busy_namesakes(snapshot: Snapshot) -> Map<NameKey, NameKey> {
 }
 
 // A switch's last export may turn up after it was replaced, and its traffic still counts.
-fn Ledger.review_retired(edit self, gone: Retired, snapshot: Snapshot, edit receipt: Receipt) {
+fn Ledger.review_retired(
+  edit self,
+  gone: Retired,
+  snapshot: Snapshot,
+  now: Moment,
+  edit receipt: Receipt,
+) {
   if gone.successor is some(unit)
       and edit @switches.get(key(unit.name)) is some(current)
       and gone.went_to(current) {
-    current.review(snapshot, gone.routes, edit receipt)
+    current.review(snapshot, gone.routes, now, edit receipt)
   } else if edit @outgoing.last_where(former => gone.went_to(former)) is some(former) {
-    former.review(snapshot, gone.routes, edit receipt)
+    former.review(snapshot, gone.routes, now, edit receipt)
   } else {
     receipt.from_former_switches += snapshot.readings.size
   }

@@ -54,13 +54,13 @@ pub fn Ledger.mark_of(self, switch_name: Str, port_name: Str) -> Mark? {
 }
 
 // Also calls off any release, and returns the stage that it had reached.
-pub fn Ledger.mark(edit self, switch_name: Str, port_name: Str, mark: Mark) -> Stage {
+pub fn Ledger.mark(edit self, switch_name: Str, port_name: Str, mark: Mark, now: Moment) -> Stage {
   claim if succeeds { @mark_of(switch_name, port_name) == mark }
   claim if succeeds { @socket_named(switch_name, port_name).stage is :watching }
 
-  elsewhere = @cancel_elsewhere(switch_name, port_name)
+  elsewhere = @cancel_elsewhere(switch_name, port_name, now)
   edit socket = find_socket(edit @switches, switch_name, port_name)
-  was = socket.cancel_release() else elsewhere
+  was = socket.cancel_release(now) else elsewhere
   @marks[(key(switch_name), key(port_name))] = mark
   was
 }
@@ -72,11 +72,11 @@ pub fn Ledger.unmark(edit self, switch_name: Str, port_name: Str) {
 }
 
 // Starts a port over, and returns the stage that it had reached.
-pub fn Ledger.cancel(edit self, switch_name: Str, port_name: Str) -> Stage {
-  elsewhere = @cancel_elsewhere(switch_name, port_name)
+pub fn Ledger.cancel(edit self, switch_name: Str, port_name: Str, now: Moment) -> Stage {
+  elsewhere = @cancel_elsewhere(switch_name, port_name, now)
   edit socket = find_socket(edit @switches, switch_name, port_name)
   was = if socket.stage is :watching { elsewhere } else { socket.stage }
-  socket.start_over(:canceled)
+  socket.start_over(:canceled, now)
   was
 }
 

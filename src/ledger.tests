@@ -9,8 +9,19 @@ fn snapshot_of(unit: Unit, reading: Reading) -> Snapshot {
   Snapshot { unit, at: reading.at, readings: [("p1", reading), ("p2", reading)] }
 }
 
+// These tests import and mark after all of their readings were taken.
+const today = day(200)
+
+fn Ledger.add(edit self, take snapshots: List<Snapshot>) -> Receipt {
+  @add_snapshots(snapshots, today)
+}
+
+fn Ledger.protect(edit self, switch_name: Str, port_name: Str) {
+  _ = @mark(switch_name, port_name, :emergency, today)
+}
+
 fn Ledger.see(edit self, unit: Unit, readings: [Reading]) {
-  _ = @add_snapshots(readings.map(reading => snapshot_of(unit, reading)))
+  _ = @add(readings.map(reading => snapshot_of(unit, reading)))
 }
 
 fn Ledger.quiet_days(self, switch_name: Str, port_name: Str) -> Int {
@@ -55,7 +66,7 @@ test "two switches can't have one name at once" {
 test "a marked port that goes missing holds its own closet, and no other" {
   var ledger = Ledger()
   ledger.see(unit_a, [seen(0)])
-  _ = ledger.mark("sw1", "p1", :emergency)
+  ledger.protect("sw1", "p1")
   successor = each(unit_b, Unit { ..unit_b, name: "sw2" }, Unit { ..unit_b, closet: "3 West" })
   for unit in [successor, Unit { closet: "4E", name: "far", serial: "C" }] {
     ledger.see(unit, [seen(10), seen(40), seen(70), seen(100)])
@@ -73,7 +84,7 @@ const renamed = Unit { closet: "3-West", name: "sw-3west", serial: "a" }
 // it.
 fn just_renamed() -> Ledger {
   var ledger = quiet_for_90_days()
-  _ = ledger.mark("sw1", "p1", :emergency)
+  ledger.protect("sw1", "p1")
   for closet in ["3W", "3-West", "4E"] {
     ledger.see(Unit { closet, name: closet, serial: closet }, [
       seen(0),
@@ -151,7 +162,7 @@ test "a port that's marked under a new name isn't proposed under the old one" {
   var ledger = just_renamed()
   ledger.unmark("sw1", "p1")
   expect ledger.status("sw1", "p1", day(91)) == :ready(:notice)
-  _ = ledger.mark("sw-3west", "p1", :emergency)
+  ledger.protect("sw-3west", "p1")
   expect ledger.status("sw1", "p1", day(91)) == :held
   expect ledger.held_closets() == ""
 }
@@ -163,7 +174,7 @@ test "going back to an earlier name is a renaming too" {
     _ = ledger.replace_switch("sw1", "sw-3west", Cabling {}, false, day(91))
   }
 
-  _ = ledger.mark("sw-3west", "p1", :emergency)
+  ledger.protect("sw-3west", "p1")
   ledger.see(unit_a, [seen(92)])
   expect ledger.held_closets() == "3W 3-West"
   ledger.see(unit_a, [seen(122), seen(152), seen(182)])
@@ -174,7 +185,7 @@ test "importing the first name's old exports again doesn't hide that a switch we
   var ledger = just_renamed()
   ledger.unmark("sw1", "p1")
   _ = ledger.replace_switch("sw1", "sw-3west", Cabling {}, false, day(91))
-  _ = ledger.mark("sw-3west", "p1", :emergency)
+  ledger.protect("sw-3west", "p1")
   ledger.see(unit_a, [seen(92), seen(122), seen(152), seen(182)])
   ledger.see(unit_a, [seen(each(0, 90))])
   expect ledger.status("sw1", "p1", day(182)) == :held
@@ -188,7 +199,7 @@ test "names that are exported side by side with one serial aren't a renaming" {
     ledger.see(renamed, [Reading { ..seen(on), at: day(on) + lag }])
   }
 
-  _ = ledger.mark("sw1", "p1", :emergency)
+  ledger.protect("sw1", "p1")
   ledger.see(renamed, [seen(94)])
   expect ledger.status("sw-3west", "p1", day(94)) == :ready(:notice)
   ledger.see(Unit { ..renamed, closet: "4E" }, [seen(95)])
@@ -198,7 +209,7 @@ test "names that are exported side by side with one serial aren't a renaming" {
 test "but once the marked name stops, its socket isn't proposed under the other" {
   var ledger = Ledger()
   ledger.see(unit_a, [seen(-7), seen(0)])
-  _ = ledger.mark("sw1", "p1", :emergency)
+  ledger.protect("sw1", "p1")
   ledger.see(renamed, [seen(0), seen(30), seen(60), seen(90)])
   expect ledger.status("sw-3west", "p1", day(90)) == :held
   ledger.see(unit_a, [seen(90)])
@@ -207,16 +218,16 @@ test "but once the marked name stops, its socket isn't proposed under the other"
 
 test "a marked port that drops out of a stack's exports holds only its own member's closet" {
   var ledger = quiet_for_90_days()
-  _ = ledger.mark("sw1", "p1", :emergency)
+  ledger.protect("sw1", "p1")
   ledger.see(renamed, [seen(0), seen(30), seen(60), seen(90), seen(111)])
-  _ = ledger.add_snapshots([Snapshot { unit: unit_a, at: day(110), readings: [("p2", seen(110))] }])
+  _ = ledger.add([Snapshot { unit: unit_a, at: day(110), readings: [("p2", seen(110))] }])
   expect ledger.status("sw1", "p2", day(111)) == :held
   expect ledger.status("sw-3west", "p1", day(111)) == :ready(:notice)
 }
 
 test "when two cables trade places, both ports end up marked" {
   var ledger = quiet_for_90_days()
-  _ = ledger.mark("sw1", "p1", :emergency)
+  ledger.protect("sw1", "p1")
   ledger.see(unit_b, [seen(95)])
   _ = ledger.replace_switch("sw1", "sw1", cabling.parse("old,new\np1,p2\np2,p1"), false, day(95))
   expect ledger.status("sw1", each("p1", "p2"), day(95)) == :marked(:emergency)
@@ -236,7 +247,7 @@ test "a port that's marked before its replacement is confirmed doesn't inherit a
   var ledger = on_trial()
   successor = each(unit_b, Unit { ..unit_b, name: "sw2" }, renamed)
   ledger.see(successor, [seen(106, link: :disabled)])
-  _ = ledger.mark(successor.name, "p1", :emergency)
+  ledger.protect(successor.name, "p1")
   _ = ledger.replace_switch("sw1", successor.name, Cabling {}, false, day(106))
   marked = ledger.socket_named(successor.name, "p1")
   expect marked.stage == :watching and marked.needs_enabling
@@ -264,7 +275,7 @@ test "a replaced switch's late export still cancels the release of its cable" {
 
   ledger.see(unit_a, [seen(90)])
   late = Snapshot { unit: unit_a, at: day(92), readings: [("p1", seen(92, 64)), ("p2", seen(92))] }
-  expect ledger.add_snapshots([late]).alerts.size == 1
+  expect ledger.add([late]).alerts.size == 1
   expect ledger.status("sw2", "p2", day(97)) == :waiting(:notice, days(90))
   expect ledger.status("sw2", "p1", day(97)) == :waiting(:trial, days(14))
 }
@@ -296,7 +307,7 @@ test "a late export reaches its cable after its switch has left and come back" {
       _ = ledger.replace_switch("sw1", "sw1", traded, false, day(97))
     }
 
-    if replacements == arrives_after { _ = ledger.add_snapshots([late]) }
+    if replacements == arrives_after { _ = ledger.add([late]) }
   }
 
   expect ledger.status("sw1", "p2", day(97)) == :waiting(:notice, days(90))
@@ -314,7 +325,7 @@ test "a port that's in use under its switch's new name isn't released under the 
   var ledger = due_for_release()
   in_use = each(seen(136, 64), seen(136, link: :up))
   readings: List<(Text, Reading)> = [("p1", in_use), ("p2", seen(136, link: :disabled))]
-  _ = ledger.add_snapshots([Snapshot { unit: renamed, at: day(136), readings }])
+  _ = ledger.add([Snapshot { unit: renamed, at: day(136), readings }])
   expect ledger.advance("sw1", "p1", :release, day(136)) fails Refusal { .. }
   ledger.advance("sw1", "p2", :release, day(136))
 }
@@ -388,7 +399,7 @@ test "a late export from the start of a switch's second stay doesn't go to its f
   ledger.see(unit_a, [seen(97, booted: 95)])
 
   // The cable from p1 is in p2 once the first switch is back.
-  _ = ledger.add_snapshots([
+  _ = ledger.add([
     Snapshot { unit: unit_a, at: day(94), readings: [("p2", seen(94, 64, booted: 93))] },
   ])
   for _ in 0..2 {
@@ -419,7 +430,7 @@ test "however switches trade names, replace gives each its own marks and counts"
     ledger.see(unit, [seen(80 - number), seen(90)])
   }
 
-  _ = ledger.mark("sw0", "p1", :emergency)
+  ledger.protect("sw0", "p1")
   for number in 0..3 {
     ledger.see(Unit { closet: "3W", name: "sw{slots[number]}", serial: "S{number}" }, [seen(97)])
   }

@@ -83,14 +83,14 @@ fn run(options: Options) -> Text {
       storage.change(
         path,
         may_create: true,
-        (edit ledger) => reports.receipt(ledger.add_snapshots(snapshots)),
+        (edit ledger) => reports.receipt(ledger.add_snapshots(snapshots, now)),
       )
     }
     :worklist(wanted) => worklist.report(storage.load(path), now, wanted.closet, wanted.csv)
     :summary => survey.summary(storage.load(path), now)
     :show(switch, port) => reports.evidence(storage.load(path), switch, port, now)
     :mark(kind, switch, ports) => change_each(path, ports, (edit ledger, port) => {
-      was = ledger.mark(switch, port, kind)
+      was = ledger.mark(switch, port, kind, now)
       "{switch} {port} is marked {kind.name}.{wording.undoing(was)}"
     })
     :unmark(switch, ports) => change_each(path, ports, (edit ledger, port) => {
@@ -101,7 +101,7 @@ fn run(options: Options) -> Text {
     :trial(switch, ports) => advance(path, switch, ports, :trial, now)
     :release(switch, ports) => advance(path, switch, ports, :release, now)
     :cancel(switch, ports) => change_each(path, ports, (edit ledger, port) => {
-      was = ledger.cancel(switch, port)
+      was = ledger.cancel(switch, port, now)
       "{switch} {port} starts its count again.{wording.undoing(was)}"
     })
     :replace(old_name, new_name, how) => {

@@ -51,7 +51,10 @@ pub fn Model.add(edit self, export: Export, today: Int, is_new_switch: Bool = fa
   }
 
   for cable, sighting in export.cables {
-    if sighting.last_frame_on is some(on) and on >= @counts[cable].began_on { @start_over(cable, today) }
+    if sighting.last_frame_on is some(on) and on >= @counts[cable].began_on {
+      @start_over(cable, today)
+    }
+
     edit count = @counts[cable]
     if sighting.link is not :disabled and count.shut_since is some(shut) and shut <= export.on {
       count.shut_since = @exported_on
@@ -91,7 +94,9 @@ pub fn Model.is_marked(self, cable: Size) -> Bool { @marked_ports.has(@counts[ca
 
 pub fn Model.call_off_marked(edit self, today: Int) {
   for cable in 0..@counts.size {
-    if @is_marked(cable) and not @counts[cable].steps_taken_on.is_empty() { @start_over(cable, today) }
+    if @is_marked(cable) and not @counts[cable].steps_taken_on.is_empty() {
+      @start_over(cable, today)
+    }
   }
 }
 

@@ -49,7 +49,7 @@ pub fn Ledger.replace_switch(
     last plan_routes returned planned and identical(routes, planned)
   }
 
-  claim before carry_counts(_, _, _, _, routes, _) {
+  claim before carry_counts(_, _, _, _, routes, _, _) {
     last plan_routes returned planned and identical(routes, planned)
   }
 
@@ -65,9 +65,9 @@ pub fn Ledger.replace_switch(
   skipped = @records_between(earlier.stay(), @switch_named(new_name).stay())
   @carry_marks(earlier, new_name, routes)
   edit successor = @switches.get(key(new_name)) else panic("its routes have just been planned")
-  carry_counts(earlier, old_name, edit successor, new_name, routes, may_drop)
-  for between in skipped { successor.heed(between, routes) }
-  call_off_marked(edit successor, key(new_name), @marks)
+  carry_counts(earlier, old_name, edit successor, new_name, routes, may_drop, now)
+  for between in skipped { successor.heed(between, routes, now) }
+  call_off_marked(edit successor, key(new_name), @marks, now)
   for edit gone in @retired {
     if not gone.went_to(earlier) { continue }
     onward = gone.routes.filter_map((from, via) => (from, try routes.get(via)))
@@ -94,6 +94,7 @@ fn carry_counts(
   new_name: Str,
   routes: Map<NameKey, NameKey>,
   may_drop: Bool,
+  now: Moment,
 ) {
   // Each port that gets a cable takes over from the one that had it, and the rest are left alone.
   claim if succeeds {
@@ -121,7 +122,7 @@ fn carry_counts(
         fail Refusal { message: "import a newer reading of {new_name} {target.name} first" }
       }
 
-      target.follow(socket)
+      target.follow(socket, now)
     } else if not may_drop {
       fail Refusal {
         message: "{old_name} {socket.name} has no place on the new switch: use --map or --drop-rest",
@@ -130,7 +131,12 @@ fn carry_counts(
   }
 }
 
-fn call_off_marked(edit switch: Switch, name: NameKey, marks: Map<(NameKey, NameKey), Mark>) {
+fn call_off_marked(
+  edit switch: Switch,
+  name: NameKey,
+  marks: Map<(NameKey, NameKey), Mark>,
+  now: Moment,
+) {
   claim every port_key, socket in switch.sockets {
     if marks.has((name, port_key)) {
       socket.stage is :watching
@@ -140,9 +146,15 @@ fn call_off_marked(edit switch: Switch, name: NameKey, marks: Map<(NameKey, Name
   }
 
   for port_key, edit socket in switch.sockets {
-    if socket.stage is not :watching and marks.has((name, port_key)) {
-      socket.start_over(:canceled)
+    invariant every done, was in switch.sockets {
+      if marks.has((name, done)) and not _rest.has(done) {
+        was.stage is :watching
+      } else {
+        (old switch).sockets.get(done) == was
+      }
     }
+
+    if marks.has((name, port_key)) { _ = socket.cancel_release(now) }
   }
 }
 

@@ -23,6 +23,8 @@ pub type Socket {
   // The last reading of each value that the counters had before the port was first seen. They may
   // show traffic in a count that it takes over.
   early_readings: Map<Counters, Reading> = Map(),
+  // When staff were told that its shutdown was off. They may have shut it down at any time before.
+  called_off_at: Moment? = none,
 }
   claim if @repeats_from is some(first) { first <= @history.latest.at }
 
@@ -69,7 +71,7 @@ pub fn Socket.answered_at(self) -> Moment { @repeats_from else @history.latest.a
 // What became of a reading. A `late` one is no newer than the latest, and leaves the count alone.
 pub type Outcome = judged(Verdict) | late | contradiction
 
-pub fn Socket.observe(edit self, next: Reading, max_gap: Duration) -> Outcome {
+pub fn Socket.observe(edit self, next: Reading, max_gap: Duration, now: Moment) -> Outcome {
   // Any traffic cancels a pending release and restarts the count.
   claim if next.at > old @history.latest.at {
     if reading.judge(old @history.latest, next, max_gap) is :traffic {
@@ -85,6 +87,11 @@ pub fn Socket.observe(edit self, next: Reading, max_gap: Duration) -> Outcome {
 
   // A port whose shutdown it calls off is flagged to be enabled.
   claim if old @stage is :on_trial(_) | :released(_) { @may_be_shut_down() }
+
+  // The flag stays until a reading from after that shows the port enabled.
+  claim if old @needs_enabling and not @needs_enabling {
+    next.link is not :disabled and next.at > (old @called_off_at else old @history.latest.at)
+  }
 
   // A newer reading without traffic adds just what the counters vouch for.
   claim if result is :judged(verdict) and verdict is not :traffic {
@@ -116,18 +123,19 @@ pub fn Socket.observe(edit self, next: Reading, max_gap: Duration) -> Outcome {
     @answered_at() == next.at
   }
 
-  if next.at <= @history.latest.at { return @review(next) }
+  if next.at <= @history.latest.at { return @review(next, now) }
 
   if next.uptime() == @history.latest.uptime() {
     @repeats_from = @answered_at()
   } else {
     @repeats_from = none
     @differed_at = @history.latest.at
-    if next.link is not :disabled { @needs_enabling = false }
+    is_news = next.at > (@called_off_at else @history.latest.at)
+    if is_news and next.link is not :disabled { @needs_enabling = false }
   }
 
   verdict = @history.record(next, max_gap)
-  if verdict is :traffic { @call_off() }
+  if verdict is :traffic { @call_off(now) }
   :judged(verdict)
 }
 
@@ -138,7 +146,7 @@ fn Socket.backdate_answer(edit self, uptime: Duration, at: Moment) {
 }
 
 // Checks the count against a reading that's too late to add to it.
-pub fn Socket.review(edit self, late: Reading) -> Outcome {
+pub fn Socket.review(edit self, late: Reading, now: Moment) -> Outcome {
   // Traffic cancels a pending release and restarts the count, however late it's reported.
   claim if (old @history).is_broken_by(late) { @is_starting_over() }
   claim if (old @history).explains(late) { @is_unmoved_from(old self) }
@@ -164,7 +172,7 @@ pub fn Socket.review(edit self, late: Reading) -> Outcome {
   @history.review_link(late)
   if late.at < @history.first.at { @keep_early(late) }
   if not @history.is_contradicted_by(late) { return :late }
-  @start_over(:contradiction)
+  @start_over(:contradiction, now)
   :contradiction
 }
 
@@ -174,23 +182,29 @@ fn Socket.keep_early(edit self, early: Reading) {
   if early.at > kept.at { kept = early }
 }
 
-pub fn Socket.start_over(edit self, origin: Origin) {
+pub fn Socket.start_over(edit self, origin: Origin, now: Moment) {
   claim @is_starting_over()
 
   @history = History(@history.latest, origin)
-  @call_off()
+  @call_off(now)
 }
 
 // If the port has a release pending or done, starts it over and returns the stage that it was at.
-pub fn Socket.cancel_release(edit self) -> Stage? {
+pub fn Socket.cancel_release(edit self, now: Moment) -> Stage? {
+  claim @stage is :watching
+
   was = @stage
   if was is :watching { return none }
-  @start_over(:canceled)
+  @start_over(:canceled, now)
   was
 }
 
-fn Socket.call_off(edit self) {
-  if @stage is :on_trial(_) | :released(_) { @needs_enabling = true }
+fn Socket.call_off(edit self, now: Moment) {
+  if @stage is :on_trial(_) | :released(_) {
+    @needs_enabling = true
+    @called_off_at = now
+  }
+
   @stage = :watching
 }
 
@@ -209,7 +223,7 @@ spec fn Socket.may_be_shut_down(self) -> Bool {
 }
 
 // Takes over from the port that this one's cable came from.
-pub fn Socket.follow(edit self, earlier: Socket) {
+pub fn Socket.follow(edit self, earlier: Socket, now: Moment) {
   require earlier.history.latest.at <= @history.latest.at
 
   // Traffic across a replacement cancels the pending release, and none of the old count is kept.
@@ -235,14 +249,15 @@ pub fn Socket.follow(edit self, earlier: Socket) {
   claim if earlier.may_be_shut_down() { @may_be_shut_down() }
 
   // Any release of this port was about another cable.
-  @call_off()
+  @call_off(now)
   @stage = earlier.stage
   @needs_enabling = @needs_enabling or earlier.needs_enabling
+  if earlier.called_off_at is some(told) { @called_off_at = max(told, @called_off_at else told) }
   @follow_answer(earlier)
   if not @history.follow(earlier.history) {
-    @call_off()
+    @call_off(now)
   } else if earlier.is_contradicted_early(self) {
-    @start_over(:contradiction)
+    @start_over(:contradiction, now)
   }
 
   // A switch that had the cable before the earlier one may be confirmed next.

@@ -10,7 +10,7 @@ fn on(number: Int) -> Circumstances {
   }
 }
 
-fn Socket.see(edit self, next: Reading) { _ = @observe(next, days(35)) }
+fn Socket.see(edit self, next: Reading) { _ = @observe(next, days(35), next.at) }
 
 // A port that has been quiet from day 0, and has taken this many steps on the first day it could.
 fn after_steps(count: Int) -> Socket {
@@ -90,7 +90,7 @@ test "a repeat doesn't make a port current, though its traffic counts" {
 
 test "a repeat from before a shutdown doesn't show the port enabled again" {
   var socket = after_steps(2)
-  socket.start_over(:canceled)
+  socket.start_over(:canceled, day(104))
   socket.see(seen(110, booted: -94))
   expect socket.needs_enabling
   socket.see(seen(111))
@@ -105,8 +105,8 @@ test "an uptime that comes round again after a restart isn't a repeat" {
 
 test "nor is one that comes round again on a new switch" {
   var socket = Socket("Gi1", seen(40, booted: 39))
-  socket.follow(Socket("Gi1", seen(20, booted: -1)))
-  _ = socket.review(seen(0, booted: -1))
+  socket.follow(Socket("Gi1", seen(20, booted: -1)), day(40))
+  _ = socket.review(seen(0, booted: -1), day(40))
   expect socket.answered_at() == day(40)
 }
 
@@ -114,12 +114,12 @@ test "a trial follows its cable, and has to be served on the new switch" {
   var earlier = after_steps(2)
   for number in [105, 135] { earlier.see(seen(number, link: :disabled)) }
   var socket = Socket("Gi1", seen(140, booted: 138, link: :disabled))
-  socket.follow(earlier)
+  socket.follow(earlier, day(140))
   expect socket.status(on(140)) == :waiting(:release, days(30))
 }
 
 test "traffic on the new switch cancels the old one's pending release" {
   var socket = Socket("Gi1", seen(140, 1, booted: 138))
-  socket.follow(after_steps(each(1..4)))
+  socket.follow(after_steps(each(1..4)), day(140))
   expect socket.stage == :watching and socket.history.quiet() == 0s
 }

@@ -94,7 +94,13 @@ pub spec fn Switch.has_taken(self, snapshot: Snapshot) -> Bool {
   }
 }
 
-pub fn Switch.observe(edit self, snapshot: Snapshot, max_gap: Duration, edit receipt: Receipt) {
+pub fn Switch.observe(
+  edit self,
+  snapshot: Snapshot,
+  max_gap: Duration,
+  now: Moment,
+  edit receipt: Receipt,
+) {
   claim @has_taken(snapshot) and @descends_from(old self)
   claim @last_seen == max(old @last_seen, snapshot.at)
 
@@ -116,7 +122,7 @@ pub fn Switch.observe(edit self, snapshot: Snapshot, max_gap: Duration, edit rec
     port_key = key(name)
     if edit @sockets.get(port_key) is some(socket) {
       was = socket.stage
-      outcome = socket.observe(reading, max_gap)
+      outcome = socket.observe(reading, max_gap, now)
       to = max(to, socket.answered_at())
       receipt.record(outcome, snapshot.unit, socket, was)
     } else {
@@ -134,6 +140,7 @@ pub fn Switch.review(
   edit self,
   late: Snapshot,
   routes: Map<NameKey, NameKey>,
+  now: Moment,
   edit receipt: Receipt,
 ) {
   claim @descends_from(old self) and @last_seen == old @last_seen
@@ -164,7 +171,7 @@ pub fn Switch.review(
 
     if routes.get(key(name)) is some(port_key) and edit @sockets.get(port_key) is some(socket) {
       was = socket.stage
-      outcome = socket.review(reading)
+      outcome = socket.review(reading, now)
       receipt.record(outcome, @unit, socket, was)
     } else {
       receipt.from_former_switches += 1
@@ -173,12 +180,12 @@ pub fn Switch.review(
 }
 
 // Starts over each port whose cable was used on its way here, in its old place or its new one.
-pub fn Switch.heed(edit self, skipped: Switch, routes: Map<NameKey, NameKey>) {
+pub fn Switch.heed(edit self, skipped: Switch, routes: Map<NameKey, NameKey>, now: Moment) {
   for from, to in routes {
     edit socket = @sockets.get(to) else panic("a route ends at a known port")
     for port_key in [from, to] {
       if skipped.sockets.get(port_key) is some(twin) and socket.is_outdated_by(twin) {
-        socket.start_over(:traffic)
+        socket.start_over(:traffic, now)
       }
     }
   }

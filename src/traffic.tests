@@ -62,7 +62,7 @@ fn Site.next_export(edit self, restarts: Bool, has_frame: Bool) -> Snapshot {
   Snapshot { unit: @unit, at: day(@today), readings }
 }
 
-fn Site.add(edit self, export: Snapshot) { _ = @ledger.add_snapshots([export]) }
+fn Site.add(edit self, export: Snapshot) { _ = @ledger.add_snapshots([export], day(@today)) }
 
 fn Site.offers_trial(self, name: Str, port: Str) -> Bool {
   sheet = worklist.report(@ledger, day(@today), none, as_csv: true)
@@ -113,9 +113,9 @@ test "a trial that's called off under any name is listed to be undone" (
   for number, Day { change, restarts, has_frame } in before + after {
     if number == before.size {
       was = if is_marked {
-        site.ledger.mark(site.unit.name, "p2", :emergency)
+        site.ledger.mark(site.unit.name, "p2", :emergency, day(site.today))
       } else {
-        site.ledger.cancel(site.unit.name, "p2")
+        site.ledger.cancel(site.unit.name, "p2", day(site.today))
       }
 
       expect was is :on_trial(_)

@@ -7,7 +7,7 @@ import ./samples { day, seen }
 
 fn Ledger.feed(edit self, unit: Unit, reading: Reading) {
   readings: List<(Text, Reading)> = [("p1", reading), ("p2", reading)]
-  _ = @add_snapshots([Snapshot { unit, at: reading.at, readings }])
+  _ = @add_snapshots([Snapshot { unit, at: reading.at, readings }], reading.at)
 }
 
 fn proposals(ledger: Ledger, today: Int) -> List<Task> {
@@ -161,7 +161,7 @@ fn Site.give_up(edit self, name: Str) {
 }
 
 fn Site.mark(edit self) {
-  _ = @ledger.mark(@unit.name, @port, :emergency)
+  _ = @ledger.mark(@unit.name, @port, :emergency, day(@today))
   @is_marked = true
 }
 
@@ -268,7 +268,7 @@ test "only a true answer makes a port current" (polls: List<Poll>) {
     for on in [0, 1] { ledger.feed(polled, seen(on)) }
   }
 
-  _ = ledger.mark(unit.name, "p2", :uplink)
+  _ = ledger.mark(unit.name, "p2", :uplink, day(today))
   for poll in polls {
     today += 1
     old_unit = copy unit
@@ -288,7 +288,7 @@ test "only a true answer makes a port current" (polls: List<Poll>) {
     ledger.feed(neighbor, seen(today))
     match poll {
       :late_answer => ledger.feed(unit, answer)
-      :repeat_and_cancel => _ = ledger.cancel(unit.name, "p1")
+      :repeat_and_cancel => _ = ledger.cancel(unit.name, "p1", day(today))
       :repeat_and_replace | :late_answer_and_replace => {
         _ = ledger.replace_switch(old_unit.name, unit.name, Cabling {}, false, day(today))
         if poll is :late_answer_and_replace { ledger.feed(old_unit, answer) }

@@ -82,7 +82,7 @@ fn World.look(self) -> Taken {
 }
 
 fn World.add(edit self, taken: Taken) {
-  _ = @ledger.add_snapshots([taken.snapshot])
+  _ = @ledger.add_snapshots([taken.snapshot], day(@today))
   @model.add(taken.truth, @today)
   @imported.push(taken)
 }
@@ -112,7 +112,7 @@ fn World.apply(edit self, event: Event) {
     :clear | :restart => @zero_counters(is_restart: event is :restart)
     :link(cable, link) => @cables[cable].link = link
     :mark(cable) => {
-      _ = @ledger.mark(@unit.name, @ports[cable], :emergency)
+      _ = @ledger.mark(@unit.name, @ports[cable], :emergency, day(@today))
       @model.marked_ports.add(@ports[cable])
       @model.call_off_marked(@today)
     }
@@ -120,7 +120,7 @@ fn World.apply(edit self, event: Event) {
       @ledger.unmark(@unit.name, @ports[cable])
     }
     :objection(cable) => {
-      _ = @ledger.cancel(@unit.name, @ports[cable])
+      _ = @ledger.cancel(@unit.name, @ports[cable], day(@today))
       @model.start_over(cable, @today)
     }
     :hidden_frame(cable) => for part in [Event.frame(cable), :delayed_export, :restart, :export] {
@@ -161,7 +161,7 @@ fn World.swap(edit self, successor: Successor, meanwhile: Meanwhile) {
   if meanwhile is :frame(cable) { @count_frame(cable) }
   @today += 1
   first = @look()
-  _ = @ledger.add_snapshots([first.snapshot])
+  _ = @ledger.add_snapshots([first.snapshot], day(@today))
   @imported.push(first)
 
   // Until `replace` is run, the old switch's exports count as if the new one weren't there.
@@ -171,7 +171,7 @@ fn World.swap(edit self, successor: Successor, meanwhile: Meanwhile) {
 
   keeps_name = @unit.name == old_name
   if meanwhile is :mark(cable) {
-    _ = @ledger.mark(@unit.name, @ports[cable], :emergency)
+    _ = @ledger.mark(@unit.name, @ports[cable], :emergency, day(@today))
     if keeps_name { @model.marked_ports.add(@ports[cable]) }
   }
 
