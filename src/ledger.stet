@@ -73,6 +73,8 @@ pub fn Ledger.unmark(edit self, switch_name: Str, port_name: Str) {
 
 // Starts a port over, and returns the stage that it had reached.
 pub fn Ledger.cancel(edit self, switch_name: Str, port_name: Str, now: Moment) -> Stage {
+  claim if succeeds { @socket_named(switch_name, port_name).is_starting_over() }
+
   elsewhere = @cancel_elsewhere(switch_name, port_name, now)
   edit socket = find_socket(edit @switches, switch_name, port_name)
   was = if socket.stage is :watching { elsewhere } else { socket.stage }

@@ -248,6 +248,19 @@ fn Ledger.carry_marks(edit self, earlier: Switch, new_name: Str, routes: Map<Nam
 
 // Forgets a switch that has no successor. Of several that shared a name, it's the oldest.
 pub fn Ledger.retire(edit self, name: Str, now: Moment) -> Unit {
+  // A switch with a marked port is never forgotten, since that would end its hold.
+  claim if succeeds {
+    every name_key, was in old @switches {
+      if @has_marked_port(was) { @switches.has(name_key) }
+    }
+  }
+
+  claim if succeeds {
+    every was in old @outgoing {
+      if @has_marked_port(was) { @outgoing.has(was) }
+    }
+  }
+
   switch = if @outgoing.find_where(former => key(former.unit.name) == key(name)) is some(position) {
     @outgoing.remove(position)
   } else {
