@@ -3,6 +3,10 @@
 ## Open questions
 - **May two names that are exported side by side with one serial be the same switch?** They're taken for a stack's members. So a socket that's marked under one name can be proposed under the other, until the marked name's answer is older than `fresh-days`, and traffic under one doesn't stop a release under the other. After that the marked name holds the other's closet, even if a stack has only lost a member. Treating ports with the same serial and the same name as one socket would close the gap, but not suit stacks whose members number their ports alike.
 - **Should a new switch be held if a marked port nearby has just stopped being exported?** It isn't. If the new switch has both a new name and a new serial, the marked port holds its own closet only once its reading is older than `fresh-days`. So until `replace` is run, the marked socket can be proposed if the new switch is listed in another closet, or if it has enough quiet time before then, as when `quiet-days` is under `fresh-days` or it stood idle beside the old one. Holding a closet as soon as a marked port misses an export would close the second gap.
+- **Is a restart that's hidden by repeats traffic, if the counters have climbed back to exactly their old values?** It isn't, since the ticket on repeats left what counts as traffic unchanged. That time isn't counted, but the release goes on. Comparing with the last true answer, and not the last reading, would cancel it.
+- **Should a clearing that's reported only afterward take quiet time away?** It doesn't. If some exports have `cleared` and others don't, the time between two readings of zero stays counted, even if a later one tells of a clearing between them. Dropping the time before that clearing would be stricter.
+- **Should a repeat under a name that has been replaced be skipped?** It isn't: it brings the old name back as a new switch, and holds the closet if that had a marked port, until it's taken out of the poller, unmarked and retired. Skipping it would need each replaced port's last uptime to be kept.
+- **Should `replace` print the releases that it cancels?** It doesn't, as `import` does. A canceled trial is on the work list to be enabled, but nobody is told to withdraw a canceled notice.
 
 ## Rules that must always hold
 1. Time that the counters can't vouch for never counts as quiet, and no time counts twice.
