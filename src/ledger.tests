@@ -446,3 +446,24 @@ test "however switches trade names, replace gives each its own marks and counts"
     expect ledger.quiet_days("sw{slots[number]}", "p2") == 10 + number + last_week
   }
 }
+
+// sw1 is also exported as sw-3west, and p1 is on notice under both names.
+fn side_by_side() -> Ledger {
+  var ledger = on_notice()
+  ledger.see(renamed, [0, 30, 60, 90].map(on => seen(on, 5)))
+  ledger.advance("sw-3west", "p1", :notice, day(90))
+  ledger
+}
+
+test "traffic or a live link blocks a port under a name that's exported beside its own" {
+  var ledger = side_by_side()
+  ledger.see(renamed, [each(seen(91, 64), seen(93, booted: 92, link: :up))])
+  ledger.see(unit_a, [seen(93, booted: 92)])
+  expect ledger.status("sw1", "p1", day(93)) == :used_elsewhere
+}
+
+test "a mark calls off the release under a name that's exported beside its own" {
+  var ledger = side_by_side()
+  ledger.protect("sw1", "p1")
+  expect ledger.socket_named("sw-3west", "p1").stage == :watching
+}

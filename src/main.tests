@@ -356,6 +356,30 @@ test "a pending release is listed to be checked if its port is used under a new 
   })
 }
 
+test "an emergency socket isn't proposed under a name that's exported beside its own"
+    with scenarios {
+  with_tool(() => {
+    for unit in ["3W,sw1,A", "3-West,sw-3west,A"] { feed_90_days(["p1,down,5", "p2,down,5"], unit) }
+    _ = output(90, "mark emergency sw1 p1")
+    expect output(90, "worklist") == """
+      Closet 3-West
+        notice  sw-3west  p2  quiet for 90 days
+
+      Closet 3W
+        notice  sw1  p2  quiet for 90 days
+
+      """
+    expect output(90, "summary").words().list().join(" ").ends_with("total 4 1 0 0 1 2 0 0 0 2")
+
+    // The mark is the reason even if it's used too, but a hold comes first.
+    _ = feed(91, ["p1,down,6", "p2,down,5"])
+    expect refusal(91, "notice sw-3west p1")
+      == "no notice for sw-3west p1: marked under its switch's other name"
+    _ = feed(102, ["p1,down,5"], "3-West,sw-3west,A")
+    expect refusal(102, "notice sw-3west p1").contains(": held until")
+  })
+}
+
 test "a switch whose poller repeats an old answer is listed to be checked" with scenarios {
   with_tool(() => {
     var command = "import"
