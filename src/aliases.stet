@@ -30,6 +30,19 @@ fn Ledger.aliases(self) -> List<Alias> {
   aliases
 }
 
+// Whether a port is marked under any name that its serial is on record under.
+pub spec fn Ledger.is_marked_by_any_name(self, unit: Unit, port_name: Str) -> Bool {
+  opaque
+  (any _, switch in @switches { @marks_twin(switch, unit, key(port_name)) })
+    or any switch in @outgoing { @marks_twin(switch, unit, key(port_name)) }
+}
+
+spec fn Ledger.marks_twin(self, switch: Switch, unit: Unit, port_key: NameKey) -> Bool {
+  key(switch.unit.serial) == key(unit.serial)
+    and switch.sockets.has(port_key)
+    and @marks.has((key(switch.unit.name), port_key))
+}
+
 // The ports that have been in use under another name during their counts. Those counts are left
 // alone, since a stack's new member looks like a renaming until it's all exported again.
 pub fn Ledger.ports_used_elsewhere(self) -> Set<(Unit, NameKey)> {

@@ -117,6 +117,12 @@ pub fn Ledger.advance(edit self, switch_name: Str, port_name: Str, step: Step, n
   // A marked port can't be put on notice, shut down or released.
   claim if (old self).mark_of(switch_name, port_name) is not none { fails }
 
+  // That goes for every name of its switch.
+  claim if (old @switches).get(key(switch_name)) is some(switch)
+      and (old self).is_marked_by_any_name(switch.unit, port_name) {
+    fails
+  }
+
   // Nor can one that may have a marked port's cable.
   claim if (old @switches).get(key(switch_name)) is some(switch)
       and (old self).may_hide_marked_cable(switch.unit, now) {

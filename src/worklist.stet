@@ -30,6 +30,11 @@ fn tasks(ledger: Ledger, now: Moment) -> List<Task> {
     if task.action.is_proposal { ledger.mark_of(task.unit.name, task.port_name) is none }
   }
 
+  // That goes for every name of its switch.
+  claim every task in result {
+    if task.action.is_proposal { not ledger.is_marked_by_any_name(task.unit, task.port_name) }
+  }
+
   // Nor is one that may have a marked port's cable.
   claim every task in result {
     if task.action.is_proposal { not ledger.may_hide_marked_cable(task.unit, now) }

@@ -1,0 +1,98 @@
+// One switch is exported under three names, side by side. Whatever one name shows of the socket in
+// p1 has to count under them all. Nothing ever happens to p2.
+import ./cabling
+import ./exports { Snapshot, Unit }
+import ./ledger { Ledger }
+import ./policy { Policy }
+import ./reading { Link, Reading }
+import ./samples { day, seen }
+import ./socket { Status }
+
+type Name = east | west | north
+
+fn Name.unit(self) -> Unit { Unit { closet: @name, name: @name, serial: "A" } }
+
+// Each takes a day, on which just one name is exported. A restart hides a frame from the others.
+type Event = nothing | frame | plug_in | mark | cancel
+type Events = List<(Name, Event)> where it.size <= 12
+
+type Site {
+  ledger: Ledger = Ledger(),
+  today: Int = 0,
+  booted_at: Moment = day(-100),
+  link: Link = :down,
+  past: Set<Event> = Set(),
+}
+
+// Both ports are due for their trial under each name, and their readings never get too old.
+fn Site.new() -> Site {
+  var site = Site {}
+  site.ledger.policy = Policy { quiet_days: 1, notice_days: 1, fresh_days: 1000 }
+  for round in 0..3 {
+    for name in Name.all {
+      site.export(name.unit())
+      if round != 1 { continue }
+      for port in ["p1", "p2"] {
+        site.ledger.advance(name.name, port, :notice, day(site.today))
+      }
+    }
+  }
+
+  site
+}
+
+fn Site.export(edit self, unit: Unit, received: u64 = 0) {
+  @today += 1
+  idle = Reading { ..seen(@today), booted_at: @booted_at, zeroed_at: @booted_at }
+  watched = Reading { ..idle, link: @link, counters: seen(@today, received).counters }
+  readings: List<(Text, Reading)> = [("p1", watched), ("p2", idle)]
+  _ = @ledger.add_snapshots([Snapshot { unit, at: idle.at, readings }], idle.at)
+}
+
+fn Site.apply(edit self, name: Name, event: Event) {
+  @past.add(event)
+  if event is :plug_in { @link = :up }
+  @export(name.unit(), if event is :frame { 64 } else { 0 })
+  match event {
+    :nothing | :plug_in => {}
+    :frame => @booted_at = day(@today) + 1m * @today  // No two uptimes are the same.
+    :mark => _ = @ledger.mark(name.name, "p1", :emergency, day(@today))
+    :cancel => _ = @ledger.cancel(name.name, "p1", day(@today))
+  }
+}
+
+fn Site.status(self, name: Str, port: Str) -> Status { @ledger.status(name, port, day(@today)) }
+
+fn Site.check(self, name: Str, watched: Str, idle: Str) {
+  expect (@status(name, watched) == :ready(:trial)) == @past.all(event => event is :nothing)
+  expect @status(name, idle) == :ready(:trial)
+  if @past.has(:mark) { expect @status(name, watched) is not :ready(_) }
+  if @past.has(:mark) or @past.has(:cancel) {
+    expect @ledger.socket_named(name, watched).stage == :watching
+  }
+}
+
+fn play(events: [(Name, Event)]) -> Site {
+  var site = Site()
+  for (name, event) in events {
+    site.apply(name, event)
+    for other in Name.all { site.check(other.name, watched: "p1", idle: "p2") }
+  }
+
+  site
+}
+
+test "what one name shows of a socket counts under each of the others" (events: Events) {
+  _ = play(events)
+}
+
+test "and on the hardware that replaces any of them" (events: Events, replaced: Name) {
+  var site = play(events.filter(((_, event)) => event is not :plug_in))
+  for _ in 0..2 {
+    site.export(Unit { closet: "south", name: "new", serial: "B" })
+  }
+
+  traded = cabling.parse("old,new\np1,p2\np2,p1")
+  _ = site.ledger.replace_switch(replaced.name, "new", traded, false, day(site.today))
+  site.check("new", watched: "p2", idle: "p1")
+}
