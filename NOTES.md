@@ -1,7 +1,6 @@
 # Notes
 
 ## Open questions
-- **May two names that are exported side by side with one serial be the same switch?** They're taken for a stack's members. So a socket that's marked under one name can be proposed under the other, until the marked name's answer is older than `fresh-days`, and traffic under one doesn't stop a release under the other. After that the marked name holds the other's closet, even if a stack has only lost a member. Treating ports with the same serial and the same name as one socket would close the gap, but not suit stacks whose members number their ports alike.
 - **Should a new switch be held if a marked port nearby has just stopped being exported?** It isn't. If the new switch has both a new name and a new serial, the marked port holds its own closet only once its reading is older than `fresh-days`. So until `replace` is run, the marked socket can be proposed if the new switch is listed in another closet, or if it has enough quiet time before then, as when `quiet-days` is under `fresh-days` or it stood idle beside the old one. Holding a closet as soon as a marked port misses an export would close the second gap.
 - **Is a restart that's hidden by repeats traffic, if the counters have climbed back to exactly their old values?** It isn't, since the ticket on repeats left what counts as traffic unchanged. That time isn't counted, but the release goes on. Comparing with the last true answer, and not the last reading, would cancel it.
 - **Should a clearing that's reported only afterward take quiet time away?** It doesn't. If some exports have `cleared` and others don't, the time between two readings of zero stays counted, even if a later one tells of a clearing between them. Dropping the time before that clearing would be stricter.
@@ -11,7 +10,7 @@
 ## Rules that must always hold
 1. Time that the counters can't vouch for never counts as quiet, and no time counts twice.
 2. Any traffic cancels a pending release and restarts the count.
-3. A port marked for emergency equipment or as a link between switches is never proposed, even after its switch is replaced, and whatever its switch and its closet have been renamed to.
+3. A port marked for emergency equipment or as a link between switches is never proposed, even after its switch is replaced, under any name of its switch, and whatever its switch and its closet have been renamed to.
 4. No port is released without its full quiet time, then a full notice, and then a full trial shutdown.
 5. Nothing is proposed on the strength of an old answer, however often it's repeated.
 6. A command that fails or is interrupted leaves the evidence whole: all of its change is saved, or none.
@@ -38,12 +37,14 @@
 - `mark` and `cancel` also call off the release of a port of the same name on a former switch of that name, and under the switch's other names. It's listed to be enabled under the names that it had there.
 - A port whose trial or release was called off is on the work list until a reading that isn't a repeat shows it enabled. That has to be taken after the command that called it off was run.
 - While a marked port is in no current export, nothing in its closet is proposed, since its cable may have moved. An export, `replace` or `unmark` ends that.
-- A switch has been renamed when its serial first appears under another name after its own last export. Names that are exported side by side with one serial aren't a renaming. A repeat under the old name doesn't count as its export.
+- A switch has been renamed when its serial first appears under another name after its own last export. Names that are exported side by side with one serial aren't a renaming, though ports with the same serial and port name are one socket. A repeat under the old name doesn't count as its export.
 - A renamed switch's marked ports are missing at once, whatever the policy, and are traced under the old names. They hold the old closet, the closet where the serial is now, and the switch under each name in between. `replace` or `unmark` of the old name ends that, and so does an export of that serial under the old name, unless it's from before the renaming.
 - If a whole switch with a marked port is missing, it also holds each name that its serial has been exported under since, and the closets where that serial is now, even if the names overlapped.
 - Going back to an earlier name is a renaming too, if that name wasn't exported at all while the switch had the other.
 - If a port is marked under a switch's new name, nothing is proposed under the old name, even if the new one is a name that it has gone back to.
-- Until a renaming is confirmed, a port isn't proposed under one name if it has had traffic or been canceled under the other during its count, or its link is up there now. Its count is kept until `replace`, since a stack's new member looks the same until the next export. Retiring the other name forgets what it showed.
+- Until `replace` joins a switch's names, a port isn't proposed under one if it has had traffic or been canceled under another during its count, or its link is up there in an answer that's at least as new. Its count is kept until `replace`. Retiring the other name forgets what it showed.
+- A port that's marked under one name is blocked under the others, and no other port is. That reason comes after "held" and before "used". A release that it blocks is listed to be checked.
+- If one of two names that were exported side by side is replaced, the other's marks block the ports that those cables went to. If that's on other hardware, the other's traffic restarts them.
 - If the new name is retired or replaced first, the closet where the serial was last seen stays held, and so is its successor's.
 - If other hardware takes one of a renamed switch's later names, and is then renamed itself, the hold follows that renaming too.
 - In a ledger from before renamings were tracked, a switch is taken to have first appeared when its oldest count began.

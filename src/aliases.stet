@@ -1,33 +1,12 @@
-// Until a renaming is confirmed, a switch's ports are on record under each of its names.
+// A switch's ports are on record under each of its names, until `replace` joins them. Those with
+// the same serial and port name are one socket.
 part of ledger
-
-// A switch's record, and another of the same hardware from before or after a renaming.
-data Alias { own: read Switch, other: read Switch }
 
 fn Ledger.records(self) -> List<read Switch> {
   var records = List<read Switch>()
   for switch in @outgoing { records.push(switch) }
   for _, switch in @switches { records.push(switch) }
   records
-}
-
-fn Ledger.aliases(self) -> List<Alias> {
-  records = @records()
-  stays = records.map(switch => switch.stay())
-  var by_serial = Map<NameKey, List<Size>>(), aliases = List<Alias>()
-  for position, stay in stays {
-    by_serial.get_or_insert(key(stay.unit.serial), []).push(position)
-  }
-
-  for own, stay in stays {
-    for other in by_serial[key(stay.unit.serial)] {
-      if stay.is_alias_of(stays[other]) {
-        aliases.push(Alias { own: records[own], other: records[other] })
-      }
-    }
-  }
-
-  aliases
 }
 
 // Whether a port is marked under any name that its serial is on record under.
@@ -43,15 +22,78 @@ spec fn Ledger.marks_twin(self, switch: Switch, unit: Unit, port_key: NameKey) -
     and @marks.has((key(switch.unit.name), port_key))
 }
 
+// The serial and port of each socket that's marked, under whichever name.
+pub fn Ledger.marked_sockets(self) -> Set<(NameKey, NameKey)> {
+  claim every unit: Unit, port_name: Text {
+    if @is_marked_by_any_name(unit, port_name) { result.has((key(unit.serial), key(port_name))) }
+  }
+
+  var sockets = Set<(NameKey, NameKey)>()
+  for position, switch in @outgoing {
+    invariant every done in @outgoing[..position] { @has_marks_in(sockets, done) }
+
+    sockets.extend(@sockets_marked_on(switch))
+  }
+
+  for _, switch in @switches {
+    invariant every done in @outgoing { @has_marks_in(sockets, done) }
+    invariant every name, done in @switches { _rest.has(name) or @has_marks_in(sockets, done) }
+
+    sockets.extend(@sockets_marked_on(switch))
+  }
+
+  sockets
+}
+
+spec fn Ledger.has_marks_in(self, sockets: Set<(NameKey, NameKey)>, switch: Switch) -> Bool {
+  every port_key, _ in switch.sockets {
+    if @marks.has((key(switch.unit.name), port_key)) {
+      sockets.has((key(switch.unit.serial), port_key))
+    }
+  }
+}
+
+fn Ledger.sockets_marked_on(self, switch: Switch) -> List<(NameKey, NameKey)> {
+  claim every port_key, _ in switch.sockets {
+    if @marks.has((key(switch.unit.name), port_key)) {
+      result.has((key(switch.unit.serial), port_key))
+    }
+  }
+
+  (name, serial) = (key(switch.unit.name), key(switch.unit.serial))
+  marked = switch.sockets.keys().filter(port_key => @marks.has((name, port_key)))
+  if marked.is_empty() { return [] }
+  marked.map(port_key => (serial, port_key)) + @heirs_beside(switch.stay(), marked)
+}
+
+// Where these ports' cables went, when names that were exported beside this one were replaced.
+fn Ledger.heirs_beside(self, stay: Stay, ports: [NameKey]) -> List<(NameKey, NameKey)> {
+  var heirs = List<(NameKey, NameKey)>()
+  for gone in @retired {
+    if gone.stay is some(left) and left.is_beside(stay) and gone.successor is some(successor) {
+      heirs += ports.filter_map(from => (key(successor.serial), try gone.routes.get(from)))
+    }
+  }
+
+  heirs
+}
+
 // The ports that have been in use under another name during their counts. Those counts are left
-// alone, since a stack's new member looks like a renaming until it's all exported again.
+// alone until `replace`.
 pub fn Ledger.ports_used_elsewhere(self) -> Set<(Unit, NameKey)> {
-  var ports = Set<(Unit, NameKey)>()
-  for Alias { own, other } in @aliases() {
-    for port_key, socket in own.sockets {
-      if other.sockets.get(port_key) is some(twin) and socket.is_in_use_as(twin) {
-        ports.add((own.unit, port_key))
-      }
+  records = @records()
+  var by_serial = Map<NameKey, List<Size>>(), ports = Set<(Unit, NameKey)>()
+  for position, switch in records {
+    by_serial.get_or_insert(key(switch.unit.serial), []).push(position)
+  }
+
+  for own, switch in records {
+    others = by_serial[key(switch.unit.serial)].filter(other => other != own)
+    for port_key, socket in switch.sockets {
+      is_used = others.any(
+        other => records[other].sockets.get(port_key) is some(twin) and socket.is_in_use_as(twin)
+      )
+      if is_used { ports.add((switch.unit, port_key)) }
     }
   }
 
@@ -61,26 +103,37 @@ pub fn Ledger.ports_used_elsewhere(self) -> Set<(Unit, NameKey)> {
 // Calls off a port's release under its switch's other names, and on the former switches of this
 // name. Returns a stage that it had reached there.
 fn Ledger.cancel_elsewhere(edit self, switch_name: Str, port_name: Str, now: Moment) -> Stage {
-  (stay, port_key) = (@switch_named(switch_name).stay(), key(port_name))
+  unit = copy @switch_named(switch_name).unit
+  port_key = key(port_name)
   var was = Stage.watching
   for edit former in @outgoing {
-    if key(former.unit.name) != key(switch_name) and not former.stay().is_alias_of(stay) {
-      continue
-    }
-
-    if edit former.sockets.get(port_key) is some(socket) {
+    if former.unit.is_tied_to(unit) and edit former.sockets.get(port_key) is some(socket) {
       was = socket.cancel_release(now) else was
     }
   }
 
-  for _, edit other in @switches {
-    if not other.stay().is_alias_of(stay) { continue }
+  for name, edit other in @switches {
+    if name == key(switch_name) or key(other.unit.serial) != key(unit.serial) { continue }
     if edit other.sockets.get(port_key) is some(socket) {
       was = socket.cancel_release(now) else was
     }
   }
 
   was
+}
+
+// A switch's counts as its successor takes them over. Traffic under a name that was exported beside
+// it can't block the ports of another serial, so it restarts them.
+fn Ledger.counts_for(self, successor: Unit, earlier: Switch, now: Moment) -> Switch {
+  var counts = copy earlier
+  if key(successor.serial) == key(earlier.unit.serial) { return counts }
+  stay = earlier.stay()
+  same_ports = Map.of(earlier.sockets.keys(), port_key => (port_key, port_key))
+  for other in @records() {
+    if other.stay().is_beside(stay) { counts.heed(other, same_ports, now) }
+  }
+
+  counts
 }
 
 // The switches that may have had the cables between two stays. Each is tied to one of those by its

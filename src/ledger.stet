@@ -94,6 +94,7 @@ pub spec fn Ledger.given(
     now,
     mark: @marks.get((key(switch_name), key(port_name))),
     is_closet_held: @holds(now).covers(unit),
+    is_marked_anywhere: @marked_sockets().has((key(unit.serial), key(port_name))),
     is_used_elsewhere: @ports_used_elsewhere().has((unit, key(port_name))),
   }
 }
@@ -105,6 +106,7 @@ fn Ledger.circumstances(self, switch_name: Str, port_name: Str, now: Moment) -> 
     now,
     mark: @mark_of(switch_name, port_name),
     is_closet_held: @holds(now).covers(unit),
+    is_marked_anywhere: @marked_sockets().has((key(unit.serial), key(port_name))),
     is_used_elsewhere: @ports_used_elsewhere().has((unit, key(port_name))),
   }
 }

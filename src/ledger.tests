@@ -201,7 +201,8 @@ test "names that are exported side by side with one serial aren't a renaming" {
 
   ledger.protect("sw1", "p1")
   ledger.see(renamed, [seen(94)])
-  expect ledger.status("sw-3west", "p1", day(94)) == :ready(:notice)
+  expect ledger.status("sw-3west", "p1", day(94)) == :marked_elsewhere
+  expect ledger.status("sw-3west", "p2", day(94)) == :ready(:notice)
   ledger.see(Unit { ..renamed, closet: "4E" }, [seen(95)])
   expect ledger.holds(day(95)).missing.is_empty()
 }
@@ -222,7 +223,8 @@ test "a marked port that drops out of a stack's exports holds only its own membe
   ledger.see(renamed, [seen(0), seen(30), seen(60), seen(90), seen(111)])
   _ = ledger.add([Snapshot { unit: unit_a, at: day(110), readings: [("p2", seen(110))] }])
   expect ledger.status("sw1", "p2", day(111)) == :held
-  expect ledger.status("sw-3west", "p1", day(111)) == :ready(:notice)
+  expect ledger.status("sw-3west", "p1", day(111)) == :marked_elsewhere
+  expect ledger.status("sw-3west", "p2", day(111)) == :ready(:notice)
 }
 
 test "when two cables trade places, both ports end up marked" {
@@ -336,6 +338,8 @@ test "a busy port on a stack's new member costs the other members no evidence" {
   expect ledger.status("sw1", "p1", day(91)) == :used_elsewhere
   ledger.see(unit_a, [seen(92)])
   ledger.see(renamed, [seen(92, 128)])
+  expect ledger.status("sw1", "p1", day(92)) == :used_elsewhere
+  _ = ledger.retire("sw-3west", day(92))
   expect ledger.status("sw1", "p1", day(92)) == :ready(:notice)
 }
 

@@ -16,9 +16,9 @@ pub fn Stay.follows(self, earlier: Span) -> Bool {
   @span.from > earlier.to or @absences.any(absence => absence.surrounds(earlier))
 }
 
-// Whether the two are of one switch, before and after a renaming.
-pub fn Stay.is_alias_of(self, other: Stay) -> Bool {
-  (@follows(other.span) or other.follows(@span)) and key(@unit.serial) == key(other.unit.serial)
+// Whether the two are of one serial, and were exported side by side.
+pub fn Stay.is_beside(self, other: Stay) -> Bool {
+  not (@follows(other.span) or other.follows(@span)) and key(@unit.serial) == key(other.unit.serial)
 }
 
 // Whether its last export came after one stay, or in a break in it, and before another. The order

@@ -63,9 +63,10 @@ pub fn Ledger.replace_switch(
   earlier = @take_replaced(old_name, new_name)
   routes = plan_routes(earlier, @switch_named(new_name), cabling)
   skipped = @records_between(earlier.stay(), @switch_named(new_name).stay())
+  counts = @counts_for(@switch_named(new_name).unit, earlier, now)
   @carry_marks(earlier, new_name, routes)
   edit successor = @switches.get(key(new_name)) else panic("its routes have just been planned")
-  carry_counts(earlier, old_name, edit successor, new_name, routes, may_drop, now)
+  carry_counts(counts, old_name, edit successor, new_name, routes, may_drop, now)
   for between in skipped { successor.heed(between, routes, now) }
   call_off_marked(edit successor, key(new_name), @marks, now)
   for edit gone in @retired {

@@ -290,7 +290,8 @@ fn Socket.follow_answer(edit self, earlier: Socket) {
 
 // Whether this port's record under another switch name shows traffic, or a link that's now up.
 pub fn Socket.is_in_use_as(self, twin: Socket) -> Bool {
-  @is_outdated_by(twin) or (twin.history.latest.link is :up and twin.answered_at() > @answered_at())
+  @is_outdated_by(twin)
+    or (twin.history.latest.link is :up and twin.answered_at() >= @answered_at())
 }
 
 // Everything outside a port that bears on its next step.
@@ -299,6 +300,7 @@ pub data Circumstances {
   now: Moment,
   mark: Mark?,
   is_closet_held: Bool,
+  is_marked_anywhere: Bool,
   is_used_elsewhere: Bool,
 }
 
@@ -310,6 +312,7 @@ pub type Status =
   | not_shut_down
   | waiting(step: Step, left: Duration)
   | held
+  | marked_elsewhere
   | used_elsewhere
   | ready(Step)
 
@@ -344,6 +347,7 @@ pub fn Socket.status(self, given: Circumstances) -> Status {
   if quiet_left > 0s { return :waiting(step, max(quiet_left, stage_left)) }
   if @history.latest.link is :up { return :link_up }
   if given.is_closet_held { return :held }
+  if given.is_marked_anywhere { return :marked_elsewhere }
   if given.is_used_elsewhere { return :used_elsewhere }
   if step is :release and @history.latest.link is not :disabled { return :not_shut_down }
   if stage_left > 0s { :waiting(step, stage_left) } else { :ready(step) }
@@ -376,6 +380,7 @@ pub spec fn Socket.is_eligible(self, given: Circumstances) -> Bool {
     and @history.latest.link is not :up
     and given.mark is none
     and not given.is_closet_held
+    and not given.is_marked_anywhere
     and not given.is_used_elsewhere
 }
 

@@ -6,6 +6,7 @@ fn on(number: Int) -> Circumstances {
     now: day(number),
     mark: none,
     is_closet_held: false,
+    is_marked_anywhere: false,
     is_used_elsewhere: false,
   }
 }

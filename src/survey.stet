@@ -21,6 +21,7 @@ pub fn findings(ledger: Ledger, now: Moment) -> List<Finding> {
   }
 
   holds = ledger.holds(now)
+  marked = ledger.marked_sockets()
   used_elsewhere = ledger.ports_used_elsewhere()
   var found = List<Finding>()
   for _, switch in ledger.switches {
@@ -34,7 +35,7 @@ pub fn findings(ledger: Ledger, now: Moment) -> List<Finding> {
       )
     }
 
-    added = findings_on(ledger, switch, holds.covers(switch.unit), used_elsewhere, now)
+    added = findings_on(ledger, switch, holds.covers(switch.unit), marked, used_elsewhere, now)
     prove every finding in added {
       finding.status == finding.socket.status(
         ledger.given(finding.unit, finding.unit.name, finding.socket.name, now)
@@ -51,12 +52,14 @@ fn findings_on(
   ledger: Ledger,
   switch: Switch,
   is_closet_held: Bool,
+  marked: Set<(NameKey, NameKey)>,
   used_elsewhere: Set<(Unit, NameKey)>,
   now: Moment,
 ) -> List<Finding> {
   claim result.size == switch.sockets.size and has_ports_of(result, switch)
   claim every finding in result {
     mark = ledger.mark_of(switch.unit.name, finding.socket.name)
+    is_marked_anywhere = marked.has((key(switch.unit.serial), key(finding.socket.name)))
     is_used_elsewhere = used_elsewhere.has((switch.unit, key(finding.socket.name)))
     finding.unit == switch.unit
       and finding.status == finding.socket.status(Circumstances {
@@ -64,18 +67,23 @@ fn findings_on(
         now,
         mark,
         is_closet_held,
+        is_marked_anywhere,
         is_used_elsewhere,
       })
   }
 
+  serial = key(switch.unit.serial)
   switch.sockets.map((_, socket) => {
     mark = ledger.mark_of(switch.unit.name, socket.name)
-    is_used_elsewhere = used_elsewhere.has((switch.unit, key(socket.name)))
+    port_key = key(socket.name)
+    is_marked_anywhere = marked.has((serial, port_key))
+    is_used_elsewhere = used_elsewhere.has((switch.unit, port_key))
     status = socket.status(Circumstances {
       policy: ledger.policy,
       now,
       mark,
       is_closet_held,
+      is_marked_anywhere,
       is_used_elsewhere,
     })
 
@@ -98,6 +106,7 @@ pub spec fn is_sound(ledger: Ledger, finding: Finding, now: Moment) -> Bool {
   } else if finding.status is :ready(_) | :not_shut_down {
     history.quiet() >= 24h * ledger.policy.quiet_days
       and now - finding.socket.answered_at() <= 24h * ledger.policy.fresh_days
+      and not ledger.is_marked_by_any_name(finding.unit, finding.socket.name)
       and not ledger.may_hide_marked_cable(finding.unit, now)
   } else {
     true
@@ -120,6 +129,7 @@ table column(status: Status, stage: Stage) -> Column {
   :marked(_)        | _            => :marked
   :unobserved       | _            => :unobserved
   :link_up or :held | _            => :blocked
+  :marked_elsewhere | _            => :blocked
   :used_elsewhere   | _            => :blocked
   _                 | :released(_) => :released
   _                 | :on_trial(_) => :trial
@@ -131,9 +141,9 @@ table column(status: Status, stage: Stage) -> Column {
 // A marked port is never counted as recoverable.
 claim every mark: Mark, stage: Stage { not column(:marked(mark), stage).is_recoverable }
 
-// Nor is one that's held, in no current export, plugged in or used under another name.
+// Nor is one that's held, in no current export, plugged in, or marked or used under another name.
 claim every status: Status, stage: Stage {
-  if status is :held | :unobserved | :link_up | :used_elsewhere {
+  if status is :held | :unobserved | :link_up | :marked_elsewhere | :used_elsewhere {
     not column(status, stage).is_recoverable
   }
 }

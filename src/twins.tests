@@ -41,11 +41,11 @@ fn Site.new() -> Site {
   site
 }
 
-fn Site.export(edit self, unit: Unit, received: u64 = 0) {
+fn Site.export(edit self, unit: Unit, received: u64 = 0, prefix: Str = "p") {
   @today += 1
   idle = Reading { ..seen(@today), booted_at: @booted_at, zeroed_at: @booted_at }
   watched = Reading { ..idle, link: @link, counters: seen(@today, received).counters }
-  readings: List<(Text, Reading)> = [("p1", watched), ("p2", idle)]
+  readings: List<(Text, Reading)> = [("{prefix}1", watched), ("{prefix}2", idle)]
   _ = @ledger.add_snapshots([Snapshot { unit, at: idle.at, readings }], idle.at)
 }
 
@@ -89,10 +89,10 @@ test "what one name shows of a socket counts under each of the others" (events: 
 test "and on the hardware that replaces any of them" (events: Events, replaced: Name) {
   var site = play(events.filter(((_, event)) => event is not :plug_in))
   for _ in 0..2 {
-    site.export(Unit { closet: "south", name: "new", serial: "B" })
+    site.export(Unit { closet: "south", name: "new", serial: "B" }, prefix: "q")
   }
 
-  traded = cabling.parse("old,new\np1,p2\np2,p1")
-  _ = site.ledger.replace_switch(replaced.name, "new", traded, false, day(site.today))
-  site.check("new", watched: "p2", idle: "p1")
+  cables = cabling.parse("old,new\np1,q1\np2,q2")
+  _ = site.ledger.replace_switch(replaced.name, "new", cables, false, day(site.today))
+  site.check("new", watched: "q1", idle: "q2")
 }

@@ -45,6 +45,7 @@ pub fn status(current: Status) -> Text {
       "needs {days_left.with_noun("more quiet day", "more quiet days")} before {step.name}"
     }
     :held => "held until the closet's marked ports are accounted for"
+    :marked_elsewhere => "marked under its switch's other name"
     :used_elsewhere => "used under its switch's other name: run `replace`"
     :ready(step) => "ready for {step.name}"
   }

@@ -142,9 +142,10 @@ fn task_for(finding: Finding) -> Task? {
     :link_up => (Action.inspect, "{quiet}, but its link is up: see what's plugged in")
     :unobserved if socket.stage is not :watching =>
       (Action.check, "{stage}, but in no current export")
-    :used_elsewhere if socket.stage is not :watching =>
+    :marked_elsewhere | :used_elsewhere if socket.stage is not :watching =>
       (Action.check, "{stage}, but {wording.status(finding.status)}")
-    :unobserved | :used_elsewhere | :marked(_) | :released | :waiting(_, _) | :held => return none
+    :unobserved | :marked_elsewhere | :used_elsewhere => return none
+    :marked(_) | :released | :waiting(_, _) | :held => return none
   }
 
   Task { action, unit: finding.unit, port_name: socket.name, reason }

@@ -80,7 +80,7 @@ fn Site.apply(edit self, change: Change) {
       @apply(:rename(closet, moves_cable: false))
       @export(Holder { unit: @unit, port: @port })
 
-      // Until the old name's answer is too old, the two can't be told from a stack's members.
+      // The cable may move next, and the new closet is held only once the old name is missing.
       @today += @ledger.policy.fresh_days
     }
     :rename_back => if replace(edit @can_rename_back, false) {
