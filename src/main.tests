@@ -380,6 +380,28 @@ test "an emergency socket isn't proposed under a name that's exported beside its
   })
 }
 
+test "a marked port that misses an export holds the idle switch beside it" with scenarios {
+  with_tool(() => {
+    for unit in ["3W,sw1,A", "3-West,sw-3west,A"] { feed_90_days(["p1,down,5", "p2,down,5"], unit) }
+    for on in [0, 30, 60, 90, 97] { _ = feed(on, ["p1,down,0"], "3W,sw2,B", booted: -50) }
+    expect output(97, "mark emergency sw1 p1") == "sw1 p1 is marked emergency.\n"
+    expect output(97, "worklist") == """
+      Closet 3-West
+        notice  sw-3west  p2  quiet for 90 days
+
+      Closet 3W
+        trace  sw1  p1  emergency port in no current export: this holds the closet's proposals
+
+      """
+
+    // Like any missing switch, it holds a name that its serial goes on under.
+    _ = feed(97, ["p1,down,5", "p2,down,5"], "3-West,sw-3west,A")
+    expect not output(97, "worklist").contains("notice")
+    _ = feed(97, ["p1,down,5", "p2,down,5"])
+    expect output(97, "worklist").count("notice") == 3
+  })
+}
+
 test "a switch whose poller repeats an old answer is listed to be checked" with scenarios {
   with_tool(() => {
     var command = "import"
