@@ -68,7 +68,24 @@ pub spec fn Ledger.may_hide_marked_cable(self, unit: Unit, now: Moment) -> Bool 
 
 spec fn Ledger.has_stale_mark(self, switch: Switch, now: Moment) -> Bool {
   any _, socket in switch.sockets {
-    @is_marked(switch, socket) and now - socket.answered_at() > 24h * @policy.fresh_days
+    @is_marked(switch, socket)
+      and (now - socket.answered_at() > 24h * @policy.fresh_days
+        or @has_export_since(key(switch.unit.closet), socket.answered_at()))
+  }
+}
+
+// Whether a port in this closet, whose latest true answer is from this time, has missed an export.
+spec fn Ledger.has_export_since(self, closet: NameKey, answer: Moment) -> Bool {
+  opaque
+  (any _, switch in @switches { shows_export_since(switch, closet, answer) })
+    or any switch in @outgoing { shows_export_since(switch, closet, answer) }
+}
+
+spec fn shows_export_since(switch: Switch, closet: NameKey, answer: Moment) -> Bool {
+  key(switch.unit.closet) == closet and any _, other in switch.sockets {
+    other.answered_at() - answer > 12h
+      and other.read_before_answer() is some(before)
+      and answer - before <= 15m
   }
 }
 

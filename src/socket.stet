@@ -68,6 +68,9 @@ pub spec fn Socket.has_taken(self, row: Reading) -> Bool {
 // The time of the latest reading that isn't a repeat.
 pub fn Socket.answered_at(self) -> Moment { @repeats_from else @history.latest.at }
 
+// The time of the reading before that one, leaving out any that came late.
+pub fn Socket.read_before_answer(self) -> Moment? { @differed_at }
+
 // What became of a reading. A `late` one is no newer than the latest, and leaves the count alone.
 pub type Outcome = judged(Verdict) | late | contradiction
 
@@ -121,6 +124,13 @@ pub fn Socket.observe(edit self, next: Reading, max_gap: Duration, now: Moment) 
     @answered_at() == (old self).answered_at()
   } else {
     @answered_at() == next.at
+  }
+
+  // The reading before a true answer is the one that was latest when it came.
+  claim if next.at > old @history.latest.at and @answered_at() == next.at {
+    @differed_at == old @history.latest.at
+  } else {
+    @differed_at == old @differed_at
   }
 
   if next.at <= @history.latest.at { return @review(next, now) }
