@@ -1,7 +1,6 @@
 # Notes
 
 ## Open questions
-- **Should a new switch be held if a marked port nearby has just stopped being exported?** It isn't. If the new switch has both a new name and a new serial, the marked port holds its own closet only once its reading is older than `fresh-days`. So until `replace` is run, the marked socket can be proposed if the new switch is listed in another closet, or if it has enough quiet time before then, as when `quiet-days` is under `fresh-days` or it stood idle beside the old one. Holding a closet as soon as a marked port misses an export would close the second gap.
 - **Is a restart that's hidden by repeats traffic, if the counters have climbed back to exactly their old values?** It isn't, since the ticket on repeats left what counts as traffic unchanged. That time isn't counted, but the release goes on. Comparing with the last true answer, and not the last reading, would cancel it.
 - **Should a clearing that's reported only afterward take quiet time away?** It doesn't. If some exports have `cleared` and others don't, the time between two readings of zero stays counted, even if a later one tells of a clearing between them. Dropping the time before that clearing would be stricter.
 - **Should a repeat under a name that has been replaced be skipped?** It isn't: it brings the old name back as a new switch, and holds the closet if that had a marked port, until it's taken out of the poller, unmarked and retired. Skipping it would need each replaced port's last uptime to be kept.
@@ -10,7 +9,7 @@
 ## Rules that must always hold
 1. Time that the counters can't vouch for never counts as quiet, and no time counts twice.
 2. Any traffic cancels a pending release and restarts the count.
-3. A port marked for emergency equipment or as a link between switches is never proposed, even after its switch is replaced, under any name of its switch, and whatever its switch and its closet have been renamed to.
+3. A port marked for emergency equipment or as a link between switches is never proposed, even after its switch is replaced, under any name of its switch, and whatever its switch and its closet have been renamed to. But nothing links a switch whose name, serial and closet are all new, until `replace`.
 4. No port is released without its full quiet time, then a full notice, and then a full trial shutdown.
 5. Nothing is proposed on the strength of an old answer, however often it's repeated.
 6. A command that fails or is interrupted leaves the evidence whole: all of its change is saved, or none.
@@ -37,6 +36,7 @@
 - `mark` and `cancel` also call off the release of a port of the same name on a former switch of that name, and under the switch's other names. It's listed to be enabled under the names that it had there.
 - A port whose trial or release was called off is on the work list until a reading that isn't a repeat shows it enabled. That has to be taken after the command that called it off was run.
 - While a marked port is in no current export, nothing in its closet is proposed, since its cable may have moved. An export, `replace` or `unmark` ends that.
+- A marked port that has missed an export, as README.md defines it, is traced and holds what any missing one holds. That doesn't make a port unobserved, or list a switch to be checked. The other port may be on the same switch, or on one that has since lost its name. A whole switch is missing if each of its ports has missed an export or is too old.
 - A switch has been renamed when its serial first appears under another name after its own last export. Names that are exported side by side with one serial aren't a renaming, though ports with the same serial and port name are one socket. A repeat under the old name doesn't count as its export.
 - A renamed switch's marked ports are missing at once, whatever the policy, and are traced under the old names. They hold the old closet, the closet where the serial is now, and the switch under each name in between. `replace` or `unmark` of the old name ends that, and so does an export of that serial under the old name, unless it's from before the renaming.
 - If a whole switch with a marked port is missing, it also holds each name that its serial has been exported under since, and the closets where that serial is now, even if the names overlapped.

@@ -4,7 +4,8 @@ part of ledger
 pub data MarkedPort { unit: Unit, name: Text, mark: Mark }
 
 pub type Holds {
-  // The marked ports that have dropped out of the exports, or whose switch has been renamed.
+  // The marked ports that have dropped out of the exports or missed one, or whose switch has been
+  // renamed.
   pub readonly missing: List<MarkedPort> = [],
   closets: Set<NameKey> = Set(),
   switch_names: Set<NameKey> = Set(),
@@ -77,16 +78,30 @@ spec fn Ledger.has_stale_mark(self, switch: Switch, now: Moment) -> Bool {
 // Whether a port in this closet, whose latest true answer is from this time, has missed an export.
 spec fn Ledger.has_export_since(self, closet: NameKey, answer: Moment) -> Bool {
   opaque
-  (any _, switch in @switches { shows_export_since(switch, closet, answer) })
-    or any switch in @outgoing { shows_export_since(switch, closet, answer) }
+  (any _, switch in @switches { polling.shows_export_since(switch, closet, answer) })
+    or any switch in @outgoing { polling.shows_export_since(switch, closet, answer) }
 }
 
-spec fn shows_export_since(switch: Switch, closet: NameKey, answer: Moment) -> Bool {
-  key(switch.unit.closet) == closet and any _, other in switch.sockets {
-    other.answered_at() - answer > 12h
-      and other.read_before_answer() is some(before)
-      and answer - before <= 15m
+fn Ledger.rounds(self) -> Rounds {
+  claim every closet: NameKey, answer: Moment {
+    if @has_export_since(closet, answer) { result.have_passed(closet, answer) }
   }
+
+  var rounds = Rounds()
+  for position, switch in @outgoing {
+    invariant every done in @outgoing[..position] { rounds.include(done) }
+
+    rounds.add(switch)
+  }
+
+  for _, switch in @switches {
+    invariant every done in @outgoing { rounds.include(done) }
+    invariant every name, done in @switches { _rest.has(name) or rounds.include(done) }
+
+    rounds.add(switch)
+  }
+
+  rounds
 }
 
 pub fn Ledger.holds(self, now: Moment) -> Holds {
@@ -97,6 +112,7 @@ pub fn Ledger.holds(self, now: Moment) -> Holds {
   }
 
   trails = renaming.trails_by_serial(@stays())
+  rounds = @rounds()
   var holds = Holds {}
   for position, switch in @outgoing {
     invariant every done in @outgoing[..position] {
@@ -112,7 +128,14 @@ pub fn Ledger.holds(self, now: Moment) -> Holds {
       _rest.has(done_name) or holds.guards(self, done, @has_stale_mark(done, now))
     }
 
-    @hold_for(switch, socket => not socket.is_observed(@policy, now), trails, edit holds)
+    closet = key(switch.unit.closet)
+    @hold_for(
+      switch,
+      socket => not socket.is_observed(@policy, now)
+        or rounds.have_passed(closet, socket.answered_at()),
+      trails,
+      edit holds,
+    )
     prove holds.guards(self, switch, @has_stale_mark(switch, now))
     spec before = holds
     if @is_marked_under_new_name(switch, trails) { holds.switch_names.add(name) }

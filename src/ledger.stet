@@ -7,6 +7,7 @@ import ./cabling { Cabling }
 import ./exports { Snapshot, Unit }
 import ./names { NameKey, key }
 import ./policy { Policy, days }
+import ./polling { Rounds }
 import ./renaming { Stay, Trail }
 import ./socket { Circumstances, Mark, Socket, Stage, Status, Step }
 import ./switch { Receipt, Switch }

@@ -298,7 +298,8 @@ test "only a true answer makes a port current" (polls: List<Poll>) {
 
     is_old = day(today) - answer.at > 48h
     expect (ledger.status(unit.name, "p1", day(today)) == :unobserved) == is_old
-    expect proposals(ledger, today).is_empty() == is_old
+    has_missed_export = poll is :repeat | :repeat_and_cancel | :repeat_and_replace
+    expect proposals(ledger, today).is_empty() == (is_old or has_missed_export)
     last_seen = "last seen {wording.moment(answer.at)}"
     expect tasks(ledger, day(today)).any(task => task.reason.starts_with(last_seen)) == is_old
   }
