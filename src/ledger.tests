@@ -471,3 +471,17 @@ test "a mark calls off the release under a name that's exported beside its own" 
   ledger.protect("sw1", "p1")
   expect ledger.socket_named("sw-3west", "p1").stage == :watching
 }
+
+test "traffic that a repeat hid cancels a release, even if it's reported late or by a new name" {
+  var ledger = on_notice()
+  ledger.see(unit_a, [seen(94, 5, booted: -96)])
+  unit = each(unit_a, renamed)
+  if each(false, true) { ledger.see(unit, [seen(97, booted: 96)]) }
+  ledger.see(unit, [seen(95, 5, booted: 92)])
+  if unit == renamed {
+    expect ledger.status("sw1", "p1", day(97)) == :used_elsewhere
+    ledger.confirm("sw1", unit.name)
+  }
+
+  expect ledger.socket_named(unit.name, "p1").stage == :watching
+}

@@ -425,6 +425,25 @@ test "a switch whose poller repeats an old answer is listed to be checked" with 
   })
 }
 
+test "a repeat doesn't hide a restart after which the counters climbed back" with scenarios {
+  with_tool(() => {
+    var command = "import"
+    for (on, booted) in [(0, -100), (30, -100), (60, -100), (90, -100), (97, -93), (104, 94)] {
+      write_file("{on}.csv", export(on, ["p1,down,5"], booted: booted))
+      command += " {on}.csv"
+    }
+
+    expect output(104, command) == """
+      Imported 6 readings.
+        3  quiet
+        1  first seen
+        1  not counted: uptime doesn't fit the clock
+        1  traffic
+
+      """
+  })
+}
+
 test "a switch can't be retired while it has a marked port" with scenarios {
   with_tool(() => {
     feed_90_days(["p1,down,5"])
