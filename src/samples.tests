@@ -18,3 +18,14 @@ pub fn seen(
     counters: Counters { received, sent },
   }
 }
+
+// What a poller writes when it can't reach the switch: an old answer, under a new time.
+pub fn repeated(answer: Reading, on: Int) -> Reading {
+  delay = day(on) - answer.at
+  Reading {
+    ..answer,
+    at: day(on),
+    booted_at: answer.booted_at + delay,
+    zeroed_at: answer.zeroed_at + delay,
+  }
+}

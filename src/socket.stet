@@ -71,6 +71,13 @@ pub fn Socket.answered_at(self) -> Moment { @repeats_from else @history.latest.a
 // The time of the reading before that one, leaving out any that came late.
 pub fn Socket.read_before_answer(self) -> Moment? { @differed_at }
 
+// Whether a reading isn't a repeat, and has counted something since the latest true answer.
+spec fn Socket.is_used_by(self, next: Reading) -> Bool {
+  next.at - next.booted_at != @history.latest.at - @history.latest.booted_at
+    and (next.counters.received > 0 or next.counters.sent > 0)
+    and next.zeroed_at > @answered_at()
+}
+
 // What became of a reading. A `late` one is no newer than the latest, and leaves the count alone.
 pub type Outcome = judged(Verdict) | late | contradiction
 
@@ -84,6 +91,11 @@ pub fn Socket.observe(edit self, next: Reading, max_gap: Duration, now: Moment) 
     }
   } else if (old @history).is_broken_by(next) {
     @is_starting_over()
+  }
+
+  // So does anything counted since a reset that came after the last true answer.
+  claim if next.at > old @history.latest.at and (old self).is_used_by(next) {
+    result == :judged(:traffic) and @is_starting_over()
   }
 
   claim @has_taken(next) and @descends_from(old self)

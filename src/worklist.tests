@@ -3,7 +3,7 @@ import ./cabling { Cabling }
 import ./exports { Snapshot }
 import ./policy { Policy }
 import ./reading { Reading }
-import ./samples { day, seen }
+import ./samples { day, repeated, seen }
 
 fn Ledger.feed(edit self, unit: Unit, reading: Reading) {
   readings: List<(Text, Reading)> = [("p1", reading), ("p2", reading)]
@@ -237,17 +237,6 @@ test "nor under a name that it has left for an earlier one" {
     [:confirm, :rename(:east, false), :reuse_old_name, :rename_back, :confirm],
     is_lenient: true,
   )
-}
-
-// What a poller writes when it can't reach the switch: an old answer, under a new time.
-fn repeated(answer: Reading, on: Int) -> Reading {
-  delay = day(on) - answer.at
-  Reading {
-    ..answer,
-    at: day(on),
-    booted_at: answer.booted_at + delay,
-    zeroed_at: answer.zeroed_at + delay,
-  }
 }
 
 // Each takes a day, and ends with an export of the poller's latest answer.
