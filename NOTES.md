@@ -1,14 +1,13 @@
 # Notes
 
 ## Open questions
-- **Is a restart that's hidden by repeats traffic, if the counters have climbed back to exactly their old values?** It isn't, since the ticket on repeats left what counts as traffic unchanged. That time isn't counted, but the release goes on. Comparing with the last true answer, and not the last reading, would cancel it.
 - **Should a clearing that's reported only afterward take quiet time away?** It doesn't. If some exports have `cleared` and others don't, the time between two readings of zero stays counted, even if a later one tells of a clearing between them. Dropping the time before that clearing would be stricter.
 - **Should a repeat under a name that has been replaced be skipped?** It isn't: it brings the old name back as a new switch, and holds the closet if that had a marked port, until it's taken out of the poller, unmarked and retired. Skipping it would need each replaced port's last uptime to be kept.
 - **Should `replace` print the releases that it cancels?** It doesn't, as `import` does. A canceled trial is on the work list to be enabled, but nobody is told to withdraw a canceled notice.
 
 ## Rules that must always hold
 1. Time that the counters can't vouch for never counts as quiet, and no time counts twice.
-2. Any traffic cancels a pending release and restarts the count.
+2. Any traffic cancels a pending release and restarts the count, whatever was repeated in between.
 3. A port marked for emergency equipment or as a link between switches is never proposed, even after its switch is replaced, under any name of its switch, and whatever its switch and its closet have been renamed to. But nothing links a switch whose name, serial and closet are all new, until `replace`.
 4. No port is released without its full quiet time, then a full notice, and then a full trial shutdown.
 5. Nothing is proposed on the strength of an old answer, however often it's repeated.
@@ -25,6 +24,7 @@
 - After a restart or a reported clearing, counters at zero vouch for the time since then, and any other value is traffic. Counters that fall to zero at an unknown time vouch for nothing.
 - Nothing is vouched for if the uptime is the same in two readings, or is more than 15 minutes out of step with their times.
 - A reading with the same uptime as the port's reading before it is a repeat, even if that one is imported later or comes by `replace`. A port's age, and a switch's "last seen", go by the latest reading that isn't a repeat. A port that's older than the policy allows is in no current export.
+- A reading that isn't a repeat is also traffic if its counters aren't zero, and were zeroed after the port's true answer before it. That holds if it comes late, under another name or by `replace`. In an older ledger, only the repeats of a port's latest answer are known for that.
 - In a ledger from before repeats were tracked, the latest readings are taken as true answers.
 - Time in which a port is shut down counts as quiet.
 - One bad row refuses the whole import. So does a time more than 15 minutes ahead, or two switches with one name at the same time.

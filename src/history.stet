@@ -217,11 +217,12 @@ pub spec fn History.is_silent_since(self, last: Reading) -> Bool {
 }
 
 // Continues the count that this port's cable had on an earlier switch. Returns false if this port
-// has had a reason of its own to restart, which makes the earlier count void.
-pub fn History.follow(edit self, earlier: History) -> Bool {
+// has had a reason of its own to restart, or the cable `was_used`, which makes the earlier count
+// void.
+pub fn History.follow(edit self, earlier: History, was_used: Bool = false) -> Bool {
   require earlier.latest.at <= @latest.at
 
-  claim result == (old self).is_silent_since(earlier.latest)
+  claim result == ((old self).is_silent_since(earlier.latest) and not was_used)
   claim @latest == old @latest
   claim if result {
     @first == earlier.first and @origin == earlier.origin
@@ -249,7 +250,8 @@ pub fn History.follow(edit self, earlier: History) -> Bool {
     if result and earlier.counts(moment) { @counts(moment) }
   }
 
-  is_unbroken = @origin is :first_seen and not reading.shows_traffic(earlier.latest, @first)
+  is_unbroken =
+    @origin is :first_seen and not was_used and not reading.shows_traffic(earlier.latest, @first)
 
   // If the two switches ran side by side, nothing says when the cable moved.
   if @first.at <= earlier.latest.at { self = History(@latest, :recabled) }

@@ -1,6 +1,7 @@
 // One switch port, and its way through notice, trial shutdown and release.
 import bytes { Bytes }
 import ./history { History, Origin }
+import ./lapse { Lapse }
 import ./policy { Policy, days }
 import ./reading { Counters, Reading, Verdict, clock_tolerance }
 
@@ -25,6 +26,8 @@ pub type Socket {
   early_readings: Map<Counters, Reading> = Map(),
   // When staff were told that its shutdown was off. They may have shut it down at any time before.
   called_off_at: Moment? = none,
+  // Those in this count. A reading that comes late, or under another name, may show traffic in one.
+  lapses: List<Lapse> = [],
 }
   claim if @repeats_from is some(first) { first <= @history.latest.at }
 
@@ -84,18 +87,14 @@ pub type Outcome = judged(Verdict) | late | contradiction
 pub fn Socket.observe(edit self, next: Reading, max_gap: Duration, now: Moment) -> Outcome {
   // Any traffic cancels a pending release and restarts the count.
   claim if next.at > old @history.latest.at {
-    if reading.judge(old @history.latest, next, max_gap) is :traffic {
+    if reading.judge(old @history.latest, next, max_gap) is :traffic
+        or (old self).is_used_by(next) {
       @is_starting_over()
     } else {
       @stage == old @stage
     }
   } else if (old @history).is_broken_by(next) {
     @is_starting_over()
-  }
-
-  // So does anything counted since a reset that came after the last true answer.
-  claim if next.at > old @history.latest.at and (old self).is_used_by(next) {
-    result == :judged(:traffic) and @is_starting_over()
   }
 
   claim @has_taken(next) and @descends_from(old self)
@@ -118,7 +117,11 @@ pub fn Socket.observe(edit self, next: Reading, max_gap: Duration, now: Moment) 
   }
 
   claim if next.at > old @history.latest.at {
-    result == :judged(reading.judge(old @history.latest, next, max_gap))
+    if (old self).is_used_by(next) {
+      result == :judged(:traffic)
+    } else {
+      result == :judged(reading.judge(old @history.latest, next, max_gap))
+    }
   }
 
   // A late reading adds no quiet time.
@@ -147,7 +150,9 @@ pub fn Socket.observe(edit self, next: Reading, max_gap: Duration, now: Moment) 
 
   if next.at <= @history.latest.at { return @review(next, now) }
 
-  if next.uptime() == @history.latest.uptime() {
+  (last, since_answer) = (@history.latest, @lapse_until(next.at))
+  is_repeat = next.uptime() == last.uptime()
+  if is_repeat {
     @repeats_from = @answered_at()
   } else {
     @repeats_from = none
@@ -157,8 +162,38 @@ pub fn Socket.observe(edit self, next: Reading, max_gap: Duration, now: Moment) 
   }
 
   verdict = @history.record(next, max_gap)
-  if verdict is :traffic { @call_off(now) }
+  if verdict is :traffic or since_answer.shows_traffic_with(next) {
+    @start_over(:traffic, now)
+    return :judged(:traffic)
+  }
+
+  // Counters that were zero have nothing to climb back to.
+  if not is_repeat and verdict is not :quiet and not last.counters.are_zero() {
+    @keep_lapse(since_answer, [next])
+  }
+
   :judged(verdict)
+}
+
+fn Socket.lapse_until(self, to: Moment) -> Lapse {
+  Lapse { uptime: @history.latest.uptime(), from: @answered_at(), to }
+}
+
+fn Socket.keep_lapse(edit self, take kept: Lapse, readings: [Reading]) {
+  for known in readings { kept.add(known) }
+  @lapses.push(kept)
+}
+
+// Whether a reading that's late, or of another record, shows traffic that repeats hid in this
+// count.
+fn Socket.has_hidden_traffic_in(self, other: Reading) -> Bool {
+  other.at > @history.first.at
+    and (@lapse_until(other.at).shows_traffic_with(other)
+      or @lapses.any(kept => kept.shows_traffic_with(other)))
+}
+
+fn Socket.is_contradicted_by(self, other: Reading) -> Bool {
+  @history.is_contradicted_by(other) or @has_hidden_traffic_in(other)
 }
 
 // An earlier reading with the same uptime shows that the latest one is only a repeat.
@@ -171,7 +206,11 @@ fn Socket.backdate_answer(edit self, uptime: Duration, at: Moment) {
 pub fn Socket.review(edit self, late: Reading, now: Moment) -> Outcome {
   // Traffic cancels a pending release and restarts the count, however late it's reported.
   claim if (old @history).is_broken_by(late) { @is_starting_over() }
-  claim if (old @history).explains(late) { @is_unmoved_from(old self) }
+  claim if late.at > old @history.first.at and (old self).is_used_by(late) { @is_starting_over() }
+  claim if (old @history).explains(late) and not (old self).has_hidden_traffic_in(late) {
+    @is_unmoved_from(old self)
+  }
+
   claim @is_unmoved_from(old self) or @is_starting_over()
   claim @descends_from(old self)
 
@@ -190,10 +229,15 @@ pub fn Socket.review(edit self, late: Reading, now: Moment) -> Outcome {
     @answered_at() <= late.at
   }
 
+  is_contradicted = @is_contradicted_by(late)
   @backdate_answer(late.uptime(), late.at)
   @history.review_link(late)
   if late.at < @history.first.at { @keep_early(late) }
-  if not @history.is_contradicted_by(late) { return :late }
+  if late.at > @history.first.at {
+    for edit kept in @lapses { kept.add(late) }
+  }
+
+  if not is_contradicted { return :late }
   @start_over(:contradiction, now)
   :contradiction
 }
@@ -208,6 +252,7 @@ pub fn Socket.start_over(edit self, origin: Origin, now: Moment) {
   claim @is_starting_over()
 
   @history = History(@history.latest, origin)
+  @lapses.clear()
   @call_off(now)
 }
 
@@ -250,11 +295,10 @@ pub fn Socket.follow(edit self, earlier: Socket, now: Moment) {
 
   // Traffic across a replacement cancels the pending release, and none of the old count is kept.
   claim if not (old @history).is_silent_since(earlier.history.latest)
+      or earlier.has_hidden_traffic_on(old self)
       or any _, early in old @early_readings { earlier.history.is_broken_by(early) } {
     @stage is :watching and @history.first.at >= earlier.history.latest.at
-  } else if every _, early in old @early_readings {
-    not earlier.history.is_contradicted_by(early)
-  } {
+  } else if every _, early in old @early_readings { not earlier.is_contradicted_by(early) } {
     @stage == earlier.stage and @history.first == earlier.history.first
   }
 
@@ -276,10 +320,13 @@ pub fn Socket.follow(edit self, earlier: Socket, now: Moment) {
   @needs_enabling = @needs_enabling or earlier.needs_enabling
   if earlier.called_off_at is some(told) { @called_off_at = max(told, @called_off_at else told) }
   @follow_answer(earlier)
-  if not @history.follow(earlier.history) {
+  first = @history.first
+  if not @history.follow(earlier.history, was_used: earlier.has_hidden_traffic_on(self)) {
     @call_off(now)
   } else if earlier.is_contradicted_early(self) {
     @start_over(:contradiction, now)
+  } else {
+    @follow_lapses(earlier, first)
   }
 
   // A switch that had the cable before the earlier one may be confirmed next.
@@ -287,15 +334,32 @@ pub fn Socket.follow(edit self, earlier: Socket, now: Moment) {
   if earlier.history.first.at < @history.first.at { @keep_early(earlier.history.first) }
 }
 
+// The changeover is a lapse too. It ends at this port's first reading, unless the two overlapped.
+fn Socket.follow_lapses(edit self, earlier: Socket, first: Reading) {
+  last = earlier.history.latest
+  for edit kept in @lapses { kept.backdate(last.uptime(), earlier.answered_at()) }
+  @lapses += earlier.lapses
+  changeover = earlier.lapse_until(if first.at > last.at { first.at } else { @history.latest.at })
+  @keep_lapse(changeover, @early_readings.values() + [first])
+}
+
 // Whether another record of this port's cable has an early reading that shows traffic in this
 // count.
 fn Socket.is_contradicted_early(self, other: Socket) -> Bool {
-  other.early_readings.any((_, early) => @history.is_contradicted_by(early))
+  other.early_readings.any((_, early) => @is_contradicted_by(early))
+}
+
+// Whether another record of this port's cable shows traffic that repeats hid in this count.
+fn Socket.has_hidden_traffic_on(self, other: Socket) -> Bool {
+  @has_hidden_traffic_in(other.history.first)
+    or other.lapses.any(kept => kept.witness is some(witness) and @has_hidden_traffic_in(witness))
 }
 
 // Whether another record of this port's cable shows that it was used during this count.
 pub fn Socket.is_outdated_by(self, other: Socket) -> Bool {
-  @history.is_outdated_by(other.history) or @is_contradicted_early(other)
+  @history.is_outdated_by(other.history)
+    or @is_contradicted_early(other)
+    or @has_hidden_traffic_on(other)
 }
 
 // If this port has given only one answer, the reading before it was the earlier port's.
