@@ -270,6 +270,25 @@ test "a mark follows its cable to a renumbered port, and can't be dropped" with 
   })
 }
 
+// sw1 p1 is on notice, and has had traffic on sw2. Returns what `replace` prints.
+fn replace_with_busy_switch() -> Text {
+  feed_90_days(["p1,down,5"])
+  _ = feed(97, ["p1,down,7"], "3W,sw2,B", booted: 95)
+  _ = output(97, "notice sw1 p1")
+  output(98, "replace sw1 sw2")
+}
+
+test "replace says what to undo for a release that it calls off" with scenarios {
+  with_tool(() => {
+    expect replace_with_busy_switch() == """
+      sw1 (serial A, closet 3W) is replaced by sw2 (serial B, closet 3W).
+      Ports followed: 1. Ports dropped: 0.
+      CANCELED: sw2 p1 in 3W. It was on notice since 2026-04-08: withdraw the notice.
+
+      """
+  })
+}
+
 test "a replacement that doesn't fit the exports is refused" with scenarios {
   with_tool(() => {
     _ = feed(0, ["p1,down,0"], "3W,sw2,B")
