@@ -3,7 +3,6 @@
 ## Open questions
 - **Should a clearing that's reported only afterward take quiet time away?** It doesn't. If some exports have `cleared` and others don't, the time between two readings of zero stays counted, even if a later one tells of a clearing between them. Dropping the time before that clearing would be stricter.
 - **Should a repeat under a name that has been replaced be skipped?** It isn't: it brings the old name back as a new switch, and holds the closet if that had a marked port, until it's taken out of the poller, unmarked and retired. Skipping it would need each replaced port's last uptime to be kept.
-- **Should `replace` print the releases that it cancels?** It doesn't, as `import` does. A canceled trial is on the work list to be enabled, but nobody is told to withdraw a canceled notice.
 
 ## Rules that must always hold
 1. Time that the counters can't vouch for never counts as quiet, and no time counts twice.
@@ -13,6 +12,7 @@
 5. Nothing is proposed on the strength of an old answer, however often it's repeated.
 6. A command that fails or is interrupted leaves the evidence whole: all of its change is saved, or none.
 7. No equipment is ever changed.
+8. `replace` never calls off a release silently. A port that it's told to drop is just forgotten.
 
 ## Other rules
 - Time that can't be vouched for pauses the count, so the quiet periods on both sides of it add up.
@@ -50,6 +50,7 @@
 - In a ledger from before renamings were tracked, a switch is taken to have first appeared when its oldest count began.
 - A switch with a new serial, name or closet starts with no evidence until `replace` is run. If old and new were exported side by side, the new one's quiet time up to then is dropped.
 - `replace` also restarts a port that was used on a switch in between: one whose last export falls between the old and the new, and that's tied to them by names or serials. A late export of that switch restarts the port when that switch is replaced too.
+- After its other lines, `replace` prints a `CANCELED` line for each release that it calls off, with the new names and in the work list's order. A port that gets a cable always loses a release of its own, and that line comes second.
 - A mark stays on its switch's and port's names whatever the hardware. So if `replace` moves a marked cable to another port under the same switch name, both ports are marked.
 - A switch with a marked port can't be retired. If several had one name, `replace` takes the newest of the former ones, and `retire` the oldest. With a new name, `replace` takes the newest former one with that name's serial, and is refused if none has it or the present one does.
 - A command that names several ports changes all of them or none. Names are matched in any case.

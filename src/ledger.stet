@@ -5,7 +5,7 @@ part aliases, holds, imports, replacement, proofs/holds, proofs/imports
 import bytes { Bytes }
 import ./cabling { Cabling }
 import ./exports { Snapshot, Unit }
-import ./names { NameKey, key }
+import ./names { NameKey, key, sort_key }
 import ./policy { Policy, days }
 import ./polling { Rounds }
 import ./renaming { Stay, Trail }

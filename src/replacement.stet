@@ -30,7 +30,17 @@ fn Retired.new(switch: Switch, now: Moment) -> Retired {
   Retired { unit: switch.unit, at: max(now, switch.last_seen), stay: switch.stay() }
 }
 
-pub data Handover { from: Unit, to: Unit, moved: Int, dropped: Int, marked: List<MarkedPort> }
+pub data Handover {
+  from: Unit,
+  to: Unit,
+  moved: Int,
+  dropped: Int,
+  marked: List<MarkedPort>,
+  canceled: List<Cancellation>,
+}
+
+// A release that was called off, by its port on the new switch.
+pub data Cancellation { port_name: Text, was: Stage }
 
 // Moves each port's mark, count and stage to where its cable went. The two names are the same if
 // the new switch took the old one's. With `may_drop`, an unmarked port needn't have a new place.
@@ -60,10 +70,25 @@ pub fn Ledger.replace_switch(
     }
   }
 
+  // No release is called off silently, whichever switch had it.
+  claim if succeeds {
+    last Ledger.take_replaced returned taken
+      and last plan_routes returned planned
+      and @switches.get(key(new_name)) is some(switch)
+      and tells_of_carried(result.canceled, taken, switch, planned)
+  }
+
+  claim if succeeds {
+    (old @switches).get(key(new_name)) is some(was)
+      and @switches.get(key(new_name)) is some(switch)
+      and tells_of_own(result.canceled, was, switch)
+  }
+
   earlier = @take_replaced(old_name, new_name)
-  routes = plan_routes(earlier, @switch_named(new_name), cabling)
-  skipped = @records_between(earlier.stay(), @switch_named(new_name).stay())
-  counts = @counts_for(@switch_named(new_name).unit, earlier, now)
+  incoming = copy @switch_named(new_name)
+  routes = plan_routes(earlier, incoming, cabling)
+  skipped = @records_between(earlier.stay(), incoming.stay())
+  counts = @counts_for(incoming.unit, earlier, now)
   @carry_marks(earlier, new_name, routes)
   edit successor = @switches.get(key(new_name)) else panic("its routes have just been planned")
   carry_counts(counts, old_name, edit successor, new_name, routes, may_drop, now)
@@ -85,7 +110,63 @@ pub fn Ledger.replace_switch(
     moved: routes.size,
     dropped: earlier.sockets.size - routes.size,
     marked: @marked_ports(current, _ => true),
+    canceled: cancellations(earlier, incoming, current, routes),
   }
+}
+
+// Whether a port's release, if it had one, either goes on or is listed.
+spec fn tells_of(canceled: [Cancellation], was: Stage, socket: Socket) -> Bool {
+  was is :watching
+    or socket.stage == was
+    or canceled.has(Cancellation { port_name: socket.name, was })
+}
+
+spec fn tells_of_carried(
+  canceled: [Cancellation],
+  earlier: Switch,
+  current: Switch,
+  routes: Map<NameKey, NameKey>,
+) -> Bool {
+  every from, was in earlier.sockets {
+    if routes.get(from) is some(to) and current.sockets.get(to) is some(socket) {
+      tells_of(canceled, was.stage, socket)
+    }
+  }
+}
+
+spec fn tells_of_own(canceled: [Cancellation], incoming: Switch, current: Switch) -> Bool {
+  every port_key, was in incoming.sockets {
+    current.sockets.get(port_key) is some(socket) and tells_of(canceled, was.stage, socket)
+  }
+}
+
+// Compares both switches' stages from before a replacement with those that it has left, so that no
+// reason for calling one off is missed.
+fn cancellations(
+  earlier: Switch,
+  incoming: Switch,
+  current: Switch,
+  routes: Map<NameKey, NameKey>,
+) -> List<Cancellation> {
+  claim tells_of_carried(result, earlier, current, routes)
+  claim tells_of_own(result, incoming, current)
+
+  carried = earlier.sockets.filter_map((from, was) => {
+    socket = current.sockets[try routes.get(from)]
+    if was.stage is :watching or socket.stage == was.stage { return none }
+    Cancellation { port_name: socket.name, was: was.stage }
+  })
+
+  // A port that gets a cable loses its own release, even if the cable's is just like it.
+  recabled = Set.of(routes.values())
+  own = incoming.sockets.filter_map((port_key, was) => {
+    socket = current.sockets[port_key]
+    goes_on = socket.stage == was.stage and not recabled.has(port_key)
+    if was.stage is :watching or goes_on { return none }
+    Cancellation { port_name: socket.name, was: was.stage }
+  })
+
+  (carried + own).sorted_by(canceled => sort_key(canceled.port_name))
 }
 
 fn carry_counts(

@@ -1,7 +1,7 @@
 // What the commands print.
 import unicode
 import ./history { Origin }
-import ./ledger { Handover, Ledger }
+import ./ledger { Cancellation, Handover, Ledger }
 import ./policy { Policy }
 import ./socket { Outcome }
 import ./switch { Alert, Receipt }
@@ -45,6 +45,10 @@ pub fn handover(done: Handover) -> Text {
   text += "Ports followed: {done.moved}. Ports dropped: {done.dropped}.\n"
   for marked in done.marked {
     text += "{marked.unit.name} {marked.name} is marked {marked.mark.name}.\n"
+  }
+
+  for Cancellation { port_name, was } in done.canceled {
+    text += "CANCELED: {done.to.name} {port_name} in {done.to.closet}.{wording.undoing(was)}\n"
   }
 
   text
