@@ -289,6 +289,18 @@ test "replace says what to undo for a release that it calls off" with scenarios 
   })
 }
 
+test "a repeat doesn't bring a replaced switch back, though a true answer does" with scenarios {
+  with_tool(() => {
+    _ = replace_with_busy_switch()
+    write_file("old.csv", export(104, ["p1,down,5"], booted: -86))
+    write_file("new.csv", export(104, ["p1,down,7"], "3W,sw2,B", booted: 95))
+    expect output(104, "import old.csv new.csv")
+      == "Imported 2 readings.\n  1  quiet\n  1  skipped: from a switch that's gone\n"
+    expect refusal(104, "show sw1 p1") == "there's no switch named sw1"
+    expect feed(105, ["p1,down,5"]) == "Imported 1 reading.\n  1  first seen\n"
+  })
+}
+
 test "a replacement that doesn't fit the exports is refused" with scenarios {
   with_tool(() => {
     _ = feed(0, ["p1,down,0"], "3W,sw2,B")
