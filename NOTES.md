@@ -2,7 +2,6 @@
 
 ## Open questions
 - **Should a clearing that's reported only afterward take quiet time away?** It doesn't. If some exports have `cleared` and others don't, the time between two readings of zero stays counted, even if a later one tells of a clearing between them. Dropping the time before that clearing would be stricter.
-- **Should a repeat under a name that has been replaced be skipped?** It isn't: it brings the old name back as a new switch, and holds the closet if that had a marked port, until it's taken out of the poller, unmarked and retired. Skipping it would need each replaced port's last uptime to be kept.
 
 ## Rules that must always hold
 1. Time that the counters can't vouch for never counts as quiet, and no time counts twice.
@@ -29,6 +28,7 @@
 - Time in which a port is shut down counts as quiet.
 - One bad row refuses the whole import. So does a time more than 15 minutes ahead, or two switches with one name at the same time.
 - A reading that's no newer than the port's latest adds no quiet time. If its counters don't fit the count, or have climbed back to the same values after a reset, the port starts over from its latest reading. That holds for a replaced switch's late export too.
+- A row of a replaced or retired switch is skipped if it's newer than that port's last reading, and has its uptime. So is a repeat of a newer answer that came in a late export. But new traffic in a row from before the replacement still counts. A true answer brings the switch back, and its later exports are like any others. A switch that's already gone from an older ledger comes back with a repeat too.
 - If a switch has left its name and come back, a late export belongs to the latest of its stays that had begun by then, or else to the first.
 - A late export whose serial or closet isn't on record adds no switch, if another has been exported under its name since. Its traffic counts against that one's ports of the same names.
 - A trial begins again if an export shows the port enabled, or its switch is replaced. If that export is late, the trial begins again from the latest reading.

@@ -11,6 +11,33 @@ spec fn Ledger.has_taken(self, snapshot: Snapshot) -> Bool {
     or any former in @outgoing { former.unit.is_same(unit) and former.has_taken(snapshot) }
 }
 
+// Whether each row of a snapshot has reached its port, or else repeats a switch that's gone.
+spec fn Ledger.accounts_for(self, snapshot: Snapshot) -> Bool {
+  opaque
+  unit = snapshot.unit
+  every row in snapshot.readings {
+    (@switches.get(key(unit.name)) is some(current) and has_row(current, unit, row))
+      or (any former in @outgoing { has_row(former, unit, row) })
+      or @has_heard(unit, row)
+  }
+}
+
+spec fn has_row(switch: Switch, unit: Unit, row: (Text, Reading)) -> Bool {
+  switch.unit.is_same(unit)
+    and switch.sockets.get(key(row.0)) is some(socket)
+    and socket.has_taken(row.1)
+}
+
+// Whether a row is of a switch that's gone, and is newer than its port's last, with the same
+// uptime.
+spec fn Ledger.has_heard(self, unit: Unit, row: (Text, Reading)) -> Bool {
+  any gone in @retired {
+    gone.unit.is_same(unit) and any last in gone.last_readings {
+      last.0 == key(row.0) and last.1.at < row.1.at and last.1.uptime() == row.1.uptime()
+    }
+  }
+}
+
 // Whether every switch is still there, and each of its ports has its count or has started over.
 spec fn Ledger.descends_from(self, before: Ledger) -> Bool {
   opaque
@@ -20,6 +47,8 @@ spec fn Ledger.descends_from(self, before: Ledger) -> Bool {
   }
 
   keeps_current
+    and @retired.size == before.retired.size
+    and (every position, was in before.retired { @retired[position].descends_from(was) })
     and @outgoing.size >= before.outgoing.size
     and every position, was in before.outgoing { @outgoing[position].descends_from(was) }
 }
@@ -39,7 +68,7 @@ spec fn Ledger.has_outlived(self, snapshot: Snapshot) -> Bool {
 // The snapshots may be in any order.
 pub fn Ledger.add_snapshots(edit self, take snapshots: List<Snapshot>, now: Moment) -> Receipt {
   claim if succeeds {
-    every snapshot in old snapshots { @has_taken(snapshot) or (old self).has_outlived(snapshot) }
+    every snapshot in old snapshots { @accounts_for(snapshot) or (old self).has_outlived(snapshot) }
   }
 
   claim if succeeds { @descends_from(old self) }
@@ -50,7 +79,7 @@ pub fn Ledger.add_snapshots(edit self, take snapshots: List<Snapshot>, now: Mome
   @prune_absences()
   proof descent_is_transitive(old self, added, self)
   prove every snapshot in snapshots {
-    if added.has_taken(snapshot) { @has_taken(snapshot) }
+    if added.accounts_for(snapshot) { @accounts_for(snapshot) }
   } by {
     taken_stays_taken(added, self, snapshot)
   }
@@ -61,7 +90,7 @@ pub fn Ledger.add_snapshots(edit self, take snapshots: List<Snapshot>, now: Mome
 fn Ledger.add_in_order(edit self, snapshots: [Snapshot], now: Moment) -> Receipt {
   proved require every i in 1..snapshots.size { snapshots[i - 1].at <= snapshots[i].at }
   claim if succeeds {
-    every snapshot in snapshots { @has_taken(snapshot) or (old self).has_outlived(snapshot) }
+    every snapshot in snapshots { @accounts_for(snapshot) or (old self).has_outlived(snapshot) }
   }
 
   claim if succeeds { @descends_from(old self) }
@@ -81,7 +110,7 @@ fn Ledger.add_in_order(edit self, snapshots: [Snapshot], now: Moment) -> Receipt
     proof descent_is_transitive(old self, before, self)
     prove if before.has_outlived(snapshot) { (old self).has_outlived(snapshot) }
     prove every done in snapshots[..position] {
-      if before.has_taken(done) { @has_taken(done) }
+      if before.accounts_for(done) { @accounts_for(done) }
     } by {
       taken_stays_taken(before, self, done)
     }
@@ -99,18 +128,74 @@ fn Ledger.prune_absences(edit self) {
 }
 
 fn Ledger.add_snapshot(edit self, snapshot: Snapshot, now: Moment, edit receipt: Receipt) {
-  claim if succeeds { @has_taken(snapshot) or (old self).has_outlived(snapshot) }
+  claim if succeeds { @accounts_for(snapshot) or (old self).has_outlived(snapshot) }
   claim if succeeds {
-    @descends_from(old self) and identical(@retired, old @retired)
+    @descends_from(old self) and @has_only_seen(snapshot.at, old self)
   }
 
+  // Repeats don't bring back a switch that's gone, or change anything else.
+  claim if (old self).home_of(snapshot) is none
+      and every row in snapshot.readings { (old self).has_heard(snapshot.unit, row) } {
+    succeeds and identical(self, old self)
+  }
+
+  home = @home_of(snapshot)
+  if @had_arrived(home, snapshot) { return @take_home(snapshot, now, edit receipt) }
+  news = @without_repeats(snapshot, may_have_cables: home is not none)
+  receipt.from_former_switches += snapshot.readings.size - news.readings.size
+  if not news.readings.is_empty() { @take_home(news, now, edit receipt) }
+}
+
+// Whether each switch was last seen at this time, or else is the one that it was before.
+spec fn Ledger.has_only_seen(self, at: Moment, before: Ledger) -> Bool {
+  every name, current in @switches {
+    current.last_seen == at
+      or (before.switches.get(name) is some(was)
+        and was.unit == current.unit
+        and was.last_seen == current.last_seen)
+  }
+}
+
+// Whether a snapshot's switch isn't gone, and was there before it. The rows of the export that
+// brings one back may come in any order.
+fn Ledger.had_arrived(self, home: Home?, snapshot: Snapshot) -> Bool {
+  match home {
+    some(:current) => @switches[key(snapshot.unit.name)].first_seen < snapshot.at
+    some(:outgoing(position)) => @outgoing[position].first_seen < snapshot.at
+    some(:retired(_)) | none => false
+  }
+}
+
+// Leaves out the rows that repeat what a switch answered before it was replaced or retired. If it
+// may have had its cables at the time, their traffic still counts, as any repeat's does.
+fn Ledger.without_repeats(self, snapshot: Snapshot, may_have_cables: Bool) -> Snapshot {
+  claim result.unit == snapshot.unit and result.at == snapshot.at
+  claim every row in snapshot.readings {
+    result.readings.has(row) or @has_heard(snapshot.unit, row)
+  }
+
+  claim every row in result.readings {
+    snapshot.readings.has(row) and (may_have_cables or not @has_heard(snapshot.unit, row))
+  }
+
+  heard =
+    @retired.filter(gone => gone.unit.is_same(snapshot.unit)).flat_map(gone => gone.last_readings)
+  readings = snapshot.readings.filter(((name, row)) => {
+    port_key = key(name)
+    not heard.any(((kept, last)) => {
+      is_repeat = last.at < row.at and last.uptime() == row.uptime() and kept == port_key
+      has_counted = row.counters != last.counters and not row.counters.are_zero()
+      is_repeat and not (may_have_cables and has_counted)
+    })
+  })
+
+  Snapshot { ..snapshot, readings }
+}
+
+fn Ledger.take_home(edit self, snapshot: Snapshot, now: Moment, edit receipt: Receipt) {
+  claim if succeeds { @has_taken(snapshot) or (old self).has_outlived(snapshot) }
   claim if succeeds {
-    every name, current in @switches {
-      current.last_seen == snapshot.at
-        or ((old @switches).get(name) is some(was)
-          and was.unit == current.unit
-          and was.last_seen == current.last_seen)
-    }
+    @descends_from(old self) and @has_only_seen(snapshot.at, old self)
   }
 
   claim before Socket.observe(_, _, gap, _) { gap == 24h * old @policy.max_gap_days }
@@ -120,7 +205,10 @@ fn Ledger.add_snapshot(edit self, snapshot: Snapshot, now: Moment, edit receipt:
     some(:current) =>
       @switches[key(snapshot.unit.name)].observe(snapshot, max_gap, now, edit receipt)
     some(:outgoing(position)) => @outgoing[position].observe(snapshot, max_gap, now, edit receipt)
-    some(:retired(position)) => @review_retired(@retired[position], snapshot, now, edit receipt)
+    some(:retired(position)) => {
+      @retired[position].keep_newer(snapshot)
+      @review_retired(@retired[position], snapshot, now, edit receipt)
+    }
     none => @add_switch(snapshot, max_gap, now, edit receipt)
   }
 }

@@ -8,6 +8,7 @@ import ./exports { Snapshot, Unit }
 import ./names { NameKey, key, sort_key }
 import ./policy { Policy, days }
 import ./polling { Rounds }
+import ./reading { Reading }
 import ./renaming { Stay, Trail }
 import ./socket { Circumstances, Mark, Socket, Stage, Status, Step }
 import ./switch { Receipt, Switch }

@@ -547,6 +547,18 @@ test "a ledger in the first layout opens with its evidence, marks and stages" wi
   })
 }
 
+// sw1 and sw3 last answered on day 90. sw3's answer was repeated on day 97, and sw1 was replaced on
+// day 98.
+const without_last_readings: [u8] = embed "golden/without_last_readings.bin"
+
+test "an older ledger knows of its ports' repeats, but not a replaced switch's" with scenarios {
+  with_tool(() => {
+    write_file("quietports.ledger", without_last_readings)
+    expect feed(104, ["p1,down,5"], "4E,sw3,C", booted: 94).ends_with("1  traffic\n")
+    expect feed(104, ["p1,down,5"], booted: -86).ends_with("1  first seen\n")
+  })
+}
+
 test "whatever fails, an import is saved whole or not at all" with scenarios {
   with_tool(() => {
     _ = feed(0, ["p1,down,5"])

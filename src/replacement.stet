@@ -1,15 +1,17 @@
 // Switches that are replaced or removed.
 part of ledger
 
-// A switch that's gone. Its exports up to this time don't bring it back.
+// A switch that's gone. Its exports up to this time don't bring it back, and nor do repeats.
 pub data Retired {
   unit: Unit,
   at: Moment,
   successor: Unit? = none,                // The switch that has its cables now.
   routes: Map<NameKey, NameKey> = Map(),  // The port there for each of its own.
-  // Older ledgers didn't keep these two.
+  // Older ledgers didn't keep the rest.
   stay: Stay? = none,
   successor_seen: Moment? = none,  // A time within the successor's stay, as it may have several.
+  // Each port's last reading, and any newer ones that have come in late exports.
+  last_readings: List<(NameKey, Reading)> = [],
 }
 
 fn Retired.went_to(self, switch: Switch) -> Bool {
@@ -27,7 +29,30 @@ fn Retired.hand_to(edit self, successor: Switch, take routes: Map<NameKey, NameK
 }
 
 fn Retired.new(switch: Switch, now: Moment) -> Retired {
-  Retired { unit: switch.unit, at: max(now, switch.last_seen), stay: switch.stay() }
+  Retired {
+    unit: switch.unit,
+    at: max(now, switch.last_seen),
+    stay: switch.stay(),
+    last_readings: switch.sockets.map((port_key, socket) => (port_key, socket.history.latest)),
+  }
+}
+
+// The answer that a poller goes on repeating may be in an export that comes late.
+fn Retired.keep_newer(edit self, late: Snapshot) {
+  claim @descends_from(old self)
+
+  for (name, reading) in late.readings {
+    port_key = key(name)
+    if @last_readings.any(((kept, last)) => last.at < reading.at and kept == port_key) {
+      @last_readings.push_unique((port_key, reading))
+    }
+  }
+}
+
+spec fn Retired.descends_from(self, before: Retired) -> Bool {
+  @unit == before.unit
+    and @at == before.at
+    and every last in before.last_readings { @last_readings.has(last) }
 }
 
 pub data Handover {

@@ -7,6 +7,6 @@ proof fn descent_is_transitive(first: Ledger, second: Ledger, third: Ledger) {
 }
 
 proof fn taken_stays_taken(before: Ledger, after: Ledger, snapshot: Snapshot) {
-  require before.has_taken(snapshot), after.descends_from(before)
-  claim after.has_taken(snapshot)
+  require before.accounts_for(snapshot), after.descends_from(before)
+  claim after.accounts_for(snapshot)
 }
