@@ -1,7 +1,6 @@
 # Notes
 
 ## Open questions
-- **Should a clearing that's reported only afterward take quiet time away?** It doesn't. If some exports have `cleared` and others don't, the time between two readings of zero stays counted, even if a later one tells of a clearing between them. Dropping the time before that clearing would be stricter.
 
 ## Rules that must always hold
 1. Time that the counters can't vouch for never counts as quiet, and no time counts twice.
