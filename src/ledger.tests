@@ -485,3 +485,21 @@ test "traffic that a repeat hid cancels a release, even if it's reported late or
 
   expect ledger.socket_named(unit.name, "p1").stage == :watching
 }
+
+test "a marked socket isn't proposed under its other name once the marked one is replaced" {
+  var ledger = quiet_for_90_days()
+  ledger.see(renamed, [0, 30, 60, 90].map(on => seen(on)))
+  ledger.protect("sw1", "p1")
+  ledger.see(unit_b, [seen(95)])
+  ledger.confirm("sw1", "sw1")
+  expect ledger.status("sw-3west", "p1", day(97)) == :marked_elsewhere
+}
+
+test "once two names are joined, a mark blocks no other port" {
+  var ledger = quiet_for_90_days()
+  ledger.see(renamed, [seen(90), seen(95)])
+  ledger.protect("sw1", "p1")
+  traded = cabling.parse("old,new\np1,p2\np2,p1")
+  _ = ledger.replace_switch("sw1", "sw-3west", traded, false, day(95))
+  expect ledger.status("sw-3west", "p1", day(95)) == :ready(:notice)
+}

@@ -95,4 +95,17 @@ test "and on the hardware that replaces any of them" (events: Events, replaced: 
   cables = cabling.parse("old,new\np1,q1\np2,q2")
   _ = site.ledger.replace_switch(replaced.name, "new", cables, false, day(site.today))
   site.check("new", watched: "q1", idle: "q2")
+
+  // The names that are left still have the socket on record, until it's unmarked everywhere.
+  left = Name.all.filter(name => name != replaced)
+  for name in left {
+    if site.past.has(:mark) { expect site.status(name.name, "p1") is not :ready(_) }
+    expect site.status(name.name, "p2") == :ready(:trial)
+  }
+
+  for (name, port) in site.ledger.marks.keys() {
+    if Text(name) != replaced.name { site.ledger.unmark(Text(name), Text(port)) }
+  }
+
+  expect site.ledger.marked_sockets().is_empty()
 }
