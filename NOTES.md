@@ -43,7 +43,7 @@
 - If a port is marked under a switch's new name, nothing is proposed under the old name, even if the new one is a name that it has gone back to.
 - Until `replace` joins a switch's names, a port isn't proposed under one if it has had traffic or been canceled under another during its count, or its link is up there in an answer that's at least as new. Its count is kept until `replace`. Retiring the other name forgets what it showed.
 - A port that's marked under one name is blocked under the others, and no other port is. That reason comes after "held" and before "used". A release that it blocks is listed to be checked.
-- If one of two names that were exported side by side is replaced, the other's marks block the ports that those cables went to. If that's on other hardware, the other's traffic restarts them.
+- If just one of two names that were exported side by side is replaced, a marked socket is blocked in both its old port and its new one, until the other name is replaced or retired. If the cables went to other hardware, traffic under the other name restarts them.
 - If the new name is retired or replaced first, the closet where the serial was last seen stays held, and so is its successor's.
 - If other hardware takes one of a renamed switch's later names, and is then renamed itself, the hold follows that renaming too.
 - In a ledger from before renamings were tracked, a switch is taken to have first appeared when its oldest count began.

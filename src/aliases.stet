@@ -9,6 +9,15 @@ fn Ledger.records(self) -> List<read Switch> {
   records
 }
 
+fn positions_by_serial(records: [read Switch]) -> Map<NameKey, List<Size>> {
+  var positions = Map<NameKey, List<Size>>()
+  for position, switch in records {
+    positions.get_or_insert(key(switch.unit.serial), []).push(position)
+  }
+
+  positions
+}
+
 // Whether a port is marked under any name that its serial is on record under.
 pub spec fn Ledger.is_marked_by_any_name(self, unit: Unit, port_name: Str) -> Bool {
   opaque
@@ -42,6 +51,7 @@ pub fn Ledger.marked_sockets(self) -> Set<(NameKey, NameKey)> {
     sockets.extend(@sockets_marked_on(switch))
   }
 
+  @add_other_places(edit sockets)
   sockets
 }
 
@@ -62,31 +72,37 @@ fn Ledger.sockets_marked_on(self, switch: Switch) -> List<(NameKey, NameKey)> {
 
   (name, serial) = (key(switch.unit.name), key(switch.unit.serial))
   marked = switch.sockets.keys().filter(port_key => @marks.has((name, port_key)))
-  if marked.is_empty() { return [] }
-  marked.map(port_key => (serial, port_key)) + @heirs_beside(switch.stay(), marked)
+  marked.map(port_key => (serial, port_key))
 }
 
-// Where these ports' cables went, when names that were exported beside this one were replaced.
-fn Ledger.heirs_beside(self, stay: Stay, ports: [NameKey]) -> List<(NameKey, NameKey)> {
-  var heirs = List<(NameKey, NameKey)>()
+// If a switch is replaced under just one of the names that it had side by side, each socket is on
+// record twice: in its old place under the other name, and in its new one.
+fn Ledger.add_other_places(self, edit sockets: Set<(NameKey, NameKey)>) {
+  claim every socket in old sockets { sockets.has(socket) }
+
+  records = @records()
+  by_serial = positions_by_serial(records)
   for gone in @retired {
-    if gone.stay is some(left) and left.is_beside(stay) and gone.successor is some(successor) {
-      heirs += ports.filter_map(from => (key(successor.serial), try gone.routes.get(from)))
+    (some(stay), some(successor)) = (gone.stay, gone.successor) else continue
+    (old_serial, new_serial) = (key(gone.unit.serial), key(successor.serial))
+    left = by_serial.get(old_serial) else continue
+    if not left.any(at => records[at].stay().is_beside(stay) and not gone.went_to(records[at])) {
+      continue
+    }
+
+    for from, to in gone.routes {
+      places = [(old_serial, from), (new_serial, to)]
+      if places.any(place => sockets.has(place)) { sockets.extend(places) }
     }
   }
-
-  heirs
 }
 
 // The ports that have been in use under another name during their counts. Those counts are left
 // alone until `replace`.
 pub fn Ledger.ports_used_elsewhere(self) -> Set<(Unit, NameKey)> {
   records = @records()
-  var by_serial = Map<NameKey, List<Size>>(), ports = Set<(Unit, NameKey)>()
-  for position, switch in records {
-    by_serial.get_or_insert(key(switch.unit.serial), []).push(position)
-  }
-
+  by_serial = positions_by_serial(records)
+  var ports = Set<(Unit, NameKey)>()
   for own, switch in records {
     others = by_serial[key(switch.unit.serial)].filter(other => other != own)
     for port_key, socket in switch.sockets {
