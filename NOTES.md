@@ -1,6 +1,9 @@
 # Notes
 
 ## Open questions
+- **Should a replaced switch's repeat be skipped even if its counters have changed?** It is if it's dated after the `replace`. If it's dated before, its traffic still cancels the release, since the cable may have been there and rule 2 comes first.
+- **Should traffic that both of a switch's names saw block the one that's polled first?** It does, as across a renaming, since the other's count began later. The socket is still proposed under that other name. Comparing the two names' counters would lift the block.
+- **What should `replace` print if it joins two names that both had a socket on notice?** The new name's notice is called off, so it says to withdraw that, although the old name's notice goes on for the same socket. Keeping just one of them, and printing nothing, would be an exception to rule 8.
 
 ## Rules that must always hold
 1. Time that the counters can't vouch for never counts as quiet, and no time counts twice.
@@ -35,7 +38,7 @@
 - `mark` and `cancel` also call off the release of a port of the same name on a former switch of that name, and under the switch's other names. It's listed to be enabled under the names that it had there.
 - A port whose trial or release was called off is on the work list until a reading that isn't a repeat shows it enabled. That has to be taken after the command that called it off was run.
 - While a marked port is in no current export, nothing in its closet is proposed, since its cable may have moved. An export, `replace` or `unmark` ends that.
-- A marked port that has missed an export, as README.md defines it, is traced and holds what any missing one holds. That doesn't make a port unobserved, or list a switch to be checked. The other port may be on the same switch, or on one that has since lost its name. A whole switch is missing if each of its ports has missed an export or is too old.
+- A marked port that has missed an export, as README.md defines it, is traced and holds what any missing one holds. That doesn't make a port unobserved, or list a switch to be checked. The other port may be on the same switch, or on one that has since lost its name, and its reading before may have come by `replace`. A whole switch is missing if each of its ports has missed an export or is too old.
 - A switch has been renamed when its serial first appears under another name after its own last export. Names that are exported side by side with one serial aren't a renaming, though ports with the same serial and port name are one socket. A repeat under the old name doesn't count as its export.
 - A renamed switch's marked ports are missing at once, whatever the policy, and are traced under the old names. They hold the old closet, the closet where the serial is now, and the switch under each name in between. `replace` or `unmark` of the old name ends that, and so does an export of that serial under the old name, unless it's from before the renaming.
 - If a whole switch with a marked port is missing, it also holds each name that its serial has been exported under since, and the closets where that serial is now, even if the names overlapped.

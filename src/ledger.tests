@@ -503,3 +503,13 @@ test "once two names are joined, a mark blocks no other port" {
   _ = ledger.replace_switch("sw1", "sw-3west", traded, false, day(95))
   expect ledger.status("sw-3west", "p1", day(95)) == :ready(:notice)
 }
+
+test "a neighbor's reading that comes by replace shows that a marked port has missed an export" {
+  var ledger = quiet_for_90_days()
+  ledger.protect("sw1", "p1")
+  ledger.see(Unit { ..unit_b, name: "sw2" }, [seen(90)])
+  ledger.see(Unit { ..unit_b, name: "sw3" }, [seen(97)])
+  expect ledger.status("sw1", "p2", day(97)) == :ready(:notice)
+  ledger.confirm("sw2", "sw3")
+  expect ledger.status("sw1", "p2", day(97)) == :held
+}
