@@ -24,6 +24,8 @@ pub data Count {
   called_off_on: Int? = none,  // While it has to be enabled.
 }
 
+pub data Answer { on: Int, uptime: Int }
+
 pub data Model {
   counts: List<Count>,
   marked_ports: Set<Text> = Set(),
@@ -31,6 +33,7 @@ pub data Model {
   uptime: Int = 100,
   answered_on: Int = 0,   // The latest export that wasn't a repeat.
   differed_on: Int = -1,  // The export before that one.
+  earlier_answers: List<Answer> = [],
 }
 
 pub fn Model.start_over(edit self, cable: Size, today: Int) {
@@ -44,6 +47,7 @@ pub fn Model.start_over(edit self, cable: Size, today: Int) {
 // Traffic restarts a count, and an enabled port its shutdown, whether the export comes on time,
 // late or for a second time.
 pub fn Model.add(edit self, export: Export, today: Int, is_new_switch: Bool = false) {
+  is_reset = @is_reset_since_answer(export)
   if export.on > @exported_on {
     @add_newest(export, is_new_switch)
   } else if export.on - export.booted_on == @uptime and export.on > @differed_on {
@@ -51,7 +55,9 @@ pub fn Model.add(edit self, export: Export, today: Int, is_new_switch: Bool = fa
   }
 
   for cable, sighting in export.cables {
-    if sighting.last_frame_on is some(on) and on >= @counts[cable].began_on {
+    began_on = @counts[cable].began_on
+    if sighting.last_frame_on is some(on)
+        and (on >= began_on or (is_reset and export.on > began_on)) {
       @start_over(cable, today)
     }
 
@@ -60,6 +66,13 @@ pub fn Model.add(edit self, export: Export, today: Int, is_new_switch: Bool = fa
       count.shut_since = @exported_on
     }
   }
+}
+
+// Whether an export isn't a repeat, and its counters were zeroed after the true answer before it.
+fn Model.is_reset_since_answer(self, export: Export) -> Bool {
+  answers = @earlier_answers + [Answer { on: @answered_on, uptime: @uptime }]
+  before = answers.last_where(answer => answer.on < export.on) else return false
+  export.on - export.booted_on != before.uptime and export.zeroed_on > before.on
 }
 
 fn Model.add_newest(edit self, export: Export, is_new_switch: Bool) {
@@ -82,6 +95,7 @@ fn Model.add_newest(edit self, export: Export, is_new_switch: Bool) {
   }
 
   if not is_repeat {
+    @earlier_answers.push(Answer { on: @answered_on, uptime: @uptime })
     @differed_on = @exported_on
     @answered_on = export.on
   }

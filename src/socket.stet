@@ -167,8 +167,9 @@ pub fn Socket.observe(edit self, next: Reading, max_gap: Duration, now: Moment) 
     return :judged(:traffic)
   }
 
-  // Counters that were zero have nothing to climb back to.
-  if not is_repeat and verdict is not :quiet and not last.counters.are_zero() {
+  // A count that began with its counters at zero has nothing for them to climb back to.
+  is_vouched_for = verdict is :quiet and since_answer.from == last.at
+  if not is_repeat and not is_vouched_for and not @history.first.counters.are_zero() {
     @keep_lapse(since_answer, [next])
   }
 

@@ -238,3 +238,13 @@ test "a late export cancels the release of its own cable, wherever that has gone
   expect steps_after([:steady_week, :hidden_frame(0), swap, swap, :late_import(is_oldest: true)])
     == [[], [4, 6], [4, 6]]
 }
+
+test "traffic that's first seen in a repeat restarts the count again at the next true answer" {
+  expect play([:hidden_frame(0), :restart, :frame(0), :steady_week]).model.counts[0].began_on == 6
+}
+
+test "so it does if that answer comes late, after a restart" {
+  swap = Event.swap(:hardware(:rotated, keeps_name: false), :frame(1))
+  world = play([:hidden_frame(0), swap, :hidden_frame(0), :export, :late_import(is_oldest: false)])
+  expect world.model.counts[1].quiet.is_empty()
+}
