@@ -172,7 +172,12 @@ fn World.swap(edit self, successor: Successor, meanwhile: Meanwhile) {
   keeps_name = @unit.name == old_name
   if meanwhile is :mark(cable) {
     _ = @ledger.mark(@unit.name, @ports[cable], :emergency, day(@today))
-    if keeps_name { @model.marked_ports.add(@ports[cable]) }
+
+    // The mark reaches the old switch's port at once, if they share a name or a serial.
+    if keeps_name or successor is :renamed {
+      @model.marked_ports.add(@ports[cable])
+      @model.call_off_marked(@today)
+    }
   }
 
   var cabling = Cabling {}
@@ -247,4 +252,10 @@ test "so it does if that answer comes late, after a restart" {
   swap = Event.swap(:hardware(:rotated, keeps_name: false), :frame(1))
   world = play([:hidden_frame(0), swap, :hidden_frame(0), :export, :late_import(is_oldest: false)])
   expect world.model.counts[1].quiet.is_empty()
+}
+
+test "a late export restarts a count that a mark began on the old switch" {
+  swap = Event.swap(:hardware(:rotated, keeps_name: true), :mark(1))
+  world = play([:steady_week, :frame(2), :delayed_export, swap, :export, :late_import(true)])
+  expect world.model.counts[2].quiet.is_empty()
 }
