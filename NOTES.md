@@ -1,9 +1,8 @@
 # Notes
 
 ## Open questions
-- **Should a replaced switch's repeat be skipped even if its counters have changed?** It is if it's dated after the `replace`. If it's dated before, its traffic still cancels the release, since the cable may have been there and rule 2 comes first.
-- **Should traffic that both of a switch's names saw block the one that's polled first?** It does, as across a renaming, since the other's count began later. The socket is still proposed under that other name. Comparing the two names' counters would lift the block.
-- **What should `replace` print if it joins two names that both had a socket on notice?** The new name's notice is called off, so it says to withdraw that, although the old name's notice goes on for the same socket. Keeping just one of them, and printing nothing, would be an exception to rule 8.
+- **Should a switch's names share their labels before `replace` joins them?** They don't, since a new name has none. Changing a filled part under one name calls off a notice under the others, because of rule 9. But a name's first label only fills in blanks, so it cancels nothing even if it disagrees with the other name's, and each name's steps go by its own label.
+- **Which label should a `CANCELED` line have if the port was relabeled after it was released?** It has the new one. The release goes on under that, as a notice does when a blank is filled in.
 
 ## Rules that must always hold
 1. Time that the counters can't vouch for never counts as quiet, and no time counts twice.
@@ -14,6 +13,9 @@
 6. A command that fails or is interrupted leaves the evidence whole: all of its change is saved, or none.
 7. No equipment is ever changed.
 8. `replace` never calls off a release silently. A port that it's told to drop is just forgotten.
+9. No port goes on trial or is released on a notice that was given for another socket, room or department.
+10. A label follows its cable through `replace`, and never lands on another.
+11. `apply` records all of its steps or none, and only those that the single commands would allow. An unedited work list always applies, if neither the ledger nor the time has changed.
 
 ## Other rules
 - Time that can't be vouched for pauses the count, so the quiet periods on both sides of it add up.
@@ -44,7 +46,7 @@
 - If a whole switch with a marked port is missing, it also holds each name that its serial has been exported under since, and the closets where that serial is now, even if the names overlapped.
 - Going back to an earlier name is a renaming too, if that name wasn't exported at all while the switch had the other.
 - If a port is marked under a switch's new name, nothing is proposed under the old name, even if the new one is a name that it has gone back to.
-- Until `replace` joins a switch's names, a port isn't proposed under one if it has had traffic or been canceled under another during its count, or its link is up there in an answer that's at least as new. Its count is kept until `replace`. Retiring the other name forgets what it showed.
+- Until `replace` joins a switch's names, a port isn't proposed under one if it has had traffic or been canceled under another during its count, or its link is up there in an answer that's at least as new. Its count is kept until `replace`. Retiring the other name forgets what it showed. Traffic that both names saw blocks the one that's polled first.
 - A port that's marked under one name is blocked under the others, and no other port is. That reason comes after "held" and before "used". A release that it blocks is listed to be checked.
 - If just one of two names that were exported side by side is replaced, a marked socket is blocked in both its old port and its new one, until the other name is replaced or retired. If the cables went to other hardware, traffic under the other name restarts them.
 - If the new name is retired or replaced first, the closet where the serial was last seen stays held, and so is its successor's.
@@ -52,8 +54,12 @@
 - In a ledger from before renamings were tracked, a switch is taken to have first appeared when its oldest count began.
 - A switch with a new serial, name or closet starts with no evidence until `replace` is run. If old and new were exported side by side, the new one's quiet time up to then is dropped.
 - `replace` also restarts a port that was used on a switch in between: one whose last export falls between the old and the new, and that's tied to them by names or serials. A late export of that switch restarts the port when that switch is replaced too.
-- After its other lines, `replace` prints a `CANCELED` line for each release that it calls off, with the new names and in the work list's order. A port that gets a cable always loses a release of its own, and that line comes second.
+- After its other lines, `replace` prints a `CANCELED` line for each release that it calls off, with the new names and in the work list's order. A port that gets a cable always loses a release of its own, and that line comes second. It says to withdraw the notice even if the old name's notice goes on for the same socket.
 - A mark stays on its switch's and port's names whatever the hardware. So if `replace` moves a marked cable to another port under the same switch name, both ports are marked.
 - A switch with a marked port can't be retired. If several had one name, `replace` takes the newest of the former ones, and `retire` the oldest. With a new name, `replace` takes the newest former one with that name's serial, and is refused if none has it or the present one does.
 - A command that names several ports changes all of them or none. Names are matched in any case.
 - A new policy applies to pending releases too, but a new longest gap applies only to later imports.
+- A row that changes or blanks a filled part of a label also calls off the socket's notice or trial under its switch's other names, unless the new label has each filled part of the one there. Those names keep their labels, and each gets a `CANCELED` line after the row's own.
+- `label` refuses a blank switch or port, and a port that's listed twice even if it's unknown. Spaces around a cell are dropped. An `UNKNOWN` line has the file's spelling, and a `CANCELED` line the exports'.
+- `--department` leaves out the tasks for whole switches. It knows the labels of a former switch until that's replaced or retired, and refuses a blank name.
+- `apply` matches actions in any case, compares just the label columns that the file has, and reads only the action of a row that it skips. It takes off the `'` that `worklist --csv` puts before what a spreadsheet would run as a formula.
