@@ -1,10 +1,11 @@
 // Everything that's remembered between runs, and the changes that can be made to it. A change that
 // fails may be half made, so its ledger is dropped and not saved.
-part aliases, holds, imports, replacement, proofs/holds, proofs/imports
+part aliases, holds, imports, labeling, replacement, proofs/holds, proofs/imports
 
 import bytes { Bytes }
 import ./cabling { Cabling }
 import ./exports { Snapshot, Unit }
+import ./labels { LabeledPort }
 import ./names { NameKey, key, sort_key }
 import ./policy { Policy, days }
 import ./polling { Rounds }

@@ -4,6 +4,7 @@ import io
 import system
 import ./cabling { Cabling }
 import ./exports
+import ./labels
 import ./ledger { Ledger, Refusal }
 import ./policy { Days, Policy }
 import ./reports
@@ -23,6 +24,7 @@ data Options {
 
 type Command =
   | add(files: Files)  // add the readings in CSV exports
+  | label(file: cli.File)  // give ports the socket, room and department in CSV cabling records
   | worklist(WorklistOptions)  // print what to do in each closet
   | summary  // count the recoverable ports in each closet
   | show(switch: Text, port: Text)  // print the evidence about a port
@@ -85,6 +87,12 @@ fn run(options: Options) -> Text {
         may_create: true,
         (edit ledger) => reports.receipt(ledger.add_snapshots(snapshots, now)),
       )
+    }
+    :label(file) => {
+      ports = read_csv(file, labels.parse)
+      storage.change(path, may_create: false, (edit ledger) => {
+        reports.labeling(ledger.label_ports(ports))
+      })
     }
     :worklist(wanted) => worklist.report(storage.load(path), now, wanted.closet, wanted.csv)
     :summary => survey.summary(storage.load(path), now)

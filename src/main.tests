@@ -500,6 +500,47 @@ test "the policy is remembered, and a stricter one applies to pending releases" 
   })
 }
 
+// Each row is "switch,port,socket,room,department".
+fn write_records(records: [Str]) {
+  write_file("records.csv", "switch,port,socket,room,department\n{records.join("\n")}\n")
+}
+
+fn label(on: Int, records: [Str]) -> Text {
+  write_records(records)
+  output(on, "label records.csv")
+}
+
+fn shown_label(on: Int, port: Str) -> Text? {
+  shown = output(on, "show {port}")
+  "{(try shown.lines()[1].strip_prefix("Label")).trim()}"
+}
+
+test "each row replaces or clears its port's whole label, and no other" with scenarios {
+  with_tool(() => {
+    _ = feed(0, ["p1,down,5", "p2,down,5", "p3,down,5"])
+    expect label(0, [
+      "sw1,p1,W11,301,Lab", "sw1,P9,,,", "SW1,P2, W12 ,,lab", "sw9,p1,W9,,", "sw1,p3,W13,,",
+    ]) == "Labels set: 3. Labels cleared: 0.\nUNKNOWN: sw1 P9\nUNKNOWN: sw9 p1\n"
+    expect shown_label(0, "sw1 p1") == "W11, 301, Lab"
+    expect label(0, ["sw1,p1,,302,", "sw1,p3,, ,"]) == "Labels set: 1. Labels cleared: 1.\n"
+    expect shown_label(0, "sw1 p1") == "302"
+    expect shown_label(0, "sw1 p2") == "W12, lab"
+    expect shown_label(0, "sw1 p3") is none
+  })
+}
+
+test "one bad row refuses all of the cabling records" with scenarios {
+  with_tool(() => {
+    _ = feed(0, ["p1,down,5", "p2,down,5"])
+    write_records(["sw1,p1,W11,,", "SW1,P1,W11,,"])
+    expect refusal(0, "label records.csv") == `records.csv: line 3: "port" is listed twice`
+    write_records(["sw1,p1,W11,,", "sw9,p2,,3\u{1b}01,"])
+    expect refusal(0, "label records.csv") == `records.csv: line 3: "room" has a control character`
+    write_file("records.csv", "switch,port,socket,room\n")
+    expect refusal(0, "label records.csv") == `records.csv: line 1: there's no column "department"`
+  })
+}
+
 test "one bad export stops the whole import" with scenarios {
   with_tool(() => {
     _ = feed(0, ["p1,down,5"])
@@ -559,6 +600,18 @@ test "an older ledger knows of its ports' repeats, but not a replaced switch's" 
   })
 }
 
+// sw1 p1 was put on notice on day 90, and last read on day 104.
+const without_labels: [u8] = embed "golden/without_labels.bin"
+
+test "a ledger from before labels opens with none" with scenarios {
+  with_tool(() => {
+    write_file("quietports.ledger", without_labels)
+    expect shown_label(104, "sw1 p1") is none
+    expect label(104, ["sw1,p1,W11,301,Lab"]) == "Labels set: 1. Labels cleared: 0.\n"
+    expect output(104, "trial sw1 p1").starts_with("sw1 p1 is on trial.")
+  })
+}
+
 test "whatever fails, an import is saved whole or not at all" with scenarios {
   with_tool(() => {
     _ = feed(0, ["p1,down,5"])
@@ -571,7 +624,9 @@ test "so is every other change" with scenarios {
   with_tool(() => {
     feed_90_days(["p1,down,5", "p2,down,5"])
     _ = feed(90, ["p1,down,0", "p2,down,0"], "3W,sw2,B")
+    write_records(["sw1,p1,W11,,", "sw1,p2,W12,,"])
     command = each(
+      "label records.csv",
       "mark uplink sw1 p1 p2",
       "notice sw1 p1 p2",
       "replace sw1 sw2",

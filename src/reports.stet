@@ -1,7 +1,7 @@
 // What the commands print.
 import unicode
 import ./history { Origin }
-import ./ledger { Cancellation, Handover, Ledger }
+import ./ledger { Cancellation, Handover, Labeling, Ledger }
 import ./policy { Policy }
 import ./socket { Outcome }
 import ./switch { Alert, Receipt }
@@ -54,6 +54,17 @@ pub fn handover(done: Handover) -> Text {
   text
 }
 
+pub fn labeling(done: Labeling) -> Text {
+  var text = "Labels set: {done.set}. Labels cleared: {done.cleared}.\n"
+  for alert in done.alerts {
+    text += match alert {
+      :unknown(switch_name, port_name) => "UNKNOWN: {switch_name} {port_name}\n"
+    }
+  }
+
+  text
+}
+
 // All the evidence about one port.
 pub fn evidence(ledger: Ledger, switch_name: Str, port_name: Str, now: Moment) -> Text {
   switch = ledger.switch_named(switch_name)
@@ -73,6 +84,7 @@ pub fn evidence(ledger: Ledger, switch_name: Str, port_name: Str, now: Moment) -
     ["Not vouched for", wording.whole_days(latest.at - history.first.at - history.quiet())],
     ["Proven quiet", wording.whole_days(history.quiet())],
   ]
+  if not socket.label.is_blank() { rows.insert(1, ["Label", socket.label.text()]) }
   for period in history.periods {
     if period.from < period.to {
       rows.push(["", "{wording.moment(period.from)} to {wording.moment(period.to)}"])

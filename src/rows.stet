@@ -33,8 +33,13 @@ pub fn Row.cell(self, column: Str) -> Str {
 }
 
 pub fn Row.name(self, column: Str) -> Text {
-  text = @cell(column)
+  text = @printable(column)
   if text.is_empty() { fail @bad_cell(column, "is blank") }
+  text
+}
+
+pub fn Row.printable(self, column: Str) -> Text {
+  text = @cell(column)
   for char in text.chars {
     if char.is_unsafe_to_print() { fail @bad_cell(column, "has a control character") }
   }

@@ -1,6 +1,7 @@
 // One switch port, and its way through notice, trial shutdown and release.
 import bytes { Bytes }
 import ./history { History, Origin }
+import ./labels { Label }
 import ./lapse { Lapse }
 import ./policy { Policy, days }
 import ./reading { Counters, Reading, Verdict, clock_tolerance }
@@ -28,6 +29,7 @@ pub type Socket {
   called_off_at: Moment? = none,
   // Those in this count. A reading that comes late, or under another name, may show traffic in one.
   lapses: List<Lapse> = [],
+  pub readonly label: Label = Label {},
 }
   claim if @repeats_from is some(first) { first <= @history.latest.at }
 
@@ -38,6 +40,9 @@ pub type Socket {
   claim every method except [observe] {
     if (old self).may_be_shut_down() { @may_be_shut_down() }
   }
+
+  // Traffic, marks, steps and cancellations leave the label alone.
+  claim every method except [relabel] { @label == old @label }
 
 pub Socket is Bytes
 
@@ -266,6 +271,8 @@ pub fn Socket.cancel_release(edit self, now: Moment) -> Stage? {
   @start_over(:canceled, now)
   was
 }
+
+pub fn Socket.relabel(edit self, label: Label) { @label = label }
 
 fn Socket.call_off(edit self, now: Moment) {
   if @stage is :on_trial(_) | :released(_) {

@@ -1,0 +1,22 @@
+// Gives ports the labels in the cabling records.
+part of ledger
+
+// What a file of cabling records did. It counts rows.
+pub data Labeling { set: Int = 0, cleared: Int = 0, alerts: List<LabelAlert> = [] }
+
+pub type LabelAlert = unknown(switch_name: Text, port_name: Text)
+
+pub fn Ledger.label_ports(edit self, ports: [LabeledPort]) -> Labeling {
+  var done = Labeling {}
+  for LabeledPort { switch_name, port_name, label } in ports {
+    if edit @switches.get(key(switch_name)) is some(switch)
+        and edit switch.sockets.get(key(port_name)) is some(socket) {
+      socket.relabel(label)
+      if label.is_blank() { done.cleared += 1 } else { done.set += 1 }
+    } else {
+      done.alerts.push(:unknown(switch_name, port_name))
+    }
+  }
+
+  done
+}

@@ -1,0 +1,35 @@
+// Where a port's cable comes out of the wall and whose it is, as the cabling records say.
+import ./names { NameKey, key }
+import ./rows
+
+// Any part may be blank. A port with no label has three blanks.
+pub data Label { socket: Text = "", room: Text = "", department: Text = "" }
+
+pub fn Label.parts(self) -> List<Text> { [@socket, @room, @department] }
+
+pub fn Label.is_blank(self) -> Bool { self == Label {} }
+
+pub fn Label.text(self) -> Text { @parts().filter(part => not part.is_empty()).join(", ") }
+
+// One row of the cabling records.
+pub data LabeledPort { switch_name: Text, port_name: Text, label: Label }
+
+pub fn parse(text: Str) -> List<LabeledPort> {
+  var ports = List<LabeledPort>(), listed = Set<(NameKey, NameKey)>()
+  rows.each_row(text, ["switch", "port", "socket", "room", "department"], row => {
+    (switch_name, port_name) = (row.name("switch"), row.name("port"))
+    if not listed.add((key(switch_name), key(port_name))) {
+      fail row.bad_cell("port", "is listed twice")
+    }
+
+    label = Label {
+      socket: row.printable("socket"),
+      room: row.printable("room"),
+      department: row.printable("department"),
+    }
+
+    ports.push(LabeledPort { switch_name, port_name, label })
+  })
+
+  ports
+}
