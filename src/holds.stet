@@ -1,7 +1,7 @@
 // Marked ports that can't be accounted for, and the proposals that they hold.
 part of ledger
 
-pub data MarkedPort { unit: Unit, name: Text, mark: Mark }
+pub data MarkedPort { unit: Unit, name: Text, mark: Mark, label: Label }
 
 pub type Holds {
   // The marked ports that have dropped out of the exports or missed one, or whose switch has been
@@ -272,6 +272,7 @@ fn Ledger.marked_ports(
       unit: switch.unit,
       name: socket.name,
       mark: try @mark_of(switch.unit.name, socket.name),
+      label: socket.label,
     }
   })
 }

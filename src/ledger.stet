@@ -5,7 +5,7 @@ part aliases, holds, imports, labeling, replacement, proofs/holds, proofs/import
 import bytes { Bytes }
 import ./cabling { Cabling }
 import ./exports { Snapshot, Unit }
-import ./labels { LabeledPort }
+import ./labels { Label, LabeledPort }
 import ./names { NameKey, key, sort_key }
 import ./policy { Policy, days }
 import ./polling { Rounds }

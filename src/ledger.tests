@@ -105,7 +105,7 @@ fn Ledger.held_closets(self) -> Text {
 test "a renaming holds the old closet and the serial's present one at once" {
   var ledger = just_renamed()
   expect ledger.holds(day(91)).missing
-    == [MarkedPort { unit: unit_a, name: "p1", mark: :emergency }]
+    == [MarkedPort { unit: unit_a, name: "p1", mark: :emergency, label: Label {} }]
   expect ledger.held_closets() == "3W 3-West"
   ledger.see(Unit { closet: "4E", name: each("sw-3west", "sw-4e"), serial: "A" }, [seen(92)])
   expect ledger.held_closets() == "3W 4E"

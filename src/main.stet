@@ -133,7 +133,7 @@ fn run(options: Options) -> Text {
 fn advance(path: Path, switch: Str, ports: [Text], step: Step, now: Moment) -> Text {
   change_each(path, ports, (edit ledger, port) => {
     ledger.advance(switch, port, step, now)
-    "{switch} {port} {wording.step_taken(step)}"
+    wording.step_taken(switch, port, step, ledger.socket_named(switch, port).label)
   })
 }
 

@@ -174,9 +174,9 @@ test "the work list has each closet's tasks, in order" with scenarios {
 
       """
     expect output(151, "worklist --closet 3w --csv").lines() == [
-      "closet,action,switch,port,reason",
-      "3W,trace,sw1,p5,emergency port in no current export: this holds the closet's proposals",
-      `3W,check,sw1,,"last seen 2026-05-21 00:00 UTC: export, replace or retire it"`,
+      "closet,action,switch,port,reason,socket,room,department",
+      "3W,trace,sw1,p5,emergency port in no current export: this holds the closet's proposals,,,",
+      `3W,check,sw1,,"last seen 2026-05-21 00:00 UTC: export, replace or retire it",,,`,
     ]
     expect refusal(140, "worklist --closet 9Z") == "there's no closet named 9Z"
   })
@@ -538,6 +538,36 @@ test "one bad row refuses all of the cabling records" with scenarios {
     expect refusal(0, "label records.csv") == `records.csv: line 3: "room" has a control character`
     write_file("records.csv", "switch,port,socket,room\n")
     expect refusal(0, "label records.csv") == `records.csv: line 1: there's no column "department"`
+  })
+}
+
+test "a port's label ends each step's line, and the one that cancels its release" with scenarios {
+  with_tool(() => {
+    feed_90_days(["p1,down,5"])
+    _ = label(90, ["sw1,p1,W11,,Lab"])
+    expect output(90, "worklist") == "Closet 3W\n  notice  sw1  p1  quiet for 90 days [W11, Lab]\n"
+    expect output(90, "notice sw1 p1").ends_with("tell the department. [W11, Lab]\n")
+    _ = feed(104, ["p1,down,5"])
+    expect output(104, "trial sw1 p1").ends_with("that shows that. [W11, Lab]\n")
+    for on in [105, 135] { _ = feed(on, ["p1,disabled,5"]) }
+    expect output(135, "release sw1 p1").ends_with("can be removed. [W11, Lab]\n")
+    expect feed(each(120, 136), ["p1,up,6"]).ends_with("enabled and patched. [W11, Lab]\n")
+  })
+}
+
+test "a former switch's tasks keep their labels, and its successor has none" with scenarios {
+  with_tool(() => {
+    set_up_hospital()
+    _ = label(140, ["sw2,p3,W23,,ICU"])
+    expect output(140, "mark emergency sw2 p3").ends_with("enabled and patched.\n")
+    (closet, name, serial) = each(("10-East", "sw2", "B"), ("10E", "sw9", "B"), ("10E", "sw2", "Z"))
+    _ = feed(141, ["p3,disabled,0"], unit: "{closet},{name},{serial}")
+    expect shown_label(141, "{name} p3") is none
+    _ = label(141, ["{name},p3,W99,,Lab"])
+    expect output(141, "worklist --csv").lines().filter(line => line.contains(",p3,")) == [
+      "10E,enable,sw2,p3,its release was called off: make sure that it's enabled and patched,W23,,ICU",
+      "10E,trace,sw2,p3,emergency port in no current export: this holds the closet's proposals,W23,,ICU",
+    ]
   })
 }
 

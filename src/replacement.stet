@@ -64,8 +64,8 @@ pub data Handover {
   canceled: List<Cancellation>,
 }
 
-// A release that was called off, by its port on the new switch.
-pub data Cancellation { port_name: Text, was: Stage }
+// A release that was called off, by its port on the new switch, with the label that it was under.
+pub data Cancellation { port_name: Text, was: Stage, label: Label }
 
 // Moves each port's mark, count and stage to where its cable went. The two names are the same if
 // the new switch took the old one's. With `may_drop`, an unmarked port needn't have a new place.
@@ -140,10 +140,10 @@ pub fn Ledger.replace_switch(
 }
 
 // Whether a port's release, if it had one, either goes on or is listed.
-spec fn tells_of(canceled: [Cancellation], was: Stage, socket: Socket) -> Bool {
-  was is :watching
-    or socket.stage == was
-    or canceled.has(Cancellation { port_name: socket.name, was })
+spec fn tells_of(canceled: [Cancellation], was: Socket, socket: Socket) -> Bool {
+  was.stage is :watching
+    or socket.stage == was.stage
+    or canceled.has(Cancellation { port_name: socket.name, was: was.stage, label: was.label })
 }
 
 spec fn tells_of_carried(
@@ -154,14 +154,14 @@ spec fn tells_of_carried(
 ) -> Bool {
   every from, was in earlier.sockets {
     if routes.get(from) is some(to) and current.sockets.get(to) is some(socket) {
-      tells_of(canceled, was.stage, socket)
+      tells_of(canceled, was, socket)
     }
   }
 }
 
 spec fn tells_of_own(canceled: [Cancellation], incoming: Switch, current: Switch) -> Bool {
   every port_key, was in incoming.sockets {
-    current.sockets.get(port_key) is some(socket) and tells_of(canceled, was.stage, socket)
+    current.sockets.get(port_key) is some(socket) and tells_of(canceled, was, socket)
   }
 }
 
@@ -179,7 +179,7 @@ fn cancellations(
   carried = earlier.sockets.filter_map((from, was) => {
     socket = current.sockets[try routes.get(from)]
     if was.stage is :watching or socket.stage == was.stage { return none }
-    Cancellation { port_name: socket.name, was: was.stage }
+    Cancellation { port_name: socket.name, was: was.stage, label: was.label }
   })
 
   // A port that gets a cable loses its own release, even if the cable's is just like it.
@@ -188,7 +188,7 @@ fn cancellations(
     socket = current.sockets[port_key]
     goes_on = socket.stage == was.stage and not recabled.has(port_key)
     if was.stage is :watching or goes_on { return none }
-    Cancellation { port_name: socket.name, was: was.stage }
+    Cancellation { port_name: socket.name, was: was.stage, label: was.label }
   })
 
   (carried + own).sorted_by(canceled => sort_key(canceled.port_name))

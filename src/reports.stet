@@ -1,9 +1,11 @@
 // What the commands print.
 import unicode
+import ./exports { Unit }
 import ./history { Origin }
+import ./labels { Label }
 import ./ledger { Cancellation, Handover, Labeling, Ledger }
 import ./policy { Policy }
-import ./socket { Outcome }
+import ./socket { Outcome, Stage }
 import ./switch { Alert, Receipt }
 import ./wording
 
@@ -33,11 +35,17 @@ table describe_outcome(outcome: Outcome) -> Str {
 
 fn describe_alert(alert: Alert) -> Text {
   match alert {
-    :canceled(unit, port_name, was) =>
-      "CANCELED: {unit.name} {port_name} in {unit.closet} had traffic.{wording.undoing(was)}"
+    :canceled(unit, port_name, was, label) =>
+      canceled_line(unit, port_name, " had traffic", was, label)
     :changed_unit(was, now) => "CHANGED: {wording.unit(was)} is now {wording.unit(now)}. "
       + "If it has the same cables, `replace` carries the evidence over."
   }
+}
+
+fn canceled_line(unit: Unit, port_name: Str, cause: Str, was: Stage, label: Label) -> Text {
+  "CANCELED: {unit.name} {port_name} in {unit.closet}{cause}."
+    + wording.undoing(was)
+    + wording.label(label)
 }
 
 pub fn handover(done: Handover) -> Text {
@@ -47,8 +55,8 @@ pub fn handover(done: Handover) -> Text {
     text += "{marked.unit.name} {marked.name} is marked {marked.mark.name}.\n"
   }
 
-  for Cancellation { port_name, was } in done.canceled {
-    text += "CANCELED: {done.to.name} {port_name} in {done.to.closet}.{wording.undoing(was)}\n"
+  for Cancellation { port_name, was, label } in done.canceled {
+    text += "{canceled_line(done.to, port_name, "", was, label)}\n"
   }
 
   text

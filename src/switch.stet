@@ -1,6 +1,7 @@
 // One switch and its ports.
 import bytes { Bytes }
 import ./exports { Snapshot, Unit }
+import ./labels { Label }
 import ./names { NameKey, key }
 import ./renaming { Span, Stay, Trail }
 import ./socket { Outcome, Socket, Stage }
@@ -66,7 +67,7 @@ pub fn Switch.prune_absences(edit self, trails: Map<NameKey, Trail>) {
 
 // Something in an import that an administrator has to act on.
 pub type Alert =
-  | canceled(unit: Unit, port_name: Text, was: Stage)
+  | canceled(unit: Unit, port_name: Text, was: Stage, label: Label)
   | changed_unit(was: Unit, now: Unit)
 
 // What an import did.
@@ -79,7 +80,9 @@ pub data Receipt {
 
 pub fn Receipt.record(edit self, outcome: Outcome, unit: Unit, socket: Socket, was: Stage) {
   @outcomes.increment(outcome)
-  if socket.stage != was { @alerts.push(:canceled(unit, socket.name, was)) }
+  if socket.stage != was {
+    @alerts.push(:canceled(unit, socket.name, was, socket.label))
+  }
 }
 
 pub spec fn Switch.descends_from(self, before: Switch) -> Bool {

@@ -1,6 +1,7 @@
 // How times, switches and stages are put into words.
 import time
 import ./exports { Unit }
+import ./labels { Label }
 import ./socket { Stage, Status, Step }
 
 pub fn moment(at: Moment) -> Text {
@@ -33,6 +34,11 @@ pub fn undoing(was: Stage) -> Text {
   }
 }
 
+// The end of a line about a port.
+pub fn label(shown: Label) -> Text {
+  if shown.is_blank() { "" } else { " [{shown.text()}]" }
+}
+
 pub fn status(current: Status) -> Text {
   match current {
     :marked(mark) => "marked {mark.name}"
@@ -51,7 +57,11 @@ pub fn status(current: Status) -> Text {
   }
 }
 
-pub table step_taken(step: Step) -> Str {
+pub fn step_taken(switch_name: Str, port_name: Str, step: Step, under: Label) -> Text {
+  "{switch_name} {port_name} {describe_step(step)}{label(under)}"
+}
+
+table describe_step(step: Step) -> Str {
   :notice  => "is on notice. Tag its socket and tell the department."
   :trial   => "is on trial. Shut it down: the trial counts from the first export that shows that."
   :release => "is released. Its cable can be removed."

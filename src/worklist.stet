@@ -2,9 +2,10 @@
 import csv
 import unicode
 import ./exports { Unit }
+import ./labels { Label }
 import ./ledger { Ledger, Refusal }
 import ./names { key, sort_key }
-import ./socket { Step }
+import ./socket { Socket, Step }
 import ./survey { Finding }
 import ./switch { Switch }
 import ./wording
@@ -21,8 +22,8 @@ table Action | text: Str   | is_proposal: Bool {
   release    | "release"   | true
 }
 
-// A task for a whole switch has no port.
-data Task { action: Action, unit: Unit, port_name: Text, reason: Text }
+// A task for a whole switch has no port, and no label.
+data Task { action: Action, unit: Unit, port_name: Text, reason: Text, label: Label = Label {} }
 
 fn tasks(ledger: Ledger, now: Moment) -> List<Task> {
   // A marked port is never proposed.
@@ -60,15 +61,15 @@ fn tasks(ledger: Ledger, now: Moment) -> List<Task> {
     invariant every done in found[..position] { lists_work_on(list, ledger, done, now) }
 
     if task_for(finding) is some(task) { list.push(task) }
-    if finding.socket.needs_enabling { list.push(enabling(finding.unit, finding.socket.name)) }
+    if finding.socket.needs_enabling { list.push(enabling(finding.unit, finding.socket)) }
   }
 
   list
 }
 
-fn enabling(unit: Unit, port_name: Str) -> Task {
+fn enabling(unit: Unit, socket: Socket) -> Task {
   reason = "its release was called off: make sure that it's enabled and patched"
-  Task { action: :enable, unit, port_name, reason }
+  Task { action: :enable, unit, port_name: socket.name, reason, label: socket.label }
 }
 
 fn enabling_on(switches: [Switch]) -> List<Task> {
@@ -76,7 +77,7 @@ fn enabling_on(switches: [Switch]) -> List<Task> {
   claim every switch in switches { lists_enabling(result, switch) }
 
   switches.flat_map(switch => switch.sockets.filter_map((_, socket) => {
-    if socket.needs_enabling { enabling(switch.unit, socket.name) } else { none }
+    if socket.needs_enabling { enabling(switch.unit, socket) } else { none }
   }))
 }
 
@@ -148,7 +149,7 @@ fn task_for(finding: Finding) -> Task? {
     :marked(_) | :released | :waiting(_, _) | :held => return none
   }
 
-  Task { action, unit: finding.unit, port_name: socket.name, reason }
+  Task { action, unit: finding.unit, port_name: socket.name, reason, label: socket.label }
 }
 
 fn missing_equipment(ledger: Ledger, now: Moment) -> List<Task> {
@@ -166,7 +167,13 @@ fn missing_equipment(ledger: Ledger, now: Moment) -> List<Task> {
   var list = List<Task>()
   for lost in ledger.holds(now).missing {
     reason = "{lost.mark.name} port in no current export: this holds the closet's proposals"
-    list.push(Task { action: :trace, unit: lost.unit, port_name: lost.name, reason })
+    list.push(Task {
+      action: :trace,
+      unit: lost.unit,
+      port_name: lost.name,
+      reason,
+      label: lost.label,
+    })
   }
 
   for switch in ledger.outgoing {
@@ -205,13 +212,13 @@ pub fn report(ledger: Ledger, now: Moment, closet: Text?, as_csv: Bool) -> Text 
   if as_csv { spreadsheet(list) } else { by_closet(list) }
 }
 
-fn Task.cells(self) -> List<Text> { [@action.text, @unit.name, @port_name, @reason] }
+fn Task.first_cells(self) -> List<Text> { [@action.text, @unit.name, @port_name] }
 
 fn by_closet(sorted: [Task]) -> Text {
   if sorted.is_empty() { return "There's nothing to do.\n" }
   var sections = List<Text>()
   for group in sorted.chunks_by(task => key(task.unit.closet)) {
-    rows = group.map(task => [""] + task.cells())
+    rows = group.map(task => [""] + task.first_cells() + [task.reason + wording.label(task.label)])
     sections.push("Closet {group[0].unit.closet}\n{unicode.format_table(rows, [])}")
   }
 
@@ -220,7 +227,10 @@ fn by_closet(sorted: [Task]) -> Text {
 
 fn spreadsheet(list: [Task]) -> Text {
   var sheet = csv.Writer.for_people(',')
-  sheet.write_row(["closet", "action", "switch", "port", "reason"])
-  for task in list { sheet.write_row([task.unit.closet] + task.cells()) }
+  sheet.write_row(["closet", "action", "switch", "port", "reason", "socket", "room", "department"])
+  for task in list {
+    sheet.write_row([task.unit.closet] + task.first_cells() + [task.reason] + task.label.parts())
+  }
+
   sheet.take_text()
 }
