@@ -1,6 +1,7 @@
 // What `replace` prints, for each way in which it can call off a release.
 import ./cabling
 import ./exports { Snapshot, Unit }
+import ./labels { Label, LabeledPort }
 import ./ledger { Ledger }
 import ./policy { Policy }
 import ./reports
@@ -23,16 +24,20 @@ fn Ledger.see(edit self, unit: Unit, port: Str, on: Int, received: u64 = 0) {
   _ = @add_snapshots([Snapshot { unit, at: day(on), readings: [("{port}", reading)] }], day(on))
 }
 
-// A port is first seen on one day, and read on the next three, which each allow a step.
+// A port is first seen on one day, and read on the next three, which each allow a step. It's
+// labeled with its own name.
 fn Ledger.take_steps(edit self, unit: Unit, port: Str, first_on: Int, steps: Steps) {
   @see(unit, port, first_on)
+  _ = @label_ports([
+    LabeledPort { switch_name: unit.name, port_name: port, label: Label { socket: port } },
+  ])
   for done, step in Step.all {
     @see(unit, port, first_on + done + 1)
     if done < steps { @advance(unit.name, port, step, day(first_on + done + 1)) }
   }
 }
 
-fn canceled_line(port: Str, first_on: Int, steps: Steps) -> Text {
+fn canceled_line(port: Str, label: Str, first_on: Int, steps: Steps) -> Text {
   date = "2026-01-{(1 + first_on + steps).zero_pad(2)}"
   sentence = match steps {
     0 => return ""
@@ -41,7 +46,7 @@ fn canceled_line(port: Str, first_on: Int, steps: Steps) -> Text {
     else => "released on {date}: make sure that it's enabled and patched"
   }
 
-  "CANCELED: Sw2 {port} in 4E. It was {sentence}.\n"
+  "CANCELED: Sw2 {port} in 4E. It was {sentence}. [{label}]\n"
 }
 
 test "replace prints just the releases that it calls off, in order" (cables: [Cable; 3]) {
@@ -70,8 +75,8 @@ test "replace prints just the releases that it calls off, in order" (cables: [Ca
 
     // `import` and `mark` have already called off the new port's own release.
     canceled.push(
-      canceled_line(port, 0, if fate is :quiet { 0 } else { old_steps })
-        + canceled_line(port, 10, if fate is :used | :marked { 0 } else { new_steps })
+      canceled_line(port, "p{number}", 0, if fate is :quiet { 0 } else { old_steps })
+        + canceled_line(port, port, 10, if fate is :used | :marked { 0 } else { new_steps })
     )
   }
 

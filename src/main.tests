@@ -571,6 +571,22 @@ test "a former switch's tasks keep their labels, and its successor has none" wit
   })
 }
 
+test "a port that gets a cable has that cable's label or none, and the rest keep their own"
+    with scenarios {
+  with_tool(() => {
+    _ = feed(0, ["p1,down,5", "p2,down,5", "p3,down,5"])
+    _ = label(0, ["sw1,p1,W11,301,Lab", "sw1,p3,dropped,,"])
+    name = each("sw1", "sw2")
+    _ = feed(1, ["p1,down,0", "p2,down,{each(0, 7)}", "p4,down,0"], "3W,{name},B")
+    _ = label(1, ["{name},p1,own,,", "{name},p2,own,,", "{name},p4,own,,"])
+    write_file("map.csv", "old,new\np1,p2\np2,p1\n")
+    _ = output(1, "replace sw1 {name} --map map.csv --drop-rest")
+    expect shown_label(1, "{name} p1") is none
+    expect shown_label(1, "{name} p2") == "W11, 301, Lab"
+    expect shown_label(1, "{name} p4") == "own"
+  })
+}
+
 test "one bad export stops the whole import" with scenarios {
   with_tool(() => {
     _ = feed(0, ["p1,down,5"])

@@ -42,7 +42,7 @@ pub type Socket {
   }
 
   // Traffic, marks, steps and cancellations leave the label alone.
-  claim every method except [relabel] { @label == old @label }
+  claim every method except [relabel, follow] { @label == old @label }
 
 pub Socket is Bytes
 
@@ -311,7 +311,7 @@ pub fn Socket.follow(edit self, earlier: Socket, now: Moment) {
   }
 
   claim @history.latest == old @history.latest and @name == old @name
-  claim @is_heir_of(earlier)
+  claim @is_heir_of(earlier) and @label == earlier.label
 
   // An answer that's only repeated under a new name is no newer for it.
   claim if old @differed_at is none
@@ -322,9 +322,10 @@ pub fn Socket.follow(edit self, earlier: Socket, now: Moment) {
   // A port that may have been left shut down isn't forgotten.
   claim if earlier.may_be_shut_down() { @may_be_shut_down() }
 
-  // Any release of this port was about another cable.
+  // Any release or label of this port was about another cable.
   @call_off(now)
   @stage = earlier.stage
+  @label = earlier.label
   @needs_enabling = @needs_enabling or earlier.needs_enabling
   if earlier.called_off_at is some(told) { @called_off_at = max(told, @called_off_at else told) }
   @follow_answer(earlier)
