@@ -28,9 +28,8 @@ fn Ledger.see(edit self, unit: Unit, port: Str, on: Int, received: u64 = 0) {
 // labeled with its own name.
 fn Ledger.take_steps(edit self, unit: Unit, port: Str, first_on: Int, steps: Steps) {
   @see(unit, port, first_on)
-  _ = @label_ports([
-    LabeledPort { switch_name: unit.name, port_name: port, label: Label { socket: port } },
-  ])
+  labeled = LabeledPort { switch_name: unit.name, port_name: port, label: Label { socket: port } }
+  _ = @label_ports([labeled], day(first_on))
   for done, step in Step.all {
     @see(unit, port, first_on + done + 1)
     if done < steps { @advance(unit.name, port, step, day(first_on + done + 1)) }

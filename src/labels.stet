@@ -11,6 +11,15 @@ pub fn Label.is_blank(self) -> Bool { self == Label {} }
 
 pub fn Label.text(self) -> Text { @parts().filter(part => not part.is_empty()).join(", ") }
 
+// Whether this label at most fills in the blanks of an earlier one.
+pub fn Label.keeps(self, earlier: Label) -> Bool {
+  keeps_part(@socket, earlier.socket)
+    and keeps_part(@room, earlier.room)
+    and keeps_part(@department, earlier.department)
+}
+
+fn keeps_part(part: Str, earlier: Str) -> Bool { earlier.is_empty() or key(part) == key(earlier) }
+
 // One row of the cabling records.
 pub data LabeledPort { switch_name: Text, port_name: Text, label: Label }
 

@@ -91,7 +91,7 @@ fn run(options: Options) -> Text {
     :label(file) => {
       ports = read_csv(file, labels.parse)
       storage.change(path, may_create: false, (edit ledger) => {
-        reports.labeling(ledger.label_ports(ports))
+        reports.labeling(ledger.label_ports(ports, now))
       })
     }
     :worklist(wanted) => worklist.report(storage.load(path), now, wanted.closet, wanted.csv)

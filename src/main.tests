@@ -587,6 +587,34 @@ test "a port that gets a cable has that cable's label or none, and the rest keep
   })
 }
 
+test "a new label calls off a notice or a trial, and keeps the quiet time" with scenarios {
+  with_tool(() => {
+    set_up_hospital()
+    expect label(140, [
+      "sw2,p1,W21,,ICU", "sw2,p2,W22,,Röntgen", "sw2,p3,W23,,ICU", "sw2,p4,W24,,ICU",
+    ]) == "Labels set: 4. Labels cleared: 0.\n"
+    expect label(140, [
+      "SW2,P3,,,", "sw9,p1,,,", "sw2,p1,W21,,Lab", "sw2,p2,w22,7,RÖNTGEN", "sw2,p4,W9,,",
+    ]) == """
+      Labels set: 3. Labels cleared: 1.
+      CANCELED: sw2 p3 in 10E was relabeled. It was on trial shutdown since 2026-04-15: make sure that it's enabled and patched. [W23, ICU]
+      UNKNOWN: sw9 p1
+      CANCELED: sw2 p1 in 10E was relabeled. It was on notice since 2026-04-01: withdraw the notice. [W21, ICU]
+
+      """
+    expect output(140, "worklist --closet 10E") == """
+      Closet 10E
+        enable     sw2  p3  its release was called off: make sure that it's enabled and patched
+        check      sw3      last seen 2026-01-01 00:00 UTC: export, replace or retire it
+        notice     sw2  p1  quiet for 140 days [W21, Lab]
+        notice     sw2  p3  quiet for 140 days
+        shut down  sw2  p2  on trial shutdown since 2026-04-15, but enabled in the latest export [w22, 7, RÖNTGEN]
+
+      """
+    expect output(140, "show sw2 p4").contains("released on")
+  })
+}
+
 test "one bad export stops the whole import" with scenarios {
   with_tool(() => {
     _ = feed(0, ["p1,down,5"])

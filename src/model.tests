@@ -22,6 +22,7 @@ pub data Count {
   link: Link = :down,
   shut_since: Int? = none,
   called_off_on: Int? = none,  // While it has to be enabled.
+  label: List<Text> = ["", "", ""],
 }
 
 pub data Answer { on: Int, uptime: Int }
@@ -112,6 +113,19 @@ pub fn Model.call_off_marked(edit self, today: Int) {
       @start_over(cable, today)
     }
   }
+}
+
+// Changing or blanking a filled part takes back a notice or a trial, but no quiet time.
+pub fn Model.relabel(edit self, cable: Size, label: [Text], today: Int) {
+  edit count = @counts[cable]
+  for position, part in count.label {
+    steps = count.steps_taken_on.size
+    if part == "" or part.lower_ascii() == label[position].lower_ascii() or steps == 3 { continue }
+    if steps == 2 { count.called_off_on = today }
+    count.steps_taken_on.clear()
+  }
+
+  count.label = label
 }
 
 // A mark follows its cable, and also stays on its port while the switch keeps its name.

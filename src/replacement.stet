@@ -61,10 +61,10 @@ pub data Handover {
   moved: Int,
   dropped: Int,
   marked: List<MarkedPort>,
-  canceled: List<Cancellation>,
+  canceled: List<Cancellation>,  // By their ports on the new switch.
 }
 
-// A release that was called off, by its port on the new switch, with the label that it was under.
+// A release that was called off, with the label that it was under.
 pub data Cancellation { port_name: Text, was: Stage, label: Label }
 
 // Moves each port's mark, count and stage to where its cable went. The two names are the same if

@@ -67,6 +67,8 @@ pub fn labeling(done: Labeling) -> Text {
   for alert in done.alerts {
     text += match alert {
       :unknown(switch_name, port_name) => "UNKNOWN: {switch_name} {port_name}\n"
+      :canceled(unit, Cancellation { port_name, was, label }) =>
+        "{canceled_line(unit, port_name, " was relabeled", was, label)}\n"
     }
   }
 

@@ -272,7 +272,21 @@ pub fn Socket.cancel_release(edit self, now: Moment) -> Stage? {
   was
 }
 
-pub fn Socket.relabel(edit self, label: Label) { @label = label }
+// Returns the stage of any release that it calls off.
+pub fn Socket.relabel(edit self, label: Label, now: Moment) -> Stage? {
+  was = @withdraw_unless_for(label, now)
+  @label = label
+  was
+}
+
+// Calls off a notice or a trial if the wrong people were told, and returns the stage that it was
+// at.
+pub fn Socket.withdraw_unless_for(edit self, label: Label, now: Moment) -> Stage? {
+  was = @stage
+  if was is :watching | :released(_) or label.keeps(@label) { return none }
+  @call_off(now)
+  was
+}
 
 fn Socket.call_off(edit self, now: Moment) {
   if @stage is :on_trial(_) | :released(_) {

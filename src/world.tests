@@ -1,6 +1,7 @@
 // A switch with three cables, which feeds the ledger its counters and tells the model the truth.
 import ./cabling { Cabling }
 import ./exports { Snapshot, Unit }
+import ./labels
 import ./ledger { Ledger, Refusal }
 import ./model { Count, Export, Model, Sighting }
 import ./names { key }
@@ -11,6 +12,13 @@ import ./socket { Step }
 import ./worklist
 
 type Cable = Int where 0 <= it <= 2
+
+table Part  | text: Str {
+  blank     | ""
+  lab       | "Lab"
+  upper_lab | "LAB"
+  ward      | "Ward"
+}
 
 // An export comes a day after whatever preceded it.
 type Event =
@@ -24,6 +32,7 @@ type Event =
   | mark(Cable)
   | unmark(Cable)
   | objection(Cable)
+  | relabel(Cable, [Part; 3])
   | delayed_export
   | hidden_frame(Cable)  // Only a delayed export sees it, since the switch then restarts.
   | late_import(is_oldest: Bool)
@@ -65,6 +74,8 @@ fn World.new() -> World {
   }
 
   world.add(world.look())
+  world.relabel(0, [:lab, :lab, :lab])
+  world.relabel(1, [:ward, :blank, :blank])
   world
 }
 
@@ -100,6 +111,13 @@ fn World.zero_counters(edit self, is_restart: Bool) {
   for edit sighting in @cables { sighting.last_frame_on = none }
 }
 
+fn World.relabel(edit self, cable: Cable, parts: [Part]) {
+  label = parts.map(part => "{part.text}")
+  records = "switch,port,socket,room,department\n{@unit.name},{@ports[cable]},{label.join(",")}"
+  _ = @ledger.label_ports(labels.parse(records), day(@today))
+  @model.relabel(cable, label, @today)
+}
+
 fn World.apply(edit self, event: Event) {
   match event {
     :export | :delayed_export => {
@@ -123,6 +141,7 @@ fn World.apply(edit self, event: Event) {
       _ = @ledger.cancel(@unit.name, @ports[cable], day(@today))
       @model.start_over(cable, @today)
     }
+    :relabel(cable, parts) => @relabel(cable, parts)
     :hidden_frame(cable) => for part in [Event.frame(cable), :delayed_export, :restart, :export] {
       @apply(part)
     }
@@ -196,12 +215,15 @@ fn World.compare(self) {
   for cable, count in @model.counts {
     expect @ledger.socket_named(@unit.name, count.port).history.quiet() == 24h * count.quiet.size
     expect (@ledger.mark_of(@unit.name, count.port) is not none) == @model.is_marked(cable)
+    expect @ledger.socket_named(@unit.name, count.port).label.parts() == count.label
   }
 
   var listed = List<(Text, Text)>()
   for line in worklist.report(@ledger, day(@today), none, as_csv: true).lines()[1..] {
     cells = line.split(',').list()
     listed.push((cells[1], cells[3]))
+    count = @model.counts.first_where(count => count.port == cells[3])
+    expect line.ends_with(",{count?.label.join(",") else ",,"}")
   }
 
   expect listed.sorted() == @model.tasks(@today)
@@ -258,4 +280,11 @@ test "a late export restarts a count that a mark began on the old switch" {
   swap = Event.swap(:hardware(:rotated, keeps_name: true), :mark(1))
   world = play([:steady_week, :frame(2), :delayed_export, swap, :export, :late_import(true)])
   expect world.model.counts[2].quiet.is_empty()
+}
+
+test "a change to any one part of a label makes its port serve a whole new notice" {
+  var parts = [Part.upper_lab; 3]
+  expect steps_after([:steady_week, :relabel(0, parts), :export, :export])[0] == [4, 6]
+  parts[each(0..3)] = each(Part.blank, Part.ward)
+  expect steps_after([:steady_week, :relabel(0, parts), :export, :export])[0] == [7, 9]
 }
