@@ -6,25 +6,49 @@ pub data Labeling { set: Int = 0, cleared: Int = 0, alerts: List<LabelAlert> = [
 
 pub type LabelAlert = unknown(switch_name: Text, port_name: Text) | canceled(Unit, Cancellation)
 
+// By serial and port, the rows that changed or blanked a filled part, each with its position.
+type Relabeled = Map<(NameKey, NameKey), List<(Size, Label)>>
+
 pub fn Ledger.label_ports(edit self, ports: [LabeledPort], now: Moment) -> Labeling {
-  var done = Labeling {}
-  for LabeledPort { switch_name, port_name, label } in ports {
+  var set = 0, cleared = 0, alerts = List<(Size, LabelAlert)>(), relabeled: Relabeled = Map()
+  for row, LabeledPort { switch_name, port_name, label } in ports {
     if edit @switches.get(key(switch_name)) is some(switch)
         and edit switch.sockets.get(key(port_name)) is some(socket) {
       earlier = copy socket.label
       if socket.relabel(label, now) is some(was) {
-        done.alerts.push(:canceled(switch.unit, Cancellation {
-          port_name: socket.name,
-          was,
-          label: earlier,
-        }))
+        canceled = Cancellation { port_name: socket.name, was, label: earlier }
+        alerts.push((row, :canceled(switch.unit, canceled)))
       }
 
-      if label.is_blank() { done.cleared += 1 } else { done.set += 1 }
+      if label.is_blank() { cleared += 1 } else { set += 1 }
+      if not label.keeps(earlier) {
+        relabeled.get_or_insert((key(switch.unit.serial), key(port_name)), []).push((row, label))
+      }
     } else {
-      done.alerts.push(:unknown(switch_name, port_name))
+      alerts.push((row, :unknown(switch_name, port_name)))
     }
   }
 
-  done
+  for edit switch in @outgoing { withdraw_relabeled(edit switch, relabeled, now, edit alerts) }
+  for _, edit switch in @switches { withdraw_relabeled(edit switch, relabeled, now, edit alerts) }
+  alerts.sort_by(((row, _)) => row)
+  Labeling { set, cleared, alerts: alerts.map(((_, alert)) => alert) }
+}
+
+// A socket that's relabeled under one of its switch's names may be on notice under another.
+fn withdraw_relabeled(
+  edit switch: Switch,
+  relabeled: Relabeled,
+  now: Moment,
+  edit alerts: List<(Size, LabelAlert)>,
+) {
+  serial = key(switch.unit.serial)
+  for port_key, edit socket in switch.sockets {
+    changes = relabeled.get((serial, port_key)) else continue
+    for (row, label) in changes {
+      was = socket.withdraw_unless_for(label, now) else continue
+      canceled = Cancellation { port_name: socket.name, was, label: socket.label }
+      alerts.push((row, :canceled(switch.unit, canceled)))
+    }
+  }
 }

@@ -615,6 +615,32 @@ test "a new label calls off a notice or a trial, and keeps the quiet time" with 
   })
 }
 
+test "so it does under the switch's other name, unless that notice was for the new label"
+    with scenarios {
+  with_tool(() => {
+    ports = ["p1,down,5", "p2,down,5", "p3,down,5"]
+    feed_90_days(ports)
+    _ = label(90, ["sw1,p1,,,Lab", "sw1,p2,,,ICU", "sw1,p3,,,Lab"])
+    _ = output(90, "notice sw1 p1 p2 p3")
+    (name, serial) = (each("sw1", "sw2"), each("A", "B"))
+    _ = feed(91, ports, "3-West,{name},{serial}")
+    _ = label(91, ["{name},p1,,,Lab", "{name},p2,,,Lab"])
+
+    // Under the new name, p3's row only fills in a blank. Other hardware has other sockets.
+    undo = "It was on notice since 2026-04-01: withdraw the notice."
+    canceled = if serial == "A" {
+      "CANCELED: sw1 p1 in 3W was relabeled. {undo} [Lab]\n"
+    } else {
+      ""
+    }
+
+    expect label(91, ["{name},p1,,,ICU", "{name},p2,,,ICU", "{name},p3,,,ICU", "sw9,p1,,,"])
+      == "Labels set: 3. Labels cleared: 0.\n{canceled}UNKNOWN: sw9 p1\n"
+    _ = output(91, "replace sw1 {name}")
+    expect output(91, "show {name} p1").contains("on notice") == (serial == "B")
+  })
+}
+
 test "one bad export stops the whole import" with scenarios {
   with_tool(() => {
     _ = feed(0, ["p1,down,5"])
