@@ -52,3 +52,7 @@ fn withdraw_relabeled(
     }
   }
 }
+
+pub fn Ledger.has_department(self, department: NameKey) -> Bool {
+  @records().any(switch => switch.sockets.any((_, socket) => socket.label.belongs_to(department)))
+}

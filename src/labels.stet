@@ -11,6 +11,10 @@ pub fn Label.is_blank(self) -> Bool { self == Label {} }
 
 pub fn Label.text(self) -> Text { @parts().filter(part => not part.is_empty()).join(", ") }
 
+pub fn Label.belongs_to(self, department: NameKey) -> Bool {
+  not @department.is_empty() and key(@department) == department
+}
+
 // Whether this label at most fills in the blanks of an earlier one.
 pub fn Label.keeps(self, earlier: Label) -> Bool {
   keeps_part(@socket, earlier.socket)

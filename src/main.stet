@@ -62,8 +62,9 @@ data ReplaceOptions {
 }
 
 data WorklistOptions {
-  closet: Text?,  // only this closet
-  csv: Bool,      // write CSV, for a spreadsheet
+  closet: Text?,      // only this closet
+  department: Text?,  // only this department's ports
+  csv: Bool,          // write CSV, for a spreadsheet
 }
 
 type Files = List<cli.File> where it.size > 0
@@ -94,7 +95,8 @@ fn run(options: Options) -> Text {
         reports.labeling(ledger.label_ports(ports, now))
       })
     }
-    :worklist(wanted) => worklist.report(storage.load(path), now, wanted.closet, wanted.csv)
+    :worklist(wanted) =>
+      worklist.report(storage.load(path), now, wanted.closet, wanted.csv, wanted.department)
     :summary => survey.summary(storage.load(path), now)
     :show(switch, port) => reports.evidence(storage.load(path), switch, port, now)
     :mark(kind, switch, ports) => change_each(path, ports, (edit ledger, port) => {

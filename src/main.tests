@@ -568,6 +568,7 @@ test "a former switch's tasks keep their labels, and its successor has none" wit
       "10E,enable,sw2,p3,its release was called off: make sure that it's enabled and patched,W23,,ICU",
       "10E,trace,sw2,p3,emergency port in no current export: this holds the closet's proposals,W23,,ICU",
     ]
+    expect output(141, "worklist --department icu").count("[W23, ICU]") == 2
   })
 }
 
@@ -638,6 +639,28 @@ test "so it does under the switch's other name, unless that notice was for the n
       == "Labels set: 3. Labels cleared: 0.\n{canceled}UNKNOWN: sw9 p1\n"
     _ = output(91, "replace sw1 {name}")
     expect output(91, "show {name} p1").contains("on notice") == (serial == "B")
+  })
+}
+
+test "a department gets only the tasks for its own ports" with scenarios {
+  with_tool(() => {
+    set_up_hospital()
+    _ = label(140, [
+      "sw1,p2,,,ICU", "sw1,p3,,,Lab", "sw1,p4,ICU,ICU,", "sw2,p1,W21,,icu", "sw3,p1,,,ICU",
+    ])
+    expect output(140, "worklist --department Icu") == """
+      Closet 3W
+        notice  sw1  p2  quiet for 140 days [ICU]
+
+      Closet 10E
+        trial  sw2  p1  quiet for 140 days, on notice since 2026-04-01 [W21, icu]
+
+      """
+    expect output(140, "worklist --department ICU --closet 3W --csv").lines()[1..]
+      == ["3W,notice,sw1,p2,quiet for 140 days,,,ICU"]
+    expect output(140, "worklist --department Lab --closet 10E") == "There's nothing to do.\n"
+    expect refusal(140, "worklist --department W21") == "there's no department named W21"
+    expect refusal(140, "worklist --department=") == "there's no department named"
   })
 }
 

@@ -190,7 +190,13 @@ fn missing_equipment(ledger: Ledger, now: Moment) -> List<Task> {
   list
 }
 
-pub fn report(ledger: Ledger, now: Moment, closet: Text?, as_csv: Bool) -> Text {
+pub fn report(
+  ledger: Ledger,
+  now: Moment,
+  closet: Text?,
+  as_csv: Bool,
+  department: Text? = none,
+) -> Text {
   var list = tasks(ledger, now)
   if closet is some(name) {
     list.retain(task => key(task.unit.closet) == key(name))
@@ -198,6 +204,15 @@ pub fn report(ledger: Ledger, now: Moment, closet: Text?, as_csv: Bool) -> Text 
         and not ledger.switches.any((_, switch) => key(switch.unit.closet) == key(name)) {
       fail Refusal { message: "there's no closet named {name}" }
     }
+  }
+
+  if department is some(name) {
+    wanted = key(name)
+    if not ledger.has_department(wanted) {
+      fail Refusal { message: "there's no department named {name}" }
+    }
+
+    list.retain(task => task.label.belongs_to(wanted))
   }
 
   list.sort_by(
