@@ -1,9 +1,10 @@
 // Everything that's remembered between runs, and the changes that can be made to it. A change that
 // fails may be half made, so its ledger is dropped and not saved.
-part aliases, holds, imports, labeling, replacement, proofs/holds, proofs/imports
+part aliases, applying, holds, imports, labeling, replacement, proofs/holds, proofs/imports
 
 import bytes { Bytes }
 import ./cabling { Cabling }
+import ./checklist { Checklist, ListedStep }
 import ./exports { Snapshot, Unit }
 import ./labels { Label, LabeledPort }
 import ./names { NameKey, key, sort_key }
@@ -11,6 +12,7 @@ import ./policy { Policy, days }
 import ./polling { Rounds }
 import ./reading { Reading }
 import ./renaming { Stay, Trail }
+import ./rows { BadLine }
 import ./socket { Circumstances, Mark, Socket, Stage, Status, Step }
 import ./switch { Receipt, Switch }
 import ./wording
@@ -102,20 +104,34 @@ pub spec fn Ledger.given(
   }
 }
 
-fn Ledger.circumstances(self, switch_name: Str, port_name: Str, now: Moment) -> Circumstances {
+// What blocks a port from elsewhere in the ledger. It takes a pass over every port to find out.
+type Blocks { holds: Holds, marked: Set<(NameKey, NameKey)>, used: Set<(Unit, NameKey)> }
+
+fn Ledger.blocks(self, now: Moment) -> Blocks {
+  Blocks { holds: @holds(now), marked: @marked_sockets(), used: @ports_used_elsewhere() }
+}
+
+fn Ledger.circumstances(
+  self,
+  switch_name: Str,
+  port_name: Str,
+  blocks: Blocks,
+  now: Moment,
+) -> Circumstances {
   unit = @switch_named(switch_name).unit
   Circumstances {
     policy: @policy,
     now,
     mark: @mark_of(switch_name, port_name),
-    is_closet_held: @holds(now).covers(unit),
-    is_marked_anywhere: @marked_sockets().has((key(unit.serial), key(port_name))),
-    is_used_elsewhere: @ports_used_elsewhere().has((unit, key(port_name))),
+    is_closet_held: blocks.holds.covers(unit),
+    is_marked_anywhere: blocks.marked.has((key(unit.serial), key(port_name))),
+    is_used_elsewhere: blocks.used.has((unit, key(port_name))),
   }
 }
 
 pub fn Ledger.status(self, switch_name: Str, port_name: Str, now: Moment) -> Status {
-  @socket_named(switch_name, port_name).status(@circumstances(switch_name, port_name, now))
+  given = @circumstances(switch_name, port_name, @blocks(now), now)
+  @socket_named(switch_name, port_name).status(given)
 }
 
 pub fn Ledger.advance(edit self, switch_name: Str, port_name: Str, step: Step, now: Moment) {
@@ -140,7 +156,11 @@ pub fn Ledger.advance(edit self, switch_name: Str, port_name: Str, step: Step, n
       and switch.sockets.get(key(port_name)) is some(socket)
       and socket.may_take(step, (old self).given(switch.unit, switch_name, port_name, now)))
 
-  given = @circumstances(switch_name, port_name, now)
+  given = @circumstances(switch_name, port_name, @blocks(now), now)
+  @take_step(switch_name, port_name, step, given)
+}
+
+fn Ledger.take_step(edit self, switch_name: Str, port_name: Str, step: Step, given: Circumstances) {
   edit socket = find_socket(edit @switches, switch_name, port_name)
   if not socket.advance(step, given) {
     reason = wording.status(socket.status(given))

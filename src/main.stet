@@ -3,6 +3,7 @@ import cli
 import io
 import system
 import ./cabling { Cabling }
+import ./checklist
 import ./exports
 import ./labels
 import ./ledger { Ledger, Refusal }
@@ -33,6 +34,7 @@ type Command =
   | notice(switch: Text, ports: Ports)  // record that notice is being given
   | trial(switch: Text, ports: Ports)  // record that a trial shutdown is beginning
   | release(switch: Text, ports: Ports)  // record that ports are being freed
+  | apply(file: cli.File)  // record every step on a work list that was saved with --csv
   | cancel(switch: Text, ports: Ports)  // call off a release, and restart the count
   | replace(old_switch: Text, new_switch: Text?, ReplaceOptions)  // follow cables to a new switch
   | retire(switch: Text)  // forget a switch that's gone
@@ -110,6 +112,15 @@ fn run(options: Options) -> Text {
     :notice(switch, ports) => advance(path, switch, ports, :notice, now)
     :trial(switch, ports) => advance(path, switch, ports, :trial, now)
     :release(switch, ports) => advance(path, switch, ports, :release, now)
+    :apply(file) => {
+      list = checklist.parse(io.read_text(file.path()))
+      storage.change(path, may_create: false, (edit ledger) => {
+        ledger.apply(list, now)
+        reports.applied(ledger, list)
+      }) catch BadLine(bad) {
+        fail refuse_file(file, bad)
+      }
+    }
     :cancel(switch, ports) => change_each(path, ports, (edit ledger, port) => {
       was = ledger.cancel(switch, port, now)
       "{switch} {port} starts its count again.{wording.undoing(was)}"
@@ -153,9 +164,11 @@ fn change_each(
 }
 
 fn read_csv<T: Owned>(file: cli.File, parse: fn(Str) -> T fails BadLine) -> T {
-  parse(io.read_text(file.path())) catch BadLine(bad) {
-    fail Refusal { message: "{file.text()}: line {bad.line}: {bad.problem}" }
-  }
+  parse(io.read_text(file.path())) catch BadLine(bad) { fail refuse_file(file, bad) }
+}
+
+fn refuse_file(file: cli.File, bad: BadLine) -> Refusal {
+  Refusal { message: "{file.text()}: line {bad.line}: {bad.problem}" }
 }
 
 fn main() -> u8 {

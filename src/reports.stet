@@ -1,5 +1,6 @@
 // What the commands print.
 import unicode
+import ./checklist { Checklist }
 import ./exports { Unit }
 import ./history { Origin }
 import ./labels { Label }
@@ -73,6 +74,16 @@ pub fn labeling(done: Labeling) -> Text {
   }
 
   text
+}
+
+pub fn applied(ledger: Ledger, list: Checklist) -> Text {
+  var text = ""
+  for listed in list.steps {
+    label = ledger.socket_named(listed.switch_name, listed.port_name).label
+    text += "{wording.step_taken(listed.switch_name, listed.port_name, listed.step, label)}\n"
+  }
+
+  text + "Steps recorded: {list.steps.size}. Rows skipped: {list.skipped}.\n"
 }
 
 // All the evidence about one port.

@@ -24,6 +24,10 @@ fn read_rows(text: Str, required_columns: [Str], handle: fn(Row) fails BadLine) 
   while reader.next() { handle(Row { reader }) }
 }
 
+pub fn Row.line(self) -> Int { @reader.line }
+
+pub fn Row.has_column(self, column: Str) -> Bool { @reader.names.has(column) }
+
 pub fn Row.has(self, column: Str) -> Bool {
   @reader.get(column) is some(text) and not text.is_blank()
 }

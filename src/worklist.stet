@@ -11,15 +11,15 @@ import ./switch { Switch }
 import ./wording
 
 // In the order that they're listed in.
-table Action | text: Str   | is_proposal: Bool {
-  enable     | "enable"    | false
-  trace      | "trace"     | false
-  check      | "check"     | false
-  inspect    | "inspect"   | false
-  notice     | "notice"    | true
-  trial      | "trial"     | true
-  shut_down  | "shut down" | true
-  release    | "release"   | true
+pub table Action | text: Str   | is_proposal: Bool | step: Step? {
+  enable         | "enable"    | false             | none
+  trace          | "trace"     | false             | none
+  check          | "check"     | false             | none
+  inspect        | "inspect"   | false             | none
+  notice         | "notice"    | true              | :notice
+  trial          | "trial"     | true              | :trial
+  shut_down      | "shut down" | true              | none
+  release        | "release"   | true              | :release
 }
 
 // A task for a whole switch has no port, and no label.
