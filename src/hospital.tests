@@ -1,7 +1,9 @@
 // Generated hospitals, whose work lists and summaries follow from what each port has been through.
+import ./checklist
 import ./exports { Snapshot, Unit }
-import ./ledger { Ledger }
+import ./ledger { Ledger, Refusal }
 import ./reading { Link, Reading }
+import ./rows { BadLine }
 import ./samples { day, seen }
 import ./socket { Step }
 import ./survey
@@ -152,4 +154,38 @@ test "a lost marked port holds each proposal in its closet, and none elsewhere" 
       .map(story => Port { place, story })
   )
   check_hospital(every_story + [Port { place: each(Place.all), story: :lost_marked }])
+}
+
+// Each stray row is a step for some port, put somewhere among the work list's own.
+type Strays = List<(Step, u8, u8)> where it.size <= 2
+
+test "apply does what the single commands would, up to the first that's refused" (
+  ports: List<Port>,
+  strays: Strays,
+) {
+  var singly = ledger_of(ports), applied = copy singly
+  var lines = worklist.report(singly, day(146), none, as_csv: true).lines().map(line => "{line}")
+  for (step, pick, position) in strays {
+    number = Int(pick) % (ports.size + 1)
+    name = ports.get(number)?.place.name else "unknown"
+    lines.insert(1 + Int(position) % lines.size, ",{step.name},{name},p{number},,,,")
+  }
+
+  list = checklist.parse(lines.join("\n"))
+  for index, line in lines {
+    cells = line.split(',').list()
+    step = Step.from_name(cells[1]) else continue
+    singly.advance(cells[2], cells[3], step, day(146)) catch Refusal(refusal) {
+      expect not strays.is_empty()
+      expect applied.apply(list, day(146)) fails BadLine {
+        line: index + 1,
+        problem: refusal.message,
+      }
+
+      return
+    }
+  }
+
+  applied.apply(list, day(146))
+  expect applied == singly and list.steps.size + list.skipped == lines.size - 1
 }

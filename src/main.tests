@@ -727,6 +727,58 @@ test "each label column that a list has must match, in any case, but only for a 
   })
 }
 
+test "departments are told of their own sockets, through a relabeling and a replacement"
+    with scenarios {
+  with_tool(() => {
+    var text =
+      export(91, ["p1,down,7", "p2,down,0", "p3,down,0", "p4,up,0"], "3W,sw2,B", booted: 91)
+    for on in [0, 30, 60, 90] {
+      more = export(on, ["p1,down,0", "p2,down,0", "p3,down,0", "p4,up,0"], booted: -1)
+      text += more.trim_prefix(export(on, []))
+    }
+
+    write_file("e.csv", text)
+    expect output(91, "import e.csv") == "Imported 20 readings.\n  12  quiet\n   8  first seen\n"
+    expect label(91, [
+      "sw1,p1,W11,301,Radiology", "SW1,P2,W12,,radiology", "sw1,p3,,,", "sw1,p4,W14,303,Pharmacy",
+      "sw9,p1,W90,900,Pharmacy", "sw2,p3,W33,310,Pharmacy",
+    ]) == "Labels set: 4. Labels cleared: 1.\nUNKNOWN: sw9 p1\n"
+    header = "closet,action,switch,port,reason,socket,room,department\r\n"
+    notices = "3W,notice,sw1,p1,quiet for 90 days,W11,301,Radiology\r\n"
+      + "3W,notice,sw1,p2,quiet for 90 days,W12,,radiology\r\n"
+    expect output(91, "worklist --department RADIOLOGY --csv") == header + notices
+    write_file("stale.csv", header + notices.replace("radiology", "Pharmacy"))
+    expect refusal(91, "apply stale.csv").starts_with("stale.csv: line 3: ")
+    inspect = `3W,inspect,sw1,p4,"quiet for 90 days, but its link is up: see what's plugged in"`
+    write_file("list.csv", "{header}{inspect},W14,303,Pharmacy\n{notices}")
+    expect output(91, "apply list.csv") == """
+      sw1 p1 is on notice. Tag its socket and tell the department. [W11, 301, Radiology]
+      sw1 p2 is on notice. Tag its socket and tell the department. [W12, radiology]
+      Steps recorded: 2. Rows skipped: 1.
+
+      """
+    expect label(91, ["sw1,p1,W11,301,Cardiology", "sw1,p2,W12,302,Radiology"]) == """
+      Labels set: 2. Labels cleared: 0.
+      CANCELED: sw1 p1 in 3W was relabeled. It was on notice since 2026-04-02: withdraw the notice. [W11, 301, Radiology]
+
+      """
+    write_file("map.csv", "old,new\np1,p2\np2,p1\n")
+    expect output(91, "replace sw1 sw2 --map map.csv") == """
+      sw1 (serial A, closet 3W) is replaced by sw2 (serial B, closet 3W).
+      Ports followed: 4. Ports dropped: 0.
+      CANCELED: sw2 p1 in 3W. It was on notice since 2026-04-02: withdraw the notice. [W12, 302, Radiology]
+
+      """
+    expect output(91, "worklist") == """
+      Closet 3W
+        inspect  sw2  p4  quiet for 90 days, but its link is up: see what's plugged in [W14, 303, Pharmacy]
+        notice   sw2  p2  quiet for 90 days [W11, 301, Cardiology]
+        notice   sw2  p3  quiet for 90 days
+
+      """
+  })
+}
+
 test "one bad export stops the whole import" with scenarios {
   with_tool(() => {
     _ = feed(0, ["p1,down,5"])

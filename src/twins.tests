@@ -1,12 +1,15 @@
 // One switch is exported under three names, side by side. Whatever one name shows of the socket in
 // p1 has to count under them all. Nothing ever happens to p2.
 import ./cabling
+import ./checklist
 import ./exports { Snapshot, Unit }
 import ./ledger { Ledger }
 import ./policy { Policy }
 import ./reading { Link, Reading }
+import ./rows { BadLine }
 import ./samples { day, seen }
 import ./socket { Status }
+import ./worklist
 
 type Name = east | west | north
 
@@ -84,6 +87,19 @@ fn play(events: [(Name, Event)]) -> Site {
 
 test "what one name shows of a socket counts under each of the others" (events: Events) {
   _ = play(events)
+}
+
+test "and for apply, which takes the work list's steps under every name" (events: Events) {
+  var site = play(events)
+  now = day(site.today)
+  for name in Name.all {
+    if site.status(name.name, "p1") == :ready(:trial) { continue }
+    list = checklist.parse("action,switch,port\ntrial,{name.name},p1")
+    expect site.ledger.apply(list, now) fails BadLine { line: 2, .. }
+  }
+
+  site.ledger.apply(checklist.parse(worklist.report(site.ledger, now, none, as_csv: true)), now)
+  expect Name.all.all(name => site.status(name.name, "p2") == :not_shut_down)
 }
 
 test "and on the hardware that replaces any of them" (events: Events, replaced: Name) {

@@ -29,3 +29,28 @@ run worklist > out
 run summary > out
 [ "$(tail -n 1 out | tr -s ' ')" = 'total 24000 1 18000 0 0 5999 0 0 0 5999' ]
 echo "1,248,000 readings took $(( $(date +%s) - start )) s"
+
+# Labels every port, with ten departments whose names begin with $1.
+label_all() {
+  awk -F , -v prefix="$1" '
+    NR == 1 { print "switch,port,socket,room,department" }
+    NR > 1 { print $3 "," $5 ",W" NR "," $2 "," prefix substr($3, 3) % 10 }
+  ' week0.csv > records.csv
+  run label records.csv > out
+  grep -q '^Labels set: 24000. Labels cleared: 0.$' out
+}
+
+start=$(date +%s)
+label_all Ward
+run worklist --department ward3 > out
+[ "$(grep -c 'notice .* Ward3]$' out)" = 600 ]
+run worklist --csv > list.csv
+run apply list.csv > out
+[ "$(tail -n 1 out)" = 'Steps recorded: 5999. Rows skipped: 0.' ]
+label_all Lab
+[ "$(grep -c '^CANCELED: .* was relabeled' out)" = 5999 ]
+took=$(( $(date +%s) - start ))
+echo "24,000 labels and 5,999 notices took $took s"
+
+# A pass over the ledger for each row would take minutes.
+[ "$took" -lt 20 ]
