@@ -141,6 +141,8 @@ fn Ledger.cancel_elsewhere(edit self, switch_name: Str, port_name: Str, now: Mom
 // A switch's counts as its successor takes them over. Traffic under a name that was exported beside
 // it can't block the ports of another serial, so it restarts them.
 fn Ledger.counts_for(self, successor: Unit, earlier: Switch, now: Moment) -> Switch {
+  claim result.has_labels_of(earlier)
+
   var counts = copy earlier
   if key(successor.serial) == key(earlier.unit.serial) { return counts }
   stay = earlier.stay()

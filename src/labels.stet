@@ -15,14 +15,25 @@ pub fn Label.belongs_to(self, department: NameKey) -> Bool {
   not @department.is_empty() and key(@department) == department
 }
 
-// Whether this label at most fills in the blanks of an earlier one.
+// Whether this label changes or blanks a filled part of an earlier one.
+pub spec fn Label.departs_from(self, earlier: Label) -> Bool {
+  (earlier.socket != "" and (@socket == "" or key(@socket) != key(earlier.socket)))
+    or (earlier.room != "" and (@room == "" or key(@room) != key(earlier.room)))
+    or (earlier.department != ""
+      and (@department == "" or key(@department) != key(earlier.department)))
+}
+
 pub fn Label.keeps(self, earlier: Label) -> Bool {
+  claim result == not @departs_from(earlier)
+
   keeps_part(@socket, earlier.socket)
     and keeps_part(@room, earlier.room)
     and keeps_part(@department, earlier.department)
 }
 
-fn keeps_part(part: Str, earlier: Str) -> Bool { earlier.is_empty() or key(part) == key(earlier) }
+fn keeps_part(part: Str, earlier: Str) -> Bool {
+  earlier.is_empty() or (not part.is_empty() and key(part) == key(earlier))
+}
 
 // One row of the cabling records.
 pub data LabeledPort { switch_name: Text, port_name: Text, label: Label }

@@ -1,6 +1,14 @@
 // Everything that's remembered between runs, and the changes that can be made to it. A change that
 // fails may be half made, so its ledger is dropped and not saved.
-part aliases, applying, holds, imports, labeling, replacement, proofs/holds, proofs/imports
+part aliases
+part applying
+part holds
+part imports
+part labeling
+part replacement
+part proofs/holds
+part proofs/imports
+part proofs/replacement
 
 import bytes { Bytes }
 import ./cabling { Cabling }

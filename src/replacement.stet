@@ -109,6 +109,15 @@ pub fn Ledger.replace_switch(
       and tells_of_own(result.canceled, was, switch)
   }
 
+  // A label follows its cable, and never lands on another.
+  claim if succeeds {
+    last Ledger.take_replaced returned taken
+      and last plan_routes returned planned
+      and (old @switches).get(key(new_name)) is some(was)
+      and @switches.get(key(new_name)) is some(switch)
+      and has_cables_labels(switch, was, taken, planned)
+  }
+
   earlier = @take_replaced(old_name, new_name)
   incoming = copy @switch_named(new_name)
   routes = plan_routes(earlier, incoming, cabling)
@@ -117,8 +126,15 @@ pub fn Ledger.replace_switch(
   @carry_marks(earlier, new_name, routes)
   edit successor = @switches.get(key(new_name)) else panic("its routes have just been planned")
   carry_counts(counts, old_name, edit successor, new_name, routes, may_drop, now)
-  for between in skipped { successor.heed(between, routes, now) }
+  spec carried = successor
+  for between in skipped {
+    invariant successor.has_labels_of(carried)
+
+    successor.heed(between, routes, now)
+  }
+
   call_off_marked(edit successor, key(new_name), @marks, now)
+  proof labels_stay_carried(carried, successor, incoming, counts, earlier, routes)
   for edit gone in @retired {
     if not gone.went_to(earlier) { continue }
     onward = gone.routes.filter_map((from, via) => (from, try routes.get(via)))
@@ -136,6 +152,25 @@ pub fn Ledger.replace_switch(
     dropped: earlier.sockets.size - routes.size,
     marked: @marked_ports(current, _ => true),
     canceled: cancellations(earlier, incoming, current, routes),
+  }
+}
+
+// Whether each port that got a cable has that cable's label, and the rest have their own.
+spec fn has_cables_labels(
+  current: Switch,
+  incoming: Switch,
+  earlier: Switch,
+  routes: Map<NameKey, NameKey>,
+) -> Bool {
+  opaque
+  every to, target in current.sockets {
+    if any from, _ in earlier.sockets { routes.get(from) == to } {
+      any from, socket in earlier.sockets {
+        routes.get(from) == to and target.label == socket.label
+      }
+    } else {
+      incoming.sockets.get(to)?.label == target.label
+    }
   }
 }
 
@@ -214,6 +249,8 @@ fn carry_counts(
     }
   }
 
+  claim if succeeds { has_cables_labels(successor, old successor, earlier, routes) }
+
   for old_port, socket in earlier.sockets {
     invariant every to, target in successor.sockets {
       if any from, _ in earlier.sockets { not _rest.has(from) and routes.get(from) == to } {
@@ -251,6 +288,8 @@ fn call_off_marked(
       (old switch).sockets.get(port_key) == socket
     }
   }
+
+  claim switch.has_labels_of(old switch)
 
   for port_key, edit socket in switch.sockets {
     invariant every done, was in switch.sockets {

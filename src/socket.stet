@@ -44,6 +44,11 @@ pub type Socket {
   // Traffic, marks, steps and cancellations leave the label alone.
   claim every method except [relabel, follow] { @label == old @label }
 
+  // No notice or trial goes on for another socket, room or department.
+  claim every method except [follow] {
+    if (old self).is_pending() and @stage is not :watching { not @label.departs_from(old @label) }
+  }
+
 pub Socket is Bytes
 
 pub fn Socket.new(name: Str, first: Reading) -> Socket {
@@ -54,6 +59,8 @@ pub fn Socket.new(name: Str, first: Reading) -> Socket {
 
 pub spec fn Socket.is_starting_over(self) -> Bool { @stage is :watching and @history.is_empty() }
 
+pub spec fn Socket.is_pending(self) -> Bool { @stage is :noticed(_) | :on_trial(_) }
+
 spec fn Socket.is_unmoved_from(self, before: Socket) -> Bool {
   @history.has_count_of(before.history) and @stage == before.stage
 }
@@ -61,6 +68,7 @@ spec fn Socket.is_unmoved_from(self, before: Socket) -> Bool {
 // Whether this port still has the count and the stage that it had, or else has started over since.
 pub spec fn Socket.descends_from(self, before: Socket) -> Bool {
   @name == before.name
+    and @label == before.label
     and @history.latest.at >= before.history.latest.at
     and ((@history.first == before.history.first and @stage == before.stage)
       or (@stage is :watching and @history.first.at >= before.history.latest.at))
@@ -274,6 +282,13 @@ pub fn Socket.cancel_release(edit self, now: Moment) -> Stage? {
 
 // Returns the stage of any release that it calls off.
 pub fn Socket.relabel(edit self, label: Label, now: Moment) -> Stage? {
+  claim @label == label and @history == old @history
+  claim if (old self).is_pending() and label.departs_from(old @label) {
+    @stage is :watching and result == old @stage
+  } else {
+    @stage == old @stage and result is none
+  }
+
   was = @withdraw_unless_for(label, now)
   @label = label
   was
@@ -297,14 +312,15 @@ fn Socket.call_off(edit self, now: Moment) {
   @stage = :watching
 }
 
-// Whether this port has started over since the earlier one's last reading, or else has that port's
-// count and stage, with nothing counted since.
+// Whether this port has the earlier one's label, and has started over since its last reading or
+// else has its count and stage, with nothing counted since.
 pub spec fn Socket.is_heir_of(self, earlier: Socket) -> Bool {
   (last, counters) = (earlier.history.latest, @history.latest.counters)
-  (@stage is :watching and @history.first.at >= last.at)
-    or (@stage == earlier.stage
-      and @history.first == earlier.history.first
-      and (counters.are_zero() or counters == last.counters))
+  @label == earlier.label
+    and ((@stage is :watching and @history.first.at >= last.at)
+      or (@stage == earlier.stage
+        and @history.first == earlier.history.first
+        and (counters.are_zero() or counters == last.counters)))
 }
 
 spec fn Socket.may_be_shut_down(self) -> Bool {
@@ -325,7 +341,7 @@ pub fn Socket.follow(edit self, earlier: Socket, now: Moment) {
   }
 
   claim @history.latest == old @history.latest and @name == old @name
-  claim @is_heir_of(earlier) and @label == earlier.label
+  claim @is_heir_of(earlier)
 
   // An answer that's only repeated under a new name is no newer for it.
   claim if old @differed_at is none

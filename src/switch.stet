@@ -91,6 +91,12 @@ pub spec fn Switch.descends_from(self, before: Switch) -> Bool {
   }
 }
 
+pub spec fn Switch.has_labels_of(self, before: Switch) -> Bool {
+  every port_key: NameKey {
+    @sockets.get(port_key)?.label == before.sockets.get(port_key)?.label
+  }
+}
+
 pub spec fn Switch.has_taken(self, snapshot: Snapshot) -> Bool {
   every row in snapshot.readings {
     @sockets.get(key(row.0)) is some(socket) and socket.has_taken(row.1)
@@ -184,6 +190,8 @@ pub fn Switch.review(
 
 // Starts over each port whose cable was used on its way here, in its old place or its new one.
 pub fn Switch.heed(edit self, skipped: Switch, routes: Map<NameKey, NameKey>, now: Moment) {
+  claim @has_labels_of(old self)
+
   for from, to in routes {
     edit socket = @sockets.get(to) else panic("a route ends at a known port")
     for port_key in [from, to] {
