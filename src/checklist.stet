@@ -25,6 +25,11 @@ pub data ListedStep {
 }
 
 pub fn ListedStep.is_for(self, label: Label) -> Bool {
+  claim result
+    == not ((@socket is some(cell) and key(cell) != key(label.socket))
+      or (@room is some(cell) and key(cell) != key(label.room))
+      or (@department is some(cell) and key(cell) != key(label.department)))
+
   agrees(@socket, label.socket)
     and agrees(@room, label.room)
     and agrees(@department, label.department)

@@ -509,6 +509,15 @@ pub spec fn Socket.is_eligible(self, given: Circumstances) -> Bool {
     and not given.is_used_elsewhere
 }
 
+// Whether this port has taken a step, and has had no reading since.
+pub spec fn Socket.has_just_taken(self, step: Step) -> Bool {
+  match step {
+    :notice => @stage is :noticed(at) and at >= @history.latest.at
+    :trial => @stage is :on_trial(at) and at >= @history.latest.at
+    :release => @stage is :released(at) and at >= @history.latest.at
+  }
+}
+
 // Returns false, and changes nothing, if the port isn't ready for this step.
 pub fn Socket.advance(edit self, step: Step, given: Circumstances) -> Bool {
   claim result == (old self).may_take(step, given)
