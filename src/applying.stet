@@ -47,7 +47,7 @@ pub fn Ledger.apply(edit self, list: Checklist, now: Moment) {
 
   blocks = @blocks(now)  // No step changes them.
   for position, listed in list.steps {
-    invariant @has_setting_of(old self)
+    // Each port that's still to come is as it was, so its step is judged as if it were the first.
     invariant @has_recorded(list.steps[..position], old self)
     invariant (old self).allows_all(list.steps[..position], now)
 

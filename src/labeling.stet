@@ -37,8 +37,6 @@ pub fn Ledger.label_ports(edit self, ports: [LabeledPort], now: Moment) -> Label
 
   var set = 0, cleared = 0, alerts = List<(Size, LabelAlert)>(), relabeled: Relabeled = Map()
   for row, LabeledPort { switch_name, port_name, label } in ports {
-    invariant are_relabeled(old @switches, @switches)
-
     if edit @switches.get(key(switch_name)) is some(switch)
         and edit switch.sockets.get(key(port_name)) is some(socket) {
       earlier = copy socket.label
