@@ -1,8 +1,9 @@
 # Notes
 
 ## Open questions
-- **Should a switch's names share their labels before `replace` joins them?** They don't, since a new name has none. Changing a filled part under one name calls off a notice under the others, because of rule 9. But a name's first label only fills in blanks, so it cancels nothing even if it disagrees with the other name's, and each name's steps go by its own label.
-- **Which label should a `CANCELED` line have if the port was relabeled after it was released?** It has the new one. The release goes on under that, as a notice does when a blank is filled in.
+- **Should `--given` accept a notice from before its port had its full quiet time, or from before it was relabeled?** The ticket only refuses a future time, but these would break rules 2, 4 and 9, so they're refused too. Such a port needs a new notice.
+- **Should `--given` trust the labels in an older ledger?** It does. Those ledgers don't say when a label changed, so a notice can date from before a change that the old program made.
+- **Should a mark that has since been removed, or the moment of a `cancel`, rule out an earlier notice?** They don't. After `cancel` the port needs its full quiet time again, but that counts from its latest reading, which may be older than the command.
 
 ## Rules that must always hold
 1. Time that the counters can't vouch for never counts as quiet, and no time counts twice.
@@ -15,7 +16,9 @@
 8. `replace` never calls off a release silently. A port that it's told to drop is just forgotten.
 9. No port goes on trial or is released on a notice that was given for another socket, room or department.
 10. A label follows its cable through `replace`, and never lands on another.
-11. `apply` records all of its steps or none, and only those that the single commands would allow. An unedited work list always applies, if neither the ledger nor the time has changed.
+11. `apply` records all of its steps or none, and only those that the single commands would allow. An unedited work list always applies, if neither the ledger nor the time has changed, and `--given` doesn't name another time.
+12. A notice that's recorded with `--given` dates from exactly that time, wherever it's shown or counted.
+13. Older ledgers still open.
 
 ## Other rules
 - Time that can't be vouched for pauses the count, so the quiet periods on both sides of it add up.
@@ -63,3 +66,9 @@
 - `label` refuses a blank switch or port, and a port that's listed twice even if it's unknown. Spaces around a cell are dropped. An `UNKNOWN` line has the file's spelling, and a `CANCELED` line the exports'.
 - `--department` leaves out the tasks for whole switches. It knows the labels of a former switch until that's replaced or retired, and refuses a blank name.
 - `apply` matches actions in any case, compares just the label columns that the file has, and reads only the action of a row that it skips. It takes off the `'` that `worklist --csv` puts before what a spreadsheet would run as a formula.
+- A switch's names don't share labels before `replace`. A name's first label only fills in blanks, so it cancels nothing even if it disagrees with another name's, and each name's steps go by its own label.
+- A port that's relabeled after its release has the new label in a later `CANCELED` line.
+- `--given` is judged by today's policy and evidence. The port needn't have been current, unheld or unplugged at that time. `apply` refuses a future time even if its list has no notice.
+- A notice can't date from before a `label` that would have called it off, under any name of its switch, even if the label was changed back. It can date from the very moment of that command. That limit follows the cable through `replace`.
+- If `replace` changes or blanks a filled part of the label that a switch's and port's names had, a notice under those names can't date from a time when they may have meant the other label.
+- With `--given`, one list can have a port's notice and then its trial, if the wait has already been served.
