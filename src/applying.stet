@@ -74,5 +74,11 @@ fn Ledger.take_listed(edit self, listed: ListedStep, blocks: Blocks, now: Moment
     fail Refusal { message: "the label differs: {switch_name} {port_name} now has{current}" }
   }
 
-  @take_step(switch_name, port_name, step, @circumstances(switch_name, port_name, blocks, now))
+  @take_step(
+    switch_name,
+    port_name,
+    step,
+    @circumstances(switch_name, port_name, blocks, now),
+    none,
+  )
 }

@@ -143,7 +143,14 @@ pub fn Ledger.status(self, switch_name: Str, port_name: Str, now: Moment) -> Sta
   @socket_named(switch_name, port_name).status(given)
 }
 
-pub fn Ledger.advance(edit self, switch_name: Str, port_name: Str, step: Step, now: Moment) {
+pub fn Ledger.advance(
+  edit self,
+  switch_name: Str,
+  port_name: Str,
+  step: Step,
+  now: Moment,
+  noticed_at: Moment? = none,
+) {
   // A marked port can't be put on notice, shut down or released.
   claim if (old self).mark_of(switch_name, port_name) is not none { fails }
 
@@ -165,14 +172,36 @@ pub fn Ledger.advance(edit self, switch_name: Str, port_name: Str, step: Step, n
       and switch.sockets.get(key(port_name)) is some(socket)
       and socket.may_take(step, (old self).given(switch.unit, switch_name, port_name, now)))
 
+  refuse_future(noticed_at, now)
   given = @circumstances(switch_name, port_name, @blocks(now), now)
-  @take_step(switch_name, port_name, step, given)
+  @take_step(switch_name, port_name, step, given, noticed_at)
 }
 
-fn Ledger.take_step(edit self, switch_name: Str, port_name: Str, step: Step, given: Circumstances) {
+fn refuse_future(noticed_at: Moment?, now: Moment) {
+  if noticed_at is some(at) and at > now {
+    fail Refusal { message: "a notice can't date from {at}, which is in the future" }
+  }
+}
+
+fn Ledger.take_step(
+  edit self,
+  switch_name: Str,
+  port_name: Str,
+  step: Step,
+  given: Circumstances,
+  noticed_at: Moment?,
+) {
   edit socket = find_socket(edit @switches, switch_name, port_name)
-  if not socket.advance(step, given) {
-    reason = wording.status(socket.status(given))
+  if not socket.advance(step, given, noticed_at) {
+    status = socket.status(given)
+    reason = if status == :ready(step)
+        and noticed_at is some(at)
+        and socket.fault_in_date(at, given.policy) is some(fault) {
+      wording.date_fault(at, fault)
+    } else {
+      wording.status(status)
+    }
+
     fail Refusal { message: "no {step.name} for {switch_name} {port_name}: {reason}" }
   }
 }

@@ -31,7 +31,7 @@ type Command =
   | show(switch: Text, port: Text)  // print the evidence about a port
   | mark(kind: Mark, switch: Text, ports: Ports)  // protect emergency or uplink ports
   | unmark(switch: Text, ports: Ports)  // take marks away
-  | notice(switch: Text, ports: Ports)  // record that notice is being given
+  | notice(switch: Text, ports: Ports, NoticeOptions)  // record that notice is being given
   | trial(switch: Text, ports: Ports)  // record that a trial shutdown is beginning
   | release(switch: Text, ports: Ports)  // record that ports are being freed
   | apply(file: cli.File)  // record every step on a work list that was saved with --csv
@@ -57,6 +57,12 @@ fn PolicyOptions.applied_to(self, current: Policy) -> Policy {
     fresh_days: @fresh_days else current.fresh_days,
   }
 }
+
+data NoticeOptions {
+  given: Moment?,  // when notice was given, if that was before now
+}
+
+NoticeOptions is cli.Cli { given as "--given TIME" }
 
 data ReplaceOptions {
   map: cli.File?,   // CSV with the columns old and new, for ports whose names differ
@@ -109,7 +115,7 @@ fn run(options: Options) -> Text {
       ledger.unmark(switch, port)
       "{switch} {port} is no longer marked."
     })
-    :notice(switch, ports) => advance(path, switch, ports, :notice, now)
+    :notice(switch, ports, notice) => advance(path, switch, ports, :notice, now, notice.given)
     :trial(switch, ports) => advance(path, switch, ports, :trial, now)
     :release(switch, ports) => advance(path, switch, ports, :release, now)
     :apply(file) => {
@@ -143,10 +149,17 @@ fn run(options: Options) -> Text {
   }
 }
 
-fn advance(path: Path, switch: Str, ports: [Text], step: Step, now: Moment) -> Text {
+fn advance(
+  path: Path,
+  switch: Str,
+  ports: [Text],
+  step: Step,
+  now: Moment,
+  noticed_at: Moment? = none,
+) -> Text {
   change_each(path, ports, (edit ledger, port) => {
-    ledger.advance(switch, port, step, now)
-    wording.step_taken(switch, port, step, ledger.socket_named(switch, port).label)
+    ledger.advance(switch, port, step, now, noticed_at)
+    wording.step_taken(switch, port, step, ledger.socket_named(switch, port).label, noticed_at)
   })
 }
 

@@ -779,6 +779,59 @@ test "departments are told of their own sockets, through a relabeling and a repl
   })
 }
 
+test "a notice dates from when it was given, to the second" with scenarios {
+  with_tool(() => {
+    for on in [0, 30, 60, 90, 111] { _ = feed(on, ["p1,down,0", "p2,down,0"]) }
+    _ = label(111, ["sw1,p2,W12,,Lab"])
+    expect output(111, "notice sw1 p1 --given 2026-04-07T17:00:00-07:00")
+      == "sw1 p1 is on notice since 2026-04-08.\n"
+    expect output(111, "notice sw1 p2 --given 2026-04-08T00:00:01Z")
+      == "sw1 p2 is on notice since 2026-04-08. [W12, Lab]\n"
+    expect output(111, "worklist")
+      == "Closet 3W\n  trial  sw1  p1  quiet for 111 days, on notice since 2026-04-08\n"
+    expect refusal(111, "trial sw1 p2").ends_with("needs 1 more quiet day before trial")
+    expect feed(112, ["p1,down,1"]).ends_with("on notice since 2026-04-08: withdraw the notice.\n")
+  })
+}
+
+test "so it does if the exporter's clock is ahead" with scenarios {
+  with_tool(() => {
+    for on in [0, 30, 60, 91] { _ = feed(on, ["p1,down,0"]) }
+    now = day(91) - 1m
+    expect run_command("notice sw1 p1 --now {now} --given {now}").exit_code == 0
+    expect output(91, "show sw1 p1").contains("on notice since 2026-04-01")
+  })
+}
+
+test "--given is only for a notice that's due now, and isn't in the future" with scenarios {
+  with_tool(() => {
+    feed_90_days(["p1,down,0", "p2,up,0"])
+    expect refusal(90, "notice sw1 p1 --given {day(90) + 1s}").ends_with("in the future")
+    expect refusal(91, "notice sw1 p1 p2 --given {day(90)}")
+      == "no notice for sw1 p2: quiet, but its link is up"
+    expect refusal(101, "notice sw1 p1 --given {day(90)}").ends_with("no current export")
+    for command in [
+      "trial sw1 p1 --given {day(90)}",
+      "release sw1 p1 --given {day(90)}",
+      "notice sw1 p1 --given 2026-04-01",
+    ] {
+      expect refusal(90, command, 2).contains("--given")
+    }
+  })
+}
+
+test "a notice can't date from before the port had its full quiet time" with scenarios {
+  with_tool(() => {
+    for on in [0, 10] { _ = feed(on, ["p1,down,{on}"]) }
+    for on in [40, 70, 100, 130] { _ = feed(on, ["p1,down,0"], booted: 15) }
+    expect refusal(130, "notice sw1 p1 --given {day(9)}")
+      == "no notice for sw1 p1: its count began at 2026-01-11 00:00 UTC, after the notice was given"
+    expect refusal(130, "notice sw1 p1 --given {day(105) - 1s}")
+      == "no notice for sw1 p1: at 2026-04-15 23:59 UTC it still needed 1 more quiet day"
+    _ = output(130, "notice sw1 p1 --given {day(105)}")
+  })
+}
+
 test "one bad export stops the whole import" with scenarios {
   with_tool(() => {
     _ = feed(0, ["p1,down,5"])

@@ -80,7 +80,7 @@ pub fn applied(ledger: Ledger, list: Checklist) -> Text {
   var text = ""
   for listed in list.steps {
     label = ledger.socket_named(listed.switch_name, listed.port_name).label
-    text += "{wording.step_taken(listed.switch_name, listed.port_name, listed.step, label)}\n"
+    text += "{wording.step_taken(listed.switch_name, listed.port_name, listed.step, label, none)}\n"
   }
 
   text + "Steps recorded: {list.steps.size}. Rows skipped: {list.skipped}.\n"

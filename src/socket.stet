@@ -518,8 +518,23 @@ pub spec fn Socket.has_just_taken(self, step: Step) -> Bool {
   }
 }
 
-// Returns false, and changes nothing, if the port isn't ready for this step.
-pub fn Socket.advance(edit self, step: Step, given: Circumstances) -> Bool {
+// Why a notice can't date from some time.
+pub type DateFault = before_count(began: Moment) | too_early(left: Duration)
+
+pub fn Socket.fault_in_date(self, noticed_at: Moment, policy: Policy) -> DateFault? {
+  if noticed_at < @history.first.at { return :before_count(@history.first.at) }
+  left = days(policy.quiet_days) - (@history.quiet() - @history.quiet_after(noticed_at))
+  if left > 0s { :too_early(left) } else { none }
+}
+
+// Returns false, and changes nothing, if the port isn't ready for this step, or it's a notice that
+// can't date from `noticed_at`. The other steps ignore that time.
+pub fn Socket.advance(
+  edit self,
+  step: Step,
+  given: Circumstances,
+  noticed_at: Moment? = none,
+) -> Bool {
   claim result == (old self).may_take(step, given)
   claim @history == old @history
   claim if result {
@@ -533,13 +548,16 @@ pub fn Socket.advance(edit self, step: Step, given: Circumstances) -> Bool {
   }
 
   if @status(given) != :ready(step) { return false }
+  if step is :notice and noticed_at is some(at) and @fault_in_date(at, given.policy) is not none {
+    return false
+  }
 
   if step is :trial { @needs_enabling = false }
 
   // The exporter's clock may be a little ahead of ours.
   start = max(given.now, @history.latest.at)
   @stage = match step {
-    :notice => :noticed(start)
+    :notice => :noticed(noticed_at else start)
     :trial => :on_trial(start)
     :release => :released(start)
   }

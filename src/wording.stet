@@ -2,7 +2,7 @@
 import time
 import ./exports { Unit }
 import ./labels { Label }
-import ./socket { Stage, Status, Step }
+import ./socket { DateFault, Stage, Status, Step }
 
 pub fn moment(at: Moment) -> Text {
   clock = time.time_of_day(at)
@@ -46,10 +46,7 @@ pub fn status(current: Status) -> Text {
     :unobserved => "no current export"
     :link_up => "quiet, but its link is up"
     :not_shut_down => "the latest export doesn't show it shut down"
-    :waiting(step, left) => {
-      days_left = left.micros().ceil_div(24h.micros())
-      "needs {days_left.with_noun("more quiet day", "more quiet days")} before {step.name}"
-    }
+    :waiting(step, left) => "needs {more_quiet_days(left)} before {step.name}"
     :held => "held until the closet's marked ports are accounted for"
     :marked_elsewhere => "marked under its switch's other name"
     :used_elsewhere => "used under its switch's other name: run `replace`"
@@ -57,8 +54,31 @@ pub fn status(current: Status) -> Text {
   }
 }
 
-pub fn step_taken(switch_name: Str, port_name: Str, step: Step, under: Label) -> Text {
-  "{switch_name} {port_name} {describe_step(step)}{label(under)}"
+fn more_quiet_days(left: Duration) -> Text {
+  left.micros().ceil_div(24h.micros()).with_noun("more quiet day", "more quiet days")
+}
+
+pub fn date_fault(noticed_at: Moment, fault: DateFault) -> Text {
+  match fault {
+    :before_count(began) => "its count began at {moment(began)}, after the notice was given"
+    :too_early(left) => "at {moment(noticed_at)} it still needed {more_quiet_days(left)}"
+  }
+}
+
+pub fn step_taken(
+  switch_name: Str,
+  port_name: Str,
+  step: Step,
+  under: Label,
+  noticed_at: Moment?,
+) -> Text {
+  outcome = if step is :notice and noticed_at is some(at) {
+    "is {stage(:noticed(at))}."
+  } else {
+    describe_step(step)
+  }
+
+  "{switch_name} {port_name} {outcome}{label(under)}"
 }
 
 table describe_step(step: Step) -> Str {
