@@ -832,6 +832,20 @@ test "a notice can't date from before the port had its full quiet time" with sce
   })
 }
 
+test "nor from before a filled part of its label changed, under any name of its switch"
+    with scenarios {
+  with_tool(() => {
+    for unit in ["3W,sw1,A", "3W,sw2,A"] { feed_90_days(["p1,down,0", "p2,down,0"], unit) }
+    _ = label(90, ["sw1,p1,,,Lab", "sw1,p2,,,Lab", "sw2,p1,,,Lab", "sw2,p2,,,Lab"])
+    name = each("sw1", "sw2")
+    _ = label(95, ["{name},p1,,,{each("", "ICU")}", "{name},p2,W12,,LAB"])
+    expect refusal(99, "notice sw1 p1 --given {day(95) - 1s}")
+      == "no notice for sw1 p1: its label changed at 2026-04-06 00:00 UTC, after the notice was given"
+    _ = output(99, "notice sw1 p1 --given {day(95)}")
+    _ = output(99, "notice sw1 p2 --given {day(90)}")
+  })
+}
+
 test "one bad export stops the whole import" with scenarios {
   with_tool(() => {
     _ = feed(0, ["p1,down,5"])
@@ -900,6 +914,17 @@ test "a ledger from before labels opens with none" with scenarios {
     expect shown_label(104, "sw1 p1") is none
     expect label(104, ["sw1,p1,W11,301,Lab"]) == "Labels set: 1. Labels cleared: 0.\n"
     expect output(104, "trial sw1 p1").starts_with("sw1 p1 is on trial.")
+  })
+}
+
+// sw1 p1 was quiet from day 0 to day 104, and was then labeled.
+const without_label_dates: [u8] = embed "golden/without_label_dates.bin"
+
+test "a ledger from before label changes were dated opens with none" with scenarios {
+  with_tool(() => {
+    write_file("quietports.ledger", without_label_dates)
+    expect output(104, "notice sw1 p1 --given {day(90)}")
+      == "sw1 p1 is on notice since 2026-04-01. [W11, 301, Lab]\n"
   })
 }
 

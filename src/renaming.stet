@@ -3,7 +3,7 @@ import ./exports { Unit }
 import ./names { NameKey, key }
 import ./reading { clock_tolerance }
 
-// The time from one export to another.
+// A stretch of time, as from one export to another.
 pub data Span { from: Moment, to: Moment }
 
 fn Span.surrounds(self, inner: Span) -> Bool { @from < inner.from and inner.to < @to }

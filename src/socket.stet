@@ -5,6 +5,7 @@ import ./labels { Label }
 import ./lapse { Lapse }
 import ./policy { Policy, days }
 import ./reading { Counters, Reading, Verdict, clock_tolerance }
+import ./renaming { Span }
 
 pub type Mark = emergency | uplink
 
@@ -30,6 +31,8 @@ pub type Socket {
   // Those in this count. A reading that comes late, or under another name, may show traffic in one.
   lapses: List<Lapse> = [],
   pub readonly label: Label = Label {},
+  // The times at which a notice would have been given for another label, each up to its change.
+  other_labels: List<Span> = [],
 }
   claim if @repeats_from is some(first) { first <= @history.latest.at }
 
@@ -295,13 +298,17 @@ pub fn Socket.relabel(edit self, label: Label, now: Moment) -> Stage? {
 }
 
 // Calls off a notice or a trial if the wrong people were told, and returns the stage that it was
-// at.
+// at. That goes for a notice that hasn't been recorded yet too.
 pub fn Socket.withdraw_unless_for(edit self, label: Label, now: Moment) -> Stage? {
+  if label.keeps(@label) { return none }
+  @other_labels.push_unique(@count_until(now))
   was = @stage
-  if was is :watching | :released(_) or label.keeps(@label) { return none }
+  if was is :watching | :released(_) { return none }
   @call_off(now)
   was
 }
+
+fn Socket.count_until(self, now: Moment) -> Span { Span { from: @history.first.at, to: now } }
 
 fn Socket.call_off(edit self, now: Moment) {
   if @stage is :on_trial(_) | :released(_) {
@@ -519,12 +526,14 @@ pub spec fn Socket.has_just_taken(self, step: Step) -> Bool {
 }
 
 // Why a notice can't date from some time.
-pub type DateFault = before_count(began: Moment) | too_early(left: Duration)
+pub type DateFault = before_count(began: Moment) | too_early(left: Duration) | relabeled(at: Moment)
 
 pub fn Socket.fault_in_date(self, noticed_at: Moment, policy: Policy) -> DateFault? {
   if noticed_at < @history.first.at { return :before_count(@history.first.at) }
   left = days(policy.quiet_days) - (@history.quiet() - @history.quiet_after(noticed_at))
-  if left > 0s { :too_early(left) } else { none }
+  if left > 0s { return :too_early(left) }
+  other = try @other_labels.last_where(span => span.from <= noticed_at < span.to)
+  :relabeled(other.to)
 }
 
 // Returns false, and changes nothing, if the port isn't ready for this step, or it's a notice that

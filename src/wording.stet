@@ -62,6 +62,7 @@ pub fn date_fault(noticed_at: Moment, fault: DateFault) -> Text {
   match fault {
     :before_count(began) => "its count began at {moment(began)}, after the notice was given"
     :too_early(left) => "at {moment(noticed_at)} it still needed {more_quiet_days(left)}"
+    :relabeled(at) => "its label changed at {moment(at)}, after the notice was given"
   }
 }
 
