@@ -70,5 +70,5 @@
 - A port that's relabeled after its release has the new label in a later `CANCELED` line.
 - `--given` is judged by today's policy and evidence. The port needn't have been current, unheld or unplugged at that time. `apply` refuses a future time even if its list has no notice.
 - A notice can't date from before a `label` that would have called it off, under any name of its switch, even if the label was changed back. It can date from the very moment of that command. That limit follows the cable through `replace`.
-- If `replace` changes or blanks a filled part of the label that a switch's and port's names had, a notice under those names can't date from a time when they may have meant the other label.
+- If `replace` changes or blanks a filled part of a new port's own label, a notice can't date from between the start of that port's own count and the `replace`. If the switch kept its name, and the old port of that name had such another label, a notice can't date from before the `replace` at all.
 - With `--given`, one list can have a port's notice and then its trial, if the wait has already been served.

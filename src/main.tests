@@ -846,6 +846,45 @@ test "nor from before a filled part of its label changed, under any name of its 
   })
 }
 
+test "that limit follows its cable through replace, and lands on no other" with scenarios {
+  with_tool(() => {
+    feed_90_days(["p1,down,0", "p2,down,0"])
+    _ = label(90, ["sw1,p1,W11,,Lab", "sw1,p2,W12,,Lab"])
+    _ = label(95, ["sw1,p1,W11,,ICU"])
+    _ = feed(97, ["p1,down,0", "p2,down,0"], "3W,sw2,{each("A", "B")}")
+    write_file("map.csv", "old,new\np1,p2\np2,p1\n")
+    _ = output(98, "replace sw1 sw2 --map map.csv")
+    expect refusal(99, "notice sw2 p2 --given {day(94)}").contains("label changed at 2026-04-06")
+    _ = output(99, "notice sw2 p2 --given {day(95)}")
+    _ = output(99, "notice sw2 p1 --given {day(94)}")
+  })
+}
+
+test "a notice can't date from when a new port had a label that replace took away" with scenarios {
+  with_tool(() => {
+    feed_90_days(["p1,down,0", "p2,down,0"])
+    _ = feed(95, ["p1,down,0", "p2,down,0"], "3W,sw2,B")
+    _ = label(95, ["sw1,p1,W11,,Lab", "sw1,p2,W12,,Lab", "sw2,p1,W21,,Lab", "sw2,p2,,,Lab"])
+    _ = output(98, "replace sw1 sw2")
+    expect refusal(99, "notice sw2 p1 --given {day(95)}").contains("label changed at 2026-04-09")
+    _ = output(99, "notice sw2 p1 --given {day(each(94, 98))}")
+    _ = output(99, "notice sw2 p2 --given {day(95)}")
+  })
+}
+
+test "nor from when its names meant another socket" with scenarios {
+  with_tool(() => {
+    ports: List<Str> = ["p1,down,0", "p2,down,0", "p3,down,0"]
+    feed_90_days(ports)
+    _ = label(90, ["sw1,p1,W11,,", "sw1,p2,W12,,", "sw1,p3,W13,,"])
+    _ = feed(97, ports, "3W,sw1,B")
+    write_file("map.csv", "old,new\np1,p2\np2,p1\n")
+    _ = output(98, "replace sw1 --map map.csv")
+    expect refusal(99, "notice sw1 p1 --given {day(94)}").contains("label changed at 2026-04-09")
+    _ = output(99, "notice sw1 p3 --given {day(94)}")
+  })
+}
+
 test "one bad export stops the whole import" with scenarios {
   with_tool(() => {
     _ = feed(0, ["p1,down,5"])

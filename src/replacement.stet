@@ -267,6 +267,9 @@ fn carry_counts(
       }
 
       target.follow(socket, now)
+      if key(old_name) == key(new_name) and earlier.sockets.get(new_port) is some(namesake) {
+        target.note_labels_of(namesake, now)
+      }
     } else if not may_drop {
       fail Refusal {
         message: "{old_name} {socket.name} has no place on the new switch: use --map or --drop-rest",

@@ -360,9 +360,11 @@ pub fn Socket.follow(edit self, earlier: Socket, now: Moment) {
   claim if earlier.may_be_shut_down() { @may_be_shut_down() }
 
   // Any release or label of this port was about another cable.
+  _ = @withdraw_unless_for(earlier.label, now)
   @call_off(now)
   @stage = earlier.stage
   @label = earlier.label
+  @note_labels_of(earlier, now)
   @needs_enabling = @needs_enabling or earlier.needs_enabling
   if earlier.called_off_at is some(told) { @called_off_at = max(told, @called_off_at else told) }
   @follow_answer(earlier)
@@ -378,6 +380,12 @@ pub fn Socket.follow(edit self, earlier: Socket, now: Moment) {
   // A switch that had the cable before the earlier one may be confirmed next.
   for _, early in earlier.early_readings { @keep_early(early) }
   if earlier.history.first.at < @history.first.at { @keep_early(earlier.history.first) }
+}
+
+// A notice that's recorded here may have been given for a port that had this one's cable or names.
+pub fn Socket.note_labels_of(edit self, former: Socket, now: Moment) {
+  for span in former.other_labels { @other_labels.push_unique(span) }
+  if not @label.keeps(former.label) { @other_labels.push_unique(@count_until(now)) }
 }
 
 // The changeover is a lapse too. It ends at this port's first reading, unless the two overlapped.
