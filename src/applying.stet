@@ -40,11 +40,12 @@ spec fn Ledger.allows_all(self, steps: [ListedStep], now: Moment) -> Bool {
   }
 }
 
-pub fn Ledger.apply(edit self, list: Checklist, now: Moment) {
+pub fn Ledger.apply(edit self, list: Checklist, now: Moment, noticed_at: Moment? = none) {
   // A list is accepted exactly when each of its steps would be by itself, and no port has two.
   claim succeeds == (list.unreadable is none and (old self).allows_all(list.steps, now))
   claim if succeeds { @has_recorded(list.steps, old self) }
 
+  refuse_future(noticed_at, now)
   blocks = @blocks(now)  // No step changes them.
   for position, listed in list.steps {
     // Each port that's still to come is as it was, so its step is judged as if it were the first.
@@ -53,7 +54,7 @@ pub fn Ledger.apply(edit self, list: Checklist, now: Moment) {
 
     proof next_step_is_judged_alone(old self, self, list.steps[..position], listed, blocks, now)
     prove (old self).allows_under(blocks, listed, now) == (old self).allows(listed, now)
-    @take_listed(listed, blocks, now) catch Refusal(refusal) {
+    @take_listed(listed, blocks, now, noticed_at) catch Refusal(refusal) {
       fail BadLine { line: listed.line, problem: refusal.message }
     }
   }
@@ -61,7 +62,13 @@ pub fn Ledger.apply(edit self, list: Checklist, now: Moment) {
   if list.unreadable is some(bad) { fail bad }
 }
 
-fn Ledger.take_listed(edit self, listed: ListedStep, blocks: Blocks, now: Moment) {
+fn Ledger.take_listed(
+  edit self,
+  listed: ListedStep,
+  blocks: Blocks,
+  now: Moment,
+  noticed_at: Moment?,
+) {
   claim succeeds == (old self).allows_under(blocks, listed, now)
   claim if succeeds {
     @has_setting_of(old self) and @has_recorded([listed], old self)
@@ -74,11 +81,6 @@ fn Ledger.take_listed(edit self, listed: ListedStep, blocks: Blocks, now: Moment
     fail Refusal { message: "the label differs: {switch_name} {port_name} now has{current}" }
   }
 
-  @take_step(
-    switch_name,
-    port_name,
-    step,
-    @circumstances(switch_name, port_name, blocks, now),
-    none,
-  )
+  given = @circumstances(switch_name, port_name, blocks, now)
+  @take_step(switch_name, port_name, step, given, noticed_at)
 }

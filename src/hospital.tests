@@ -159,10 +159,15 @@ test "a lost marked port holds each proposal in its closet, and none elsewhere" 
 // Each stray row is a step for some port, put somewhere among the work list's own.
 type Strays = List<(Step, u8, u8)> where it.size <= 2
 
+// No port has had its quiet time before day 90.
+type GivenOn = Int where 85 <= it <= 146
+
 test "apply does what the single commands would, up to the first that's refused" (
   ports: List<Port>,
   strays: Strays,
+  given_on: GivenOn?,
 ) {
+  noticed_at = given_on.map(on => day(on))
   var singly = ledger_of(ports), applied = copy singly
   var lines = worklist.report(singly, day(146), none, as_csv: true).lines().map(line => "{line}")
   for (step, pick, position) in strays {
@@ -175,9 +180,9 @@ test "apply does what the single commands would, up to the first that's refused"
   for index, line in lines {
     cells = line.split(',').list()
     step = Step.from_name(cells[1]) else continue
-    singly.advance(cells[2], cells[3], step, day(146)) catch Refusal(refusal) {
-      expect not strays.is_empty()
-      expect applied.apply(list, day(146)) fails BadLine {
+    singly.advance(cells[2], cells[3], step, day(146), noticed_at) catch Refusal(refusal) {
+      expect not strays.is_empty() or (given_on is some(on) and on < 90)
+      expect applied.apply(list, day(146), noticed_at) fails BadLine {
         line: index + 1,
         problem: refusal.message,
       }
@@ -186,6 +191,6 @@ test "apply does what the single commands would, up to the first that's refused"
     }
   }
 
-  applied.apply(list, day(146))
+  applied.apply(list, day(146), noticed_at)
   expect applied == singly and list.steps.size + list.skipped == lines.size - 1
 }

@@ -179,7 +179,9 @@ pub fn Ledger.advance(
 
 fn refuse_future(noticed_at: Moment?, now: Moment) {
   if noticed_at is some(at) and at > now {
-    fail Refusal { message: "a notice can't date from {at}, which is in the future" }
+    fail Refusal {
+      message: "a notice can't date from {wording.moment(at)}, which is in the future",
+    }
   }
 }
 

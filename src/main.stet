@@ -34,7 +34,8 @@ type Command =
   | notice(switch: Text, ports: Ports, NoticeOptions)  // record that notice is being given
   | trial(switch: Text, ports: Ports)  // record that a trial shutdown is beginning
   | release(switch: Text, ports: Ports)  // record that ports are being freed
-  | apply(file: cli.File)  // record every step on a work list that was saved with --csv
+  // record every step on a work list that was saved with --csv
+  | apply(file: cli.File, NoticeOptions)
   | cancel(switch: Text, ports: Ports)  // call off a release, and restart the count
   | replace(old_switch: Text, new_switch: Text?, ReplaceOptions)  // follow cables to a new switch
   | retire(switch: Text)  // forget a switch that's gone
@@ -118,11 +119,11 @@ fn run(options: Options) -> Text {
     :notice(switch, ports, notice) => advance(path, switch, ports, :notice, now, notice.given)
     :trial(switch, ports) => advance(path, switch, ports, :trial, now)
     :release(switch, ports) => advance(path, switch, ports, :release, now)
-    :apply(file) => {
+    :apply(file, notices) => {
       list = checklist.parse(io.read_text(file.path()))
       storage.change(path, may_create: false, (edit ledger) => {
-        ledger.apply(list, now)
-        reports.applied(ledger, list)
+        ledger.apply(list, now, notices.given)
+        reports.applied(ledger, list, notices.given)
       }) catch BadLine(bad) {
         fail refuse_file(file, bad)
       }

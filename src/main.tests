@@ -885,6 +885,66 @@ test "nor from when its names meant another socket" with scenarios {
   })
 }
 
+test "a sheet that comes back late dates its notices, and no other step" with scenarios {
+  with_tool(() => {
+    for on in [0, 30, 60, 90, 97, 104, 111] {
+      _ = feed(on, ["p1,down,0", "p2,down,0", "p3,down,0", "p4,up,0"], booted: -1)
+    }
+
+    _ = output(111, "notice sw1 p1 --given {day(97)}")
+    expect refusal(111, "notice sw1 p3 p4 --given {day(104)}").contains("link")
+    expect output(111, "worklist") == """
+      Closet 3W
+        inspect  sw1  p4  quiet for 111 days, but its link is up: see what's plugged in
+        notice   sw1  p2  quiet for 111 days
+        notice   sw1  p3  quiet for 111 days
+        trial    sw1  p1  quiet for 111 days, on notice since 2026-04-08
+
+      """
+    write_file("list.csv", "action,switch,port\ninspect,sw1,p4\nnotice,sw1,p2\ntrial,sw1,p1\n")
+    expect output(111, "apply list.csv --given {day(97) + 1s}") == """
+      sw1 p2 is on notice since 2026-04-08.
+      sw1 p1 is on trial. Shut it down: the trial counts from the first export that shows that.
+      Steps recorded: 2. Rows skipped: 1.
+
+      """
+    expect output(111, "show sw1 p2").lines()[2..4] == [
+      "Stage            on notice since 2026-04-08",
+      "Status           needs 1 more quiet day before trial",
+    ]
+    expect output(111, "cancel sw1 p1 p2") == """
+      sw1 p1 starts its count again. It was on trial shutdown since 2026-04-22: make sure that it's enabled and patched.
+      sw1 p2 starts its count again. It was on notice since 2026-04-08: withdraw the notice.
+
+      """
+  })
+}
+
+test "a list is refused if its time is in the future, or is wrong for one of its notices"
+    with scenarios {
+  with_tool(() => {
+    feed_90_days(["p1,down,0", "p2,down,0"])
+    for department in ["Lab", "ICU"] { _ = label(95, ["sw1,p2,,,{department}"]) }
+    write_file("list.csv", output(99, "worklist --csv"))
+    expect refusal(99, "apply list.csv --given {day(94)}")
+      .starts_with("list.csv: line 3: no notice for sw1 p2: its label changed")
+    write_file("empty.csv", "action,switch,port\n")
+    expect refusal(99, "apply {each("list", "empty")}.csv --given {day(100)}")
+      == "a notice can't date from 2026-04-11 00:00 UTC, which is in the future"
+  })
+}
+
+test "a list may have a port's notice and then its trial, if the wait has been served"
+    with scenarios {
+  with_tool(() => {
+    for on in [0, 30, 60, 90, 104] { _ = feed(on, ["p1,down,0"]) }
+    write_file("list.csv", "action,switch,port\nnotice,sw1,p1\ntrial,sw1,p1\n")
+    expect refusal(104, "apply list.csv --given {day(91)}")
+      == "list.csv: line 3: no trial for sw1 p1: needs 1 more quiet day before trial"
+    expect output(104, "apply list.csv --given {day(90)}").contains("Steps recorded: 2.")
+  })
+}
+
 test "one bad export stops the whole import" with scenarios {
   with_tool(() => {
     _ = feed(0, ["p1,down,5"])

@@ -1,6 +1,6 @@
 // What the commands print.
 import unicode
-import ./checklist { Checklist }
+import ./checklist { Checklist, ListedStep }
 import ./exports { Unit }
 import ./history { Origin }
 import ./labels { Label }
@@ -76,11 +76,11 @@ pub fn labeling(done: Labeling) -> Text {
   text
 }
 
-pub fn applied(ledger: Ledger, list: Checklist) -> Text {
+pub fn applied(ledger: Ledger, list: Checklist, noticed_at: Moment?) -> Text {
   var text = ""
-  for listed in list.steps {
-    label = ledger.socket_named(listed.switch_name, listed.port_name).label
-    text += "{wording.step_taken(listed.switch_name, listed.port_name, listed.step, label, none)}\n"
+  for ListedStep { step, switch_name, port_name, .. } in list.steps {
+    label = ledger.socket_named(switch_name, port_name).label
+    text += "{wording.step_taken(switch_name, port_name, step, label, noticed_at)}\n"
   }
 
   text + "Steps recorded: {list.steps.size}. Rows skipped: {list.skipped}.\n"

@@ -49,8 +49,11 @@ run apply list.csv > out
 [ "$(tail -n 1 out)" = 'Steps recorded: 5999. Rows skipped: 0.' ]
 label_all Lab
 [ "$(grep -c '^CANCELED: .* was relabeled' out)" = 5999 ]
+run worklist --csv > list.csv
+run apply list.csv --given 2025-12-25T00:00:00Z > out
+[ "$(grep -c 'is on notice since 2025-12-25' out)" = 5999 ]
 took=$(( $(date +%s) - start ))
-echo "24,000 labels and 5,999 notices took $took s"
+echo "24,000 labels and 5,999 notices, twice over, took $took s"
 
 # A pass over the ledger for each row would take minutes.
 [ "$took" -lt 20 ]
