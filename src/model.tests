@@ -23,6 +23,7 @@ pub data Count {
   shut_since: Int? = none,
   called_off_on: Int? = none,  // While it has to be enabled.
   label: List<Text> = ["", "", ""],
+  misleading_days: Set<Int> = Set(),  // A tag from one of these may have told the wrong people.
 }
 
 pub data Answer { on: Int, uptime: Int }
@@ -115,17 +116,34 @@ pub fn Model.call_off_marked(edit self, today: Int) {
   }
 }
 
+fn is_changed(part: Str, next: Str) -> Bool { part != "" and part.lower_ascii() != next.lower_ascii() }
+
 // Changing or blanking a filled part takes back a notice or a trial, but no quiet time.
 pub fn Model.relabel(edit self, cable: Size, label: [Text], today: Int) {
   edit count = @counts[cable]
   for position, part in count.label {
     steps = count.steps_taken_on.size
-    if part == "" or part.lower_ascii() == label[position].lower_ascii() or steps == 3 { continue }
+    if not is_changed(part, label[position]) { continue }
+    for on in count.began_on..today { count.misleading_days.add(on) }
+    if steps == 3 { continue }
     if steps == 2 { count.called_off_on = today }
     count.steps_taken_on.clear()
   }
 
   count.label = label
+}
+
+// If a switch keeps its name, a sheet may name a port for the cable that used to be there.
+pub fn Model.reuse_names(edit self, ports: [Text], today: Int) {
+  before = copy @counts
+  for cable, edit count in @counts {
+    former = before.first_where(other => other.port == ports[cable]) else continue
+    count.misleading_days.add_all(former.misleading_days)
+    for position, part in former.label {
+      if not is_changed(part, count.label[position]) { continue }
+      for on in count.began_on..today { count.misleading_days.add(on) }
+    }
+  }
 }
 
 // A mark follows its cable, and also stays on its port while the switch keeps its name.
@@ -154,9 +172,17 @@ pub fn Model.next_step(self, cable: Size, today: Int) -> Step? {
   }
 }
 
-pub fn Model.take_step(edit self, cable: Size, today: Int) {
+// A notice comes after the full quiet time, and is for the port's present label.
+pub fn Model.may_date_notice(self, cable: Size, given_on: Int, today: Int) -> Bool {
+  count = @counts[cable]
+  given_on <= today
+    and count.quiet.count(on => on <= given_on) >= quiet_days
+    and not count.misleading_days.has(given_on)
+}
+
+pub fn Model.take_step(edit self, cable: Size, on: Int) {
   edit count = @counts[cable]
-  count.steps_taken_on.push(today)
+  count.steps_taken_on.push(on)
   if count.steps_taken_on.size == 2 { count.called_off_on = none }
 }
 

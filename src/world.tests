@@ -12,6 +12,7 @@ import ./socket { Step }
 import ./worklist
 
 type Cable = Int where 0 <= it <= 2
+type Delay = Int where -1 <= it <= 5  // In days.
 
 table Part  | text: Str {
   blank     | ""
@@ -33,6 +34,7 @@ type Event =
   | unmark(Cable)
   | objection(Cable)
   | relabel(Cable, [Part; 3])
+  | delay_sheets(Delay?)  // From now on, each notice is recorded this long after it's given.
   | delayed_export
   | hidden_frame(Cable)  // Only a delayed export sees it, since the switch then restarts.
   | late_import(is_oldest: Bool)
@@ -60,6 +62,7 @@ type World {
   received: List<u64> = [0, 0, 0],
   delayed: List<Taken> = [],
   imported: List<Taken> = [],
+  sheet_delay: Delay? = none,
 }
 
 fn World.new() -> World {
@@ -142,6 +145,7 @@ fn World.apply(edit self, event: Event) {
       @model.start_over(cable, @today)
     }
     :relabel(cable, parts) => @relabel(cable, parts)
+    :delay_sheets(delay) => @sheet_delay = delay
     :hidden_frame(cable) => for part in [Event.frame(cable), :delayed_export, :restart, :export] {
       @apply(part)
     }
@@ -206,6 +210,7 @@ fn World.swap(edit self, successor: Successor, meanwhile: Meanwhile) {
 
   _ = @ledger.replace_switch(old_name, @unit.name, cabling, false, day(@today))
   @model.add(first.truth, @today, is_new_switch: true)
+  if keeps_name { @model.reuse_names(@ports, @today) }
   @model.move_cables(@ports, keeps_name)
   if meanwhile is :mark(cable) { @model.marked_ports.add(@ports[cable]) }
   @model.call_off_marked(@today)
@@ -232,12 +237,21 @@ fn World.compare(self) {
 // An eager administrator, who is stopped only by the program.
 fn World.try_every_step(edit self, cable: Cable) {
   for step in Step.all {
-    if @model.next_step(cable, @today) == step {
-      @ledger.advance(@unit.name, @ports[cable], step, day(@today))
-      @model.take_step(cable, @today)
+    given_on = if step is :notice { @sheet_delay.map(delay => @today - delay) } else { none }
+    noticed_at = given_on.map(on => day(on))
+    is_misdated = given_on is some(on) and not @model.may_date_notice(cable, on, @today)
+    if @model.next_step(cable, @today) == step and not is_misdated {
+      @ledger.advance(@unit.name, @ports[cable], step, day(@today), noticed_at)
+      @model.take_step(cable, given_on else @today)
       if step is :trial { @cables[cable].link = :disabled }
     } else {
-      expect @ledger.advance(@unit.name, @ports[cable], step, day(@today)) fails Refusal { .. }
+      expect @ledger.advance(
+        @unit.name,
+        @ports[cable],
+        step,
+        day(@today),
+        noticed_at,
+      ) fails Refusal { .. }
     }
   }
 }
@@ -249,6 +263,10 @@ fn play(events: [Event]) -> World {
 }
 
 test "the ledger agrees with a day-by-day model" (events: List<Event>) { _ = play(events) }
+
+test "so it does if every sheet comes back late" (delay: Delay, events: List<Event>) {
+  _ = play([Event.delay_sheets(delay), :steady_week] + events)
+}
 
 // The days of each cable's steps.
 fn steps_after(events: [Event]) -> List<List<Int>> {
