@@ -11,49 +11,101 @@ spec fn Ledger.socket_at(self, place: (NameKey, NameKey)) -> Socket? {
 }
 
 // Whether a row has its port's label, and `advance` would take its step.
-spec fn Ledger.allows(self, listed: ListedStep, now: Moment) -> Bool {
+spec fn Ledger.allows(self, listed: ListedStep, now: Moment, noticed_at: Moment?) -> Bool {
   opaque
   place_of(listed) is some(place)
     and @switches.get(place.0) is some(switch)
     and @socket_at(place) is some(socket)
     and listed.is_for(socket.label)
-    and socket.may_take(listed.step, @given(switch.unit, listed.switch_name, listed.port_name, now))
+    and socket.may_record(
+      listed.step,
+      @given(switch.unit, listed.switch_name, listed.port_name, now),
+      noticed_at,
+    )
+}
+
+// Whether a row is a trial that has its port's label, and a full wait behind it since `noticed_at`.
+spec fn Ledger.has_served_notice(self, listed: ListedStep, noticed_at: Moment?) -> Bool {
+  opaque
+  listed.step is :trial
+    and noticed_at is some(at)
+    and place_of(listed) is some(place)
+    and @socket_at(place) is some(socket)
+    and listed.is_for(socket.label)
+    and socket.history.quiet_after(at) >= 24h * @policy.notice_days
+}
+
+// The last of these steps that's for a port.
+spec fn last_step_at(steps: [ListedStep], place: (NameKey, NameKey)?) -> Step? {
+  listed = try steps.last()
+  if place_of(listed) == place { listed.step } else { last_step_at(steps[..steps.size - 1], place) }
 }
 
 // Whether these steps have been taken, and no other port has changed.
-spec fn Ledger.has_recorded(self, steps: [ListedStep], before: Ledger) -> Bool {
-  (every listed in steps {
-    place_of(listed) is some(place)
-      and @socket_at(place) is some(socket)
-      and socket.has_just_taken(listed.step)
-  })
-    and every place: (NameKey, NameKey) {
+spec fn Ledger.has_recorded(
+  self,
+  steps: [ListedStep],
+  before: Ledger,
+  noticed_at: Moment?,
+) -> Bool {
+  every place: (NameKey, NameKey) {
+    if last_step_at(steps, place) is some(step) {
+      @socket_at(place) is some(socket)
+        and before.socket_at(place) is some(was)
+        and socket.has_just_taken(step, noticed_at)
+        and socket.history == was.history
+        and socket.answered_at() == was.answered_at()
+        and socket.label == was.label
+    } else {
       identical(@socket_at(place), before.socket_at(place))
-        or any listed in steps { place_of(listed) == place }
     }
-}
-
-spec fn Ledger.allows_all(self, steps: [ListedStep], now: Moment) -> Bool {
-  every position, listed in steps {
-    @allows(listed, now)
-      and every earlier in 0..position { place_of(steps[earlier]) != place_of(listed) }
   }
 }
 
+spec fn Ledger.allows_next(
+  self,
+  done: [ListedStep],
+  next: ListedStep,
+  now: Moment,
+  noticed_at: Moment?,
+) -> Bool {
+  opaque
+  earlier = last_step_at(done, place_of(next)) else return @allows(next, now, noticed_at)
+  earlier is :notice and @has_served_notice(next, noticed_at)
+}
+
+spec fn Ledger.allows_all(self, steps: [ListedStep], now: Moment, noticed_at: Moment?) -> Bool {
+  every position, listed in steps { @allows_next(steps[..position], listed, now, noticed_at) }
+}
+
 pub fn Ledger.apply(edit self, list: Checklist, now: Moment, noticed_at: Moment? = none) {
-  // A list is accepted exactly when each of its steps would be by itself, and no port has two.
-  claim succeeds == (list.unreadable is none and (old self).allows_all(list.steps, now))
-  claim if succeeds { @has_recorded(list.steps, old self) }
+  // A list is accepted exactly when each port's first step would be by itself, and no port has
+  // another, except for a trial after a notice that has been served since `noticed_at`.
+  claim succeeds
+    == (list.unreadable is none
+      and (noticed_at else now) <= now
+      and (old self).allows_all(list.steps, now, noticed_at))
+  claim if succeeds { @has_recorded(list.steps, old self, noticed_at) }
 
   refuse_future(noticed_at, now)
   blocks = @blocks(now)  // No step changes them.
   for position, listed in list.steps {
     // Each port that's still to come is as it was, so its step is judged as if it were the first.
-    invariant @has_recorded(list.steps[..position], old self)
-    invariant (old self).allows_all(list.steps[..position], now)
+    invariant @has_recorded(list.steps[..position], old self, noticed_at)
+    invariant (old self).allows_all(list.steps[..position], now, noticed_at)
+    invariant (old self).has_eligible_ports(list.steps[..position], blocks, now)
 
-    proof next_step_is_judged_alone(old self, self, list.steps[..position], listed, blocks, now)
-    prove (old self).allows_under(blocks, listed, now) == (old self).allows(listed, now)
+    proof next_step_is_judged_alone(
+      old self,
+      self,
+      list.steps[..position],
+      listed,
+      blocks,
+      now,
+      noticed_at,
+    )
+    prove (old self).allows_under(blocks, listed, now, noticed_at)
+      == (old self).allows(listed, now, noticed_at)
     @take_listed(listed, blocks, now, noticed_at) catch Refusal(refusal) {
       fail BadLine { line: listed.line, problem: refusal.message }
     }
@@ -69,9 +121,9 @@ fn Ledger.take_listed(
   now: Moment,
   noticed_at: Moment?,
 ) {
-  claim succeeds == (old self).allows_under(blocks, listed, now)
+  claim succeeds == (old self).allows_under(blocks, listed, now, noticed_at)
   claim if succeeds {
-    @has_setting_of(old self) and @has_recorded([listed], old self)
+    @has_setting_of(old self) and @has_recorded([listed], old self, noticed_at)
   }
 
   ListedStep { step, switch_name, port_name, .. } = listed

@@ -92,6 +92,13 @@ pub fn History.quiet(self) -> Duration {
   @quiet_after(@first.at)
 }
 
+pub fn History.quiet_before(self, end: Moment) -> Duration {
+  claim result.micros()
+    == @periods.sum(period => max(0, min(period.to.micros(), end.micros()) - period.from.micros()))
+
+  @quiet() - @quiet_after(end)
+}
+
 // Adds a reading that's newer than all the others.
 pub fn History.record(edit self, next: Reading, max_gap: Duration) -> Verdict {
   require next.at > @latest.at

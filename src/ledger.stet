@@ -170,7 +170,16 @@ pub fn Ledger.advance(
   claim succeeds
     == ((old @switches).get(key(switch_name)) is some(switch)
       and switch.sockets.get(key(port_name)) is some(socket)
-      and socket.may_take(step, (old self).given(switch.unit, switch_name, port_name, now)))
+      and (noticed_at else now) <= now
+      and socket.may_record(
+        step,
+        (old self).given(switch.unit, switch_name, port_name, now),
+        noticed_at,
+      ))
+
+  claim if succeeds {
+    @socket_named(switch_name, port_name).has_just_taken(step, noticed_at)
+  }
 
   refuse_future(noticed_at, now)
   given = @circumstances(switch_name, port_name, @blocks(now), now)

@@ -116,7 +116,9 @@ pub fn Model.call_off_marked(edit self, today: Int) {
   }
 }
 
-fn is_changed(part: Str, next: Str) -> Bool { part != "" and part.lower_ascii() != next.lower_ascii() }
+fn is_changed(part: Str, next: Str) -> Bool {
+  part != "" and part.lower_ascii() != next.lower_ascii()
+}
 
 // Changing or blanking a filled part takes back a notice or a trial, but no quiet time.
 pub fn Model.relabel(edit self, cable: Size, label: [Text], today: Int) {

@@ -52,6 +52,9 @@ pub type Socket {
     if (old self).is_pending() and @stage is not :watching { not @label.departs_from(old @label) }
   }
 
+  // No change of label is forgotten.
+  claim every method { @knows_labels_of(old self) }
+
 pub Socket is Bytes
 
 pub fn Socket.new(name: Str, first: Reading) -> Socket {
@@ -63,6 +66,23 @@ pub fn Socket.new(name: Str, first: Reading) -> Socket {
 pub spec fn Socket.is_starting_over(self) -> Bool { @stage is :watching and @history.is_empty() }
 
 pub spec fn Socket.is_pending(self) -> Bool { @stage is :noticed(_) | :on_trial(_) }
+
+spec fn Socket.had_other_label(self, at: Moment) -> Bool {
+  any span in @other_labels { span.from <= at < span.to }
+}
+
+spec fn Socket.knows_labels_of(self, former: Socket) -> Bool {
+  every span in former.other_labels { @other_labels.has(span) }
+}
+
+// Whether a change of label, if it has just had one, rules out any earlier notice in that count.
+spec fn Socket.has_dated_change_from(self, before: Socket, now: Moment) -> Bool {
+  if @label.departs_from(before.label) {
+    every at: Moment {
+      if before.history.first.at <= at < now { @had_other_label(at) }
+    }
+  }
+}
 
 spec fn Socket.is_unmoved_from(self, before: Socket) -> Bool {
   @history.has_count_of(before.history) and @stage == before.stage
@@ -286,6 +306,7 @@ pub fn Socket.cancel_release(edit self, now: Moment) -> Stage? {
 // Returns the stage of any release that it calls off.
 pub fn Socket.relabel(edit self, label: Label, now: Moment) -> Stage? {
   claim @label == label and @history == old @history
+  claim @has_dated_change_from(old self, now)
   claim if (old self).is_pending() and label.departs_from(old @label) {
     @stage is :watching and result == old @stage
   } else {
@@ -349,6 +370,7 @@ pub fn Socket.follow(edit self, earlier: Socket, now: Moment) {
 
   claim @history.latest == old @history.latest and @name == old @name
   claim @is_heir_of(earlier)
+  claim @knows_labels_of(earlier) and @has_dated_change_from(old self, now)
 
   // An answer that's only repeated under a new name is no newer for it.
   claim if old @differed_at is none
@@ -513,6 +535,14 @@ pub spec fn Socket.may_take(self, step: Step, given: Circumstances) -> Bool {
   has_served_stage and @is_eligible(given)
 }
 
+// Whether a step is allowed, if any notice is to date from `noticed_at`.
+pub spec fn Socket.may_record(self, step: Step, given: Circumstances, noticed_at: Moment?) -> Bool {
+  @may_take(step, given)
+    and if step is :notice and noticed_at is some(at) {
+      @history.quiet_before(at) >= 24h * given.policy.quiet_days and not @had_other_label(at)
+    }
+}
+
 // What every proposal needs, whatever the stage.
 pub spec fn Socket.is_eligible(self, given: Circumstances) -> Bool {
   @history.quiet_after(@history.first.at) >= 24h * given.policy.quiet_days
@@ -524,8 +554,9 @@ pub spec fn Socket.is_eligible(self, given: Circumstances) -> Bool {
     and not given.is_used_elsewhere
 }
 
-// Whether this port has taken a step, and has had no reading since.
-pub spec fn Socket.has_just_taken(self, step: Step) -> Bool {
+// Whether this port has taken a step, which dates from `noticed_at` or has had no reading since.
+pub spec fn Socket.has_just_taken(self, step: Step, noticed_at: Moment?) -> Bool {
+  if step is :notice and noticed_at is some(given_at) { return @stage == :noticed(given_at) }
   match step {
     :notice => @stage is :noticed(at) and at >= @history.latest.at
     :trial => @stage is :on_trial(at) and at >= @history.latest.at
@@ -538,7 +569,7 @@ pub type DateFault = before_count(began: Moment) | too_early(left: Duration) | r
 
 pub fn Socket.fault_in_date(self, noticed_at: Moment, policy: Policy) -> DateFault? {
   if noticed_at < @history.first.at { return :before_count(@history.first.at) }
-  left = days(policy.quiet_days) - (@history.quiet() - @history.quiet_after(noticed_at))
+  left = days(policy.quiet_days) - @history.quiet_before(noticed_at)
   if left > 0s { return :too_early(left) }
   other = try @other_labels.last_where(span => span.from <= noticed_at < span.to)
   :relabeled(other.to)
@@ -552,17 +583,23 @@ pub fn Socket.advance(
   given: Circumstances,
   noticed_at: Moment? = none,
 ) -> Bool {
-  claim result == (old self).may_take(step, given)
+  claim result == (old self).may_record(step, given, noticed_at)
   claim @history == old @history
   claim if result {
     match step {
-      :notice => @stage is :noticed(at) and at >= given.now
+      :notice => @stage is :noticed(at)
+        and if noticed_at is none { at >= given.now } else { at == noticed_at }
       :trial => @stage is :on_trial(at) and at >= given.now
       :release => @stage is :released(_)
     }
   } else {
     @stage == old @stage
   }
+
+  claim if result { @has_just_taken(step, noticed_at) }
+
+  // No notice dates from before the port's last traffic.
+  claim if result and @stage is :noticed(at) { at > @history.first.at }
 
   if @status(given) != :ready(step) { return false }
   if step is :notice and noticed_at is some(at) and @fault_in_date(at, given.policy) is not none {

@@ -7,20 +7,54 @@ spec fn Ledger.has_setting_of(self, before: Ledger) -> Bool {
     and every name: NameKey { @switches.get(name)?.unit == before.switches.get(name)?.unit }
 }
 
-spec fn Ledger.allows_under(self, blocks: Blocks, listed: ListedStep, now: Moment) -> Bool {
+spec fn Ledger.circumstances_at(
+  self,
+  place: (NameKey, NameKey),
+  blocks: Blocks,
+  now: Moment,
+) -> Circumstances? {
+  unit = (try @switches.get(place.0)).unit
+  Circumstances {
+    policy: @policy,
+    now,
+    mark: @marks.get(place),
+    is_closet_held: blocks.holds.covers(unit),
+    is_marked_anywhere: blocks.marked.has((key(unit.serial), place.1)),
+    is_used_elsewhere: blocks.used.has((unit, place.1)),
+  }
+}
+
+spec fn Ledger.allows_under(
+  self,
+  blocks: Blocks,
+  listed: ListedStep,
+  now: Moment,
+  noticed_at: Moment?,
+) -> Bool {
   opaque
   place = place_of(listed) else return false
-  @switches.get(place.0) is some(switch)
+  @circumstances_at(place, blocks, now) is some(given)
     and @socket_at(place) is some(socket)
     and listed.is_for(socket.label)
-    and socket.may_take(listed.step, Circumstances {
-      policy: @policy,
-      now,
-      mark: @marks.get(place),
-      is_closet_held: blocks.holds.covers(switch.unit),
-      is_marked_anywhere: blocks.marked.has((key(switch.unit.serial), place.1)),
-      is_used_elsewhere: blocks.used.has((switch.unit, place.1)),
-    })
+    and socket.may_record(listed.step, given, noticed_at)
+}
+
+spec fn Ledger.is_eligible_at(
+  self,
+  place: (NameKey, NameKey),
+  blocks: Blocks,
+  now: Moment,
+) -> Bool {
+  opaque
+  @circumstances_at(place, blocks, now) is some(given)
+    and @socket_at(place) is some(socket)
+    and socket.is_eligible(given)
+}
+
+spec fn Ledger.has_eligible_ports(self, steps: [ListedStep], blocks: Blocks, now: Moment) -> Bool {
+  every place: (NameKey, NameKey) {
+    if last_step_at(steps, place) is not none { @is_eligible_at(place, blocks, now) }
+  }
 }
 
 proof fn next_step_is_judged_alone(
@@ -30,16 +64,23 @@ proof fn next_step_is_judged_alone(
   next: ListedStep,
   blocks: Blocks,
   now: Moment,
+  noticed_at: Moment?,
 ) {
-  require after.has_setting_of(before), after.has_recorded(done, before)
-  claim if any listed in done { place_of(listed) == place_of(next) } {
-    not after.allows_under(blocks, next, now)
-  } else {
-    after.allows_under(blocks, next, now) == before.allows_under(blocks, next, now)
+  require after.has_setting_of(before), after.has_recorded(done, before, noticed_at)
+  require before.has_eligible_ports(done, blocks, now)
+  claim after.allows_under(blocks, next, now, noticed_at)
+    == if last_step_at(done, place_of(next)) is some(earlier) {
+      earlier is :notice and before.has_served_notice(next, noticed_at)
+    } else {
+      before.allows_under(blocks, next, now, noticed_at)
+    }
+
+  claim if after.allows_under(blocks, next, now, noticed_at) {
+    place_of(next) is some(place) and before.is_eligible_at(place, blocks, now)
   }
 
-  // Each wait needs a newer reading.
+  // Each wait needs a newer reading, unless it's for a notice that was given earlier.
   prove every socket: Socket, taken: Step, given: Circumstances {
-    if socket.has_just_taken(taken) { not socket.may_take(next.step, given) }
+    if socket.has_just_taken(taken, none) { not socket.may_take(next.step, given) }
   }
 }
