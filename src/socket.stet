@@ -321,10 +321,9 @@ pub fn Socket.relabel(edit self, label: Label, now: Moment) -> Stage? {
 // Calls off a notice or a trial if the wrong people were told, and returns the stage that it was
 // at. That goes for a notice that hasn't been recorded yet too.
 pub fn Socket.withdraw_unless_for(edit self, label: Label, now: Moment) -> Stage? {
-  if label.keeps(@label) { return none }
-  @other_labels.push_unique(@count_until(now))
-  was = @stage
-  if was is :watching | :released(_) { return none }
+  (was, span) = (@stage, @count_until(now))
+  if not @other_labels.has(span) and not label.keeps(@label) { @other_labels.push(span) }
+  if was is :watching | :released(_) or label.keeps(@label) { return none }
   @call_off(now)
   was
 }
