@@ -412,6 +412,32 @@ test "an emergency socket isn't proposed under a name that's exported beside its
   })
 }
 
+test "an emergency socket isn't proposed on the hardware that replaces its switch's old name"
+    with scenarios {
+  with_tool(() => {
+    ports = ["p1,down,5", "p2,down,5"]
+    feed_90_days(ports)
+    _ = feed(97, ports, "3W,sw2,A")
+    _ = output(97, "mark emergency sw2 p1")
+    _ = feed(104, ["p1,down,0", "p2,down,0"], "4E,sw3,B")
+    _ = output(104, "replace sw1 sw3")
+    expect output(104, "worklist") == "Closet 4E\n  notice  sw3  p2  quiet for 90 days\n"
+    expect refusal(104, "notice sw3 p1").ends_with("marked under its switch's other name")
+  })
+}
+
+test "nor under the new name, if the marked one is replaced" with scenarios {
+  with_tool(() => {
+    ports = ["p1,down,5", "p2,down,5"]
+    _ = feed(0, ports)
+    _ = output(0, "mark emergency sw1 p1")
+    for on in [7, 37, 67, 97] { _ = feed(on, ports, "3W,sw2,A") }
+    _ = feed(104, ["p1,down,0", "p2,down,0"], "3W,sw3,B")
+    _ = output(104, "replace sw1 sw3")
+    expect output(104, "worklist") == "Closet 3W\n  notice  sw2  p2  quiet for 90 days\n"
+  })
+}
+
 test "a marked port that misses an export holds the idle switch beside it" with scenarios {
   with_tool(() => {
     for unit in ["3W,sw1,A", "3-West,sw-3west,A"] { feed_90_days(["p1,down,5", "p2,down,5"], unit) }
