@@ -8,7 +8,7 @@
 ## Rules that must always hold
 1. Time that the counters can't vouch for never counts as quiet, and no time counts twice.
 2. Any traffic cancels a pending release and restarts the count, whatever was repeated in between.
-3. A port marked for emergency equipment or as a link between switches is never proposed, even after its switch is replaced, under any name of its switch, and whatever its switch and its closet have been renamed to. But nothing links a switch whose name, serial and closet are all new, until `replace`.
+3. A port marked for emergency equipment or as a link between switches is never proposed, under any name of its switch, whichever of those names is replaced, and whatever its switch and its closet have been renamed to. But nothing links a switch whose name, serial and closet are all new, until `replace`.
 4. No port is released without its full quiet time, then a full notice, and then a full trial shutdown.
 5. Nothing is proposed on the strength of an old answer, however often it's repeated.
 6. A command that fails or is interrupted leaves the evidence whole: all of its change is saved, or none.
@@ -51,7 +51,8 @@
 - If a port is marked under a switch's new name, nothing is proposed under the old name, even if the new one is a name that it has gone back to.
 - Until `replace` joins a switch's names, a port isn't proposed under one if it has had traffic or been canceled under another during its count, or its link is up there in an answer that's at least as new. Its count is kept until `replace`. Retiring the other name forgets what it showed. Traffic that both names saw blocks the one that's polled first.
 - A port that's marked under one name is blocked under the others, and no other port is. That reason comes after "held" and before "used". A release that it blocks is listed to be checked.
-- If just one of two names that were exported side by side is replaced, a marked socket is blocked in both its old port and its new one, until the other name is replaced or retired. If the cables went to other hardware, traffic under the other name restarts them.
+- If just one of a switch's names is replaced, a marked socket is blocked in both its old port and its new one, until the other name is replaced or retired. That covers each name that's on record when `replace` is run, whatever its closet is renamed to, and any that a late export shows beside the replaced one. For a `replace` in an older ledger, it's each name that had been exported by then.
+- If just one of two names that were exported side by side is replaced by other hardware, traffic under the other name restarts the count.
 - If the new name is retired or replaced first, the closet where the serial was last seen stays held, and so is its successor's.
 - If other hardware takes one of a renamed switch's later names, and is then renamed itself, the hold follows that renaming too.
 - In a ledger from before renamings were tracked, a switch is taken to have first appeared when its oldest count began.

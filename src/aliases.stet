@@ -2,6 +2,9 @@
 // the same serial and port name are one socket.
 part of ledger
 
+// A serial and a port's name.
+pub type Place = (NameKey, NameKey)
+
 fn Ledger.records(self) -> List<read Switch> {
   var records = List<read Switch>()
   for switch in @outgoing { records.push(switch) }
@@ -32,12 +35,12 @@ spec fn Ledger.marks_twin(self, switch: Switch, unit: Unit, port_key: NameKey) -
 }
 
 // The serial and port of each socket that's marked, under whichever name.
-pub fn Ledger.marked_sockets(self) -> Set<(NameKey, NameKey)> {
+pub fn Ledger.marked_sockets(self) -> Set<Place> {
   claim every unit: Unit, port_name: Text {
     if @is_marked_by_any_name(unit, port_name) { result.has((key(unit.serial), key(port_name))) }
   }
 
-  var sockets = Set<(NameKey, NameKey)>()
+  var sockets = Set<Place>()
   for position, switch in @outgoing {
     invariant every done in @outgoing[..position] { @has_marks_in(sockets, done) }
 
@@ -55,7 +58,7 @@ pub fn Ledger.marked_sockets(self) -> Set<(NameKey, NameKey)> {
   sockets
 }
 
-spec fn Ledger.has_marks_in(self, sockets: Set<(NameKey, NameKey)>, switch: Switch) -> Bool {
+spec fn Ledger.has_marks_in(self, sockets: Set<Place>, switch: Switch) -> Bool {
   every port_key, _ in switch.sockets {
     if @marks.has((key(switch.unit.name), port_key)) {
       sockets.has((key(switch.unit.serial), port_key))
@@ -63,7 +66,7 @@ spec fn Ledger.has_marks_in(self, sockets: Set<(NameKey, NameKey)>, switch: Swit
   }
 }
 
-fn Ledger.sockets_marked_on(self, switch: Switch) -> List<(NameKey, NameKey)> {
+fn Ledger.sockets_marked_on(self, switch: Switch) -> List<Place> {
   claim every port_key, _ in switch.sockets {
     if @marks.has((key(switch.unit.name), port_key)) {
       result.has((key(switch.unit.serial), port_key))
@@ -75,25 +78,73 @@ fn Ledger.sockets_marked_on(self, switch: Switch) -> List<(NameKey, NameKey)> {
   marked.map(port_key => (serial, port_key))
 }
 
-// If a switch is replaced under just one of the names that it had side by side, each socket is on
-// record twice: in its old place under the other name, and in its new one.
-fn Ledger.add_other_places(self, edit sockets: Set<(NameKey, NameKey)>) {
+// If a switch is replaced under just one of its names, each socket is on record twice: in its old
+// place under the other name, and in its new one.
+fn Ledger.add_other_places(self, edit sockets: Set<Place>) {
   claim every socket in old sockets { sockets.has(socket) }
 
+  moves = @unsettled_moves()
+  if moves.is_empty() { return }
+  for switch in @records() {
+    for place in @sockets_marked_on(switch) { sockets.add_all(@places_of(switch, place, moves)) }
+  }
+}
+
+// Where a cable went, by the replacement that's at this position among the retired switches.
+data Move { replacement: Size, from: Place, to: Place }
+
+// The moves of each replacement that has left another name on record, by either of their ends.
+fn Ledger.unsettled_moves(self) -> Map<Place, List<Move>> {
   records = @records()
   by_serial = positions_by_serial(records)
-  for gone in @retired {
-    (some(stay), some(successor)) = (gone.stay, gone.successor) else continue
+  var moves = Map<Place, List<Move>>()
+  for replacement, gone in @retired {
+    successor = gone.successor else continue
     (old_serial, new_serial) = (key(gone.unit.serial), key(successor.serial))
     left = by_serial.get(old_serial) else continue
-    if not left.any(at => records[at].stay().is_beside(stay) and not gone.went_to(records[at])) {
-      continue
-    }
-
+    if not left.any(at => gone.is_survived_by(records[at])) { continue }
     for from, to in gone.routes {
-      places = [(old_serial, from), (new_serial, to)]
-      if places.any(place => sockets.has(place)) { sockets.extend(places) }
+      move = Move { replacement, from: (old_serial, from), to: (new_serial, to) }
+      for end in [move.from, move.to] { moves.get_or_insert(end, []).push(move) }
     }
+  }
+
+  moves
+}
+
+// Every place where the socket in one of this switch's ports is on record.
+fn Ledger.places_of(self, switch: Switch, own: Place, moves: Map<Place, List<Move>>) -> Set<Place> {
+  var places = Set<Place>(), pending: List<Place> = [own], crossed = Set<Size>()
+  while pending.pop() is some(place) {
+    places.add(place)
+    for Move { replacement, from, to } in moves.get(place) else continue {
+      // Within one serial, a port may be where one cable was and where another has gone.
+      is_anothers = from.0 == own.0
+        and to.0 == own.0
+        and (place == from) != @retired[replacement].is_survived_by(switch)
+      if not is_anothers and crossed.add(replacement) {
+        pending.push(if place == from { to } else { from })
+      }
+    }
+  }
+
+  places
+}
+
+// The names that a switch which is gone still has on record, other than its successor's.
+fn Ledger.names_left_by(self, gone: Retired) -> List<NameKey> {
+  serial = key(gone.unit.serial)
+  left = @records().filter(switch => key(switch.unit.serial) == serial and not gone.went_to(switch))
+  left.map(switch => key(switch.unit.name))
+}
+
+// A name that's been replaced or retired no longer stands for the sockets that it had, even if the
+// hardware comes back under it.
+fn Ledger.forget_other_names(edit self, serial: NameKey) {
+  for position in 0..@retired.size {
+    if key(@retired[position].unit.serial) != serial { continue }
+    left = Set.of(@names_left_by(@retired[position]))
+    if edit @retired[position].other_names is some(names) { names.retain(name => left.has(name)) }
   }
 }
 

@@ -495,6 +495,65 @@ test "a marked socket isn't proposed under its other name once the marked one is
   expect ledger.status("sw-3west", "p1", day(97)) == :marked_elsewhere
 }
 
+// sw1 was renamed sw-3west, and was then replaced by sw3, whose p1 is marked.
+fn half_replaced() -> Ledger {
+  var ledger = quiet_for_90_days()
+  ledger.policy = Policy { quiet_days: 1, fresh_days: 1000 }
+  ledger.see(renamed, [seen(91), seen(92)])
+  ledger.see(Unit { closet: "4E", name: "sw3", serial: "B" }, [seen(95)])
+  ledger.confirm("sw1", "sw3")
+  ledger.protect("sw3", "p1")
+  ledger
+}
+
+test "a mark blocks the name that replace left, whatever that one's closet is renamed to" {
+  var ledger = half_replaced()
+  expect ledger.status("sw-3west", "p1", day(97)) == :marked_elsewhere
+  ledger.see(Unit { ..renamed, closet: "5S" }, [seen(96)])
+  ledger.confirm("sw-3west", "sw-3west")
+  expect ledger.status("sw-3west", "p1", day(97)) == :marked_elsewhere
+}
+
+test "but not the old hardware once that name is gone, even if it comes back under it" {
+  var ledger = half_replaced()
+  if each(false, true) {
+    _ = ledger.retire("sw-3west", day(97))
+  } else {
+    ledger.see(Unit { closet: "5S", name: "sw4", serial: "C" }, [seen(96)])
+    ledger.confirm("sw-3west", "sw4")
+  }
+
+  name = each("sw-3west", "spare")
+  ledger.see(Unit { ..renamed, name }, [seen(98), seen(99)])
+  expect ledger.status(name, "p1", day(99)) == :ready(:notice)
+}
+
+test "nor under a name that wasn't on record when replace was run" {
+  var ledger = quiet_for_90_days()
+  ledger.policy = Policy { quiet_days: 1 }
+  ledger.protect("sw1", "p1")
+  ledger.see(unit_b, [seen(95)])
+  ledger.confirm("sw1", "sw1")
+  ledger.see(renamed, [seen(97), seen(98)])
+  expect ledger.status("sw-3west", "p1", day(98)) == :ready(:notice)
+}
+
+test "a map between two of three names blocks a marked socket's old port and its new one alone" {
+  var ledger = Ledger()
+  ports: List<Text> = ["p1", "p2", "p3", "p4"]
+  for on in [0, 30, 60, 90] {
+    readings = ports.map(port => (port, seen(on)))
+    for name in ["from", "to", "left"] {
+      _ = ledger.add([Snapshot { unit: Unit { ..unit_a, name }, at: day(on), readings }])
+    }
+  }
+
+  ledger.protect(each("from", "left"), "p2")
+  rotated = cabling.parse("old,new\np1,p2\np2,p3\np3,p4\np4,p1")
+  _ = ledger.replace_switch("from", "to", rotated, false, day(90))
+  expect ports.filter(port => ledger.status("to", port, day(90)) is not :ready(_)) == ["p2", "p3"]
+}
+
 test "once two names are joined, a mark blocks no other port" {
   var ledger = quiet_for_90_days()
   ledger.see(renamed, [seen(90), seen(95)])

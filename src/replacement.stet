@@ -12,6 +12,8 @@ pub data Retired {
   successor_seen: Moment? = none,  // A time within the successor's stay, as it may have several.
   // Each port's last reading, and any newer ones that have come in late exports.
   last_readings: List<(NameKey, Reading)> = [],
+  // The other names that its serial had on record when it was replaced, and still has.
+  other_names: List<NameKey>? = none,
 }
 
 fn Retired.went_to(self, switch: Switch) -> Bool {
@@ -20,6 +22,19 @@ fn Retired.went_to(self, switch: Switch) -> Bool {
   }
 
   @successor is some(unit) and unit.is_same(switch.unit)
+}
+
+// Whether a record of this switch's serial still has the sockets whose cables went to its
+// successor.
+fn Retired.is_survived_by(self, record: Switch) -> Bool {
+  stay = @stay else return false
+  was_on_record = if @other_names is some(names) {
+    names.has(key(record.unit.name))
+  } else {
+    record.first_seen <= @at  // An older ledger has only its dates to tell.
+  }
+
+  (was_on_record or record.stay().is_beside(stay)) and not @went_to(record)
 }
 
 fn Retired.hand_to(edit self, successor: Switch, take routes: Map<NameKey, NameKey>) {
@@ -143,7 +158,9 @@ pub fn Ledger.replace_switch(
 
   var replaced = Retired(earlier, now)
   replaced.hand_to(successor, routes)
+  replaced.other_names = @names_left_by(replaced)
   @retired.push(replaced)
+  @forget_other_names(key(earlier.unit.serial))
   current = @switch_named(new_name)
   Handover {
     from: earlier.unit,
@@ -423,5 +440,6 @@ pub fn Ledger.retire(edit self, name: Str, now: Moment) -> Unit {
   }
 
   @retired.push(Retired(switch, now))
+  @forget_other_names(key(switch.unit.serial))
   switch.unit
 }
