@@ -216,6 +216,43 @@ test "so does one that's marked just before or after a renaming" with scenarios 
   })
 }
 
+// sw1 p1 goes on trial on day 104, and is shut down. On day 120 the switch is exported as sw2.
+fn rename_during_trial() {
+  ports = ["p1,down,5", "p2,down,5"]
+  feed_90_days(ports)
+  _ = output(90, "notice sw1 p1")
+  _ = feed(104, ports)
+  _ = output(104, "trial sw1 p1")
+  _ = feed(120, ["p1,disabled,5", "p2,down,5"], "3W,sw2,A")
+}
+
+test "it stays on that list under the new name when the old one is retired" with scenarios {
+  with_tool(() => {
+    rename_during_trial()
+    if each(true, false) { _ = output(120, "mark emergency sw2 p1") }
+    expect output(120, "retire sw1") == "sw1 (serial A, closet 3W) is retired.\n"
+    _ = feed(127, ["p1,disabled,5", "p2,down,5"], "3W,sw2,A")
+    expect output(127, "worklist") == """
+      Closet 3W
+        enable  sw2  p1  its release was called off: make sure that it's enabled and patched
+
+      """
+    _ = feed(134, ["p1,down,5", "p2,down,5"], "3W,sw2,A")
+    expect output(134, "worklist") == "There's nothing to do.\n"
+  })
+}
+
+test "a port is listed to be enabled when its trial follows the cable to another" with scenarios {
+  with_tool(() => {
+    rename_during_trial()
+    _ = output(120, "mark emergency sw1 p2")
+    write_file("map.csv", "old,new\np1,p2\np2,p1\n")
+    expect output(120, "replace sw1 sw2 --map map.csv")
+      .ends_with("Ports dropped: 0.\nsw2 p1 is marked emergency.\n")
+    expect output(120, "worklist --csv").contains("3W,enable,sw2,p1,")
+  })
+}
+
 test "an export from before the shutdown doesn't take it off that list" with scenarios {
   with_tool(() => {
     feed_90_days(["p1,down,5"])
