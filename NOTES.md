@@ -42,6 +42,7 @@
 - Traffic also takes back a release that's complete. Marking a port calls off its release, as `cancel` does. So does a `replace` that would carry a release onto a marked port.
 - `mark` and `cancel` also call off the release of a port of the same name on a former switch of that name, and under the switch's other names. It's listed to be enabled under the names that it had there.
 - A port whose trial or release was called off is on the work list until a reading that isn't a repeat shows it enabled. That has to be taken after the command that called it off was run.
+- If `retire` or `replace` takes a trial or an `enable` task away from a socket that's still on record (the same serial and port name), it's listed to be enabled under each name that remains, unless it's on trial or released there. Neither command prints that. A trial counts as called off by that command, and a task keeps its own time.
 - While a marked port is in no current export, nothing in its closet is proposed, since its cable may have moved. An export, `replace` or `unmark` ends that.
 - A marked port that has missed an export, as README.md defines it, is traced and holds what any missing one holds. That doesn't make a port unobserved, or list a switch to be checked. The other port may be on the same switch, or on one that has since lost its name, and its reading before may have come by `replace`. A whole switch is missing if each of its ports has missed an export or is too old.
 - A switch has been renamed when its serial first appears under another name after its own last export. Names that are exported side by side with one serial aren't a renaming, though ports with the same serial and port name are one socket. A repeat under the old name doesn't count as its export.

@@ -189,6 +189,22 @@ fn Ledger.cancel_elsewhere(edit self, switch_name: Str, port_name: Str, now: Mom
   was
 }
 
+// A port stays shut down when its name is taken off the record, or its cable is moved.
+fn Ledger.hand_down_shutdowns(edit self, gone: Switch, now: Moment) {
+  for edit former in @outgoing { former.inherit_shutdowns(gone, now) }
+  for _, edit other in @switches { other.inherit_shutdowns(gone, now) }
+}
+
+// A replaced switch, with just the sockets that don't go on as themselves in its successor.
+fn left_behind(earlier: Switch, successor: Unit, routes: Map<NameKey, NameKey>) -> Switch {
+  var left = copy earlier
+  if key(successor.serial) == key(earlier.unit.serial) {
+    left.sockets.retain((port_key, _) => routes.get(port_key) != port_key)
+  }
+
+  left
+}
+
 // A switch's counts as its successor takes them over. Traffic under a name that was exported beside
 // it can't block the ports of another serial, so it restarts them.
 fn Ledger.counts_for(self, successor: Unit, earlier: Switch, now: Moment) -> Switch {

@@ -161,6 +161,7 @@ pub fn Ledger.replace_switch(
   replaced.other_names = @names_left_by(replaced)
   @retired.push(replaced)
   @forget_other_names(key(earlier.unit.serial))
+  @hand_down_shutdowns(left_behind(earlier, incoming.unit, routes), now)
   current = @switch_named(new_name)
   Handover {
     from: earlier.unit,
@@ -441,5 +442,6 @@ pub fn Ledger.retire(edit self, name: Str, now: Moment) -> Unit {
 
   @retired.push(Retired(switch, now))
   @forget_other_names(key(switch.unit.serial))
+  @hand_down_shutdowns(switch, now)
   switch.unit
 }

@@ -339,6 +339,20 @@ fn Socket.call_off(edit self, now: Moment) {
   @stage = :watching
 }
 
+// Another record of this socket is giving up its trial, or its flag to be enabled.
+pub fn Socket.inherit_shutdown(edit self, other: Socket, now: Moment) {
+  claim if other.needs_enabling or other.stage is :on_trial(_) { @may_be_shut_down() }
+
+  if @stage is :on_trial(_) | :released(_) { return }
+  if other.needs_enabling { @flag_for_enabling(other.called_off_at) }
+  if other.stage is :on_trial(_) { @flag_for_enabling(now) }
+}
+
+fn Socket.flag_for_enabling(edit self, told_at: Moment?) {
+  @needs_enabling = true
+  if told_at is some(told) { @called_off_at = max(told, @called_off_at else told) }
+}
+
 // Whether this port has the earlier one's label, and has started over since its last reading or
 // else has its count and stage, with nothing counted since.
 pub spec fn Socket.is_heir_of(self, earlier: Socket) -> Bool {
@@ -350,7 +364,7 @@ pub spec fn Socket.is_heir_of(self, earlier: Socket) -> Bool {
         and (counters.are_zero() or counters == last.counters)))
 }
 
-spec fn Socket.may_be_shut_down(self) -> Bool {
+pub spec fn Socket.may_be_shut_down(self) -> Bool {
   @needs_enabling or @stage is :on_trial(_) | :released(_)
 }
 

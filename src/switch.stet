@@ -201,3 +201,11 @@ pub fn Switch.heed(edit self, skipped: Switch, routes: Map<NameKey, NameKey>, no
     }
   }
 }
+
+// Takes over what's left to undo on the sockets that it shares with a switch that's gone.
+pub fn Switch.inherit_shutdowns(edit self, gone: Switch, now: Moment) {
+  if key(@unit.serial) != key(gone.unit.serial) { return }
+  for port_key, edit socket in @sockets {
+    if gone.sockets.get(port_key) is some(twin) { socket.inherit_shutdown(twin, now) }
+  }
+}
