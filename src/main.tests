@@ -497,6 +497,36 @@ test "a marked port that misses an export holds the idle switch beside it" with 
   })
 }
 
+test "renaming a closet doesn't end its hold" with scenarios {
+  with_tool(() => {
+    for on in [0, 30, 60] { _ = feed(on, ["p1,down,5"]) }
+    _ = output(60, "mark emergency sw1 p1")
+    feed_90_days(["p1,down,5"], "3W,sw2,B")
+    _ = feed(97, ["p1,down,5"], "3-West,sw2,B")
+    _ = output(97, "replace sw2")
+    expect output(97, "worklist") == """
+      Closet 3W
+        trace  sw1  p1  emergency port in no current export: this holds the closet's proposals
+        check  sw1      last seen 2026-03-02 00:00 UTC: export, replace or retire it
+
+      """
+    expect refusal(97, "notice sw2 p1").contains(": held until")
+    _ = if each(true, false) { feed(97, ["p1,down,5"]) } else { output(97, "unmark sw1 p1") }
+    _ = output(97, "notice sw2 p1")
+  })
+}
+
+test "nor if the marked port has only missed an export" with scenarios {
+  with_tool(() => {
+    for unit in ["3W,sw1,A", "3W,sw2,B"] { feed_90_days(["p1,down,5"], unit) }
+    _ = output(90, "mark emergency sw1 p1")
+    _ = feed(91, ["p1,down,5"], "3W,sw2,B")
+    _ = feed(92, ["p1,down,5"], "3-West,sw2,B")
+    _ = output(92, "replace sw2")
+    expect refusal(92, "notice sw2 p1").contains(": held until")
+  })
+}
+
 test "a switch whose poller repeats an old answer is listed to be checked" with scenarios {
   with_tool(() => {
     var command = "import"
