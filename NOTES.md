@@ -44,7 +44,8 @@
 - A port whose trial or release was called off is on the work list until a reading that isn't a repeat shows it enabled. That has to be taken after the command that called it off was run.
 - If `retire` or `replace` takes a trial or an `enable` task away from a socket that's still on record (the same serial and port name), it's listed to be enabled under each name that remains, unless it's on trial or released there. Neither command prints that. A trial counts as called off by that command, and a task keeps its own time.
 - While a marked port is in no current export, nothing in its closet is proposed, since its cable may have moved. An export, `replace` or `unmark` ends that.
-- A marked port that has missed an export, as README.md defines it, is traced and holds what any missing one holds. That doesn't make a port unobserved, or list a switch to be checked. The other port may be on the same switch, or on one that has since lost its name, and its reading before may have come by `replace`. A whole switch is missing if each of its ports has missed an export or is too old.
+- A missing marked port also holds the present closet of each switch that has left the port's closet since its last true answer, and adds no task there. A switch leaves when its serial, or its successor by `replace`, is first exported in another closet. One that left at the very time of that answer holds nothing, and one that has been retired since holds the closet where it was last seen.
+- A marked port that has missed an export, as README.md defines it, is traced and holds what any missing one holds. That doesn't make a port unobserved, or list a switch to be checked. The other port may be on the same switch, or on one that has since lost its name or gone on in another closet, and its reading before may have come by `replace`. A whole switch is missing if each of its ports has missed an export or is too old.
 - A switch has been renamed when its serial first appears under another name after its own last export. Names that are exported side by side with one serial aren't a renaming, though ports with the same serial and port name are one socket. A repeat under the old name doesn't count as its export.
 - A renamed switch's marked ports are missing at once, whatever the policy, and are traced under the old names. They hold the old closet, the closet where the serial is now, and the switch under each name in between. `replace` or `unmark` of the old name ends that, and so does an export of that serial under the old name, unless it's from before the renaming.
 - If a whole switch with a marked port is missing, it also holds each name that its serial has been exported under since, and the closets where that serial is now, even if the names overlapped.

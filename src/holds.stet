@@ -1,7 +1,7 @@
 // Marked ports that can't be accounted for, and the proposals that they hold.
 part of ledger
 
-pub data MarkedPort { unit: Unit, name: Text, mark: Mark, label: Label }
+pub data MarkedPort { unit: Unit, name: Text, mark: Mark, label: Label, answered_at: Moment }
 
 pub type Holds {
   // The marked ports that have dropped out of the exports or missed one, or whose switch has been
@@ -101,6 +101,10 @@ fn Ledger.rounds(self) -> Rounds {
     rounds.add(switch)
   }
 
+  for gone in @retired {
+    if gone.passed is some(answer) { rounds.pass(key(gone.unit.closet), answer) }
+  }
+
   rounds
 }
 
@@ -142,7 +146,22 @@ pub fn Ledger.holds(self, now: Moment) -> Holds {
     prove holds.includes(before)
   }
 
+  holds.closets.add_all(@closets_moved_to(holds.missing))
   holds
+}
+
+// Where the switches are now that have left a missing port's closet since it last answered.
+fn Ledger.closets_moved_to(self, missing: [MarkedPort]) -> Set<NameKey> {
+  if missing.is_empty() { return Set() }
+  var since = Map<NameKey, Moment>()
+  for port in missing {
+    edit earliest = since.get_or_insert(key(port.unit.closet), port.answered_at)
+    earliest = min(earliest, port.answered_at)
+  }
+
+  stops = @records().map(switch => Stop { stay: switch.stay() })
+    + @retired.filter_map(gone => Stop { stay: try gone.stay, successor: gone.next_switch() })
+  departures.present_closets(stops, since)
 }
 
 fn Ledger.is_marked_under_new_name(self, switch: Switch, trails: Map<NameKey, Trail>) -> Bool {
@@ -273,6 +292,7 @@ fn Ledger.marked_ports(
       name: socket.name,
       mark: try @mark_of(switch.unit.name, socket.name),
       label: socket.label,
+      answered_at: socket.answered_at(),
     }
   })
 }

@@ -14,6 +14,7 @@ part proofs/replacement
 import bytes { Bytes }
 import ./cabling { Cabling }
 import ./checklist { Checklist, ListedStep }
+import ./departures { Stop, Successor }
 import ./exports { Snapshot, Unit }
 import ./labels { Label, LabeledPort }
 import ./names { NameKey, key, sort_key }

@@ -1,5 +1,5 @@
 import ./reading { Reading }
-import ./samples { day, seen }
+import ./samples { day, repeated, seen }
 
 const unit_a = Unit { closet: "3W", name: "sw1", serial: "A" }
 const unit_b = Unit { closet: "3W", name: "sw1", serial: "B" }
@@ -104,8 +104,15 @@ fn Ledger.held_closets(self) -> Text {
 
 test "a renaming holds the old closet and the serial's present one at once" {
   var ledger = just_renamed()
-  expect ledger.holds(day(91)).missing
-    == [MarkedPort { unit: unit_a, name: "p1", mark: :emergency, label: Label {} }]
+  expect ledger.holds(day(91)).missing == [
+    MarkedPort {
+      unit: unit_a,
+      name: "p1",
+      mark: :emergency,
+      label: Label {},
+      answered_at: day(90),
+    },
+  ]
   expect ledger.held_closets() == "3W 3-West"
   ledger.see(Unit { closet: "4E", name: each("sw-3west", "sw-4e"), serial: "A" }, [seen(92)])
   expect ledger.held_closets() == "3W 4E"
@@ -609,4 +616,41 @@ test "a neighbor's reading that comes by replace shows that a marked port has mi
   expect ledger.status("sw1", "p2", day(97)) == :ready(:notice)
   ledger.confirm("sw2", "sw3")
   expect ledger.status("sw1", "p2", day(97)) == :held
+}
+
+// sw1's marked port last answered on day 90, and is missing by day 120. sw2 is in its closet until
+// it's first exported in 4E, on this day.
+fn left_on(on: Int) -> Ledger {
+  var ledger = quiet_for_90_days()
+  ledger.protect("sw1", "p1")
+  ledger.see(Unit { closet: "3W", name: "sw2", serial: "B" }, [seen(0)])
+  ledger.see(Unit { closet: "4E", name: "sw2", serial: "B" }, [seen(on)])
+  ledger
+}
+
+fn Ledger.holds_closet(self, closet: Str) -> Bool {
+  @holds(day(120)).covers(Unit { closet, name: "any", serial: "any" })
+}
+
+test "a switch that had left by a missing port's last true answer takes no hold with it" {
+  on = each(89, 90, 91)
+  var ledger = left_on(on)
+  ledger.see(unit_a, [repeated(seen(90), 95)])
+  expect ledger.holds_closet("4E") == (on > 90)
+}
+
+test "retiring a switch that has left, under either closet, doesn't end the hold there" {
+  var ledger = left_on(91)
+  for _ in 0..2 {
+    _ = ledger.retire("sw2", day(92))
+    expect ledger.holds_closet("4E")
+  }
+}
+
+test "replacing the missing port's switch does" {
+  var ledger = left_on(91)
+  ledger.see(Unit { ..unit_a, closet: "4E" }, [seen(120)])
+  expect ledger.holds_closet("4E")
+  ledger.confirm("sw1", "sw1")
+  expect not ledger.holds_closet("4E")
 }

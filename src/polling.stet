@@ -46,10 +46,18 @@ pub fn Rounds.add(edit self, switch: Switch) {
       }
     }
 
-    passed = newest_passed_by(socket) else continue
-    edit newest = @passed.get_or_insert(closet_key, passed)
-    newest = max(newest, passed)
+    if newest_passed_by(socket) is some(passed) { @pass(closet_key, passed) }
   }
+}
+
+pub fn Rounds.pass(edit self, closet: NameKey, answer: Moment) {
+  edit newest = @passed.get_or_insert(closet, answer)
+  newest = max(newest, answer)
+}
+
+// The newest answer in its closet that a switch shows to have missed an export.
+pub fn newest_passed_on(switch: Switch) -> Moment? {
+  switch.sockets.filter_map((_, socket) => newest_passed_by(socket)).max()
 }
 
 fn newest_passed_by(socket: Socket) -> Moment? {

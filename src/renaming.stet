@@ -16,6 +16,15 @@ pub fn Stay.follows(self, earlier: Span) -> Bool {
   @span.from > earlier.to or @absences.any(absence => absence.surrounds(earlier))
 }
 
+// When it began, or last came back.
+pub fn Stay.last_arrival(self) -> Moment { @absences.last()?.to else @span.from }
+
+// The first time that it began or came back, from this one on.
+pub fn Stay.first_arrival_from(self, start: Moment) -> Moment? {
+  if @span.from >= start { return @span.from }
+  @absences.first_where(absence => absence.to >= start)?.to
+}
+
 // Whether the two are of one serial, and were exported side by side.
 pub fn Stay.is_beside(self, other: Stay) -> Bool {
   not (@follows(other.span) or other.follows(@span)) and key(@unit.serial) == key(other.unit.serial)

@@ -14,6 +14,10 @@ pub data Retired {
   last_readings: List<(NameKey, Reading)> = [],
   // The other names that its serial had on record when it was replaced, and still has.
   other_names: List<NameKey>? = none,
+  first_successor: Successor? = none,  // The one that its cables went to from here.
+  // If it went on in another closet, the newest answer in its own that had missed an export by
+  // then.
+  passed: Moment? = none,
 }
 
 fn Retired.went_to(self, switch: Switch) -> Bool {
@@ -37,18 +41,28 @@ fn Retired.is_survived_by(self, record: Switch) -> Bool {
   (was_on_record or record.stay().is_beside(stay)) and not @went_to(record)
 }
 
+// An older ledger knows only where its cables are now.
+fn Retired.next_switch(self) -> Successor? {
+  @first_successor else Successor { unit: try @successor, seen: try @successor_seen }
+}
+
 fn Retired.hand_to(edit self, successor: Switch, take routes: Map<NameKey, NameKey>) {
   @successor = successor.unit
   @successor_seen = successor.last_seen
   @routes = routes
 }
 
-fn Retired.new(switch: Switch, now: Moment) -> Retired {
+fn Ledger.retirement_of(self, switch: Switch, successor: Unit?, now: Moment) -> Retired {
+  (serial, closet) = (key(switch.unit.serial), key(switch.unit.closet))
+  has_left_closet = (successor is some(next) and key(next.closet) != closet)
+    or @records()
+      .any(other => key(other.unit.serial) == serial and key(other.unit.closet) != closet)
   Retired {
     unit: switch.unit,
     at: max(now, switch.last_seen),
     stay: switch.stay(),
     last_readings: switch.sockets.map((port_key, socket) => (port_key, socket.history.latest)),
+    passed: if has_left_closet { polling.newest_passed_on(switch) } else { none },
   }
 }
 
@@ -156,8 +170,9 @@ pub fn Ledger.replace_switch(
     gone.hand_to(successor, Map.of_pairs(onward))
   }
 
-  var replaced = Retired(earlier, now)
-  replaced.hand_to(successor, routes)
+  var replaced = @retirement_of(earlier, incoming.unit, now)
+  replaced.hand_to(incoming, routes)
+  replaced.first_successor = replaced.next_switch()
   replaced.other_names = @names_left_by(replaced)
   @retired.push(replaced)
   @forget_other_names(key(earlier.unit.serial))
@@ -440,7 +455,7 @@ pub fn Ledger.retire(edit self, name: Str, now: Moment) -> Unit {
     }
   }
 
-  @retired.push(Retired(switch, now))
+  @retired.push(@retirement_of(switch, none, now))
   @forget_other_names(key(switch.unit.serial))
   @hand_down_shutdowns(switch, now)
   switch.unit
