@@ -93,6 +93,36 @@ test "an objection restarts the count" with scenarios {
   })
 }
 
+test "time before an objection never counts, though its readings come afterward" with scenarios {
+  with_tool(() => {
+    _ = feed(0, ["p1,down,5"])
+    _ = output(110, "cancel sw1 p1")
+    for on in [30, 60, 90, 110] { write_file("{on}.csv", export(on, ["p1,down,5"])) }
+    expect output(110, "import 30.csv 60.csv 90.csv 110.csv")
+      == "Imported 4 readings.\n  4  quiet\n"
+    expect output(110, "worklist") == "There's nothing to do.\n"
+    expect refusal(110, "notice sw1 p1 --given {day(91)}")
+      .ends_with("needs 90 more quiet days before notice")
+    for on in [140, 170, 199] { _ = feed(on, ["p1,down,5"]) }
+    expect output(199, "worklist") == "There's nothing to do.\n"
+    _ = feed(200, ["p1,down,5"])
+    expect output(200, "worklist") == "Closet 3W\n  notice  sw1  p1  quiet for 90 days\n"
+    expect refusal(200, "notice sw1 p1 --given {day(199)}").ends_with("needed 1 more quiet day")
+    expect output(200, "show sw1 p1").ends_with("  2026-04-21 00:00 UTC to 2026-07-20 00:00 UTC\n")
+  })
+}
+
+test "nor does it under the name that its switch has had since" with scenarios {
+  with_tool(() => {
+    feed_90_days(["p1,down,5"])
+    for on in [97, 127, 157, 187] { _ = feed(on, ["p1,down,5"], "3W,sw2,A") }
+    _ = output(187, "cancel sw1 p1")
+    expect refusal(187, "notice sw2 p1").contains("used under its switch's other name")
+    _ = output(187, each("replace sw1 sw2", "retire sw1"))
+    expect refusal(187, "notice sw2 p1").ends_with("needs 90 more quiet days before notice")
+  })
+}
+
 test "a port is released only after each wait" with scenarios {
   with_tool(() => {
     for on in [1, 30, 60, 90] { _ = feed(on, ["p1,down,5"]) }
@@ -975,6 +1005,21 @@ test "nor from when its names meant another socket" with scenarios {
     _ = output(98, "replace sw1 --map map.csv")
     expect refusal(99, "notice sw1 p1 --given {day(94)}").contains("label changed at 2026-04-09")
     _ = output(99, "notice sw1 p3 --given {day(94)}")
+  })
+}
+
+test "a notice can't date from before its socket was last unmarked" with scenarios {
+  with_tool(() => {
+    for on in [0, 30, 60, 90, 110] { _ = feed(on, ["p1,down,5"]) }
+    _ = output(95, "mark emergency sw1 p1")
+    _ = output(110, "unmark sw1 p1")
+    message =
+      "no notice for sw1 p1: it was marked until 2026-04-21 00:00 UTC, after the notice was given"
+    given_at = each(day(91), day(110) - 1s)
+    expect refusal(111, "notice sw1 p1 --given {given_at}") == message
+    write_file("list.csv", "action,switch,port\nnotice,sw1,p1\n")
+    expect refusal(111, "apply list.csv --given {given_at}").ends_with(message)
+    _ = output(111, "notice sw1 p1 --given {day(110)}")
   })
 }
 
