@@ -17,6 +17,8 @@ pub data Export { on: Int, booted_on: Int, zeroed_on: Int, cables: List<Sighting
 pub data Count {
   port: Text,
   began_on: Int = 0,
+  canceled_on: Int = 0,  // No day up to this one counts.
+  unmarked_on: Int = 0,
   quiet: List<Int> = [],
   steps_taken_on: List<Int> = [],
   link: Link = :down,
@@ -44,6 +46,16 @@ pub fn Model.start_over(edit self, cable: Size, today: Int) {
   count.began_on = @exported_on
   count.quiet.clear()
   count.steps_taken_on.clear()
+}
+
+pub fn Model.discount_past(edit self, cable: Size, today: Int) {
+  @counts[cable].canceled_on = today
+  @counts[cable].quiet.clear()
+}
+
+pub fn Model.cancel(edit self, cable: Size, today: Int) {
+  @start_over(cable, today)
+  @discount_past(cable, today)
 }
 
 // Traffic restarts a count, and an enabled port its shutdown, whether the export comes on time,
@@ -84,7 +96,9 @@ fn Model.add_newest(edit self, export: Export, is_new_switch: Bool) {
   for cable, sighting in export.cables {
     edit count = @counts[cable]
     if follows_on and export.on - @exported_on <= max_gap_days {
-      for on in max(@exported_on, export.zeroed_on) + 1..=export.on { count.quiet.push(on) }
+      for on in max(@exported_on, export.zeroed_on) + 1..=export.on {
+        if on > count.canceled_on { count.quiet.push(on) }
+      }
     }
 
     count.link = sighting.link
@@ -111,7 +125,7 @@ pub fn Model.is_marked(self, cable: Size) -> Bool { @marked_ports.has(@counts[ca
 pub fn Model.call_off_marked(edit self, today: Int) {
   for cable in 0..@counts.size {
     if @is_marked(cable) and not @counts[cable].steps_taken_on.is_empty() {
-      @start_over(cable, today)
+      @cancel(cable, today)
     }
   }
 }
@@ -174,10 +188,10 @@ pub fn Model.next_step(self, cable: Size, today: Int) -> Step? {
   }
 }
 
-// A notice comes after the full quiet time, and is for the port's present label.
+// A notice comes after the full quiet time and any mark, and is for the port's present label.
 pub fn Model.may_date_notice(self, cable: Size, given_on: Int, today: Int) -> Bool {
   count = @counts[cable]
-  given_on <= today
+  count.unmarked_on <= given_on <= today
     and count.quiet.count(on => on <= given_on) >= quiet_days
     and not count.misleading_days.has(given_on)
 }

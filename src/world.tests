@@ -139,10 +139,11 @@ fn World.apply(edit self, event: Event) {
     }
     :unmark(cable) => if @model.marked_ports.swap_remove(@ports[cable]) {
       @ledger.unmark(@unit.name, @ports[cable])
+      @model.counts[cable].unmarked_on = @today
     }
     :objection(cable) => {
       _ = @ledger.cancel(@unit.name, @ports[cable], day(@today))
-      @model.start_over(cable, @today)
+      @model.cancel(cable, @today)
     }
     :relabel(cable, parts) => @relabel(cable, parts)
     :delay_sheets(delay) => @sheet_delay = delay
@@ -194,7 +195,8 @@ fn World.swap(edit self, successor: Successor, meanwhile: Meanwhile) {
 
   keeps_name = @unit.name == old_name
   if meanwhile is :mark(cable) {
-    _ = @ledger.mark(@unit.name, @ports[cable], :emergency, day(@today))
+    was = @ledger.mark(@unit.name, @ports[cable], :emergency, day(@today))
+    if was is not :watching { @model.discount_past(cable, @today) }
 
     // The mark reaches the old switch's port at once, if they share a name or a serial.
     if keeps_name or successor is :renamed {
