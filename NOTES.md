@@ -19,6 +19,7 @@
 11. `apply` records all of its steps or none, and only those that the single commands would allow. An unedited work list always applies, if neither the ledger nor the time has changed, and `--given` doesn't name another time.
 12. A notice that's recorded with `--given` dates from exactly that time, wherever it's shown or counted.
 13. Older ledgers still open.
+14. No port is proposed until it has had its full quiet time since its last `cancel`.
 
 ## Other rules
 - Time that can't be vouched for pauses the count, so the quiet periods on both sides of it add up.
@@ -41,6 +42,8 @@
 - A trial begins again if an export shows the port enabled, or its switch is replaced. If that export is late, the trial begins again from the latest reading.
 - Traffic also takes back a release that's complete. Marking a port calls off its release, as `cancel` does. So does a `replace` that would carry a release onto a marked port.
 - `mark` and `cancel` also call off the release of a port of the same name on a former switch of that name, and under the switch's other names. It's listed to be enabled under the names that it had there.
+- Time before a `cancel`, or a `mark` that calls off a release, never counts as that port's quiet time, whenever its readings arrive. `import` still tallies them as quiet. `show` still dates the count from the port's latest reading at that command, and has the time in between as not vouched for.
+- That limit follows the cable through `replace`, from any name of its switch. A name that's retired or replaced also leaves it to the names that remain, which it blocked until then.
 - A port whose trial or release was called off is on the work list until a reading that isn't a repeat shows it enabled. That has to be taken after the command that called it off was run.
 - If `retire` or `replace` takes a trial or an `enable` task away from a socket that's still on record (the same serial and port name), it's listed to be enabled under each name that remains, unless it's on trial or released there. Neither command prints that. A trial counts as called off by that command, and a task keeps its own time.
 - While a marked port is in no current export, nothing in its closet is proposed, since its cable may have moved. An export, `replace` or `unmark` ends that.
@@ -51,7 +54,7 @@
 - If a whole switch with a marked port is missing, it also holds each name that its serial has been exported under since, and the closets where that serial is now, even if the names overlapped.
 - Going back to an earlier name is a renaming too, if that name wasn't exported at all while the switch had the other.
 - If a port is marked under a switch's new name, nothing is proposed under the old name, even if the new one is a name that it has gone back to.
-- Until `replace` joins a switch's names, a port isn't proposed under one if it has had traffic or been canceled under another during its count, or its link is up there in an answer that's at least as new. Its count is kept until `replace`. Retiring the other name forgets what it showed. Traffic that both names saw blocks the one that's polled first.
+- Until `replace` joins a switch's names, a port isn't proposed under one if it has had traffic or been canceled under another during its count, or its link is up there in an answer that's at least as new. Its count is kept until `replace`. Retiring the other name forgets its traffic and its link. Traffic that both names saw blocks the one that's polled first.
 - A port that's marked under one name is blocked under the others, and no other port is. That reason comes after "held" and before "used". A release that it blocks is listed to be checked.
 - If just one of a switch's names is replaced, a marked socket is blocked in both its old port and its new one, until the other name is replaced or retired. That covers each name that's on record when `replace` is run, whatever its closet is renamed to, and any that a late export shows beside the replaced one. For a `replace` in an older ledger, it's each name that had been exported by then.
 - If just one of two names that were exported side by side is replaced by other hardware, traffic under the other name restarts the count.

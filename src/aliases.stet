@@ -189,10 +189,18 @@ fn Ledger.cancel_elsewhere(edit self, switch_name: Str, port_name: Str, now: Mom
   was
 }
 
-// A port stays shut down when its name is taken off the record, or its cable is moved.
-fn Ledger.hand_down_shutdowns(edit self, gone: Switch, now: Moment) {
-  for edit former in @outgoing { former.inherit_shutdowns(gone, now) }
-  for _, edit other in @switches { other.inherit_shutdowns(gone, now) }
+// Gives a switch's other names what they mustn't forget with it. A port stays shut down wherever
+// its cable has gone, but a successor's limits are those of the cables that it got.
+fn Ledger.hand_down(edit self, gone: Switch, successor: NameKey?, now: Moment) {
+  for edit former in @outgoing {
+    former.take_limits(gone, now)
+    former.inherit_shutdowns(gone, now)
+  }
+
+  for name, edit other in @switches {
+    if name != successor { other.take_limits(gone, now) }
+    other.inherit_shutdowns(gone, now)
+  }
 }
 
 // A replaced switch, with just the sockets that don't go on as themselves in its successor.
@@ -205,8 +213,8 @@ fn left_behind(earlier: Switch, successor: Unit, routes: Map<NameKey, NameKey>) 
   left
 }
 
-// A switch's counts as its successor takes them over. Traffic under a name that was exported beside
-// it can't block the ports of another serial, so it restarts them.
+// A switch's counts as its successor takes them over. Its other names can't block the ports of
+// another serial, so their limits go with the cables, and traffic beside it restarts them.
 fn Ledger.counts_for(self, successor: Unit, earlier: Switch, now: Moment) -> Switch {
   claim result.has_labels_of(earlier)
 
@@ -216,6 +224,7 @@ fn Ledger.counts_for(self, successor: Unit, earlier: Switch, now: Moment) -> Swi
   same_ports = Map.of(earlier.sockets.keys(), port_key => (port_key, port_key))
   for other in @records() {
     if other.stay().is_beside(stay) { counts.heed(other, same_ports, now) }
+    counts.take_limits(other, now)
   }
 
   counts

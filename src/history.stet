@@ -1,6 +1,7 @@
 // A port's count: the periods in which it's known to have been quiet since it was last used.
 import bytes { Bytes }
 import ./reading { Counters, Reading, Verdict, clock_tolerance }
+import ./renaming { Span }
 
 // The counters stood still from one moment to the other. A reading that proves no quiet gets a
 // period of no length, so that every reading's counters are on record.
@@ -16,8 +17,14 @@ pub type History {
   pub readonly periods: List<Period>,
   // The first of the unbroken run of readings, up to the latest, that show the port shut down.
   pub readonly disabled_since: Moment?,
+  // When the count was last canceled. Readings from before then may still come, and their periods
+  // are kept as evidence, but add no quiet time.
+  pub readonly canceled_at: Moment? = none,
 }
   claim @first.at <= @latest.at
+
+  // No cancellation is forgotten.
+  claim every method { @heeds(old self) }
 
   // Nothing counts from before the count began, or from after the latest reading.
   claim every period in @periods { @first.at <= period.from <= period.to <= @latest.at }
@@ -45,6 +52,33 @@ pub fn History.new(first: Reading, origin: Origin) -> History {
   }
 }
 
+pub fn History.restart(edit self, first: Reading, origin: Origin) {
+  claim @is_empty() and @latest == first
+
+  self = History { ..History(first, origin), canceled_at: @canceled_at }
+}
+
+pub fn History.discount_before(edit self, at: Moment) { @canceled_at = @unless_canceled(at) }
+
+// This time, or that of a later cancellation.
+fn History.unless_canceled(self, start: Moment) -> Moment { max(start, @canceled_at else start) }
+
+// When quiet time began to count.
+pub fn History.start(self) -> Moment { @unless_canceled(@first.at) }
+
+pub spec fn History.is_canceled_since(self, at: Moment) -> Bool {
+  @canceled_at is some(last) and last >= at
+}
+
+pub spec fn History.heeds(self, other: History) -> Bool {
+  if other.canceled_at is some(at) { @is_canceled_since(at) }
+}
+
+// Whether another record of the same cable was canceled during this count.
+pub fn History.is_canceled_by(self, other: History) -> Bool {
+  other.canceled_at is some(at) and at > @start()
+}
+
 pub spec fn History.is_empty(self) -> Bool { @first.at == @latest.at }
 
 pub spec fn History.counts(self, moment: Moment) -> Bool {
@@ -66,20 +100,22 @@ pub spec fn vouch_for(before: Reading, after: Reading, max_gap: Duration, moment
     and after.at - after.booted_at != before.at - before.booted_at
 }
 
-// The proven quiet time that falls after `start`.
+// The proven quiet time that falls after `start`, and after any cancellation.
 pub fn History.quiet_after(self, start: Moment) -> Duration {
   claim result.micros() == @periods.sum(
-    period => max(0, period.to.micros() - max(period.from.micros(), start.micros()))
+    period => max(0, period.to.micros() - max(period.from, @unless_canceled(start)).micros())
   )
 
   // It's never more than the time that has been observed since then.
   claim result <= max(@latest.at - start, 0s)
+  claim if @canceled_at is some(at) { result <= max(@latest.at - at, 0s) }
 
+  from = @unless_canceled(start)
   var total = 0s
   for i, period in @periods {
-    invariant 0s <= total <= if i == 0 { 0s } else { max(@periods[i - 1].to - start, 0s) }
+    invariant 0s <= total <= if i == 0 { 0s } else { max(@periods[i - 1].to - from, 0s) }
 
-    if period.to > start { total += period.to - max(period.from, start) }
+    if period.to > from { total += period.to - max(period.from, from) }
   }
 
   total
@@ -87,16 +123,24 @@ pub fn History.quiet_after(self, start: Moment) -> Duration {
 
 pub fn History.quiet(self) -> Duration {
   claim if @is_empty() { result == 0s }
-  claim result.micros() == @periods.sum(period => period.to.micros() - period.from.micros())
+  claim result.micros()
+    == @periods.sum(period => max(0, period.to.micros() - max(period.from, @start()).micros()))
 
   @quiet_after(@first.at)
 }
 
 pub fn History.quiet_before(self, end: Moment) -> Duration {
-  claim result.micros()
-    == @periods.sum(period => max(0, min(period.to.micros(), end.micros()) - period.from.micros()))
+  claim result.micros() == @periods.sum(
+    period => max(0, min(period.to, end).micros() - max(period.from, @start()).micros())
+  )
 
   @quiet() - @quiet_after(end)
+}
+
+// The stretches that make up its quiet time.
+pub fn History.quiet_spans(self) -> List<Span> {
+  spans = @periods.map(period => Span { from: @unless_canceled(period.from), to: period.to })
+  spans.filter(span => span.from < span.to)
 }
 
 // Adds a reading that's newer than all the others.
@@ -121,7 +165,7 @@ pub fn History.record(edit self, next: Reading, max_gap: Duration) -> Verdict {
   verdict = reading.judge(@latest, next, max_gap)
   from = match verdict {
     :traffic => {
-      self = History(next, :traffic)
+      @restart(next, :traffic)
       return verdict
     }
     :quiet => @latest.at
@@ -158,6 +202,7 @@ pub spec fn History.has_count_of(self, other: History) -> Bool {
     and @first == other.first
     and @latest == other.latest
     and @periods == other.periods
+    and @canceled_at == other.canceled_at
 }
 
 // Whether a late reading proves that the port was used during this count.
@@ -230,7 +275,7 @@ pub fn History.follow(edit self, earlier: History, was_used: Bool = false) -> Bo
   require earlier.latest.at <= @latest.at
 
   claim result == ((old self).is_silent_since(earlier.latest) and not was_used)
-  claim @latest == old @latest
+  claim @latest == old @latest and @heeds(earlier)
   claim if result {
     @first == earlier.first and @origin == earlier.origin
   } else {
@@ -261,7 +306,8 @@ pub fn History.follow(edit self, earlier: History, was_used: Bool = false) -> Bo
     @origin is :first_seen and not was_used and not reading.shows_traffic(earlier.latest, @first)
 
   // If the two switches ran side by side, nothing says when the cable moved.
-  if @first.at <= earlier.latest.at { self = History(@latest, :recabled) }
+  if @first.at <= earlier.latest.at { @restart(copy @latest, :recabled) }
+  if earlier.canceled_at is some(at) { @discount_before(at) }
   if is_unbroken {
     self = History {
       ..self,

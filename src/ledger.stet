@@ -72,10 +72,14 @@ pub fn Ledger.mark_of(self, switch_name: Str, port_name: Str) -> Mark? {
 pub fn Ledger.mark(edit self, switch_name: Str, port_name: Str, mark: Mark, now: Moment) -> Stage {
   claim if succeeds { @mark_of(switch_name, port_name) == mark }
   claim if succeeds { @socket_named(switch_name, port_name).stage is :watching }
+  claim if succeeds and result is not :watching {
+    @socket_named(switch_name, port_name).history.is_canceled_since(now)
+  }
 
   elsewhere = @cancel_elsewhere(switch_name, port_name, now)
   edit socket = find_socket(edit @switches, switch_name, port_name)
   was = socket.cancel_release(now) else elsewhere
+  if was is not :watching { socket.discount_before(now, now) }
   @marks[(key(switch_name), key(port_name))] = mark
   was
 }
@@ -89,6 +93,9 @@ pub fn Ledger.unmark(edit self, switch_name: Str, port_name: Str) {
 // Starts a port over, and returns the stage that it had reached.
 pub fn Ledger.cancel(edit self, switch_name: Str, port_name: Str, now: Moment) -> Stage {
   claim if succeeds { @socket_named(switch_name, port_name).is_starting_over() }
+  claim if succeeds {
+    @socket_named(switch_name, port_name).history.is_canceled_since(now)
+  }
 
   elsewhere = @cancel_elsewhere(switch_name, port_name, now)
   edit socket = find_socket(edit @switches, switch_name, port_name)

@@ -48,14 +48,9 @@ pub fn Model.start_over(edit self, cable: Size, today: Int) {
   count.steps_taken_on.clear()
 }
 
-pub fn Model.discount_past(edit self, cable: Size, today: Int) {
-  @counts[cable].canceled_on = today
-  @counts[cable].quiet.clear()
-}
-
 pub fn Model.cancel(edit self, cable: Size, today: Int) {
   @start_over(cable, today)
-  @discount_past(cable, today)
+  @counts[cable].canceled_on = today
 }
 
 // Traffic restarts a count, and an enabled port its shutdown, whether the export comes on time,
@@ -124,9 +119,7 @@ pub fn Model.is_marked(self, cable: Size) -> Bool { @marked_ports.has(@counts[ca
 
 pub fn Model.call_off_marked(edit self, today: Int) {
   for cable in 0..@counts.size {
-    if @is_marked(cable) and not @counts[cable].steps_taken_on.is_empty() {
-      @cancel(cable, today)
-    }
+    if @is_marked(cable) and not @counts[cable].steps_taken_on.is_empty() { @cancel(cable, today) }
   }
 }
 

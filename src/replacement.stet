@@ -176,7 +176,7 @@ pub fn Ledger.replace_switch(
   replaced.other_names = @names_left_by(replaced)
   @retired.push(replaced)
   @forget_other_names(key(earlier.unit.serial))
-  @hand_down_shutdowns(left_behind(earlier, incoming.unit, routes), now)
+  @hand_down(left_behind(earlier, incoming.unit, routes), key(new_name), now)
   current = @switch_named(new_name)
   Handover {
     from: earlier.unit,
@@ -457,6 +457,6 @@ pub fn Ledger.retire(edit self, name: Str, now: Moment) -> Unit {
 
   @retired.push(@retirement_of(switch, none, now))
   @forget_other_names(key(switch.unit.serial))
-  @hand_down_shutdowns(switch, now)
+  @hand_down(switch, none, now)
   switch.unit
 }

@@ -106,10 +106,8 @@ pub fn evidence(ledger: Ledger, switch_name: Str, port_name: Str, now: Moment) -
     ["Proven quiet", wording.whole_days(history.quiet())],
   ]
   if not socket.label.is_blank() { rows.insert(1, ["Label", socket.label.text()]) }
-  for period in history.periods {
-    if period.from < period.to {
-      rows.push(["", "{wording.moment(period.from)} to {wording.moment(period.to)}"])
-    }
+  for span in history.quiet_spans() {
+    rows.push(["", "{wording.moment(span.from)} to {wording.moment(span.to)}"])
   }
 
   unicode.format_table(rows, [])

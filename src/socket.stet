@@ -52,8 +52,8 @@ pub type Socket {
     if (old self).is_pending() and @stage is not :watching { not @label.departs_from(old @label) }
   }
 
-  // No change of label is forgotten.
-  claim every method { @knows_labels_of(old self) }
+  // No change of label is forgotten, and no cancellation.
+  claim every method { @knows_labels_of(old self) and @history.heeds(old @history) }
 
 pub Socket is Bytes
 
@@ -287,8 +287,10 @@ fn Socket.keep_early(edit self, early: Reading) {
 
 pub fn Socket.start_over(edit self, origin: Origin, now: Moment) {
   claim @is_starting_over()
+  claim if origin is :canceled { @history.is_canceled_since(now) }
 
-  @history = History(@history.latest, origin)
+  @history.restart(copy @history.latest, origin)
+  if origin is :canceled { @history.discount_before(now) }
   @lapses.clear()
   @call_off(now)
 }
@@ -296,11 +298,25 @@ pub fn Socket.start_over(edit self, origin: Origin, now: Moment) {
 // If the port has a release pending or done, starts it over and returns the stage that it was at.
 pub fn Socket.cancel_release(edit self, now: Moment) -> Stage? {
   claim @stage is :watching
+  claim if old @stage is not :watching { @history.is_canceled_since(now) }
 
   was = @stage
   if was is :watching { return none }
   @start_over(:canceled, now)
   was
+}
+
+// Its socket was canceled under another name, so it keeps only the quiet time since then.
+pub fn Socket.discount_before(edit self, at: Moment, now: Moment) {
+  claim @history.is_canceled_since(at)
+
+  if at > @history.start() { @call_off(now) }
+  @history.discount_before(at)
+}
+
+// Takes over what limits the count of another record of this port's cable.
+pub fn Socket.take_limits(edit self, other: Socket, now: Moment) {
+  if other.history.canceled_at is some(at) { @discount_before(at, now) }
 }
 
 // Returns the stage of any release that it calls off.
@@ -375,6 +391,7 @@ pub fn Socket.follow(edit self, earlier: Socket, now: Moment) {
   // Traffic across a replacement cancels the pending release, and none of the old count is kept.
   claim if not (old @history).is_silent_since(earlier.history.latest)
       or earlier.has_hidden_traffic_on(old self)
+      or earlier.history.is_canceled_by(old @history)
       or any _, early in old @early_readings { earlier.history.is_broken_by(early) } {
     @stage is :watching and @history.first.at >= earlier.history.latest.at
   } else if every _, early in old @early_readings { not earlier.is_contradicted_by(early) } {
@@ -382,7 +399,7 @@ pub fn Socket.follow(edit self, earlier: Socket, now: Moment) {
   }
 
   claim @history.latest == old @history.latest and @name == old @name
-  claim @is_heir_of(earlier)
+  claim @is_heir_of(earlier) and @history.heeds(earlier.history)
   claim @knows_labels_of(earlier) and @has_dated_change_from(old self, now)
 
   // An answer that's only repeated under a new name is no newer for it.
@@ -404,7 +421,8 @@ pub fn Socket.follow(edit self, earlier: Socket, now: Moment) {
   if earlier.called_off_at is some(told) { @called_off_at = max(told, @called_off_at else told) }
   @follow_answer(earlier)
   first = @history.first
-  if not @history.follow(earlier.history, was_used: earlier.has_hidden_traffic_on(self)) {
+  was_used = earlier.has_hidden_traffic_on(self) or earlier.history.is_canceled_by(@history)
+  if not @history.follow(earlier.history, was_used) {
     @call_off(now)
   } else if earlier.is_contradicted_early(self) {
     @start_over(:contradiction, now)
@@ -463,9 +481,11 @@ fn Socket.follow_answer(edit self, earlier: Socket) {
   }
 }
 
-// Whether this port's record under another switch name shows traffic, or a link that's now up.
+// Whether this port's record under another switch name shows traffic, a cancellation, or a link
+// that's now up.
 pub fn Socket.is_in_use_as(self, twin: Socket) -> Bool {
   @is_outdated_by(twin)
+    or @history.is_canceled_by(twin.history)
     or (twin.history.latest.link is :up and twin.answered_at() >= @answered_at())
 }
 
@@ -502,6 +522,11 @@ pub fn Socket.status(self, given: Circumstances) -> Status {
   claim if result == :ready(:release) {
     @history.disabled_since is some(since)
       and @history.latest.at - since >= 24h * given.policy.trial_days
+  }
+
+  // Nothing is proposed until a whole quiet time has been observed since the last cancellation.
+  claim if result is :ready(_) | :not_shut_down and @history.canceled_at is some(at) {
+    @history.latest.at - at >= 24h * given.policy.quiet_days
   }
 
   // A shutdown is asked for again only on the evidence that a trial needs, and a mark always shows.

@@ -195,9 +195,9 @@ pub fn Switch.heed(edit self, skipped: Switch, routes: Map<NameKey, NameKey>, no
   for from, to in routes {
     edit socket = @sockets.get(to) else panic("a route ends at a known port")
     for port_key in [from, to] {
-      if skipped.sockets.get(port_key) is some(twin) and socket.is_outdated_by(twin) {
-        socket.start_over(:traffic, now)
-      }
+      twin = skipped.sockets.get(port_key) else continue
+      if socket.is_outdated_by(twin) { socket.start_over(:traffic, now) }
+      socket.take_limits(twin, now)
     }
   }
 }
@@ -207,5 +207,15 @@ pub fn Switch.inherit_shutdowns(edit self, gone: Switch, now: Moment) {
   if key(@unit.serial) != key(gone.unit.serial) { return }
   for port_key, edit socket in @sockets {
     if gone.sockets.get(port_key) is some(twin) { socket.inherit_shutdown(twin, now) }
+  }
+}
+
+// Takes over the limits on the sockets that it shares with another switch.
+pub fn Switch.take_limits(edit self, other: Switch, now: Moment) {
+  claim @has_labels_of(old self)
+
+  if key(@unit.serial) != key(other.unit.serial) { return }
+  for port_key, edit socket in @sockets {
+    if other.sockets.get(port_key) is some(twin) { socket.take_limits(twin, now) }
   }
 }

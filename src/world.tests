@@ -194,9 +194,10 @@ fn World.swap(edit self, successor: Successor, meanwhile: Meanwhile) {
   }
 
   keeps_name = @unit.name == old_name
+  var cancels_another = false  // The mark's port had another cable, whose release it called off.
   if meanwhile is :mark(cable) {
     was = @ledger.mark(@unit.name, @ports[cable], :emergency, day(@today))
-    if was is not :watching { @model.discount_past(cable, @today) }
+    cancels_another = was is not :watching and @model.counts[cable].port != @ports[cable]
 
     // The mark reaches the old switch's port at once, if they share a name or a serial.
     if keeps_name or successor is :renamed {
@@ -214,7 +215,11 @@ fn World.swap(edit self, successor: Successor, meanwhile: Meanwhile) {
   @model.add(first.truth, @today, is_new_switch: true)
   if keeps_name { @model.reuse_names(@ports, @today) }
   @model.move_cables(@ports, keeps_name)
-  if meanwhile is :mark(cable) { @model.marked_ports.add(@ports[cable]) }
+  if meanwhile is :mark(cable) {
+    @model.marked_ports.add(@ports[cable])
+    if cancels_another { @model.cancel(cable, @today) }
+  }
+
   @model.call_off_marked(@today)
 }
 
