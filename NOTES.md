@@ -1,9 +1,7 @@
 # Notes
 
 ## Open questions
-- **Should `--given` accept a notice from before its port had its full quiet time, or from before it was relabeled?** The ticket only refuses a future time, but these would break rules 2, 4 and 9, so they're refused too. Such a port needs a new notice.
-- **Should `--given` trust the labels in an older ledger?** It does. Those ledgers don't say when a label changed, so a notice can date from before a change that the old program made.
-- **Should a mark that has since been removed, or the moment of a `cancel`, rule out an earlier notice?** They don't. After `cancel` the port needs its full quiet time again, but that counts from its latest reading, which may be older than the command.
+None.
 
 ## Rules that must always hold
 1. Time that the counters can't vouch for never counts as quiet, and no time counts twice.
@@ -76,5 +74,6 @@
 - A port that's relabeled after its release has the new label in a later `CANCELED` line.
 - `--given` is judged by today's policy and evidence. The port needn't have been current, unheld or unplugged at that time. `apply` refuses a future time even if its list has no notice.
 - A notice can't date from before a `label` that would have called it off, under any name of its switch, even if the label was changed back. It can date from the very moment of that command. That limit follows the cable through `replace`.
+- A notice can't date from before its socket's last `unmark`, under any name of its switch, or in any port that the mark blocked. It can date from that very moment. That limit follows the cable through `replace`.
 - If `replace` changes or blanks a filled part of a new port's own label, a notice can't date from between the start of that port's own count and the `replace`. If the switch kept its name, and the old port of that name had such another label, a notice can't date from before the `replace` at all.
 - With `--given`, one list can have a port's notice and then its trial, if the wait has already been served.

@@ -2,9 +2,6 @@
 // the same serial and port name are one socket.
 part of ledger
 
-// A serial and a port's name.
-pub type Place = (NameKey, NameKey)
-
 fn Ledger.records(self) -> List<read Switch> {
   var records = List<read Switch>()
   for switch in @outgoing { records.push(switch) }
@@ -129,6 +126,35 @@ fn Ledger.places_of(self, switch: Switch, own: Place, moves: Map<Place, List<Mov
   }
 
   places
+}
+
+// Notes the end of a mark on the ports that had it, and in their sockets' other places. The same
+// place under another name is left to `last_unmarks`, since `replace` may give it another cable.
+fn Ledger.note_unmark(edit self, name: NameKey, port_key: NameKey, now: Moment) {
+  moves = @unsettled_moves()
+  var places = Set<Place>()
+  for switch in @records() {
+    if key(switch.unit.name) != name or not switch.sockets.has(port_key) { continue }
+    own = (key(switch.unit.serial), port_key)
+    places.add_all(@places_of(switch, own, moves).filter(place => place != own))
+  }
+
+  for edit former in @outgoing { former.note_unmark((name, port_key), places, now) }
+  for _, edit switch in @switches { switch.note_unmark((name, port_key), places, now) }
+}
+
+// When each socket was last unmarked. That goes for names that have come on record since.
+pub fn Ledger.last_unmarks(self) -> Map<Place, Moment> {
+  var times = Map<Place, Moment>()
+  for switch in @records() {
+    for port_key, socket in switch.sockets {
+      at = socket.unmarked_at else continue
+      edit last = times.get_or_insert((key(switch.unit.serial), port_key), at)
+      last = max(last, at)
+    }
+  }
+
+  times
 }
 
 // The names that a switch which is gone still has on record, other than its successor's.

@@ -24,7 +24,7 @@ import ./reading { Reading }
 import ./renaming { Stay, Trail }
 import ./rows { BadLine }
 import ./socket { Circumstances, Mark, Socket, Stage, Status, Step }
-import ./switch { Receipt, Switch }
+import ./switch { Place, Receipt, Switch }
 import ./wording
 
 pub type Ledger {
@@ -84,10 +84,12 @@ pub fn Ledger.mark(edit self, switch_name: Str, port_name: Str, mark: Mark, now:
   was
 }
 
-pub fn Ledger.unmark(edit self, switch_name: Str, port_name: Str) {
+pub fn Ledger.unmark(edit self, switch_name: Str, port_name: Str, now: Moment) {
   if @marks.swap_remove((key(switch_name), key(port_name))) is none {
     fail Refusal { message: "{switch_name} {port_name} isn't marked" }
   }
+
+  @note_unmark(key(switch_name), key(port_name), now)
 }
 
 // Starts a port over, and returns the stage that it had reached.
@@ -118,14 +120,25 @@ pub spec fn Ledger.given(
     is_closet_held: @holds(now).covers(unit),
     is_marked_anywhere: @marked_sockets().has((key(unit.serial), key(port_name))),
     is_used_elsewhere: @ports_used_elsewhere().has((unit, key(port_name))),
+    unmarked_at: @last_unmarks().get((key(unit.serial), key(port_name))),
   }
 }
 
 // What blocks a port from elsewhere in the ledger. It takes a pass over every port to find out.
-type Blocks { holds: Holds, marked: Set<(NameKey, NameKey)>, used: Set<(Unit, NameKey)> }
+type Blocks {
+  holds: Holds,
+  marked: Set<Place>,
+  used: Set<(Unit, NameKey)>,
+  unmarked: Map<Place, Moment>,
+}
 
 fn Ledger.blocks(self, now: Moment) -> Blocks {
-  Blocks { holds: @holds(now), marked: @marked_sockets(), used: @ports_used_elsewhere() }
+  Blocks {
+    holds: @holds(now),
+    marked: @marked_sockets(),
+    used: @ports_used_elsewhere(),
+    unmarked: @last_unmarks(),
+  }
 }
 
 fn Ledger.circumstances(
@@ -143,6 +156,7 @@ fn Ledger.circumstances(
     is_closet_held: blocks.holds.covers(unit),
     is_marked_anywhere: blocks.marked.has((key(unit.serial), key(port_name))),
     is_used_elsewhere: blocks.used.has((unit, key(port_name))),
+    unmarked_at: blocks.unmarked.get((key(unit.serial), key(port_name))),
   }
 }
 
@@ -215,7 +229,7 @@ fn Ledger.take_step(
     status = socket.status(given)
     reason = if status == :ready(step)
         and noticed_at is some(at)
-        and socket.fault_in_date(at, given.policy) is some(fault) {
+        and socket.fault_in_date(at, given) is some(fault) {
       wording.date_fault(at, fault)
     } else {
       wording.status(status)

@@ -74,7 +74,7 @@ test "a marked port that goes missing holds its own closet, and no other" {
 
   expect ledger.status(successor.name, "p2", day(100)) == :held
   expect ledger.status("far", "p2", day(100)) == :ready(:notice)
-  ledger.unmark("sw1", "p1")
+  ledger.unmark("sw1", "p1", today)
   expect ledger.status(successor.name, "p2", day(100)) == :ready(:notice)
 }
 
@@ -121,7 +121,7 @@ test "a renaming holds the old closet and the serial's present one at once" {
 test "replace, unmark and a newer export under the old name each end a renaming's hold" {
   var replaced = just_renamed(), unmarked = just_renamed(), exported = just_renamed()
   _ = replaced.replace_switch("sw1", "sw-3west", Cabling {}, false, day(91))
-  unmarked.unmark("sw1", "p1")
+  unmarked.unmark("sw1", "p1", today)
   exported.see(unit_a, [seen(each(91, 92))])
   for ledger in [replaced, unmarked, exported] {
     expect ledger.held_closets() == "" and ledger.holds(day(95)).missing.is_empty()
@@ -167,7 +167,7 @@ test "but not to hardware that had left the new name before" {
 
 test "a port that's marked under a new name isn't proposed under the old one" {
   var ledger = just_renamed()
-  ledger.unmark("sw1", "p1")
+  ledger.unmark("sw1", "p1", today)
   expect ledger.status("sw1", "p1", day(91)) == :ready(:notice)
   ledger.protect("sw-3west", "p1")
   expect ledger.status("sw1", "p1", day(91)) == :held
@@ -176,7 +176,7 @@ test "a port that's marked under a new name isn't proposed under the old one" {
 
 test "going back to an earlier name is a renaming too" {
   var ledger = just_renamed()
-  ledger.unmark("sw1", "p1")
+  ledger.unmark("sw1", "p1", today)
   if each(false, true) {
     _ = ledger.replace_switch("sw1", "sw-3west", Cabling {}, false, day(91))
   }
@@ -190,7 +190,7 @@ test "going back to an earlier name is a renaming too" {
 
 test "importing the first name's old exports again doesn't hide that a switch went back to it" {
   var ledger = just_renamed()
-  ledger.unmark("sw1", "p1")
+  ledger.unmark("sw1", "p1", today)
   _ = ledger.replace_switch("sw1", "sw-3west", Cabling {}, false, day(91))
   ledger.protect("sw-3west", "p1")
   ledger.see(unit_a, [seen(92), seen(122), seen(152), seen(182)])
@@ -559,7 +559,16 @@ test "a mark blocks the name that replace left, whatever that one's closet is re
   expect ledger.status("sw-3west", "p1", day(97)) == :marked_elsewhere
 }
 
-test "but not the old hardware once that name is gone, even if it comes back under it" {
+test "no notice there dates from before that mark is removed, even once its switch is retired" {
+  var ledger = half_replaced()
+  ledger.unmark("sw3", "p1", day(98))
+  _ = ledger.retire("sw3", day(98))
+  expect ledger.advance("sw-3west", "p1", :notice, day(99), day(97)) fails Refusal { .. }
+  ledger.advance("sw-3west", "p2", :notice, day(99), day(97))
+  ledger.advance("sw-3west", "p1", :notice, day(99), day(98))
+}
+
+test "a mark doesn't block the old hardware once that name is gone, even if it comes back under it" {
   var ledger = half_replaced()
   if each(false, true) {
     _ = ledger.retire("sw-3west", day(97))

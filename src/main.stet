@@ -113,7 +113,7 @@ fn run(options: Options) -> Text {
       "{switch} {port} is marked {kind.name}.{wording.undoing(was)}"
     })
     :unmark(switch, ports) => change_each(path, ports, (edit ledger, port) => {
-      ledger.unmark(switch, port)
+      ledger.unmark(switch, port, now)
       "{switch} {port} is no longer marked."
     })
     :notice(switch, ports, notice) => advance(path, switch, ports, :notice, now, notice.given)

@@ -50,7 +50,7 @@ fn Story.play(self) {
     _ = ledger.cancel("own", "p1", day(objected_on))
   } else {
     _ = ledger.mark("own", "p1", :emergency, day(objected_on - 2))
-    ledger.unmark("own", "p1")
+    ledger.unmark("own", "p1", day(objected_on))
   }
 
   ledger.see("own", @own + 1, objected_on)

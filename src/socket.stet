@@ -33,6 +33,7 @@ pub type Socket {
   pub readonly label: Label = Label {},
   // The times at which a notice would have been given for another label, each up to its change.
   other_labels: List<Span> = [],
+  pub readonly unmarked_at: Moment? = none,  // When its socket was last unmarked.
 }
   claim if @repeats_from is some(first) { first <= @history.latest.at }
 
@@ -52,8 +53,8 @@ pub type Socket {
     if (old self).is_pending() and @stage is not :watching { not @label.departs_from(old @label) }
   }
 
-  // No change of label is forgotten, and no cancellation.
-  claim every method { @knows_labels_of(old self) and @history.heeds(old @history) }
+  // No change of label is forgotten, and no cancellation or mark.
+  claim every method { @knows_labels_of(old self) and @has_limits_of(old self) }
 
 pub Socket is Bytes
 
@@ -73,6 +74,11 @@ spec fn Socket.had_other_label(self, at: Moment) -> Bool {
 
 spec fn Socket.knows_labels_of(self, former: Socket) -> Bool {
   every span in former.other_labels { @other_labels.has(span) }
+}
+
+pub spec fn Socket.has_limits_of(self, former: Socket) -> Bool {
+  @history.heeds(former.history)
+    and if former.unmarked_at is some(at) { @unmarked_at is some(last) and last >= at }
 }
 
 // Whether a change of label, if it has just had one, rules out any earlier notice in that count.
@@ -314,8 +320,13 @@ pub fn Socket.discount_before(edit self, at: Moment, now: Moment) {
   @history.discount_before(at)
 }
 
-// Takes over what limits the count of another record of this port's cable.
+pub fn Socket.note_unmark(edit self, at: Moment) { @unmarked_at = max(at, @unmarked_at else at) }
+
+// Takes over the last cancellation and unmarking of another record of this port's cable.
 pub fn Socket.take_limits(edit self, other: Socket, now: Moment) {
+  claim @has_limits_of(other)
+
+  if other.unmarked_at is some(at) { @note_unmark(at) }
   if other.history.canceled_at is some(at) { @discount_before(at, now) }
 }
 
@@ -399,7 +410,7 @@ pub fn Socket.follow(edit self, earlier: Socket, now: Moment) {
   }
 
   claim @history.latest == old @history.latest and @name == old @name
-  claim @is_heir_of(earlier) and @history.heeds(earlier.history)
+  claim @is_heir_of(earlier) and @has_limits_of(earlier)
   claim @knows_labels_of(earlier) and @has_dated_change_from(old self, now)
 
   // An answer that's only repeated under a new name is no newer for it.
@@ -417,6 +428,7 @@ pub fn Socket.follow(edit self, earlier: Socket, now: Moment) {
   @stage = earlier.stage
   @label = earlier.label
   @note_labels_of(earlier, now)
+  if earlier.unmarked_at is some(at) { @note_unmark(at) }
   @needs_enabling = @needs_enabling or earlier.needs_enabling
   if earlier.called_off_at is some(told) { @called_off_at = max(told, @called_off_at else told) }
   @follow_answer(earlier)
@@ -497,6 +509,7 @@ pub data Circumstances {
   is_closet_held: Bool,
   is_marked_anywhere: Bool,
   is_used_elsewhere: Bool,
+  unmarked_at: Moment? = none,  // Under any of its switch's names. It only limits a notice's date.
 }
 
 pub type Status =
@@ -577,7 +590,9 @@ pub spec fn Socket.may_take(self, step: Step, given: Circumstances) -> Bool {
 pub spec fn Socket.may_record(self, step: Step, given: Circumstances, noticed_at: Moment?) -> Bool {
   @may_take(step, given)
     and if step is :notice and noticed_at is some(at) {
-      @history.quiet_before(at) >= 24h * given.policy.quiet_days and not @had_other_label(at)
+      @history.quiet_before(at) >= 24h * given.policy.quiet_days
+        and not @had_other_label(at)
+        and at >= (given.unmarked_at else at)
     }
 }
 
@@ -603,12 +618,17 @@ pub spec fn Socket.has_just_taken(self, step: Step, noticed_at: Moment?) -> Bool
 }
 
 // Why a notice can't date from some time.
-pub type DateFault = before_count(began: Moment) | too_early(left: Duration) | relabeled(at: Moment)
+pub type DateFault =
+  | before_count(began: Moment)
+  | too_early(left: Duration)
+  | marked(until: Moment)
+  | relabeled(at: Moment)
 
-pub fn Socket.fault_in_date(self, noticed_at: Moment, policy: Policy) -> DateFault? {
+pub fn Socket.fault_in_date(self, noticed_at: Moment, given: Circumstances) -> DateFault? {
   if noticed_at < @history.first.at { return :before_count(@history.first.at) }
-  left = days(policy.quiet_days) - @history.quiet_before(noticed_at)
+  left = days(given.policy.quiet_days) - @history.quiet_before(noticed_at)
   if left > 0s { return :too_early(left) }
+  if given.unmarked_at is some(until) and noticed_at < until { return :marked(until) }
   other = try @other_labels.last_where(span => span.from <= noticed_at < span.to)
   :relabeled(other.to)
 }
@@ -640,7 +660,7 @@ pub fn Socket.advance(
   claim if result and @stage is :noticed(at) { at > @history.first.at }
 
   if @status(given) != :ready(step) { return false }
-  if step is :notice and noticed_at is some(at) and @fault_in_date(at, given.policy) is not none {
+  if step is :notice and noticed_at is some(at) and @fault_in_date(at, given) is not none {
     return false
   }
 

@@ -6,6 +6,9 @@ import ./names { NameKey, key }
 import ./renaming { Span, Stay, Trail }
 import ./socket { Outcome, Socket, Stage }
 
+// A serial and a port's name.
+pub type Place = (NameKey, NameKey)
+
 pub data Switch {
   unit: Unit,
   first_seen: Moment,
@@ -217,5 +220,14 @@ pub fn Switch.take_limits(edit self, other: Switch, now: Moment) {
   if key(@unit.serial) != key(other.unit.serial) { return }
   for port_key, edit socket in @sockets {
     if other.sockets.get(port_key) is some(twin) { socket.take_limits(twin, now) }
+  }
+}
+
+// The mark was under a switch's name and a port's, and also blocked these other places.
+pub fn Switch.note_unmark(edit self, mark: (NameKey, NameKey), others: Set<Place>, now: Moment) {
+  (name, serial) = (key(@unit.name), key(@unit.serial))
+  ports = others.filter_map(place => if place.0 == serial { place.1 } else { none })
+  for port_key in if name == mark.0 { ports + [mark.1] } else { ports } {
+    if edit @sockets.get(port_key) is some(socket) { socket.note_unmark(now) }
   }
 }

@@ -120,7 +120,7 @@ test "and on the hardware that replaces any of them" (events: Events, replaced: 
   }
 
   for (name, port) in site.ledger.marks.keys() {
-    if Text(name) != replaced.name { site.ledger.unmark(Text(name), Text(port)) }
+    if Text(name) != replaced.name { site.ledger.unmark(Text(name), Text(port), day(site.today)) }
   }
 
   expect site.ledger.marked_sockets().is_empty()

@@ -62,6 +62,7 @@ pub fn date_fault(noticed_at: Moment, fault: DateFault) -> Text {
   match fault {
     :before_count(began) => "its count began at {moment(began)}, after the notice was given"
     :too_early(left) => "at {moment(noticed_at)} it still needed {more_quiet_days(left)}"
+    :marked(until) => "it was marked until {moment(until)}, after the notice was given"
     :relabeled(at) => "its label changed at {moment(at)}, after the notice was given"
   }
 }

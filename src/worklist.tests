@@ -154,7 +154,7 @@ fn Site.replace(edit self, former: Holder, new_name: Str) {
 fn Site.give_up(edit self, name: Str) {
   if @is_marked { @mark() }
   for port in ["p1", "p2"] {
-    if @ledger.mark_of(name, port) is not none { @ledger.unmark(name, port) }
+    if @ledger.mark_of(name, port) is not none { @ledger.unmark(name, port, day(@today)) }
   }
 
   for holder in @holders[name] { expect @ledger.retire(name, day(@today)) == holder.unit }
@@ -219,7 +219,10 @@ fn check_renamings(before_marking: [Change], changes: [Change], is_lenient: Bool
   }
 
   // Nothing but the mark kept it off the list.
-  for (name, port) in site.ledger.marks.keys() { site.ledger.unmark(Text(name), Text(port)) }
+  for (name, port) in site.ledger.marks.keys() {
+    site.ledger.unmark(Text(name), Text(port), day(site.today))
+  }
+
   expect site.next_day().any(task => task.unit == site.unit and task.port_name == site.port)
 }
 

@@ -138,7 +138,7 @@ fn World.apply(edit self, event: Event) {
       @model.call_off_marked(@today)
     }
     :unmark(cable) => if @model.marked_ports.swap_remove(@ports[cable]) {
-      @ledger.unmark(@unit.name, @ports[cable])
+      @ledger.unmark(@unit.name, @ports[cable], day(@today))
       @model.counts[cable].unmarked_on = @today
     }
     :objection(cable) => {

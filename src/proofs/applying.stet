@@ -21,6 +21,7 @@ spec fn Ledger.circumstances_at(
     is_closet_held: blocks.holds.covers(unit),
     is_marked_anywhere: blocks.marked.has((key(unit.serial), place.1)),
     is_used_elsewhere: blocks.used.has((unit, place.1)),
+    unmarked_at: blocks.unmarked.get((key(unit.serial), place.1)),
   }
 }
 
