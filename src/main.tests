@@ -404,6 +404,73 @@ test "a late export's traffic cancels a release, whatever the order of the files
   })
 }
 
+// sw1 p1 is on notice, and sw2 is exported beside it for a week before it replaces it. Every export
+// is left in a file.
+fn replace_after_overlap() {
+  for on in [0, 30, 60, 83, 90] { write_file("old{on}.csv", export(on, ["p1,down,5"])) }
+  for on in [83, 90, 100] {
+    write_file("new{on}.csv", export(on, ["p1,down,0"], "3W,sw2,B", booted: 80))
+  }
+
+  _ = output(90, "import {overlap_files}")
+  _ = output(90, "notice sw1 p1")
+  _ = output(100, "import new100.csv")
+  _ = output(100, "replace sw1 sw2")
+}
+
+const overlap_files = "old0.csv old30.csv old60.csv old83.csv old90.csv new83.csv new90.csv"
+
+test "importing the same files again after replace changes nothing" with scenarios {
+  with_tool(() => {
+    replace_after_overlap()
+    shown = output(100, "show sw2 p1")
+    expect shown.contains("on notice") and shown.contains("Proven quiet     90 days")
+    expect output(100, "import {overlap_files} new100.csv")
+      == "Imported 8 readings.\n  8  skipped: no newer than the port's latest\n"
+    expect output(100, "show sw2 p1") == shown
+  })
+}
+
+test "nor does the old switch's late export, if its counters stood still" with scenarios {
+  with_tool(() => {
+    replace_after_overlap()
+    _ = feed(107, ["p1,down,0"], "3W,sw2,B", booted: 80)
+    expect feed(100, ["p1,down,5"]).ends_with("1  skipped: no newer than the port's latest\n")
+  })
+}
+
+test "but either switch's late export still restarts the count if it shows traffic" with scenarios {
+  with_tool(() => {
+    replace_after_overlap()
+    (on, port, unit, booted) = each(
+      (85, "p1,down,6", "3W,sw1,A", -100),
+      (85, "p1,down,0", "3W,sw1,A", -100),
+      (85, "p1,down,5", "3W,sw1,A", 84),
+      (95, "p1,down,6", "3W,sw1,A", -100),
+      (95, "p1,down,5", "3W,sw1,A", 94),
+      (85, "p1,down,6", "3W,sw2,B", 80),
+    )
+    expect feed(on, [port], unit, booted).contains("CANCELED: sw2 p1 in 3W had traffic")
+  })
+}
+
+test "importing a file again changes nothing if the switch's clock is slow" with scenarios {
+  with_tool(() => {
+    var text = "time,closet,switch,serial,port,link,uptime,in,out\n"
+    for on in 0..=360 by 30 {
+      text += "{day(on)},3W,sw1,A,p1,down,{300 + on * 86_396},5,5\n"
+    }
+
+    write_file("year.csv", text)
+    _ = output(360, "import year.csv")
+    _ = output(360, "notice sw1 p1")
+    expect output(360, "import year.csv")
+      == "Imported 13 readings.\n  13  skipped: no newer than the port's latest\n"
+    expect output(360, "show sw1 p1")
+      .ends_with("360 days\n                 2026-01-01 00:00 UTC to 2026-12-27 00:00 UTC\n")
+  })
+}
+
 test "an emergency port isn't proposed after its switch and closet are renamed" with scenarios {
   with_tool(() => {
     ports = ["p1,down,5", "p2,down,5"]
