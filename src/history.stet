@@ -139,8 +139,18 @@ pub fn History.quiet_before(self, end: Moment) -> Duration {
 
 // The stretches that make up its quiet time.
 pub fn History.quiet_spans(self) -> List<Span> {
-  spans = @periods.map(period => Span { from: @unless_canceled(period.from), to: period.to })
-  spans.filter(span => span.from < span.to)
+  var spans = List<Span>()
+  for period in @periods {
+    from = @unless_canceled(period.from)
+    if from >= period.to { continue }
+    if edit spans.last() is some(last) and last.to == from {
+      last.to = period.to
+    } else {
+      spans.push(Span { from, to: period.to })
+    }
+  }
+
+  spans
 }
 
 // Adds a reading that's newer than all the others.
@@ -173,16 +183,17 @@ pub fn History.record(edit self, next: Reading, max_gap: Duration) -> Verdict {
     :cleared | :gap | :odd_uptime => next.at
   }
 
-  add_period(edit @periods, Period { from, to: next.at, counters: next.counters })
+  add_period(edit @periods, Period { from, to: next.at, counters: next.counters }, next)
   @latest = next
   @disabled_since = if next.link is :disabled { @disabled_since else next.at } else { none }
   verdict
 }
 
-// Joins periods that touch, so that months of unbroken quiet take up one entry.
-fn add_period(edit periods: List<Period>, period: Period) {
+// Joins periods that touch, so that months of unbroken quiet take up one entry. A slow clock moves
+// the last reset on, and a reading mustn't end up in a period that it would contradict.
+fn add_period(edit periods: List<Period>, period: Period, next: Reading) {
   last = periods.size - 1
-  if last >= 0 and periods[last].to == period.from and periods[last].counters == period.counters {
+  if last >= 0 and periods[last].to == period.from and periods[last].has_room_for(next) {
     periods[last].to = period.to
   } else {
     periods.push(period)
@@ -238,9 +249,7 @@ pub fn History.is_contradicted_by(self, late: Reading) -> Bool {
 
   if late.at < @first.at { return false }
   around = @periods.filter(period => period.from <= late.at <= period.to)
-  if not around.is_empty() {
-    return not around.any(period => period.is_kept_by(late, period.from + clock_tolerance))
-  }
+  if not around.is_empty() { return not around.any(period => period.has_room_for(late)) }
 
   // Between periods the counters may have been zeroed.
   if late.counters.are_zero() { return false }
@@ -253,6 +262,10 @@ pub fn History.is_outdated_by(self, other: History) -> Bool {
   if other.first.at <= @first.at { return false }
   other.origin is not :first_seen
     or (not other.first.counters.are_zero() and @is_contradicted_by(other.first))
+}
+
+fn Period.has_room_for(self, reading: Reading) -> Bool {
+  @is_kept_by(reading, @from + clock_tolerance)
 }
 
 // Whether a reading has this period's counters, without having climbed back to them after `since`.
