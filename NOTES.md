@@ -1,7 +1,7 @@
 # Notes
 
 ## Open questions
-None.
+- **Should a late row of zeros restart a count the second time that it's imported?** It can, if it's older than its name's first reading, that reading isn't zero, and `replace` has since put it inside a count. The counters did rise after it, so rule 2 is kept over rule 15.
 
 ## Rules that must always hold
 1. Time that the counters can't vouch for never counts as quiet, and no time counts twice.
@@ -18,6 +18,7 @@ None.
 12. A notice that's recorded with `--given` dates from exactly that time, wherever it's shown or counted.
 13. Older ledgers still open.
 14. No port is proposed until it has had its full quiet time since its last `cancel`.
+15. Importing quiet rows again loses no quiet time, and calls off nothing.
 
 ## Other rules
 - Time that can't be vouched for pauses the count, so the quiet periods on both sides of it add up.
@@ -34,6 +35,7 @@ None.
 - Time in which a port is shut down counts as quiet.
 - One bad row refuses the whole import. So does a time more than 15 minutes ahead, or two switches with one name at the same time.
 - A reading that's no newer than the port's latest adds no quiet time. If its counters don't fit the count, or have climbed back to the same values after a reset, the port starts over from its latest reading. That holds for a replaced switch's late export too.
+- After `replace`, a late row is compared with its own switch's readings, and not with the other's. So a row of the old hardware whose counters haven't moved since its last reading is skipped, whatever the new one had counted by then.
 - A row of a replaced or retired switch is skipped if it's newer than that port's last reading, and has its uptime. So is a repeat of a newer answer that came in a late export. But new traffic in a row from before the replacement still counts. A true answer brings the switch back, and its later exports are like any others. A switch that's already gone from an older ledger comes back with a repeat too.
 - If a switch has left its name and come back, a late export belongs to the latest of its stays that had begun by then, or else to the first.
 - A late export whose serial or closet isn't on record adds no switch, if another has been exported under its name since. Its traffic counts against that one's ports of the same names.

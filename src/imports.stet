@@ -206,8 +206,12 @@ fn Ledger.take_home(edit self, snapshot: Snapshot, now: Moment, edit receipt: Re
       @switches[key(snapshot.unit.name)].observe(snapshot, max_gap, now, edit receipt)
     some(:outgoing(position)) => @outgoing[position].observe(snapshot, max_gap, now, edit receipt)
     some(:retired(position)) => {
-      @retired[position].keep_newer(snapshot)
-      @review_retired(@retired[position], snapshot, now, edit receipt)
+      news = @retired[position].keep_newer(snapshot)
+      if @review_retired(@retired[position], news, now, edit receipt) {
+        for _ in news.readings.size..snapshot.readings.size { receipt.outcomes.increment(:late) }
+      } else {
+        receipt.from_former_switches += snapshot.readings.size
+      }
     }
     none => @add_switch(snapshot, max_gap, now, edit receipt)
   }
@@ -298,7 +302,7 @@ fn Ledger.add_switch(
   unit = snapshot.unit
   if edit @switches.get(key(unit.name)) is some(current) {
     if snapshot.at < current.last_seen {
-      current.review(snapshot, busy_namesakes(snapshot), now, edit receipt)
+      current.review(snapshot, busy_namesakes(snapshot), (_, _) => :unknown, now, edit receipt)
       return
     }
 
@@ -324,21 +328,44 @@ fn busy_namesakes(snapshot: Snapshot) -> Map<NameKey, NameKey> {
   Map.of(busy, ((name, _)) => (key(name), key(name)))
 }
 
-// A switch's last export may turn up after it was replaced, and its traffic still counts.
+// A switch's last export may turn up after it was replaced, and its traffic still counts. Returns
+// false if no switch has its cables.
 fn Ledger.review_retired(
   edit self,
   gone: Retired,
   snapshot: Snapshot,
   now: Moment,
   edit receipt: Receipt,
-) {
+) -> Bool {
   if gone.successor is some(unit)
       and edit @switches.get(key(unit.name)) is some(current)
       and gone.went_to(current) {
-    current.review(snapshot, gone.routes, now, edit receipt)
-  } else if edit @outgoing.last_where(former => gone.went_to(former)) is some(former) {
-    former.review(snapshot, gone.routes, now, edit receipt)
+    gone.pass_on(snapshot, edit current, now, edit receipt)
   } else {
-    receipt.from_former_switches += snapshot.readings.size
+    edit former = @outgoing.last_where(former => gone.went_to(former)) else return false
+    gone.pass_on(snapshot, edit former, now, edit receipt)
   }
+
+  true
+}
+
+fn Retired.pass_on(self, late: Snapshot, edit heir: Switch, now: Moment, edit receipt: Receipt) {
+  is_other_hardware = [heir.unit, @next_switch()?.unit else heir.unit].all(
+    unit => key(unit.serial) != key(@unit.serial)
+  )
+  heir.review(
+    late,
+    @routes,
+    (port_key, row) => @fit_of(port_key, row, is_other_hardware),
+    now,
+    edit receipt,
+  )
+}
+
+// After a renaming the counters go on in the successor, whose readings say more about a newer row.
+fn Retired.fit_of(self, port_key: NameKey, row: Reading, is_other_hardware: Bool) -> Fit {
+  counts = @counts.get(port_key) else return :unknown
+  last = counts.last()?.latest else return :unknown
+  if row.at <= last.at { return history.fit(counts, row) }
+  if is_other_hardware and not reading.shows_traffic(last, row) { :unchanged } else { :unknown }
 }

@@ -8,6 +8,7 @@ pub data Lapse {
   to: Moment,
   // Of the other answers in it that have counted something, the one that was zeroed last.
   witness: Reading? = none,
+  differed_at: Moment? = none,  // The last reading before it with another uptime.
 }
 
 // Takes in a reading, which may come in any order.
@@ -18,8 +19,9 @@ pub fn Lapse.add(edit self, reading: Reading) {
   if @from < reading.at <= @to { @witness = reading }
 }
 
-// An earlier answer with the same uptime shows that this lapse began with a repeat.
+// The answer just before, if it has the same uptime, shows that this lapse began with a repeat.
 pub fn Lapse.backdate(edit self, uptime: Duration, at: Moment) {
+  if @differed_at is some(between) and at <= between { return }
   if uptime == @uptime { @from = min(@from, at) }
 }
 
@@ -34,4 +36,11 @@ pub fn Lapse.shows_traffic_with(self, reading: Reading) -> Bool {
   var known = self
   known.add(reading)
   known.witness is some(witness) and witness.zeroed_at > known.from
+}
+
+// Whether a reading is from this lapse, and tells of no later reset than those it has taken in.
+pub fn Lapse.has_heard(self, reading: Reading) -> Bool {
+  @from <= reading.at <= @to
+    and (reading.uptime() == @uptime
+      or (@witness is some(kept) and kept.zeroed_at >= reading.zeroed_at))
 }

@@ -16,6 +16,7 @@ import ./cabling { Cabling }
 import ./checklist { Checklist, ListedStep }
 import ./departures { Stop, Successor }
 import ./exports { Snapshot, Unit }
+import ./history { Fit, History }
 import ./labels { Label, LabeledPort }
 import ./names { NameKey, key, sort_key }
 import ./policy { Policy, days }

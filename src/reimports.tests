@@ -42,6 +42,7 @@ type Site {
   names: List<(Unit, Size)> = [],  // Each with its hardware.
   delayed: List<Snapshot> = [],
   quiet: List<Snapshot> = [],
+  of_gone_switches: List<Snapshot> = [],
 }
 
 fn Site.new(line: [Hardware]) -> Site {
@@ -90,8 +91,21 @@ fn Polled.reply(edit self, reply: Reply, today: Int) -> Reading {
 
 fn Site.add(edit self, export: Snapshot) -> Receipt { @ledger.add_snapshots([export], day(@today)) }
 
+// A row of zeros from before a count that began above zero shows traffic, though not in that count.
+fn Site.has_risen_since(self, export: Snapshot) -> Bool {
+  first = @ledger.socket_named(export.unit.name, "p1").history.first catch Refusal(_) {
+    return false
+  }
+
+  export.readings[0].1.counters.are_zero()
+    and export.at < first.at
+    and not first.counters.are_zero()
+}
+
 fn Site.add_first_time(edit self, export: Snapshot) {
-  outcomes = @add(export).outcomes
+  Receipt { outcomes, from_former_switches, .. } = @add(export)
+  if from_former_switches > 0 { @of_gone_switches.push(export) }
+  if @has_risen_since(export) { return }
   if not outcomes.has(:judged(:traffic)) and not outcomes.has(:contradiction) {
     @quiet.push(export)
   }
@@ -140,6 +154,9 @@ fn play(line: [Hardware], events: [Event]) {
 
   shown = site.shown()
   for export in copy site.quiet {
+    // A row that was skipped while its switch was gone is first judged once that switch is back.
+    is_back = site.ledger.switches.any((_, switch) => switch.unit == export.unit)
+    if is_back and site.of_gone_switches.has(export) { continue }
     receipt = site.add(export)
     expect receipt.new_ports == 0 and receipt.outcomes.all((outcome, _) => outcome is :late)
     expect site.shown() == shown
@@ -167,4 +184,69 @@ test "so it is once all three switches have been joined" (
   }
 
   play(line, (before + [last]).map(round => Event.round(round)) + joins + after)
+}
+
+test "so it is if its answer has come back since, after another" {
+  replies: List<Reply?> = [
+    none,
+    Reply.answer,
+    Reply.answer,
+    none,
+    Reply.answer,
+    none,
+    Reply.older_answer,
+    Reply.repeat,
+  ]
+  play(
+    [Hardware { is_renamed: false, count: 1, is_slow: false }; 3],
+    replies.map(reply => Event.round(Round { replies: [reply, none, none], is_late: false })),
+  )
+}
+
+test "or if a slow clock has moved its last reset past the old switch's last answer" {
+  rounds: List<[Reply?; 3]> = [
+    [Reply.answer, Reply.answer, none],
+    [none, Reply.answer, none],
+    [none, Reply.answer, none],
+  ]
+  play(
+    [Hardware { is_renamed: false, count: 1, is_slow: true }; 3],
+    rounds.map(replies => Event.round(Round { replies, is_late: false })) + [Event.replace(0, 1)],
+  )
+}
+
+test "or if the new name has since told another story of the same time" {
+  rounds = [
+    Round { replies: [none, none, Reply.answer], is_late: false },
+    Round { replies: [none, Reply.frame, none], is_late: false },
+    Round { replies: [none, Reply.older_answer, Reply.answer], is_late: true },
+  ]
+  play(
+    [Hardware { is_renamed: true, count: 0, is_slow: false }; 3],
+    rounds.map(round => Event.round(round)) + [Event.replace(2, 1), :catch_up],
+  )
+}
+
+test "or if both switches were first seen in a repeat" {
+  events: List<Event> = [
+    :round(Round { replies: [Reply.answer, Reply.answer, none], is_late: true }),
+    :round(Round { replies: [Reply.repeat, Reply.repeat, none], is_late: false }),
+    :catch_up,
+    :replace(0, 1),
+    :round(Round { replies: [none, Reply.restart, none], is_late: false }),
+  ]
+  play([Hardware { is_renamed: false, count: 1, is_slow: false }; 3], events)
+}
+
+test "or if the old switch's repeat is newer than the new one's only answer" {
+  rounds: List<[Reply?; 3]> = [
+    [none, Reply.answer, none],
+    [Reply.frame, none, none],
+    [Reply.repeat, none, none],
+    [Reply.repeat, Reply.repeat, none],
+  ]
+  play(
+    [Hardware { is_renamed: false, count: 0, is_slow: false }; 3],
+    rounds.map(replies => Event.round(Round { replies, is_late: false })) + [Event.replace(0, 1)],
+  )
 }

@@ -18,6 +18,8 @@ pub data Retired {
   // If it went on in another closet, the newest answer in its own that had missed an export by
   // then.
   passed: Moment? = none,
+  // If it was replaced, the counts that each port had set aside, and then its last.
+  counts: Map<NameKey, List<History>> = Map(),
 }
 
 fn Retired.went_to(self, switch: Switch) -> Bool {
@@ -66,16 +68,24 @@ fn Ledger.retirement_of(self, switch: Switch, successor: Unit?, now: Moment) -> 
   }
 }
 
-// The answer that a poller goes on repeating may be in an export that comes late.
-fn Retired.keep_newer(edit self, late: Snapshot) {
+// The answer that a poller goes on repeating may be in an export that comes late. Returns the
+// snapshot without the rows that were kept before, which its successor has already had.
+fn Retired.keep_newer(edit self, late: Snapshot) -> Snapshot {
   claim @descends_from(old self)
 
+  var news = List<(Text, Reading)>()
   for (name, reading) in late.readings {
     port_key = key(name)
-    if @last_readings.any(((kept, last)) => last.at < reading.at and kept == port_key) {
-      @last_readings.push_unique((port_key, reading))
+    if @last_readings.has((port_key, reading)) {
+      if @routes.has(port_key) { continue }
+    } else if @last_readings.any(((kept, last)) => last.at < reading.at and kept == port_key) {
+      @last_readings.push((port_key, reading))
     }
+
+    news.push((name, reading))
   }
+
+  Snapshot { ..late, readings: news }
 }
 
 spec fn Retired.descends_from(self, before: Retired) -> Bool {
@@ -172,6 +182,10 @@ pub fn Ledger.replace_switch(
 
   var replaced = @retirement_of(earlier, incoming.unit, now)
   replaced.hand_to(incoming, routes)
+  for port_key, socket in earlier.sockets {
+    replaced.counts[port_key] = socket.set_aside + [socket.history]
+  }
+
   replaced.first_successor = replaced.next_switch()
   replaced.other_names = @names_left_by(replaced)
   @retired.push(replaced)

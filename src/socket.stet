@@ -1,6 +1,6 @@
 // One switch port, and its way through notice, trial shutdown and release.
 import bytes { Bytes }
-import ./history { History, Origin }
+import ./history { Fit, History, Origin }
 import ./labels { Label }
 import ./lapse { Lapse }
 import ./policy { Policy, days }
@@ -34,6 +34,9 @@ pub type Socket {
   // The times at which a notice would have been given for another label, each up to its change.
   other_labels: List<Span> = [],
   pub readonly unmarked_at: Moment? = none,  // When its socket was last unmarked.
+  // Its own count, each time that it took one over. A late reading of this port is judged by these,
+  // since the periods that it has now may be another switch's.
+  pub readonly set_aside: List<History> = [],
 }
   claim if @repeats_from is some(first) { first <= @history.latest.at }
 
@@ -135,7 +138,7 @@ pub fn Socket.observe(edit self, next: Reading, max_gap: Duration, now: Moment) 
     } else {
       @stage == old @stage
     }
-  } else if (old @history).is_broken_by(next) {
+  } else if (old @history).is_broken_by(next) and (old self).fit_of(next) is :unknown {
     @is_starting_over()
   }
 
@@ -190,7 +193,7 @@ pub fn Socket.observe(edit self, next: Reading, max_gap: Duration, now: Moment) 
     @differed_at == old @differed_at
   }
 
-  if next.at <= @history.latest.at { return @review(next, now) }
+  if next.at <= @history.latest.at { return @review(next, now, @fit_of(next)) }
 
   (last, since_answer) = (@history.latest, @lapse_until(next.at))
   is_repeat = next.uptime() == last.uptime()
@@ -218,8 +221,13 @@ pub fn Socket.observe(edit self, next: Reading, max_gap: Duration, now: Moment) 
   :judged(verdict)
 }
 
+fn Socket.fit_of(self, late: Reading) -> Fit {
+  is_unused = late.counters.are_zero() or late.counters == @history.first.counters
+  if is_unused { history.fit(@set_aside, late) } else { :unknown }
+}
+
 fn Socket.lapse_until(self, to: Moment) -> Lapse {
-  Lapse { uptime: @history.latest.uptime(), from: @answered_at(), to }
+  Lapse { uptime: @history.latest.uptime(), from: @answered_at(), to, differed_at: @differed_at }
 }
 
 fn Socket.keep_lapse(edit self, take kept: Lapse, readings: [Reading]) {
@@ -235,6 +243,10 @@ fn Socket.has_hidden_traffic_in(self, other: Reading) -> Bool {
       or @lapses.any(kept => kept.shows_traffic_with(other)))
 }
 
+fn Socket.has_heard(self, late: Reading) -> Bool {
+  @lapse_until(@history.latest.at).has_heard(late) or @lapses.any(kept => kept.has_heard(late))
+}
+
 fn Socket.is_contradicted_by(self, other: Reading) -> Bool {
   @history.is_contradicted_by(other) or @has_hidden_traffic_in(other)
 }
@@ -245,12 +257,17 @@ fn Socket.backdate_answer(edit self, uptime: Duration, at: Moment) {
   if uptime == @history.latest.uptime() and at < @answered_at() { @repeats_from = at }
 }
 
-// Checks the count against a reading that's too late to add to it.
-pub fn Socket.review(edit self, late: Reading, now: Moment) -> Outcome {
+// Checks the count against a reading that's too late to add to it. The count may be partly another
+// switch's, so it isn't compared with what the reading's own switch has already accounted for.
+pub fn Socket.review(edit self, late: Reading, now: Moment, fit: Fit = :unknown) -> Outcome {
   // Traffic cancels a pending release and restarts the count, however late it's reported.
-  claim if (old @history).is_broken_by(late) { @is_starting_over() }
-  claim if late.at > old @history.first.at and (old self).is_used_by(late) { @is_starting_over() }
-  claim if (old @history).explains(late) and not (old self).has_hidden_traffic_in(late) {
+  claim if fit is :unknown and (old @history).is_broken_by(late) { @is_starting_over() }
+  claim if fit is :unknown and late.at > old @history.first.at and (old self).is_used_by(late) {
+    @is_starting_over()
+  }
+
+  claim if (fit is not :unknown or (old @history).explains(late))
+      and not (old self).has_hidden_traffic_in(late) {
     @is_unmoved_from(old self)
   }
 
@@ -272,11 +289,13 @@ pub fn Socket.review(edit self, late: Reading, now: Moment) -> Outcome {
     @answered_at() <= late.at
   }
 
-  is_contradicted = @is_contradicted_by(late)
+  is_known = fit is :quiet or (fit is :unchanged and @has_heard(late))
+  is_contradicted = (fit is :unknown and @history.is_contradicted_by(late))
+    or (not is_known and @has_hidden_traffic_in(late))
   @backdate_answer(late.uptime(), late.at)
   @history.review_link(late)
   if late.at < @history.first.at { @keep_early(late) }
-  if late.at > @history.first.at {
+  if late.at > @history.first.at and not is_known {
     for edit kept in @lapses { kept.add(late) }
   }
 
@@ -298,6 +317,7 @@ pub fn Socket.start_over(edit self, origin: Origin, now: Moment) {
   @history.restart(copy @history.latest, origin)
   if origin is :canceled { @history.discount_before(now) }
   @lapses.clear()
+  @set_aside.clear()
   @call_off(now)
 }
 
@@ -433,6 +453,7 @@ pub fn Socket.follow(edit self, earlier: Socket, now: Moment) {
   if earlier.called_off_at is some(told) { @called_off_at = max(told, @called_off_at else told) }
   @follow_answer(earlier)
   first = @history.first
+  @set_aside.push(@history)
   was_used = earlier.has_hidden_traffic_on(self) or earlier.history.is_canceled_by(@history)
   if not @history.follow(earlier.history, was_used) {
     @call_off(now)
@@ -459,7 +480,8 @@ fn Socket.follow_lapses(edit self, earlier: Socket, first: Reading) {
   for edit kept in @lapses { kept.backdate(last.uptime(), earlier.answered_at()) }
   @lapses += earlier.lapses
   changeover = earlier.lapse_until(if first.at > last.at { first.at } else { @history.latest.at })
-  @keep_lapse(changeover, @early_readings.values() + [first])
+  during = (@early_readings.values() + [first]).filter(known => known.at > @history.first.at)
+  @keep_lapse(changeover, during)
 }
 
 // Whether another record of this port's cable has an early reading that shows traffic in this

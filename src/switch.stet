@@ -1,8 +1,10 @@
 // One switch and its ports.
 import bytes { Bytes }
 import ./exports { Snapshot, Unit }
+import ./history { Fit }
 import ./labels { Label }
 import ./names { NameKey, key }
+import ./reading { Reading }
 import ./renaming { Span, Stay, Trail }
 import ./socket { Outcome, Socket, Stage }
 
@@ -152,6 +154,7 @@ pub fn Switch.review(
   edit self,
   late: Snapshot,
   routes: Map<NameKey, NameKey>,
+  fit_of: pure fn(NameKey, Reading) -> Fit,
   now: Moment,
   edit receipt: Receipt,
 ) {
@@ -161,7 +164,8 @@ pub fn Switch.review(
   claim every row in late.readings {
     if routes.get(key(row.0)) is some(to)
         and (old @sockets).get(to) is some(was)
-        and was.history.is_broken_by(row.1) {
+        and was.history.is_broken_by(row.1)
+        and fit_of(key(row.0), row.1) is :unknown {
       @sockets.get(to) is some(socket) and socket.is_starting_over()
     }
   }
@@ -176,14 +180,16 @@ pub fn Switch.review(
     invariant every row in late.readings[..position] {
       if routes.get(key(row.0)) is some(to)
           and (old @sockets).get(to) is some(was)
-          and was.history.is_broken_by(row.1) {
+          and was.history.is_broken_by(row.1)
+          and fit_of(key(row.0), row.1) is :unknown {
         @sockets.get(to) is some(socket) and socket.is_starting_over()
       }
     }
 
-    if routes.get(key(name)) is some(port_key) and edit @sockets.get(port_key) is some(socket) {
+    from = key(name)
+    if routes.get(from) is some(port_key) and edit @sockets.get(port_key) is some(socket) {
       was = socket.stage
-      outcome = socket.review(reading, now)
+      outcome = socket.review(reading, now, fit_of(from, reading))
       receipt.record(outcome, @unit, socket, was)
     } else {
       receipt.from_former_switches += 1
