@@ -167,6 +167,8 @@ fn Ledger.names_left_by(self, gone: Retired) -> List<NameKey> {
 // A name that's been replaced or retired no longer stands for the sockets that it had, even if the
 // hardware comes back under it.
 fn Ledger.forget_other_names(edit self, serial: NameKey) {
+  claim identical(self, Ledger { ..old self, retired: @retired })
+
   for position in 0..@retired.size {
     if key(@retired[position].unit.serial) != serial { continue }
     left = Set.of(@names_left_by(@retired[position]))
@@ -215,9 +217,25 @@ fn Ledger.cancel_elsewhere(edit self, switch_name: Str, port_name: Str, now: Mom
   was
 }
 
+spec fn Ledger.keeps_shutdowns_of(self, gone: Switch) -> Bool {
+  opaque
+  (every former in @outgoing { former.has_shutdowns_of(gone) })
+    and every _, switch in @switches { switch.has_shutdowns_of(gone) }
+}
+
 // Gives a switch's other names what they mustn't forget with it. A port stays shut down wherever
 // its cable has gone, but a successor's limits are those of the cables that it got.
 fn Ledger.hand_down(edit self, gone: Switch, successor: NameKey?, now: Moment) {
+  claim @keeps_shutdowns_of(gone)
+  claim @outgoing.size == old @outgoing.size
+    and every position, was in old @outgoing { @outgoing[position].has_ports_of(was) }
+  claim every name, was in old @switches {
+    @switches.get(name) is some(switch)
+      and switch.has_ports_of(was)
+      and switch.has_labels_of(was)
+      and if name == successor { switch.has_stages_of(was) }
+  }
+
   for edit former in @outgoing {
     former.take_limits(gone, now)
     former.inherit_shutdowns(gone, now)

@@ -146,7 +146,9 @@ pub fn Ledger.holds(self, now: Moment) -> Holds {
     prove holds.includes(before)
   }
 
+  spec before = holds
   holds.closets.add_all(@closets_moved_to(holds.missing))
+  prove holds.includes(before)
   holds
 }
 

@@ -173,25 +173,12 @@ pub fn Ledger.replace_switch(
   }
 
   call_off_marked(edit successor, key(new_name), @marks, now)
-  proof labels_stay_carried(carried, successor, incoming, counts, earlier, routes)
-  for edit gone in @retired {
-    if not gone.went_to(earlier) { continue }
-    onward = gone.routes.filter_map((from, via) => (from, try routes.get(via)))
-    gone.hand_to(successor, Map.of_pairs(onward))
-  }
-
-  var replaced = @retirement_of(earlier, incoming.unit, now)
-  replaced.hand_to(incoming, routes)
-  for port_key, socket in earlier.sockets {
-    replaced.counts[port_key] = socket.set_aside + [socket.history]
-  }
-
-  replaced.first_successor = replaced.next_switch()
-  replaced.other_names = @names_left_by(replaced)
-  @retired.push(replaced)
-  @forget_other_names(key(earlier.unit.serial))
+  spec settled = successor
+  @record_replacement(earlier, incoming, routes, now)
   @hand_down(left_behind(earlier, incoming.unit, routes), key(new_name), now)
   current = @switch_named(new_name)
+  prove current.has_stages_of(settled) and current.has_labels_of(settled)
+  proof labels_stay_carried(carried, current, incoming, counts, earlier, routes)
   Handover {
     from: earlier.unit,
     to: current.unit,
@@ -200,6 +187,34 @@ pub fn Ledger.replace_switch(
     marked: @marked_ports(current, _ => true),
     canceled: cancellations(earlier, incoming, current, routes),
   }
+}
+
+// Keeps what a replaced switch's late exports and its other names still need.
+fn Ledger.record_replacement(
+  edit self,
+  earlier: Switch,
+  successor: Switch,
+  routes: Map<NameKey, NameKey>,
+  now: Moment,
+) {
+  claim identical(self, Ledger { ..old self, retired: @retired })
+
+  for edit gone in @retired {
+    if not gone.went_to(earlier) { continue }
+    onward = gone.routes.filter_map((from, via) => (from, try routes.get(via)))
+    gone.hand_to(successor, Map.of_pairs(onward))
+  }
+
+  var replaced = @retirement_of(earlier, successor.unit, now)
+  replaced.hand_to(successor, routes)
+  replaced.first_successor = Successor { unit: successor.unit, seen: successor.last_seen }
+  replaced.other_names = @names_left_by(replaced)
+  for port_key, socket in earlier.sockets {
+    replaced.counts[port_key] = socket.set_aside + [socket.history]
+  }
+
+  @retired.push(replaced)
+  @forget_other_names(key(earlier.unit.serial))
 }
 
 // Whether each port that got a cable has that cable's label, and the rest have their own.
@@ -442,7 +457,7 @@ fn Ledger.carry_marks(edit self, earlier: Switch, new_name: Str, routes: Map<Nam
   }
 }
 
-// Forgets a switch that has no successor. Of several that shared a name, it's the oldest.
+// Forgets a switch that has no successor.
 pub fn Ledger.retire(edit self, name: Str, now: Moment) -> Unit {
   // A switch with a marked port is never forgotten, since that would end its hold.
   claim if succeeds {
@@ -453,16 +468,18 @@ pub fn Ledger.retire(edit self, name: Str, now: Moment) -> Unit {
 
   claim if succeeds {
     every was in old @outgoing {
-      if @has_marked_port(was) { @outgoing.has(was) }
+      if @has_marked_port(was) {
+        any former in @outgoing { former.has_ports_of(was) }
+      }
     }
   }
 
-  switch = if @outgoing.find_where(former => key(former.unit.name) == key(name)) is some(position) {
-    @outgoing.remove(position)
-  } else {
-    @switches.swap_remove(key(name)) else fail no_such_switch(name)
+  // Nor is a port that's shut down, if its socket is on record under another name.
+  claim if succeeds {
+    last Ledger.take_retired returned taken and taken.unit == result and @keeps_shutdowns_of(taken)
   }
 
+  switch = @take_retired(name)
   if @marked_ports(switch, _ => true).first() is some(marked) {
     fail Refusal {
       message: "{name} {marked.name} is marked {marked.mark.name}: trace its cable, and unmark it first",
@@ -473,4 +490,13 @@ pub fn Ledger.retire(edit self, name: Str, now: Moment) -> Unit {
   @forget_other_names(key(switch.unit.serial))
   @hand_down(switch, none, now)
   switch.unit
+}
+
+// Of several switches that shared a name, it's the oldest.
+fn Ledger.take_retired(edit self, name: Str) -> Switch {
+  if @outgoing.find_where(former => key(former.unit.name) == key(name)) is some(position) {
+    @outgoing.remove(position)
+  } else {
+    @switches.swap_remove(key(name)) else fail no_such_switch(name)
+  }
 }

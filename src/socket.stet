@@ -388,7 +388,7 @@ fn Socket.call_off(edit self, now: Moment) {
 
 // Another record of this socket is giving up its trial, or its flag to be enabled.
 pub fn Socket.inherit_shutdown(edit self, other: Socket, now: Moment) {
-  claim if other.needs_enabling or other.stage is :on_trial(_) { @may_be_shut_down() }
+  claim @has_shutdown_of(other)
 
   if @stage is :on_trial(_) | :released(_) { return }
   if other.needs_enabling { @flag_for_enabling(other.called_off_at) }
@@ -411,8 +411,12 @@ pub spec fn Socket.is_heir_of(self, earlier: Socket) -> Bool {
         and (counters.are_zero() or counters == last.counters)))
 }
 
-pub spec fn Socket.may_be_shut_down(self) -> Bool {
+spec fn Socket.may_be_shut_down(self) -> Bool {
   @needs_enabling or @stage is :on_trial(_) | :released(_)
+}
+
+pub spec fn Socket.has_shutdown_of(self, twin: Socket) -> Bool {
+  if twin.needs_enabling or twin.stage is :on_trial(_) { @may_be_shut_down() }
 }
 
 // Takes over from the port that this one's cable came from.

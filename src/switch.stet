@@ -102,6 +102,27 @@ pub spec fn Switch.has_labels_of(self, before: Switch) -> Bool {
   }
 }
 
+// Whether it's the same switch with the same ports, whatever has become of their counts.
+pub spec fn Switch.has_ports_of(self, before: Switch) -> Bool {
+  @unit == before.unit and every port_key: NameKey {
+    @sockets.get(port_key)?.name == before.sockets.get(port_key)?.name
+  }
+}
+
+pub spec fn Switch.has_stages_of(self, before: Switch) -> Bool {
+  every port_key: NameKey {
+    @sockets.get(port_key)?.stage == before.sockets.get(port_key)?.stage
+  }
+}
+
+pub spec fn Switch.has_shutdowns_of(self, other: Switch) -> Bool {
+  if key(@unit.serial) == key(other.unit.serial) {
+    every port_key, socket in @sockets {
+      if other.sockets.get(port_key) is some(twin) { socket.has_shutdown_of(twin) }
+    }
+  }
+}
+
 pub spec fn Switch.has_taken(self, snapshot: Snapshot) -> Bool {
   every row in snapshot.readings {
     @sockets.get(key(row.0)) is some(socket) and socket.has_taken(row.1)
@@ -213,15 +234,22 @@ pub fn Switch.heed(edit self, skipped: Switch, routes: Map<NameKey, NameKey>, no
 
 // Takes over what's left to undo on the sockets that it shares with a switch that's gone.
 pub fn Switch.inherit_shutdowns(edit self, gone: Switch, now: Moment) {
+  claim @has_shutdowns_of(gone)
+  claim @has_ports_of(old self) and @has_stages_of(old self) and @has_labels_of(old self)
+
   if key(@unit.serial) != key(gone.unit.serial) { return }
   for port_key, edit socket in @sockets {
+    invariant every done, heir in @sockets {
+      _rest.has(done) or if gone.sockets.get(done) is some(twin) { heir.has_shutdown_of(twin) }
+    }
+
     if gone.sockets.get(port_key) is some(twin) { socket.inherit_shutdown(twin, now) }
   }
 }
 
 // Takes over the limits on the sockets that it shares with another switch.
 pub fn Switch.take_limits(edit self, other: Switch, now: Moment) {
-  claim @has_labels_of(old self)
+  claim @has_ports_of(old self) and @has_labels_of(old self)
 
   if key(@unit.serial) != key(other.unit.serial) { return }
   for port_key, edit socket in @sockets {
