@@ -1150,6 +1150,51 @@ test "a list may have a port's notice and then its trial, if the wait has been s
   })
 }
 
+// Three closets' exports up to day 104, in one file. sw1 is renamed sw2, with sw3 beside it, and
+// sw8's closet is renamed just after sw7 was last seen.
+fn write_three_closets() {
+  (one, two) = (["p1,down,5"], ["p1,down,5", "p2,down,5"])
+  exports = [0, 30, 60, 90].map(on => export(on, two))
+    + [export(97, two, "3W,sw2,A")]
+    + [90, 104].map(on => export(on, ["p1,down,0", "p2,down,0"], "3W,sw3,B", booted: 89))
+    + [0, 30, 60, 90, 104].map(on => export(on, one, "5S,sw5,E"))
+    + [0, 7].flat_map(on => [export(on, one, "6N,sw7,G"), export(on, one, "6N,sw8,H")])
+    + [14, 44, 74, 104].map(on => export(on, one, "6-North,sw8,H"))
+  write_file(
+    "all.csv",
+    export(0, []) + exports.map(text => text.trim_prefix(export(0, []))).join(""),
+  )
+}
+
+test "marks, holds, counts and shutdowns all outlast replace, retire and a second import"
+    with scenarios {
+  with_tool(() => {
+    write_three_closets()
+    expect output(104, "import all.csv").starts_with("Imported 27 readings.\n  17  quiet\n")
+    write_file("list.csv", "action,switch,port\nnotice,sw5,p1\ntrial,sw5,p1\n")
+    _ = output(104, "apply list.csv --given {day(90)}")
+    for name in ["sw2", "sw7"] { _ = output(104, "mark emergency {name} p1") }
+    _ = output(104, "replace sw1 sw3")
+    write_file("later.csv", export(105, ["p1,disabled,5"], "5S,sw6,E"))
+    expect output(105, "import all.csv later.csv")
+      == "Imported 28 readings.\n  27  skipped: no newer than the port's latest\n   1  first seen\n"
+    expect output(105, "retire sw5") == "sw5 (serial E, closet 5S) is retired.\n"
+    expect output(105, "worklist") == """
+      Closet 3W
+        notice  sw3  p2  quiet for 90 days
+
+      Closet 5S
+        enable  sw6  p1  its release was called off: make sure that it's enabled and patched
+
+      Closet 6N
+        trace  sw7  p1  emergency port in no current export: this holds the closet's proposals
+        check  sw7      last seen 2026-01-08 00:00 UTC: export, replace or retire it
+        check  sw8      was serial H in this closet: replace or retire it
+
+      """
+  })
+}
+
 test "one bad export stops the whole import" with scenarios {
   with_tool(() => {
     _ = feed(0, ["p1,down,5"])
@@ -1229,6 +1274,21 @@ test "a ledger from before label changes were dated opens with none" with scenar
     write_file("quietports.ledger", without_label_dates)
     expect output(104, "notice sw1 p1 --given {day(90)}")
       == "sw1 p1 is on notice since 2026-04-01. [W11, 301, Lab]\n"
+  })
+}
+
+// sw1 was renamed sw2, whose p1 is marked, and was replaced by sw3 on day 104. sw5 was last read on
+// day 0. On day 100 its p1 was canceled, and its p2 unmarked.
+const without_limits: [u8] = embed "golden/without_limits.bin"
+
+test "an older ledger has no time for a cancel or an unmark, but knows what replace left"
+    with scenarios {
+  with_tool(() => {
+    write_file("quietports.ledger", without_limits)
+    expect output(104, "worklist --closet 4E")
+      == "Closet 4E\n  notice  sw3  p2  quiet for 90 days\n"
+    for on in [30, 60, 90, 104] { _ = feed(on, ["p1,down,5", "p2,down,5"], "5S,sw5,E") }
+    _ = output(104, "notice sw5 p1 p2 --given {day(90)}")
   })
 }
 
