@@ -2,13 +2,15 @@
 
 ## Open questions
 - **Should a late row of zeros restart a count the second time that it's imported?** It can, if it's older than its name's first reading, that reading isn't zero, and `replace` has since put it inside a count. The counters did rise after it, so rule 2 is kept over rule 15.
+- **Should a switch hold its successor's closet if that was first exported before the missing port's last answer?** It doesn't, as the ticket dates leaving by that export. But the cables may have moved later.
+- **Should `cancel` reach a socket's other port, while just one of its switch's names has been replaced?** It doesn't. A mark and an `unmark` do, and so does a `cancel` from before that `replace`.
 
 ## Rules that must always hold
 1. Time that the counters can't vouch for never counts as quiet, and no time counts twice.
 2. Any traffic cancels a pending release and restarts the count, whatever was repeated in between.
 3. A port marked for emergency equipment or as a link between switches is never proposed, under any name of its switch, whichever of those names is replaced, and whatever its switch and its closet have been renamed to. But nothing links a switch whose name, serial and closet are all new, until `replace`.
 4. No port is released without its full quiet time, then a full notice, and then a full trial shutdown.
-5. Nothing is proposed on the strength of an old answer, however often it's repeated.
+5. Nothing is proposed on the strength of an old answer, however often it's repeated. But only the uptime just before makes a repeat, so an old answer passes as true if it comes back after a different one.
 6. A command that fails or is interrupted leaves the evidence whole: all of its change is saved, or none.
 7. No equipment is ever changed.
 8. `replace` never calls off a release silently. A port that it's told to drop is just forgotten.
@@ -43,7 +45,7 @@
 - Traffic also takes back a release that's complete. Marking a port calls off its release, as `cancel` does. So does a `replace` that would carry a release onto a marked port.
 - `mark` and `cancel` also call off the release of a port of the same name on a former switch of that name, and under the switch's other names. It's listed to be enabled under the names that it had there.
 - Time before a `cancel`, or a `mark` that calls off a release, never counts as that port's quiet time, whenever its readings arrive. `import` still tallies them as quiet. `show` still dates the count from the port's latest reading at that command, and has the time in between as not vouched for.
-- That limit follows the cable through `replace`, from any name of its switch. A name that's retired or replaced also leaves it to the names that remain, which it blocked until then.
+- That limit follows the cable through `replace`, from any name of its switch. A name that's retired or replaced also leaves it to the names that remain, which it blocked until then. A notice that one of those had from before the `cancel` ends with no `CANCELED` line, which can happen only if the limit came from other hardware.
 - A port whose trial or release was called off is on the work list until a reading that isn't a repeat shows it enabled. That has to be taken after the command that called it off was run.
 - If `retire` or `replace` takes a trial or an `enable` task away from a socket that's still on record (the same serial and port name), it's listed to be enabled under each name that remains, unless it's on trial or released there. Neither command prints that. A trial counts as called off by that command, and a task keeps its own time.
 - While a marked port is in no current export, nothing in its closet is proposed, since its cable may have moved. An export, `replace` or `unmark` ends that.

@@ -1,4 +1,5 @@
 # Reviews
+Bugs 1, 3, 4, 8, 9, 14 and 15 have since been fixed. The owner has decided the first review's first three questions, as NOTES.md now says. The rest are open.
 
 ## 2027-01-08, at beb8693
 I found seven bugs in the built program. All of them need a switch that's replaced, or has had two names.
