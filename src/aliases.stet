@@ -242,6 +242,9 @@ fn Ledger.hand_down(edit self, gone: Switch, successor: NameKey?, now: Moment) {
   }
 
   for name, edit other in @switches {
+    invariant every former in @outgoing { former.has_shutdowns_of(gone) }
+    invariant every done, switch in @switches { _rest.has(done) or switch.has_shutdowns_of(gone) }
+
     if name != successor { other.take_limits(gone, now) }
     other.inherit_shutdowns(gone, now)
   }
