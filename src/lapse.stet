@@ -20,9 +20,12 @@ pub fn Lapse.add(edit self, reading: Reading) {
 }
 
 // The answer just before, if it has the same uptime, shows that this lapse began with a repeat.
+pub fn Lapse.is_backdated_by(self, uptime: Duration, at: Moment) -> Bool {
+  uptime == @uptime and at < @from and not (@differed_at is some(between) and at <= between)
+}
+
 pub fn Lapse.backdate(edit self, uptime: Duration, at: Moment) {
-  if @differed_at is some(between) and at <= between { return }
-  if uptime == @uptime { @from = min(@from, at) }
+  if @is_backdated_by(uptime, at) { @from = at }
 }
 
 pub fn Lapse.shows_traffic_with(self, reading: Reading) -> Bool {

@@ -105,3 +105,15 @@ test "an answer's traffic cancels a release, whatever is repeated, late or renam
 ) {
   for story in stories { story.play() }
 }
+
+test "so it does if the old name's true answer comes only after replace" {
+  Story {
+    polls: [Poll { is_late: true }, Poll { is_repeat: true }, Poll {}, Poll {}],
+    is_restart: false,
+    used: 1,
+    wiped: 1,
+    renamed: 2,
+    is_confirmed_first: true,
+    is_oldest_first: false,
+  }.play()
+}

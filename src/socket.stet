@@ -243,8 +243,16 @@ fn Socket.has_hidden_traffic_in(self, other: Reading) -> Bool {
       or @lapses.any(kept => kept.shows_traffic_with(other)))
 }
 
-fn Socket.has_heard(self, late: Reading) -> Bool {
-  @lapse_until(@history.latest.at).has_heard(late) or @lapses.any(kept => kept.has_heard(late))
+// Whether a late reading is one that its own switch's record has already allowed for.
+fn Socket.tells_lapses_nothing(self, late: Reading, fit: Fit) -> Bool {
+  is_heard = match fit {
+    :unknown => false
+    :unchanged =>
+      @lapse_until(@history.latest.at).has_heard(late) or @lapses.any(kept => kept.has_heard(late))
+    :quiet => true
+  }
+
+  is_heard and not @lapses.any(kept => kept.is_backdated_by(late.uptime(), late.at))
 }
 
 fn Socket.is_contradicted_by(self, other: Reading) -> Bool {
@@ -289,7 +297,7 @@ pub fn Socket.review(edit self, late: Reading, now: Moment, fit: Fit = :unknown)
     @answered_at() <= late.at
   }
 
-  is_known = fit is :quiet or (fit is :unchanged and @has_heard(late))
+  is_known = @tells_lapses_nothing(late, fit)
   is_contradicted = (fit is :unknown and @history.is_contradicted_by(late))
     or (not is_known and @has_hidden_traffic_in(late))
   @backdate_answer(late.uptime(), late.at)
