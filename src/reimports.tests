@@ -250,3 +250,19 @@ test "or if the old switch's repeat is newer than the new one's only answer" {
     rounds.map(replies => Event.round(Round { replies, is_late: false })) + [Event.replace(0, 1)],
   )
 }
+
+test "a late row's traffic isn't left for a second import to find" {
+  polls: List<(Reply, Bool)> = [
+    (:frame, false),
+    (:answer, false),
+    (:answer, true),
+    (:repeat, false),
+    (:older_answer, true),
+    (:repeat, false),
+  ]
+  play(
+    [Hardware { is_renamed: false, count: 0, is_slow: false }; 3],
+    polls.map(((reply, is_late)) => Event.round(Round { replies: [reply, none, none], is_late }))
+      + [Event.catch_up],
+  )
+}

@@ -303,13 +303,21 @@ pub fn Socket.review(edit self, late: Reading, now: Moment, fit: Fit = :unknown)
   @backdate_answer(late.uptime(), late.at)
   @history.review_link(late)
   if late.at < @history.first.at { @keep_early(late) }
-  if late.at > @history.first.at and not is_known {
-    for edit kept in @lapses { kept.add(late) }
-  }
+  if late.at > @history.first.at and not is_known { @add_to_lapses(late) }
 
   if not is_contradicted { return :late }
   @start_over(:contradiction, now)
   :contradiction
+}
+
+// A reading from among the latest repeats is kept too, since their answer may yet be backdated.
+fn Socket.add_to_lapses(edit self, late: Reading) {
+  for edit kept in @lapses { kept.add(late) }
+  var open = @lapse_until(@history.latest.at)
+  open.add(late)
+  if open.witness is not none and not @lapses.any(kept => kept.has_heard(late)) {
+    @lapses.push(open)
+  }
 }
 
 fn Socket.keep_early(edit self, early: Reading) {
