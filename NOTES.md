@@ -1,10 +1,5 @@
 # Notes
 
-## Open questions
-- **Should a late row of zeros restart a count the second time that it's imported?** It can, if it's older than its name's first reading, that reading isn't zero, and `replace` has since put it inside a count. The counters did rise after it, so rule 2 is kept over rule 15.
-- **Should a switch hold its successor's closet if that was first exported before the missing port's last answer?** It doesn't, as the ticket dates leaving by that export. But the cables may have moved later.
-- **Should `cancel` reach a socket's other port, while just one of its switch's names has been replaced?** It doesn't. A mark and an `unmark` do, and so does a `cancel` from before that `replace`.
-
 ## Rules that must always hold
 1. Time that the counters can't vouch for never counts as quiet, and no time counts twice.
 2. Any traffic cancels a pending release and restarts the count, whatever was repeated in between.
