@@ -1,0 +1,33 @@
+// Calls off a release, and remembers any shutdown that staff then have to undo.
+part of socket
+
+spec fn Socket.may_be_shut_down(self) -> Bool {
+  @needs_enabling or @stage is :on_trial(_) | :released(_)
+}
+
+pub spec fn Socket.has_shutdown_of(self, twin: Socket) -> Bool {
+  if twin.needs_enabling or twin.stage is :on_trial(_) { @may_be_shut_down() }
+}
+
+fn Socket.call_off(edit self, now: Moment) {
+  if @stage is :on_trial(_) | :released(_) {
+    @needs_enabling = true
+    @called_off_at = now
+  }
+
+  @stage = :watching
+}
+
+// Another record of this socket is giving up its trial, or its flag to be enabled.
+pub fn Socket.inherit_shutdown(edit self, other: Socket, now: Moment) {
+  claim @has_shutdown_of(other)
+
+  if @stage is :on_trial(_) | :released(_) { return }
+  if other.needs_enabling { @flag_for_enabling(other.called_off_at) }
+  if other.stage is :on_trial(_) { @flag_for_enabling(now) }
+}
+
+fn Socket.flag_for_enabling(edit self, told_at: Moment?) {
+  @needs_enabling = true
+  if told_at is some(told) { @called_off_at = max(told, @called_off_at else told) }
+}
