@@ -80,7 +80,7 @@ pub fn Ledger.mark(edit self, switch_name: Str, port_name: Str, mark: Mark, now:
   elsewhere = @cancel_elsewhere(switch_name, port_name, now)
   edit socket = find_socket(edit @switches, switch_name, port_name)
   was = socket.cancel_release(now) else elsewhere
-  if was is not :watching { socket.discount_before(now, now) }
+  if was is not :watching { socket.cancel_as_of(now, now) }
   @marks[(key(switch_name), key(port_name))] = mark
   was
 }

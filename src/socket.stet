@@ -115,8 +115,9 @@ pub fn Socket.cancel_release(edit self, now: Moment) -> Stage? {
   was
 }
 
-// Its socket was canceled under another name, so it keeps only the quiet time since then.
-pub fn Socket.discount_before(edit self, at: Moment, now: Moment) {
+// Its socket was canceled at this time, perhaps under another name. It keeps only the quiet time
+// since then, and if its count began earlier, any release is called off.
+pub fn Socket.cancel_as_of(edit self, at: Moment, now: Moment) {
   claim @history.is_canceled_since(at)
 
   if at > @history.start() { @call_off(now) }
@@ -125,10 +126,11 @@ pub fn Socket.discount_before(edit self, at: Moment, now: Moment) {
 
 pub fn Socket.note_unmark(edit self, at: Moment) { @unmarked_at = max(at, @unmarked_at else at) }
 
-// Takes over the last cancellation and unmarking of another record of this port's cable.
+// Takes over the last cancellation and unmarking of another record of this port's cable. A
+// cancellation that's news to this count calls off its release.
 pub fn Socket.take_limits(edit self, other: Socket, now: Moment) {
   claim @has_limits_of(other)
 
   if other.unmarked_at is some(at) { @note_unmark(at) }
-  if other.history.canceled_at is some(at) { @discount_before(at, now) }
+  if other.history.canceled_at is some(at) { @cancel_as_of(at, now) }
 }

@@ -45,10 +45,9 @@ pub fn Socket.follow(edit self, earlier: Socket, now: Moment) {
   @stage = earlier.stage
   @label = earlier.label
   @note_labels_of(earlier, now)
-  if earlier.unmarked_at is some(at) { @note_unmark(at) }
-  @needs_enabling = @needs_enabling or earlier.needs_enabling
-  if earlier.called_off_at is some(told) { @called_off_at = max(told, @called_off_at else told) }
+  @merge_flag(earlier.needs_enabling, earlier.called_off_at)
   @follow_answer(earlier)
+
   first = @history.first
   @set_aside.push(@history)
   was_used = earlier.has_hidden_traffic_on(self) or earlier.history.is_canceled_by(@history)
@@ -59,6 +58,9 @@ pub fn Socket.follow(edit self, earlier: Socket, now: Moment) {
   } else {
     @follow_lapses(earlier, first)
   }
+
+  // This comes after the counts are joined, so that an old cancellation calls off nothing.
+  @take_limits(earlier, now)
 
   // A switch that had the cable before the earlier one may be confirmed next.
   for _, early in earlier.early_readings { @keep_early(early) }

@@ -10,8 +10,7 @@ fn Socket.fit_of(self, late: Reading) -> Fit {
 fn Socket.tells_lapses_nothing(self, late: Reading, fit: Fit) -> Bool {
   is_heard = match fit {
     :unknown => false
-    :unchanged =>
-      @lapse_until(@history.latest.at).has_heard(late) or @lapses.any(kept => kept.has_heard(late))
+    :unchanged => @open_lapse().has_heard(late) or @lapses.any(kept => kept.has_heard(late))
     :quiet => true
   }
 
@@ -70,7 +69,7 @@ pub fn Socket.review(edit self, late: Reading, now: Moment, fit: Fit = :unknown)
 // A reading from among the latest repeats is kept too, since their answer may yet be backdated.
 fn Socket.add_to_lapses(edit self, late: Reading) {
   for edit kept in @lapses { kept.add(late) }
-  var open = @lapse_until(@history.latest.at)
+  var open = @open_lapse()
   open.add(late)
   if open.witness is not none and not @lapses.any(kept => kept.has_heard(late)) {
     @lapses.push(open)

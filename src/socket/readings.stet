@@ -118,9 +118,11 @@ pub fn Socket.observe(edit self, next: Reading, max_gap: Duration, now: Moment) 
 
 // An earlier reading with the same uptime shows that the latest one is only a repeat.
 fn Socket.backdate_answer(edit self, uptime: Duration, at: Moment) {
-  if @differed_at is some(between) and at <= between { return }
-  if uptime == @history.latest.uptime() and at < @answered_at() { @repeats_from = at }
+  if @open_lapse().is_backdated_by(uptime, at) { @repeats_from = at }
 }
+
+// The time from the latest true answer to the latest reading.
+fn Socket.open_lapse(self) -> Lapse { @lapse_until(@history.latest.at) }
 
 fn Socket.lapse_until(self, to: Moment) -> Lapse {
   Lapse { uptime: @history.latest.uptime(), from: @answered_at(), to, differed_at: @differed_at }

@@ -23,11 +23,12 @@ pub fn Socket.inherit_shutdown(edit self, other: Socket, now: Moment) {
   claim @has_shutdown_of(other)
 
   if @stage is :on_trial(_) | :released(_) { return }
-  if other.needs_enabling { @flag_for_enabling(other.called_off_at) }
-  if other.stage is :on_trial(_) { @flag_for_enabling(now) }
+  if other.needs_enabling { @merge_flag(needs_enabling: true, other.called_off_at) }
+  if other.stage is :on_trial(_) { @merge_flag(needs_enabling: true, now) }
 }
 
-fn Socket.flag_for_enabling(edit self, told_at: Moment?) {
-  @needs_enabling = true
-  if told_at is some(told) { @called_off_at = max(told, @called_off_at else told) }
+// Adds another record's flag to this port's. Only a reading from after both call-offs clears it.
+fn Socket.merge_flag(edit self, needs_enabling: Bool, called_off_at: Moment?) {
+  if needs_enabling { @needs_enabling = true }
+  if called_off_at is some(at) { @called_off_at = max(at, @called_off_at else at) }
 }
