@@ -266,14 +266,14 @@ pub fn fit(own: [History], late: Reading) -> Fit {
     any count in own { late.at <= count.latest.at and not count.is_broken_by(late) }
   }
 
-  count = own.first_where(count => count.accounts_for(late)) else return :unknown
+  count = own.first_where(count => count.agrees_with(late)) else return :unknown
   is_quiet =
     count.periods.any(period => period.from < period.to and period.from <= late.at <= period.to)
   if is_quiet { :quiet } else { :unchanged }
 }
 
 // Counters that began at zero may have been so for longer.
-fn History.accounts_for(self, late: Reading) -> Bool {
+fn History.agrees_with(self, late: Reading) -> Bool {
   has_begun = late.at >= @first.at or (late.counters.are_zero() and @first.counters.are_zero())
   has_begun and late.at <= @latest.at and not @is_contradicted_by(late)
 }

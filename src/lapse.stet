@@ -42,7 +42,7 @@ pub fn Lapse.shows_traffic_with(self, reading: Reading) -> Bool {
 }
 
 // Whether a reading is from this lapse, and tells of no later reset than those it has taken in.
-pub fn Lapse.has_heard(self, reading: Reading) -> Bool {
+pub fn Lapse.allows_for(self, reading: Reading) -> Bool {
   @from <= reading.at <= @to
     and (reading.uptime() == @uptime
       or (@witness is some(kept) and kept.zeroed_at >= reading.zeroed_at))

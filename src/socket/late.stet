@@ -10,7 +10,7 @@ fn Socket.fit_of(self, late: Reading) -> Fit {
 fn Socket.tells_lapses_nothing(self, late: Reading, fit: Fit) -> Bool {
   is_heard = match fit {
     :unknown => false
-    :unchanged => @open_lapse().has_heard(late) or @lapses.any(kept => kept.has_heard(late))
+    :unchanged => @open_lapse().allows_for(late) or @lapses.any(kept => kept.allows_for(late))
     :quiet => true
   }
 
@@ -71,7 +71,7 @@ fn Socket.add_to_lapses(edit self, late: Reading) {
   for edit kept in @lapses { kept.add(late) }
   var open = @open_lapse()
   open.add(late)
-  if open.witness is not none and not @lapses.any(kept => kept.has_heard(late)) {
+  if open.witness is not none and not @lapses.any(kept => kept.allows_for(late)) {
     @lapses.push(open)
   }
 }
