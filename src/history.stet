@@ -257,27 +257,6 @@ pub fn History.is_contradicted_by(self, late: Reading) -> Bool {
   not previous.is_kept_by(late, previous.to)
 }
 
-// What a switch's own counts say of its late reading, once they've been joined to another's. One
-// that's `unchanged` may still show a reset that repeats hid, but not if it's in a quiet period.
-pub type Fit = unknown | unchanged | quiet
-
-pub fn fit(own: [History], late: Reading) -> Fit {
-  claim if result is not :unknown {
-    any count in own { late.at <= count.latest.at and not count.is_broken_by(late) }
-  }
-
-  count = own.first_where(count => count.agrees_with(late)) else return :unknown
-  is_quiet =
-    count.periods.any(period => period.from < period.to and period.from <= late.at <= period.to)
-  if is_quiet { :quiet } else { :unchanged }
-}
-
-// Counters that began at zero may have been so for longer.
-fn History.agrees_with(self, late: Reading) -> Bool {
-  has_begun = late.at >= @first.at or (late.counters.are_zero() and @first.counters.are_zero())
-  has_begun and late.at <= @latest.at and not @is_contradicted_by(late)
-}
-
 // Whether another record of the same cable has restarted, or counted traffic, during this count.
 pub fn History.is_outdated_by(self, other: History) -> Bool {
   if other.first.at <= @first.at { return false }

@@ -12,13 +12,13 @@ spec fn Ledger.has_taken(self, snapshot: Snapshot) -> Bool {
 }
 
 // Whether each row of a snapshot has reached its port, or else repeats a switch that's gone.
-spec fn Ledger.accounts_for(self, snapshot: Snapshot) -> Bool {
+spec fn Ledger.has_imported(self, snapshot: Snapshot) -> Bool {
   opaque
   unit = snapshot.unit
   every row in snapshot.readings {
     (@switches.get(key(unit.name)) is some(current) and has_row(current, unit, row))
       or (any former in @outgoing { has_row(former, unit, row) })
-      or @has_heard(unit, row)
+      or @repeats_gone_switch(unit, row)
   }
 }
 
@@ -30,7 +30,7 @@ spec fn has_row(switch: Switch, unit: Unit, row: (Text, Reading)) -> Bool {
 
 // Whether a row is of a switch that's gone, and is newer than its port's last, with the same
 // uptime.
-spec fn Ledger.has_heard(self, unit: Unit, row: (Text, Reading)) -> Bool {
+spec fn Ledger.repeats_gone_switch(self, unit: Unit, row: (Text, Reading)) -> Bool {
   any gone in @retired {
     gone.unit.is_same(unit) and any last in gone.last_readings {
       last.0 == key(row.0) and last.1.at < row.1.at and last.1.uptime() == row.1.uptime()
@@ -68,7 +68,7 @@ spec fn Ledger.has_outlived(self, snapshot: Snapshot) -> Bool {
 // The snapshots may be in any order.
 pub fn Ledger.add_snapshots(edit self, take snapshots: List<Snapshot>, now: Moment) -> Receipt {
   claim if succeeds {
-    every snapshot in old snapshots { @accounts_for(snapshot) or (old self).has_outlived(snapshot) }
+    every snapshot in old snapshots { @has_imported(snapshot) or (old self).has_outlived(snapshot) }
   }
 
   claim if succeeds { @descends_from(old self) }
@@ -79,7 +79,7 @@ pub fn Ledger.add_snapshots(edit self, take snapshots: List<Snapshot>, now: Mome
   @prune_absences()
   proof descent_is_transitive(old self, added, self)
   prove every snapshot in snapshots {
-    if added.accounts_for(snapshot) { @accounts_for(snapshot) }
+    if added.has_imported(snapshot) { @has_imported(snapshot) }
   } by {
     taken_stays_taken(added, self, snapshot)
   }
@@ -90,7 +90,7 @@ pub fn Ledger.add_snapshots(edit self, take snapshots: List<Snapshot>, now: Mome
 fn Ledger.add_in_order(edit self, snapshots: [Snapshot], now: Moment) -> Receipt {
   proved require every i in 1..snapshots.size { snapshots[i - 1].at <= snapshots[i].at }
   claim if succeeds {
-    every snapshot in snapshots { @accounts_for(snapshot) or (old self).has_outlived(snapshot) }
+    every snapshot in snapshots { @has_imported(snapshot) or (old self).has_outlived(snapshot) }
   }
 
   claim if succeeds { @descends_from(old self) }
@@ -110,7 +110,7 @@ fn Ledger.add_in_order(edit self, snapshots: [Snapshot], now: Moment) -> Receipt
     proof descent_is_transitive(old self, before, self)
     prove if before.has_outlived(snapshot) { (old self).has_outlived(snapshot) }
     prove every done in snapshots[..position] {
-      if before.accounts_for(done) { @accounts_for(done) }
+      if before.has_imported(done) { @has_imported(done) }
     } by {
       taken_stays_taken(before, self, done)
     }
@@ -128,14 +128,14 @@ fn Ledger.prune_absences(edit self) {
 }
 
 fn Ledger.add_snapshot(edit self, snapshot: Snapshot, now: Moment, edit receipt: Receipt) {
-  claim if succeeds { @accounts_for(snapshot) or (old self).has_outlived(snapshot) }
+  claim if succeeds { @has_imported(snapshot) or (old self).has_outlived(snapshot) }
   claim if succeeds {
     @descends_from(old self) and @has_only_seen(snapshot.at, old self)
   }
 
   // Repeats don't bring back a switch that's gone, or change anything else.
   claim if (old self).home_of(snapshot) is none
-      and every row in snapshot.readings { (old self).has_heard(snapshot.unit, row) } {
+      and every row in snapshot.readings { (old self).repeats_gone_switch(snapshot.unit, row) } {
     succeeds and identical(self, old self)
   }
 
@@ -171,11 +171,11 @@ fn Ledger.had_arrived(self, home: Home?, snapshot: Snapshot) -> Bool {
 fn Ledger.without_repeats(self, snapshot: Snapshot, may_have_cables: Bool) -> Snapshot {
   claim result.unit == snapshot.unit and result.at == snapshot.at
   claim every row in snapshot.readings {
-    result.readings.has(row) or @has_heard(snapshot.unit, row)
+    result.readings.has(row) or @repeats_gone_switch(snapshot.unit, row)
   }
 
   claim every row in result.readings {
-    snapshot.readings.has(row) and (may_have_cables or not @has_heard(snapshot.unit, row))
+    snapshot.readings.has(row) and (may_have_cables or not @repeats_gone_switch(snapshot.unit, row))
   }
 
   heard =
@@ -205,14 +205,7 @@ fn Ledger.take_home(edit self, snapshot: Snapshot, now: Moment, edit receipt: Re
     some(:current) =>
       @switches[key(snapshot.unit.name)].observe(snapshot, max_gap, now, edit receipt)
     some(:outgoing(position)) => @outgoing[position].observe(snapshot, max_gap, now, edit receipt)
-    some(:retired(position)) => {
-      news = @retired[position].keep_newer(snapshot)
-      if @review_retired(@retired[position], news, now, edit receipt) {
-        for _ in news.readings.size..snapshot.readings.size { receipt.outcomes.increment(:late) }
-      } else {
-        receipt.from_former_switches += snapshot.readings.size
-      }
-    }
+    some(:retired(position)) => @pass_to_successor(position, snapshot, now, edit receipt)
     none => @add_switch(snapshot, max_gap, now, edit receipt)
   }
 }
@@ -302,7 +295,7 @@ fn Ledger.add_switch(
   unit = snapshot.unit
   if edit @switches.get(key(unit.name)) is some(current) {
     if snapshot.at < current.last_seen {
-      current.review(snapshot, busy_namesakes(snapshot), (_, _) => :unknown, now, edit receipt)
+      current.review(snapshot, busy_namesakes(snapshot), :unknown_switch, now, edit receipt)
       return
     }
 
@@ -328,44 +321,29 @@ fn busy_namesakes(snapshot: Snapshot) -> Map<NameKey, NameKey> {
   Map.of(busy, ((name, _)) => (key(name), key(name)))
 }
 
-// A switch's last export may turn up after it was replaced, and its traffic still counts. Returns
-// false if no switch has its cables.
-fn Ledger.review_retired(
+// A switch's last export may turn up after it was replaced, and its traffic still counts.
+fn Ledger.pass_to_successor(
   edit self,
-  gone: Retired,
-  snapshot: Snapshot,
+  position: Size,
+  late: Snapshot,
   now: Moment,
   edit receipt: Receipt,
-) -> Bool {
-  if gone.successor is some(unit)
-      and edit @switches.get(key(unit.name)) is some(current)
+) {
+  news = @retired[position].take_news(late)
+  gone = @retired[position]
+  edit heir = if gone.successor is some(unit)
+      and @switches.get(key(unit.name)) is some(current)
       and gone.went_to(current) {
-    gone.pass_on(snapshot, edit current, now, edit receipt)
+    @switches[key(unit.name)]
+  } else if @outgoing.find_last_where(former => gone.went_to(former)) is some(at) {
+    @outgoing[at]
   } else {
-    edit former = @outgoing.last_where(former => gone.went_to(former)) else return false
-    gone.pass_on(snapshot, edit former, now, edit receipt)
+    receipt.from_former_switches += late.readings.size
+    return
   }
 
-  true
-}
+  heir.review(news, gone.routes, gone.as_source(heir.unit), now, edit receipt)
 
-fn Retired.pass_on(self, late: Snapshot, edit heir: Switch, now: Moment, edit receipt: Receipt) {
-  is_other_hardware = [heir.unit, @next_switch()?.unit else heir.unit].all(
-    unit => key(unit.serial) != key(@unit.serial)
-  )
-  heir.review(
-    late,
-    @routes,
-    (port_key, row) => @fit_of(port_key, row, is_other_hardware),
-    now,
-    edit receipt,
-  )
-}
-
-// After a renaming the counters go on in the successor, whose readings say more about a newer row.
-fn Retired.fit_of(self, port_key: NameKey, row: Reading, is_other_hardware: Bool) -> Fit {
-  counts = @counts.get(port_key) else return :unknown
-  last = counts.last()?.latest else return :unknown
-  if row.at <= last.at { return history.fit(counts, row) }
-  if is_other_hardware and not reading.shows_traffic(last, row) { :unchanged } else { :unknown }
+  // The rows that it has had before are tallied as any others are that come a second time.
+  receipt.count_as_late(late.readings.size - news.readings.size)
 }

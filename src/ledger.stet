@@ -16,7 +16,7 @@ import ./cabling { Cabling }
 import ./checklist { Checklist, ListedStep }
 import ./departures { Stop, Successor }
 import ./exports { Snapshot, Unit }
-import ./history { Fit, History }
+import ./history { History }
 import ./labels { Label, LabeledPort }
 import ./names { NameKey, key, sort_key }
 import ./policy { Policy, days }
@@ -24,7 +24,7 @@ import ./polling { Rounds }
 import ./reading { Reading }
 import ./renaming { Stay, Trail }
 import ./rows { BadLine }
-import ./socket { Circumstances, Mark, Socket, Stage, Status, Step }
+import ./socket { Circumstances, Mark, Socket, Source, Stage, Status, Step }
 import ./switch { Place, Receipt, Switch }
 import ./wording
 

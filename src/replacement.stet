@@ -68,9 +68,9 @@ fn Ledger.retirement_of(self, switch: Switch, successor: Unit?, now: Moment) -> 
   }
 }
 
-// The answer that a poller goes on repeating may be in an export that comes late. Returns the
-// snapshot without the rows that were kept before, which its successor has already had.
-fn Retired.keep_newer(edit self, late: Snapshot) -> Snapshot {
+// Returns the rows of a late export that its successor hasn't had yet. It keeps any that's newer
+// than a last reading, since that may be the answer that a poller goes on repeating.
+fn Retired.take_news(edit self, late: Snapshot) -> Snapshot {
   claim @descends_from(old self)
 
   var news = List<(Text, Reading)>()
@@ -86,6 +86,15 @@ fn Retired.keep_newer(edit self, late: Snapshot) -> Snapshot {
   }
 
   Snapshot { ..late, readings: news }
+}
+
+// What its late rows are compared with, by the switch that has its cables now.
+fn Retired.as_source(self, heir: Unit) -> Source {
+  from self
+
+  successors = [heir, @next_switch()?.unit else heir]
+  is_other_hardware = successors.all(unit => key(unit.serial) != key(@unit.serial))
+  :replaced_switch(@counts, is_other_hardware)
 }
 
 spec fn Retired.descends_from(self, before: Retired) -> Bool {

@@ -8,9 +8,10 @@ part socket/shutdowns
 part socket/steps
 
 import bytes { Bytes }
-import ./history { Fit, History, Origin }
+import ./history { History, Origin }
 import ./labels { Label }
 import ./lapse { Lapse }
+import ./names { NameKey }
 import ./policy { Policy, days }
 import ./reading { Counters, Reading, Verdict, clock_tolerance }
 import ./renaming { Span }

@@ -1,12 +1,10 @@
 // One switch and its ports.
 import bytes { Bytes }
 import ./exports { Snapshot, Unit }
-import ./history { Fit }
 import ./labels { Label }
 import ./names { NameKey, key }
-import ./reading { Reading }
 import ./renaming { Span, Stay, Trail }
-import ./socket { Outcome, Socket, Stage }
+import ./socket { Outcome, Socket, Source, Stage }
 
 // A serial and a port's name.
 pub type Place = (NameKey, NameKey)
@@ -88,6 +86,10 @@ pub fn Receipt.record(edit self, outcome: Outcome, unit: Unit, socket: Socket, w
   if socket.stage != was {
     @alerts.push(:canceled(unit, socket.name, was, socket.label))
   }
+}
+
+pub fn Receipt.count_as_late(edit self, rows: Int) {
+  if rows > 0 { @outcomes.get_or_insert(:late, 0) += rows }
 }
 
 pub spec fn Switch.descends_from(self, before: Switch) -> Bool {
@@ -175,7 +177,7 @@ pub fn Switch.review(
   edit self,
   late: Snapshot,
   routes: Map<NameKey, NameKey>,
-  fit_of: pure fn(NameKey, Reading) -> Fit,
+  source: Source,
   now: Moment,
   edit receipt: Receipt,
 ) {
@@ -186,7 +188,7 @@ pub fn Switch.review(
     if routes.get(key(row.0)) is some(to)
         and (old @sockets).get(to) is some(was)
         and was.history.is_broken_by(row.1)
-        and fit_of(key(row.0), row.1) is :unknown {
+        and source.fit(key(row.0), row.1) is :unknown {
       @sockets.get(to) is some(socket) and socket.is_starting_over()
     }
   }
@@ -202,7 +204,7 @@ pub fn Switch.review(
       if routes.get(key(row.0)) is some(to)
           and (old @sockets).get(to) is some(was)
           and was.history.is_broken_by(row.1)
-          and fit_of(key(row.0), row.1) is :unknown {
+          and source.fit(key(row.0), row.1) is :unknown {
         @sockets.get(to) is some(socket) and socket.is_starting_over()
       }
     }
@@ -210,7 +212,7 @@ pub fn Switch.review(
     from = key(name)
     if routes.get(from) is some(port_key) and edit @sockets.get(port_key) is some(socket) {
       was = socket.stage
-      outcome = socket.review(reading, now, fit_of(from, reading))
+      outcome = socket.review(reading, now, source.fit(from, reading))
       receipt.record(outcome, @unit, socket, was)
     } else {
       receipt.from_former_switches += 1

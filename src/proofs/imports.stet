@@ -7,6 +7,6 @@ proof fn descent_is_transitive(first: Ledger, second: Ledger, third: Ledger) {
 }
 
 proof fn taken_stays_taken(before: Ledger, after: Ledger, snapshot: Snapshot) {
-  require before.accounts_for(snapshot), after.descends_from(before)
-  claim after.accounts_for(snapshot)
+  require before.has_imported(snapshot), after.descends_from(before)
+  claim after.has_imported(snapshot)
 }

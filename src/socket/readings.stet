@@ -33,7 +33,7 @@ pub fn Socket.observe(edit self, next: Reading, max_gap: Duration, now: Moment) 
     } else {
       @stage == old @stage
     }
-  } else if (old @history).is_broken_by(next) and (old self).fit_of(next) is :unknown {
+  } else if (old @history).is_broken_by(next) and (old self).own_fit(next) is :unknown {
     @is_starting_over()
   }
 
@@ -88,7 +88,7 @@ pub fn Socket.observe(edit self, next: Reading, max_gap: Duration, now: Moment) 
     @differed_at == old @differed_at
   }
 
-  if next.at <= @history.latest.at { return @review(next, now, @fit_of(next)) }
+  if next.at <= @history.latest.at { return @review(next, now, @own_fit(next)) }
 
   (last, since_answer) = (@history.latest, @lapse_until(next.at))
   is_repeat = next.uptime() == last.uptime()
