@@ -1,7 +1,7 @@
 // A port's count: the periods in which it's known to have been quiet since it was last used.
 import bytes { Bytes }
 import ./reading { Counters, Reading, Verdict, clock_tolerance }
-import ./renaming { Span }
+import ./span { Span }
 
 // The counters stood still from one moment to the other. A reading that proves no quiet gets a
 // period of no length, so that every reading's counters are on record.

@@ -2,11 +2,7 @@
 import ./exports { Unit }
 import ./names { NameKey, key }
 import ./reading { clock_tolerance }
-
-// A stretch of time, as from one export to another.
-pub data Span { from: Moment, to: Moment }
-
-fn Span.surrounds(self, inner: Span) -> Bool { @from < inner.from and inner.to < @to }
+import ./span { Span }
 
 // When a serial was exported under one name, in one closet.
 pub data Stay { unit: Unit, span: Span, absences: List<Span> }

@@ -14,7 +14,7 @@ import ./lapse { Lapse }
 import ./names { NameKey }
 import ./policy { Policy, days }
 import ./reading { Counters, Reading, Verdict, clock_tolerance }
-import ./renaming { Span }
+import ./span { Span }
 
 pub type Mark = emergency | uplink
 

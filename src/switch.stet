@@ -3,8 +3,9 @@ import bytes { Bytes }
 import ./exports { Snapshot, Unit }
 import ./labels { Label }
 import ./names { NameKey, key }
-import ./renaming { Span, Stay, Trail }
+import ./renaming { Stay, Trail }
 import ./socket { Outcome, Socket, Source, Stage }
+import ./span { Span }
 
 // A serial and a port's name.
 pub type Place = (NameKey, NameKey)
