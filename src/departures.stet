@@ -3,9 +3,7 @@
 import ./exports { Unit }
 import ./names { NameKey, key }
 import ./renaming { Stay }
-
-// A switch that got another's cables, and a time within its stay, as it may have several.
-pub data Successor { unit: Unit, seen: Moment }
+import ./retired { Successor }
 
 // A stay, and where `replace` said that its cables went next.
 pub data Stop { stay: Stay, successor: Successor? = none }

@@ -14,17 +14,17 @@ part proofs/replacement
 import bytes { Bytes }
 import ./cabling { Cabling }
 import ./checklist { Checklist, ListedStep }
-import ./departures { Stop, Successor }
+import ./departures { Stop }
 import ./exports { Snapshot, Unit }
-import ./history { History }
 import ./labels { Label, LabeledPort }
 import ./names { NameKey, key, sort_key }
 import ./policy { Policy, days }
 import ./polling { Rounds }
 import ./reading { Reading }
 import ./renaming { Stay, Trail }
+import ./retired { Retired, Successor }
 import ./rows { BadLine }
-import ./socket { Circumstances, Mark, Socket, Source, Stage, Status, Step }
+import ./socket { Circumstances, Mark, Socket, Stage, Status, Step }
 import ./switch { Place, Receipt, Switch }
 import ./wording
 

@@ -1,59 +1,6 @@
 // Switches that are replaced or removed.
 part of ledger
 
-// A switch that's gone. Its exports up to this time don't bring it back, and nor do repeats.
-pub data Retired {
-  unit: Unit,
-  at: Moment,
-  successor: Unit? = none,                // The switch that has its cables now.
-  routes: Map<NameKey, NameKey> = Map(),  // The port there for each of its own.
-  // Older ledgers didn't keep the rest.
-  stay: Stay? = none,
-  successor_seen: Moment? = none,  // A time within the successor's stay, as it may have several.
-  // Each port's last reading, and any newer ones that have come in late exports.
-  last_readings: List<(NameKey, Reading)> = [],
-  // The other names that its serial had on record when it was replaced, and still has.
-  other_names: List<NameKey>? = none,
-  first_successor: Successor? = none,  // The one that its cables went to from here.
-  // If it went on in another closet, the newest answer in its own that had missed an export by
-  // then.
-  passed: Moment? = none,
-  // If it was replaced, the counts that each port had set aside, and then its last.
-  counts: Map<NameKey, List<History>> = Map(),
-}
-
-fn Retired.went_to(self, switch: Switch) -> Bool {
-  if @successor_seen is some(seen) and not (switch.first_seen <= seen <= switch.last_seen) {
-    return false
-  }
-
-  @successor is some(unit) and unit.is_same(switch.unit)
-}
-
-// Whether a record of this switch's serial still has the sockets whose cables went to its
-// successor.
-fn Retired.is_survived_by(self, record: Switch) -> Bool {
-  stay = @stay else return false
-  was_on_record = if @other_names is some(names) {
-    names.has(key(record.unit.name))
-  } else {
-    record.first_seen <= @at  // An older ledger has only its dates to tell.
-  }
-
-  (was_on_record or record.stay().is_beside(stay)) and not @went_to(record)
-}
-
-// An older ledger knows only where its cables are now.
-fn Retired.next_switch(self) -> Successor? {
-  @first_successor else Successor { unit: try @successor, seen: try @successor_seen }
-}
-
-fn Retired.hand_to(edit self, successor: Switch, take routes: Map<NameKey, NameKey>) {
-  @successor = successor.unit
-  @successor_seen = successor.last_seen
-  @routes = routes
-}
-
 fn Ledger.retirement_of(self, switch: Switch, successor: Unit?, now: Moment) -> Retired {
   (serial, closet) = (key(switch.unit.serial), key(switch.unit.closet))
   has_left_closet = (successor is some(next) and key(next.closet) != closet)
@@ -66,41 +13,6 @@ fn Ledger.retirement_of(self, switch: Switch, successor: Unit?, now: Moment) -> 
     last_readings: switch.sockets.map((port_key, socket) => (port_key, socket.history.latest)),
     passed: if has_left_closet { polling.newest_passed_on(switch) } else { none },
   }
-}
-
-// Returns the rows of a late export that its successor hasn't had yet. It keeps any that's newer
-// than a last reading, since that may be the answer that a poller goes on repeating.
-fn Retired.take_news(edit self, late: Snapshot) -> Snapshot {
-  claim @descends_from(old self)
-
-  var news = List<(Text, Reading)>()
-  for (name, reading) in late.readings {
-    port_key = key(name)
-    if @last_readings.has((port_key, reading)) {
-      if @routes.has(port_key) { continue }
-    } else if @last_readings.any(((kept, last)) => last.at < reading.at and kept == port_key) {
-      @last_readings.push((port_key, reading))
-    }
-
-    news.push((name, reading))
-  }
-
-  Snapshot { ..late, readings: news }
-}
-
-// What its late rows are compared with, by the switch that has its cables now.
-fn Retired.as_source(self, heir: Unit) -> Source {
-  from self
-
-  successors = [heir, @next_switch()?.unit else heir]
-  is_other_hardware = successors.all(unit => key(unit.serial) != key(@unit.serial))
-  :replaced_switch(@counts, is_other_hardware)
-}
-
-spec fn Retired.descends_from(self, before: Retired) -> Bool {
-  @unit == before.unit
-    and @at == before.at
-    and every last in before.last_readings { @last_readings.has(last) }
 }
 
 pub data Handover {
