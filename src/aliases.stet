@@ -157,25 +157,6 @@ pub fn Ledger.last_unmarks(self) -> Map<Place, Moment> {
   times
 }
 
-// The names that a switch which is gone still has on record, other than its successor's.
-fn Ledger.names_left_by(self, gone: Retired) -> List<NameKey> {
-  serial = key(gone.unit.serial)
-  left = @records().filter(switch => key(switch.unit.serial) == serial and not gone.went_to(switch))
-  left.map(switch => key(switch.unit.name))
-}
-
-// A name that's been replaced or retired no longer stands for the sockets that it had, even if the
-// hardware comes back under it.
-fn Ledger.forget_other_names(edit self, serial: NameKey) {
-  claim identical(self, Ledger { ..old self, retired: @retired })
-
-  for position in 0..@retired.size {
-    if key(@retired[position].unit.serial) != serial { continue }
-    left = Set.of(@names_left_by(@retired[position]))
-    if edit @retired[position].other_names is some(names) { names.retain(name => left.has(name)) }
-  }
-}
-
 // The ports that have been in use under another name during their counts. Those counts are left
 // alone until `replace`.
 pub fn Ledger.ports_used_elsewhere(self) -> Set<(Unit, NameKey)> {
@@ -215,77 +196,4 @@ fn Ledger.cancel_elsewhere(edit self, switch_name: Str, port_name: Str, now: Mom
   }
 
   was
-}
-
-spec fn Ledger.keeps_shutdowns_of(self, gone: Switch) -> Bool {
-  opaque
-  (every former in @outgoing { former.has_shutdowns_of(gone) })
-    and every _, switch in @switches { switch.has_shutdowns_of(gone) }
-}
-
-// Gives a switch's other names what they mustn't forget with it. A port stays shut down wherever
-// its cable has gone, but a successor's limits are those of the cables that it got.
-fn Ledger.hand_down(edit self, gone: Switch, successor: NameKey?, now: Moment) {
-  claim @keeps_shutdowns_of(gone)
-  claim @outgoing.size == old @outgoing.size
-    and every position, was in old @outgoing { @outgoing[position].has_ports_of(was) }
-  claim every name, was in old @switches {
-    @switches.get(name) is some(switch)
-      and switch.has_ports_of(was)
-      and switch.has_labels_of(was)
-      and if name == successor { switch.has_stages_of(was) }
-  }
-
-  for edit former in @outgoing {
-    former.take_limits(gone, now)
-    former.inherit_shutdowns(gone, now)
-  }
-
-  for name, edit other in @switches {
-    invariant every former in @outgoing { former.has_shutdowns_of(gone) }
-    invariant every done, switch in @switches { _rest.has(done) or switch.has_shutdowns_of(gone) }
-
-    if name != successor { other.take_limits(gone, now) }
-    other.inherit_shutdowns(gone, now)
-  }
-}
-
-// A replaced switch, with just the sockets that don't go on as themselves in its successor.
-fn left_behind(earlier: Switch, successor: Unit, routes: Map<NameKey, NameKey>) -> Switch {
-  var left = copy earlier
-  if key(successor.serial) == key(earlier.unit.serial) {
-    left.sockets.retain((port_key, _) => routes.get(port_key) != port_key)
-  }
-
-  left
-}
-
-// A switch's counts as its successor takes them over. Its other names can't block the ports of
-// another serial, so their limits go with the cables, and traffic beside it restarts them.
-fn Ledger.counts_for(self, successor: Unit, earlier: Switch, now: Moment) -> Switch {
-  claim result.has_labels_of(earlier)
-
-  var counts = copy earlier
-  if key(successor.serial) == key(earlier.unit.serial) { return counts }
-  stay = earlier.stay()
-  same_ports = Map.of(earlier.sockets.keys(), port_key => (port_key, port_key))
-  for other in @records() {
-    if other.stay().is_beside(stay) { counts.heed(other, same_ports, now) }
-    counts.take_limits(other, now)
-  }
-
-  counts
-}
-
-// The switches that may have had the cables between two stays. Each is tied to one of those by its
-// name or its serial, or else to another that is.
-fn Ledger.records_between(self, earlier: Stay, later: Stay) -> List<Switch> {
-  var rest = @records(), tied = List<Switch>(), units: List<Unit> = [earlier.unit, later.unit]
-  rest.retain(switch => switch.stay().ends_between(earlier, later))
-  while rest.find_where(switch => units.any(unit => unit.is_tied_to(switch.unit))) is some(at) {
-    units.push(rest[at].unit)
-    tied.push(rest.swap_remove(at))
-  }
-
-  tied
 }

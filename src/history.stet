@@ -24,7 +24,7 @@ pub type History {
   claim @first.at <= @latest.at
 
   // No cancellation is forgotten.
-  claim every method { @heeds(old self) }
+  claim every method { @has_cancellation_of(old self) }
 
   // Nothing counts from before the count began, or from after the latest reading.
   claim every period in @periods { @first.at <= period.from <= period.to <= @latest.at }
@@ -70,7 +70,7 @@ pub spec fn History.is_canceled_since(self, at: Moment) -> Bool {
   @canceled_at is some(last) and last >= at
 }
 
-pub spec fn History.heeds(self, other: History) -> Bool {
+pub spec fn History.has_cancellation_of(self, other: History) -> Bool {
   if other.canceled_at is some(at) { @is_canceled_since(at) }
 }
 
@@ -288,7 +288,7 @@ pub fn History.follow(edit self, earlier: History, was_used: Bool = false) -> Bo
   require earlier.latest.at <= @latest.at
 
   claim result == ((old self).is_silent_since(earlier.latest) and not was_used)
-  claim @latest == old @latest and @heeds(earlier)
+  claim @latest == old @latest and @has_cancellation_of(earlier)
   claim if result {
     @first == earlier.first and @origin == earlier.origin
   } else {

@@ -6,6 +6,7 @@ part holds
 part imports
 part labeling
 part replacement
+part retiring
 part proofs/applying
 part proofs/holds
 part proofs/imports

@@ -1,19 +1,5 @@
-// Switches that are replaced or removed.
+// Carries a switch's marks, labels and evidence to the one that has its cables now.
 part of ledger
-
-fn Ledger.retirement_of(self, switch: Switch, successor: Unit?, now: Moment) -> Retired {
-  (serial, closet) = (key(switch.unit.serial), key(switch.unit.closet))
-  has_left_closet = (successor is some(next) and key(next.closet) != closet)
-    or @records()
-      .any(other => key(other.unit.serial) == serial and key(other.unit.closet) != closet)
-  Retired {
-    unit: switch.unit,
-    at: max(now, switch.last_seen),
-    stay: switch.stay(),
-    last_readings: switch.sockets.map((port_key, socket) => (port_key, socket.history.latest)),
-    passed: if has_left_closet { polling.newest_passed_on(switch) } else { none },
-  }
-}
 
 pub data Handover {
   from: Unit,
@@ -90,7 +76,7 @@ pub fn Ledger.replace_switch(
   for between in skipped {
     invariant successor.has_labels_of(carried)
 
-    successor.heed(between, routes, now)
+    successor.inherit_use(between, routes, now)
   }
 
   call_off_marked(edit successor, key(new_name), @marks, now)
@@ -110,32 +96,122 @@ pub fn Ledger.replace_switch(
   }
 }
 
-// Keeps what a replaced switch's late exports and its other names still need.
-fn Ledger.record_replacement(
-  edit self,
-  earlier: Switch,
-  successor: Switch,
-  routes: Map<NameKey, NameKey>,
-  now: Moment,
-) {
-  claim identical(self, Ledger { ..old self, retired: @retired })
-
-  for edit gone in @retired {
-    if not gone.went_to(earlier) { continue }
-    onward = gone.routes.filter_map((from, via) => (from, try routes.get(via)))
-    gone.hand_to(successor, Map.of_pairs(onward))
+// Switches that shared a name are taken newest first, so that no count skips over one's traffic.
+fn Ledger.take_replaced(edit self, old_name: Str, new_name: Str) -> Switch {
+  position = @outgoing.find_last_where(switch => key(switch.unit.name) == key(old_name))
+  if key(old_name) == key(new_name) {
+    return @outgoing.remove(position
+      else fail Refusal { message: "no export has shown a new switch named {new_name}" })
   }
 
-  var replaced = @retirement_of(earlier, successor.unit, now)
-  replaced.hand_to(successor, routes)
-  replaced.first_successor = Successor { unit: successor.unit, seen: successor.last_seen }
-  replaced.other_names = @names_left_by(replaced)
-  for port_key, socket in earlier.sockets {
-    replaced.counts[port_key] = socket.set_aside + [socket.history]
+  if position is none {
+    return @switches.swap_remove(key(old_name)) else fail no_such_switch(old_name)
   }
 
-  @retired.push(replaced)
-  @forget_other_names(key(earlier.unit.serial))
+  // If other hardware has taken a renamed switch's old name, the serial says which one is meant.
+  serial = key(@switch_named(new_name).unit.serial)
+  if key(@switch_named(old_name).unit.serial) != serial
+      and @outgoing.find_last_where(
+        former => key(former.unit.name) == key(old_name) and key(former.unit.serial) == serial
+      ) is some(renamed) {
+    return @outgoing.remove(renamed)
+  }
+
+  fail Refusal { message: "replace or retire the earlier switch named {old_name} first" }
+}
+
+// The new port for each old one that has a place.
+fn plan_routes(earlier: Switch, successor: Switch, cabling: Cabling) -> Map<NameKey, NameKey> {
+  claim if succeeds {
+    every from, _ in earlier.sockets {
+      if cabling.destination(from) is some(to) and successor.sockets.has(to) {
+        result.get(from) == to
+      } else {
+        not result.has(from)
+      }
+    }
+  }
+
+  for from, to in cabling.moves {
+    if not earlier.sockets.has(from) {
+      fail Refusal { message: "the old switch has no port named {Text(from)}" }
+    }
+
+    if not successor.sockets.has(to) {
+      fail Refusal { message: "the new switch has no port named {Text(to)}" }
+    }
+  }
+
+  var routes = Map<NameKey, NameKey>()
+  for from, _ in earlier.sockets {
+    invariant every done: NameKey {
+      routes.get(done)
+        == if earlier.sockets.has(done)
+            and not _rest.has(done)
+            and cabling.destination(done) is some(to)
+            and successor.sockets.has(to) {
+              to
+            } else {
+              none
+            }
+    }
+
+    if cabling.destination(from) is some(to) and successor.sockets.has(to) { routes[from] = to }
+  }
+
+  routes
+}
+
+// The switches that may have had the cables between two stays. Each is tied to one of those by its
+// name or its serial, or else to another that is.
+fn Ledger.records_between(self, earlier: Stay, later: Stay) -> List<Switch> {
+  var rest = @records(), tied = List<Switch>(), units: List<Unit> = [earlier.unit, later.unit]
+  rest.retain(switch => switch.stay().ends_between(earlier, later))
+  while rest.find_where(switch => units.any(unit => unit.is_tied_to(switch.unit))) is some(at) {
+    units.push(rest[at].unit)
+    tied.push(rest.swap_remove(at))
+  }
+
+  tied
+}
+
+// A switch's counts as its successor takes them over. Its other names can't block the ports of
+// another serial, so their limits go with the cables, and traffic beside it restarts them.
+fn Ledger.counts_for(self, successor: Unit, earlier: Switch, now: Moment) -> Switch {
+  claim result.has_labels_of(earlier)
+
+  var counts = copy earlier
+  if key(successor.serial) == key(earlier.unit.serial) { return counts }
+  stay = earlier.stay()
+  same_ports = Map.of(earlier.sockets.keys(), port_key => (port_key, port_key))
+  for other in @records() {
+    if other.stay().is_beside(stay) { counts.inherit_use(other, same_ports, now) }
+    counts.take_limits(other, now)
+  }
+
+  counts
+}
+
+fn Ledger.carry_marks(edit self, earlier: Switch, new_name: Str, routes: Map<NameKey, NameKey>) {
+  // Every marked port has a place on the new switch, and that place is marked.
+  claim if succeeds {
+    every from, _ in earlier.sockets {
+      if (old @marks).has((key(earlier.unit.name), from)) {
+        routes.get(from) is some(to) and @marks.has((key(new_name), to))
+      }
+    }
+  }
+
+  before = copy @marks
+  (old_key, new_key) = (key(earlier.unit.name), key(new_name))
+  for from, socket in earlier.sockets {
+    mark = before.get((old_key, from)) else continue
+    to = routes.get(from) else fail Refusal {
+      message: "{earlier.unit.name} {socket.name} is marked {mark.name}: give its new port with --map",
+    }
+
+    @marks[(new_key, to)] = mark
+  }
 }
 
 // Whether each port that got a cable has that cable's label, and the rest have their own.
@@ -155,61 +231,6 @@ spec fn has_cables_labels(
       incoming.sockets.get(to)?.label == target.label
     }
   }
-}
-
-// Whether a port's release, if it had one, either goes on or is listed.
-spec fn tells_of(canceled: [Cancellation], was: Socket, socket: Socket) -> Bool {
-  was.stage is :watching
-    or socket.stage == was.stage
-    or canceled.has(Cancellation { port_name: socket.name, was: was.stage, label: was.label })
-}
-
-spec fn tells_of_carried(
-  canceled: [Cancellation],
-  earlier: Switch,
-  current: Switch,
-  routes: Map<NameKey, NameKey>,
-) -> Bool {
-  every from, was in earlier.sockets {
-    if routes.get(from) is some(to) and current.sockets.get(to) is some(socket) {
-      tells_of(canceled, was, socket)
-    }
-  }
-}
-
-spec fn tells_of_own(canceled: [Cancellation], incoming: Switch, current: Switch) -> Bool {
-  every port_key, was in incoming.sockets {
-    current.sockets.get(port_key) is some(socket) and tells_of(canceled, was, socket)
-  }
-}
-
-// Compares both switches' stages from before a replacement with those that it has left, so that no
-// reason for calling one off is missed.
-fn cancellations(
-  earlier: Switch,
-  incoming: Switch,
-  current: Switch,
-  routes: Map<NameKey, NameKey>,
-) -> List<Cancellation> {
-  claim tells_of_carried(result, earlier, current, routes)
-  claim tells_of_own(result, incoming, current)
-
-  carried = earlier.sockets.filter_map((from, was) => {
-    socket = current.sockets[try routes.get(from)]
-    if was.stage is :watching or socket.stage == was.stage { return none }
-    Cancellation { port_name: socket.name, was: was.stage, label: was.label }
-  })
-
-  // A port that gets a cable loses its own release, even if the cable's is just like it.
-  recabled = Set.of(routes.values())
-  own = incoming.sockets.filter_map((port_key, was) => {
-    socket = current.sockets[port_key]
-    goes_on = socket.stage == was.stage and not recabled.has(port_key)
-    if was.stage is :watching or goes_on { return none }
-    Cancellation { port_name: socket.name, was: was.stage, label: was.label }
-  })
-
-  (carried + own).sorted_by(canceled => sort_key(canceled.port_name))
 }
 
 fn carry_counts(
@@ -290,134 +311,95 @@ fn call_off_marked(
   }
 }
 
-// Switches that shared a name are taken newest first, so that no count skips over one's traffic.
-fn Ledger.take_replaced(edit self, old_name: Str, new_name: Str) -> Switch {
-  position = @outgoing.find_last_where(switch => key(switch.unit.name) == key(old_name))
-  if key(old_name) == key(new_name) {
-    return @outgoing.remove(position
-      else fail Refusal { message: "no export has shown a new switch named {new_name}" })
+// Keeps what a replaced switch's late exports and its other names still need.
+fn Ledger.record_replacement(
+  edit self,
+  earlier: Switch,
+  successor: Switch,
+  routes: Map<NameKey, NameKey>,
+  now: Moment,
+) {
+  claim identical(self, Ledger { ..old self, retired: @retired })
+
+  for edit gone in @retired {
+    if not gone.went_to(earlier) { continue }
+    onward = gone.routes.filter_map((from, via) => (from, try routes.get(via)))
+    gone.hand_to(successor, Map.of_pairs(onward))
   }
 
-  if position is none {
-    return @switches.swap_remove(key(old_name)) else fail no_such_switch(old_name)
+  var replaced = @retirement_of(earlier, successor.unit, now)
+  replaced.hand_to(successor, routes)
+  replaced.first_successor = Successor { unit: successor.unit, seen: successor.last_seen }
+  replaced.other_names = @names_left_by(replaced)
+  for port_key, socket in earlier.sockets {
+    replaced.counts[port_key] = socket.set_aside + [socket.history]
   }
 
-  // If other hardware has taken a renamed switch's old name, the serial says which one is meant.
-  serial = key(@switch_named(new_name).unit.serial)
-  if key(@switch_named(old_name).unit.serial) != serial
-      and @outgoing.find_last_where(
-        former => key(former.unit.name) == key(old_name) and key(former.unit.serial) == serial
-      ) is some(renamed) {
-    return @outgoing.remove(renamed)
-  }
-
-  fail Refusal { message: "replace or retire the earlier switch named {old_name} first" }
+  @retired.push(replaced)
+  @forget_other_names(key(earlier.unit.serial))
 }
 
-// The new port for each old one that has a place.
-fn plan_routes(earlier: Switch, successor: Switch, cabling: Cabling) -> Map<NameKey, NameKey> {
-  claim if succeeds {
-    every from, _ in earlier.sockets {
-      if cabling.destination(from) is some(to) and successor.sockets.has(to) {
-        result.get(from) == to
-      } else {
-        not result.has(from)
-      }
-    }
+// A replaced switch, with just the sockets that don't go on as themselves in its successor.
+fn left_behind(earlier: Switch, successor: Unit, routes: Map<NameKey, NameKey>) -> Switch {
+  var left = copy earlier
+  if key(successor.serial) == key(earlier.unit.serial) {
+    left.sockets.retain((port_key, _) => routes.get(port_key) != port_key)
   }
 
-  for from, to in cabling.moves {
-    if not earlier.sockets.has(from) {
-      fail Refusal { message: "the old switch has no port named {Text(from)}" }
-    }
-
-    if not successor.sockets.has(to) {
-      fail Refusal { message: "the new switch has no port named {Text(to)}" }
-    }
-  }
-
-  var routes = Map<NameKey, NameKey>()
-  for from, _ in earlier.sockets {
-    invariant every done: NameKey {
-      routes.get(done)
-        == if earlier.sockets.has(done)
-            and not _rest.has(done)
-            and cabling.destination(done) is some(to)
-            and successor.sockets.has(to) {
-              to
-            } else {
-              none
-            }
-    }
-
-    if cabling.destination(from) is some(to) and successor.sockets.has(to) { routes[from] = to }
-  }
-
-  routes
+  left
 }
 
-fn Ledger.carry_marks(edit self, earlier: Switch, new_name: Str, routes: Map<NameKey, NameKey>) {
-  // Every marked port has a place on the new switch, and that place is marked.
-  claim if succeeds {
-    every from, _ in earlier.sockets {
-      if (old @marks).has((key(earlier.unit.name), from)) {
-        routes.get(from) is some(to) and @marks.has((key(new_name), to))
-      }
-    }
-  }
+// Whether a port's release, if it had one, either goes on or is listed.
+spec fn tells_of(canceled: [Cancellation], was: Socket, socket: Socket) -> Bool {
+  was.stage is :watching
+    or socket.stage == was.stage
+    or canceled.has(Cancellation { port_name: socket.name, was: was.stage, label: was.label })
+}
 
-  before = copy @marks
-  (old_key, new_key) = (key(earlier.unit.name), key(new_name))
-  for from, socket in earlier.sockets {
-    mark = before.get((old_key, from)) else continue
-    to = routes.get(from) else fail Refusal {
-      message: "{earlier.unit.name} {socket.name} is marked {mark.name}: give its new port with --map",
+spec fn tells_of_carried(
+  canceled: [Cancellation],
+  earlier: Switch,
+  current: Switch,
+  routes: Map<NameKey, NameKey>,
+) -> Bool {
+  every from, was in earlier.sockets {
+    if routes.get(from) is some(to) and current.sockets.get(to) is some(socket) {
+      tells_of(canceled, was, socket)
     }
-
-    @marks[(new_key, to)] = mark
   }
 }
 
-// Forgets a switch that has no successor.
-pub fn Ledger.retire(edit self, name: Str, now: Moment) -> Unit {
-  // A switch with a marked port is never forgotten, since that would end its hold.
-  claim if succeeds {
-    every name_key, was in old @switches {
-      if @has_marked_port(was) { @switches.has(name_key) }
-    }
+spec fn tells_of_own(canceled: [Cancellation], incoming: Switch, current: Switch) -> Bool {
+  every port_key, was in incoming.sockets {
+    current.sockets.get(port_key) is some(socket) and tells_of(canceled, was, socket)
   }
-
-  claim if succeeds {
-    every was in old @outgoing {
-      if @has_marked_port(was) {
-        any former in @outgoing { former.has_ports_of(was) }
-      }
-    }
-  }
-
-  // Nor is a port that's shut down, if its socket is on record under another name.
-  claim if succeeds {
-    last Ledger.take_retired returned taken and taken.unit == result and @keeps_shutdowns_of(taken)
-  }
-
-  switch = @take_retired(name)
-  if @marked_ports(switch, _ => true).first() is some(marked) {
-    fail Refusal {
-      message: "{name} {marked.name} is marked {marked.mark.name}: trace its cable, and unmark it first",
-    }
-  }
-
-  @retired.push(@retirement_of(switch, none, now))
-  @forget_other_names(key(switch.unit.serial))
-  @hand_down(switch, none, now)
-  switch.unit
 }
 
-// Of several switches that shared a name, it's the oldest.
-fn Ledger.take_retired(edit self, name: Str) -> Switch {
-  if @outgoing.find_where(former => key(former.unit.name) == key(name)) is some(position) {
-    @outgoing.remove(position)
-  } else {
-    @switches.swap_remove(key(name)) else fail no_such_switch(name)
-  }
+// Compares both switches' stages from before a replacement with those that it has left, so that no
+// reason for calling one off is missed.
+fn cancellations(
+  earlier: Switch,
+  incoming: Switch,
+  current: Switch,
+  routes: Map<NameKey, NameKey>,
+) -> List<Cancellation> {
+  claim tells_of_carried(result, earlier, current, routes)
+  claim tells_of_own(result, incoming, current)
+
+  carried = earlier.sockets.filter_map((from, was) => {
+    socket = current.sockets[try routes.get(from)]
+    if was.stage is :watching or socket.stage == was.stage { return none }
+    Cancellation { port_name: socket.name, was: was.stage, label: was.label }
+  })
+
+  // A port that gets a cable loses its own release, even if the cable's is just like it.
+  recabled = Set.of(routes.values())
+  own = incoming.sockets.filter_map((port_key, was) => {
+    socket = current.sockets[port_key]
+    goes_on = socket.stage == was.stage and not recabled.has(port_key)
+    if was.stage is :watching or goes_on { return none }
+    Cancellation { port_name: socket.name, was: was.stage, label: was.label }
+  })
+
+  (carried + own).sorted_by(canceled => sort_key(canceled.port_name))
 }

@@ -81,7 +81,7 @@ pub spec fn Socket.is_starting_over(self) -> Bool { @stage is :watching and @his
 pub spec fn Socket.is_pending(self) -> Bool { @stage is :noticed(_) | :on_trial(_) }
 
 pub spec fn Socket.has_limits_of(self, former: Socket) -> Bool {
-  @history.heeds(former.history)
+  @history.has_cancellation_of(former.history)
     and if former.unmarked_at is some(at) { @unmarked_at is some(last) and last >= at }
 }
 

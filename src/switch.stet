@@ -221,8 +221,9 @@ pub fn Switch.review(
   }
 }
 
-// Starts over each port whose cable was used on its way here, in its old place or its new one.
-pub fn Switch.heed(edit self, skipped: Switch, routes: Map<NameKey, NameKey>, now: Moment) {
+// Starts over each port whose cable was used on a switch that it passed on its way here, in its old
+// place or its new one. Each port takes that switch's limits too.
+pub fn Switch.inherit_use(edit self, skipped: Switch, routes: Map<NameKey, NameKey>, now: Moment) {
   claim @has_labels_of(old self)
 
   for from, to in routes {
