@@ -96,7 +96,7 @@ fn Ledger.unsettled_moves(self) -> Map<Place, List<Move>> {
   by_serial = positions_by_serial(records)
   var moves = Map<Place, List<Move>>()
   for replacement, gone in @retired {
-    successor = gone.successor else continue
+    successor = gone.successor?.unit else continue
     (old_serial, new_serial) = (key(gone.unit.serial), key(successor.serial))
     left = by_serial.get(old_serial) else continue
     if not left.any(at => gone.is_survived_by(records[at])) { continue }

@@ -24,7 +24,8 @@ fn Travels.new(take stops: List<Stop>) -> Travels {
 fn Travels.of_serial(self, unit: Unit) -> [Size] { @by_serial.get(key(unit.serial)) else [] }
 
 fn Travels.successor_of(self, position: Size) -> Size? {
-  Successor { unit, seen } = try copy @stops[position].successor
+  successor = try @stops[position].successor
+  (unit, seen) = (successor.unit, try successor.seen)
   begun = @of_serial(unit).filter(other => {
     @stops[other].stay.span.from <= seen and @stops[other].stay.unit == unit
   })

@@ -232,7 +232,7 @@ fn Ledger.hold_later_places(self, names: [NameKey], latest: [Unit], edit holds: 
 
     holds.cover(unit)
     for gone in @retired {
-      if gone.unit == unit and gone.successor is some(successor) { holds.cover(successor) }
+      if gone.unit == unit and gone.successor is some(successor) { holds.cover(successor.unit) }
     }
   }
 }

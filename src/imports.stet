@@ -331,7 +331,7 @@ fn Ledger.pass_to_successor(
 ) {
   news = @retired[position].take_news(late)
   gone = @retired[position]
-  edit heir = if gone.successor is some(unit)
+  edit heir = if gone.successor is some(Successor { unit, .. })
       and @switches.get(key(unit.name)) is some(current)
       and gone.went_to(current) {
     @switches[key(unit.name)]

@@ -1292,6 +1292,25 @@ test "an older ledger has no time for a cancel or an unmark, but knows what repl
   })
 }
 
+// sw1 p1 was put on notice on day 90. sw2 replaced it on day 95, and sw3 replaced that on day 100.
+// Only the first of these ledgers has a time for each successor, and the counts that sw1 had.
+const with_split_successor: [u8] = embed "golden/with_split_successor.bin"
+const without_successor_times: [u8] = embed "golden/without_successor_times.bin"
+
+test "an older ledger still takes a replaced switch's late export to its successor" with scenarios {
+  with_tool(() => {
+    has_counts = each(true, false)
+    saved = if has_counts { with_split_successor } else { without_successor_times }
+    write_file("quietports.ledger", saved)
+    if each(true, false) { _ = output(100, "policy") }  // This saves it in today's layout.
+    if has_counts {
+      expect feed(95, ["p1,down,5"]).ends_with("1  skipped: no newer than the port's latest\n")
+    }
+
+    expect feed(92, ["p1,down,6"]).contains("CANCELED: sw3 p1 in 3W had traffic")
+  })
+}
+
 test "whatever fails, an import is saved whole or not at all" with scenarios {
   with_tool(() => {
     _ = feed(0, ["p1,down,5"])

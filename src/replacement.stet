@@ -329,7 +329,7 @@ fn Ledger.record_replacement(
 
   var replaced = @retirement_of(earlier, successor.unit, now)
   replaced.hand_to(successor, routes)
-  replaced.first_successor = Successor { unit: successor.unit, seen: successor.last_seen }
+  replaced.first_successor = Successor(successor)
   replaced.other_names = @names_left_by(replaced)
   for port_key, socket in earlier.sockets {
     replaced.counts[port_key] = socket.set_aside + [socket.history]

@@ -1,4 +1,5 @@
 // What's kept of a switch once it has been replaced or retired.
+import bytes { Bytes }
 import ./exports { Snapshot, Unit }
 import ./history { History }
 import ./names { NameKey, key }
@@ -11,11 +12,10 @@ import ./switch { Switch }
 pub data Retired {
   unit: Unit,
   at: Moment,
-  successor: Unit? = none,                // The switch that has its cables now.
+  successor: Successor? = none,           // The switch that has its cables now.
   routes: Map<NameKey, NameKey> = Map(),  // The port there for each of its own.
   // Older ledgers didn't keep the rest.
   stay: Stay? = none,
-  successor_seen: Moment? = none,  // A time within the successor's stay, as it may have several.
   // Each port's last reading, and any newer ones that have come in late exports.
   last_readings: List<(NameKey, Reading)> = [],
   // The other names that its serial had on record when it was replaced, and still has.
@@ -28,25 +28,29 @@ pub data Retired {
   counts: Map<NameKey, List<History>> = Map(),
 }
 
-// A switch that got another's cables, and a time within its stay, as it may have several.
-pub data Successor { unit: Unit, seen: Moment }
-
-pub fn Retired.went_to(self, switch: Switch) -> Bool {
-  if @successor_seen is some(seen) and not (switch.first_seen <= seen <= switch.last_seen) {
-    return false
-  }
-
-  @successor is some(unit) and unit.is_same(switch.unit)
+// A switch that got another's cables.
+pub data Successor {
+  unit: Unit,
+  seen: Moment?,  // A time within its stay, as it may have several. The oldest ledgers have none.
 }
 
-// An older ledger knows only where its cables are now.
+pub fn Successor.new(switch: Switch) -> Successor {
+  Successor { unit: switch.unit, seen: switch.last_seen }
+}
+
+pub fn Retired.went_to(self, switch: Switch) -> Bool {
+  Successor { unit, seen } = @successor else return false
+  if seen is some(at) and not (switch.first_seen <= at <= switch.last_seen) { return false }
+  unit.is_same(switch.unit)
+}
+
+// Where its cables went from here. An older ledger knows at most where they are now.
 pub fn Retired.next_switch(self) -> Successor? {
-  @first_successor else Successor { unit: try @successor, seen: try @successor_seen }
+  @first_successor else if @successor?.seen is none { none } else { @successor }
 }
 
 pub fn Retired.hand_to(edit self, successor: Switch, take routes: Map<NameKey, NameKey>) {
-  @successor = successor.unit
-  @successor_seen = successor.last_seen
+  @successor = Successor(successor)
   @routes = routes
 }
 
@@ -97,3 +101,40 @@ pub fn Retired.as_source(self, heir: Unit) -> Source {
   is_other_hardware = successors.all(unit => key(unit.serial) != key(@unit.serial))
   :replaced_switch(@counts, is_other_hardware)
 }
+
+pub Retired is Bytes {
+  version = 2
+
+  fn upgrade(take old: RetiredV1) -> Retired {
+    seen = old.successor_seen
+    Retired {
+      unit: old.unit,
+      at: old.at,
+      successor: if old.successor is some(unit) { Successor { unit, seen } } else { none },
+      routes: old.routes,
+      stay: old.stay,
+      last_readings: old.last_readings,
+      other_names: old.other_names,
+      first_successor: old.first_successor,
+      passed: old.passed,
+      counts: old.counts,
+    }
+  }
+}
+
+// As it was saved while its successor was kept in two fields.
+data RetiredV1 {
+  unit: Unit,
+  at: Moment,
+  successor: Unit? = none,
+  routes: Map<NameKey, NameKey> = Map(),
+  stay: Stay? = none,
+  successor_seen: Moment? = none,
+  last_readings: List<(NameKey, Reading)> = [],
+  other_names: List<NameKey>? = none,
+  first_successor: Successor? = none,
+  passed: Moment? = none,
+  counts: Map<NameKey, List<History>> = Map(),
+}
+
+pub RetiredV1 is Bytes
