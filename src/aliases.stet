@@ -31,10 +31,10 @@ spec fn Ledger.marks_twin(self, switch: Switch, unit: Unit, port_key: NameKey) -
     and @marks.has((key(switch.unit.name), port_key))
 }
 
-// The serial and port of each socket that's marked, under whichever name.
+// The place of each socket that's marked, under whichever name.
 pub fn Ledger.marked_sockets(self) -> Set<Place> {
   claim every unit: Unit, port_name: Text {
-    if @is_marked_by_any_name(unit, port_name) { result.has((key(unit.serial), key(port_name))) }
+    if @is_marked_by_any_name(unit, port_name) { result.has(unit.place(key(port_name))) }
   }
 
   var sockets = Set<Place>()
@@ -57,22 +57,18 @@ pub fn Ledger.marked_sockets(self) -> Set<Place> {
 
 spec fn Ledger.has_marks_in(self, sockets: Set<Place>, switch: Switch) -> Bool {
   every port_key, _ in switch.sockets {
-    if @marks.has((key(switch.unit.name), port_key)) {
-      sockets.has((key(switch.unit.serial), port_key))
-    }
+    if @marks.has((key(switch.unit.name), port_key)) { sockets.has(switch.unit.place(port_key)) }
   }
 }
 
 fn Ledger.sockets_marked_on(self, switch: Switch) -> List<Place> {
   claim every port_key, _ in switch.sockets {
-    if @marks.has((key(switch.unit.name), port_key)) {
-      result.has((key(switch.unit.serial), port_key))
-    }
+    if @marks.has((key(switch.unit.name), port_key)) { result.has(switch.unit.place(port_key)) }
   }
 
   (name, serial) = (key(switch.unit.name), key(switch.unit.serial))
   marked = switch.sockets.keys().filter(port_key => @marks.has((name, port_key)))
-  marked.map(port_key => (serial, port_key))
+  marked.map(port_key => Place { serial, port_key })
 }
 
 // If a switch is replaced under just one of its names, each socket is on record twice: in its old
@@ -101,7 +97,12 @@ fn Ledger.unsettled_moves(self) -> Map<Place, List<Move>> {
     left = by_serial.get(old_serial) else continue
     if not left.any(at => gone.is_survived_by(records[at])) { continue }
     for from, to in gone.routes {
-      move = Move { replacement, from: (old_serial, from), to: (new_serial, to) }
+      move = Move {
+        replacement,
+        from: Place { serial: old_serial, port_key: from },
+        to: Place { serial: new_serial, port_key: to },
+      }
+
       for end in [move.from, move.to] { moves.get_or_insert(end, []).push(move) }
     }
   }
@@ -116,8 +117,8 @@ fn Ledger.places_of(self, switch: Switch, own: Place, moves: Map<Place, List<Mov
     places.add(place)
     for Move { replacement, from, to } in moves.get(place) else continue {
       // Within one serial, a port may be where one cable was and where another has gone.
-      is_anothers = from.0 == own.0
-        and to.0 == own.0
+      is_anothers = from.serial == own.serial
+        and to.serial == own.serial
         and (place == from) != @retired[replacement].is_survived_by(switch)
       if not is_anothers and crossed.add(replacement) {
         pending.push(if place == from { to } else { from })
@@ -135,7 +136,7 @@ fn Ledger.note_unmark(edit self, name: NameKey, port_key: NameKey, now: Moment) 
   var places = Set<Place>()
   for switch in @records() {
     if key(switch.unit.name) != name or not switch.sockets.has(port_key) { continue }
-    own = (key(switch.unit.serial), port_key)
+    own = switch.unit.place(port_key)
     places.add_all(@places_of(switch, own, moves).filter(place => place != own))
   }
 
@@ -149,7 +150,7 @@ pub fn Ledger.last_unmarks(self) -> Map<Place, Moment> {
   for switch in @records() {
     for port_key, socket in switch.sockets {
       at = socket.unmarked_at else continue
-      edit last = times.get_or_insert((key(switch.unit.serial), port_key), at)
+      edit last = times.get_or_insert(switch.unit.place(port_key), at)
       last = max(last, at)
     }
   }

@@ -2,20 +2,18 @@
 part of ledger
 
 // It's optional so that proofs needn't show that `key` returns.
-fn place_of(listed: ListedStep) -> (NameKey, NameKey)? {
-  (key(listed.switch_name), key(listed.port_name))
-}
+fn address_of(listed: ListedStep) -> Address? { (key(listed.switch_name), key(listed.port_name)) }
 
-spec fn Ledger.socket_at(self, place: (NameKey, NameKey)) -> Socket? {
-  (try @switches.get(place.0)).sockets.get(place.1)
+spec fn Ledger.socket_at(self, address: Address) -> Socket? {
+  (try @switches.get(address.0)).sockets.get(address.1)
 }
 
 // Whether a row has its port's label, and `advance` would take its step.
 spec fn Ledger.allows(self, listed: ListedStep, now: Moment, noticed_at: Moment?) -> Bool {
   opaque
-  place_of(listed) is some(place)
-    and @switches.get(place.0) is some(switch)
-    and @socket_at(place) is some(socket)
+  address_of(listed) is some(address)
+    and @switches.get(address.0) is some(switch)
+    and @socket_at(address) is some(socket)
     and listed.is_for(socket.label)
     and socket.may_record(
       listed.step,
@@ -29,16 +27,20 @@ spec fn Ledger.has_served_notice(self, listed: ListedStep, noticed_at: Moment?) 
   opaque
   listed.step is :trial
     and noticed_at is some(at)
-    and place_of(listed) is some(place)
-    and @socket_at(place) is some(socket)
+    and address_of(listed) is some(address)
+    and @socket_at(address) is some(socket)
     and listed.is_for(socket.label)
     and socket.history.quiet_after(at) >= 24h * @policy.notice_days
 }
 
 // The last of these steps that's for a port.
-spec fn last_step_at(steps: [ListedStep], place: (NameKey, NameKey)?) -> Step? {
+spec fn last_step_at(steps: [ListedStep], address: Address?) -> Step? {
   listed = try steps.last()
-  if place_of(listed) == place { listed.step } else { last_step_at(steps[..steps.size - 1], place) }
+  if address_of(listed) == address {
+    listed.step
+  } else {
+    last_step_at(steps[..steps.size - 1], address)
+  }
 }
 
 // Whether these steps have been taken, and no other port has changed.
@@ -48,16 +50,16 @@ spec fn Ledger.has_recorded(
   before: Ledger,
   noticed_at: Moment?,
 ) -> Bool {
-  every place: (NameKey, NameKey) {
-    if last_step_at(steps, place) is some(step) {
-      @socket_at(place) is some(socket)
-        and before.socket_at(place) is some(was)
+  every address: Address {
+    if last_step_at(steps, address) is some(step) {
+      @socket_at(address) is some(socket)
+        and before.socket_at(address) is some(was)
         and socket.has_just_taken(step, noticed_at)
         and socket.history == was.history
         and socket.answered_at() == was.answered_at()
         and socket.label == was.label
     } else {
-      identical(@socket_at(place), before.socket_at(place))
+      identical(@socket_at(address), before.socket_at(address))
     }
   }
 }
@@ -70,7 +72,7 @@ spec fn Ledger.allows_next(
   noticed_at: Moment?,
 ) -> Bool {
   opaque
-  earlier = last_step_at(done, place_of(next)) else return @allows(next, now, noticed_at)
+  earlier = last_step_at(done, address_of(next)) else return @allows(next, now, noticed_at)
   earlier is :notice and @has_served_notice(next, noticed_at)
 }
 

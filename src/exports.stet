@@ -1,6 +1,6 @@
 // Reads the CSV files that administrators export, which have a row for each reading of a port.
 import time
-import ./names { key }
+import ./names { NameKey, Place, key }
 import ./reading { Counters, Link, Reading, clock_tolerance }
 import ./rows { Row }
 
@@ -15,6 +15,12 @@ pub fn Unit.is_same(self, other: Unit) -> Bool {
 
 pub fn Unit.is_tied_to(self, other: Unit) -> Bool {
   key(@name) == key(other.name) or key(@serial) == key(other.serial)
+}
+
+pub fn Unit.place(self, port_key: NameKey) -> Place {
+  claim result.serial == key(@serial) and result.port_key == port_key
+
+  Place { serial: key(@serial), port_key }
 }
 
 // Readings that were taken from one switch at one time.

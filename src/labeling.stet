@@ -6,8 +6,8 @@ pub data Labeling { set: Int = 0, cleared: Int = 0, alerts: List<LabelAlert> = [
 
 pub type LabelAlert = unknown(switch_name: Text, port_name: Text) | canceled(Unit, Cancellation)
 
-// By serial and port, the rows that changed or blanked a filled part, each with its position.
-type Relabeled = Map<(NameKey, NameKey), List<(Size, Label)>>
+// For each place, the rows that changed or blanked a filled part, each with its position.
+type Relabeled = Map<Place, List<(Size, Label)>>
 
 // Whether a port has kept its quiet time, and has no notice or trial that was for another label.
 spec fn is_relabeling(before: Socket, after: Socket) -> Bool {
@@ -47,7 +47,7 @@ pub fn Ledger.label_ports(edit self, ports: [LabeledPort], now: Moment) -> Label
 
       if label.is_blank() { cleared += 1 } else { set += 1 }
       if not label.keeps(earlier) {
-        relabeled.get_or_insert((key(switch.unit.serial), key(port_name)), []).push((row, label))
+        relabeled.get_or_insert(switch.unit.place(key(port_name)), []).push((row, label))
       }
     } else {
       alerts.push((row, :unknown(switch_name, port_name)))
@@ -78,7 +78,7 @@ fn withdraw_relabeled(
   for port_key, edit socket in switch.sockets {
     invariant is_relabeled(old switch, switch)
 
-    changes = relabeled.get((serial, port_key)) else continue
+    changes = relabeled.get(Place { serial, port_key }) else continue
     spec before = socket
     for (row, label) in changes {
       invariant is_relabeling(before, socket)

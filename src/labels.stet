@@ -1,5 +1,5 @@
 // Where a port's cable comes out of the wall and whose it is, as the cabling records say.
-import ./names { NameKey, key }
+import ./names { Address, NameKey, key }
 import ./rows
 
 // Any part may be blank. A port with no label has three blanks.
@@ -39,7 +39,7 @@ fn keeps_part(part: Str, earlier: Str) -> Bool {
 pub data LabeledPort { switch_name: Text, port_name: Text, label: Label }
 
 pub fn parse(text: Str) -> List<LabeledPort> {
-  var ports = List<LabeledPort>(), listed = Set<(NameKey, NameKey)>()
+  var ports = List<LabeledPort>(), listed = Set<Address>()
   rows.each_row(text, ["switch", "port", "socket", "room", "department"], row => {
     (switch_name, port_name) = (row.name("switch"), row.name("port"))
     if not listed.add((key(switch_name), key(port_name))) {

@@ -18,7 +18,7 @@ import ./checklist { Checklist, ListedStep }
 import ./departures { Stop }
 import ./exports { Snapshot, Unit }
 import ./labels { Label, LabeledPort }
-import ./names { NameKey, key, sort_key }
+import ./names { Address, NameKey, Place, key, sort_key }
 import ./policy { Policy, days }
 import ./polling { Rounds }
 import ./reading { Reading }
@@ -26,7 +26,7 @@ import ./renaming { Stay, Trail }
 import ./retired { Retired, Successor }
 import ./rows { BadLine }
 import ./socket { Circumstances, Mark, Socket, Stage, Status, Step }
-import ./switch { Place, Receipt, Switch }
+import ./switch { Receipt, Switch }
 import ./wording
 
 pub type Ledger {
@@ -35,12 +35,12 @@ pub type Ledger {
   // Switches whose names have been taken by other units, oldest first.
   pub readonly outgoing: List<Switch> = [],
   retired: List<Retired> = [],
-  // By switch and port. They're kept apart from the switches, so that they outlast the hardware.
-  pub readonly marks: Map<(NameKey, NameKey), Mark> = Map(),
+  // They're kept apart from the switches, so that they outlast the hardware.
+  pub readonly marks: Map<Address, Mark> = Map(),
 }
   // Only `unmark` takes a mark away.
   claim every method except [unmark] {
-    every place, _ in old @marks { @marks.has(place) }
+    every address, _ in old @marks { @marks.has(address) }
   }
 
 pub Ledger is Bytes { is_saved = true }
@@ -120,9 +120,9 @@ pub spec fn Ledger.given(
     now,
     mark: @marks.get((key(switch_name), key(port_name))),
     is_closet_held: @holds(now).covers(unit),
-    is_marked_anywhere: @marked_sockets().has((key(unit.serial), key(port_name))),
+    is_marked_anywhere: @marked_sockets().has(unit.place(key(port_name))),
     is_used_elsewhere: @ports_used_elsewhere().has((unit, key(port_name))),
-    unmarked_at: @last_unmarks().get((key(unit.serial), key(port_name))),
+    unmarked_at: @last_unmarks().get(unit.place(key(port_name))),
   }
 }
 
@@ -156,9 +156,9 @@ fn Ledger.circumstances(
     now,
     mark: @mark_of(switch_name, port_name),
     is_closet_held: blocks.holds.covers(unit),
-    is_marked_anywhere: blocks.marked.has((key(unit.serial), key(port_name))),
+    is_marked_anywhere: blocks.marked.has(unit.place(key(port_name))),
     is_used_elsewhere: blocks.used.has((unit, key(port_name))),
-    unmarked_at: blocks.unmarked.get((key(unit.serial), key(port_name))),
+    unmarked_at: blocks.unmarked.get(unit.place(key(port_name))),
   }
 }
 

@@ -6,6 +6,13 @@ pub type NameKey = distinct Text
 
 pub fn key(name: Str) -> NameKey { NameKey(unicode.name_key(name)) }
 
+// A switch's name and a port's, as a command or a file gives them. It's a pair because marks are
+// saved under it.
+pub type Address = (NameKey, NameKey)
+
+// Where a cable is plugged in, whatever its switch is called.
+pub data Place { serial: NameKey, port_key: NameKey }
+
 // Sorts names as they're laid out on a switch, with Gi1/0/2 before Gi1/0/10.
 pub fn sort_key(name: Str) -> Text {
   var padded = "", digits = ""

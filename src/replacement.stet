@@ -282,12 +282,7 @@ fn carry_counts(
   }
 }
 
-fn call_off_marked(
-  edit switch: Switch,
-  name: NameKey,
-  marks: Map<(NameKey, NameKey), Mark>,
-  now: Moment,
-) {
+fn call_off_marked(edit switch: Switch, name: NameKey, marks: Map<Address, Mark>, now: Moment) {
   claim every port_key, socket in switch.sockets {
     if marks.has((name, port_key)) {
       socket.stage is :watching

@@ -2,7 +2,7 @@
 import unicode
 import ./exports { Unit }
 import ./ledger { Ledger }
-import ./names { NameKey, key, sort_key }
+import ./names { NameKey, Place, key, sort_key }
 import ./socket { Circumstances, Mark, Socket, Stage, Status }
 import ./switch { Switch }
 
@@ -52,14 +52,14 @@ fn findings_on(
   ledger: Ledger,
   switch: Switch,
   is_closet_held: Bool,
-  marked: Set<(NameKey, NameKey)>,
+  marked: Set<Place>,
   used_elsewhere: Set<(Unit, NameKey)>,
   now: Moment,
 ) -> List<Finding> {
   claim result.size == switch.sockets.size and has_ports_of(result, switch)
   claim every finding in result {
     mark = ledger.mark_of(switch.unit.name, finding.socket.name)
-    is_marked_anywhere = marked.has((key(switch.unit.serial), key(finding.socket.name)))
+    is_marked_anywhere = marked.has(switch.unit.place(key(finding.socket.name)))
     is_used_elsewhere = used_elsewhere.has((switch.unit, key(finding.socket.name)))
     finding.unit == switch.unit
       and finding.status == finding.socket.status(Circumstances {
@@ -76,7 +76,7 @@ fn findings_on(
   switch.sockets.map((_, socket) => {
     mark = ledger.mark_of(switch.unit.name, socket.name)
     port_key = key(socket.name)
-    is_marked_anywhere = marked.has((serial, port_key))
+    is_marked_anywhere = marked.has(Place { serial, port_key })
     is_used_elsewhere = used_elsewhere.has((switch.unit, port_key))
     status = socket.status(Circumstances {
       policy: ledger.policy,

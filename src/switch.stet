@@ -2,13 +2,10 @@
 import bytes { Bytes }
 import ./exports { Snapshot, Unit }
 import ./labels { Label }
-import ./names { NameKey, key }
+import ./names { Address, NameKey, Place, key }
 import ./renaming { Stay, Trail }
 import ./socket { Outcome, Socket, Source, Stage }
 import ./span { Span }
-
-// A serial and a port's name.
-pub type Place = (NameKey, NameKey)
 
 pub data Switch {
   unit: Unit,
@@ -261,11 +258,13 @@ pub fn Switch.take_limits(edit self, other: Switch, now: Moment) {
   }
 }
 
-// The mark was under a switch's name and a port's, and also blocked these other places.
-pub fn Switch.note_unmark(edit self, mark: (NameKey, NameKey), others: Set<Place>, now: Moment) {
-  (name, serial) = (key(@unit.name), key(@unit.serial))
-  ports = others.filter_map(place => if place.0 == serial { place.1 } else { none })
-  for port_key in if name == mark.0 { ports + [mark.1] } else { ports } {
+// The mark was at one address, and also blocked these other places.
+pub fn Switch.note_unmark(edit self, marked: Address, others: Set<Place>, now: Moment) {
+  (marked_name, marked_port) = marked
+  serial = key(@unit.serial)
+  var ports = others.filter_map(place => if place.serial == serial { place.port_key } else { none })
+  if key(@unit.name) == marked_name { ports.push(marked_port) }
+  for port_key in ports {
     if edit @sockets.get(port_key) is some(socket) { socket.note_unmark(now) }
   }
 }

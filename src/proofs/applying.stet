@@ -9,19 +9,19 @@ spec fn Ledger.has_setting_of(self, before: Ledger) -> Bool {
 
 spec fn Ledger.circumstances_at(
   self,
-  place: (NameKey, NameKey),
+  address: Address,
   blocks: Blocks,
   now: Moment,
 ) -> Circumstances? {
-  unit = (try @switches.get(place.0)).unit
+  unit = (try @switches.get(address.0)).unit
   Circumstances {
     policy: @policy,
     now,
-    mark: @marks.get(place),
+    mark: @marks.get(address),
     is_closet_held: blocks.holds.covers(unit),
-    is_marked_anywhere: blocks.marked.has((key(unit.serial), place.1)),
-    is_used_elsewhere: blocks.used.has((unit, place.1)),
-    unmarked_at: blocks.unmarked.get((key(unit.serial), place.1)),
+    is_marked_anywhere: blocks.marked.has(unit.place(address.1)),
+    is_used_elsewhere: blocks.used.has((unit, address.1)),
+    unmarked_at: blocks.unmarked.get(unit.place(address.1)),
   }
 }
 
@@ -33,28 +33,23 @@ spec fn Ledger.allows_under(
   noticed_at: Moment?,
 ) -> Bool {
   opaque
-  place = place_of(listed) else return false
-  @circumstances_at(place, blocks, now) is some(given)
-    and @socket_at(place) is some(socket)
+  address = address_of(listed) else return false
+  @circumstances_at(address, blocks, now) is some(given)
+    and @socket_at(address) is some(socket)
     and listed.is_for(socket.label)
     and socket.may_record(listed.step, given, noticed_at)
 }
 
-spec fn Ledger.is_eligible_at(
-  self,
-  place: (NameKey, NameKey),
-  blocks: Blocks,
-  now: Moment,
-) -> Bool {
+spec fn Ledger.is_eligible_at(self, address: Address, blocks: Blocks, now: Moment) -> Bool {
   opaque
-  @circumstances_at(place, blocks, now) is some(given)
-    and @socket_at(place) is some(socket)
+  @circumstances_at(address, blocks, now) is some(given)
+    and @socket_at(address) is some(socket)
     and socket.is_eligible(given)
 }
 
 spec fn Ledger.has_eligible_ports(self, steps: [ListedStep], blocks: Blocks, now: Moment) -> Bool {
-  every place: (NameKey, NameKey) {
-    if last_step_at(steps, place) is not none { @is_eligible_at(place, blocks, now) }
+  every address: Address {
+    if last_step_at(steps, address) is not none { @is_eligible_at(address, blocks, now) }
   }
 }
 
@@ -70,14 +65,14 @@ proof fn next_step_is_judged_alone(
   require after.has_setting_of(before), after.has_recorded(done, before, noticed_at)
   require before.has_eligible_ports(done, blocks, now)
   claim after.allows_under(blocks, next, now, noticed_at)
-    == if last_step_at(done, place_of(next)) is some(earlier) {
+    == if last_step_at(done, address_of(next)) is some(earlier) {
       earlier is :notice and before.has_served_notice(next, noticed_at)
     } else {
       before.allows_under(blocks, next, now, noticed_at)
     }
 
   claim if after.allows_under(blocks, next, now, noticed_at) {
-    place_of(next) is some(place) and before.is_eligible_at(place, blocks, now)
+    address_of(next) is some(address) and before.is_eligible_at(address, blocks, now)
   }
 
   // Each wait needs a newer reading, unless it's for a notice that was given earlier.
