@@ -17,7 +17,7 @@ spec fn Ledger.allows(self, listed: ListedStep, now: Moment, noticed_at: Moment?
     and listed.is_for(socket.label)
     and socket.may_record(
       listed.step,
-      @given(switch.unit, listed.switch_name, listed.port_name, now),
+      @true_circumstances(switch.unit, listed.switch_name, listed.port_name, now),
       noticed_at,
     )
 }
@@ -135,6 +135,6 @@ fn Ledger.take_listed(
     fail Refusal { message: "the label differs: {switch_name} {port_name} now has{current}" }
   }
 
-  given = @circumstances(switch_name, port_name, blocks, now)
-  @take_step(switch_name, port_name, step, given, noticed_at)
+  circumstances = @circumstances(switch_name, port_name, blocks, now)
+  @take_step(switch_name, port_name, step, circumstances, noticed_at)
 }

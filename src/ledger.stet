@@ -108,7 +108,8 @@ pub fn Ledger.cancel(edit self, switch_name: Str, port_name: Str, now: Moment) -
   was
 }
 
-pub spec fn Ledger.given(
+// What a port's circumstances have to be, for claims.
+pub spec fn Ledger.true_circumstances(
   self,
   unit: Unit,
   switch_name: Str,
@@ -163,8 +164,8 @@ fn Ledger.circumstances(
 }
 
 pub fn Ledger.status(self, switch_name: Str, port_name: Str, now: Moment) -> Status {
-  given = @circumstances(switch_name, port_name, @blocks(now), now)
-  @socket_named(switch_name, port_name).status(given)
+  circumstances = @circumstances(switch_name, port_name, @blocks(now), now)
+  @socket_named(switch_name, port_name).status(circumstances)
 }
 
 pub fn Ledger.advance(
@@ -197,7 +198,7 @@ pub fn Ledger.advance(
       and (noticed_at else now) <= now
       and socket.may_record(
         step,
-        (old self).given(switch.unit, switch_name, port_name, now),
+        (old self).true_circumstances(switch.unit, switch_name, port_name, now),
         noticed_at,
       ))
 
@@ -206,8 +207,8 @@ pub fn Ledger.advance(
   }
 
   refuse_future(noticed_at, now)
-  given = @circumstances(switch_name, port_name, @blocks(now), now)
-  @take_step(switch_name, port_name, step, given, noticed_at)
+  circumstances = @circumstances(switch_name, port_name, @blocks(now), now)
+  @take_step(switch_name, port_name, step, circumstances, noticed_at)
 }
 
 fn refuse_future(noticed_at: Moment?, now: Moment) {
@@ -223,15 +224,15 @@ fn Ledger.take_step(
   switch_name: Str,
   port_name: Str,
   step: Step,
-  given: Circumstances,
+  circumstances: Circumstances,
   noticed_at: Moment?,
 ) {
   edit socket = find_socket(edit @switches, switch_name, port_name)
-  if not socket.advance(step, given, noticed_at) {
-    status = socket.status(given)
+  if not socket.advance(step, circumstances, noticed_at) {
+    status = socket.status(circumstances)
     reason = if status == :ready(step)
         and noticed_at is some(at)
-        and socket.fault_in_date(at, given) is some(fault) {
+        and socket.fault_in_date(at, circumstances) is some(fault) {
       wording.date_fault(at, fault)
     } else {
       wording.status(status)

@@ -16,7 +16,7 @@ pub fn findings(ledger: Ledger, now: Moment) -> List<Finding> {
   claim every _, switch in ledger.switches { has_ports_of(result, switch) }
   claim every finding in result {
     finding.status == finding.socket.status(
-      ledger.given(finding.unit, finding.unit.name, finding.socket.name, now)
+      ledger.true_circumstances(finding.unit, finding.unit.name, finding.socket.name, now)
     )
   }
 
@@ -31,14 +31,14 @@ pub fn findings(ledger: Ledger, now: Moment) -> List<Finding> {
 
     invariant every finding in found {
       finding.status == finding.socket.status(
-        ledger.given(finding.unit, finding.unit.name, finding.socket.name, now)
+        ledger.true_circumstances(finding.unit, finding.unit.name, finding.socket.name, now)
       )
     }
 
     added = findings_on(ledger, switch, holds.covers(switch.unit), marked, used_elsewhere, now)
     prove every finding in added {
       finding.status == finding.socket.status(
-        ledger.given(finding.unit, finding.unit.name, finding.socket.name, now)
+        ledger.true_circumstances(finding.unit, finding.unit.name, finding.socket.name, now)
       )
     }
 

@@ -97,7 +97,7 @@ spec fn Task.is_about(self, finding: Finding) -> Bool {
 spec fn is_due(ledger: Ledger, finding: Finding, step: Step, now: Moment) -> Bool {
   finding.socket.may_take(
     step,
-    ledger.given(finding.unit, finding.unit.name, finding.socket.name, now),
+    ledger.true_circumstances(finding.unit, finding.unit.name, finding.socket.name, now),
   )
 }
 

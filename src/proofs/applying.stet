@@ -34,17 +34,17 @@ spec fn Ledger.allows_under(
 ) -> Bool {
   opaque
   address = address_of(listed) else return false
-  @circumstances_at(address, blocks, now) is some(given)
+  @circumstances_at(address, blocks, now) is some(circumstances)
     and @socket_at(address) is some(socket)
     and listed.is_for(socket.label)
-    and socket.may_record(listed.step, given, noticed_at)
+    and socket.may_record(listed.step, circumstances, noticed_at)
 }
 
 spec fn Ledger.is_eligible_at(self, address: Address, blocks: Blocks, now: Moment) -> Bool {
   opaque
-  @circumstances_at(address, blocks, now) is some(given)
+  @circumstances_at(address, blocks, now) is some(circumstances)
     and @socket_at(address) is some(socket)
-    and socket.is_eligible(given)
+    and socket.is_eligible(circumstances)
 }
 
 spec fn Ledger.has_eligible_ports(self, steps: [ListedStep], blocks: Blocks, now: Moment) -> Bool {
@@ -76,7 +76,7 @@ proof fn next_step_is_judged_alone(
   }
 
   // Each wait needs a newer reading, unless it's for a notice that was given earlier.
-  prove every socket: Socket, taken: Step, given: Circumstances {
-    if socket.has_just_taken(taken, none) { not socket.may_take(next.step, given) }
+  prove every socket: Socket, taken: Step, circumstances: Circumstances {
+    if socket.has_just_taken(taken, none) { not socket.may_take(next.step, circumstances) }
   }
 }
