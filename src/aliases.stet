@@ -34,7 +34,9 @@ spec fn Ledger.marks_twin(self, switch: Switch, unit: Unit, port_key: NameKey) -
 // The place of each socket that's marked, under whichever name.
 pub fn Ledger.marked_sockets(self) -> Set<Place> {
   claim every unit: Unit, port_name: Text {
-    if @is_marked_by_any_name(unit, port_name) { result.has(unit.place(key(port_name))) }
+    if @is_marked_by_any_name(unit, port_name) {
+      result.has(Place { serial: key(unit.serial), port_key: key(port_name) })
+    }
   }
 
   var sockets = Set<Place>()
@@ -57,13 +59,17 @@ pub fn Ledger.marked_sockets(self) -> Set<Place> {
 
 spec fn Ledger.has_marks_in(self, sockets: Set<Place>, switch: Switch) -> Bool {
   every port_key, _ in switch.sockets {
-    if @marks.has((key(switch.unit.name), port_key)) { sockets.has(switch.unit.place(port_key)) }
+    if @marks.has((key(switch.unit.name), port_key)) {
+      sockets.has(Place { serial: key(switch.unit.serial), port_key })
+    }
   }
 }
 
 fn Ledger.sockets_marked_on(self, switch: Switch) -> List<Place> {
   claim every port_key, _ in switch.sockets {
-    if @marks.has((key(switch.unit.name), port_key)) { result.has(switch.unit.place(port_key)) }
+    if @marks.has((key(switch.unit.name), port_key)) {
+      result.has(Place { serial: key(switch.unit.serial), port_key })
+    }
   }
 
   (name, serial) = (key(switch.unit.name), key(switch.unit.serial))

@@ -135,6 +135,6 @@ fn Ledger.take_listed(
     fail Refusal { message: "the label differs: {switch_name} {port_name} now has{current}" }
   }
 
-  circumstances = @circumstances(switch_name, port_name, blocks, now)
+  circumstances = @circumstances_of(switch_name, port_name, blocks, now)
   @take_step(switch_name, port_name, step, circumstances, noticed_at)
 }

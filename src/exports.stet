@@ -17,11 +17,7 @@ pub fn Unit.is_tied_to(self, other: Unit) -> Bool {
   key(@name) == key(other.name) or key(@serial) == key(other.serial)
 }
 
-pub fn Unit.place(self, port_key: NameKey) -> Place {
-  claim result.serial == key(@serial) and result.port_key == port_key
-
-  Place { serial: key(@serial), port_key }
-}
+pub fn Unit.place(self, port_key: NameKey) -> Place { Place { serial: key(@serial), port_key } }
 
 // Readings that were taken from one switch at one time.
 pub data Snapshot { unit: Unit, at: Moment, readings: List<(Text, Reading)> }

@@ -2,6 +2,7 @@
 // fails may be half made, so its ledger is dropped and not saved.
 part aliases
 part applying
+part blocks
 part holds
 part imports
 part labeling
@@ -108,63 +109,8 @@ pub fn Ledger.cancel(edit self, switch_name: Str, port_name: Str, now: Moment) -
   was
 }
 
-// What a port's circumstances have to be, for claims.
-pub spec fn Ledger.true_circumstances(
-  self,
-  unit: Unit,
-  switch_name: Str,
-  port_name: Str,
-  now: Moment,
-) -> Circumstances {
-  Circumstances {
-    policy: @policy,
-    now,
-    mark: @marks.get((key(switch_name), key(port_name))),
-    is_closet_held: @holds(now).covers(unit),
-    is_marked_anywhere: @marked_sockets().has(unit.place(key(port_name))),
-    is_used_elsewhere: @ports_used_elsewhere().has((unit, key(port_name))),
-    unmarked_at: @last_unmarks().get(unit.place(key(port_name))),
-  }
-}
-
-// What blocks a port from elsewhere in the ledger. It takes a pass over every port to find out.
-type Blocks {
-  holds: Holds,
-  marked: Set<Place>,
-  used: Set<(Unit, NameKey)>,
-  unmarked: Map<Place, Moment>,
-}
-
-fn Ledger.blocks(self, now: Moment) -> Blocks {
-  Blocks {
-    holds: @holds(now),
-    marked: @marked_sockets(),
-    used: @ports_used_elsewhere(),
-    unmarked: @last_unmarks(),
-  }
-}
-
-fn Ledger.circumstances(
-  self,
-  switch_name: Str,
-  port_name: Str,
-  blocks: Blocks,
-  now: Moment,
-) -> Circumstances {
-  unit = @switch_named(switch_name).unit
-  Circumstances {
-    policy: @policy,
-    now,
-    mark: @mark_of(switch_name, port_name),
-    is_closet_held: blocks.holds.covers(unit),
-    is_marked_anywhere: blocks.marked.has(unit.place(key(port_name))),
-    is_used_elsewhere: blocks.used.has((unit, key(port_name))),
-    unmarked_at: blocks.unmarked.get(unit.place(key(port_name))),
-  }
-}
-
 pub fn Ledger.status(self, switch_name: Str, port_name: Str, now: Moment) -> Status {
-  circumstances = @circumstances(switch_name, port_name, @blocks(now), now)
+  circumstances = @circumstances_of(switch_name, port_name, @blocks(now), now)
   @socket_named(switch_name, port_name).status(circumstances)
 }
 
@@ -207,7 +153,7 @@ pub fn Ledger.advance(
   }
 
   refuse_future(noticed_at, now)
-  circumstances = @circumstances(switch_name, port_name, @blocks(now), now)
+  circumstances = @circumstances_of(switch_name, port_name, @blocks(now), now)
   @take_step(switch_name, port_name, step, circumstances, noticed_at)
 }
 

@@ -8,6 +8,7 @@ fn on(number: Int) -> Circumstances {
     is_closet_held: false,
     is_marked_anywhere: false,
     is_used_elsewhere: false,
+    unmarked_at: none,
   }
 }
 

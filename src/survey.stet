@@ -1,12 +1,12 @@
 // Where every port stands, and the count of recoverable ports in each closet.
 import unicode
 import ./exports { Unit }
-import ./ledger { Ledger }
+import ./ledger { Blocks, Ledger }
 import ./names { NameKey, Place, key, sort_key }
 import ./socket { Circumstances, Mark, Socket, Stage, Status }
 import ./switch { Switch }
 
-pub data Finding { unit: Unit, socket: Socket, status: Status }
+pub data Finding { unit: read Unit, socket: read Socket, status: Status }
 
 pub fn findings(ledger: Ledger, now: Moment) -> List<Finding> {
   claim every finding in result { is_sound(ledger, finding, now) }
@@ -20,9 +20,7 @@ pub fn findings(ledger: Ledger, now: Moment) -> List<Finding> {
     )
   }
 
-  holds = ledger.holds(now)
-  marked = ledger.marked_sockets()
-  used_elsewhere = ledger.ports_used_elsewhere()
+  blocks = ledger.blocks(now)
   var found = List<Finding>()
   for _, switch in ledger.switches {
     invariant every done_name, done in ledger.switches {
@@ -35,7 +33,7 @@ pub fn findings(ledger: Ledger, now: Moment) -> List<Finding> {
       )
     }
 
-    added = findings_on(ledger, switch, holds.covers(switch.unit), marked, used_elsewhere, now)
+    added = findings_on(ledger, switch, blocks, now)
     prove every finding in added {
       finding.status == finding.socket.status(
         ledger.true_circumstances(finding.unit, finding.unit.name, finding.socket.name, now)
@@ -48,46 +46,20 @@ pub fn findings(ledger: Ledger, now: Moment) -> List<Finding> {
   found
 }
 
-fn findings_on(
-  ledger: Ledger,
-  switch: Switch,
-  is_closet_held: Bool,
-  marked: Set<Place>,
-  used_elsewhere: Set<(Unit, NameKey)>,
-  now: Moment,
-) -> List<Finding> {
+fn findings_on(ledger: Ledger, switch: Switch, blocks: Blocks, now: Moment) -> List<Finding> {
+  from switch
   claim result.size == switch.sockets.size and has_ports_of(result, switch)
   claim every finding in result {
-    mark = ledger.mark_of(switch.unit.name, finding.socket.name)
-    is_marked_anywhere = marked.has(switch.unit.place(key(finding.socket.name)))
-    is_used_elsewhere = used_elsewhere.has((switch.unit, key(finding.socket.name)))
+    address = (key(switch.unit.name), key(finding.socket.name))
     finding.unit == switch.unit
-      and finding.status == finding.socket.status(Circumstances {
-        policy: ledger.policy,
-        now,
-        mark,
-        is_closet_held,
-        is_marked_anywhere,
-        is_used_elsewhere,
-      })
+      and finding.status
+        == finding.socket.status(ledger.circumstances(switch.unit, address, blocks, now))
   }
 
-  serial = key(switch.unit.serial)
+  name = key(switch.unit.name)
   switch.sockets.map((_, socket) => {
-    mark = ledger.mark_of(switch.unit.name, socket.name)
-    port_key = key(socket.name)
-    is_marked_anywhere = marked.has(Place { serial, port_key })
-    is_used_elsewhere = used_elsewhere.has((switch.unit, port_key))
-    status = socket.status(Circumstances {
-      policy: ledger.policy,
-      now,
-      mark,
-      is_closet_held,
-      is_marked_anywhere,
-      is_used_elsewhere,
-    })
-
-    Finding { unit: switch.unit, socket, status }
+    circumstances = ledger.circumstances(switch.unit, (name, key(socket.name)), blocks, now)
+    Finding { unit: switch.unit, socket, status: socket.status(circumstances) }
   })
 }
 

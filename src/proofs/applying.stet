@@ -14,14 +14,15 @@ spec fn Ledger.circumstances_at(
   now: Moment,
 ) -> Circumstances? {
   unit = (try @switches.get(address.0)).unit
+  place = Place { serial: key(unit.serial), port_key: address.1 }
   Circumstances {
     policy: @policy,
     now,
     mark: @marks.get(address),
     is_closet_held: blocks.holds.covers(unit),
-    is_marked_anywhere: blocks.marked.has(unit.place(address.1)),
+    is_marked_anywhere: blocks.marked.has(place),
     is_used_elsewhere: blocks.used.has((unit, address.1)),
-    unmarked_at: blocks.unmarked.get(unit.place(address.1)),
+    unmarked_at: blocks.unmarked.get(place),
   }
 }
 

@@ -45,6 +45,7 @@ pub fn Socket.follow(edit self, earlier: Socket, now: Moment) {
   @stage = earlier.stage
   @label = earlier.label
   @note_labels_of(earlier, now)
+  prove @knows_labels_of(earlier)
   @merge_flag(earlier.needs_enabling, earlier.called_off_at)
   @follow_answer(earlier)
 
@@ -58,6 +59,8 @@ pub fn Socket.follow(edit self, earlier: Socket, now: Moment) {
   } else {
     @follow_lapses(earlier, first)
   }
+
+  prove @knows_labels_of(earlier)
 
   // This comes after the counts are joined, so that an old cancellation calls off nothing.
   @take_limits(earlier, now)

@@ -9,7 +9,7 @@ pub data Circumstances {
   is_closet_held: Bool,
   is_marked_anywhere: Bool,
   is_used_elsewhere: Bool,
-  unmarked_at: Moment? = none,  // Under any of its switch's names. It only limits a notice's date.
+  unmarked_at: Moment?,  // Under any of its switch's names. It only limits a notice's date.
 }
 
 pub type Status =
