@@ -1,5 +1,6 @@
 // An unedited work list has to apply, whatever is in its names and labels.
-import ./exports { Snapshot, Unit }
+import ./exports { Unit }
+import ./harness { see }
 import ./labels { LabeledPort }
 import ./ledger { Ledger }
 import ./samples { day, seen }
@@ -23,10 +24,7 @@ test "names and labels come back as they were written" (words: [Word; 6], is_lon
   // The separator is guessed from the first 20 rows.
   ports = List.filled_by(if is_long { 21 } else { 1 }, n => spell_name(words[5]) + "1".repeat(n))
   var ledger = Ledger()
-  for on in [0, 30, 60, 90] {
-    readings = ports.map(port => (port, seen(on)))
-    _ = ledger.add_snapshots([Snapshot { unit, at: day(on), readings }], day(on))
-  }
+  for on in [0, 30, 60, 90] { see(edit ledger, unit, ports, seen(on)) }
 
   records = ports.map(port_name => LabeledPort { switch_name: unit.name, port_name, label })
   _ = ledger.label_ports(records, day(90))

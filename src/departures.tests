@@ -1,7 +1,8 @@
 // An emergency port goes missing from the east closet while the switch beside it moves about. Each
 // closet also has a switch that never moves, to show whether it's held.
 import ./cabling { Cabling }
-import ./exports { Snapshot, Unit }
+import ./exports { Unit }
+import ./harness { see }
 import ./ledger { Ledger }
 import ./policy { Policy }
 import ./samples { day, seen }
@@ -21,10 +22,7 @@ type Site {
   is_port_exported: Bool = true,
 }
 
-fn Site.add(edit self, unit: Unit) {
-  readings = ["p1"].map(port => ("{port}", seen(@today)))
-  _ = @ledger.add_snapshots([Snapshot { unit, at: day(@today), readings }], day(@today))
-}
+fn Site.add(edit self, unit: Unit) { see(edit @ledger, unit, ["p1"], seen(@today)) }
 
 fn Site.export(edit self) {
   for _ in 0..2 {

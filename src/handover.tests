@@ -1,9 +1,11 @@
 // What `replace` prints, for each way in which it can call off a release.
 import ./cabling
-import ./exports { Snapshot, Unit }
+import ./exports { Unit }
+import ./harness { see }
 import ./labels { Label, LabeledPort }
 import ./ledger { Ledger }
 import ./policy { Policy }
+import ./reading { Reading }
 import ./reports
 import ./samples { day, seen }
 import ./socket { Step }
@@ -19,19 +21,16 @@ type Fate = quiet | used | used_in_between | used_before_first_seen | marked
 // The steps that a cable's old port has taken, and those that its new port has taken by itself.
 data Cable { old_steps: Steps, new_steps: Steps, fate: Fate }
 
-fn Ledger.see(edit self, unit: Unit, port: Str, on: Int, received: u64 = 0) {
-  reading = seen(on, received, link: :disabled)
-  _ = @add_snapshots([Snapshot { unit, at: day(on), readings: [("{port}", reading)] }], day(on))
-}
+fn shut_down(on: Int, received: u64 = 0) -> Reading { seen(on, received, link: :disabled) }
 
 // A port is first seen on one day, and read on the next three, which each allow a step. It's
 // labeled with its own name.
 fn Ledger.take_steps(edit self, unit: Unit, port: Str, first_on: Int, steps: Steps) {
-  @see(unit, port, first_on)
+  see(edit self, unit, [port], shut_down(first_on))
   labeled = LabeledPort { switch_name: unit.name, port_name: port, label: Label { socket: port } }
   _ = @label_ports([labeled], day(first_on))
   for done, step in Step.all {
-    @see(unit, port, first_on + done + 1)
+    see(edit self, unit, [port], shut_down(first_on + done + 1))
     if done < steps { @advance(unit.name, port, step, day(first_on + done + 1)) }
   }
 }
@@ -63,9 +62,10 @@ test "replace prints just the releases that it calls off, in order" (cables: [Ca
     port = new_ports[number]
     match fate {
       :quiet => {}
-      :used => ledger.see(new_unit, port, 14, 64)
-      :used_in_between => ledger.see(Unit { ..new_unit, name: "bench" }, port, 5, 64)
-      :used_before_first_seen => ledger.see(new_unit, port, 8, 64)
+      :used => see(edit ledger, new_unit, [port], shut_down(14, 64))
+      :used_in_between =>
+        see(edit ledger, Unit { ..new_unit, name: "bench" }, [port], shut_down(5, 64))
+      :used_before_first_seen => see(edit ledger, new_unit, [port], shut_down(8, 64))
       :marked => {
         _ = ledger.mark("sw2", port, :uplink, day(14))
         marks += "Sw2 {port} is marked uplink.\n"

@@ -1,6 +1,7 @@
 // Generated hospitals, whose work lists and summaries follow from what each port has been through.
 import ./checklist
 import ./exports { Snapshot, Unit }
+import ./harness { snapshot_of }
 import ./ledger { Ledger, Refusal }
 import ./reading { Link, Reading }
 import ./rows { BadLine }
@@ -55,7 +56,7 @@ fn ledger_of(ports: [Port]) -> Ledger {
     for number, Port { place, story } in ports {
       reading = story.reading(on) else continue
       unit = Unit { closet: place.closet, name: place.name, serial: place.name }
-      snapshots.push(Snapshot { unit, at: day(on), readings: [("p{number}", reading)] })
+      snapshots.push(snapshot_of(unit, ["p{number}"], reading))
     }
 
     _ = ledger.add_snapshots(snapshots, day(on))

@@ -1,27 +1,22 @@
+import ./harness { see, see_rows, snapshot_of, snapshot_of_rows }
 import ./reading { Reading }
 import ./samples { day, repeated, seen }
 
 const unit_a = Unit { closet: "3W", name: "sw1", serial: "A" }
 const unit_b = Unit { closet: "3W", name: "sw1", serial: "B" }
 
-// Both of the switch's ports, p1 and p2, get the same reading.
-fn snapshot_of(unit: Unit, reading: Reading) -> Snapshot {
-  Snapshot { unit, at: reading.at, readings: [("p1", reading), ("p2", reading)] }
-}
+const both_ports: List<Text> = ["p1", "p2"]
 
 // These tests import and mark after all of their readings were taken.
 const today = day(200)
-
-fn Ledger.add(edit self, take snapshots: List<Snapshot>) -> Receipt {
-  @add_snapshots(snapshots, today)
-}
 
 fn Ledger.protect(edit self, switch_name: Str, port_name: Str) {
   _ = @mark(switch_name, port_name, :emergency, today)
 }
 
+// Imports an export for each reading, in which both of the switch's ports have it.
 fn Ledger.see(edit self, unit: Unit, readings: [Reading]) {
-  _ = @add(readings.map(reading => snapshot_of(unit, reading)))
+  _ = @add_snapshots(readings.map(reading => snapshot_of(unit, both_ports, reading)), today)
 }
 
 fn Ledger.quiet_days(self, switch_name: Str, port_name: Str) -> Int {
@@ -228,7 +223,7 @@ test "a marked port that drops out of a stack's exports holds only its own membe
   var ledger = quiet_for_90_days()
   ledger.protect("sw1", "p1")
   ledger.see(renamed, [seen(0), seen(30), seen(60), seen(90), seen(111)])
-  _ = ledger.add([Snapshot { unit: unit_a, at: day(110), readings: [("p2", seen(110))] }])
+  see(edit ledger, unit_a, ["p2"], seen(110), today)
   expect ledger.status("sw1", "p2", day(111)) == :held
   expect ledger.status("sw-3west", "p1", day(111)) == :marked_elsewhere
   expect ledger.status("sw-3west", "p2", day(111)) == :ready(:notice)
@@ -321,8 +316,8 @@ test "a replaced switch's late export still cancels the release of its cable" {
   _ = ledger.replace_switch("sw1", "sw2", cabling.parse("old,new\np1,p2\np2,p1"), false, day(97))
 
   ledger.see(unit_a, [seen(90)])
-  late = Snapshot { unit: unit_a, at: day(92), readings: [("p1", seen(92, 64)), ("p2", seen(92))] }
-  expect ledger.add([late]).alerts.size == 1
+  late = snapshot_of_rows(unit_a, [("p1", seen(92, 64)), ("p2", seen(92))])
+  expect ledger.add_snapshots([late], today).alerts.size == 1
   expect ledger.status("sw2", "p2", day(97)) == :waiting(:notice, days(90))
   expect ledger.status("sw2", "p1", day(97)) == :waiting(:trial, days(14))
 }
@@ -347,14 +342,14 @@ test "a late export reaches its cable after its switch has left and come back" {
   // The cables trade places when they go back to the first switch.
   traded = cabling.parse("old,new\np1,p2\np2,p1")
   (unit, on) = each((unit_a, 80), (unit_b, 96))
-  late = Snapshot { unit, at: day(on), readings: [("p1", seen(on, 64)), ("p2", seen(on))] }
+  late = snapshot_of_rows(unit, [("p1", seen(on, 64)), ("p2", seen(on))])
   arrives_after = each(0..=2)
   for replacements in 0..=2 {
     if replacements > 0 {
       _ = ledger.replace_switch("sw1", "sw1", traded, false, day(97))
     }
 
-    if replacements == arrives_after { _ = ledger.add([late]) }
+    if replacements == arrives_after { _ = ledger.add_snapshots([late], today) }
   }
 
   expect ledger.status("sw1", "p2", day(97)) == :waiting(:notice, days(90))
@@ -371,8 +366,7 @@ fn due_for_release() -> Ledger {
 test "a port that's in use under its switch's new name isn't released under the old one" {
   var ledger = due_for_release()
   in_use = each(seen(136, 64), seen(136, link: :up))
-  readings: List<(Text, Reading)> = [("p1", in_use), ("p2", seen(136, link: :disabled))]
-  _ = ledger.add([Snapshot { unit: renamed, at: day(136), readings }])
+  see_rows(edit ledger, renamed, [("p1", in_use), ("p2", seen(136, link: :disabled))], today)
   expect ledger.advance("sw1", "p1", :release, day(136)) fails Refusal { .. }
   ledger.advance("sw1", "p2", :release, day(136))
 }
@@ -448,9 +442,7 @@ test "a late export from the start of a switch's second stay doesn't go to its f
   ledger.see(unit_a, [seen(97, booted: 95)])
 
   // The cable from p1 is in p2 once the first switch is back.
-  _ = ledger.add([
-    Snapshot { unit: unit_a, at: day(94), readings: [("p2", seen(94, 64, booted: 93))] },
-  ])
+  see(edit ledger, unit_a, ["p2"], seen(94, 64, booted: 93), today)
   for _ in 0..2 {
     _ = ledger.replace_switch("sw1", "sw1", cabling.parse("old,new\np1,p2\np2,p1"), false, day(97))
   }
@@ -596,9 +588,8 @@ test "a map between two of three names blocks a marked socket's old port and its
   var ledger = Ledger()
   ports: List<Text> = ["p1", "p2", "p3", "p4"]
   for on in [0, 30, 60, 90] {
-    readings = ports.map(port => (port, seen(on)))
     for name in ["from", "to", "left"] {
-      _ = ledger.add([Snapshot { unit: Unit { ..unit_a, name }, at: day(on), readings }])
+      see(edit ledger, Unit { ..unit_a, name }, ports, seen(on), today)
     }
   }
 

@@ -1,7 +1,8 @@
 // Three cables pass from one piece of hardware to the next. Each piece has had up to three names,
 // and `replace` is given just one of them. The first cable is the emergency socket's.
 import ./cabling { Cabling }
-import ./exports { Snapshot, Unit }
+import ./exports { Unit }
+import ./harness { see }
 import ./ledger { Ledger }
 import ./names { key }
 import ./policy { Policy }
@@ -27,8 +28,7 @@ type Site { ledger: Ledger = Ledger(), today: Int = 0, records: List<Record> = [
 
 fn Site.export(edit self, unit: Unit) {
   @today += 1
-  readings = [0, 1, 2].map(port => ("p{port}", seen(@today)))
-  _ = @ledger.add_snapshots([Snapshot { unit, at: day(@today), readings }], day(@today))
+  see(edit @ledger, unit, ["p0", "p1", "p2"], seen(@today))
 }
 
 // Returns the record that takes part in its replacements.

@@ -1,7 +1,7 @@
 // These tests run the real main on a simulated machine.
 import csv
 import server/scenarios {
-  CommandResult, check_all_or_nothing, check_concurrent, read_file_bytes, run_command, write_file,
+  check_all_or_nothing, check_concurrent, read_file_bytes, run_command, write_file,
 }
 import ./samples { day }
 

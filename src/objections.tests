@@ -1,7 +1,8 @@
 // A socket is canceled or unmarked on day 10, under one of its switch's names. Each name's exports
 // may be days behind, and its cable may then go to another switch. Nothing happens to the other.
 import ./cabling
-import ./exports { Snapshot, Unit }
+import ./exports { Unit }
+import ./harness { see }
 import ./ledger { Ledger, Refusal }
 import ./policy { Policy }
 import ./samples { day, seen }
@@ -22,12 +23,9 @@ type Sequel =
 
 data Story { objection: Objection, own: Backlog, other: Backlog?, sequel: Sequel }
 
-fn Ledger.see(edit self, name: Str, from: Int, to: Int) {
+fn Ledger.catch_up(edit self, name: Str, from: Int, to: Int) {
   unit = Unit { closet: "3W", name, serial: if name == "new" { "B" } else { "A" } }
-  for on in from..=to {
-    readings = ["p1", "p2"].map(port => ("{port}", seen(on)))
-    _ = @add_snapshots([Snapshot { unit, at: day(on), readings }], day(to))
-  }
+  for on in from..=to { see(edit self, unit, ["p1", "p2"], seen(on), now: day(to)) }
 }
 
 fn Ledger.move(edit self, from: Str, to: Str, is_traded: Bool) {
@@ -44,8 +42,8 @@ fn Ledger.accepts(self, name: Str, port: Str, given_on: Int, today: Int) -> Bool
 fn Story.play(self) {
   var ledger = Ledger()
   ledger.policy = Policy { quiet_days }
-  ledger.see("own", 0, @own)
-  if @other is some(last) { ledger.see("other", 0, last) }
+  ledger.catch_up("own", 0, @own)
+  if @other is some(last) { ledger.catch_up("other", 0, last) }
   if @objection is :cancel {
     _ = ledger.cancel("own", "p1", day(objected_on))
   } else {
@@ -53,8 +51,8 @@ fn Story.play(self) {
     ledger.unmark("own", "p1", day(objected_on))
   }
 
-  ledger.see("own", @own + 1, objected_on)
-  ledger.see("other", (@other else -1) + 1, objected_on)
+  ledger.catch_up("own", @own + 1, objected_on)
+  ledger.catch_up("other", (@other else -1) + 1, objected_on)
   var last = "own", is_traded = false
   match @sequel {
     :nothing => {}
@@ -67,7 +65,7 @@ fn Story.play(self) {
       (last, is_traded) = ("other", traded)
     }
     :new_hardware(replaces_other, traded) => {
-      ledger.see("new", objected_on + 1, objected_on + 1)
+      ledger.catch_up("new", objected_on + 1, objected_on + 1)
       ledger.move(if replaces_other { "other" } else { "own" }, "new", traded)
       (last, is_traded) = ("new", traded)
     }
@@ -76,7 +74,7 @@ fn Story.play(self) {
   // Every name that's left goes on being exported, long enough for any count.
   today = objected_on + 2 * quiet_days
   names = ledger.switches.map((_, switch) => switch.unit.name)
-  for name in names { ledger.see(name, objected_on + 1, today) }
+  for name in names { ledger.catch_up(name, objected_on + 1, today) }
   earliest = if @objection is :cancel { objected_on + quiet_days } else { objected_on }
   for name in names {
     (watched, idle) = if name == last and is_traded { ("p2", "p1") } else { ("p1", "p2") }

@@ -1,5 +1,6 @@
 // Switches that are polled at different times, and the holds that come of a missed export.
-import ./exports { Snapshot, Unit }
+import ./exports { Unit }
+import ./harness { see }
 import ./ledger { Ledger }
 import ./policy { Policy }
 import ./reading { Reading }
@@ -32,7 +33,7 @@ fn Ledger.poll(edit self, port: Port, at: Moment, answer: Moment) {
   booted_at = day(-100) + (at - answer)
   reading = Reading { ..seen(0), at, booted_at, zeroed_at: booted_at }
   unit = Unit { closet: port.closet, name: port.switch, serial: port.switch }
-  _ = @add_snapshots([Snapshot { unit, at, readings: [("{port.name}", reading)] }], at)
+  see(edit self, unit, [port.name], reading)
 }
 
 // Each port is read on days 0 and 1, which is enough for a notice. No reading gets too old.

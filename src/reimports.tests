@@ -2,6 +2,7 @@
 // and in whatever order it's imported, a row that showed no traffic changes nothing the next time.
 import ./cabling { Cabling }
 import ./exports { Snapshot, Unit }
+import ./harness { snapshot_of }
 import ./ledger { Ledger, Refusal }
 import ./policy { Policy }
 import ./reading { Link, Reading }
@@ -118,8 +119,7 @@ fn Site.apply(edit self, event: Event) {
       for number, reply in replies {
         (unit, serial) = copy @names[number]
         reading = @hardware[serial].reply(reply else continue, @today)
-        export = Snapshot { unit, at: reading.at, readings: [("p1", reading)] }
-
+        export = snapshot_of(unit, ["p1"], reading)
         if is_late { @delayed.push(export) } else { @add_first_time(export) }
       }
     }

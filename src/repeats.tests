@@ -2,6 +2,7 @@
 // but the time of a reset can show that it was used.
 import ./cabling { Cabling }
 import ./exports { Snapshot, Unit }
+import ./harness { snapshot_of }
 import ./ledger { Ledger }
 import ./policy { Policy }
 import ./reading { Reading }
@@ -48,7 +49,7 @@ fn Site.poll(edit self, poll: Poll) {
   }
 
   unit = Unit { closet: "3W", name: @name, serial: "A" }
-  export = Snapshot { unit, at: day(@today), readings: [("p1", repeated(@answer, @today))] }
+  export = snapshot_of(unit, ["p1"], repeated(@answer, @today))
   if poll.is_late { @delayed.push(export) } else { @add(export) }
 }
 

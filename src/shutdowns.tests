@@ -1,7 +1,8 @@
 // A port that a trial has shut down stays that way until someone is told to enable it. Whatever
 // becomes of its switch's names, the ledger has to remember it for as long as it's on record.
 import ./cabling
-import ./exports { Snapshot, Unit }
+import ./exports { Unit }
+import ./harness { see_rows }
 import ./ledger { Ledger, Refusal }
 import ./policy { Policy }
 import ./reading { Link }
@@ -45,7 +46,7 @@ fn Site.export(edit self) {
     })
 
     unit = Unit { closet: "3W", name: name.name, serial: name.serial }
-    _ = @ledger.add_snapshots([Snapshot { unit, at: day(@today), readings }], day(@today))
+    see_rows(edit @ledger, unit, readings)
   }
 }
 

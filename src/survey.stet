@@ -2,8 +2,8 @@
 import unicode
 import ./exports { Unit }
 import ./ledger { Blocks, Ledger }
-import ./names { NameKey, Place, key, sort_key }
-import ./socket { Circumstances, Mark, Socket, Stage, Status }
+import ./names { key, sort_key }
+import ./socket { Mark, Socket, Stage, Status }
 import ./switch { Switch }
 
 pub data Finding { unit: read Unit, socket: read Socket, status: Status }

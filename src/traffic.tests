@@ -2,6 +2,7 @@
 // The cable in p1 is sometimes used, and the one in p2 never is.
 import ./cabling { Cabling }
 import ./exports { Snapshot, Unit }
+import ./harness { snapshot_of_rows }
 import ./ledger { Ledger, Refusal }
 import ./policy { Policy }
 import ./reading { Link, Reading }
@@ -59,7 +60,7 @@ fn Site.next_export(edit self, restarts: Bool, has_frame: Bool) -> Snapshot {
     readings.push(("p{index + 1}", reading))
   }
 
-  Snapshot { unit: @unit, at: day(@today), readings }
+  snapshot_of_rows(@unit, readings)
 }
 
 fn Site.add(edit self, export: Snapshot) { _ = @ledger.add_snapshots([export], day(@today)) }

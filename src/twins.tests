@@ -2,7 +2,8 @@
 // p1 has to count under them all. Nothing ever happens to p2.
 import ./cabling
 import ./checklist
-import ./exports { Snapshot, Unit }
+import ./exports { Unit }
+import ./harness { see_rows }
 import ./ledger { Ledger }
 import ./policy { Policy }
 import ./reading { Link, Reading }
@@ -48,8 +49,7 @@ fn Site.export(edit self, unit: Unit, received: u64 = 0, prefix: Str = "p") {
   @today += 1
   idle = Reading { ..seen(@today), booted_at: @booted_at, zeroed_at: @booted_at }
   watched = Reading { ..idle, link: @link, counters: seen(@today, received).counters }
-  readings: List<(Text, Reading)> = [("{prefix}1", watched), ("{prefix}2", idle)]
-  _ = @ledger.add_snapshots([Snapshot { unit, at: idle.at, readings }], idle.at)
+  see_rows(edit @ledger, unit, [("{prefix}1", watched), ("{prefix}2", idle)])
 }
 
 fn Site.apply(edit self, name: Name, event: Event) {

@@ -1,14 +1,11 @@
 // The harm that a work list must never do, tried on generated histories.
 import ./cabling { Cabling }
-import ./exports { Snapshot }
+import ./exports
+import ./harness { see }
 import ./policy { Policy }
-import ./reading { Reading }
 import ./samples { day, repeated, seen }
 
-fn Ledger.feed(edit self, unit: Unit, reading: Reading) {
-  readings: List<(Text, Reading)> = [("p1", reading), ("p2", reading)]
-  _ = @add_snapshots([Snapshot { unit, at: reading.at, readings }], reading.at)
-}
+const ports: List<Text> = ["p1", "p2"]
 
 fn proposals(ledger: Ledger, today: Int) -> List<Task> {
   tasks(ledger, day(today)).filter(task => task.action.is_proposal)
@@ -47,7 +44,7 @@ type Site {
 }
 
 fn Site.export(edit self, holder: Holder) {
-  @ledger.feed(holder.unit, seen(@today))
+  see(edit @ledger, holder.unit, ports, seen(@today))
   edit holders = @holders.get_or_insert(holder.unit.name, [])
   if holders.last()?.unit == holder.unit { _ = holders.pop() }
   holders.push(holder)
@@ -89,7 +86,12 @@ fn Site.apply(edit self, change: Change) {
     :new_hardware(moves_cable) => @move_to(Unit { ..@unit, serial: "A{@today}" }, moves_cable)
     :repeat_old_name => if @old_names.last() is some(name) {
       stuck = copy @ledger.switch_named(name)
-      @ledger.feed(stuck.unit, repeated(stuck.sockets[key("p1")].history.latest, @today))
+      see(
+        edit @ledger,
+        stuck.unit,
+        ports,
+        repeated(stuck.sockets[key("p1")].history.latest, @today),
+      )
     }
     :reuse_old_name => if @old_names.last() is some(name) {
       @export(Holder { unit: Unit { closet: "store", name, serial: "B{@today}" }, port: none })
@@ -169,7 +171,7 @@ fn Site.mark(edit self) {
 fn Site.next_day(edit self) -> List<Task> {
   @today += 1
   @export(Holder { unit: @unit, port: @port })
-  @ledger.feed(Unit { closet: "far", name: "far", serial: "F" }, seen(@today))
+  see(edit @ledger, Unit { closet: "far", name: "far", serial: "F" }, ports, seen(@today))
   proposals(@ledger, @today)
 }
 
@@ -257,7 +259,7 @@ test "only a true answer makes a port current" (polls: List<Poll>) {
   ledger.policy = Policy { quiet_days: 1, fresh_days: 2 }
   neighbor = Unit { ..unit, name: "neighbor", serial: "N" }
   for polled in [unit, neighbor] {
-    for on in [0, 1] { ledger.feed(polled, seen(on)) }
+    for on in [0, 1] { see(edit ledger, polled, ports, seen(on)) }
   }
 
   _ = ledger.mark(unit.name, "p2", :uplink, day(today))
@@ -276,14 +278,14 @@ test "only a true answer makes a port current" (polls: List<Poll>) {
     }
 
     if poll is :late_answer | :late_answer_and_replace { today += 1 }
-    ledger.feed(unit, repeated(answer, today))
-    ledger.feed(neighbor, seen(today))
+    see(edit ledger, unit, ports, repeated(answer, today))
+    see(edit ledger, neighbor, ports, seen(today))
     match poll {
-      :late_answer => ledger.feed(unit, answer)
+      :late_answer => see(edit ledger, unit, ports, answer)
       :repeat_and_cancel => _ = ledger.cancel(unit.name, "p1", day(today))
       :repeat_and_replace | :late_answer_and_replace => {
         _ = ledger.replace_switch(old_unit.name, unit.name, Cabling {}, false, day(today))
-        if poll is :late_answer_and_replace { ledger.feed(old_unit, answer) }
+        if poll is :late_answer_and_replace { see(edit ledger, old_unit, ports, answer) }
       }
       :answer | :busy_answer | :repeat => {}
     }

@@ -1,6 +1,7 @@
 // A switch with three cables, which feeds the ledger its counters and tells the model the truth.
 import ./cabling { Cabling }
 import ./exports { Snapshot, Unit }
+import ./harness { snapshot_of_rows }
 import ./labels
 import ./ledger { Ledger, Refusal }
 import ./model { Count, Export, Model, Sighting }
@@ -90,7 +91,7 @@ fn World.look(self) -> Taken {
   }
 
   Taken {
-    snapshot: Snapshot { unit: @unit, at: day(@today), readings },
+    snapshot: snapshot_of_rows(@unit, readings),
     truth: Export { on: @today, booted_on: @booted_on, zeroed_on: @zeroed_on, cables: @cables },
   }
 }
