@@ -1,7 +1,7 @@
 // Generated hospitals, whose work lists and summaries follow from what each port has been through.
 import ./checklist
 import ./exports { Snapshot, Unit }
-import ./harness { snapshot_of }
+import ./harness { ListedTask, listed_tasks, read_tasks, snapshot_of }
 import ./ledger { Ledger, Refusal }
 import ./reading { Link, Reading }
 import ./rows { BadLine }
@@ -116,30 +116,32 @@ fn expected_row(label: Str, counted: [Port], ports: [Port]) -> Text {
 
 fn squeezed(line: Str) -> Text { line.words().list().join(" ").lower_ascii() }
 
+fn printed_line(task: ListedTask) -> Text {
+  squeezed(([task.action, task.switch, task.port, task.reason] + task.label).join(" "))
+}
+
 fn check_hospital(ports: [Port]) {
   ledger = ledger_of(ports)
-  var rows = List<Text>(), sheet = List<Text>(), page = List<Text>()
+  var rows = List<Text>(), sheet = List<ListedTask>(), page = List<Text>()
   for closet in closets {
     inside = ports.filter(port => port.is_in(closet))
     if inside.is_empty() { continue }
     rows.push(expected_row(closet, inside, ports))
 
-    lines =
-      worklist.report(ledger, day(146), "{closet}", as_csv: true).lines()[1..].map(line => "{line}")
-    expect lines.map(line => line.split(',').list()[1..4].join(","))
+    listed = listed_tasks(ledger, day(146), "{closet}")
+    expect listed.map(task => "{task.action},{task.switch},{task.port}")
       == expected_tasks(ports, closet)
-    sheet += lines
-    if not lines.is_empty() { page.push("closet {closet}") }
-    page += lines.map(line => squeezed(line[closet.size..].replace("\"", "").replace(",", " ")))
+    sheet += listed
+    if not listed.is_empty() { page.push("closet {closet}") }
+    page += listed.map(printed_line)
   }
 
   rows.push(expected_row("total", ports, ports))
   expect survey.summary(ledger, day(146)).lines()[1..].map(squeezed) == rows
 
   // The whole list is its closets' lists, in either form.
-  expect worklist.report(ledger, day(146), none, as_csv: true).lines()[1..].map(line => "{line}")
-    == sheet
-  printed = worklist.report(ledger, day(146), none, as_csv: false).replace(",", " ")
+  expect listed_tasks(ledger, day(146)) == sheet
+  printed = worklist.report(ledger, day(146), none, as_csv: false)
   if page.is_empty() { page.push("there's nothing to do.") }
   expect printed.lines().filter(line => not line.is_blank()).map(squeezed) == page
 }
@@ -177,14 +179,14 @@ test "apply does what the single commands would, up to the first that's refused"
     lines.insert(1 + Int(position) % lines.size, ",{step.name},{name},p{number},,,,")
   }
 
-  list = checklist.parse(lines.join("\n"))
-  for index, line in lines {
-    cells = line.split(',').list()
-    step = Step.from_name(cells[1]) else continue
-    singly.advance(cells[2], cells[3], step, day(146), noticed_at) catch Refusal(refusal) {
+  sheet = lines.join("\n")
+  list = checklist.parse(sheet)
+  for index, task in read_tasks(sheet) {
+    step = Step.from_name(task.action) else continue
+    singly.advance(task.switch, task.port, step, day(146), noticed_at) catch Refusal(refusal) {
       expect not strays.is_empty() or (given_on is some(on) and on < 90)
       expect applied.apply(list, day(146), noticed_at) fails BadLine {
-        line: index + 1,
+        line: index + 2,  // The header is line 1.
         problem: refusal.message,
       }
 

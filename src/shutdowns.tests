@@ -2,12 +2,11 @@
 // becomes of its switch's names, the ledger has to remember it for as long as it's on record.
 import ./cabling
 import ./exports { Unit }
-import ./harness { see_rows }
+import ./harness { listed_tasks, see_rows }
 import ./ledger { Ledger, Refusal }
 import ./policy { Policy }
 import ./reading { Link }
 import ./samples { day, seen }
-import ./worklist
 
 table Name | serial: Str {
   east     | "A"
@@ -74,10 +73,9 @@ fn Site.apply(edit self, event: Event) {
 
 // Each task's switch and port.
 fn Site.enabling(self) -> List<(Text, Text)> {
-  worklist.report(@ledger, day(@today), none, as_csv: true).lines().filter_map(line => {
-    cells = line.split(',').list()
-    if cells[1] == "enable" { ("{cells[2]}", "{cells[3]}") } else { none }
-  })
+  listed_tasks(@ledger, day(@today))
+    .filter(task => task.action == "enable")
+    .map(task => (task.switch, task.port))
 }
 
 fn Site.check(self) {

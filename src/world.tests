@@ -1,7 +1,7 @@
 // A switch with three cables, which feeds the ledger its counters and tells the model the truth.
 import ./cabling { Cabling }
 import ./exports { Snapshot, Unit }
-import ./harness { snapshot_of_rows }
+import ./harness { listed_tasks, snapshot_of_rows }
 import ./labels
 import ./ledger { Ledger, Refusal }
 import ./model { Count, Export, Model, Sighting }
@@ -10,7 +10,6 @@ import ./policy { Policy }
 import ./reading { Link, Reading }
 import ./samples { day, seen }
 import ./socket { Step }
-import ./worklist
 
 type Cable = Int where 0 <= it <= 2
 type Delay = Int where -1 <= it <= 5  // In days.
@@ -231,15 +230,13 @@ fn World.compare(self) {
     expect @ledger.socket_named(@unit.name, count.port).label.parts() == count.label
   }
 
-  var listed = List<(Text, Text)>()
-  for line in worklist.report(@ledger, day(@today), none, as_csv: true).lines()[1..] {
-    cells = line.split(',').list()
-    listed.push((cells[1], cells[3]))
-    count = @model.counts.first_where(count => count.port == cells[3])
-    expect line.ends_with(",{count?.label.join(",") else ",,"}")
+  listed = listed_tasks(@ledger, day(@today))
+  for task in listed {
+    count = @model.counts.first_where(count => count.port == task.port)
+    expect task.label == (count?.label else ["", "", ""])
   }
 
-  expect listed.sorted() == @model.tasks(@today)
+  expect listed.map(task => (task.action, task.port)).sorted() == @model.tasks(@today)
 }
 
 // An eager administrator, who is stopped only by the program.
