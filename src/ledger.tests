@@ -152,7 +152,7 @@ test "a renaming's hold goes on to hardware that took the new name, if that's re
   expect ledger.held_closets() == "3W 3-West 4E"
 }
 
-test "but not to hardware that had left the new name before" {
+test "a renaming's hold doesn't go on to hardware that had left the new name before" {
   var ledger = just_renamed()
   ledger.see(Unit { closet: "4E", name: "spare", serial: "B" }, [seen(80)])
   ledger.see(Unit { closet: "4E", name: "sw-4e", serial: "B" }, [seen(85)])
@@ -209,7 +209,7 @@ test "names that are exported side by side with one serial aren't a renaming" {
   expect ledger.holds(day(95)).missing.is_empty()
 }
 
-test "but once the marked name stops, its socket isn't proposed under the other" {
+test "once the marked one of two overlapping names stops, the other is held" {
   var ledger = Ledger()
   ledger.see(unit_a, [seen(-7), seen(0)])
   ledger.protect("sw1", "p1")
@@ -551,7 +551,7 @@ test "a mark blocks the name that replace left, whatever that one's closet is re
   expect ledger.status("sw-3west", "p1", day(97)) == :marked_elsewhere
 }
 
-test "no notice there dates from before that mark is removed, even once its switch is retired" {
+test "an unmark limits notices under the name that replace left, even after a retire" {
   var ledger = half_replaced()
   ledger.unmark("sw3", "p1", day(98))
   _ = ledger.retire("sw3", day(98))
@@ -560,7 +560,7 @@ test "no notice there dates from before that mark is removed, even once its swit
   ledger.advance("sw-3west", "p1", :notice, day(99), day(98))
 }
 
-test "a mark doesn't block the old hardware once that name is gone, even if it comes back under it" {
+test "a mark doesn't block old hardware that comes back once its last name is gone" {
   var ledger = half_replaced()
   if each(false, true) {
     _ = ledger.retire("sw-3west", day(97))
@@ -574,7 +574,7 @@ test "a mark doesn't block the old hardware once that name is gone, even if it c
   expect ledger.status(name, "p1", day(99)) == :ready(:notice)
 }
 
-test "nor under a name that wasn't on record when replace was run" {
+test "a mark doesn't block old hardware under a name that wasn't on record at replace" {
   var ledger = quiet_for_90_days()
   ledger.policy = Policy { quiet_days: 1 }
   ledger.protect("sw1", "p1")
@@ -647,7 +647,7 @@ test "retiring a switch that has left, under either closet, doesn't end the hold
   }
 }
 
-test "replacing the missing port's switch does" {
+test "replacing a missing port's switch ends the hold on a switch that has left" {
   var ledger = left_on(91)
   ledger.see(Unit { ..unit_a, closet: "4E" }, [seen(120)])
   expect ledger.holds_closet("4E")

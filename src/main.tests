@@ -112,7 +112,7 @@ test "time before an objection never counts, though its readings come afterward"
   })
 }
 
-test "nor does it under the name that its switch has had since" with scenarios {
+test "an objection under a switch's old name restarts the count under its new one" with scenarios {
   with_tool(() => {
     feed_90_days(["p1,down,5"])
     for on in [97, 127, 157, 187] { _ = feed(on, ["p1,down,5"], "3W,sw2,A") }
@@ -213,7 +213,7 @@ test "the work list has each closet's tasks, in order" with scenarios {
   })
 }
 
-test "a port whose trial is called off stays on the list until it's enabled" with scenarios {
+test "a port whose trial is called off stays on the work list until it's enabled" with scenarios {
   with_tool(() => {
     set_up_hospital()
     _ = output(140, "mark emergency sw2 p3")
@@ -230,7 +230,7 @@ test "a port whose trial is called off stays on the list until it's enabled" wit
   })
 }
 
-test "so does one that's marked just before or after a renaming" with scenarios {
+test "a port on trial that's marked around a renaming is listed to be enabled" with scenarios {
   with_tool(() => {
     set_up_hospital()
     (closet, name) = each(("10-East", "sw2"), ("10E", "sw9"))
@@ -256,7 +256,8 @@ fn rename_during_trial() {
   _ = feed(120, ["p1,disabled,5", "p2,down,5"], "3W,sw2,A")
 }
 
-test "it stays on that list under the new name when the old one is retired" with scenarios {
+test "a port on trial is listed to be enabled when its switch's old name is retired"
+    with scenarios {
   with_tool(() => {
     rename_during_trial()
     if each(true, false) { _ = output(120, "mark emergency sw2 p1") }
@@ -283,7 +284,7 @@ test "a port is listed to be enabled when its trial follows the cable to another
   })
 }
 
-test "an export from before the shutdown doesn't take it off that list" with scenarios {
+test "an export from before a port's shutdown doesn't end its task to be enabled" with scenarios {
   with_tool(() => {
     feed_90_days(["p1,down,5"])
     _ = output(90, "notice sw1 p1")
@@ -431,7 +432,7 @@ test "importing the same files again after replace changes nothing" with scenari
   })
 }
 
-test "nor does the old switch's late export, if its counters stood still" with scenarios {
+test "a replaced switch's late export is skipped if its counters stood still" with scenarios {
   with_tool(() => {
     replace_after_overlap()
     _ = feed(107, ["p1,down,0"], "3W,sw2,B", booted: 80)
@@ -439,7 +440,7 @@ test "nor does the old switch's late export, if its counters stood still" with s
   })
 }
 
-test "but either switch's late export still restarts the count if it shows traffic" with scenarios {
+test "after replace, traffic in either switch's late export restarts the count" with scenarios {
   with_tool(() => {
     replace_after_overlap()
     (on, port, unit, booted) = each(
@@ -560,7 +561,8 @@ test "an emergency socket isn't proposed on the hardware that replaces its switc
   })
 }
 
-test "nor under the new name, if the marked one is replaced" with scenarios {
+test "an emergency socket isn't proposed under a new name once the old one is replaced"
+    with scenarios {
   with_tool(() => {
     ports = ["p1,down,5", "p2,down,5"]
     _ = feed(0, ports)
@@ -613,7 +615,8 @@ test "renaming a closet doesn't end its hold" with scenarios {
   })
 }
 
-test "nor if the marked port has only missed an export" with scenarios {
+test "renaming a closet doesn't end the hold for a port that has only missed an export"
+    with scenarios {
   with_tool(() => {
     for unit in ["3W,sw1,A", "3W,sw2,B"] { feed_90_days(["p1,down,5"], unit) }
     _ = output(90, "mark emergency sw1 p1")
@@ -807,7 +810,7 @@ test "a new label calls off a notice or a trial, and keeps the quiet time" with 
   })
 }
 
-test "so it does under the switch's other name, unless that notice was for the new label"
+test "a new label calls off a notice under the switch's other name, unless it was for that label"
     with scenarios {
   with_tool(() => {
     ports = ["p1,down,5", "p2,down,5", "p3,down,5"]
@@ -984,7 +987,7 @@ test "a notice dates from when it was given, to the second" with scenarios {
   })
 }
 
-test "so it does if the exporter's clock is ahead" with scenarios {
+test "a notice dates from when it was given, even if the exporter's clock is ahead" with scenarios {
   with_tool(() => {
     for on in [0, 30, 60, 91] { _ = feed(on, ["p1,down,0"]) }
     now = day(91) - 1m
@@ -1022,7 +1025,7 @@ test "a notice can't date from before the port had its full quiet time" with sce
   })
 }
 
-test "nor from before a filled part of its label changed, under any name of its switch"
+test "a notice can't date from before its label changed, under any name of its switch"
     with scenarios {
   with_tool(() => {
     for unit in ["3W,sw1,A", "3W,sw2,A"] { feed_90_days(["p1,down,0", "p2,down,0"], unit) }
@@ -1036,7 +1039,8 @@ test "nor from before a filled part of its label changed, under any name of its 
   })
 }
 
-test "that limit follows its cable through replace, and lands on no other" with scenarios {
+test "a label change limits notices on its own cable after replace, and on no other"
+    with scenarios {
   with_tool(() => {
     feed_90_days(["p1,down,0", "p2,down,0"])
     _ = label(90, ["sw1,p1,W11,,Lab", "sw1,p2,W12,,Lab"])
@@ -1062,7 +1066,7 @@ test "a notice can't date from when a new port had a label that replace took awa
   })
 }
 
-test "nor from when its names meant another socket" with scenarios {
+test "a notice can't date from when its port's names meant another socket" with scenarios {
   with_tool(() => {
     ports: List<Str> = ["p1,down,0", "p2,down,0", "p3,down,0"]
     feed_90_days(ports)
@@ -1319,7 +1323,7 @@ test "whatever fails, an import is saved whole or not at all" with scenarios {
   })
 }
 
-test "so is every other change" with scenarios {
+test "whatever fails, any other command's change is saved whole or not at all" with scenarios {
   with_tool(() => {
     feed_90_days(["p1,down,5", "p2,down,5"])
     _ = feed(90, ["p1,down,0", "p2,down,0"], "3W,sw2,B")

@@ -78,7 +78,7 @@ test "a closet is held exactly while its marked port has missed an export" (poll
   check_polls(polls)
 }
 
-test "that goes for each side of the 15 minutes and of the 12 hours" {
+test "a missed export is judged rightly on each side of the 15 minutes and of the 12 hours" {
   var polls = List<Poll>()
   for port in [Port.neighbor, :far, :marked, :far, :neighbor] {
     if port is :far and each(false, true) { continue }

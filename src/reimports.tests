@@ -170,7 +170,7 @@ test "a row that showed no traffic is skipped when it's imported again" (
   play(line, events)
 }
 
-test "so it is once all three switches have been joined" (
+test "a quiet row is skipped again once three switches have been joined" (
   line: [Hardware; 3],
   before: List<Round>,
   is_oldest_first: Bool,
@@ -186,7 +186,7 @@ test "so it is once all three switches have been joined" (
   play(line, (before + [last]).map(round => Event.round(round)) + joins + after)
 }
 
-test "so it is if its answer has come back since, after another" {
+test "a quiet row is skipped again if its answer has come back since, after another" {
   replies: List<Reply?> = [
     none,
     Reply.answer,
@@ -203,7 +203,7 @@ test "so it is if its answer has come back since, after another" {
   )
 }
 
-test "or if a slow clock has moved its last reset past the old switch's last answer" {
+test "a quiet row is skipped again if a slow clock has moved its reset past the changeover" {
   rounds: List<[Reply?; 3]> = [
     [Reply.answer, Reply.answer, none],
     [none, Reply.answer, none],
@@ -215,7 +215,7 @@ test "or if a slow clock has moved its last reset past the old switch's last ans
   )
 }
 
-test "or if the new name has since told another story of the same time" {
+test "a quiet row is skipped again if the new name has told another story of the same time" {
   rounds = [
     Round { replies: [none, none, Reply.answer], is_late: false },
     Round { replies: [none, Reply.frame, none], is_late: false },
@@ -227,7 +227,7 @@ test "or if the new name has since told another story of the same time" {
   )
 }
 
-test "or if both switches were first seen in a repeat" {
+test "a quiet row is skipped again if both switches were first seen in a repeat" {
   events: List<Event> = [
     :round(Round { replies: [Reply.answer, Reply.answer, none], is_late: true }),
     :round(Round { replies: [Reply.repeat, Reply.repeat, none], is_late: false }),
@@ -238,7 +238,7 @@ test "or if both switches were first seen in a repeat" {
   play([Hardware { is_renamed: false, count: 1, is_slow: false }; 3], events)
 }
 
-test "or if the old switch's repeat is newer than the new one's only answer" {
+test "a quiet row is skipped again if the old switch repeats after the new one's only answer" {
   rounds: List<[Reply?; 3]> = [
     [none, Reply.answer, none],
     [Reply.frame, none, none],

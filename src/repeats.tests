@@ -107,7 +107,7 @@ test "an answer's traffic cancels a release, whatever is repeated, late or renam
   for story in stories { story.play() }
 }
 
-test "so it does if the old name's true answer comes only after replace" {
+test "an old name's true answer cancels a release, even if it comes only after replace" {
   Story {
     polls: [Poll { is_late: true }, Poll { is_repeat: true }, Poll {}, Poll {}],
     is_restart: false,

@@ -55,7 +55,7 @@ test "a trial begins again if the port is enabled" {
   expect socket.status(on(140)) == :waiting(:release, days(15))
 }
 
-test "so it does if the export that shows that comes late" {
+test "a trial begins again if a late export shows the port enabled" {
   var socket = after_steps(2)
   for number in [105, 135] { socket.see(seen(number, link: :disabled)) }
   socket.see(seen(120, link: each(:up, :down)))
@@ -105,7 +105,7 @@ test "an uptime that comes round again after a restart isn't a repeat" {
   expect socket.answered_at() == day(40)
 }
 
-test "nor is one that comes round again on a new switch" {
+test "an uptime that comes round again on a new switch isn't a repeat" {
   var socket = Socket("Gi1", seen(40, booted: 39))
   socket.follow(Socket("Gi1", seen(20, booted: -1)), day(40))
   _ = socket.review(seen(0, booted: -1), day(40))

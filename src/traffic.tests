@@ -247,7 +247,9 @@ fn Journey.take_detour(edit self, detour: Detour) {
   @delayed.push((detour.arrives_after, export))
 }
 
-test "nor traffic on a switch that's known only from a late export" (stops: Detours) {
+test "no release outlasts traffic on a switch that's known only from a late export" (
+  stops: Detours,
+) {
   var journey = Journey {}
   for (detour, leg) in stops {
     // Only the switch's name ties a detour to it, so it keeps that.

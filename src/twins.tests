@@ -89,7 +89,9 @@ test "what one name shows of a socket counts under each of the others" (events: 
   _ = play(events)
 }
 
-test "and for apply, which takes the work list's steps under every name" (events: Events) {
+test "apply heeds what any name shows of a socket, and takes its steps under every name" (
+  events: Events,
+) {
   var site = play(events)
   now = day(site.today)
   for name in Name.all {
@@ -102,7 +104,10 @@ test "and for apply, which takes the work list's steps under every name" (events
   expect Name.all.all(name => site.status(name.name, "p2") == :not_shut_down)
 }
 
-test "and on the hardware that replaces any of them" (events: Events, replaced: Name) {
+test "what one name shows of a socket counts on the hardware that replaces any name" (
+  events: Events,
+  replaced: Name,
+) {
   var site = play(events.filter(((_, event)) => event is not :plug_in))
   for _ in 0..2 {
     site.export(Unit { closet: "south", name: "new", serial: "B" }, prefix: "q")

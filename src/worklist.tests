@@ -236,7 +236,7 @@ test "a marked socket is never proposed, however its switch is renamed or its ca
   check_renamings(before_marking, changes, is_lenient)
 }
 
-test "nor under a name that it has left for an earlier one" {
+test "a marked socket isn't proposed under a name that its switch has left for an earlier one" {
   check_renamings(
     [:rename(:east, false)],
     [:confirm, :rename(:east, false), :reuse_old_name, :rename_back, :confirm],

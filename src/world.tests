@@ -269,7 +269,10 @@ fn play(events: [Event]) -> World {
 
 test "the ledger agrees with a day-by-day model" (events: List<Event>) { _ = play(events) }
 
-test "so it does if every sheet comes back late" (delay: Delay, events: List<Event>) {
+test "the ledger agrees with the model when every sheet comes back late" (
+  delay: Delay,
+  events: List<Event>,
+) {
   _ = play([Event.delay_sheets(delay), :steady_week] + events)
 }
 
@@ -293,7 +296,7 @@ test "traffic that's first seen in a repeat restarts the count again at the next
   expect play([:hidden_frame(0), :restart, :frame(0), :steady_week]).model.counts[0].began_on == 6
 }
 
-test "so it does if that answer comes late, after a restart" {
+test "a late true answer restarts a count whose traffic was first seen in a repeat" {
   swap = Event.swap(:hardware(:rotated, keeps_name: false), :frame(1))
   world = play([:hidden_frame(0), swap, :hidden_frame(0), :export, :late_import(is_oldest: false)])
   expect world.model.counts[1].quiet.is_empty()
