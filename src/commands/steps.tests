@@ -89,3 +89,72 @@ test "an objection under a switch's old name restarts the count under its new on
     expect refusal(187, "notice sw2 p1").ends_with("needs 90 more quiet days before notice")
   })
 }
+
+// sw1's export for a day, with each port as "name,link,in,out,cleared". sw2 may be beside it.
+fn with_clearings(on: Int, ports: [Str], has_sw2: Bool = true) -> List<Text> {
+  (time, uptime) = (day(on), (on + 100) * 86_400)
+  own = ports.map(port => "{time},{uptime},3W,sw1,A,{port}")
+  if not has_sw2 { return own }
+  own + ["p1,down", "p2,up"].map(port => "{time},{uptime},10E,sw2,B,{port},0,0,")
+}
+
+fn import_rows(on: Int, rows: [Text]) -> Text {
+  header = "time,uptime,closet,switch,serial,port,link,in,out,cleared"
+  write_file("rows.csv", "{header}\n{rows.join("\n")}\n")
+  output(on, "import rows.csv")
+}
+
+test "under a short policy, each port ends where its clearings and traffic put it" with scenarios {
+  with_tool(() => {
+    expect output(14, "policy --quiet-days 10 --notice-days 2 --trial-days 3")
+      == "quiet-days    10\nnotice-days   2\ntrial-days    3\nmax-gap-days  35\nfresh-days    10\n"
+
+    // p4 and p5 are cleared on day 6, but only p4's rows say so.
+    idle: List<Str> = ["p1,down,5,5,", "p2,down,5,5,", "p3,down,5,5,"]
+    first = with_clearings(0, idle + ["p4,down,5,5,", "p5,down,5,5,"])
+      + with_clearings(7, idle + ["p4,down,0,0,86400", "p5,down,0,0,"])
+      + with_clearings(14, idle + ["p4,down,0,0,691200", "p5,down,0,0,"])
+    expect import_rows(14, first) == """
+      Imported 21 readings.
+        12  quiet
+         7  first seen
+         1  not counted: counters cleared at an unknown time
+         1  quiet since a restart or clearing
+
+      """
+    ports = ["p1", "p2", "p3"]
+    expect output(14, "notice sw1 p1 p2 p3 --given {day(12)}")
+      == ports.map(port => "sw1 {port} is on notice since 2026-01-13.\n").join("")
+    shut_it = "Shut it down: the trial counts from the first export that shows that."
+    expect output(14, "trial sw1 p1 p2 p3")
+      == ports.map(port => "sw1 {port} is on trial. {shut_it}\n").join("")
+
+    // p2 was used before it was shut down, and p3 was left enabled.
+    tried: List<Str> = ["p1,disabled,5,5,", "p2,disabled,9,9,", "p3,down,5,5,"]
+    next = with_clearings(15, tried + ["p4,down,0,0,777600", "p5,down,0,0,"], has_sw2: false)
+      + with_clearings(18, tried + ["p4,down,0,0,1036800", "p5,down,0,0,"])
+    expect import_rows(18, next) == """
+      Imported 12 readings.
+        11  quiet
+         1  traffic
+      CANCELED: sw1 p2 in 3W had traffic. It was on trial shutdown since 2026-01-15: make sure that it's enabled and patched.
+
+      """
+    expect output(18, "release sw1 p1") == "sw1 p1 is released. Its cable can be removed.\n"
+    expect output(18, "worklist --closet 3w") == """
+      Closet 3W
+        enable     sw1  p2  its release was called off: make sure that it's enabled and patched
+        notice     sw1  p4  quiet for 12 days
+        notice     sw1  p5  quiet for 11 days
+        shut down  sw1  p3  on trial shutdown since 2026-01-15, but enabled in the latest export
+
+      """
+    expect output(18, "summary") == """
+      closet  ports  marked  counting  unobserved  blocked  candidate  notice  trial  released  recoverable
+      3W          5       0         1           0        0          2       0      1         1            3
+      10E         2       0         0           0        1          1       0      0         0            1
+      total       7       0         1           0        1          3       0      1         1            4
+
+      """
+  })
+}
