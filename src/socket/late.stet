@@ -3,11 +3,13 @@
 //
 // 1. It goes to the port that has its cable now, which imports.stet finds. That's its own port, or
 //    the one that `replace` moved the cable to, or for an unknown switch the port of the same name.
-//    It's skipped if there's none, or if a replaced switch has passed it on before.
+//    It's skipped if there's none, or if it's a replaced switch's last reading, which that port
+//    has already had.
 // 2. That port's count may be partly another switch's, with other counters. So the row is first
 //    compared with its own switch's counts, which gives its `Fit`.
-// 3. A row that doesn't fit shows traffic if the port's count can't explain its counters. Any row
-//    also does if it tells of a reset that repeats hid (`judge_late`).
+// 3. A row that doesn't fit shows traffic if the port's count can't explain its counters. A row
+//    also does if it tells of a reset that repeats hid, unless its fit rules that out
+//    (`judge_late`).
 // 4. Traffic starts the port over. Otherwise the count stands, and the port notes what the row says
 //    of its repeats, its link and its earlier counters (`review`).
 part of socket
