@@ -81,7 +81,7 @@ pub fn Retired.take_news(edit self, late: Snapshot) -> Snapshot {
   var news = List<(Text, Reading)>()
   for (name, reading) in late.readings {
     port_key = key(name)
-    if @last_readings.has((port_key, reading)) {
+    if @last_readings.any(((kept, last)) => last == reading and kept == port_key) {
       if @routes.has(port_key) { continue }
     } else if @last_readings.any(((kept, last)) => last.at < reading.at and kept == port_key) {
       @last_readings.push((port_key, reading))

@@ -122,13 +122,11 @@ pub fn Socket.review(edit self, late: Reading, now: Moment, fit: Fit = :unknown)
   @backdate_answer(late.uptime(), late.at)
   @history.review_link(late)
   if late.at < @history.first.at { @keep_early(late) }
-  match verdict {
-    :traffic => @start_over(:contradiction, now)
-    :undecided => @add_to_lapses(late)
-    :harmless => {}
-  }
+  if verdict is :undecided { @add_to_lapses(late) }
 
-  if verdict is :traffic { :contradiction } else { :late }
+  if verdict is not :traffic { return :late }
+  @start_over(:contradiction, now)
+  :contradiction
 }
 
 // A reading from among the latest repeats is kept too, since their answer may yet be backdated.
